@@ -1,0 +1,97 @@
+// Whether a picture may be shown in a market on a day.
+import time { Date }
+import ./pictures { Picture }
+
+pub type Territory = everywhere | only(List<Text>)
+
+// A row of the rights table. Both days are included, and a right with no last day never ends.
+pub data Grant { picture: Picture, territory: Territory, first_day: Date, last_day: Date? }
+
+// The views that make up a complete set.
+pub type Views = List<Text> where it.size > 0
+
+pub data Launch { day: Date, views: Views }
+
+pub data Product {
+  grants: List<Grant> = [],             // in the table's order, which is the order of preference
+  launches: Map<Text, Launch> = Map(),  // by market
+}
+
+pub data Catalog { products: Map<Text, Product> = Map() }
+
+pub table Refusal | wording: Str {
+  expired         | "has expired"
+  unlicensed      | "has no rights here today"
+  not_launched    | "hasn't launched here"
+}
+
+pub spec fn is_licensed(product: Product, picture: Picture, market: Str, day: Date) -> Bool {
+  any grant in product.grants { grant.picture == picture and is_in_force(grant, market, day) }
+}
+
+pub spec fn is_in_force(grant: Grant, market: Str, day: Date) -> Bool {
+  (if grant.territory is :only(markets) { markets.has(market) } else { true })
+    and grant.first_day <= day
+    and (if grant.last_day is some(last) { day <= last } else { true })
+}
+
+pub spec fn is_launched(product: Product, market: Str, day: Date) -> Bool {
+  product.launches.get(market) is some(launch) and launch.day <= day
+}
+
+fn Grant.includes(self, market: Str) -> Bool {
+  match @territory {
+    :everywhere => true
+    :only(markets) => markets.has(market)
+  }
+}
+
+fn Grant.has_ended(self, day: Date) -> Bool { @last_day is some(last) and last < day }
+
+pub fn Grant.covers(self, market: Str, day: Date) -> Bool {
+  claim result == is_in_force(self, market, day)
+
+  @first_day <= day and not @has_ended(day) and @includes(market)
+}
+
+// Returns why the picture may not be shown, or none if it may.
+pub fn Product.refusal(self, picture: Picture, market: Str, day: Date) -> Refusal? {
+  claim (result is none)
+    == (is_licensed(self, picture, market, day) and is_launched(self, market, day))
+
+  if @grants.any(grant => grant.picture == picture and grant.covers(market, day)) {
+    if @launches.get(market) is some(launch) and launch.day <= day { return none }
+    return :not_launched
+  }
+
+  had_rights = @grants.any(
+    grant => grant.picture == picture and grant.includes(market) and grant.has_ended(day)
+  )
+  if had_rights { :expired } else { :unlicensed }
+}
+
+pub spec fn may_show(catalog: Catalog, picture: Picture, market: Str, day: Date) -> Bool {
+  catalog.products.get(picture.product) is some(product)
+    and is_licensed(product, picture, market, day)
+    and is_launched(product, market, day)
+}
+
+pub fn Catalog.refusal(self, picture: Picture, market: Str, day: Date) -> Refusal? {
+  claim (result is none) == may_show(self, picture, market, day)
+
+  product = @products.get(picture.product) else return :unlicensed
+  product.refusal(picture, market, day)
+}
+
+// Returns every market that either table names.
+pub fn Catalog.markets(self) -> Set<Text> {
+  var markets = Set<Text>()
+  for _, product in @products {
+    markets.extend(product.launches.keys())
+    for grant in product.grants {
+      if grant.territory is :only(named) { markets.extend(named) }
+    }
+  }
+
+  markets
+}

@@ -1,0 +1,24 @@
+// Short ways to write the values that tests need.
+import time { Date }
+import ./pictures { Picture }
+import ./rights { Grant, Launch, Product }
+
+pub fn march(day: Int) -> Date { Date.of(2027, 3, day) else panic("March has that day") }
+
+pub fn picture(path: Str) -> Picture { Picture.parse(path) else panic("that's a picture") }
+
+// Rights in the UK to a picture of the coat, such as "beach/front", between two days of March.
+pub fn grant(name: Str, first: Int, last: Int) -> Grant {
+  Grant {
+    picture: picture("coat/{name}.jpg"),
+    territory: :only(["uk"]),
+    first_day: march(first),
+    last_day: march(last),
+  }
+}
+
+// A product that launches in the UK in March, and needs a front and a back.
+pub fn coat(launch_day: Int, take grants: List<Grant>) -> Product {
+  launch = Launch { day: march(launch_day), views: ["front", "back"] }
+  Product { grants, launches: Map.of_pairs([("uk", launch)]) }
+}
