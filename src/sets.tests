@@ -1,0 +1,30 @@
+import ./samples { coat, grant, march }
+
+fn shoots_on(product: Product, day: Int) -> Text {
+  usable_sets(product, "uk", march(day)).map(set => set.shoot).join(" ")
+}
+
+test "when one view expires, the whole set gives way to the next shoot" {
+  product = coat(3, [
+    grant("studio/front", 1, 10),
+    grant("beach/front", 1, 20),
+    grant("beach/back", 1, 20),
+    grant("studio/back", 1, 31),
+  ])
+  expect shoots_on(product, 2) == ""
+  expect shoots_on(product, each(3, 10)) == "studio beach"
+  expect shoots_on(product, each(11, 20)) == "beach"
+  expect shoots_on(product, 21) == ""
+}
+
+test "two half sets don't make a whole one" {
+  product = coat(1, [grant("beach/front", 1, 31), grant("studio/back", 1, 31)])
+  expect shoots_on(product, 5) == ""
+  expect missing_views(product, "beach", ["front", "back"], "uk", march(5)) == ["back"]
+}
+
+test "a set leaves out views that weren't asked for, and has each of the others once" {
+  product = coat(1, ["side", "back", "front", "back"].map(view => grant("beach/{view}", 1, 31)))
+  set = usable_sets(product, "uk", march(5))[0]
+  expect set.pictures.map(picture => picture.view) == ["front", "back"]
+}
