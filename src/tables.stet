@@ -1,0 +1,124 @@
+// Reads the tables that merchandisers keep. One bad row refuses them all, since skipping it would
+// take down pictures that still have rights.
+import csv
+import io
+import system
+import time { Date }
+import ./pictures { Picture, is_name }
+import ./rights { Catalog, Grant, Launch, Product, Territory }
+
+pub data BadTable { message: Text }
+
+pub BadTable is Shown {
+  fn text(self) -> LogLine { system.unquoted_line(@message) }
+}
+
+data BadRow { message: Text }
+
+fn cell(row: csv.Reader, column: Str) -> Text {
+  (row.get(column) else panic("each_row has checked the columns")).trim()
+}
+
+fn bad_cell(row: csv.Reader, column: Str, expected: Str) -> BadRow {
+  BadRow { message: "{column} should be {expected}, but it's \"{cell(row, column)}\"" }
+}
+
+fn name_in(row: csv.Reader, column: Str) -> Text {
+  name = cell(row, column)
+  if not is_name(name) { fail bad_cell(row, column, "a folder's name") }
+  name
+}
+
+// A list with the wrong separator, such as "uk,jp", mustn't pass for one name.
+fn is_word(text: Str) -> Bool {
+  is_name(text) and not [" ", ",", ";", "*"].any(mark => text.contains(mark))
+}
+
+fn market_in(row: csv.Reader) -> Text {
+  market = cell(row, "market")
+  if not is_word(market) { fail bad_cell(row, "market", "one market's name") }
+  market
+}
+
+fn words_in(row: csv.Reader, column: Str) -> List<Text> {
+  words: List<Text> = cell(row, column).words().map(word => copy word)
+  if words.is_empty() or not words.all(word => is_word(word)) or Set.of(words).size < words.size {
+    fail bad_cell(row, column, "different names with spaces between them")
+  }
+
+  words
+}
+
+fn date_in(row: csv.Reader, column: Str) -> Date {
+  Date.parse(cell(row, column)) else fail bad_cell(row, column, "a date such as 2027-03-31")
+}
+
+// A blank cell is refused, so that a forgotten date doesn't grant rights for good.
+fn last_day_in(row: csv.Reader) -> Date? {
+  text = cell(row, "until")
+  if text == "forever" { return none }
+  Date.parse(text) else fail bad_cell(row, "until", "a date such as 2027-03-31, or forever")
+}
+
+fn grant_in(row: csv.Reader) -> Grant {
+  picture = Picture.parse(cell(row, "picture"))
+    else fail bad_cell(row, "picture", "PRODUCT/SHOOT/VIEW.EXTENSION")
+  territory: Territory = if cell(row, "markets") == "*" {
+    :everywhere
+  } else {
+    :only(words_in(row, "markets"))
+  }
+
+  first_day = date_in(row, "from")
+  last_day = last_day_in(row)
+  if last_day is some(last) and last < first_day {
+    fail BadRow { message: "the rights end before they begin" }
+  }
+
+  Grant { picture, territory, first_day, last_day }
+}
+
+fn each_row(file: Str, text: Str, columns: [Str], handle: fn(csv.Reader) fails BadRow) {
+  {
+    var rows = csv.named_reader(text, ',')
+    rows.rename_columns(name => name.trim().lower_ascii())
+    if columns.first_where(column => not rows.names.has(column)) is some(column) {
+      fail BadTable { message: "{file} has no column called {column}" }
+    }
+
+    while rows.next() {
+      // A spreadsheet saves a row that has been cleared as a line of commas.
+      if rows.row.all(value => value.is_blank()) { continue }
+      handle(rows) catch e {
+        fail BadTable { message: "{file}: line {rows.line}: {e.message}" }
+      }
+    }
+  } catch csv.ParseError(e) {
+    fail BadTable { message: "{file}: {e}" }
+  }
+}
+
+pub fn parse(rights: Str, launches: Str) -> Catalog {
+  var catalog = Catalog {}
+  each_row("rights.csv", rights, ["picture", "markets", "from", "until"], row => {
+    grant = grant_in(row)
+    catalog.products.get_or_insert(grant.picture.product, Product {}).grants.push(grant)
+  })
+
+  each_row("launches.csv", launches, ["product", "market", "launch", "views"], row => {
+    name = name_in(row, "product")
+    market = market_in(row)
+    edit product = catalog.products.get_or_insert(name, Product {})
+    if product.launches.has(market) {
+      fail BadRow { message: "{name} already has a launch in {market}" }
+    }
+
+    product.launches[market] = Launch { day: date_in(row, "launch"), views: words_in(row, "views") }
+  })
+
+  catalog
+}
+
+pub fn load(folder: Path) -> Catalog {
+  parse(io.read_text("{folder}/rights.csv"), io.read_text("{folder}/launches.csv"))
+}
