@@ -1,0 +1,20 @@
+// The master folder, which is only ever read.
+import io
+import ./pictures { Picture, is_name }
+import ./report { Report }
+
+fn is_product_or_shoot(path: Str) -> Bool {
+  names = path.split('/').list()
+  names.size <= 2 and names.all(is_name) and path != "lost+found"
+}
+
+// An empty file isn't a picture, or every empty file in a market would pass for a copy of it.
+pub fn list_pictures(folder: io.Folder, edit report: Report) -> List<Picture> {
+  entries = folder.walk(
+    enter: is_product_or_shoot,
+    on_failure: (_, e) => report.problem("can't list {e.unquoted()}"),
+  )
+  entries
+    .filter(entry => entry.stat.kind is :file and entry.stat.size > 0)
+    .filter_map(entry => Picture.parse(entry.name))
+}
