@@ -9,13 +9,29 @@ import zone
 import ./calendar
 import ./master
 import ./report { Report }
+import ./sync
 import ./tables
 
 // Keeps each market's product pictures in step with launch dates and usage rights.
 type Command =
+  | sync(Shop)         // bring the markets' folders up to date
   | calendar(Outlook)  // show upcoming changes, and days when a product will have no pictures
 
 Command is cli.Cli
+
+data Shop {
+  tables: cli.File,   // has rights.csv and launches.csv
+  master: cli.File,   // has each picture as PRODUCT/SHOOT/VIEW.EXTENSION
+  markets: cli.File,  // has a folder for each market
+}
+
+Shop is cli.Cli {
+  tables as "--tables FOLDER", master as "--master FOLDER", markets as "--markets FOLDER"
+}
+
+fn Shop.folders(self) -> sync.Folders {
+  sync.Folders { tables: @tables.path(), master: @master.path(), markets: @markets.path() }
+}
 
 data Outlook {
   tables: cli.File,     // has rights.csv and launches.csv
@@ -30,9 +46,11 @@ Outlook is cli.Cli {
   tables as "--tables FOLDER", master as "--master FOLDER", from as "--from DATE"
 }
 
+fn today() -> Date { zone.local(system.time_zone()).to_local(Clock.now()).date }
+
 fn show_calendar(outlook: Outlook, edit report: Report) {
   catalog = tables.load(outlook.tables.path())
-  first = outlook.from else zone.local(system.time_zone()).to_local(Clock.now()).date
+  first = outlook.from else today()
   last = first.plus_days(outlook.days - 1) else fail error.other("--days goes past the year 9999")
   pictures = master.list_pictures(io.Folder.open_to_read(outlook.master.path()), edit report)
   io.with_stdout(add => add(calendar.render(catalog, Set.of(pictures), first, last)))
@@ -40,6 +58,7 @@ fn show_calendar(outlook: Outlook, edit report: Report) {
 
 fn run(command: Command, edit report: Report) {
   match command {
+    :sync(shop) => sync.run(shop.folders(), today(), edit report)
     :calendar(outlook) => show_calendar(outlook, edit report)
   }
 }

@@ -1,5 +1,6 @@
 // The master folder, which is only ever read.
 import io
+import ./fingerprints { Fingerprint }
 import ./pictures { Picture, is_name }
 import ./report { Report }
 
@@ -17,4 +18,17 @@ pub fn list_pictures(folder: io.Folder, edit report: Report) -> List<Picture> {
   entries
     .filter(entry => entry.stat.kind is :file and entry.stat.size > 0)
     .filter_map(entry => Picture.parse(entry.name))
+}
+
+// Returns the fingerprint of every picture that can be read.
+pub fn survey(folder: io.Folder, edit report: Report) -> Map<Picture, Fingerprint> {
+  var found = Map<Picture, Fingerprint>()
+  for picture in list_pictures(folder, edit report) {
+    found[picture] = fingerprints.of_file(folder, picture.master_path()) catch e {
+      report.problem("can't read {e.unquoted()}")
+      continue
+    }
+  }
+
+  found
 }

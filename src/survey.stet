@@ -1,0 +1,51 @@
+// Finds out what's in a market's folder, without changing it or following any link.
+import io
+import ./fingerprints { Fingerprint }
+import ./index { Index }
+import ./pictures { Picture }
+import ./report { Report, warn }
+
+pub data Found {
+  path: Text,  // below the market's folder
+  stat: io.Stat,
+  fingerprint: Fingerprint? = none,
+  pictures: List<Picture> = [],  // what it's a copy of
+}
+
+fn examine(
+  root: io.Folder,
+  market: Str,
+  path: Str,
+  stat: io.Stat,
+  index: Index,
+  edit report: Report,
+) -> Found {
+  if stat.kind is :link {
+    warn("{market}/{path} is a link, and what it leads to isn't checked")
+  }
+
+  if stat.kind is not :file or not index.has_size(stat.size) { return Found { path, stat } }
+  fingerprint = fingerprints.of_file(root, "{market}/{path}") catch e {
+    report.problem("can't read {e.unquoted()}")
+    return Found { path, stat }
+  }
+
+  Found { path, stat, fingerprint, pictures: index.identify(fingerprint) }
+}
+
+// Returns everything but the folders, at any depth.
+pub fn of_market(root: io.Folder, market: Str, index: Index, edit report: Report) -> List<Found> {
+  if root.stat(market) is none { return [] }
+  entries = root.walk(
+    market,
+    enter: _ => true,
+    on_failure: (_, e) => report.problem("can't list {e.unquoted()}"),
+  )
+  var files = List<Found>()
+  for entry in entries {
+    if entry.stat.kind is :folder { continue }
+    files.push(examine(root, market, entry.name, entry.stat, index, edit report))
+  }
+
+  files
+}
