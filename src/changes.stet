@@ -1,5 +1,7 @@
 // Every change to a market's folder is made here.
 import io
+import ./fingerprints { Fingerprint }
+import ./pictures { Picture }
 import ./survey { Found }
 
 // Fails if the file is no longer the one that was judged. It may have been renamed, or someone may
@@ -11,4 +13,46 @@ pub fn remove(root: io.Folder, market: Str, file: Found) {
   path = "{market}/{file.path}"
   if root.stat(path) != file.stat { fail root.error(path, :changed) }
   root.remove(path)
+}
+
+// Copies wait here until the whole set has arrived. It's inside the market's folder, which may be a
+// disk of its own, so that a rename can put them in place.
+pub const staging = ".seasons-incoming"
+
+pub fn clear_staging(root: io.Folder, market: Str) {
+  root.remove_tree("{market}/{staging}", durable: false)
+}
+
+// Fails unless the copy has the expected fingerprint, since a later hunt wouldn't recognize it.
+pub fn stage(
+  root: io.Folder,
+  market: Str,
+  picture: Picture,
+  source: io.File,
+  expected: Fingerprint,
+) {
+  root.make_folders(market)
+  root.make_folders("{market}/{staging}", durable: false)
+  draft = root.create_new("{market}/{staging}/{picture.file_name()}", replacing: none)
+  if fingerprints.read_through(source, piece => draft.add(piece)) != expected {
+    fail source.error(:changed)
+  }
+
+  draft.sync()
+}
+
+// Moves staged pictures into the product's folder, and replaces nothing.
+pub fn publish(root: io.Folder, market: Str, product: Str, pictures: [Picture]) {
+  folder = "{market}/{product}"
+  root.make_folders(folder)
+
+  // A run may have been killed between a removal and its sync. A power cut could then bring that
+  // picture back, beside these.
+  root.sync(folder)
+  for picture in pictures {
+    name = picture.file_name()
+    root.rename_new("{market}/{staging}/{name}", "{folder}/{name}", durable: false)
+  }
+
+  root.sync(folder)
 }

@@ -1,7 +1,8 @@
 // These tests run the real main on a simulated machine, where it's 09:00 UTC on 1 March 2027.
 import file_details
 import server/scenarios {
-  CommandResult, main_host, move_clock, read_file, remove_file, run_command, write_file,
+  CommandResult, check_concurrent, main_host, move_clock, read_file, remove_file, run_command,
+  set_disk_fault, write_file,
 }
 
 // The coat launches with the beach shoot, whose front expires first. Japan has only the studio's.
@@ -140,4 +141,94 @@ test "a master folder among the markets is refused" with scenarios {
     expect result.exit_code == 2 and result.stderr.contains("inside the other")
     expect read_file("markets/jp/coat/beach/front.jpg") == "beach front"
   })
+}
+
+// Returns the contents of every file below a folder.
+fn contents(folder: Str) -> List<Text> {
+  main_host().edit_disk(disk => {
+    disk.files
+      .filter_map((path, bytes) => if path.starts_with("{folder}/") {
+        some(bytes.utf8_lossy())
+      } else {
+        none
+      })
+      .sorted()
+  })
+}
+
+fn shown(market: Str) -> Text { contents("markets/{market}").join(", ") }
+
+const beach_set = "beach back, beach front"
+const studio_set = "studio back, studio front"
+
+test "a product launches, changes to its substitute set, and runs out of pictures" with scenarios {
+  with_shop(() => {
+    expect run_sync().exit_code == 0
+    expect shown("uk") == beach_set and shown("jp") == ""
+    expect run_sync() == CommandResult {}
+
+    skip_days(10)
+    expected = """
+      remove uk/coat/front.jpg: coat/beach/front.jpg has expired
+      add jp/coat/front.jpg from coat/studio/front.jpg
+      add jp/coat/back.png from coat/studio/back.png
+      remove uk/coat/back.jpg: making way for the studio set
+      add uk/coat/front.jpg from coat/studio/front.jpg
+      add uk/coat/back.png from coat/studio/back.png
+
+      """
+    expect run_sync() == CommandResult { stdout: expected }
+    expect shown("uk") == studio_set and shown("jp") == studio_set
+
+    skip_days(10)
+    expect run_sync().stdout.contains("remove uk/coat/back.png: there's no complete set")
+    expect shown("uk") == "" and shown("jp") == ""
+  })
+}
+
+type Obstacle = missing_master | empty_master | unreadable_master | full_disk
+
+test "an expired picture is removed though its replacement can't be copied" with scenarios {
+  with_shop(() => {
+    _ = run_sync()
+    skip_days(10)
+    match each(Obstacle.all) {
+      :missing_master => remove_file("master/coat/studio/back.png")
+      :empty_master => write_file("master/coat/studio/back.png", "")
+      :unreadable_master => set_mode("master/coat/studio/back.png", 0)
+      :full_disk => set_disk_fault(:full)
+    }
+
+    expect run_sync().exit_code == 1
+    expect shown("uk") == ""
+  })
+}
+
+test "a substitute stands in until the preferred set can be copied" with scenarios {
+  with_shop(() => {
+    remove_file("master/coat/beach/back.jpg")
+    result = run_sync()
+    expect result.exit_code == 1 and result.stderr.contains("can't give uk/coat the beach set")
+    expect shown("uk") == studio_set
+    expect run_sync().stdout == ""
+
+    write_file("master/coat/beach/back.jpg", "beach back")
+    expect run_sync().exit_code == 0 and shown("uk") == beach_set
+  })
+}
+
+test "a product's folder is put right after people have shuffled it" with scenarios {
+  with_shop(() => {
+    write_file("markets/uk/coat/front.jpg", "beach back")
+    write_file("markets/uk/coat/extra.jpg", "studio front")
+    write_file("markets/uk/coat/hero.jpg", "beach front")
+    write_file("markets/uk/coat/notes.txt", "notes")
+    expect run_sync().exit_code == 0
+    expect shown("uk") == "beach back, beach front, beach front, notes"
+    expect read_file("markets/uk/coat/front.jpg") == "beach front"
+  })
+}
+
+test "two runs at once take turns" with scenarios {
+  with_shop(() => check_concurrent("sync {folders}", "sync {folders}"))
 }

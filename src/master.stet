@@ -32,3 +32,10 @@ pub fn survey(folder: io.Folder, edit report: Report) -> Map<Picture, Fingerprin
 
   found
 }
+
+// A picture that's still being uploaded would be copied with its end missing.
+pub fn open_picture(folder: io.Folder, picture: Picture) -> io.File {
+  path = picture.master_path()
+  if folder.is_open_for_writing(path) == true { fail folder.error(path, :busy) }
+  folder.open(path)
+}

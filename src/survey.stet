@@ -20,10 +20,6 @@ fn examine(
   index: Index,
   edit report: Report,
 ) -> Found {
-  if stat.kind is :link {
-    warn("{market}/{path} is a link, and what it leads to isn't checked")
-  }
-
   if stat.kind is not :file or not index.has_size(stat.size) { return Found { path, stat } }
   fingerprint = fingerprints.of_file(root, "{market}/{path}") catch e {
     report.problem("can't read {e.unquoted()}")
@@ -44,7 +40,29 @@ pub fn of_market(root: io.Folder, market: Str, index: Index, edit report: Report
   var files = List<Found>()
   for entry in entries {
     if entry.stat.kind is :folder { continue }
+    if entry.stat.kind is :link {
+      warn("{market}/{entry.name} is a link, and what it leads to isn't checked")
+    }
+
     files.push(examine(root, market, entry.name, entry.stat, index, edit report))
+  }
+
+  files
+}
+
+// Returns the files that make up a product's set: its pictures that are directly in its folder.
+pub fn of_product(
+  root: io.Folder,
+  market: Str,
+  product: Str,
+  index: Index,
+  edit report: Report,
+) -> List<Found> {
+  entries = root.list("{market}/{product}") catch io.Error { reason: :missing, .. } { return [] }
+  var files = List<Found>()
+  for entry in entries {
+    file = examine(root, market, "{product}/{entry.name}", entry.stat, index, edit report)
+    if file.pictures.any(picture => picture.product == product) { files.push(file) }
   }
 
   files
