@@ -6,13 +6,36 @@ import ./survey { Found }
 
 // Fails if the file is no longer the one that was judged. It may have been renamed, or someone may
 // have saved work of their own over it.
+fn remove_if_unchanged(root: io.Folder, path: Str, judged: io.Stat) {
+  if root.stat(path) != judged { fail root.error(path, :changed) }
+  root.remove(path)
+}
+
 pub fn remove(root: io.Folder, market: Str, file: Found) {
   // Nothing but a copy of a master picture is ever destroyed.
   proved require not file.pictures.is_empty()
 
+  remove_if_unchanged(root, "{market}/{file.path}", file.stat)
+}
+
+// Moves a file out of the market without losing it, and returns its new path below the root.
+pub fn set_aside(root: io.Folder, market: Str, file: Found) -> Text {
   path = "{market}/{file.path}"
-  if root.stat(path) != file.stat { fail root.error(path, :changed) }
-  root.remove(path)
+  first_choice = ".seasons/set-aside/{path}"
+  root.make_folders(first_choice.cut_last('/').0)
+
+  var destination = first_choice, copies = 1
+  while root.stat(destination) is not none {
+    copies += 1
+    destination = "{first_choice}.{copies}"
+  }
+
+  root.rename_new(path, destination) catch io.Error { reason: :cross_device, .. } {
+    root.copy_file(path, destination)
+    remove_if_unchanged(root, path, file.stat)
+  }
+
+  destination
 }
 
 // Copies wait here until the whole set has arrived. It's inside the market's folder, which may be a

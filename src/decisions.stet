@@ -1,22 +1,42 @@
 // Decides what to do with the files that were found in a market.
 import time { Date }
+import ./index { Index }
 import ./pictures { Picture }
 import ./rights { Catalog, Refusal, may_show }
 import ./sets { PictureSet }
 import ./survey { Found }
 
-pub data Objection { picture: Picture, refusal: Refusal }
+// A file that has a view's name but unknown bytes may be an edited copy of any shoot's picture.
+pub type Objection = refused(Picture, Refusal) | unknown_view
 
-// Returns why a file has to be removed, or none if it may stay.
-pub fn objection(file: Found, catalog: Catalog, market: Str, day: Date) -> Objection? {
-  // Neither somebody's own file nor a picture that may be shown is hunted down. All else is.
-  claim (result is none)
-    == (file.pictures.is_empty()
-      or any picture in file.pictures { may_show(catalog, picture, market, day) })
+pub fn Objection.wording(self) -> Text {
+  match self {
+    :refused(picture, refusal) => "{picture.master_path()} {refusal.wording}"
+    :unknown_view => "it isn't a copy of a master picture"
+  }
+}
 
+// Returns why a file has to leave the market, or none if it may stay.
+pub fn objection(
+  file: Found,
+  catalog: Catalog,
+  index: Index,
+  market: Str,
+  day: Date,
+) -> Objection? {
+  // A picture stays only if it may be shown, whatever the file is called.
+  claim if not file.pictures.is_empty() {
+    (result is none) == any picture in file.pictures { may_show(catalog, picture, market, day) }
+  }
+
+  // Somebody's own file is left alone, unless it stands where a view belongs.
+  claim if file.pictures.is_empty() { (result is none) == not index.is_view_path(file.path) }
+
+  if file.pictures.is_empty() and index.is_view_path(file.path) { return :unknown_view }
   var found: Objection? = none
   for picture in file.pictures {
-    found = Objection { picture, refusal: try catalog.refusal(picture, market, day) }
+    refusal = catalog.refusal(picture, market, day) else return none
+    found = :refused(picture, refusal)
   }
 
   found

@@ -1,19 +1,31 @@
 // Which bytes are which picture.
 import ./fingerprints { Fingerprint }
 import ./pictures { Picture }
+import ./rights { Catalog }
 
 pub type Index {
   pub readonly current: Map<Picture, Fingerprint>,
   // One photograph may be filed under several names, as when it shows two products.
   pub readonly known: Map<Fingerprint, List<Picture>>,
   sizes: Set<Int>,
+  view_paths: Set<Text>,
 }
 
-pub fn Index.new(take current: Map<Picture, Fingerprint>) -> Index {
+pub fn Index.new(take current: Map<Picture, Fingerprint>, catalog: Catalog) -> Index {
   var known = Map<Fingerprint, List<Picture>>()
   for picture, fingerprint in current { known.get_or_insert(fingerprint, []).push(picture) }
   sizes = Set.of(known.keys().map(fingerprint => fingerprint.size))
-  Index { current, known, sizes }
+
+  var view_paths = Set<Text>()
+  for _, pictures in known {
+    view_paths.extend(pictures.map(picture => picture.market_path()))
+  }
+
+  for _, product in catalog.products {
+    view_paths.extend(product.grants.map(grant => grant.picture.market_path()))
+  }
+
+  Index { current, known, sizes, view_paths }
 }
 
 // A file of any other size isn't a picture, and needn't be read.
@@ -22,3 +34,6 @@ pub fn Index.has_size(self, size: Int) -> Bool { @sizes.has(size) }
 pub fn Index.identify(self, fingerprint: Fingerprint) -> List<Picture> {
   @known.get(fingerprint) else []
 }
+
+// Whether a shop would take the file at this path in a market for a view of a product.
+pub fn Index.is_view_path(self, path: Str) -> Bool { @view_paths.has(path) }

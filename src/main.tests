@@ -232,3 +232,19 @@ test "a product's folder is put right after people have shuffled it" with scenar
 test "two runs at once take turns" with scenarios {
   with_shop(() => check_concurrent("sync {folders}", "sync {folders}"))
 }
+
+test "an edited view is set aside, even from another disk, and no earlier one is lost"
+    with scenarios {
+  with_shop(() => {
+    if each(false, true) { main_host().edit_disk(disk => disk.mount("markets/uk")) }
+    write_file("markets/uk/coat/front.jpg", "first edit")
+    expect run_sync().stdout
+      .starts_with("set aside uk/coat/front.jpg as .seasons/set-aside/uk/coat/front.jpg: ")
+    expect shown("uk") == beach_set
+
+    write_file("markets/uk/coat/front.jpg", "second edit")
+    skip_days(30)
+    expect run_sync().exit_code == 0 and shown("uk") == ""
+    expect contents("markets/.seasons/set-aside") == ["first edit", "second edit"]
+  })
+}

@@ -50,7 +50,8 @@ pub fn of_market(root: io.Folder, market: Str, index: Index, edit report: Report
   files
 }
 
-// Returns the files that make up a product's set: its pictures that are directly in its folder.
+// Returns the files that make up a product's set. They're directly in its folder, and are either
+// pictures of it or have the name of one of its views.
 pub fn of_product(
   root: io.Folder,
   market: Str,
@@ -61,8 +62,11 @@ pub fn of_product(
   entries = root.list("{market}/{product}") catch io.Error { reason: :missing, .. } { return [] }
   var files = List<Found>()
   for entry in entries {
+    if entry.stat.kind is :folder { continue }
     file = examine(root, market, "{product}/{entry.name}", entry.stat, index, edit report)
-    if file.pictures.any(picture => picture.product == product) { files.push(file) }
+    if index.is_view_path(file.path) or file.pictures.any(picture => picture.product == product) {
+      files.push(file)
+    }
   }
 
   files

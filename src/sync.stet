@@ -18,8 +18,13 @@ pub data Folders { tables: Path, master: Path, markets: Path }
 type Run { root: io.Folder, master: io.Folder, catalog: Catalog, index: Index, day: Date }
 
 fn Run.take_out(self, market: Str, file: Found, reason: Str) {
-  changes.remove(@root, market, file)
-  announce("remove {market}/{file.path}: {reason}")
+  if file.pictures.is_empty() {
+    destination = changes.set_aside(@root, market, file)
+    announce("set aside {market}/{file.path} as {destination}: {reason}")
+  } else {
+    changes.remove(@root, market, file)
+    announce("remove {market}/{file.path}: {reason}")
+  }
 }
 
 fn Run.try_to_take_out(self, market: Str, file: Found, reason: Str, edit report: Report) {
@@ -30,13 +35,12 @@ fn Run.clear_staging(self, market: Str, edit report: Report) {
   changes.clear_staging(@root, market) catch e { report.problem("can't remove {e.unquoted()}") }
 }
 
-// Removes every copy of a picture that the market may not show.
+// Takes out every file that the market may not show.
 fn Run.withdraw(self, market: Str, edit report: Report) {
   @clear_staging(market, edit report)
   for file in survey.of_market(@root, market, @index, edit report) {
-    objection = decisions.objection(file, @catalog, market, @day) else continue
-    reason = "{objection.picture.master_path()} {objection.refusal.wording}"
-    @try_to_take_out(market, file, reason, edit report)
+    objection = decisions.objection(file, @catalog, @index, market, @day) else continue
+    @try_to_take_out(market, file, objection.wording(), edit report)
   }
 }
 
@@ -107,7 +111,7 @@ pub fn run(folders: Folders, day: Date, edit report: Report) {
   _lock = root.lock()
   catalog = tables.load(folders.tables)
   master_folder = io.Folder.open_to_read(folders.master)
-  index = Index.new(master.survey(master_folder, edit report))
+  index = Index.new(master.survey(master_folder, edit report), catalog)
   work = Run { root, master: master_folder, catalog, index, day }
 
   // Every market's removals come before the first copy, which could fail or hang.

@@ -1,0 +1,28 @@
+import system { FakeDisk }
+import ./samples { picture }
+
+with Fs, Disk, FileInfo, FileControl = FakeDisk.new()
+
+test "a file that was saved over since it was judged isn't removed" {
+  Fs.files["markets/uk/hero.jpg"] = copy "expired".bytes
+  root = io.Folder.open_to_edit("markets")
+  stat = root.stat("uk/hero.jpg") else panic("it was just written")
+  root.save("uk/hero.jpg", "new art")
+
+  file = Found { path: "hero.jpg", stat, pictures: [picture("coat/beach/front.jpg")] }
+  expect remove(root, "uk", file) fails io.Error { reason: :changed, .. }
+  expect root.read_text("uk/hero.jpg") == "new art"
+}
+
+test "a master that was replaced since it was fingerprinted isn't staged" {
+  root = io.Folder.open_or_create("markets")
+  io.save("front.jpg", "first")
+  expected = fingerprints.read_through(io.open("front.jpg"), _ => {})
+  io.save("front.jpg", "other")
+
+  front = picture("coat/beach/front.jpg")
+  expect stage(root, "uk", front, io.open("front.jpg"), expected) fails io.Error {
+    reason: :changed,
+    ..,
+  }
+}
