@@ -46,7 +46,7 @@ pub fn objection(
 pub data Refit { surplus: List<Found>, lacking: List<Picture> }
 
 fn is_in_place(file: Found, picture: Picture) -> Bool {
-  file.pictures.has(picture) and file.path == picture.market_path()
+  file.pictures.has(picture) and not file.is_outdated and file.path == picture.market_path()
 }
 
 // An extra picture from the same shoot may stay, unless it has the name of one of the set's views.

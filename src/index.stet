@@ -11,9 +11,19 @@ pub type Index {
   view_paths: Set<Text>,
 }
 
-pub fn Index.new(take current: Map<Picture, Fingerprint>, catalog: Catalog) -> Index {
+// Bytes that have left the master folder keep the names that they had last. Those that are still
+// there lose their old names, so a misfiled photograph doesn't keep another's rights.
+pub fn Index.new(
+  take current: Map<Picture, Fingerprint>,
+  remembered: Map<Fingerprint, List<Picture>>,
+  catalog: Catalog,
+) -> Index {
   var known = Map<Fingerprint, List<Picture>>()
   for picture, fingerprint in current { known.get_or_insert(fingerprint, []).push(picture) }
+  for fingerprint, pictures in remembered {
+    if not known.has(fingerprint) { known[fingerprint] = pictures }
+  }
+
   sizes = Set.of(known.keys().map(fingerprint => fingerprint.size))
 
   var view_paths = Set<Text>()
@@ -33,6 +43,12 @@ pub fn Index.has_size(self, size: Int) -> Bool { @sizes.has(size) }
 
 pub fn Index.identify(self, fingerprint: Fingerprint) -> List<Picture> {
   @known.get(fingerprint) else []
+}
+
+// Whether these bytes are an earlier version of a picture whose master has been replaced.
+pub fn Index.is_outdated(self, fingerprint: Fingerprint) -> Bool {
+  @identify(fingerprint)
+    .any(picture => @current.get(picture) is some(latest) and latest != fingerprint)
 }
 
 // Whether a shop would take the file at this path in a market for a view of a product.

@@ -248,3 +248,64 @@ test "an edited view is set aside, even from another disk, and no earlier one is
     expect contents("markets/.seasons/set-aside") == ["first edit", "second edit"]
   })
 }
+
+test "copies are found after their master and their rows have been tidied away" with scenarios {
+  with_shop(() => {
+    _ = run_sync()
+    write_file("markets/uk/hero.jpg", "beach front")
+    remove_file("master/coat/beach/front.jpg")
+    write_file("tables/rights.csv", rights_table.lines()[0])
+    write_file("tables/launches.csv", launch_table.lines()[0])
+    expect run_sync().exit_code == 0 and shown("uk") == ""
+  })
+}
+
+test "without the master folder, a set stays for just as long as its rights" with scenarios {
+  with_shop(() => {
+    unmounted = "sync --tables tables --master unmounted --markets markets"
+    expect run_command(unmounted).exit_code == 2
+
+    _ = run_sync()
+    expect run_command(unmounted).exit_code == 1 and shown("uk") == beach_set
+    skip_days(10)
+    expect run_command(unmounted).exit_code == 1 and shown("uk") == ""
+  })
+}
+
+test "a retouched master replaces its earlier version, which stays until then" with scenarios {
+  with_shop(() => {
+    _ = run_sync()
+    write_file("markets/uk/hero.jpg", "beach front")
+    write_file("master/coat/beach/front.jpg", "beach FRONT")
+    set_disk_fault(:full)
+    expect run_sync().exit_code == 1 and shown("uk") == "beach back, beach front, beach front"
+
+    set_disk_fault(:ok)
+    expect run_sync().exit_code == 0 and shown("uk") == "beach FRONT, beach back, beach front"
+    skip_days(10)
+    expect run_sync().exit_code == 0 and shown("uk") == studio_set
+  })
+}
+
+test "a photograph has the rights of each name that it's filed under now" with scenarios {
+  with_shop(() => {
+    write_file("master/hat/beach/back.jpg", "beach back")
+    write_file("markets/uk/hero.jpg", "beach back")
+    expect run_sync().exit_code == 0 and read_file("markets/uk/hero.jpg") == "beach back"
+
+    remove_file("master/coat/beach/back.jpg")
+    _ = run_sync()
+    expect shown("uk") == studio_set
+  })
+}
+
+test "a damaged history stops copies but not removals, and isn't written over" with scenarios {
+  with_shop(() => {
+    _ = run_sync()
+    write_file("markets/.seasons/history", "garbage")
+    skip_days(10)
+    result = run_sync()
+    expect result.exit_code == 1 and result.stderr.contains("is damaged")
+    expect shown("uk") == "" and read_file("markets/.seasons/history") == "garbage"
+  })
+}

@@ -21,7 +21,8 @@ pub fn list_pictures(folder: io.Folder, edit report: Report) -> List<Picture> {
 }
 
 // Returns the fingerprint of every picture that can be read.
-pub fn survey(folder: io.Folder, edit report: Report) -> Map<Picture, Fingerprint> {
+pub fn survey(top: Path, edit report: Report) -> Map<Picture, Fingerprint> {
+  folder = io.Folder.open_to_read(top)
   var found = Map<Picture, Fingerprint>()
   for picture in list_pictures(folder, edit report) {
     found[picture] = fingerprints.of_file(folder, picture.master_path()) catch e {
@@ -34,7 +35,8 @@ pub fn survey(folder: io.Folder, edit report: Report) -> Map<Picture, Fingerprin
 }
 
 // A picture that's still being uploaded would be copied with its end missing.
-pub fn open_picture(folder: io.Folder, picture: Picture) -> io.File {
+pub fn open_picture(top: Path, picture: Picture) -> io.File {
+  folder = io.Folder.open_to_read(top)
   path = picture.master_path()
   if folder.is_open_for_writing(path) == true { fail folder.error(path, :busy) }
   folder.open(path)

@@ -1,6 +1,6 @@
 // Finds out what's in a market's folder, without changing it or following any link.
 import io
-import ./fingerprints { Fingerprint }
+import ./fingerprints
 import ./index { Index }
 import ./pictures { Picture }
 import ./report { Report, warn }
@@ -8,8 +8,8 @@ import ./report { Report, warn }
 pub data Found {
   path: Text,  // below the market's folder
   stat: io.Stat,
-  fingerprint: Fingerprint? = none,
   pictures: List<Picture> = [],  // what it's a copy of
+  is_outdated: Bool = false,
 }
 
 fn examine(
@@ -26,7 +26,12 @@ fn examine(
     return Found { path, stat }
   }
 
-  Found { path, stat, fingerprint, pictures: index.identify(fingerprint) }
+  Found {
+    path,
+    stat,
+    pictures: index.identify(fingerprint),
+    is_outdated: index.is_outdated(fingerprint),
+  }
 }
 
 // Returns everything but the folders, at any depth.

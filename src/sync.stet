@@ -4,6 +4,7 @@ import io
 import time { Date }
 import ./changes
 import ./decisions
+import ./history { History }
 import ./index { Index }
 import ./master
 import ./pictures { Picture }
@@ -15,7 +16,20 @@ import ./tables
 
 pub data Folders { tables: Path, master: Path, markets: Path }
 
-type Run { root: io.Folder, master: io.Folder, catalog: Catalog, index: Index, day: Date }
+type Run {
+  root: io.Folder,
+  master: Path,
+  catalog: Catalog,
+  index: Index,
+  day: Date,
+  is_history_saved: Bool = false,
+}
+
+data Unrecorded {}
+
+Unrecorded is Shown {
+  fn text(self) -> LogLine { "nothing is copied until the history is saved" }
+}
 
 fn Run.take_out(self, market: Str, file: Found, reason: Str) {
   if file.pictures.is_empty() {
@@ -44,7 +58,13 @@ fn Run.withdraw(self, market: Str, edit report: Report) {
   }
 }
 
+fn Run.save_history(edit self, loaded: History, latest: History, edit report: Report) {
+  history.save(@root, loaded, latest) catch e { return report.problem("can't save {e.unquoted()}") }
+  @is_history_saved = true
+}
+
 fn Run.stage(self, market: Str, picture: Picture) {
+  if not @is_history_saved { fail Unrecorded {} }
   source = master.open_picture(@master, picture)
 
   // If it opens but has no fingerprint, it was empty or out of reach when the run began.
@@ -71,6 +91,17 @@ fn Run.install(self, market: Str, product: Str, showing: [Found], set: PictureSe
   changes.clear_staging(@root, market)
 }
 
+// Keeps a set whose views are all there, even as earlier versions. Returns false if any is missing.
+fn Run.make_do(self, market: Str, showing: [Found], set: PictureSet, edit report: Report) -> Bool {
+  refit = decisions.refit(showing.map(file => Found { ..file, is_outdated: false }), set)
+  if not refit.lacking.is_empty() { return false }
+  for file in refit.surplus {
+    @try_to_take_out(market, file, "it isn't part of the {set.shoot} set", edit report)
+  }
+
+  true
+}
+
 // Gives a product the first of its sets that can be put in place, or else no pictures.
 fn Run.restock(self, market: Str, name: Str, product: Product, edit report: Report) {
   // A picture is copied in only when both its launch date and its rights allow it.
@@ -81,10 +112,10 @@ fn Run.restock(self, market: Str, name: Str, product: Product, edit report: Repo
   var showing = survey.of_product(@root, market, name, @index, edit report)
   for set in sets.usable_sets(product, market, @day) {
     @install(market, name, showing, set) catch e {
-      report.problem("can't give {market}/{name} the {set.shoot} set: {e.unquoted()}")
+      report.problem("can't give {market}/{name} the {set.shoot} set: {e}")
       @clear_staging(market, edit report)
       showing = survey.of_product(@root, market, name, @index, edit report)
-      if not decisions.refit(showing, set).lacking.is_empty() { continue }
+      if not @make_do(market, showing, set, edit report) { continue }
     }
 
     return
@@ -110,16 +141,29 @@ pub fn run(folders: Folders, day: Date, edit report: Report) {
   // The tables are read after the wait for the lock, or an old plan could undo a newer one.
   _lock = root.lock()
   catalog = tables.load(folders.tables)
-  master_folder = io.Folder.open_to_read(folders.master)
-  index = Index.new(master.survey(master_folder, edit report), catalog)
-  work = Run { root, master: master_folder, catalog, index, day }
+  past: History? = history.load(root) catch e {
+    report.problem("can't load the history: {e}")
+    none
+  }
 
-  // Every market's removals come before the first copy, which could fail or hang.
-  markets = work.catalog.markets().keys().sorted()
+  remembered = past else History {}
+  current = master.survey(folders.master, edit report) catch e {
+    if remembered.pictures.is_empty() { fail e }  // No picture could be recognized.
+    report.problem("can't list {e.unquoted()}")
+    Map()
+  }
+
+  index = Index.new(current, remembered.pictures, catalog)
+  latest = History { pictures: index.known, markets: catalog.markets().union(remembered.markets) }
+  var work = Run { root, master: folders.master, catalog, index, day }
+
+  // Every market's removals come before the first write, which could fail or hang.
+  markets = latest.markets.keys().sorted()
   for market in markets {
     work.withdraw(market, edit report) catch e { report.problem("can't list {e.unquoted()}") }
   }
 
+  if past is some(loaded) { work.save_history(loaded, latest, edit report) }
   for market in markets {
     for name, product in work.catalog.products {
       work.restock(market, name, product, edit report) catch e {
