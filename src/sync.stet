@@ -141,12 +141,13 @@ pub fn run(folders: Folders, day: Date, edit report: Report) {
   // The tables are read after the wait for the lock, or an old plan could undo a newer one.
   _lock = root.lock()
   catalog = tables.load(folders.tables)
-  past: History? = history.load(root) catch e {
+  var is_history_loaded = true
+  remembered = history.load(root) catch e {
     report.problem("can't load the history: {e}")
-    none
+    is_history_loaded = false
+    History {}
   }
 
-  remembered = past else History {}
   current = master.survey(folders.master, edit report) catch e {
     if remembered.pictures.is_empty() { fail e }  // No picture could be recognized.
     report.problem("can't list {e.unquoted()}")
@@ -163,7 +164,7 @@ pub fn run(folders: Folders, day: Date, edit report: Report) {
     work.withdraw(market, edit report) catch e { report.problem("can't list {e.unquoted()}") }
   }
 
-  if past is some(loaded) { work.save_history(loaded, latest, edit report) }
+  if is_history_loaded { work.save_history(remembered, latest, edit report) }
   for market in markets {
     for name, product in work.catalog.products {
       work.restock(market, name, product, edit report) catch e {
