@@ -42,9 +42,7 @@ pub fn set_aside(root: io.Folder, market: Str, file: Found) -> Text {
 // disk of its own, so that a rename can put them in place.
 pub const staging = ".seasons-incoming"
 
-pub fn clear_staging(root: io.Folder, market: Str) {
-  root.remove_tree("{market}/{staging}", durable: false)
-}
+pub fn clear_staging(root: io.Folder, market: Str) { root.remove_tree("{market}/{staging}") }
 
 // Fails unless the copy has the expected fingerprint, since a later hunt wouldn't recognize it.
 pub fn stage(

@@ -1,8 +1,8 @@
 // These tests run the real main on a simulated machine, where it's 09:00 UTC on 1 March 2027.
 import file_details
 import server/scenarios {
-  CommandResult, check_concurrent, main_host, move_clock, read_file, remove_file, run_command,
-  set_disk_fault, write_file,
+  CommandResult, becomes_true, check_concurrent, main_host, move_clock, power_loss, read_file,
+  remove_file, run_command, set_disk_fault, start_command, wait, write_file,
 }
 
 // The coat launches with the beach shoot, whose front expires first. Japan has only the studio's.
@@ -307,5 +307,126 @@ test "a damaged history stops copies but not removals, and isn't written over" w
     result = run_sync()
     expect result.exit_code == 1 and result.stderr.contains("is damaged")
     expect shown("uk") == "" and read_file("markets/.seasons/history") == "garbage"
+  })
+}
+
+test "whatever fails during a change of shoot, sets don't mix and the next run finishes"
+    with scenarios {
+  with_shop(() => {
+    write_file("tables/launches.csv", launch_table.replace("2027-03-05", "2028-01-01"))
+    _ = run_sync()
+    write_file("markets/uk/hero.jpg", "beach front")
+    write_file("markets/uk/coat/back.png", "an edit")
+    skip_days(10)
+
+    exit_code = simulate(except: [:clock_jump], () => run_sync().exit_code)
+    power_loss()
+    views = contents("markets/uk/coat").filter(view => view != "an edit")
+    expect [beach_set, studio_set].any(set => views.all(view => set.split_text(", ").has(view)))
+    expect contents("markets").has("an edit")
+    if exit_code == 0 { expect shown("uk") == studio_set }
+
+    expect run_sync().exit_code == 0
+    power_loss()
+    expect shown("uk") == studio_set and contents("markets").has("an edit")
+  })
+}
+
+test "every market's expired pictures are gone before the first copy begins" with scenarios {
+  with_shop(() => {
+    _ = run_sync()
+    skip_days(10)
+    set_disk_fault(:slow(1s))
+    process = start_command("sync {folders}")
+    expect becomes_true(1m, () => shown("jp") != "")
+    expect shown("uk") == "beach back"
+
+    set_disk_fault(:ok)
+    expect process.wait_for_exit(1m) == 0
+  })
+}
+
+type Day = Int where 1 <= it <= 6
+type Shoot = beach | studio
+type View = front | back
+type Market = uk | jp
+
+data Photo { shoot: Shoot, view: View }
+data Right { photo: Photo, market: Market?, first: Day, extra_days: Day }
+
+fn Photo.path(self) -> Text { "coat/{@shoot.name}/{@view.name}.jpg" }
+fn Photo.contents(self) -> Text { "{@shoot.name} {@view.name}" }
+
+// A model of the spec, which shares nothing with the program.
+data Season { rights: List<Right>, uk_launch: Day, jp_launch: Day }
+
+fn Season.launch(self, market: Market) -> Int {
+  if market is :uk { @uk_launch } else { @jp_launch }
+}
+
+fn Season.allows(self, photo: Photo, market: Market, day: Int) -> Bool {
+  @launch(market) <= day and @rights.any(right => {
+    right.photo == photo
+      and (right.market else market) == market
+      and right.first <= day <= right.first + right.extra_days
+  })
+}
+
+fn Season.shoot(self, market: Market, day: Int) -> Shoot? {
+  @rights
+    .map(right => right.photo.shoot)
+    .first_where(shoot => View.all.all(view => @allows(Photo { shoot, view }, market, day)))
+}
+
+fn Season.write_tables(self) {
+  rows = @rights.map(right => {
+    last = (right.first + right.extra_days).zero_pad(2)
+    "{right.photo.path()},{right.market?.name else "*"},2027-03-0{right.first},2027-03-{last}\n"
+  })
+
+  write_file("tables/rights.csv", "picture,markets,from,until\n{rows.join("")}")
+  launches = Market.all.map(market => "coat,{market.name},2027-03-0{@launch(market)},front back\n")
+  write_file("tables/launches.csv", "product,market,launch,views\n{launches.join("")}")
+}
+
+test "day by day, the folders and the calendar match the model" (
+  terms: [(Day, Day); 4],
+  more_rights: List<Right>,
+  uk_launch: Day,
+  jp_launch: Day,
+  banner: Photo,
+) with scenarios {
+  // Every photo has rights at some time, so that complete sets are common.
+  photos = Shoot.all.flat_map(shoot => View.all.map(view => Photo { shoot, view }))
+  var rights = copy more_rights
+  for at, (first, extra_days) in terms {
+    rights.push(Right { photo: photos[at], market: none, first, extra_days })
+  }
+
+  season = Season { rights, uk_launch, jp_launch }
+
+  with_shop(() => {
+    for photo in photos { write_file("master/{photo.path()}", photo.contents()) }
+    season.write_tables()
+    for day in 1..=9 {
+      for market in Market.all {
+        write_file("markets/{market.name}/ads/hero", banner.contents())
+      }
+
+      expect run_sync() is CommandResult { exit_code: 0, stderr: "", .. }
+      forecast = run_calendar("--days 1").stdout
+      gaps = forecast.cut_text("Days with no pictures").1 else panic("the calendar lists gaps")
+
+      for market in Market.all {
+        shoot = season.shoot(market, day)
+        views = if shoot is some(chosen) { "{chosen.name} back, {chosen.name} front" } else { "" }
+        expect shown("{market.name}/coat") == views
+        expect (shown("{market.name}/ads") != "") == season.allows(banner, market, day)
+        expect gaps.contains("{market.name}  coat")
+          == (shoot is none and season.launch(market) <= day)
+      }
+
+      skip_days(1)
+    }
   })
 }
