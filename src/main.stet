@@ -3,14 +3,12 @@
 import cli
 import error
 import io
-import system
 import time { Date }
-import zone
 import ./calendar
 import ./master
 import ./report { Report }
 import ./sync
-import ./tables
+import ./tables { Tables }
 
 // Keeps each market's product pictures in step with launch dates and usage rights.
 type Command =
@@ -46,11 +44,9 @@ Outlook is cli.Cli {
   tables as "--tables FOLDER", master as "--master FOLDER", from as "--from DATE"
 }
 
-fn today() -> Date { zone.local(system.time_zone()).to_local(Clock.now()).date }
-
 fn show_calendar(outlook: Outlook, edit report: Report) {
-  catalog = tables.load(outlook.tables.path())
-  first = outlook.from else today()
+  Tables { catalog, clocks } = tables.load(outlook.tables.path())
+  first = outlook.from else clocks.earliest_day(Clock.now())
   last = first.plus_days(outlook.days - 1) else fail error.other("--days goes past the year 9999")
   pictures = master.list_pictures(io.Folder.open_to_read(outlook.master.path()), edit report)
   io.with_stdout(add => add(calendar.render(catalog, Set.of(pictures), first, last)))
@@ -58,7 +54,7 @@ fn show_calendar(outlook: Outlook, edit report: Report) {
 
 fn run(command: Command, edit report: Report) {
   match command {
-    :sync(shop) => sync.run(shop.folders(), today(), edit report)
+    :sync(shop) => sync.run(shop.folders(), edit report)
     :calendar(outlook) => show_calendar(outlook, edit report)
   }
 }

@@ -430,3 +430,30 @@ test "day by day, the folders and the calendar match the model" (
     }
   })
 }
+
+test "a market's day is that of its own time zone" with scenarios {
+  with_shop(() => {
+    write_file("tables/zones.csv", "market,zone\njp,Asia/Tokyo\n")
+    skip_days(19)
+    move_clock(5h + 59m)  // In Tokyo, the studio set has a minute left.
+    expect run_sync().exit_code == 0 and shown("jp") == studio_set
+
+    move_clock(1m)
+    expect run_sync().exit_code == 0 and shown("jp") == "" and shown("uk") == studio_set
+
+    write_file("tables/zones.csv", "market,zone\n{each("jp,Tokyo", "jp,UTC\njp,UTC")}")
+    expect run_sync().exit_code == 2
+  })
+}
+
+test "a set that expires while it's being copied never appears" with scenarios {
+  with_shop(() => {
+    _ = run_sync()
+    skip_days(19)
+    move_clock(15h - 30s)
+    set_disk_fault(:slow(10s))
+    result = run_sync()
+    expect result.exit_code == 0 and not result.stdout.contains("add ")
+    expect shown("uk") == "" and shown("jp") == ""
+  })
+}

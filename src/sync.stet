@@ -12,17 +12,28 @@ import ./report { Report, announce }
 import ./rights { Catalog, Product, is_launched, is_licensed }
 import ./sets { PictureSet }
 import ./survey { Found }
-import ./tables
+import ./tables { Tables }
 
 pub data Folders { tables: Path, master: Path, markets: Path }
 
 type Run {
   root: io.Folder,
   master: Path,
-  catalog: Catalog,
+  tables: Tables,
   index: Index,
-  day: Date,
+  began: Moment,
   is_history_saved: Bool = false,
+}
+
+fn Run.day_in(self, market: Str) -> Date { @tables.clocks.day_in(market, @began) }
+
+data NewDay {}
+
+// A long run mustn't go on by yesterday's rights.
+fn Run.check_day(self) {
+  if @tables.clocks.next_midnight(Clock.now()) != @tables.clocks.next_midnight(@began) {
+    fail NewDay {}
+  }
 }
 
 data Unrecorded {}
@@ -53,7 +64,8 @@ fn Run.clear_staging(self, market: Str, edit report: Report) {
 fn Run.withdraw(self, market: Str, edit report: Report) {
   @clear_staging(market, edit report)
   for file in survey.of_market(@root, market, @index, edit report) {
-    objection = decisions.objection(file, @catalog, @index, market, @day) else continue
+    objection =
+      decisions.objection(file, @tables.catalog, @index, market, @day_in(market)) else continue
     @try_to_take_out(market, file, objection.wording(), edit report)
   }
 }
@@ -77,6 +89,7 @@ fn Run.stage(self, market: Str, picture: Picture) {
 fn Run.install(self, market: Str, product: Str, showing: [Found], set: PictureSet) {
   refit = decisions.refit(showing, set)
   for picture in refit.lacking { @stage(market, picture) }
+  @check_day()
   for file in refit.surplus {
     @take_out(market, file, "making way for the {set.shoot} set")
   }
@@ -106,14 +119,16 @@ fn Run.make_do(self, market: Str, showing: [Found], set: PictureSet, edit report
 fn Run.restock(self, market: Str, name: Str, product: Product, edit report: Report) {
   // A picture is copied in only when both its launch date and its rights allow it.
   claim before changes.stage(_, target, picture, _, _) {
-    is_launched(product, target, @day) and is_licensed(product, picture, target, @day)
+    is_launched(product, target, @day_in(target))
+      and is_licensed(product, picture, target, @day_in(target))
   }
 
   var showing = survey.of_product(@root, market, name, @index, edit report)
-  for set in sets.usable_sets(product, market, @day) {
+  for set in sets.usable_sets(product, market, @day_in(market)) {
     @install(market, name, showing, set) catch e {
-      report.problem("can't give {market}/{name} the {set.shoot} set: {e}")
       @clear_staging(market, edit report)
+      if e is NewDay(_) { fail NewDay {} }
+      report.problem("can't give {market}/{name} the {set.shoot} set: {e}")
       showing = survey.of_product(@root, market, name, @index, edit report)
       if not @make_do(market, showing, set, edit report) { continue }
     }
@@ -126,6 +141,22 @@ fn Run.restock(self, market: Str, name: Str, product: Product, edit report: Repo
   }
 }
 
+fn Run.withdraw_all(self, markets: [Text], edit report: Report) {
+  for market in markets {
+    @withdraw(market, edit report) catch e { report.problem("can't list {e.unquoted()}") }
+  }
+}
+
+fn Run.restock_all(self, markets: [Text], edit report: Report) {
+  for market in markets {
+    for name, product in @tables.catalog.products {
+      @restock(market, name, product, edit report) catch io.Error(e) {
+        report.problem("can't update {market}/{name}: {e.unquoted()}")
+      }
+    }
+  }
+}
+
 // The hunt would take the masters themselves for copies.
 fn refuse_overlap(folders: Folders) {
   if io.is_within(folders.master, folders.markets)
@@ -134,13 +165,13 @@ fn refuse_overlap(folders: Folders) {
   }
 }
 
-pub fn run(folders: Folders, day: Date, edit report: Report) {
+fn update_markets(folders: Folders, edit report: Report) {
   refuse_overlap(folders)
   root = io.Folder.open_to_edit(folders.markets)
 
   // The tables are read after the wait for the lock, or an old plan could undo a newer one.
   _lock = root.lock()
-  catalog = tables.load(folders.tables)
+  loaded = tables.load(folders.tables)
   var is_history_loaded = true
   remembered = history.load(root) catch e {
     report.problem("can't load the history: {e}")
@@ -154,22 +185,25 @@ pub fn run(folders: Folders, day: Date, edit report: Report) {
     Map()
   }
 
-  index = Index.new(current, remembered.pictures, catalog)
-  latest = History { pictures: index.known, markets: catalog.markets().union(remembered.markets) }
-  var work = Run { root, master: folders.master, catalog, index, day }
+  index = Index.new(current, remembered.pictures, loaded.catalog)
+  latest = History {
+    pictures: index.known,
+    markets: loaded.catalog.markets().union(remembered.markets),
+  }
+
+  var work = Run { root, master: folders.master, tables: loaded, index, began: Clock.now() }
 
   // Every market's removals come before the first write, which could fail or hang.
   markets = latest.markets.keys().sorted()
-  for market in markets {
-    work.withdraw(market, edit report) catch e { report.problem("can't list {e.unquoted()}") }
-  }
-
+  work.withdraw_all(markets, edit report)
   if is_history_loaded { work.save_history(remembered, latest, edit report) }
-  for market in markets {
-    for name, product in work.catalog.products {
-      work.restock(market, name, product, edit report) catch e {
-        report.problem("can't update {market}/{name}: {e.unquoted()}")
-      }
-    }
+  work.restock_all(markets, edit report)
+  work.check_day()
+}
+
+pub fn run(folders: Folders, edit report: Report) {
+  loop {
+    update_markets(folders, edit report) catch NewDay(_) { continue }
+    return
   }
 }

@@ -4,8 +4,13 @@ import csv
 import io
 import system
 import time { Date }
+import tzdata
+import zone { Zone }
+import ./clocks { Clocks }
 import ./pictures { Picture, is_name }
 import ./rights { Catalog, Grant, Launch, Product, Territory }
+
+pub data Tables { catalog: Catalog, clocks: Clocks }
 
 pub data BadTable { message: Text }
 
@@ -119,6 +124,22 @@ pub fn parse(rights: Str, launches: Str) -> Catalog {
   catalog
 }
 
-pub fn load(folder: Path) -> Catalog {
-  parse(io.read_text("{folder}/rights.csv"), io.read_text("{folder}/launches.csv"))
+fn load_zones(folder: Path) -> Map<Text, Zone> {
+  var zones = Map<Text, Zone>()
+  text = io.read_text("{folder}/zones.csv") catch io.Error { reason: :missing, .. } { return zones }
+  each_row("zones.csv", text, ["market", "zone"], row => {
+    market = market_in(row)
+    if zones.has(market) { fail BadRow { message: "{market} already has a zone" } }
+    zones[market] =
+      tzdata.load(cell(row, "zone")) else fail bad_cell(row, "zone", "a name such as Asia/Tokyo")
+  })
+
+  zones
+}
+
+pub fn load(folder: Path) -> Tables {
+  Tables {
+    catalog: parse(io.read_text("{folder}/rights.csv"), io.read_text("{folder}/launches.csv")),
+    clocks: Clocks { machine: zone.local(system.time_zone()), by_market: load_zones(folder) },
+  }
 }
