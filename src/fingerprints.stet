@@ -14,7 +14,3 @@ pub fn read_through(file: io.File, pass_on: fn([u8]) fails io.Error) -> Fingerpr
 
   Fingerprint { size: hash.size(), digest: hash.digest() }
 }
-
-pub fn of_file(folder: io.Folder, path: Str) -> Fingerprint {
-  read_through(folder.open(path), _ => {})
-}

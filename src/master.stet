@@ -1,5 +1,6 @@
 // The master folder, which is only ever read.
 import io
+import ./cache { Cache }
 import ./fingerprints { Fingerprint }
 import ./pictures { Picture, is_name }
 import ./report { Report }
@@ -21,11 +22,11 @@ pub fn list_pictures(folder: io.Folder, edit report: Report) -> List<Picture> {
 }
 
 // Returns the fingerprint of every picture that can be read.
-pub fn survey(top: Path, edit report: Report) -> Map<Picture, Fingerprint> {
+pub fn survey(top: Path, edit cache: Cache, edit report: Report) -> Map<Picture, Fingerprint> {
   folder = io.Folder.open_to_read(top)
   var found = Map<Picture, Fingerprint>()
   for picture in list_pictures(folder, edit report) {
-    found[picture] = fingerprints.of_file(folder, picture.master_path()) catch e {
+    found[picture] = cache.fingerprint(folder, picture.master_path()) catch e {
       report.problem("can't read {e.unquoted()}")
       continue
     }

@@ -1,6 +1,6 @@
 // Finds out what's in a market's folder, without changing it or following any link.
 import io
-import ./fingerprints
+import ./cache { Cache }
 import ./index { Index }
 import ./pictures { Picture }
 import ./report { Report, warn }
@@ -18,10 +18,11 @@ fn examine(
   path: Str,
   stat: io.Stat,
   index: Index,
+  edit cache: Cache,
   edit report: Report,
 ) -> Found {
   if stat.kind is not :file or not index.has_size(stat.size) { return Found { path, stat } }
-  fingerprint = fingerprints.of_file(root, "{market}/{path}") catch e {
+  fingerprint = cache.fingerprint(root, "{market}/{path}") catch e {
     report.problem("can't read {e.unquoted()}")
     return Found { path, stat }
   }
@@ -35,7 +36,13 @@ fn examine(
 }
 
 // Returns everything but the folders, at any depth.
-pub fn of_market(root: io.Folder, market: Str, index: Index, edit report: Report) -> List<Found> {
+pub fn of_market(
+  root: io.Folder,
+  market: Str,
+  index: Index,
+  edit cache: Cache,
+  edit report: Report,
+) -> List<Found> {
   if root.stat(market) is none { return [] }
   entries = root.walk(
     market,
@@ -49,7 +56,7 @@ pub fn of_market(root: io.Folder, market: Str, index: Index, edit report: Report
       warn("{market}/{entry.name} is a link, and what it leads to isn't checked")
     }
 
-    files.push(examine(root, market, entry.name, entry.stat, index, edit report))
+    files.push(examine(root, market, entry.name, entry.stat, index, edit cache, edit report))
   }
 
   files
@@ -62,13 +69,15 @@ pub fn of_product(
   market: Str,
   product: Str,
   index: Index,
+  edit cache: Cache,
   edit report: Report,
 ) -> List<Found> {
   entries = root.list("{market}/{product}") catch io.Error { reason: :missing, .. } { return [] }
   var files = List<Found>()
   for entry in entries {
     if entry.stat.kind is :folder { continue }
-    file = examine(root, market, "{product}/{entry.name}", entry.stat, index, edit report)
+    file =
+      examine(root, market, "{product}/{entry.name}", entry.stat, index, edit cache, edit report)
     if index.is_view_path(file.path) or file.pictures.any(picture => picture.product == product) {
       files.push(file)
     }

@@ -2,6 +2,7 @@
 import error
 import io
 import time { Date }
+import ./cache { Cache }
 import ./changes
 import ./decisions
 import ./history { History }
@@ -61,9 +62,9 @@ fn Run.clear_staging(self, market: Str, edit report: Report) {
 }
 
 // Takes out every file that the market may not show.
-fn Run.withdraw(self, market: Str, edit report: Report) {
+fn Run.withdraw(self, market: Str, edit cache: Cache, edit report: Report) {
   @clear_staging(market, edit report)
-  for file in survey.of_market(@root, market, @index, edit report) {
+  for file in survey.of_market(@root, market, @index, edit cache, edit report) {
     objection =
       decisions.objection(file, @tables.catalog, @index, market, @day_in(market)) else continue
     @try_to_take_out(market, file, objection.wording(), edit report)
@@ -116,20 +117,27 @@ fn Run.make_do(self, market: Str, showing: [Found], set: PictureSet, edit report
 }
 
 // Gives a product the first of its sets that can be put in place, or else no pictures.
-fn Run.restock(self, market: Str, name: Str, product: Product, edit report: Report) {
+fn Run.restock(
+  self,
+  market: Str,
+  name: Str,
+  product: Product,
+  edit cache: Cache,
+  edit report: Report,
+) {
   // A picture is copied in only when both its launch date and its rights allow it.
   claim before changes.stage(_, target, picture, _, _) {
     is_launched(product, target, @day_in(target))
       and is_licensed(product, picture, target, @day_in(target))
   }
 
-  var showing = survey.of_product(@root, market, name, @index, edit report)
+  var showing = survey.of_product(@root, market, name, @index, edit cache, edit report)
   for set in sets.usable_sets(product, market, @day_in(market)) {
     @install(market, name, showing, set) catch e {
       @clear_staging(market, edit report)
       if e is NewDay(_) { fail NewDay {} }
       report.problem("can't give {market}/{name} the {set.shoot} set: {e}")
-      showing = survey.of_product(@root, market, name, @index, edit report)
+      showing = survey.of_product(@root, market, name, @index, edit cache, edit report)
       if not @make_do(market, showing, set, edit report) { continue }
     }
 
@@ -141,16 +149,18 @@ fn Run.restock(self, market: Str, name: Str, product: Product, edit report: Repo
   }
 }
 
-fn Run.withdraw_all(self, markets: [Text], edit report: Report) {
+fn Run.withdraw_all(self, markets: [Text], edit cache: Cache, edit report: Report) {
   for market in markets {
-    @withdraw(market, edit report) catch e { report.problem("can't list {e.unquoted()}") }
+    @withdraw(market, edit cache, edit report) catch e {
+      report.problem("can't list {e.unquoted()}")
+    }
   }
 }
 
-fn Run.restock_all(self, markets: [Text], edit report: Report) {
+fn Run.restock_all(self, markets: [Text], edit cache: Cache, edit report: Report) {
   for market in markets {
     for name, product in @tables.catalog.products {
-      @restock(market, name, product, edit report) catch io.Error(e) {
+      @restock(market, name, product, edit cache, edit report) catch io.Error(e) {
         report.problem("can't update {market}/{name}: {e.unquoted()}")
       }
     }
@@ -179,7 +189,8 @@ fn update_markets(folders: Folders, edit report: Report) {
     History {}
   }
 
-  current = master.survey(folders.master, edit report) catch e {
+  var cache = Cache.load(root)
+  current = master.survey(folders.master, edit cache, edit report) catch e {
     if remembered.pictures.is_empty() { fail e }  // No picture could be recognized.
     report.problem("can't list {e.unquoted()}")
     Map()
@@ -195,9 +206,15 @@ fn update_markets(folders: Folders, edit report: Report) {
 
   // Every market's removals come before the first write, which could fail or hang.
   markets = latest.markets.keys().sorted()
-  work.withdraw_all(markets, edit report)
+  work.withdraw_all(markets, edit cache, edit report)
   if is_history_loaded { work.save_history(remembered, latest, edit report) }
-  work.restock_all(markets, edit report)
+  work.restock_all(markets, edit cache, edit report)
+
+  // Otherwise a moment without the master folder would mean reading all of it again.
+  if not work.index.current.is_empty() {
+    cache.save(work.root) catch e { report.problem("can't save {e.unquoted()}") }
+  }
+
   work.check_day()
 }
 
