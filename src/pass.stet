@@ -1,0 +1,185 @@
+// One pass over the markets' folders: first take out what may not be shown, and then restock.
+import io
+import time { Date }
+import ./cache { Cache }
+import ./changes
+import ./decisions
+import ./fingerprints { Fingerprint }
+import ./history { History }
+import ./index { Index }
+import ./master
+import ./pictures { Picture }
+import ./report { Report, announce }
+import ./rights { Product, is_launched, is_licensed }
+import ./sets { PictureSet }
+import ./survey { Found }
+import ./tables { Tables }
+
+pub type Pass {
+  root: read io.Folder,
+  master: Path,
+  tables: read Tables,
+  index: Index,
+  markets: List<Text>,
+  began: Moment,
+  is_history_saved: Bool = false,
+}
+
+pub fn Pass.new(
+  root: io.Folder,
+  master_folder: Path,
+  tables: Tables,
+  take current: Map<Picture, Fingerprint>,
+  remembered: History,
+) -> Pass {
+  Pass {
+    root,
+    master: master_folder,
+    tables,
+    index: Index.new(current, remembered.pictures, tables.catalog),
+    markets: tables.catalog.markets().union(remembered.markets).keys().sorted(),
+    began: Clock.now(),
+  }
+}
+
+fn Pass.day_in(self, market: Str) -> Date { @tables.clocks.day_in(market, @began) }
+
+pub data NewDay {}
+
+// A long run mustn't go on by yesterday's rights.
+pub fn Pass.check_day(self) {
+  if @tables.clocks.next_midnight(Clock.now()) != @tables.clocks.next_midnight(@began) {
+    fail NewDay {}
+  }
+}
+
+data Unrecorded {}
+
+Unrecorded is Shown {
+  fn text(self) -> LogLine { "nothing is copied until the history is saved" }
+}
+
+fn Pass.take_out(self, market: Str, file: Found, reason: Str) {
+  if file.pictures.is_empty() {
+    destination = changes.set_aside(@root, market, file)
+    announce("set aside {market}/{file.path} as {destination}: {reason}")
+  } else {
+    changes.remove(@root, market, file)
+    announce("remove {market}/{file.path}: {reason}")
+  }
+}
+
+fn Pass.try_to_take_out(self, market: Str, file: Found, reason: Str, edit report: Report) {
+  @take_out(market, file, reason) catch e { report.problem("can't remove {e.unquoted()}") }
+}
+
+fn Pass.clear_staging(self, market: Str, edit report: Report) {
+  changes.clear_staging(@root, market) catch e { report.problem("can't remove {e.unquoted()}") }
+}
+
+// Takes out every file that the market may not show.
+fn Pass.withdraw(self, market: Str, edit cache: Cache, edit report: Report) {
+  @clear_staging(market, edit report)
+  for file in survey.of_market(@root, market, @index, edit cache, edit report) {
+    objection =
+      decisions.objection(file, @tables.catalog, @index, market, @day_in(market)) else continue
+    @try_to_take_out(market, file, objection.wording(), edit report)
+  }
+}
+
+// This has to come before the first copy, so that every copy can be recognized later.
+pub fn Pass.save_history(edit self, remembered: History) {
+  history.save(@root, remembered, History { pictures: @index.known, markets: Set.of(@markets) })
+  @is_history_saved = true
+}
+
+fn Pass.stage(self, market: Str, picture: Picture) {
+  if not @is_history_saved { fail Unrecorded {} }
+  source = master.open_picture(@master, picture)
+
+  // If it opens but has no fingerprint, it was empty or out of reach when the run began.
+  expected = @index.current.get(picture) else fail source.error(:changed)
+  changes.stage(@root, market, picture, source, expected)
+}
+
+// The old set stays until the new one is safely on the disk, and is gone before any of the new one
+// appears. So shoots aren't mixed, wherever this is cut short.
+fn Pass.install(self, market: Str, product: Str, showing: [Found], set: PictureSet) {
+  refit = decisions.refit(showing, set)
+  for picture in refit.lacking { @stage(market, picture) }
+  @check_day()
+  for file in refit.surplus {
+    @take_out(market, file, "making way for the {set.shoot} set")
+  }
+
+  if refit.lacking.is_empty() { return }
+
+  changes.publish(@root, market, product, refit.lacking)
+  for picture in refit.lacking {
+    announce("add {market}/{picture.market_path()} from {picture.master_path()}")
+  }
+
+  changes.clear_staging(@root, market)
+}
+
+// Keeps a set whose views are all there, even as earlier versions. Returns false if any is missing.
+fn Pass.make_do(self, market: Str, showing: [Found], set: PictureSet, edit report: Report) -> Bool {
+  refit = decisions.refit(showing.map(file => Found { ..file, is_outdated: false }), set)
+  if not refit.lacking.is_empty() { return false }
+  for file in refit.surplus {
+    @try_to_take_out(market, file, "it isn't part of the {set.shoot} set", edit report)
+  }
+
+  true
+}
+
+// Gives a product the first of its sets that can be put in place, or else no pictures.
+fn Pass.restock(
+  self,
+  market: Str,
+  name: Str,
+  product: Product,
+  edit cache: Cache,
+  edit report: Report,
+) {
+  // A picture is copied in only when both its launch date and its rights allow it.
+  claim before changes.stage(_, target, picture, _, _) {
+    is_launched(product, target, @day_in(target))
+      and is_licensed(product, picture, target, @day_in(target))
+  }
+
+  var showing = survey.of_product(@root, market, name, @index, edit cache, edit report)
+  for set in sets.usable_sets(product, market, @day_in(market)) {
+    @install(market, name, showing, set) catch e {
+      @clear_staging(market, edit report)
+      if e is NewDay(_) { fail NewDay {} }
+      report.problem("can't give {market}/{name} the {set.shoot} set: {e}")
+      showing = survey.of_product(@root, market, name, @index, edit cache, edit report)
+      if not @make_do(market, showing, set, edit report) { continue }
+    }
+
+    return
+  }
+
+  for file in showing {
+    @try_to_take_out(market, file, "there's no complete set", edit report)
+  }
+}
+
+pub fn Pass.withdraw_all(self, edit cache: Cache, edit report: Report) {
+  for market in @markets {
+    @withdraw(market, edit cache, edit report) catch e {
+      report.problem("can't list {e.unquoted()}")
+    }
+  }
+}
+
+pub fn Pass.restock_all(self, edit cache: Cache, edit report: Report) {
+  for market in @markets {
+    for name, product in @tables.catalog.products {
+      @restock(market, name, product, edit cache, edit report) catch io.Error(e) {
+        report.problem("can't update {market}/{name}: {e.unquoted()}")
+      }
+    }
+  }
+}
