@@ -48,7 +48,8 @@ fn show_calendar(outlook: Outlook, edit report: Report) {
   Tables { catalog, clocks } = tables.load(outlook.tables.path())
   first = outlook.from else clocks.earliest_day(Clock.now())
   last = first.plus_days(outlook.days - 1) else fail error.other("--days goes past the year 9999")
-  pictures = master.list_pictures(io.Folder.open_to_read(outlook.master.path()), edit report)
+  folder = io.Folder.open_to_read(outlook.master.path())
+  pictures = master.list_pictures(folder, e => report.problem("can't list {e.unquoted()}"))
   io.with_stdout(add => add(calendar.render(catalog, Set.of(pictures), first, last)))
 }
 

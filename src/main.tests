@@ -457,3 +457,17 @@ test "a set that expires while it's being copied never appears" with scenarios {
     expect shown("uk") == "" and shown("jp") == ""
   })
 }
+
+test "a master folder that has hung doesn't hold up removals" with scenarios {
+  with_shop(() => {
+    _ = run_sync()
+    skip_days(10)
+    set_disk_fault(:stalled("master"))
+    process = start_command("sync {folders}")
+    wait(2m)
+    expect process.exit_code() is none and shown("uk") == "beach back"
+
+    set_disk_fault(:ok)
+    expect process.wait_for_exit(1m) == 0 and shown("uk") == studio_set
+  })
+}

@@ -3,7 +3,6 @@ import io
 import ./cache { Cache }
 import ./fingerprints { Fingerprint }
 import ./pictures { Picture, is_name }
-import ./report { Report }
 
 fn is_product_or_shoot(path: Str) -> Bool {
   names = path.split('/').list()
@@ -11,25 +10,27 @@ fn is_product_or_shoot(path: Str) -> Bool {
 }
 
 // An empty file isn't a picture, or every empty file in a market would pass for a copy of it.
-pub fn list_pictures(folder: io.Folder, edit report: Report) -> List<Picture> {
-  entries = folder.walk(
-    enter: is_product_or_shoot,
-    on_failure: (_, e) => report.problem("can't list {e.unquoted()}"),
-  )
-  entries
+pub fn list_pictures(folder: io.Folder, on_failure: fn(io.Error)) -> List<Picture> {
+  folder
+    .walk(enter: is_product_or_shoot, on_failure: (_, e) => on_failure(e))
     .filter(entry => entry.stat.kind is :file and entry.stat.size > 0)
     .filter_map(entry => Picture.parse(entry.name))
 }
 
-// Returns the fingerprint of every picture that can be read.
-pub fn survey(top: Path, edit cache: Cache, edit report: Report) -> Map<Picture, Fingerprint> {
+pub data Survey { pictures: Map<Picture, Fingerprint> = Map(), failures: List<io.Error> = [] }
+
+// Finds the fingerprint of every picture that can be read.
+pub fn survey(top: Path, edit cache: Cache) -> Survey {
   folder = io.Folder.open_to_read(top)
-  var found = Map<Picture, Fingerprint>()
-  for picture in list_pictures(folder, edit report) {
-    found[picture] = cache.fingerprint(folder, picture.master_path()) catch e {
-      report.problem("can't read {e.unquoted()}")
+  var found = Survey {}
+  for picture in list_pictures(folder, e => found.failures.push(e)) {
+    fingerprint = cache.fingerprint(folder, picture.master_path()) catch e {
+      if e.reason is :canceled { fail e }
+      found.failures.push(e)
       continue
     }
+
+    found.pictures[picture] = fingerprint
   }
 
   found

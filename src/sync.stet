@@ -1,14 +1,19 @@
 // Gathers the inputs under a lock, and brings the markets' folders up to date.
+import cores
 import error
 import io
+import tasks
 import ./cache { Cache }
 import ./history { History }
 import ./master
 import ./pass { NewDay, Pass }
-import ./report { Report }
+import ./report { Report, warn }
 import ./tables
 
 pub data Folders { tables: Path, master: Path, markets: Path }
+
+// How long removals wait for the master folder, before they go by the history alone.
+const master_patience = 1m
 
 // The hunt would take the masters themselves for copies.
 fn refuse_overlap(folders: Folders) {
@@ -18,8 +23,23 @@ fn refuse_overlap(folders: Folders) {
   }
 }
 
+// If the master folder has hung, or has a lot that's new, calls `on_delay` and then waits for it.
+fn survey_master(folders: Folders, edit cache: Cache, on_delay: fn(edit Cache)) -> master.Survey {
+  (found, updated) = tasks.limit_waits(master_patience, () => cores.without_blocking(() => {
+    refuse_overlap(folders)
+    var own_cache = copy cache
+    (master.survey(folders.master, edit own_cache), own_cache)
+  })) catch cores.Interrupted(_) {
+    on_delay(edit cache)
+    refuse_overlap(folders)
+    return master.survey(folders.master, edit cache)
+  }
+
+  cache = updated
+  found
+}
+
 fn update_markets(folders: Folders, edit report: Report) {
-  refuse_overlap(folders)
   root = io.Folder.open_to_edit(folders.markets)
 
   // The tables are read after the wait for the lock, or an old plan could undo a newer one.
@@ -33,14 +53,19 @@ fn update_markets(folders: Folders, edit report: Report) {
   }
 
   var cache = Cache.load(root)
-  current = master.survey(folders.master, edit cache, edit report) catch e {
+  masters = survey_master(folders, edit cache, (edit meanwhile) => {
+    if remembered.pictures.is_empty() { return }
+    warn("the master folder is slow, so removals are going ahead without it")
+    Pass.new(root, folders.master, loaded, Map(), remembered)
+      .withdraw_all(edit meanwhile, edit report)
+  }) catch io.Error(e) {
     if remembered.pictures.is_empty() { fail e }  // No picture could be recognized.
-    report.problem("can't list {e.unquoted()}")
-    Map()
+    master.Survey { failures: [e] }
   }
 
-  has_master = not current.is_empty()
-  var work = Pass.new(root, folders.master, loaded, current, remembered)
+  for e in masters.failures { report.problem("can't read {e.unquoted()}") }
+  has_master = not masters.pictures.is_empty()
+  var work = Pass.new(root, folders.master, loaded, masters.pictures, remembered)
 
   // Every market's removals come before the first write, which could fail or hang.
   work.withdraw_all(edit cache, edit report)
