@@ -21,6 +21,7 @@ data Shop {
   tables: cli.File,   // has rights.csv and launches.csv
   master: cli.File,   // has each picture as PRODUCT/SHOOT/VIEW.EXTENSION
   markets: cli.File,  // has a folder for each market
+  dry_run: Bool,      // print the changes without making them
 }
 
 Shop is cli.Cli {
@@ -55,7 +56,7 @@ fn show_calendar(outlook: Outlook, edit report: Report) {
 
 fn run(command: Command, edit report: Report) {
   match command {
-    :sync(shop) => sync.run(shop.folders(), edit report)
+    :sync(shop) => sync.run(shop.folders(), shop.dry_run, edit report)
     :calendar(outlook) => show_calendar(outlook, edit report)
   }
 }

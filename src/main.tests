@@ -471,3 +471,16 @@ test "a master folder that has hung doesn't hold up removals" with scenarios {
     expect process.wait_for_exit(1m) == 0 and shown("uk") == studio_set
   })
 }
+
+test "a dry run changes nothing, and prints what the real one then does" with scenarios {
+  with_shop(() => {
+    write_file("markets/uk/hero.jpg", "beach front")
+    for _ in 0..3 {
+      before = contents("markets")
+      preview = run_command("sync {folders} --dry-run")
+      expect preview.stdout != "" and contents("markets") == before
+      expect run_sync() == preview
+      skip_days(10)
+    }
+  })
+}

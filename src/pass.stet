@@ -59,13 +59,26 @@ Unrecorded is Shown {
   fn text(self) -> LogLine { "nothing is copied until the history is saved" }
 }
 
+fn announce_addition(market: Str, picture: Picture) {
+  announce("add {market}/{picture.market_path()} from {picture.master_path()}")
+}
+
+fn announce_removal(market: Str, file: Found, reason: Str) {
+  verb = if file.pictures.is_empty() { "set aside" } else { "remove" }
+  announce("{verb} {market}/{file.path}: {reason}")
+}
+
+fn making_way_for(set: PictureSet) -> Text { "making way for the {set.shoot} set" }
+
+const no_complete_set = "there's no complete set"
+
 fn Pass.take_out(self, market: Str, file: Found, reason: Str) {
   if file.pictures.is_empty() {
     destination = changes.set_aside(@root, market, file)
     announce("set aside {market}/{file.path} as {destination}: {reason}")
   } else {
     changes.remove(@root, market, file)
-    announce("remove {market}/{file.path}: {reason}")
+    announce_removal(market, file, reason)
   }
 }
 
@@ -77,12 +90,15 @@ fn Pass.clear_staging(self, market: Str, edit report: Report) {
   changes.clear_staging(@root, market) catch e { report.problem("can't remove {e.unquoted()}") }
 }
 
+fn Pass.objection(self, market: Str, file: Found) -> decisions.Objection? {
+  decisions.objection(file, @tables.catalog, @index, market, @day_in(market))
+}
+
 // Takes out every file that the market may not show.
 fn Pass.withdraw(self, market: Str, edit cache: Cache, edit report: Report) {
   @clear_staging(market, edit report)
   for file in survey.of_market(@root, market, @index, edit cache, edit report) {
-    objection =
-      decisions.objection(file, @tables.catalog, @index, market, @day_in(market)) else continue
+    objection = @objection(market, file) else continue
     @try_to_take_out(market, file, objection.wording(), edit report)
   }
 }
@@ -108,16 +124,12 @@ fn Pass.install(self, market: Str, product: Str, showing: [Found], set: PictureS
   refit = decisions.refit(showing, set)
   for picture in refit.lacking { @stage(market, picture) }
   @check_day()
-  for file in refit.surplus {
-    @take_out(market, file, "making way for the {set.shoot} set")
-  }
+  for file in refit.surplus { @take_out(market, file, making_way_for(set)) }
 
   if refit.lacking.is_empty() { return }
 
   changes.publish(@root, market, product, refit.lacking)
-  for picture in refit.lacking {
-    announce("add {market}/{picture.market_path()} from {picture.master_path()}")
-  }
+  for picture in refit.lacking { announce_addition(market, picture) }
 
   changes.clear_staging(@root, market)
 }
@@ -127,7 +139,7 @@ fn Pass.make_do(self, market: Str, showing: [Found], set: PictureSet, edit repor
   refit = decisions.refit(showing.map(file => Found { ..file, is_outdated: false }), set)
   if not refit.lacking.is_empty() { return false }
   for file in refit.surplus {
-    @try_to_take_out(market, file, "it isn't part of the {set.shoot} set", edit report)
+    @try_to_take_out(market, file, making_way_for(set), edit report)
   }
 
   true
@@ -161,9 +173,7 @@ fn Pass.restock(
     return
   }
 
-  for file in showing {
-    @try_to_take_out(market, file, "there's no complete set", edit report)
-  }
+  for file in showing { @try_to_take_out(market, file, no_complete_set, edit report) }
 }
 
 pub fn Pass.withdraw_all(self, edit cache: Cache, edit report: Report) {
@@ -180,6 +190,37 @@ pub fn Pass.restock_all(self, edit cache: Cache, edit report: Report) {
       @restock(market, name, product, edit cache, edit report) catch io.Error(e) {
         report.problem("can't update {market}/{name}: {e.unquoted()}")
       }
+    }
+  }
+}
+
+fn Pass.preview_restock(self, market: Str, product: Product, showing: [Found]) {
+  for set in sets.usable_sets(product, market, @day_in(market)) {
+    refit = decisions.refit(showing, set)
+    if not refit.lacking.all(picture => @index.current.has(picture)) { continue }
+    for file in refit.surplus { announce_removal(market, file, making_way_for(set)) }
+    for picture in refit.lacking { announce_addition(market, picture) }
+    return
+  }
+
+  for file in showing { announce_removal(market, file, no_complete_set) }
+}
+
+// Prints the changes that a pass would make, if none of them failed.
+pub fn Pass.preview(self, edit cache: Cache, edit report: Report) {
+  claim never uses files except [files.read]
+
+  for market in @markets {
+    for file in survey.of_market(@root, market, @index, edit cache, edit report) {
+      objection = @objection(market, file) else continue
+      announce_removal(market, file, objection.wording())
+    }
+  }
+
+  for market in @markets {
+    for name, product in @tables.catalog.products {
+      found = survey.of_product(@root, market, name, @index, edit cache, edit report)
+      @preview_restock(market, product, found.filter(file => @objection(market, file) is none))
     }
   }
 }

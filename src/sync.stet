@@ -39,7 +39,10 @@ fn survey_master(folders: Folders, edit cache: Cache, on_delay: fn(edit Cache)) 
   found
 }
 
-fn update_markets(folders: Folders, edit report: Report) {
+fn update_markets(folders: Folders, is_dry_run: Bool, edit report: Report) {
+  // Every market's removals come before the first copy, which could fail or hang.
+  claim before Pass.restock_all(_, _, _) { Pass.withdraw_all returned _ }
+
   root = io.Folder.open_to_edit(folders.markets)
 
   // The tables are read after the wait for the lock, or an old plan could undo a newer one.
@@ -54,7 +57,7 @@ fn update_markets(folders: Folders, edit report: Report) {
 
   var cache = Cache.load(root)
   masters = survey_master(folders, edit cache, (edit meanwhile) => {
-    if remembered.pictures.is_empty() { return }
+    if is_dry_run or remembered.pictures.is_empty() { return }
     warn("the master folder is slow, so removals are going ahead without it")
     Pass.new(root, folders.master, loaded, Map(), remembered)
       .withdraw_all(edit meanwhile, edit report)
@@ -66,8 +69,8 @@ fn update_markets(folders: Folders, edit report: Report) {
   for e in masters.failures { report.problem("can't read {e.unquoted()}") }
   has_master = not masters.pictures.is_empty()
   var work = Pass.new(root, folders.master, loaded, masters.pictures, remembered)
+  if is_dry_run { return work.preview(edit cache, edit report) }
 
-  // Every market's removals come before the first write, which could fail or hang.
   work.withdraw_all(edit cache, edit report)
   if is_history_loaded {
     work.save_history(remembered) catch e { report.problem("can't save {e.unquoted()}") }
@@ -83,9 +86,9 @@ fn update_markets(folders: Folders, edit report: Report) {
   work.check_day()
 }
 
-pub fn run(folders: Folders, edit report: Report) {
+pub fn run(folders: Folders, is_dry_run: Bool, edit report: Report) {
   loop {
-    update_markets(folders, edit report) catch NewDay(_) { continue }
+    update_markets(folders, is_dry_run, edit report) catch NewDay(_) { continue }
     return
   }
 }
