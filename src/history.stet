@@ -9,7 +9,7 @@ pub data History { pictures: Map<Fingerprint, List<Picture>> = Map(), markets: S
 
 History is Bytes { is_saved = true }
 
-const folder = ".seasons"
+pub const state_folder = ".seasons"
 const path = ".seasons/history"
 
 pub data Damaged { file: Text }
@@ -24,11 +24,11 @@ pub fn load(root: io.Folder) -> History {
 }
 
 pub fn save(root: io.Folder, loaded: History, latest: History) {
-  root.make_folders(folder)
+  root.make_folders(state_folder)
 
   // The run that wrote it may have been killed before it could sync.
   if latest == loaded and root.exists(path) {
-    root.sync(folder)
+    root.sync(state_folder)
   } else {
     root.save(path, bytes.encode(latest))
   }

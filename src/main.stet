@@ -3,36 +3,45 @@
 import cli
 import error
 import io
+import sockets
 import time { Date }
 import ./calendar
 import ./master
 import ./report { Report }
 import ./sync
 import ./tables { Tables }
+import ./watch
 
 // Keeps each market's product pictures in step with launch dates and usage rights.
 type Command =
-  | sync(Shop)         // bring the markets' folders up to date
-  | calendar(Outlook)  // show upcoming changes, and days when a product will have no pictures
+  | sync(SyncOptions)          // bring the markets' folders up to date
+  | watch(WatchOptions)        // keep them up to date, until stopped
+  | calendar(CalendarOptions)  // show upcoming changes, and days with no pictures
 
 Command is cli.Cli
 
-data Shop {
+data SyncOptions {
   tables: cli.File,   // has rights.csv and launches.csv
   master: cli.File,   // has each picture as PRODUCT/SHOOT/VIEW.EXTENSION
   markets: cli.File,  // has a folder for each market
   dry_run: Bool,      // print the changes without making them
 }
 
-Shop is cli.Cli {
+SyncOptions is cli.Cli {
   tables as "--tables FOLDER", master as "--master FOLDER", markets as "--markets FOLDER"
 }
 
-fn Shop.folders(self) -> sync.Folders {
-  sync.Folders { tables: @tables.path(), master: @master.path(), markets: @markets.path() }
+data WatchOptions {
+  tables: cli.File,   // has rights.csv and launches.csv
+  master: cli.File,   // has each picture as PRODUCT/SHOOT/VIEW.EXTENSION
+  markets: cli.File,  // has a folder for each market
 }
 
-data Outlook {
+WatchOptions is cli.Cli {
+  tables as "--tables FOLDER", master as "--master FOLDER", markets as "--markets FOLDER"
+}
+
+data CalendarOptions {
   tables: cli.File,     // has rights.csv and launches.csv
   master: cli.File,     // has each picture as PRODUCT/SHOOT/VIEW.EXTENSION
   from: Date?,          // the first day to show, if not today
@@ -41,23 +50,49 @@ data Outlook {
 
 type DayCount = Int where it >= 1
 
-Outlook is cli.Cli {
+CalendarOptions is cli.Cli {
   tables as "--tables FOLDER", master as "--master FOLDER", from as "--from DATE"
 }
 
-fn show_calendar(outlook: Outlook, edit report: Report) {
-  Tables { catalog, clocks } = tables.load(outlook.tables.path())
-  first = outlook.from else clocks.earliest_day(Clock.now())
-  last = first.plus_days(outlook.days - 1) else fail error.other("--days goes past the year 9999")
-  folder = io.Folder.open_to_read(outlook.master.path())
+fn show_calendar(options: CalendarOptions, edit report: Report) {
+  Tables { catalog, clocks } = tables.load(options.tables.path())
+  first = options.from else clocks.earliest_day(Clock.now())
+  last = first.plus_days(options.days - 1) else fail error.other("--days goes past the year 9999")
+  folder = io.Folder.open_to_read(options.master.path())
   pictures = master.list_pictures(folder, e => report.problem("can't list {e.unquoted()}"))
   io.with_stdout(add => add(calendar.render(catalog, Set.of(pictures), first, last)))
 }
 
+fn sync_once(options: SyncOptions, edit report: Report) {
+  folders = sync.Folders {
+    tables: options.tables.path(),
+    master: options.master.path(),
+    markets: options.markets.path(),
+  }
+
+  var last_good: Tables? = none
+  sync.run(folders, options.dry_run, edit last_good, edit report)
+}
+
+// How long a run may go on after SIGTERM. It's safe to cut one short, since the next finishes it.
+const shutdown_grace = 30s
+
+fn watch_until_stopped(options: WatchOptions) {
+  folders = sync.Folders {
+    tables: options.tables.path(),
+    master: options.master.path(),
+    markets: options.markets.path(),
+  }
+
+  (_, received) = sockets.until_signal([:term], shutdown_grace, () => watch.run(folders))
+  if received is some(signal) { Signals.exit_with_signal(signal) }
+}
+
 fn run(command: Command, edit report: Report) {
   match command {
-    :sync(shop) => sync.run(shop.folders(), shop.dry_run, edit report)
-    :calendar(outlook) => show_calendar(outlook, edit report)
+    :sync(options) => sync_once(options, edit report)
+    :watch(options) => watch_until_stopped(options)
+    :calendar(options) => show_calendar(options, edit report)
   }
 }
 

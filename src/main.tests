@@ -484,3 +484,52 @@ test "a dry run changes nothing, and prints what the real one then does" with sc
     }
   })
 }
+
+test "watch acts on new files, new rights and midnight" with scenarios {
+  with_shop(() => {
+    process = start_command("watch {folders}")
+    wait(10s)
+    expect shown("uk") == beach_set
+
+    write_file("markets/jp/ads/hero.jpg", "beach front")
+    expect becomes_true(10s, () => shown("jp") == "")
+    write_file("master/coat/beach/front.jpg", "retouched")
+    expect becomes_true(10s, () => shown("uk") == "beach back, retouched")
+    write_file("tables/rights.csv", rights_table.replace("2027-03-10", "2027-02-28"))
+    expect becomes_true(10s, () => shown("uk") == studio_set)
+
+    skip_days(3)
+    move_clock(15h - 3m)
+    wait(2m)
+    expect shown("jp") == ""
+    wait(1m)
+    expect shown("jp") == studio_set
+
+    process.signal(:term)
+    expect process.wait_for_exit(1s) == 143 and process.stderr() == ""
+  })
+}
+
+test "watch goes by the last good tables while one has a mistake, but won't start on it"
+    with scenarios {
+  with_shop(() => {
+    process = start_command("watch {folders}")
+    wait(10s)
+    write_file("tables/rights.csv", "")
+    skip_days(10)
+    wait(2m)
+    expect shown("uk") == studio_set and process.stderr().contains("rights.csv has no column")
+    expect run_command("watch {folders}").exit_code == 2
+    process.signal(:kill)
+  })
+}
+
+test "SIGTERM lets watch finish the set that it's copying" with scenarios {
+  with_shop(() => {
+    set_disk_fault(:slow(1s))
+    process = start_command("watch {folders}")
+    expect becomes_true(1m, () => shown("uk") != "")
+    process.signal(:term)
+    expect process.wait_for_exit(1m) == 143 and shown("uk/coat") == beach_set
+  })
+}

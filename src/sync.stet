@@ -8,7 +8,7 @@ import ./history { History }
 import ./master
 import ./pass { NewDay, Pass }
 import ./report { Report, warn }
-import ./tables
+import ./tables { Tables }
 
 pub data Folders { tables: Path, master: Path, markets: Path }
 
@@ -39,7 +39,20 @@ fn survey_master(folders: Folders, edit cache: Cache, on_delay: fn(edit Cache)) 
   found
 }
 
-fn update_markets(folders: Folders, is_dry_run: Bool, edit report: Report) {
+// A mistake in a table mustn't stop pictures from expiring, if an earlier run had good tables.
+fn reload_tables(folder: Path, edit last_good: Tables?, edit report: Report) {
+  last_good = tables.load(folder) catch e {
+    if last_good is none { fail e }
+    return report.problem("{e}, so the tables are being used as they last were")
+  }
+}
+
+fn update_markets(
+  folders: Folders,
+  is_dry_run: Bool,
+  edit last_good: Tables?,
+  edit report: Report,
+) {
   // Every market's removals come before the first copy, which could fail or hang.
   claim before Pass.restock_all(_, _, _) { Pass.withdraw_all returned _ }
 
@@ -47,7 +60,9 @@ fn update_markets(folders: Folders, is_dry_run: Bool, edit report: Report) {
 
   // The tables are read after the wait for the lock, or an old plan could undo a newer one.
   _lock = root.lock()
-  loaded = tables.load(folders.tables)
+  reload_tables(folders.tables, edit last_good, edit report)
+  loaded = last_good else panic("reloading leaves some tables, or fails")
+
   var is_history_loaded = true
   remembered = history.load(root) catch e {
     report.problem("can't load the history: {e}")
@@ -86,9 +101,9 @@ fn update_markets(folders: Folders, is_dry_run: Bool, edit report: Report) {
   work.check_day()
 }
 
-pub fn run(folders: Folders, is_dry_run: Bool, edit report: Report) {
+pub fn run(folders: Folders, is_dry_run: Bool, edit last_good: Tables?, edit report: Report) {
   loop {
-    update_markets(folders, is_dry_run, edit report) catch NewDay(_) { continue }
+    update_markets(folders, is_dry_run, edit last_good, edit report) catch NewDay(_) { continue }
     return
   }
 }

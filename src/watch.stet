@@ -1,0 +1,81 @@
+// Keeps running, and syncs at each market's midnight and whenever a file changes.
+import clock
+import file_watch
+import queue
+import tasks
+import ./changes
+import ./history
+import ./report { Report, warn }
+import ./sync { Folders }
+import ./tables { Tables }
+
+// The kernel doesn't report another machine's changes to a network disk, or that a full disk has
+// room again.
+const recheck_interval = 5m
+
+// An upload is many changes, so a run waits for a pause in them, though not forever.
+const quiet_time = 2s
+const max_settling_time = 1m
+
+fn report_changes(folder: Path, suffix: Str, on_change: fn()) {
+  var watch = file_watch.watch_tree(folder, [history.state_folder, changes.staging])
+  on_change()  // Something may have changed before the watch began.
+  while watch.next() is some(events) {
+    if events.any(event => event.name.is_empty() or event.name.ends_with(suffix)) { on_change() }
+  }
+}
+
+// Calls `on_change` when a name with this suffix changes, even after the folder has been replaced.
+fn follow(folder: Path, suffix: Str, on_change: fn()) {
+  loop {
+    report_changes(folder, suffix, on_change) catch e { warn("can't watch {e.unquoted()}") }
+    if tasks.sleep(recheck_interval) is not :woke { return }
+  }
+}
+
+fn wait_for_work(deadline: Moment, next_change: fn() -> Bool) {
+  (has_changed, _) = tasks.race(next_change, () => clock.sleep_until(deadline))
+  if not has_changed { return }
+  tasks.limit_waits(max_settling_time, () => {
+    while tasks.limit_waits(quiet_time, next_change) {}
+  })
+}
+
+fn keep_in_step(folders: Folders, next_change: fn() -> Bool) {
+  var last_good: Tables? = none, is_first_run = true
+  while not tasks.is_canceled() {
+    began = Clock.now()
+    var report = Report.new()
+
+    // A shutdown lets the run finish, so that no product is left with half a set.
+    tasks.uncanceled(
+      forever,
+      () => sync.run(folders, is_dry_run: false, edit last_good, edit report),
+    ) catch e {
+      if is_first_run { fail e }  // It's probably a mistake in the options.
+      warn("{e}")
+    }
+
+    is_first_run = false
+    midnight = last_good?.clocks.next_midnight(began) else panic("the first run loaded the tables")
+    wait_for_work(min(midnight, Clock.now() + recheck_interval), next_change)
+  }
+}
+
+// Runs until it's canceled.
+pub fn run(folders: Folders) {
+  // The tables' folder may have other files in it, such as this program's log.
+  places: List<(Path, Text)> = [
+    (folders.tables, ".csv"),
+    (folders.master, ""),
+    (folders.markets, ""),
+  ]
+  queue.Queue<Bool>.new(1).with_handle(
+    pending => tasks.cancel_when(
+      () => keep_in_step(folders, () => queue.pop(pending) is :ok(_)),
+      () => tasks.each_index(places.size, at => {
+        follow(places[at].0, places[at].1, () => { _ = queue.try_put(pending, true) })
+      }),
+    )
+  )
+}
