@@ -3,6 +3,7 @@
 import csv
 import io
 import system
+import tasks
 import time { Date }
 import tzdata
 import zone { Zone }
@@ -124,9 +125,22 @@ pub fn parse(rights: Str, launches: Str) -> Catalog {
   catalog
 }
 
+const max_wait_for_writer = 1m
+
+// Half an export would look like a table whose other rows had been deleted. But a spreadsheet may
+// hold its file open for days, so the wait has to end.
+fn read_table(path: Path) -> Text {
+  deadline = Clock.monotonic() + max_wait_for_writer
+  while io.is_open_for_writing(path) == true and Clock.monotonic() < deadline {
+    if tasks.sleep(100ms) is not :woke { fail io.error(path, :canceled) }
+  }
+
+  io.read_text(path)
+}
+
 fn load_zones(folder: Path) -> Map<Text, Zone> {
   var zones = Map<Text, Zone>()
-  text = io.read_text("{folder}/zones.csv") catch io.Error { reason: :missing, .. } { return zones }
+  text = read_table("{folder}/zones.csv") catch io.Error { reason: :missing, .. } { return zones }
   each_row("zones.csv", text, ["market", "zone"], row => {
     market = market_in(row)
     if zones.has(market) { fail BadRow { message: "{market} already has a zone" } }
@@ -139,7 +153,7 @@ fn load_zones(folder: Path) -> Map<Text, Zone> {
 
 pub fn load(folder: Path) -> Tables {
   Tables {
-    catalog: parse(io.read_text("{folder}/rights.csv"), io.read_text("{folder}/launches.csv")),
+    catalog: parse(read_table("{folder}/rights.csv"), read_table("{folder}/launches.csv")),
     clocks: Clocks { machine: zone.local(system.time_zone()), by_market: load_zones(folder) },
   }
 }

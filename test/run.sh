@@ -23,3 +23,18 @@ echo "the calendar shows a change of shoot"
 beach_front_ends 2020-06-30
 "$PROGRAM" calendar --tables tables --master master --from 2020-06-01 > out
 grep -F 'uk  coat  Wed 2020-07-01  beach -> studio' out
+
+folders="--tables tables --master master --markets markets"
+shows() { [ "$(cat markets/uk/coat/* 2> /dev/null | paste -sd " ")" = "$1/back $1/front" ]; }
+
+echo "a sync waits for a table that's still being exported"
+beach_front_ends forever
+mv tables/rights.csv whole.csv
+exec 3> tables/rights.csv
+head -n 1 whole.csv >&3
+"$PROGRAM" sync $folders 3>&- &
+sleep 1
+tail -n +2 whole.csv >&3
+exec 3>&-
+wait $!
+shows beach
