@@ -38,3 +38,63 @@ tail -n +2 whole.csv >&3
 exec 3>&-
 wait $!
 shows beach
+
+expect_exit() {
+  expected=$1
+  shift
+  code=0
+  "$@" || code=$?
+  [ "$code" = "$expected" ]
+}
+
+echo "a master that's still being uploaded isn't copied"
+exec 3> master/coat/beach/front.jpg
+printf beach/ >&3
+expect_exit 1 "$PROGRAM" sync $folders
+shows beach
+echo front >&3
+exec 3>&-
+
+echo "a missing master folder takes nothing down"
+expect_exit 1 "$PROGRAM" sync --tables tables --master unmounted --markets markets
+shows beach
+
+echo "the hunt finds hard links and odd names, and isn't led astray by links or pipes"
+mkdir markets/uk/ads outside
+cp master/coat/beach/front.jpg outside/kept.jpg
+cp master/coat/beach/front.jpg "markets/uk/ads/$(printf 'caf\351\nhero')"
+ln master/coat/beach/front.jpg markets/uk/ads/first
+ln master/coat/beach/front.jpg markets/uk/ads/second
+ln -s ../../../outside markets/uk/ads/link
+ln -sf ../../../master/coat/beach/front.jpg markets/uk/coat/front.jpg
+mkfifo markets/uk/ads/pipe
+beach_front_ends 2020-06-30
+"$PROGRAM" sync $folders 2> err
+shows studio
+[ "$(ls markets/uk/ads | paste -sd " ")" = "link pipe" ]
+grep -F 'uk/ads/link is a link' err
+grep -x beach/front outside/kept.jpg
+grep -x beach/front master/coat/beach/front.jpg
+
+eventually() {
+  for _ in $(seq 300); do
+    if "$@"; then return; fi
+    sleep 0.1
+  done
+  return 1
+}
+
+echo "watch follows the tables and the markets, and stops at SIGTERM"
+"$PROGRAM" watch $folders &
+watcher=$!
+trap 'kill $watcher' EXIT
+beach_front_ends forever
+eventually shows beach
+beach_front_ends 2020-06-30
+eventually shows studio
+mkdir markets/uk/new
+cp outside/kept.jpg markets/uk/new/hero.jpg
+eventually test ! -e markets/uk/new/hero.jpg
+trap - EXIT
+kill $watcher
+expect_exit 143 wait $watcher

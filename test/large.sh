@@ -1,0 +1,41 @@
+#!/bin/sh
+# Takes a whole range through a launch and a change of shoot. Set PRODUCTS to try a larger one.
+set -eu
+products=${PRODUCTS:-200}
+
+mkdir tables markets
+seq "$products" | awk '
+  BEGIN {
+    print "picture,markets,from,until" > "tables/rights.csv"
+    print "product,market,launch,views" > "tables/launches.csv"
+    split("beach studio", shoots)
+    split("front back side detail", views)
+    split("uk jp us", markets)
+  }
+  {
+    system("mkdir -p master/" $1 "/beach master/" $1 "/studio")
+    for (m = 1; m <= 3; m++) {
+      print $1 "," markets[m] ",2020-01-01,front back side detail" > "tables/launches.csv"
+    }
+    for (s = 1; s <= 2; s++) for (v = 1; v <= 4; v++) {
+      picture = $1 "/" shoots[s] "/" views[v] ".jpg"
+      print picture ",*,2020-01-01,2999-0" s "-01" > "tables/rights.csv"
+      printf "%4000s\n", picture > ("master/" picture)
+      close("master/" picture)
+    }
+  }'
+
+run_sync() { "$PROGRAM" sync --tables tables --master master --markets markets > out; }
+
+run_sync
+[ "$(grep -c '^add .*/beach/' out)" = $((products * 12)) ]
+run_sync
+[ ! -s out ]
+
+"$PROGRAM" calendar --tables tables --master master --from 2021-01-01 --days 400000 > out
+[ "$(grep -c 'beach -> studio' out)" = $((products * 3)) ]
+
+sed -i '/beach.front/s/2999/2020/' tables/rights.csv
+run_sync
+[ "$(grep -c '^remove ' out)" = $((products * 12)) ]
+[ "$(grep -c '^add .*/studio/' out)" = $((products * 12)) ]
