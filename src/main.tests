@@ -461,9 +461,14 @@ test "a set that expires while it's being copied never appears" with scenarios {
 test "a master folder that has hung doesn't hold up removals" with scenarios {
   with_shop(() => {
     _ = run_sync()
-    skip_days(10)
+    skip_days(9)
+    write_file("markets/jp/hero.jpg", "beach front")
     set_disk_fault(:stalled("master"))
     process = start_command("sync {folders}")
+    wait(2m)
+    expect shown("jp") == "" and shown("uk") == beach_set
+
+    skip_days(1)
     wait(2m)
     expect process.exit_code() is none and shown("uk") == "beach back"
 

@@ -1,9 +1,11 @@
 // Gathers the inputs under a lock, and brings the markets' folders up to date.
+import clock
 import cores
 import error
 import io
 import tasks
 import ./cache { Cache }
+import ./clocks { Clocks }
 import ./history { History }
 import ./master
 import ./pass { NewDay, Pass }
@@ -23,19 +25,37 @@ fn refuse_overlap(folders: Folders) {
   }
 }
 
-// If the master folder has hung, or has a lot that's new, calls `on_delay` and then waits for it.
-fn survey_master(folders: Folders, edit cache: Cache, on_delay: fn(edit Cache)) -> master.Survey {
-  (found, updated) = tasks.limit_waits(master_patience, () => cores.without_blocking(() => {
-    refuse_overlap(folders)
-    var own_cache = copy cache
-    (master.survey(folders.master, edit own_cache), own_cache)
-  })) catch cores.Interrupted(_) {
-    on_delay(edit cache)
-    refuse_overlap(folders)
-    return master.survey(folders.master, edit cache)
-  }
+// The master folder may have hung, or have a lot that's new. So once patience has run out, and then
+// at each midnight until the survey ends, this calls `meanwhile`.
+fn survey_master(
+  folders: Folders,
+  clocks: Clocks,
+  edit cache: Cache,
+  meanwhile: fn(edit Cache),
+) -> master.Survey {
+  loaded_cache = copy cache
+  (_, (found, updated_cache)) = tasks.all(
+    () => {
+      var is_waiting = tasks.sleep(master_patience) is :woke
+      while is_waiting {
+        midnight = clocks.next_midnight(Clock.now())
+        tasks.uncanceled(forever, () => meanwhile(edit cache))
+        is_waiting = clock.sleep_until(midnight) is :woke
+      }
+    },
+    () => {
+      surveyed = cores.without_blocking(() => {
+        refuse_overlap(folders)
+        var own_cache = copy loaded_cache
+        (master.survey(folders.master, edit own_cache), own_cache)
+      })
 
-  cache = updated
+      tasks.cancel_siblings()
+      surveyed
+    },
+  )
+
+  cache = updated_cache
   found
 }
 
@@ -71,11 +91,11 @@ fn update_markets(
   }
 
   var cache = Cache.load(root)
-  masters = survey_master(folders, edit cache, (edit meanwhile) => {
+  masters = survey_master(folders, loaded.clocks, edit cache, (edit old_cache) => {
     if is_dry_run or remembered.pictures.is_empty() { return }
     warn("the master folder is slow, so removals are going ahead without it")
     Pass.new(root, folders.master, loaded, Map(), remembered)
-      .withdraw_all(edit meanwhile, edit report)
+      .withdraw_all(edit old_cache, edit report)
   }) catch io.Error(e) {
     if remembered.pictures.is_empty() { fail e }  // No picture could be recognized.
     master.Survey { failures: [e] }
