@@ -66,8 +66,11 @@ pub fn refit(showing: [Found], set: PictureSet) -> Refit {
 
   // Together they have every view.
   claim every picture in set.pictures {
-    result.lacking.has(picture)
-      or any file in showing { is_in_place(file, picture) and not result.surplus.has(file) }
+    result.lacking.has(picture) or any file in showing {
+      file.pictures.has(picture)
+        and file.path == picture.market_path()
+        and not result.surplus.has(file)
+    }
   }
 
   Refit {

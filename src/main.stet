@@ -6,11 +6,17 @@ import io
 import sockets
 import time { Date }
 import ./calendar
+import ./changes
 import ./master
+import ./pass { Pass }
 import ./report { Report }
 import ./sync
 import ./tables { Tables }
 import ./watch
+
+// The proof that a copy is allowed is on `restock`, so nothing else may bring a picture in.
+claim never uses changes.stage except [Pass.restock]
+claim never uses changes.publish except [Pass.restock]
 
 // Keeps each market's product pictures in step with launch dates and usage rights.
 type Command =

@@ -160,6 +160,13 @@ fn Pass.restock(
       and is_licensed(product, picture, target, @day_in(target))
   }
 
+  claim before changes.publish(_, target, _, pictures) {
+    every picture in pictures {
+      is_launched(product, target, @day_in(target))
+        and is_licensed(product, picture, target, @day_in(target))
+    }
+  }
+
   var showing = survey.of_product(@root, market, name, @index, edit cache, edit report)
   for set in sets.usable_sets(product, market, @day_in(market)) {
     @install(market, name, showing, set) catch e {

@@ -75,6 +75,9 @@ fn update_markets(
 ) {
   // Every market's removals come before the first copy, which could fail or hang.
   claim before Pass.restock_all(_, _, _) { Pass.withdraw_all returned _ }
+  claim if is_dry_run {
+    Pass.withdraw_all never called and Pass.restock_all never called
+  }
 
   root = io.Folder.open_to_edit(folders.markets)
 
