@@ -12,7 +12,7 @@ pub type Objection = refused(Picture, Refusal) | unknown_view
 pub fn Objection.wording(self) -> Text {
   match self {
     :refused(picture, refusal) => "{picture.master_path()} {refusal.wording}"
-    :unknown_view => "it isn't a copy of a master picture"
+    :unknown_view => "it isn't recognized as a master picture"
   }
 }
 

@@ -538,3 +538,19 @@ test "SIGTERM lets watch finish the set that it's copying" with scenarios {
     expect process.wait_for_exit(1m) == 143 and shown("uk/coat") == beach_set
   })
 }
+
+test "a first run with the wrong master folder changes nothing" with scenarios {
+  with_shop(() => {
+    write_file("markets/uk/coat/front.jpg", "beach front")
+    expect run_command("sync --tables tables --master tables --markets markets").exit_code == 2
+    expect shown("uk") == "beach front"
+  })
+}
+
+test "a folder that has a view's name doesn't block the set" with scenarios {
+  with_shop(() => {
+    write_file("markets/uk/coat/back.jpg/notes", "notes")
+    expect run_sync().exit_code == 0 and shown("uk") == beach_set
+    expect contents("markets/.seasons/set-aside") == ["notes"]
+  })
+}

@@ -75,7 +75,6 @@ pub fn of_product(
   entries = root.list("{market}/{product}") catch io.Error { reason: :missing, .. } { return [] }
   var files = List<Found>()
   for entry in entries {
-    if entry.stat.kind is :folder { continue }
     file =
       examine(root, market, "{product}/{entry.name}", entry.stat, index, edit cache, edit report)
     if index.is_view_path(file.path) or file.pictures.any(picture => picture.product == product) {

@@ -100,12 +100,16 @@ fn update_markets(
     Pass.new(root, folders.master, loaded, Map(), remembered)
       .withdraw_all(edit old_cache, edit report)
   }) catch io.Error(e) {
-    if remembered.pictures.is_empty() { fail e }  // No picture could be recognized.
     master.Survey { failures: [e] }
   }
 
   for e in masters.failures { report.problem("can't read {e.unquoted()}") }
   has_master = not masters.pictures.is_empty()
+  if not has_master and remembered.pictures.is_empty() {
+    // Every view in every market would be set aside as unknown.
+    fail error.other("--master has no pictures, named as PRODUCT/SHOOT/VIEW.EXTENSION")
+  }
+
   var work = Pass.new(root, folders.master, loaded, masters.pictures, remembered)
   if is_dry_run { return work.preview(edit cache, edit report) }
 
