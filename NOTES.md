@@ -4,6 +4,14 @@
 - **Which shoot wins when several are complete?** The spec doesn't say. Today it's the one that the
   rights table lists first for that product, so sorting the table can change the choice.
 - **Is the last day of a right included?** Today it is.
+- **Should a mistake in a table stop removals?** Today `sync` refuses to run, since skipping bad rows
+  could empty a shop, so nothing expires until it's mended. A running `watch` goes on by the last
+  good tables.
+- **Should the hunt take more than expired pictures?** Today it also takes copies that have no rights
+  in that market, or whose product hasn't launched there, such as a teaser placed by hand.
+- **Is a master that's saved over still the same photograph?** Today it's taken for a retouch. Sets
+  get the new version, and other copies of the old one keep that name's rights. So a different
+  photograph needs a name of its own.
 
 ## Rules that must always hold
 1. A picture is copied into a market only when the product has launched there and the picture's
@@ -15,3 +23,23 @@
 5. A file that isn't a copy of a master picture is never destroyed, and the master folder is never
    changed.
 6. The calendar shows every change and every day without pictures that the runs will bring.
+
+## Other rules
+- A set may lack views during a run, or after one was killed. The next run completes it.
+- Copies wait in `MARKET/.seasons-incoming`, which every run empties.
+- A market is a folder that the tables name, or once named. Other folders are left alone. It may be a
+  mount, but not a link.
+- Links below the master and market folders aren't followed. Each one in a market gets a warning.
+- Any file at `PRODUCT/SHOOT/NAME.EXTENSION` in the master folder is a picture, unless it's hidden or
+  empty. Names are case-sensitive.
+- A photograph that's filed under several names may stay in a market while any of them may be shown.
+- An extra picture of a product that's directly in its folder stays only if it's from the set's shoot.
+- A product's folder stays when its last picture goes.
+- A master that's open for writing isn't copied, and a table that is gets a minute to be finished.
+  Linux can only tell for the user's own files on a local disk.
+- Without the master folder, removals go by the history, and sets stay while their rights last. They
+  wait a minute for a slow one. A disk that hangs in the middle of a copy holds up later runs.
+- If the history is damaged or can't be saved, pictures are removed but none are copied.
+- Days before a launch don't count as days with no pictures. A gap's cause is that of the first day
+  shown, and the calendar counts only on pictures that are in the master folder now.
+- Runs on the same markets take turns.
