@@ -34,6 +34,8 @@
   empty. Names are case-sensitive.
 - A photograph that's filed under several names may stay in a market while any of them may be shown.
 - An extra picture of a product that's directly in its folder stays only if it's from the set's shoot.
+- Another product's picture may stay in that folder, but not under a view's name, even if the two
+  shoots have the same name.
 - A product's folder stays when its last picture goes.
 - A master that's open for writing isn't copied, and a table that is gets a minute to be finished.
   Linux can only tell for the user's own files on a local disk.

@@ -3,7 +3,7 @@ import time { Date }
 import ./index { Index }
 import ./pictures { Picture }
 import ./rights { Catalog, Refusal, may_show }
-import ./sets { PictureSet }
+import ./sets { PictureSet, is_from_shoot }
 import ./survey { Found }
 
 // A file that has a view's name but unknown bytes may be an edited copy of any shoot's picture.
@@ -52,17 +52,19 @@ fn is_in_place(file: Found, picture: Picture) -> Bool {
 // An extra picture from the same shoot may stay, unless it has the name of one of the set's views.
 fn belongs(file: Found, set: PictureSet) -> Bool {
   if set.pictures.any(picture => is_in_place(file, picture)) { return true }
-  file.pictures.any(picture => picture.shoot == set.shoot)
+  file.pictures.any(picture => picture.product == set.product and picture.shoot == set.shoot)
     and set.pictures.all(picture => picture.market_path() != file.path)
 }
 
 pub fn refit(showing: [Found], set: PictureSet) -> Refit {
-  // What stays and what's added are all from one shoot.
+  // What stays and what's added are all from one shoot of one product.
   claim every file in showing {
-    result.surplus.has(file) or any picture in file.pictures { picture.shoot == set.shoot }
+    result.surplus.has(file) or any picture in file.pictures { is_from_shoot(picture, set) }
   }
 
-  claim every picture in result.lacking { set.pictures.has(picture) and picture.shoot == set.shoot }
+  claim every picture in result.lacking {
+    set.pictures.has(picture) and is_from_shoot(picture, set)
+  }
 
   // Together they have every view.
   claim every picture in set.pictures {

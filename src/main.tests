@@ -554,3 +554,24 @@ test "a folder that has a view's name doesn't block the set" with scenarios {
     expect contents("markets/.seasons/set-aside") == ["notes"]
   })
 }
+
+// The hat has a beach shoot too, which needn't be the coat's.
+fn launch_hat() {
+  write_file("master/hat/beach/front.jpg", "hat front")
+  write_file("tables/rights.csv", "{rights_table}hat/beach/front.jpg,uk,2027-01-01,forever\n")
+  write_file("tables/launches.csv", "{launch_table}hat,uk,2027-03-01,front\n")
+}
+
+test "another product's picture can't be a view, though its shoot has the same name"
+    with scenarios {
+  with_shop(() => {
+    launch_hat()
+    write_file("master/coat/studio/side.jpg", "studio side")
+    _ = run_sync()
+    write_file("markets/uk/coat/side.jpg", "hat front")
+    write_file("markets/uk/coat/wear-it-with.jpg", "hat front")
+    expect run_sync()
+      == CommandResult { stdout: "remove uk/coat/side.jpg: making way for the beach set\n" }
+    expect shown("uk/coat") == "{beach_set}, hat front" and shown("uk/hat") == "hat front"
+  })
+}

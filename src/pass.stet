@@ -120,7 +120,7 @@ fn Pass.stage(self, market: Str, picture: Picture) {
 
 // The old set stays until the new one is safely on the disk, and is gone before any of the new one
 // appears. So shoots aren't mixed, wherever this is cut short.
-fn Pass.install(self, market: Str, product: Str, showing: [Found], set: PictureSet) {
+fn Pass.install(self, market: Str, showing: [Found], set: PictureSet) {
   refit = decisions.refit(showing, set)
   for picture in refit.lacking { @stage(market, picture) }
   @check_day()
@@ -128,7 +128,7 @@ fn Pass.install(self, market: Str, product: Str, showing: [Found], set: PictureS
 
   if refit.lacking.is_empty() { return }
 
-  changes.publish(@root, market, product, refit.lacking)
+  changes.publish(@root, market, set.product, refit.lacking)
   for picture in refit.lacking { announce_addition(market, picture) }
 
   changes.clear_staging(@root, market)
@@ -146,14 +146,7 @@ fn Pass.make_do(self, market: Str, showing: [Found], set: PictureSet, edit repor
 }
 
 // Gives a product the first of its sets that can be put in place, or else no pictures.
-fn Pass.restock(
-  self,
-  market: Str,
-  name: Str,
-  product: Product,
-  edit cache: Cache,
-  edit report: Report,
-) {
+fn Pass.restock(self, market: Str, product: Product, edit cache: Cache, edit report: Report) {
   // A picture is copied in only when both its launch date and its rights allow it.
   claim before changes.stage(_, target, picture, _, _) {
     is_launched(product, target, @day_in(target))
@@ -167,9 +160,10 @@ fn Pass.restock(
     }
   }
 
+  name = product.name
   var showing = survey.of_product(@root, market, name, @index, edit cache, edit report)
   for set in sets.usable_sets(product, market, @day_in(market)) {
-    @install(market, name, showing, set) catch e {
+    @install(market, showing, set) catch e {
       @clear_staging(market, edit report)
       if e is NewDay(_) { fail NewDay {} }
       report.problem("can't give {market}/{name} the {set.shoot} set: {e}")
@@ -194,7 +188,7 @@ pub fn Pass.withdraw_all(self, edit cache: Cache, edit report: Report) {
 pub fn Pass.restock_all(self, edit cache: Cache, edit report: Report) {
   for market in @markets {
     for name, product in @tables.catalog.products {
-      @restock(market, name, product, edit cache, edit report) catch io.Error(e) {
+      @restock(market, product, edit cache, edit report) catch io.Error(e) {
         report.problem("can't update {market}/{name}: {e.unquoted()}")
       }
     }

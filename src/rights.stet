@@ -13,11 +13,13 @@ pub type Views = List<Text> where it.size > 0
 pub data Launch { day: Date, views: Views }
 
 pub data Product {
+  name: Text,
   grants: List<Grant> = [],             // in the table's order, which is the order of preference
   launches: Map<Text, Launch> = Map(),  // by market
 }
 
 pub data Catalog { products: Map<Text, Product> = Map() }
+  where every name, product in products { product.name == name }
 
 pub table Refusal | wording: Str {
   expired         | "has expired"

@@ -20,5 +20,5 @@ pub fn grant(name: Str, first: Int, last: Int) -> Grant {
 // A product that launches in the UK in March, and needs a front and a back.
 pub fn coat(launch_day: Int, take grants: List<Grant>) -> Product {
   launch = Launch { day: march(launch_day), views: ["front", "back"] }
-  Product { grants, launches: Map.of_pairs([("uk", launch)]) }
+  Product { name: "coat", grants, launches: Map.of_pairs([("uk", launch)]) }
 }

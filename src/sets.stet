@@ -4,31 +4,46 @@ import ./pictures { Picture }
 import ./rights { Grant, Product, is_in_force, is_launched, is_licensed }
 
 // Only this module can make one.
-pub type PictureSet { pub readonly shoot: Text, pub readonly pictures: List<Picture> }
+pub type PictureSet {
+  pub readonly product: Text,
+  pub readonly shoot: Text,  // Another product's shoot may have the same name.
+  pub readonly pictures: List<Picture>,
+}
   // A set never mixes shoots.
-  claim every picture in @pictures { picture.shoot == @shoot }
+  claim every picture in @pictures { picture.product == @product and picture.shoot == @shoot }
+
+pub spec fn is_from_shoot(picture: Picture, set: PictureSet) -> Bool {
+  picture.product == set.product and picture.shoot == set.shoot
+}
 
 pub spec fn is_allowed(set: PictureSet, product: Product, market: Str, day: Date) -> Bool {
-  is_launched(product, market, day)
+  set.product == product.name
+    and is_launched(product, market, day)
     and every picture in set.pictures { is_licensed(product, picture, market, day) }
 }
 
 spec fn can_supply(product: Product, shoot: Str, view: Str, market: Str, day: Date) -> Bool {
   any grant in product.grants {
-    grant.picture.shoot == shoot and grant.picture.view == view and is_in_force(grant, market, day)
+    grant.picture.product == product.name
+      and grant.picture.shoot == shoot
+      and grant.picture.view == view
+      and is_in_force(grant, market, day)
   }
 }
 
 fn licensed_picture(product: Product, shoot: Str, view: Str, market: Str, day: Date) -> Picture? {
   claim (result is not none) == can_supply(product, shoot, view, market, day)
   claim if result is some(picture) {
-    picture.shoot == shoot and picture.view == view and is_licensed(product, picture, market, day)
+    picture.product == product.name
+      and picture.shoot == shoot
+      and picture.view == view
+      and is_licensed(product, picture, market, day)
   }
 
   for grant in product.grants {
-    if grant.picture.shoot == shoot and grant.picture.view == view and grant.covers(market, day) {
-      return grant.picture
-    }
+    picture = grant.picture
+    is_wanted = picture.view == view and picture.shoot == shoot and picture.product == product.name
+    if is_wanted and grant.covers(market, day) { return picture }
   }
 
   none
@@ -44,7 +59,8 @@ fn complete_set(
   claim (result is not none)
     == every view in views { can_supply(product, shoot, view, market, day) }
   claim if result is some(set) {
-    set.shoot == shoot
+    set.product == product.name
+      and set.shoot == shoot
       and set.pictures.map(picture => picture.view) == views
       and every picture in set.pictures { is_licensed(product, picture, market, day) }
   }
@@ -54,7 +70,7 @@ fn complete_set(
     pictures.push(try licensed_picture(product, shoot, view, market, day))
   }
 
-  PictureSet { shoot, pictures }
+  PictureSet { product: product.name, shoot, pictures }
 }
 
 // Returns the product's shoots, from the most preferred to the least.

@@ -105,16 +105,17 @@ fn each_row(file: Str, text: Str, columns: [Str], handle: fn(csv.Reader) fails B
 }
 
 pub fn parse(rights: Str, launches: Str) -> Catalog {
-  var catalog = Catalog {}
+  var products = Map<Text, Product>()
   each_row("rights.csv", rights, ["picture", "markets", "from", "until"], row => {
     grant = grant_in(row)
-    catalog.products.get_or_insert(grant.picture.product, Product {}).grants.push(grant)
+    name = grant.picture.product
+    products.get_or_insert(name, Product { name }).grants.push(grant)
   })
 
   each_row("launches.csv", launches, ["product", "market", "launch", "views"], row => {
     name = name_in(row, "product")
     market = market_in(row)
-    edit product = catalog.products.get_or_insert(name, Product {})
+    edit product = products.get_or_insert(name, Product { name })
     if product.launches.has(market) {
       fail BadRow { message: "{name} already has a launch in {market}" }
     }
@@ -122,7 +123,7 @@ pub fn parse(rights: Str, launches: Str) -> Catalog {
     product.launches[market] = Launch { day: date_in(row, "launch"), views: words_in(row, "views") }
   })
 
-  catalog
+  Catalog { products }
 }
 
 const max_wait_for_writer = 1m
