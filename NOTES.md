@@ -17,7 +17,7 @@
 1. A picture is copied into a market only when the product has launched there and the picture's
    rights cover that market on that day.
 2. An expired picture is removed, whatever it's called and wherever it is in the market's folder,
-   even if its replacement can't be copied.
+   even if its replacement can't be copied or nobody reads the output.
 3. A product's set never mixes views from different shoots, not even after a crash.
 4. After a run, a product has a complete set if any shoot can supply one, and otherwise none.
 5. A file that isn't a copy of a master picture is never destroyed, and the master folder is never
@@ -45,3 +45,5 @@
 - Days before a launch don't count as days with no pictures. A gap's cause is that of the first day
   shown, and the calendar counts only on pictures that are in the master folder now.
 - Runs on the same markets take turns.
+- If changes can't be printed, the work goes on and `sync` exits with 1. If their reader pauses for two
+  seconds, the rest are printed after the work. `watch` then drops what isn't read in two more.

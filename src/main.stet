@@ -18,6 +18,9 @@ import ./watch
 claim never uses changes.stage except [Pass.restock]
 claim never uses changes.publish except [Pass.restock]
 
+// An ordinary print ends the program if its reader has gone, and expired pictures would stay.
+claim never uses Stdout except [io.write_stdout, show_calendar, cli.read, cli.report]
+
 // Keeps each market's product pictures in step with launch dates and usage rights.
 type Command =
   | sync(SyncOptions)          // bring the markets' folders up to date
@@ -105,6 +108,11 @@ fn run(command: Command, edit report: Report) {
 fn main() -> u8 {
   command = cli.read<Command>("seasons") catch e { return cli.report(e) }
   var report = Report.new()
-  run(command, edit report) catch e { return io.report(2, "seasons: {e}") }
+  run(command, edit report) catch e {
+    report.finish()
+    return io.report(2, "seasons: {e}")
+  }
+
+  report.finish()
   if report.has_problems { 1 } else { 0 }
 }

@@ -575,3 +575,29 @@ test "another product's picture can't be a view, though its shoot has the same n
     expect shown("uk/coat") == "{beach_set}, hat front" and shown("uk/hat") == "hat front"
   })
 }
+
+test "sync finishes its work when the reader of its output has gone" with scenarios {
+  with_shop(() => {
+    _ = run_sync()
+    for name in ["a", "b", "c"] { write_file("markets/uk/ads/{name}", "beach front") }
+    skip_days(10)
+    process = start_command("sync {folders}")
+    process.close_output()
+    expect process.wait_for_exit(1m) == 1
+    expect process.stderr().count("some changes weren't printed") == 1
+    expect shown("uk") == studio_set and shown("jp") == studio_set
+  })
+}
+
+test "watch keeps watching when the reader of its output has gone" with scenarios {
+  with_shop(() => {
+    process = start_command("watch {folders}")
+    process.close_output()
+    wait(1m)
+    expect shown("uk") == beach_set
+    skip_days(10)
+    wait(2m)
+    expect shown("uk") == studio_set and process.exit_code() is none
+    process.signal(:kill)
+  })
+}

@@ -9,7 +9,7 @@ import ./history { History }
 import ./index { Index }
 import ./master
 import ./pictures { Picture }
-import ./report { Report, announce }
+import ./report { Report }
 import ./rights { Product, is_launched, is_licensed }
 import ./sets { PictureSet }
 import ./survey { Found }
@@ -59,31 +59,33 @@ Unrecorded is Shown {
   fn text(self) -> LogLine { "nothing is copied until the history is saved" }
 }
 
-fn announce_addition(market: Str, picture: Picture) {
-  announce("add {market}/{picture.market_path()} from {picture.master_path()}")
+fn announce_addition(market: Str, picture: Picture, edit report: Report) {
+  report.announce("add {market}/{picture.market_path()} from {picture.master_path()}")
 }
 
-fn announce_removal(market: Str, file: Found, reason: Str) {
+fn announce_removal(market: Str, file: Found, reason: Str, edit report: Report) {
   verb = if file.pictures.is_empty() { "set aside" } else { "remove" }
-  announce("{verb} {market}/{file.path}: {reason}")
+  report.announce("{verb} {market}/{file.path}: {reason}")
 }
 
 fn making_way_for(set: PictureSet) -> Text { "making way for the {set.shoot} set" }
 
 const no_complete_set = "there's no complete set"
 
-fn Pass.take_out(self, market: Str, file: Found, reason: Str) {
+fn Pass.take_out(self, market: Str, file: Found, reason: Str, edit report: Report) {
   if file.pictures.is_empty() {
     destination = changes.set_aside(@root, market, file)
-    announce("set aside {market}/{file.path} as {destination}: {reason}")
+    report.announce("set aside {market}/{file.path} as {destination}: {reason}")
   } else {
     changes.remove(@root, market, file)
-    announce_removal(market, file, reason)
+    announce_removal(market, file, reason, edit report)
   }
 }
 
 fn Pass.try_to_take_out(self, market: Str, file: Found, reason: Str, edit report: Report) {
-  @take_out(market, file, reason) catch e { report.problem("can't remove {e.unquoted()}") }
+  @take_out(market, file, reason, edit report) catch e {
+    report.problem("can't remove {e.unquoted()}")
+  }
 }
 
 fn Pass.clear_staging(self, market: Str, edit report: Report) {
@@ -120,16 +122,16 @@ fn Pass.stage(self, market: Str, picture: Picture) {
 
 // The old set stays until the new one is safely on the disk, and is gone before any of the new one
 // appears. So shoots aren't mixed, wherever this is cut short.
-fn Pass.install(self, market: Str, showing: [Found], set: PictureSet) {
+fn Pass.install(self, market: Str, showing: [Found], set: PictureSet, edit report: Report) {
   refit = decisions.refit(showing, set)
   for picture in refit.lacking { @stage(market, picture) }
   @check_day()
-  for file in refit.surplus { @take_out(market, file, making_way_for(set)) }
+  for file in refit.surplus { @take_out(market, file, making_way_for(set), edit report) }
 
   if refit.lacking.is_empty() { return }
 
   changes.publish(@root, market, set.product, refit.lacking)
-  for picture in refit.lacking { announce_addition(market, picture) }
+  for picture in refit.lacking { announce_addition(market, picture, edit report) }
 
   changes.clear_staging(@root, market)
 }
@@ -163,7 +165,7 @@ fn Pass.restock(self, market: Str, product: Product, edit cache: Cache, edit rep
   name = product.name
   var showing = survey.of_product(@root, market, name, @index, edit cache, edit report)
   for set in sets.usable_sets(product, market, @day_in(market)) {
-    @install(market, showing, set) catch e {
+    @install(market, showing, set, edit report) catch e {
       @clear_staging(market, edit report)
       if e is NewDay(_) { fail NewDay {} }
       report.problem("can't give {market}/{name} the {set.shoot} set: {e}")
@@ -195,16 +197,25 @@ pub fn Pass.restock_all(self, edit cache: Cache, edit report: Report) {
   }
 }
 
-fn Pass.preview_restock(self, market: Str, product: Product, showing: [Found]) {
+fn Pass.preview_restock(
+  self,
+  market: Str,
+  product: Product,
+  showing: [Found],
+  edit report: Report,
+) {
   for set in sets.usable_sets(product, market, @day_in(market)) {
     refit = decisions.refit(showing, set)
     if not refit.lacking.all(picture => @index.current.has(picture)) { continue }
-    for file in refit.surplus { announce_removal(market, file, making_way_for(set)) }
-    for picture in refit.lacking { announce_addition(market, picture) }
+    for file in refit.surplus {
+      announce_removal(market, file, making_way_for(set), edit report)
+    }
+
+    for picture in refit.lacking { announce_addition(market, picture, edit report) }
     return
   }
 
-  for file in showing { announce_removal(market, file, no_complete_set) }
+  for file in showing { announce_removal(market, file, no_complete_set, edit report) }
 }
 
 // Prints the changes that a pass would make, if none of them failed.
@@ -214,14 +225,19 @@ pub fn Pass.preview(self, edit cache: Cache, edit report: Report) {
   for market in @markets {
     for file in survey.of_market(@root, market, @index, edit cache, edit report) {
       objection = @objection(market, file) else continue
-      announce_removal(market, file, objection.wording())
+      announce_removal(market, file, objection.wording(), edit report)
     }
   }
 
   for market in @markets {
     for name, product in @tables.catalog.products {
       found = survey.of_product(@root, market, name, @index, edit cache, edit report)
-      @preview_restock(market, product, found.filter(file => @objection(market, file) is none))
+      @preview_restock(
+        market,
+        product,
+        found.filter(file => @objection(market, file) is none),
+        edit report,
+      )
     }
   }
 }

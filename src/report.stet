@@ -1,20 +1,53 @@
-// A run carries on after a problem, so it tells the user about each one as it happens.
+// A run carries on after a problem, so it tells the user about each one as it happens. It also
+// carries on when the reader of its output has gone, or has stopped reading.
+import io
 import printf
 import system
+import tasks
 
-pub type Report { pub readonly has_problems: Bool }
+type Line = change(Text) | warning(Text)
 
-pub fn Report.new() -> Report { Report { has_problems: false } }
+pub type Report {
+  pub readonly has_problems: Bool = false,
+  // What's waiting for a reader who has paused. Warnings wait too, since they may share the pipe.
+  backlog: List<Line> = [],
+  output_failure: io.Error? = none,
+}
+
+const reader_patience = 2s
+
+pub fn Report.new() -> Report { Report {} }
 
 pub fn warn(message: Str) { Log.line("seasons: {system.unquoted_line(message)}") }
 
-pub fn Report.problem(edit self, message: Str) {
-  @has_problems = true
-  warn(message)
+fn print(line: Line) {
+  match line {
+    :change(change) => io.write_stdout("{printf.replace_control_chars(change)}\n")
+    :warning(message) => warn(message)
+  }
 }
 
-// Prints a change at once, so that a run that's killed has still said what it did.
-pub fn announce(change: Str) {
-  Console.print(printf.replace_control_chars(change))
-  _ = Stdout.flush()  // A full log mustn't stop a removal. The exit code will report it.
+// Prints at once if it can, so that a run that's killed has still said what it did.
+fn Report.add(edit self, take line: Line) {
+  if not @backlog.is_empty() { return @backlog.push(line) }
+  tasks.limit_waits(reader_patience, () => print(line)) catch e {
+    if e.reason is :canceled { @backlog.push(line) } else { @output_failure = e }
+  }
+}
+
+pub fn Report.announce(edit self, change: Str) { @add(:change(change)) }
+pub fn Report.warning(edit self, message: Str) { @add(:warning(message)) }
+
+pub fn Report.problem(edit self, message: Str) {
+  @has_problems = true
+  @warning(message)
+}
+
+// This waits for the reader, so call it when the work is done and the markets are unlocked.
+pub fn Report.finish(edit self) {
+  for line in replace(edit @backlog, []) {
+    print(line) catch e { @output_failure = e }
+  }
+
+  if @output_failure.take() is some(e) { @problem("some changes weren't printed: {e.unquoted()}") }
 }

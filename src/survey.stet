@@ -3,7 +3,7 @@ import io
 import ./cache { Cache }
 import ./index { Index }
 import ./pictures { Picture }
-import ./report { Report, warn }
+import ./report { Report }
 
 pub data Found {
   path: Text,  // below the market's folder
@@ -53,7 +53,7 @@ pub fn of_market(
   for entry in entries {
     if entry.stat.kind is :folder { continue }
     if entry.stat.kind is :link {
-      warn("{market}/{entry.name} is a link, and what it leads to isn't checked")
+      report.warning("{market}/{entry.name} is a link, and what it leads to isn't checked")
     }
 
     files.push(examine(root, market, entry.name, entry.stat, index, edit cache, edit report))

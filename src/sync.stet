@@ -9,7 +9,7 @@ import ./clocks { Clocks }
 import ./history { History }
 import ./master
 import ./pass { NewDay, Pass }
-import ./report { Report, warn }
+import ./report { Report }
 import ./tables { Tables }
 
 pub data Folders { tables: Path, master: Path, markets: Path }
@@ -96,7 +96,7 @@ fn update_markets(
   var cache = Cache.load(root)
   masters = survey_master(folders, loaded.clocks, edit cache, (edit old_cache) => {
     if is_dry_run or remembered.pictures.is_empty() { return }
-    warn("the master folder is slow, so removals are going ahead without it")
+    report.warning("the master folder is slow, so removals are going ahead without it")
     Pass.new(root, folders.master, loaded, Map(), remembered)
       .withdraw_all(edit old_cache, edit report)
   }) catch io.Error(e) {

@@ -2,6 +2,7 @@
 import clock
 import file_watch
 import queue
+import serving
 import tasks
 import ./changes
 import ./history
@@ -16,6 +17,9 @@ const recheck_interval = 5m
 // An upload is many changes, so a run waits for a pause in them, though not forever.
 const quiet_time = 2s
 const max_settling_time = 1m
+
+// What's still unread after this is dropped, so that the next run isn't held up.
+const max_wait_for_reader = 2s
 
 fn report_changes(folder: Path, suffix: Str, on_change: fn()) {
   var watch = file_watch.watch_tree(folder, [history.state_folder, changes.staging])
@@ -56,6 +60,7 @@ fn keep_in_step(folders: Folders, next_change: fn() -> Bool) {
       warn("{e}")
     }
 
+    tasks.limit_waits(max_wait_for_reader, () => report.finish())
     is_first_run = false
     midnight = last_good?.clocks.next_midnight(began) else panic("the first run loaded the tables")
     wait_for_work(min(midnight, Clock.now() + recheck_interval), next_change)
@@ -64,6 +69,8 @@ fn keep_in_step(folders: Folders, next_change: fn() -> Bool) {
 
 // Runs until it's canceled.
 pub fn run(folders: Folders) {
+  _serving = serving.begin()  // Otherwise a log that nobody reads would block it.
+
   // The tables' folder may have other files in it, such as this program's log.
   places: List<(Path, Text)> = [
     (folders.tables, ".csv"),
