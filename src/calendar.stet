@@ -28,12 +28,7 @@ fn turning_days(product: Product, launch: Launch) -> List<Date> {
 fn periods(product: Product, market: Str, launch: Launch, in_master: Set<Picture>) -> List<Period> {
   var found = List<Period>()
   for day in turning_days(product, launch) {
-    usable = sets.usable_sets(product, market, day)
-    period = Period {
-      first_day: day,
-      set: usable.first_where(set => set.pictures.all(picture => in_master.has(picture))),
-    }
-
+    period = Period { first_day: day, set: sets.choose(product, in_master, market, day) }
     if found.last() is some(previous) and previous.set == period.set { continue }
     found.push(period)
   }

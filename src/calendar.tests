@@ -1,9 +1,5 @@
 import ./rights { Grant }
-import ./samples { coat, grant, march, picture }
-
-fn all_pictures(product: Product) -> Set<Picture> {
-  Set.of(product.grants.map(each => each.picture))
-}
+import ./samples { all_pictures, coat, grant, march, picture }
 
 fn calendar_of(product: Product, in_master: Set<Picture>, first: Int, last: Int) -> Text {
   render(
@@ -74,8 +70,8 @@ test "no day is missed by looking only at the turning days" (
   )
   var yesterday = "unlaunched"
   for day in 1..=14 {
-    usable = sets.usable_sets(product, "uk", march(day))
-    today = if day < launch_day { "unlaunched" } else { usable.first()?.shoot else "gap" }
+    chosen = sets.choose(product, all_pictures(product), "uk", march(day))
+    today = if day < launch_day { "unlaunched" } else { chosen?.shoot else "gap" }
     shown = calendar_of(product, all_pictures(product), day, day)
     expect (shown.lines()[1] == "None") == (today == yesterday)
     expect shown.ends_with("None\n") == (today != "gap")

@@ -2,7 +2,7 @@
 import time { Date }
 import ./index { Index }
 import ./pictures { Picture }
-import ./rights { Catalog, Refusal, may_show }
+import ./rights { Catalog, Product, Refusal, may_show }
 import ./sets { PictureSet, is_from_shoot }
 import ./survey { Found }
 
@@ -42,11 +42,29 @@ pub fn objection(
   found
 }
 
+// Whether the file is some version of the picture, under that picture's name.
+fn shows(file: Found, picture: Picture) -> Bool {
+  file.pictures.has(picture) and file.path == picture.market_path()
+}
+
+// Returns the pictures that a set can be made of. One that's already showing needs no master.
+pub fn at_hand(product: Product, index: Index, showing: [Found]) -> Set<Picture> {
+  var found = Set<Picture>()
+  for grant in product.grants {
+    picture = grant.picture
+    if index.current.has(picture) or showing.any(file => shows(file, picture)) {
+      found.add(picture)
+    }
+  }
+
+  found
+}
+
 // What turns the files that a product is showing into a chosen set.
 pub data Refit { surplus: List<Found>, lacking: List<Picture> }
 
 fn is_in_place(file: Found, picture: Picture) -> Bool {
-  file.pictures.has(picture) and not file.is_outdated and file.path == picture.market_path()
+  shows(file, picture) and not file.is_outdated
 }
 
 // An extra picture from the same shoot may stay, unless it has the name of one of the set's views.

@@ -601,3 +601,22 @@ test "watch keeps watching when the reader of its output has gone" with scenario
     process.signal(:kill)
   })
 }
+
+test "a view that has two files uses the one that's in the master folder" with scenarios {
+  with_shop(() => {
+    remove_file("master/coat/beach/back.jpg")
+    write_file("master/coat/beach/back.png", "beach back")
+    write_file("tables/rights.csv", "{rights_table}coat/beach/back.png,uk,2027-01-01,forever\n")
+    expect run_calendar("--days 1").stdout.contains("launches with beach")
+    expect run_sync().exit_code == 0 and shown("uk") == beach_set
+  })
+}
+
+test "a dry run reports a missing master as the real one does" with scenarios {
+  with_shop(() => {
+    remove_file("master/coat/beach/back.jpg")
+    preview = run_command("sync {folders} --dry-run")
+    expect preview.stderr.contains("beach set: there's no usable master for coat/beach/back.jpg\n")
+    expect run_sync() == preview
+  })
+}

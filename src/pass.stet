@@ -70,6 +70,10 @@ fn announce_removal(market: Str, file: Found, reason: Str, edit report: Report) 
 
 fn making_way_for(set: PictureSet) -> Text { "making way for the {set.shoot} set" }
 
+fn cannot_give(market: Str, set: PictureSet) -> Text {
+  "can't give {market}/{set.product} the {set.shoot} set"
+}
+
 const no_complete_set = "there's no complete set"
 
 fn Pass.take_out(self, market: Str, file: Found, reason: Str, edit report: Report) {
@@ -136,15 +140,37 @@ fn Pass.install(self, market: Str, showing: [Found], set: PictureSet, edit repor
   changes.clear_staging(@root, market)
 }
 
-// Keeps a set whose views are all there, even as earlier versions. Returns false if any is missing.
-fn Pass.make_do(self, market: Str, showing: [Found], set: PictureSet, edit report: Report) -> Bool {
+// Keeps a set whose views are all there, even as earlier versions. Otherwise it changes nothing,
+// and returns the pictures that are missing.
+fn Pass.make_do(
+  self,
+  market: Str,
+  showing: [Found],
+  set: PictureSet,
+  edit report: Report,
+) -> List<Picture> {
   refit = decisions.refit(showing.map(file => Found { ..file, is_outdated: false }), set)
-  if not refit.lacking.is_empty() { return false }
-  for file in refit.surplus {
-    @try_to_take_out(market, file, making_way_for(set), edit report)
+  if refit.lacking.is_empty() {
+    for file in refit.surplus {
+      @try_to_take_out(market, file, making_way_for(set), edit report)
+    }
   }
 
-  true
+  refit.lacking
+}
+
+fn Pass.report_missing_masters(
+  self,
+  market: Str,
+  product: Product,
+  at_hand: Set<Picture>,
+  edit report: Report,
+) {
+  for set in sets.passed_over(product, at_hand, market, @day_in(market)) {
+    missing = set.pictures.filter(picture => not at_hand.has(picture))
+    paths = missing.map(picture => picture.master_path()).join(", ")
+    report.problem("{cannot_give(market, set)}: there's no usable master for {paths}")
+  }
 }
 
 // Gives a product the first of its sets that can be put in place, or else no pictures.
@@ -164,13 +190,19 @@ fn Pass.restock(self, market: Str, product: Product, edit cache: Cache, edit rep
 
   name = product.name
   var showing = survey.of_product(@root, market, name, @index, edit cache, edit report)
-  for set in sets.usable_sets(product, market, @day_in(market)) {
+  var at_hand = decisions.at_hand(product, @index, showing)
+  @report_missing_masters(market, product, at_hand, edit report)
+  while sets.choose(product, at_hand, market, @day_in(market)) is some(set) {
     @install(market, showing, set, edit report) catch e {
       @clear_staging(market, edit report)
       if e is NewDay(_) { fail NewDay {} }
-      report.problem("can't give {market}/{name} the {set.shoot} set: {e}")
+      report.problem("{cannot_give(market, set)}: {e}")
       showing = survey.of_product(@root, market, name, @index, edit cache, edit report)
-      if not @make_do(market, showing, set, edit report) { continue }
+      missing = @make_do(market, showing, set, edit report)
+      if missing.is_empty() { return }
+
+      at_hand.retain(picture => not missing.has(picture))
+      continue
     }
 
     return
@@ -204,18 +236,18 @@ fn Pass.preview_restock(
   showing: [Found],
   edit report: Report,
 ) {
-  for set in sets.usable_sets(product, market, @day_in(market)) {
+  at_hand = decisions.at_hand(product, @index, showing)
+  @report_missing_masters(market, product, at_hand, edit report)
+  if sets.choose(product, at_hand, market, @day_in(market)) is some(set) {
     refit = decisions.refit(showing, set)
-    if not refit.lacking.all(picture => @index.current.has(picture)) { continue }
     for file in refit.surplus {
       announce_removal(market, file, making_way_for(set), edit report)
     }
 
     for picture in refit.lacking { announce_addition(market, picture, edit report) }
-    return
+  } else {
+    for file in showing { announce_removal(market, file, no_complete_set, edit report) }
   }
-
-  for file in showing { announce_removal(market, file, no_complete_set, edit report) }
 }
 
 // Prints the changes that a pass would make, if none of them failed.

@@ -22,3 +22,7 @@ pub fn coat(launch_day: Int, take grants: List<Grant>) -> Product {
   launch = Launch { day: march(launch_day), views: ["front", "back"] }
   Product { name: "coat", grants, launches: Map.of_pairs([("uk", launch)]) }
 }
+
+pub fn all_pictures(product: Product) -> Set<Picture> {
+  Set.of(product.grants.map(each => each.picture))
+}

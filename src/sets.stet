@@ -1,4 +1,4 @@
-// Works out which complete sets of views a product can use.
+// Chooses a product's set of views. Runs, dry runs and the calendar all ask `choose`.
 import time { Date }
 import ./pictures { Picture }
 import ./rights { Grant, Product, is_in_force, is_launched, is_licensed }
@@ -22,93 +22,171 @@ pub spec fn is_allowed(set: PictureSet, product: Product, market: Str, day: Date
     and every picture in set.pictures { is_licensed(product, picture, market, day) }
 }
 
-spec fn can_supply(product: Product, shoot: Str, view: Str, market: Str, day: Date) -> Bool {
-  any grant in product.grants {
-    grant.picture.product == product.name
-      and grant.picture.shoot == shoot
-      and grant.picture.view == view
-      and is_in_force(grant, market, day)
-  }
+spec fn is_view(picture: Picture, product: Product, shoot: Str, view: Str) -> Bool {
+  picture.product == product.name and picture.shoot == shoot and picture.view == view
 }
 
-fn licensed_picture(product: Product, shoot: Str, view: Str, market: Str, day: Date) -> Picture? {
-  claim (result is not none) == can_supply(product, shoot, view, market, day)
-  claim if result is some(picture) {
-    picture.product == product.name
-      and picture.shoot == shoot
-      and picture.view == view
-      and is_licensed(product, picture, market, day)
-  }
-
-  for grant in product.grants {
-    picture = grant.picture
-    is_wanted = picture.view == view and picture.shoot == shoot and picture.product == product.name
-    if is_wanted and grant.covers(market, day) { return picture }
-  }
-
-  none
-}
-
-fn complete_set(
+// The product has launched, and for each view the shoot has a picture that's licensed and at hand.
+pub spec fn can_supply(
   product: Product,
   shoot: Str,
-  views: [Text],
+  at_hand: Set<Picture>,
   market: Str,
   day: Date,
-) -> PictureSet? {
-  claim (result is not none)
-    == every view in views { can_supply(product, shoot, view, market, day) }
-  claim if result is some(set) {
-    set.product == product.name
-      and set.shoot == shoot
-      and set.pictures.map(picture => picture.view) == views
-      and every picture in set.pictures { is_licensed(product, picture, market, day) }
-  }
+) -> Bool {
+  product.launches.get(market) is some(launch)
+    and launch.day <= day
+    and every view in launch.views {
+      any grant in product.grants {
+        is_view(grant.picture, product, shoot, view)
+          and is_in_force(grant, market, day)
+          and at_hand.has(grant.picture)
+      }
+    }
+}
 
-  var pictures = List<Picture>()
-  for view in views {
-    pictures.push(try licensed_picture(product, shoot, view, market, day))
-  }
+// Where the rights table first lists a shoot, among the product's rows.
+spec fn first_row(product: Product, shoot: Str) -> Int {
+  product.grants.find_where(grant => grant.picture.shoot == shoot) else product.grants.size
+}
 
-  PictureSet { product: product.name, shoot, pictures }
+spec fn is_in_listed_order(product: Product, names: [Text]) -> Bool {
+  every later in 0..names.size {
+    every earlier in 0..later {
+      first_row(product, names[earlier]) < first_row(product, names[later])
+    }
+  }
 }
 
 // Returns the product's shoots, from the most preferred to the least.
 pub fn shoots(product: Product) -> List<Text> {
   claim every grant in product.grants { result.has(grant.picture.shoot) }
+  claim is_in_listed_order(product, result)
 
   var names = List<Text>()
-  for grant in product.grants { names.push_unique(grant.picture.shoot) }
+  for row, grant in product.grants {
+    invariant every earlier in product.grants[..row] { names.has(earlier.picture.shoot) }
+    invariant every name in names { first_row(product, name) < row }
+    invariant is_in_listed_order(product, names)
+
+    prove names.has(grant.picture.shoot) or first_row(product, grant.picture.shoot) == row
+    names.push_unique(grant.picture.shoot)
+  }
+
   names
 }
 
-// Returns every complete set that may be shown. The first is the one to use, and the others are
-// its substitutes.
-pub fn usable_sets(product: Product, market: Str, day: Date) -> List<PictureSet> {
-  claim every set in result { is_allowed(set, product, market, day) }
-
-  // Each set has exactly the views that the launch asks for.
-  claim if product.launches.get(market) is some(launch) {
-    every set in result { set.pictures.map(picture => picture.view) == launch.views }
+fn licensed_pictures(product: Product, market: Str, day: Date) -> List<Picture> {
+  claim every picture in result { is_licensed(product, picture, market, day) }
+  claim every grant in product.grants {
+    if is_in_force(grant, market, day) { result.has(grant.picture) }
   }
 
-  // A launched product never goes without pictures while some shoot has all of its views.
-  claim if product.launches.get(market) is some(launch) and launch.day <= day {
-    every grant in product.grants {
-      if every view in launch.views {
-        can_supply(product, grant.picture.shoot, view, market, day)
-      } {
-        any set in result { set.shoot == grant.picture.shoot }
-      }
+  product.grants.filter_map(grant => if grant.covers(market, day) {
+    some(grant.picture)
+  } else {
+    none
+  })
+}
+
+fn find_view(product: Product, shoot: Str, view: Str, candidates: [Picture]) -> Picture? {
+  candidates.first_where(
+    picture => picture.view == view and picture.shoot == shoot and picture.product == product.name
+  )
+}
+
+spec fn has_all_views(product: Product, shoot: Str, views: [Text], candidates: [Picture]) -> Bool {
+  every view in views {
+    any picture in candidates { is_view(picture, product, shoot, view) }
+  }
+}
+
+fn complete_set(product: Product, shoot: Str, views: [Text], candidates: [Picture]) -> PictureSet? {
+  claim (result is not none) == has_all_views(product, shoot, views, candidates)
+  claim if result is some(set) {
+    set.product == product.name
+      and set.shoot == shoot
+      and set.pictures.map(picture => picture.view) == views
+      and every picture in set.pictures { candidates.has(picture) }
+  }
+
+  var pictures = List<Picture>()
+  for view in views {
+    pictures.push(try find_view(product, shoot, view, candidates))
+  }
+
+  PictureSet { product: product.name, shoot, pictures }
+}
+
+fn first_complete_set(product: Product, views: [Text], candidates: [Picture]) -> PictureSet? {
+  claim if result is some(set) {
+    set.product == product.name
+      and set.pictures.map(picture => picture.view) == views
+      and every picture in set.pictures { candidates.has(picture) }
+  }
+
+  claim every grant in product.grants {
+    if has_all_views(product, grant.picture.shoot, views, candidates) {
+      result is some(set)
+        and first_row(product, set.shoot) <= first_row(product, grant.picture.shoot)
     }
   }
 
-  launch = product.launches.get(market) else return []
-  if day < launch.day { return [] }
-  shoots(product).filter_map(shoot => complete_set(product, shoot, launch.views, market, day))
+  for shoot in shoots(product) {
+    if complete_set(product, shoot, views, candidates) is some(set) { return set }
+  }
+
+  none
 }
 
-// Returns the views that keep a shoot from being complete.
+// Returns the set to show, using only the pictures at hand, or none if there's no complete one.
+pub fn choose(product: Product, at_hand: Set<Picture>, market: Str, day: Date) -> PictureSet? {
+  claim if result is some(set) {
+    is_allowed(set, product, market, day) and every picture in set.pictures { at_hand.has(picture) }
+  }
+
+  // The set has exactly the views that the launch asks for.
+  claim if result is some(set) and product.launches.get(market) is some(launch) {
+    set.pictures.map(picture => picture.view) == launch.views
+  }
+
+  // A product never goes without pictures while some shoot can supply them, and never gets a shoot
+  // that's listed after such a one.
+  claim every grant in product.grants {
+    shoot = grant.picture.shoot
+    if can_supply(product, shoot, at_hand, market, day) {
+      result is some(set) and first_row(product, set.shoot) <= first_row(product, shoot)
+    }
+  }
+
+  launch = try product.launches.get(market)
+  if day < launch.day { return none }
+  candidates = licensed_pictures(product, market, day).filter(picture => at_hand.has(picture))
+  first_complete_set(product, launch.views, candidates)
+}
+
+// Returns the sets that would be preferred to the chosen one, if their pictures were at hand.
+pub fn passed_over(
+  product: Product,
+  at_hand: Set<Picture>,
+  market: Str,
+  day: Date,
+) -> List<PictureSet> {
+  launch = product.launches.get(market) else return []
+  if day < launch.day or product.grants.all(grant => at_hand.has(grant.picture)) { return [] }
+
+  chosen = choose(product, at_hand, market, day)
+  licensed = licensed_pictures(product, market, day)
+  var found = List<PictureSet>()
+  for shoot in shoots(product) {
+    if chosen?.shoot == shoot { break }
+    if complete_set(product, shoot, launch.views, licensed) is some(set) { found.push(set) }
+  }
+
+  found
+}
+
+// Returns the views that a shoot has no rights to.
 pub fn missing_views(
   product: Product,
   shoot: Str,
@@ -116,5 +194,6 @@ pub fn missing_views(
   market: Str,
   day: Date,
 ) -> List<Text> {
-  views.filter(view => licensed_picture(product, shoot, view, market, day) is none)
+  licensed = licensed_pictures(product, market, day)
+  views.filter(view => find_view(product, shoot, view, licensed) is none)
 }

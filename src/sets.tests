@@ -1,7 +1,14 @@
-import ./samples { coat, grant, march }
+import ./samples { all_pictures, coat, grant, march }
 
+// Returns the shoot that's chosen, and then each one that would stand in for the one before.
 fn shoots_on(product: Product, day: Int) -> Text {
-  usable_sets(product, "uk", march(day)).map(set => set.shoot).join(" ")
+  var at_hand = all_pictures(product), chosen = List<Text>()
+  while choose(product, at_hand, "uk", march(day)) is some(set) {
+    chosen.push(set.shoot)
+    at_hand.retain(picture => picture != set.pictures[0])
+  }
+
+  chosen.join(" ")
 }
 
 test "when one view expires, the whole set gives way to the next shoot" {
@@ -25,6 +32,6 @@ test "two half sets don't make a whole one" {
 
 test "a set leaves out views that weren't asked for, and has each of the others once" {
   product = coat(1, ["side", "back", "front", "back"].map(view => grant("beach/{view}", 1, 31)))
-  set = usable_sets(product, "uk", march(5))[0]
+  set = choose(product, all_pictures(product), "uk", march(5)) else panic("beach is complete")
   expect set.pictures.map(picture => picture.view) == ["front", "back"]
 }
