@@ -11,15 +11,28 @@ fn remove_if_unchanged(root: io.Folder, path: Str, judged: io.Stat) {
   root.remove(path)
 }
 
+// `true` is for a durable change, which a power cut won't undo.
+spec fn was_removed(path: Str) -> Bool { io.Folder.remove(_, path, true) returned _ }
+
 pub fn remove(root: io.Folder, market: Str, file: Found) {
   // Nothing but a copy of a master picture is ever destroyed.
   proved require not file.pictures.is_empty()
+  claim if succeeds { was_removed("{market}/{file.path}") }
 
   remove_if_unchanged(root, "{market}/{file.path}", file.stat)
 }
 
 // Moves a file out of the market without losing it, and returns its new path below the root.
 pub fn set_aside(root: io.Folder, market: Str, file: Found) -> Text {
+  spec source = "{market}/{file.path}"
+  claim if succeeds {
+    io.Folder.rename_new(from: source, durable: true) returned _ or was_removed(source)
+  }
+
+  claim before io.Folder.remove(_, removed, _) {
+    io.Folder.copy_file(from: removed, durable: true) returned _
+  }
+
   path = "{market}/{file.path}"
   first_choice = ".seasons/set-aside/{path}"
   root.make_folders(first_choice.cut_last('/').0)
@@ -64,11 +77,14 @@ pub fn stage(
 
 // Moves staged pictures into the product's folder, and replaces nothing.
 pub fn publish(root: io.Folder, market: Str, product: Str, pictures: [Picture]) {
-  folder = "{market}/{product}"
-  root.make_folders(folder)
-
   // A run may have been killed between a removal and its sync. A power cut could then bring that
   // picture back, beside these.
+  claim before io.Folder.rename_new(_, _, _, _, _) {
+    io.Folder.sync(_, "{market}/{product}") returned _
+  }
+
+  folder = "{market}/{product}"
+  root.make_folders(folder)
   root.sync(folder)
   for picture in pictures {
     name = picture.file_name()

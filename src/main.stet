@@ -18,6 +18,9 @@ import ./watch
 claim never uses changes.stage except [Pass.restock]
 claim never uses changes.publish except [Pass.restock]
 
+// The proof that shoots don't mix is on `install`.
+claim never uses changes.publish except [Pass.install]
+
 // An ordinary print ends the program if its reader has gone, and expired pictures would stay.
 claim never uses Stdout except [io.write_stdout, show_calendar, cli.read, cli.report]
 

@@ -620,3 +620,19 @@ test "a dry run reports a missing master as the real one does" with scenarios {
     expect run_sync() == preview
   })
 }
+
+test "whichever change fails as one good set replaces another, they don't mix" with scenarios {
+  with_shop(() => {
+    remove_file("master/coat/beach/back.jpg")
+    _ = run_sync()
+    write_file("master/coat/beach/back.jpg", "beach back")
+
+    // The studio's back has another extension, so nothing but its removal keeps it out of the set.
+    failing_change = each(0..30)
+    main_host().edit_disk(disk => disk.failing_changes = [failing_change])
+    result = run_sync()
+    expect shown("uk/coat") == beach_set
+      or (shown("uk/coat") == studio_set and result.exit_code == 1)
+    if failing_change == 29 { expect result.exit_code == 0 }  // So every change has had its turn.
+  })
+}

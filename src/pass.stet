@@ -11,7 +11,7 @@ import ./master
 import ./pictures { Picture }
 import ./report { Report }
 import ./rights { Product, is_launched, is_licensed }
-import ./sets { PictureSet }
+import ./sets { PictureSet, is_from_shoot }
 import ./survey { Found }
 import ./tables { Tables }
 
@@ -76,7 +76,13 @@ fn cannot_give(market: Str, set: PictureSet) -> Text {
 
 const no_complete_set = "there's no complete set"
 
+spec fn was_taken_out(market: Str, file: Found) -> Bool {
+  changes.remove(_, market, file) returned _ or changes.set_aside(_, market, file) returned _
+}
+
 fn Pass.take_out(self, market: Str, file: Found, reason: Str, edit report: Report) {
+  claim if succeeds { was_taken_out(market, file) }
+
   if file.pictures.is_empty() {
     destination = changes.set_aside(@root, market, file)
     report.announce("set aside {market}/{file.path} as {destination}: {reason}")
@@ -127,10 +133,25 @@ fn Pass.stage(self, market: Str, picture: Picture) {
 // The old set stays until the new one is safely on the disk, and is gone before any of the new one
 // appears. So shoots aren't mixed, wherever this is cut short.
 fn Pass.install(self, market: Str, showing: [Found], set: PictureSet, edit report: Report) {
+  // New views appear only when every view from another shoot has gone. A removal that failed
+  // doesn't count.
+  claim before changes.publish(_, target, folder, pictures) {
+    target == market
+      and folder == set.product
+      and every picture in pictures { is_from_shoot(picture, set) }
+      and every file in showing {
+        was_taken_out(market, file) or any picture in file.pictures { is_from_shoot(picture, set) }
+      }
+  }
+
   refit = decisions.refit(showing, set)
   for picture in refit.lacking { @stage(market, picture) }
   @check_day()
-  for file in refit.surplus { @take_out(market, file, making_way_for(set), edit report) }
+  for at, file in refit.surplus {
+    invariant every earlier in refit.surplus[..at] { was_taken_out(market, earlier) }
+
+    @take_out(market, file, making_way_for(set), edit report)
+  }
 
   if refit.lacking.is_empty() { return }
 
@@ -173,6 +194,14 @@ fn Pass.report_missing_masters(
   }
 }
 
+// This is what the latest look at the product's folder found, and no set has been tried since.
+spec fn is_fresh(showing: [Found], market: Str, product: Str) -> Bool {
+  last survey.of_product(market: market, product: product) returned found
+    and identical(found[..], showing)
+    and after Pass.install failed _ { survey.of_product returned _ }
+    and Pass.install never returned _
+}
+
 // Gives a product the first of its sets that can be put in place, or else no pictures.
 fn Pass.restock(self, market: Str, product: Product, edit cache: Cache, edit report: Report) {
   // A picture is copied in only when both its launch date and its rights allow it.
@@ -188,11 +217,16 @@ fn Pass.restock(self, market: Str, product: Product, edit cache: Cache, edit rep
     }
   }
 
+  // Each try goes by a fresh look at the folder, since one that failed may have left views there.
+  claim before Pass.install(_, target, showing, set, _) { is_fresh(showing, target, set.product) }
+
   name = product.name
   var showing = survey.of_product(@root, market, name, @index, edit cache, edit report)
   var at_hand = decisions.at_hand(product, @index, showing)
   @report_missing_masters(market, product, at_hand, edit report)
   while sets.choose(product, at_hand, market, @day_in(market)) is some(set) {
+    invariant is_fresh(showing, market, name)
+
     @install(market, showing, set, edit report) catch e {
       @clear_staging(market, edit report)
       if e is NewDay(_) { fail NewDay {} }
