@@ -3,7 +3,7 @@ import time { Date }
 import unicode
 import zone
 import ./pictures { Picture }
-import ./rights { Catalog, Launch, Product }
+import ./rights { Catalog, Grant, Launch, Product, is_in_force }
 import ./sets { PictureSet }
 
 // What a product shows in a market, from this day until the next period begins.
@@ -11,12 +11,40 @@ data Period { first_day: Date, set: PictureSet? }
 
 data Entry { day: Date, market: Text, product: Text, details: List<Text> }
 
+proof fn day_after(day: Date) {
+  claim every other: Date {
+    (day < other) == (day.plus_days(1) is some(next) and next <= other)
+  } by {
+    time.epoch_day_round_trip(day)
+    time.epoch_day_round_trip(other)
+    time.epoch_day_is_monotonic(day, other)
+    time.date_round_trip_from_day(time.epoch_day(day) + 1)
+    if day.plus_days(1) is some(next) { time.epoch_day_is_monotonic(other, next) }
+  }
+}
+
+// The days include those, from `since` on, when this right begins and when it has ended.
+spec fn has_turns(days: [Date], grant: Grant, since: Date) -> Bool {
+  (grant.first_day < since or days.has(grant.first_day))
+    and if grant.last_day?.plus_days(1) is some(end) { end < since or days.has(end) }
+}
+
 // Returns the only days on which the product's sets can change, beginning with its launch.
 fn turning_days(product: Product, launch: Launch) -> List<Date> {
+  claim result.first() == launch.day
+  claim every later in 0..result.size {
+    every earlier in 0..later { result[earlier] < result[later] }
+  }
+
+  claim every grant in product.grants { has_turns(result, grant, launch.day) }
+
   var days: List<Date> = [launch.day]
-  for grant in product.grants {
+  for row, grant in product.grants {
+    invariant days.has(launch.day)
+    invariant every earlier in product.grants[..row] { has_turns(days, earlier, launch.day) }
+
     days.push(grant.first_day)
-    if grant.last_day?.plus_days(1) is some(day_after) { days.push(day_after) }
+    if grant.last_day?.plus_days(1) is some(end) { days.push(end) }
   }
 
   days.retain(day => launch.day <= day)
@@ -25,10 +53,81 @@ fn turning_days(product: Product, launch: Launch) -> List<Date> {
   days
 }
 
+// Nothing changes between a day and a later one, if there's no turning day between them.
+proof fn no_turn(
+  product: Product,
+  market: Str,
+  launch: Launch,
+  in_master: Set<Picture>,
+  days: [Date],
+  day: Date,
+  later: Date,
+) {
+  require product.launches.get(market) == launch and launch.day <= day <= later
+  require every grant in product.grants { has_turns(days, grant, launch.day) }
+  require every turn in days { turn <= day or later < turn }
+  claim sets.choose(product, in_master, market, day)
+    == sets.choose(product, in_master, market, later)
+
+  prove every grant in product.grants {
+    is_in_force(grant, market, day) == is_in_force(grant, market, later)
+  } by {
+    if grant.last_day is some(last) { day_after(last) }
+  }
+
+  sets.same_choice(product, market, in_master, day, in_master, later)
+}
+
+spec fn is_during(timeline: [Period], at: Int, day: Date) -> Bool {
+  timeline.get(at) is some(period)
+    and period.first_day <= day
+    and if timeline.get(at + 1) is some(next) { day < next.first_day }
+}
+
+// Each period is later than the one before, and shows something else.
+spec fn is_timeline(timeline: [Period]) -> Bool {
+  every at in 1..timeline.size {
+    timeline[at - 1].first_day < timeline[at].first_day and timeline[at - 1].set != timeline[at].set
+  }
+}
+
 fn periods(product: Product, market: Str, launch: Launch, in_master: Set<Picture>) -> List<Period> {
+  proved require product.launches.get(market) == launch
+  claim result.first()?.first_day == launch.day and is_timeline(result)
+  claim every at, period in result {
+    every day: Date {
+      if is_during(result, at, day) { period.set == sets.choose(product, in_master, market, day) }
+    }
+  }
+
+  days = turning_days(product, launch)
   var found = List<Period>()
-  for day in turning_days(product, launch) {
+  for turn, day in days {
+    invariant is_timeline(found)
+    invariant if turn == 0 {
+      found.is_empty()
+    } else {
+      found.first()?.first_day == launch.day
+        and every each in found { each.first_day <= days[turn - 1] }
+    }
+
+    invariant every at, each in found {
+      every past: Date {
+        if is_during(found, at, past) and (turn == days.size or past < days[turn]) {
+          each.set == sets.choose(product, in_master, market, past)
+        }
+      }
+    }
+
     period = Period { first_day: day, set: sets.choose(product, in_master, market, day) }
+    prove every later: Date {
+      if day <= later and (turn + 1 == days.size or later < days[turn + 1]) {
+        period.set == sets.choose(product, in_master, market, later)
+      }
+    } by {
+      no_turn(product, market, launch, in_master, days, day, later)
+    }
+
     if found.last() is some(previous) and previous.set == period.set { continue }
     found.push(period)
   }

@@ -89,6 +89,23 @@ fn licensed_pictures(product: Product, market: Str, day: Date) -> List<Picture> 
   })
 }
 
+spec fn usable_rows(product: Product, at_hand: Set<Picture>, market: Str, day: Date) -> [Grant] {
+  product.grants.filter(grant => is_in_force(grant, market, day) and at_hand.has(grant.picture))
+}
+
+fn usable_pictures(
+  product: Product,
+  at_hand: Set<Picture>,
+  market: Str,
+  day: Date,
+) -> List<Picture> {
+  claim result == usable_rows(product, at_hand, market, day).map(grant => grant.picture)
+
+  product.grants
+    .filter(grant => grant.covers(market, day) and at_hand.has(grant.picture))
+    .map(grant => grant.picture)
+}
+
 fn find_view(product: Product, shoot: Str, view: Str, candidates: [Picture]) -> Picture? {
   candidates.first_where(
     picture => picture.view == view and picture.shoot == shoot and picture.product == product.name
@@ -161,8 +178,31 @@ pub fn choose(product: Product, at_hand: Set<Picture>, market: Str, day: Date) -
 
   launch = try product.launches.get(market)
   if day < launch.day { return none }
-  candidates = licensed_pictures(product, market, day).filter(picture => at_hand.has(picture))
-  first_complete_set(product, launch.views, candidates)
+  first_complete_set(product, launch.views, usable_pictures(product, at_hand, market, day))
+}
+
+// The choice depends only on which rows are in force and at hand. So it stays the same between the
+// days when rights begin or end, and it's the same for everyone who has those pictures.
+pub proof fn same_choice(
+  product: Product,
+  market: Str,
+  at_hand: Set<Picture>,
+  day: Date,
+  other_at_hand: Set<Picture>,
+  other_day: Date,
+) {
+  require is_launched(product, market, day) == is_launched(product, market, other_day)
+  require every grant in product.grants {
+    is_in_force(grant, market, day) == is_in_force(grant, market, other_day)
+      and at_hand.has(grant.picture) == other_at_hand.has(grant.picture)
+  }
+
+  claim choose(product, at_hand, market, day) == choose(product, other_at_hand, market, other_day)
+
+  prove usable_rows(product, at_hand, market, day)
+    == usable_rows(product, other_at_hand, market, other_day)
+  prove usable_pictures(product, at_hand, market, day)
+    == usable_pictures(product, other_at_hand, market, other_day)
 }
 
 // Returns the sets that would be preferred to the chosen one, if their pictures were at hand.
