@@ -1,0 +1,334 @@
+// Works out when one product's set will change in one market, and when it will have none.
+import time { Date }
+import ./pictures { Picture }
+import ./rights { Grant, Launch, Product, is_in_force }
+import ./sets { PictureSet }
+
+// What a product shows in a market, from this day until the next period begins.
+data Period { first_day: Date, set: PictureSet? }
+
+proof fn day_after(day: Date) {
+  claim every other: Date {
+    (day < other) == (day.plus_days(1) is some(next) and next <= other)
+  } by {
+    time.epoch_day_round_trip(day)
+    time.epoch_day_round_trip(other)
+    time.epoch_day_is_monotonic(day, other)
+    time.date_round_trip_from_day(time.epoch_day(day) + 1)
+    if day.plus_days(1) is some(next) { time.epoch_day_is_monotonic(other, next) }
+  }
+}
+
+// The days include those, from `since` on, when this right begins and when it has ended.
+spec fn has_turns(days: [Date], grant: Grant, since: Date) -> Bool {
+  (grant.first_day < since or days.has(grant.first_day))
+    and if grant.last_day?.plus_days(1) is some(end) { end < since or days.has(end) }
+}
+
+// Returns the only days on which the product's sets can change, beginning with its launch.
+fn turning_days(product: Product, launch: Launch) -> List<Date> {
+  claim result.first() == launch.day
+  claim every later in 0..result.size {
+    every earlier in 0..later { result[earlier] < result[later] }
+  }
+
+  claim every grant in product.grants { has_turns(result, grant, launch.day) }
+
+  var days: List<Date> = [launch.day]
+  for row, grant in product.grants {
+    invariant days.has(launch.day)
+    invariant every earlier in product.grants[..row] { has_turns(days, earlier, launch.day) }
+
+    days.push(grant.first_day)
+    if grant.last_day?.plus_days(1) is some(end) { days.push(end) }
+  }
+
+  days.retain(day => launch.day <= day)
+  days.sort()
+  days.dedup()
+  days
+}
+
+// Nothing changes between a day and a later one, if there's no turning day between them.
+proof fn no_turn(
+  product: Product,
+  market: Str,
+  launch: Launch,
+  in_master: Set<Picture>,
+  days: [Date],
+  day: Date,
+  later: Date,
+) {
+  require product.launches.get(market) == launch and launch.day <= day <= later
+  require every grant in product.grants { has_turns(days, grant, launch.day) }
+  require every turn in days { turn <= day or later < turn }
+  claim sets.choose(product, in_master, market, day)
+    == sets.choose(product, in_master, market, later)
+
+  prove every grant in product.grants {
+    is_in_force(grant, market, day) == is_in_force(grant, market, later)
+  } by {
+    if grant.last_day is some(last) { day_after(last) }
+  }
+
+  sets.same_choice(product, market, in_master, day, in_master, later)
+}
+
+spec fn is_during(timeline: [Period], at: Int, day: Date) -> Bool {
+  timeline.get(at) is some(period)
+    and period.first_day <= day
+    and if timeline.get(at + 1) is some(next) { day < next.first_day }
+}
+
+// Each period is later than the one before, and shows something else.
+spec fn is_timeline(timeline: [Period]) -> Bool {
+  every at in 1..timeline.size {
+    timeline[at - 1].first_day < timeline[at].first_day and timeline[at - 1].set != timeline[at].set
+  }
+}
+
+fn periods(product: Product, market: Str, launch: Launch, in_master: Set<Picture>) -> List<Period> {
+  proved require product.launches.get(market) == launch
+  claim result.first()?.first_day == launch.day and is_timeline(result)
+  claim every at, period in result {
+    every day: Date {
+      if is_during(result, at, day) { period.set == sets.choose(product, in_master, market, day) }
+    }
+  }
+
+  days = turning_days(product, launch)
+  var found = List<Period>()
+  for turn, day in days {
+    invariant is_timeline(found)
+    invariant if turn == 0 {
+      found.is_empty()
+    } else {
+      found.first()?.first_day == launch.day
+        and every each in found { each.first_day <= days[turn - 1] }
+    }
+
+    invariant every at, each in found {
+      every past: Date {
+        if is_during(found, at, past) and (turn == days.size or past < days[turn]) {
+          each.set == sets.choose(product, in_master, market, past)
+        }
+      }
+    }
+
+    period = Period { first_day: day, set: sets.choose(product, in_master, market, day) }
+    prove every later: Date {
+      if day <= later and (turn + 1 == days.size or later < days[turn + 1]) {
+        period.set == sets.choose(product, in_master, market, later)
+      }
+    } by {
+      no_turn(product, market, launch, in_master, days, day, later)
+    }
+
+    if found.last() is some(previous) and previous.set == period.set { continue }
+    found.push(period)
+  }
+
+  found
+}
+
+pub data Change { day: Date, from: PictureSet?, to: PictureSet? }
+
+// Days with no pictures. `end` is the day when they return, if they ever do.
+pub data Gap { first_day: Date, end: Date? }
+
+pub data Forecast { changes: List<Change>, gaps: List<Gap> }
+
+spec fn is_in_gap(gap: Gap, day: Date) -> Bool {
+  gap.first_day <= day and if gap.end is some(end) { day < end }
+}
+
+spec fn begins_period(change: Change, timeline: [Period], at: Int) -> Bool {
+  timeline.get(at) is some(period)
+    and change.day == period.first_day
+    and change.to == period.set
+    and if at == 0 { change.from is none } else { change.from == timeline[at - 1].set }
+}
+
+fn changes_between(timeline: [Period], first: Date, last: Date) -> List<Change> {
+  claim every change in result {
+    first <= change.day <= last
+      and any at in 0..timeline.size { begins_period(change, timeline, at) }
+  }
+
+  claim every period in timeline {
+    if first <= period.first_day <= last {
+      any change in result { change.day == period.first_day }
+    }
+  }
+
+  var changes = List<Change>()
+  for at, period in timeline {
+    if first <= period.first_day <= last {
+      from = if at == 0 { none } else { timeline[at - 1].set }
+      changes.push(Change { day: period.first_day, from, to: period.set })
+    }
+  }
+
+  changes
+}
+
+spec fn is_part_of_period(gap: Gap, timeline: [Period], at: Int, first: Date) -> Bool {
+  timeline.get(at) is some(period)
+    and period.set is none
+    and gap.first_day == (if period.first_day < first { first } else { period.first_day })
+    and gap.end == timeline.get(at + 1)?.first_day
+}
+
+fn gaps_between(timeline: [Period], first: Date, last: Date) -> List<Gap> {
+  claim every gap in result {
+    any at in 0..timeline.size { is_part_of_period(gap, timeline, at, first) }
+  }
+
+  claim every at, period in timeline {
+    is_over = timeline.get(at + 1) is some(next) and next.first_day <= first
+    if period.set is none and period.first_day <= last and not is_over {
+      any gap in result { is_part_of_period(gap, timeline, at, first) }
+    }
+  }
+
+  var gaps = List<Gap>()
+  for at, period in timeline {
+    end = timeline.get(at + 1)?.first_day
+    is_over = end is some(day) and day <= first
+    if period.set is none and period.first_day <= last and not is_over {
+      gaps.push(Gap {
+        first_day: if period.first_day < first { first } else { period.first_day },
+        end,
+      })
+    }
+  }
+
+  gaps
+}
+
+proof fn has_period(timeline: [Period], day: Date) {
+  require timeline.first() is some(period) and period.first_day <= day
+  claim any at in 0..timeline.size { is_during(timeline, at, day) }
+
+  next = timeline.find_where(each => day < each.first_day) else timeline.size
+  prove is_during(timeline, next - 1, day)
+}
+
+// Covers the days from `first` to `last`. A gap that runs past `last` has its real end.
+pub fn between(
+  product: Product,
+  market: Str,
+  launch: Launch,
+  in_master: Set<Picture>,
+  first: Date,
+  last: Date,
+) -> Forecast {
+  proved require product.launches.get(market) == launch
+
+  // The launch is listed, and so is every day when the chosen set isn't that of the day before.
+  claim if first <= launch.day <= last {
+    any change in result.changes { change.day == launch.day }
+  }
+
+  claim every eve: Date {
+    if launch.day <= eve
+        and eve.plus_days(1) is some(day)
+        and first <= day <= last
+        and sets.choose(product, in_master, market, eve)
+          != sets.choose(product, in_master, market, day) {
+      any change in result.changes { change.day == day }
+    }
+  }
+
+  // Each change is from the set of the day before to the day's own. Only at the launch can they be
+  // the same.
+  claim every change in result.changes {
+    first <= change.day <= last
+      and (change.day == launch.day or change.from != change.to)
+      and change.to == sets.choose(product, in_master, market, change.day)
+  }
+
+  claim every change in result.changes {
+    every eve: Date {
+      if eve.plus_days(1) == change.day {
+        change.from == sets.choose(product, in_master, market, eve)
+      }
+    }
+  }
+
+  // Every day since the launch that has no set is in a gap, and no other day is.
+  claim every day: Date {
+    if first <= day <= last
+        and launch.day <= day
+        and sets.choose(product, in_master, market, day) is none {
+      any gap in result.gaps { is_in_gap(gap, day) }
+    }
+  }
+
+  claim every gap in result.gaps {
+    every day: Date {
+      if is_in_gap(gap, day) {
+        launch.day <= day and sets.choose(product, in_master, market, day) is none
+      }
+    }
+  }
+
+  timeline = periods(product, market, launch, in_master)
+  prove every day: Date {
+    if launch.day <= day {
+      any at in 0..timeline.size { is_during(timeline, at, day) }
+    }
+  } by {
+    has_period(timeline, day)
+  }
+
+  prove every at, period in timeline {
+    launch.day <= period.first_day and is_during(timeline, at, period.first_day)
+  }
+
+  prove every eve: Date {
+    if launch.day <= eve
+        and eve.plus_days(1) is some(day)
+        and sets.choose(product, in_master, market, eve)
+          != sets.choose(product, in_master, market, day) {
+      any period in timeline { period.first_day == day }
+    }
+  } by {
+    next_day(timeline, eve)
+  }
+
+  prove every eve: Date {
+    every at, period in timeline {
+      if eve.plus_days(1) == period.first_day {
+        if at == 0 {
+          sets.choose(product, in_master, market, eve) is none
+        } else {
+          timeline[at - 1].set == sets.choose(product, in_master, market, eve)
+        }
+      }
+    }
+  } by {
+    next_day(timeline, eve)
+  }
+
+  Forecast {
+    changes: changes_between(timeline, first, last),
+    gaps: gaps_between(timeline, first, last),
+  }
+}
+
+// The next day is in the same period, unless it begins the next one.
+proof fn next_day(timeline: [Period], eve: Date) {
+  require is_timeline(timeline)
+  claim if eve.plus_days(1) is some(day) {
+    eve < day and every at in 0..timeline.size {
+      if timeline.get(at + 1)?.first_day == day {
+        is_during(timeline, at, eve)
+      } else {
+        if is_during(timeline, at, eve) { is_during(timeline, at, day) }
+      }
+    }
+  }
+
+  day_after(eve)
+}
