@@ -49,6 +49,13 @@ fn shows(file: Found, picture: Picture) -> Bool {
 
 // Returns the pictures that a set can be made of. One that's already showing needs no master.
 pub fn at_hand(product: Product, index: Index, showing: [Found]) -> Set<Picture> {
+  claim every grant in product.grants {
+    result.has(grant.picture)
+      == (index.current.has(grant.picture) or any file in showing {
+        file.pictures.has(grant.picture) and file.path == grant.picture.market_path()
+      })
+  }
+
   var found = Set<Picture>()
   for grant in product.grants {
     picture = grant.picture

@@ -5,8 +5,10 @@ import error
 import io
 import sockets
 import time { Date }
+import ./cache { Cache }
 import ./calendar
 import ./changes
+import ./history
 import ./master
 import ./pass { Pass }
 import ./report { Report }
@@ -20,6 +22,20 @@ claim never uses changes.publish except [Pass.restock]
 
 // The proof that shoots don't mix is on `install`.
 claim never uses changes.publish except [Pass.install]
+
+// These are the only ways to change a file. `changes.remove` only takes a copy of a master picture.
+claim never uses files except [
+  files.read,
+  io.Folder.open_to_edit,
+  io.Folder.lock,
+  changes.remove,
+  changes.set_aside,
+  changes.clear_staging,
+  changes.stage,
+  changes.publish,
+  history.save,
+  Cache.save,
+]
 
 // An ordinary print ends the program if its reader has gone, and expired pictures would stay.
 claim never uses Stdout except [io.write_stdout, show_calendar, cli.read, cli.report]

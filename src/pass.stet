@@ -10,7 +10,7 @@ import ./index { Index }
 import ./master
 import ./pictures { Picture }
 import ./report { Report }
-import ./rights { Product, is_launched, is_licensed }
+import ./rights { Product, is_launched, is_licensed, may_show }
 import ./sets { PictureSet, is_from_shoot }
 import ./survey { Found }
 import ./tables { Tables }
@@ -32,6 +32,9 @@ pub fn Pass.new(
   take current: Map<Picture, Fingerprint>,
   remembered: History,
 ) -> Pass {
+  claim every market in tables.catalog.markets() { result.markets.has(market) }
+  claim every market in remembered.markets { result.markets.has(market) }
+
   Pass {
     root,
     master: master_folder,
@@ -106,10 +109,33 @@ fn Pass.objection(self, market: Str, file: Found) -> decisions.Objection? {
   decisions.objection(file, @tables.catalog, @index, market, @day_in(market))
 }
 
+spec fn Pass.is_forbidden(self, market: Str, file: Found) -> Bool {
+  not file.pictures.is_empty() and every picture in file.pictures {
+    not may_show(@tables.catalog, picture, market, @day_in(market))
+  }
+}
+
 // Takes out every file that the market may not show.
 fn Pass.withdraw(self, market: Str, edit cache: Cache, edit report: Report) {
+  // Every copy that the hunt finds gets its own removal, whichever others fail.
+  claim if succeeds {
+    last survey.of_market(market: market) returned found and every file in found {
+      not @is_forbidden(market, file) or changes.remove(_, market, file) called
+    }
+  }
+
+  claim if fails { survey.of_market failed _ }
+
+  // It never deletes a picture that may be shown.
+  claim before changes.remove(_, target, file) { @is_forbidden(target, file) }
+
   @clear_staging(market, edit report)
-  for file in survey.of_market(@root, market, @index, edit cache, edit report) {
+  files = survey.of_market(@root, market, @index, edit cache, edit report)
+  for at, file in files {
+    invariant every earlier in files[..at] {
+      not @is_forbidden(market, earlier) or changes.remove(_, market, earlier) called
+    }
+
     objection = @objection(market, file) else continue
     @try_to_take_out(market, file, objection.wording(), edit report)
   }
@@ -220,6 +246,11 @@ fn Pass.restock(self, market: Str, product: Product, edit cache: Cache, edit rep
   // Each try goes by a fresh look at the folder, since one that failed may have left views there.
   claim before Pass.install(_, target, showing, set, _) { is_fresh(showing, target, set.product) }
 
+  // A product is only left without pictures when there's no set left to choose.
+  claim if succeeds {
+    Pass.install returned _ or last Pass.make_do returned [] or last sets.choose returned none
+  }
+
   name = product.name
   var showing = survey.of_product(@root, market, name, @index, edit cache, edit report)
   var at_hand = decisions.at_hand(product, @index, showing)
@@ -246,6 +277,9 @@ fn Pass.restock(self, market: Str, product: Product, edit cache: Cache, edit rep
 }
 
 pub fn Pass.withdraw_all(self, edit cache: Cache, edit report: Report) {
+  // A market that can't be searched doesn't stop the others.
+  claim every market in @markets { Pass.withdraw(market: market) called }
+
   for market in @markets {
     @withdraw(market, edit cache, edit report) catch e {
       report.problem("can't list {e.unquoted()}")
@@ -254,6 +288,13 @@ pub fn Pass.withdraw_all(self, edit cache: Cache, edit report: Report) {
 }
 
 pub fn Pass.restock_all(self, edit cache: Cache, edit report: Report) {
+  // Nothing is put in that the hunt would take out.
+  claim before changes.publish(_, target, _, pictures) {
+    every picture in pictures { may_show(@tables.catalog, picture, target, @day_in(target)) }
+  }
+
+  claim before changes.stage(_, _, _, _, _) { @is_history_saved }
+
   for market in @markets {
     for name, product in @tables.catalog.products {
       @restock(market, product, edit cache, edit report) catch io.Error(e) {

@@ -87,6 +87,18 @@ pub fn Catalog.refusal(self, picture: Picture, market: Str, day: Date) -> Refusa
 
 // Returns every market that either table names.
 pub fn Catalog.markets(self) -> Set<Text> {
+  claim every _, product in @products {
+    every market, _ in product.launches { result.has(market) }
+  }
+
+  claim every _, product in @products {
+    every grant in product.grants {
+      if grant.territory is :only(named) {
+        every market in named { result.has(market) }
+      }
+    }
+  }
+
   var markets = Set<Text>()
   for _, product in @products {
     markets.extend(product.launches.keys())

@@ -79,6 +79,23 @@ fn update_markets(
     Pass.withdraw_all never called and Pass.restock_all never called
   }
 
+  claim if is_dry_run { history.save never called and Cache.save never called }
+  claim never uses files except [
+    files.read,
+    io.Folder.open_to_edit,
+    io.Folder.lock,
+    Pass.withdraw_all,
+    Pass.restock_all,
+    history.save,
+    Cache.save,
+  ]
+
+  // No trouble with the master folder, the history or the cache makes a run skip a round and
+  // succeed.
+  claim if succeeds and not is_dry_run {
+    Pass.withdraw_all returned _ and Pass.restock_all returned _
+  }
+
   root = io.Folder.open_to_edit(folders.markets)
 
   // The tables are read after the wait for the lock, or an old plan could undo a newer one.
