@@ -636,3 +636,162 @@ test "whichever change fails as one good set replaces another, they don't mix" w
     if failing_change == 29 { expect result.exit_code == 0 }  // So every change has had its turn.
   })
 }
+
+type Item = coat | hat
+type Place = front | back | side | extra | banner
+
+data Shot { item: Item, photo: Photo }
+
+// What people do between runs.
+type Meddling =
+  | copy_in(Shot, folder: Item, Place)
+  | save_own_file(folder: Item, Place)
+  | delete(folder: Item, Place)
+  | lose_master(Shot)
+  | retouch(Shot)
+
+type Round = List<Meddling> where it.size <= 6
+
+fn Shot.path(self) -> Text { "{@item.name}/{@photo.shoot.name}/{@photo.view.name}.jpg" }
+
+fn Place.path(self, folder: Item) -> Text {
+  "markets/uk/{folder.name}/{if self is :banner { "ads/" } else { "" }}{@name}.jpg"
+}
+
+fn all_shots() -> List<Shot> {
+  Item.all.flat_map(item => Shoot.all.flat_map(shoot => View.all.map(view => Shot {
+    item,
+    photo: Photo { shoot, view },
+  })))
+}
+
+// Each version of a picture begins with its path.
+fn shot_in(text: Str) -> Shot? {
+  all_shots().first_where(shot => text.starts_with(shot.path()))
+}
+
+// A model of a market's folder, which shares nothing with the program.
+data Shop {
+  last_days: Map<Shot, Int> = Map(),
+  masters: Map<Shot, Text> = Map(),
+  files: Map<(Item, Place), Text> = Map(),
+  set_aside: List<Text> = [],
+}
+
+fn Shop.save_master(edit self, shot: Shot, version: Int) {
+  @masters[shot] = "{shot.path()} version {version}"
+  write_file("master/{shot.path()}", @masters[shot])
+}
+
+fn Shop.save(edit self, folder: Item, place: Place, text: Str) {
+  @files[(folder, place)] = text
+  write_file(place.path(folder), text)
+}
+
+// Changes both the model and the disk.
+fn Shop.meddle(edit self, meddling: Meddling, day: Int) {
+  match meddling {
+    :copy_in(shot, folder, place) => @save(folder, place, "{shot.path()} version 0")
+    :save_own_file(folder, place) => @save(folder, place, "own work of day {day}")
+    :retouch(shot) => @save_master(shot, day)
+    :delete(folder, place) => {
+      _ = @files.swap_remove((folder, place))
+      remove_file(place.path(folder))
+    }
+    :lose_master(shot) => {
+      _ = @masters.swap_remove(shot)
+      remove_file("master/{shot.path()}")
+    }
+  }
+}
+
+// Returns a view's latest version, if it has rights and can be had.
+fn Shop.view(self, shot: Shot, place: Place, day: Int) -> Text? {
+  if @last_days[shot] < day { return none }
+  if @masters.get(shot) is some(latest) { return latest }
+  showing = try @files.get((shot.item, place))
+  if shot_in(showing) == shot { showing } else { none }
+}
+
+fn Shop.sync(edit self, item: Item, day: Int) {
+  var chosen: Shoot? = none, views = Map<Place, Text>()
+  for shoot in Shoot.all {
+    front = @view(Shot { item, photo: Photo { shoot, view: :front } }, :front, day) else continue
+    back = @view(Shot { item, photo: Photo { shoot, view: :back } }, :back, day) else continue
+    chosen = shoot
+    views = Map.of_pairs([(Place.front, front), (Place.back, back)])
+    break
+  }
+
+  for place in Place.all {
+    text = @files.swap_remove((item, place)) else continue
+    is_view = place is :front | :back | :side
+    if shot_in(text) is some(shot) {
+      fits = if shot.item == item { shot.photo.shoot == chosen } else { not is_view }
+      if day <= @last_days[shot] and (fits or place is :banner) { @files[(item, place)] = text }
+    } else if is_view {
+      @set_aside.push(text)
+    } else {
+      @files[(item, place)] = text
+    }
+  }
+
+  for place, text in views { @files[(item, place)] = text }
+}
+
+// A dry run doesn't say where a file would be set aside.
+fn without_destinations(output: Str) -> List<Text> {
+  output.lines().map(line => {
+    (change, some(rest)) = line.cut_text(" as .seasons/") else return "{line}"
+    "{change}{rest[rest.find_or_end(':')..]}"
+  })
+}
+
+test "whatever people do between runs, each one matches the model and its dry run" (
+  days_lost: [Day; 8],
+  rounds: [Round; 4],
+) with scenarios {
+  set_time_limit(120s)
+  with_shop(() => {
+    var shop = Shop {}
+    var rights = "picture,markets,from,until\n"
+    var launches = "product,market,launch,views\n"
+    for at, shot in all_shots() {
+      shop.last_days[shot] = 7 - days_lost[at]
+      shop.save_master(shot, 0)
+      rights.add("{shot.path()},uk,2027-01-01,2027-03-0{shop.last_days[shot]}\n")
+    }
+
+    for item in Item.all {
+      rights.add("{item.name}/beach/side.jpg,uk,2027-01-01,forever\n")
+      launches.add("{item.name},uk,2027-03-01,front back\n")
+      shop.sync(item, 1)
+    }
+
+    write_file("tables/rights.csv", rights)
+    write_file("tables/launches.csv", launches)
+    expect run_sync().exit_code == 0
+
+    for at, round in rounds {
+      day = at + 2
+      skip_days(1)
+      for meddling in round { shop.meddle(meddling, day) }
+      masters = contents("master")
+      preview = run_command("sync {folders} --dry-run")
+      result = run_sync()
+      expect without_destinations(result.stdout) == without_destinations(preview.stdout)
+      expect result.exit_code == preview.exit_code and result.stderr == preview.stderr
+
+      for item in Item.all {
+        shop.sync(item, day)
+        for place in Place.all {
+          expect read_file(place.path(item)) == shop.files.get((item, place))
+        }
+      }
+
+      expect contents("markets/uk") == shop.files.values().sorted()
+      expect contents("markets/.seasons/set-aside") == shop.set_aside.sorted()
+      expect contents("master") == masters
+    }
+  })
+}
