@@ -71,7 +71,7 @@ pub fn at_hand(product: Product, index: Index, showing: [Found]) -> Set<Picture>
 pub data Refit { surplus: List<Found>, lacking: List<Picture> }
 
 fn is_in_place(file: Found, picture: Picture) -> Bool {
-  shows(file, picture) and not file.is_outdated
+  shows(file, picture) and not file.outdated.has(picture)
 }
 
 // An extra picture from the same shoot may stay, unless it has the name of one of the set's views.

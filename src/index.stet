@@ -45,10 +45,10 @@ pub fn Index.identify(self, fingerprint: Fingerprint) -> List<Picture> {
   @known.get(fingerprint) else []
 }
 
-// Whether these bytes are an earlier version of a picture whose master has been replaced.
-pub fn Index.is_outdated(self, fingerprint: Fingerprint) -> Bool {
+// Returns the pictures that these bytes are an earlier version of.
+pub fn Index.outdated(self, fingerprint: Fingerprint) -> List<Picture> {
   @identify(fingerprint)
-    .any(picture => @current.get(picture) is some(latest) and latest != fingerprint)
+    .filter(picture => @current.get(picture) is some(latest) and latest != fingerprint)
 }
 
 // Whether a shop would take the file at this path in a market for a view of a product.

@@ -795,3 +795,36 @@ test "whatever people do between runs, each one matches the model and its dry ru
     }
   })
 }
+
+type Oddity = market_is_a_link | product_is_a_file | copy_left_in_staging | shared_photo_retouched
+
+test "a dry run matches the real one in odd folders too" with scenarios {
+  with_shop(() => {
+    write_file("master/hat/studio/front.jpg", "studio front")
+    skip_days(10)
+    _ = run_sync()
+    write_file("markets/uk/hero.jpg", "beach front")
+    write_file("tables/launches.csv", "{launch_table}coat,fr,2028-01-01,front\n")
+    match each(Oddity.all) {
+      :market_is_a_link => main_host().run_function(() => {
+        file_details.make_symlink("uk", "markets/fr") catch e { panic("{e}") }
+      })
+      :product_is_a_file => write_file("markets/fr/coat", "notes")
+      :copy_left_in_staging => write_file("markets/uk/.seasons-incoming/front.jpg", "beach front")
+      :shared_photo_retouched => {
+        write_file("master/hat/studio/front.jpg", "retouched")
+        remove_file("master/coat/studio/front.jpg")
+      }
+    }
+
+    preview = run_command("sync {folders} --dry-run")
+    expect preview.stdout == "remove uk/hero.jpg: coat/beach/front.jpg has expired\n"
+
+    // Only the real one tries to empty the staging folder behind the link.
+    var result = run_sync()
+    result.stderr = result.stderr.trim_prefix(
+      "seasons: can't remove markets/fr: it's a symbolic link, which isn't followed\n"
+    )
+    expect result == preview and shown("uk") == studio_set
+  })
+}

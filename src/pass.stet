@@ -196,7 +196,7 @@ fn Pass.make_do(
   set: PictureSet,
   edit report: Report,
 ) -> List<Picture> {
-  refit = decisions.refit(showing.map(file => Found { ..file, is_outdated: false }), set)
+  refit = decisions.refit(showing.map(file => Found { ..file, outdated: [] }), set)
   if refit.lacking.is_empty() {
     for file in refit.surplus {
       @try_to_take_out(market, file, making_way_for(set), edit report)
@@ -304,13 +304,23 @@ pub fn Pass.restock_all(self, edit cache: Cache, edit report: Report) {
   }
 }
 
+fn Pass.preview_withdrawal(self, market: Str, edit cache: Cache, edit report: Report) {
+  for file in survey.of_market(@root, market, @index, edit cache, edit report) {
+    if file.path.cut('/').0 == changes.staging { continue }  // A run empties that without a word.
+    objection = @objection(market, file) else continue
+    announce_removal(market, file, objection.wording(), edit report)
+  }
+}
+
 fn Pass.preview_restock(
   self,
   market: Str,
   product: Product,
-  showing: [Found],
+  edit cache: Cache,
   edit report: Report,
 ) {
+  found = survey.of_product(@root, market, product.name, @index, edit cache, edit report)
+  showing = found.filter(file => @objection(market, file) is none)
   at_hand = decisions.at_hand(product, @index, showing)
   @report_missing_masters(market, product, at_hand, edit report)
   if sets.choose(product, at_hand, market, @day_in(market)) is some(set) {
@@ -330,21 +340,16 @@ pub fn Pass.preview(self, edit cache: Cache, edit report: Report) {
   claim never uses files except [files.read]
 
   for market in @markets {
-    for file in survey.of_market(@root, market, @index, edit cache, edit report) {
-      objection = @objection(market, file) else continue
-      announce_removal(market, file, objection.wording(), edit report)
+    @preview_withdrawal(market, edit cache, edit report) catch e {
+      report.problem("can't list {e.unquoted()}")
     }
   }
 
   for market in @markets {
     for name, product in @tables.catalog.products {
-      found = survey.of_product(@root, market, name, @index, edit cache, edit report)
-      @preview_restock(
-        market,
-        product,
-        found.filter(file => @objection(market, file) is none),
-        edit report,
-      )
+      @preview_restock(market, product, edit cache, edit report) catch e {
+        report.problem("can't update {market}/{name}: {e.unquoted()}")
+      }
     }
   }
 }

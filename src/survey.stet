@@ -9,7 +9,7 @@ pub data Found {
   path: Text,  // below the market's folder
   stat: io.Stat,
   pictures: List<Picture> = [],  // what it's a copy of
-  is_outdated: Bool = false,
+  outdated: List<Picture> = [],  // those of them that have a newer master
 }
 
 fn examine(
@@ -27,12 +27,7 @@ fn examine(
     return Found { path, stat }
   }
 
-  Found {
-    path,
-    stat,
-    pictures: index.identify(fingerprint),
-    is_outdated: index.is_outdated(fingerprint),
-  }
+  Found { path, stat, pictures: index.identify(fingerprint), outdated: index.outdated(fingerprint) }
 }
 
 // Returns everything but the folders, at any depth.
