@@ -236,8 +236,8 @@ test "two runs at once take turns" with scenarios {
 test "an edited view is set aside, even from another disk, and no earlier one is lost"
     with scenarios {
   with_shop(() => {
+    write_file("markets/uk/coat/front.jpg", "first edit")  // A missing folder can't be mounted.
     if each(false, true) { main_host().edit_disk(disk => disk.mount("markets/uk")) }
-    write_file("markets/uk/coat/front.jpg", "first edit")
     expect run_sync().stdout
       .starts_with("set aside uk/coat/front.jpg as .seasons/set-aside/uk/coat/front.jpg: ")
     expect shown("uk") == beach_set
@@ -826,5 +826,60 @@ test "a dry run matches the real one in odd folders too" with scenarios {
       "seasons: can't remove markets/fr: it's a symbolic link, which isn't followed\n"
     )
     expect result == preview and shown("uk") == studio_set
+  })
+}
+
+test "a copy that can't be removed is reported, and the hunt goes on" with scenarios {
+  with_shop(() => {
+    for path in ["jp/a/hero", "jp/b/hero", "uk/hero"] {
+      write_file("markets/{path}", "beach front")
+    }
+
+    set_mode("markets/jp/a", 0o555)
+    skip_days(10)
+    result = run_sync()
+    expect result.exit_code == 1 and result.stderr.contains("can't remove markets/jp/a/hero")
+    expect shown("jp/a") == "beach front" and shown("jp/b") == "" and shown("uk") == studio_set
+  })
+}
+
+test "a substitute stands in when the preferred set fails as it's copied" with scenarios {
+  with_shop(() => {
+    write_file("master/coat/beach/back.jpg", "large".repeat(2000))
+    main_host().edit_disk(disk => disk.max_file_size = 5000)
+    result = run_sync()
+    expect result.exit_code == 1 and result.stderr.contains("can't give uk/coat the beach set")
+    expect shown("uk") == studio_set
+  })
+}
+
+test "another shoot's picture leaves a set whose retouch can't be copied" with scenarios {
+  with_shop(() => {
+    _ = run_sync()
+    write_file("markets/uk/coat/back.png", "studio back")
+    write_file("master/coat/beach/front.jpg", "retouched")
+    set_disk_fault(:full)
+    expect run_sync().exit_code == 1 and shown("uk") == beach_set
+  })
+}
+
+test "the calendar begins on the earliest day that it is in any market" with scenarios {
+  with_shop(() => {
+    write_file("tables/zones.csv", "market,zone\nuk,Pacific/Honolulu\n")
+    expect run_calendar("").stdout.starts_with("Changes from 2027-02-28 ")
+  })
+}
+
+test "watch removes a set at the market's own midnight" with scenarios {
+  with_shop(() => {
+    write_file("tables/zones.csv", "market,zone\njp,Asia/Tokyo\n")
+    skip_days(19)
+    move_clock(6h - 3m)  // In Tokyo, the studio set has three minutes left.
+    process = start_command("watch {folders}")
+    wait(2m)
+    expect shown("jp") == studio_set
+    wait(1m + 5s)
+    expect shown("jp") == "" and shown("uk") == studio_set
+    process.signal(:kill)
   })
 }
