@@ -4,20 +4,10 @@ import ./pictures { Picture }
 import ./rights { Grant, Launch, Product, is_in_force }
 import ./sets { PictureSet }
 
+part lemmas/forecast
+
 // What a product shows in a market, from this day until the next period begins.
 data Period { first_day: Date, set: PictureSet? }
-
-proof fn day_after(day: Date) {
-  claim every other: Date {
-    (day < other) == (day.plus_days(1) is some(next) and next <= other)
-  } by {
-    time.epoch_day_round_trip(day)
-    time.epoch_day_round_trip(other)
-    time.epoch_day_is_monotonic(day, other)
-    time.date_round_trip_from_day(time.epoch_day(day) + 1)
-    if day.plus_days(1) is some(next) { time.epoch_day_is_monotonic(other, next) }
-  }
-}
 
 // The days include those, from `since` on, when this right begins and when it has ended.
 spec fn has_turns(days: [Date], grant: Grant, since: Date) -> Bool {
@@ -47,31 +37,6 @@ fn turning_days(product: Product, launch: Launch) -> List<Date> {
   days.sort()
   days.dedup()
   days
-}
-
-// Nothing changes between a day and a later one, if there's no turning day between them.
-proof fn no_turn(
-  product: Product,
-  market: Str,
-  launch: Launch,
-  in_master: Set<Picture>,
-  days: [Date],
-  day: Date,
-  later: Date,
-) {
-  require product.launches.get(market) == launch and launch.day <= day <= later
-  require every grant in product.grants { has_turns(days, grant, launch.day) }
-  require every turn in days { turn <= day or later < turn }
-  claim sets.choose(product, in_master, market, day)
-    == sets.choose(product, in_master, market, later)
-
-  prove every grant in product.grants {
-    is_in_force(grant, market, day) == is_in_force(grant, market, later)
-  } by {
-    if grant.last_day is some(last) { day_after(last) }
-  }
-
-  sets.same_choice(product, market, in_master, day, in_master, later)
 }
 
 spec fn is_during(timeline: [Period], at: Int, day: Date) -> Bool {
@@ -206,14 +171,6 @@ fn gaps_between(timeline: [Period], first: Date, last: Date) -> List<Gap> {
   gaps
 }
 
-proof fn has_period(timeline: [Period], day: Date) {
-  require timeline.first() is some(period) and period.first_day <= day
-  claim any at in 0..timeline.size { is_during(timeline, at, day) }
-
-  next = timeline.find_where(each => day < each.first_day) else timeline.size
-  prove is_during(timeline, next - 1, day)
-}
-
 // Covers the days from `first` to `last`. A gap that runs past `last` has its real end.
 pub fn between(
   product: Product,
@@ -274,6 +231,8 @@ pub fn between(
   }
 
   timeline = periods(product, market, launch, in_master)
+
+  // Every day since the launch is in a period.
   prove every day: Date {
     if launch.day <= day {
       any at in 0..timeline.size { is_during(timeline, at, day) }
@@ -286,6 +245,7 @@ pub fn between(
     launch.day <= period.first_day and is_during(timeline, at, period.first_day)
   }
 
+  // The choice changes only where a period begins.
   prove every eve: Date {
     if launch.day <= eve
         and eve.plus_days(1) is some(day)
@@ -297,6 +257,7 @@ pub fn between(
     next_day(timeline, eve)
   }
 
+  // The day before a period is in the previous one, or else before the launch.
   prove every eve: Date {
     every at, period in timeline {
       if eve.plus_days(1) == period.first_day {
@@ -315,20 +276,4 @@ pub fn between(
     changes: changes_between(timeline, first, last),
     gaps: gaps_between(timeline, first, last),
   }
-}
-
-// The next day is in the same period, unless it begins the next one.
-proof fn next_day(timeline: [Period], eve: Date) {
-  require is_timeline(timeline)
-  claim if eve.plus_days(1) is some(day) {
-    eve < day and every at in 0..timeline.size {
-      if timeline.get(at + 1)?.first_day == day {
-        is_during(timeline, at, eve)
-      } else {
-        if is_during(timeline, at, eve) { is_during(timeline, at, day) }
-      }
-    }
-  }
-
-  day_after(eve)
 }

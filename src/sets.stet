@@ -65,11 +65,8 @@ pub fn shoots(product: Product) -> List<Text> {
 
   var names = List<Text>()
   for row, grant in product.grants {
-    invariant every earlier in product.grants[..row] { names.has(earlier.picture.shoot) }
     invariant every name in names { first_row(product, name) < row }
-    invariant is_in_listed_order(product, names)
 
-    prove names.has(grant.picture.shoot) or first_row(product, grant.picture.shoot) == row
     names.push_unique(grant.picture.shoot)
   }
 
@@ -181,8 +178,9 @@ pub fn choose(product: Product, at_hand: Set<Picture>, market: Str, day: Date) -
   first_complete_set(product, launch.views, usable_pictures(product, at_hand, market, day))
 }
 
-// The choice depends only on which rows are in force and at hand. So it stays the same between the
-// days when rights begin or end, and it's the same for everyone who has those pictures.
+// After the launch, the choice depends only on which rows are in force and at hand. So it stays the
+// same between the days when rights begin or end, and it's the same for everyone who has those
+// pictures.
 pub proof fn same_choice(
   product: Product,
   market: Str,
@@ -201,8 +199,6 @@ pub proof fn same_choice(
 
   prove usable_rows(product, at_hand, market, day)
     == usable_rows(product, other_at_hand, market, other_day)
-  prove usable_pictures(product, at_hand, market, day)
-    == usable_pictures(product, other_at_hand, market, other_day)
 }
 
 // Returns the sets that would be preferred to the chosen one, if their pictures were at hand.
