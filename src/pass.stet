@@ -246,6 +246,19 @@ fn Pass.restock(self, market: Str, product: Product, edit cache: Cache, edit rep
   // Each try goes by a fresh look at the folder, since one that failed may have left views there.
   claim before Pass.install(_, target, showing, set, _) { is_fresh(showing, target, set.product) }
 
+  // Until a try fails, it goes by the choice among all the pictures at hand, as the calendar does.
+  claim before Pass.install(_, target, showing, set, _) {
+    Pass.install failed _
+      or sets.choose(product, decisions.at_hand(product, @index, showing), target, @day_in(target))
+        == set
+  }
+
+  claim if succeeds and Pass.install never called {
+    last survey.of_product(market: market, product: product.name) returned showing
+      and sets.choose(product, decisions.at_hand(product, @index, showing), market, @day_in(market))
+        is none
+  }
+
   // A product is only left without pictures when there's no set left to choose.
   claim if succeeds {
     Pass.install returned _ or last Pass.make_do returned [] or last sets.choose returned none
@@ -257,6 +270,8 @@ fn Pass.restock(self, market: Str, product: Product, edit cache: Cache, edit rep
   @report_missing_masters(market, product, at_hand, edit report)
   while sets.choose(product, at_hand, market, @day_in(market)) is some(set) {
     invariant is_fresh(showing, market, name)
+    invariant Pass.install failed _
+      or identical(at_hand, decisions.at_hand(product, @index, showing))
 
     @install(market, showing, set, edit report) catch e {
       @clear_staging(market, edit report)
