@@ -883,3 +883,14 @@ test "watch removes a set at the market's own midnight" with scenarios {
     process.signal(:kill)
   })
 }
+
+test "a run starts again if the day ends after its last copy" with scenarios {
+  with_shop(() => {
+    skip_days(9)
+    set_disk_fault(:slow(1s))
+    process = start_command("sync {folders}")
+    expect becomes_true(2m, () => shown("uk/coat") == beach_set)
+    skip_days(1)
+    expect process.wait_for_exit(2m) == 0 and shown("uk") == studio_set
+  })
+}
