@@ -12,6 +12,8 @@
 - **Is a master that's saved over still the same photograph?** Today it's taken for a retouch. Sets
   get the new version, and other copies of the old one keep that name's rights. So a different
   photograph needs a name of its own.
+- **Should a set stay when its master file is deleted?** Today it stays while its rights last. The
+  calendar can't see the markets, so it shows the substitute from the start, and misses that change.
 
 ## Rules that must always hold
 1. A picture is copied into a market only when the product has launched there and the picture's
@@ -22,7 +24,8 @@
 4. After a run, a product has a complete set if any shoot can supply one, and otherwise none.
 5. A file that isn't a copy of a master picture is never destroyed, and the master folder is never
    changed.
-6. The calendar shows every change and every day without pictures that the runs will bring.
+6. The calendar shows every change and every day without pictures that the runs will bring, with
+   the pictures that are in the master folder now.
 
 ## Other rules
 - A set may lack views during a run, or after one was killed. The next run completes it.
@@ -36,6 +39,8 @@
 - An extra picture of a product that's directly in its folder stays only if it's from the set's shoot.
 - Another product's picture may stay in that folder, but not under a view's name, even if the two
   shoots have the same name.
+- If a shoot has several licensed files for one view, the first listed that's at hand is used.
+- A preferred set that lacks a master is reported, by a dry run too, and the exit code is 1.
 - A product's folder stays when its last picture goes.
 - A master that's open for writing isn't copied, and a table that is gets a minute to be finished.
   Linux can only tell for the user's own files on a local disk.
@@ -43,7 +48,8 @@
   wait a minute for a slow one. A disk that hangs in the middle of a copy holds up later runs.
 - If the history is damaged or can't be saved, pictures are removed but none are copied.
 - Days before a launch don't count as days with no pictures. A gap's cause is that of the first day
-  shown, and the calendar counts only on pictures that are in the master folder now.
+  shown.
 - Runs on the same markets take turns.
 - If changes can't be printed, the work goes on and `sync` exits with 1. If their reader pauses for two
   seconds, the rest are printed after the work. `watch` then drops what isn't read in two more.
+- `sync` waits if its warnings fill a pipe that nobody reads. `watch` drops them.

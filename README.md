@@ -61,7 +61,8 @@ uk  coat  Mon 2030-03-11  to Thu 2030-03-14 (4 days)  beach lacks rights to fron
   every five minutes. After SIGTERM, a sync has 30 seconds to finish.
 - `calendar` shows the next 90 days, unless you choose others.
 
-The exit code is 1 if some of the work couldn't be done, and 2 if it couldn't begin.
+The exit code is 1 if some of the work couldn't be done, and 2 if it couldn't begin. A run finishes
+its work even if its output is lost, as with `| head`, and `sync` then exits with 1.
 
 Copies are recognized by their bytes. **A cropped or re-encoded copy isn't found,** unless it has a
 view's name in its product's folder. Then it's moved to `markets/.seasons/set-aside/`.
@@ -69,19 +70,38 @@ view's name in its product's folder. Then it's moved to `markets/.seasons/set-as
 
 ## What's proved
 
-- A picture is copied in only if the product's launch and rights allow it in that market on the run's
-  day. Reading the tables and telling the day are only tested.
-- Every set on offer is from one shoot and has exactly the required views, and every shoot with
-  rights to all those views is on offer. The plan for a change of set keeps only that shoot's
-  pictures, and leaves no view out. The order of preference and carrying out the plan are only tested.
-- A file that's recognized as a picture is marked for removal exactly when it may not be shown, and
-  the round of removals comes before the round of copies. Finding, recognizing and removing the files
-  are only tested.
-- A file that isn't recognized as a picture is never chosen for deletion. Setting one aside is only
-  tested.
-- A dry run makes neither round.
+Every proof starts from the tables as they were read, the run's day, and the files that were found
+and recognized. Reading the tables, telling the day, and finding and recognizing files, with the cache
+and the history, are only tested. No proof covers what someone else changes during a run.
 
-The tests also compare the folders and the calendar with a model, day by day, and try kills, power
-cuts, full and failing disks, a hung master folder and two runs at once. The calendar and `watch` are
-only tested. At run time, each copy is checked against its master's SHA-256, and every write outside
-`--markets` is denied.
+- **Rights.** A picture is copied in only if its product's launch and its rights allow it in that
+  market on the run's day. Starting again when that day ends during a run is only tested.
+- **The choice of set.** It's from one shoot of that product, and has exactly the required views. If
+  any shoot has all of those licensed and at hand, a set is chosen, and no such shoot is listed before
+  it. A picture is at hand if it's in the master folder or already in place. A run tries that set
+  first, by a plan that leaves no view out. Going through all the products, copying a set, falling
+  back on a substitute if that fails, and clearing a product that has no set are only tested.
+- **No mixing.** New views are put in place only after every view that isn't from that product's
+  shoot has been removed or set aside. A removal that failed doesn't count, and the folder is looked
+  at again after each failed try. The folder is synced first, but what a power cut leaves is only
+  tested. If someone mixes a set by hand and the odd view can't be removed, it stays and is reported.
+- **Removals.** Before the first copy, the hunt goes to every market that the rights, the launches or
+  the history name. Unless that market can't be listed, it tries to remove each picture that it finds
+  and that may not be shown, whichever others fail, and deletes no picture that may be shown. A run
+  makes no print that a closed pipe could kill. Carrying on when the output is lost or unread is only
+  tested.
+- **Other files.** A file that isn't recognized as a picture is never chosen for deletion, outside the
+  program's own `.seasons-incoming`. One that's set aside on another disk is copied before it's
+  removed. That it replaces nothing there is only tested.
+- **The calendar.** For a product and a market, its forecast has the launch, exactly the later days
+  when the choice of set changes, with the sets before and after, and exactly the days with no set.
+  That's the same choice that a run makes with the same pictures at hand. But the calendar doesn't see
+  the markets, so it can't foresee a copy that fails, or a set that stays though its master has gone.
+  Gathering the forecasts and printing them are only tested.
+- **A dry run** changes no file. That it prints what a run would do is only tested.
+
+The tests compare the folders, the dry run and the calendar with models, day by day, while files are
+planted, deleted and retouched. They also try kills, power cuts, full and failing disks, a hung master
+folder, closed and unread pipes, and two runs at once. When `watch` runs is only tested. At run time,
+each copy is checked against its master's SHA-256, each product is checked to be filed under its own
+name, and every write outside `--markets` is denied.
