@@ -894,3 +894,70 @@ test "a run starts again if the day ends after its last copy" with scenarios {
     expect process.wait_for_exit(2m) == 0 and shown("uk") == studio_set
   })
 }
+
+test "rights that change while the master folder has hung are obeyed" with scenarios {
+  with_shop(() => {
+    _ = run_sync()
+    set_disk_fault(:stalled("master"))
+    process = start_command("sync {folders}")
+    wait(2m)
+    write_file("tables/rights.csv", rights_table.replace("2027-03-10", "2027-02-28"))
+    wait(10m)
+    expect shown("uk") == "beach back"
+
+    write_file("tables/rights.csv", rights_table.replace("2027-03-", "2027-02-"))
+    set_disk_fault(:ok)
+    expect process.wait_for_exit(1m) == 0 and shown("uk") == ""
+  })
+}
+
+test "a copy that has hung doesn't keep a later run from its removals" with scenarios {
+  with_shop(() => {
+    _ = run_sync()
+    skip_days(9)
+    set_disk_fault(:slow(1s))
+    first = start_command("sync {folders}")
+    expect becomes_true(1m, () => shown("jp") != "")
+    set_disk_fault(:stalled("master"))
+    wait(2m)
+    skip_days(1)
+    second = start_command("sync {folders}")
+    wait(2m)
+    expect shown("uk") == "beach back" and shown("jp") == ""
+    expect first.exit_code() == 1 and first.stderr().contains("has stopped answering")
+
+    set_disk_fault(:ok)
+    expect second.wait_for_exit(1m) == 0 and shown("uk") == studio_set and shown("jp") == studio_set
+  })
+}
+
+test "a dry run that has hung doesn't keep a real one from its removals" with scenarios {
+  with_shop(() => {
+    _ = run_sync()
+    skip_days(10)
+    set_disk_fault(:stalled("master"))
+    preview = start_command("sync {folders} --dry-run")
+    wait(1s)
+    process = start_command("sync {folders}")
+    wait(2m)
+    expect shown("uk") == "beach back"
+
+    set_disk_fault(:ok)
+    expect preview.wait_for_exit(1m) == 0 and process.wait_for_exit(1m) == 0
+  })
+}
+
+test "watch removes pictures though the master folder had hung before it started" with scenarios {
+  with_shop(() => {
+    _ = run_sync()
+    skip_days(10)
+    set_disk_fault(:stalled("master"))
+    process = start_command("watch {folders}")
+    wait(2m)
+    expect shown("uk") == "beach back"
+
+    set_disk_fault(:ok)
+    expect becomes_true(1m, () => shown("uk") == studio_set)
+    process.signal(:kill)
+  })
+}
