@@ -961,3 +961,33 @@ test "watch removes pictures though the master folder had hung before it started
     process.signal(:kill)
   })
 }
+
+test "whenever the master folder hangs, and whatever is running, expired pictures go"
+    with scenarios {
+  set_time_limit(120s)
+  with_shop(() => {
+    _ = run_sync()
+    skip_days(9)                               // Japan's set is due to be copied.
+    set_disk_fault(:slow(1s), optional: true)  // This spreads out the steps of a run.
+    first = start_command("{each("sync", "sync --dry-run", "watch")} {folders}")
+    seconds = each(0..=12)
+    if seconds > 0 { wait(1s * seconds - 500ms) }
+    if seconds == 12 { expect first.stdout().contains("add jp/") }  // So every step had its turn.
+    set_disk_fault(:stalled("master"))
+    wait(2m)
+
+    if each(true, false) {
+      skip_days(1)
+    } else {
+      write_file("tables/rights.csv", rights_table.replace("2027-03-10", "2027-03-09"))
+    }
+
+    second = start_command("sync {folders}")
+    wait(7m)
+    expect shown("uk") == "beach back"
+
+    set_disk_fault(:ok)
+    expect second.wait_for_exit(1m) == 0 and shown("uk") == studio_set and shown("jp") == studio_set
+    first.signal(:kill)
+  })
+}
