@@ -45,7 +45,9 @@
 - A master that's open for writing isn't copied, and a table that is gets a minute to be finished.
   Linux can only tell for the user's own files on a local disk.
 - Without the master folder, removals go by the history, and sets stay while their rights last. They
-  wait a minute for a slow one. A disk that hangs in the middle of a copy holds up later runs.
+  wait a minute for a slow one, and are then repeated by the latest tables at each midnight and every
+  five minutes. What's left of a set stays until the master folder answers.
+- If a copy waits a minute for its next 4 MB, the run ends there, and `sync` exits with 1.
 - If the history is damaged or can't be saved, pictures are removed but none are copied.
 - Days before a launch don't count as days with no pictures. A gap's cause is that of the first day
   shown.

@@ -37,9 +37,8 @@ pub fn Cache.fingerprint(edit self, folder: io.Folder, path: Str) -> Fingerprint
     changed: details.changed,
   }
 
-  fingerprint = @used.by_stamp.get(stamp)
-    else @loaded.by_stamp.get(stamp)
-    else fingerprints.read_through(file, _ => {})
+  fingerprint =
+    @used.by_stamp.get(stamp) else @loaded.by_stamp.get(stamp) else fingerprints.of_file(file)
   if details.changed.moment() < now - disk_tick { @used.by_stamp[stamp] = fingerprint }
   fingerprint
 }

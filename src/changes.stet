@@ -1,6 +1,7 @@
 // Every change to a market's folder is made here.
 import io
 import ./fingerprints { Fingerprint }
+import ./master
 import ./pictures { Picture }
 import ./survey { Found }
 
@@ -62,16 +63,13 @@ pub fn stage(
   root: io.Folder,
   market: Str,
   picture: Picture,
-  source: io.File,
+  master_folder: Path,
   expected: Fingerprint,
 ) {
   root.make_folders(market)
   root.make_folders("{market}/{staging}", durable: false)
   draft = root.create_new("{market}/{staging}/{picture.file_name()}", replacing: none)
-  if fingerprints.read_through(source, piece => draft.add(piece)) != expected {
-    fail source.error(:changed)
-  }
-
+  master.read_picture(master_folder, picture, expected, piece => draft.add(piece))
   draft.sync()
 }
 

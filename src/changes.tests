@@ -16,13 +16,12 @@ test "a file that was saved over since it was judged isn't removed" {
 
 test "a master that was replaced since it was fingerprinted isn't staged" {
   root = io.Folder.open_or_create("markets")
-  io.save("front.jpg", "first")
-  expected = fingerprints.read_through(io.open("front.jpg"), _ => {})
-  io.save("front.jpg", "other")
+  io.make_folders("master/coat/beach")
+  path: Path = "master/coat/beach/front.jpg"
+  io.save(path, "first")
+  expected = fingerprints.of_file(io.open(path))
+  io.save(path, each("other", "first and more", "fir"))
 
   front = picture("coat/beach/front.jpg")
-  expect stage(root, "uk", front, io.open("front.jpg"), expected) fails io.Error {
-    reason: :changed,
-    ..,
-  }
+  expect stage(root, "uk", front, "master", expected) fails io.Error { reason: :changed, .. }
 }

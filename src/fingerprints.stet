@@ -4,13 +4,8 @@ import sha256
 
 pub data Fingerprint { size: Int, digest: [u8; 32] }
 
-// Reads a whole file, and passes each piece on as it goes.
-pub fn read_through(file: io.File, pass_on: fn([u8]) fails io.Error) -> Fingerprint {
+pub fn of_file(file: io.File) -> Fingerprint {
   var hash = sha256.Sha256.new()
-  file.fail_if_changed(() => file.read_with(piece => {
-    hash.add(piece)
-    pass_on(piece)
-  }))
-
+  file.fail_if_changed(() => file.read_with(piece => hash.add(piece)))
   Fingerprint { size: hash.size(), digest: hash.digest() }
 }

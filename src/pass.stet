@@ -149,11 +149,10 @@ pub fn Pass.save_history(edit self, remembered: History) {
 
 fn Pass.stage(self, market: Str, picture: Picture) {
   if not @is_history_saved { fail Unrecorded {} }
-  source = master.open_picture(@master, picture)
 
-  // If it opens but has no fingerprint, it was empty or out of reach when the run began.
-  expected = @index.current.get(picture) else fail source.error(:changed)
-  changes.stage(@root, market, picture, source, expected)
+  // One that has no master was at hand in the product's folder, until a failed try removed it.
+  expected = @index.current.get(picture) else fail master.failure(@master, picture, :missing)
+  changes.stage(@root, market, picture, @master, expected)
 }
 
 // The old set stays until the new one is safely on the disk, and is gone before any of the new one
@@ -276,6 +275,7 @@ fn Pass.restock(self, market: Str, product: Product, edit cache: Cache, edit rep
     @install(market, showing, set, edit report) catch e {
       @clear_staging(market, edit report)
       if e is NewDay(_) { fail NewDay {} }
+      if e is master.Hung(_) { fail master.Hung {} }  // Each further try would wait as long.
       report.problem("{cannot_give(market, set)}: {e}")
       showing = survey.of_product(@root, market, name, @index, edit cache, edit report)
       missing = @make_do(market, showing, set, edit report)

@@ -5,7 +5,6 @@ import error
 import io
 import tasks
 import ./cache { Cache }
-import ./clocks { Clocks }
 import ./history { History }
 import ./master
 import ./pass { NewDay, Pass }
@@ -14,8 +13,14 @@ import ./tables { Tables }
 
 pub data Folders { tables: Path, master: Path, markets: Path }
 
-// How long removals wait for the master folder, before they go by the history alone.
-const master_patience = 1m
+// The kernel doesn't report another machine's changes to a network disk, or that a full disk has
+// room again. So this is the longest that a waiting program goes without a look at the markets.
+const recheck_interval = 5m
+
+// Returns when the next look is due, now that the one that began at `began` has ended.
+pub fn next_due(loaded: Tables, began: Moment) -> Moment {
+  min(loaded.clocks.next_midnight(began), Clock.now() + recheck_interval)
+}
 
 // The hunt would take the masters themselves for copies.
 fn refuse_overlap(folders: Folders) {
@@ -25,22 +30,20 @@ fn refuse_overlap(folders: Folders) {
   }
 }
 
-// The master folder may have hung, or have a lot that's new. So once patience has run out, and then
-// at each midnight until the survey ends, this calls `meanwhile`.
+// The master folder may have hung, or have a lot that's new. So from when patience runs out until
+// the survey ends, this calls `meanwhile`, which returns when it's next due.
 fn survey_master(
   folders: Folders,
-  clocks: Clocks,
   edit cache: Cache,
-  meanwhile: fn(edit Cache),
+  meanwhile: fn(edit Cache) -> Moment,
 ) -> master.Survey {
   loaded_cache = copy cache
   (_, (found, updated_cache)) = tasks.all(
     () => {
-      var is_waiting = tasks.sleep(master_patience) is :woke
+      var is_waiting = tasks.sleep(master.patience) is :woke
       while is_waiting {
-        midnight = clocks.next_midnight(Clock.now())
-        tasks.uncanceled(forever, () => meanwhile(edit cache))
-        is_waiting = clock.sleep_until(midnight) is :woke
+        due = tasks.uncanceled(forever, () => meanwhile(edit cache))
+        is_waiting = clock.sleep_until(due) is :woke
       }
     },
     () => {
@@ -59,10 +62,9 @@ fn survey_master(
   found
 }
 
-// A mistake in a table mustn't stop pictures from expiring, if an earlier run had good tables.
-fn reload_tables(folder: Path, edit last_good: Tables?, edit report: Report) {
-  last_good = tables.load(folder) catch e {
-    if last_good is none { fail e }
+// A mistake in a table mustn't stop pictures from expiring, once there have been good tables.
+fn reload_tables(folder: Path, edit loaded: Tables, edit report: Report) {
+  loaded = tables.load(folder) catch e {
     return report.problem("{e}, so the tables are being used as they last were")
   }
 }
@@ -99,9 +101,16 @@ fn update_markets(
   root = io.Folder.open_to_edit(folders.markets)
 
   // The tables are read after the wait for the lock, or an old plan could undo a newer one.
-  _lock = root.lock()
-  reload_tables(folders.tables, edit last_good, edit report)
-  loaded = last_good else panic("reloading leaves some tables, or fails")
+  // A dry run removes nothing while it waits for the master folder, so it takes its turn after
+  // that.
+  _lock = if is_dry_run { none } else { some(root.lock()) }
+  if edit last_good is some(earlier) {
+    reload_tables(folders.tables, edit earlier, edit report)
+  } else {
+    last_good = tables.load(folders.tables)
+  }
+
+  edit loaded = last_good else panic("the tables have just been loaded")
 
   var is_history_loaded = true
   remembered = history.load(root) catch e {
@@ -110,16 +119,23 @@ fn update_markets(
     History {}
   }
 
-  var cache = Cache.load(root)
-  masters = survey_master(folders, loaded.clocks, edit cache, (edit old_cache) => {
-    if is_dry_run or remembered.pictures.is_empty() { return }
-    report.warning("the master folder is slow, so removals are going ahead without it")
-    Pass.new(root, folders.master, loaded, Map(), remembered)
-      .withdraw_all(edit old_cache, edit report)
+  var cache = Cache.load(root), was_master_slow = false
+  masters = survey_master(folders, edit cache, (edit old_cache) => {
+    was_master_slow = true
+    began = Clock.now()
+    if not is_dry_run and not remembered.pictures.is_empty() {
+      report.warning("the master folder is slow, so removals are going ahead without it")
+      reload_tables(folders.tables, edit loaded, edit report)
+      Pass.new(root, folders.master, loaded, Map(), remembered)
+        .withdraw_all(edit old_cache, edit report)
+    }
+
+    next_due(loaded, began)
   }) catch io.Error(e) {
     master.Survey { failures: [e] }
   }
 
+  if was_master_slow { reload_tables(folders.tables, edit loaded, edit report) }
   for e in masters.failures { report.problem("can't read {e.unquoted()}") }
   has_master = not masters.pictures.is_empty()
   if not has_master and remembered.pictures.is_empty() {
@@ -127,6 +143,7 @@ fn update_markets(
     fail error.other("--master has no pictures, named as PRODUCT/SHOOT/VIEW.EXTENSION")
   }
 
+  _dry_run_lock = if is_dry_run { some(root.lock()) } else { none }
   var work = Pass.new(root, folders.master, loaded, masters.pictures, remembered)
   if is_dry_run { return work.preview(edit cache, edit report) }
 
@@ -147,7 +164,12 @@ fn update_markets(
 
 pub fn run(folders: Folders, is_dry_run: Bool, edit last_good: Tables?, edit report: Report) {
   loop {
-    update_markets(folders, is_dry_run, edit last_good, edit report) catch NewDay(_) { continue }
+    (update_markets(folders, is_dry_run, edit last_good, edit report) catch master.Hung(e) {
+      report.problem("{e}")
+    }) catch NewDay(_) {
+      continue
+    }
+
     return
   }
 }

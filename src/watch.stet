@@ -1,5 +1,6 @@
 // Keeps running, and syncs at each market's midnight and whenever a file changes.
 import clock
+import cores
 import file_watch
 import queue
 import serving
@@ -10,9 +11,8 @@ import ./report { Report, warn }
 import ./sync { Folders }
 import ./tables { Tables }
 
-// The kernel doesn't report another machine's changes to a network disk, or that a full disk has
-// room again.
-const recheck_interval = 5m
+// How soon a folder that can't be watched is tried again.
+const retry_interval = 5m
 
 // An upload is many changes, so a run waits for a pause in them, though not forever.
 const quiet_time = 2s
@@ -22,7 +22,14 @@ const max_settling_time = 1m
 const max_wait_for_reader = 2s
 
 fn report_changes(folder: Path, suffix: Str, on_change: fn()) {
-  var watch = file_watch.watch_tree(folder, [history.state_folder, changes.staging])
+  // This goes through the whole folder, whose disk may have hung.
+  var watch = cores.without_blocking(() => file_watch.watch_tree(folder, [
+    history.state_folder,
+    changes.staging,
+  ])) catch cores.Interrupted(_) {
+    return
+  }
+
   on_change()  // Something may have changed before the watch began.
   while watch.next() is some(events) {
     if events.any(event => event.name.is_empty() or event.name.ends_with(suffix)) { on_change() }
@@ -33,7 +40,7 @@ fn report_changes(folder: Path, suffix: Str, on_change: fn()) {
 fn follow(folder: Path, suffix: Str, on_change: fn()) {
   loop {
     report_changes(folder, suffix, on_change) catch e { warn("can't watch {e.unquoted()}") }
-    if tasks.sleep(recheck_interval) is not :woke { return }
+    if tasks.sleep(retry_interval) is not :woke { return }
   }
 }
 
@@ -62,8 +69,8 @@ fn keep_in_step(folders: Folders, next_change: fn() -> Bool) {
 
     tasks.limit_waits(max_wait_for_reader, () => report.finish())
     is_first_run = false
-    midnight = last_good?.clocks.next_midnight(began) else panic("the first run loaded the tables")
-    wait_for_work(min(midnight, Clock.now() + recheck_interval), next_change)
+    loaded = last_good else panic("the first run loaded the tables")
+    wait_for_work(sync.next_due(loaded, began), next_change)
   }
 }
 

@@ -55,6 +55,13 @@ shows beach
 echo front >&3
 exec 3>&-
 
+echo "a picture that's read in several pieces arrives whole"
+head -c 9000000 /dev/urandom > master/coat/beach/front.jpg
+"$PROGRAM" sync $folders
+cmp master/coat/beach/front.jpg markets/uk/coat/front.jpg
+echo beach/front > master/coat/beach/front.jpg
+"$PROGRAM" sync $folders
+
 echo "a missing master folder takes nothing down"
 expect_exit 1 "$PROGRAM" sync --tables tables --master unmounted --markets markets
 shows beach
