@@ -74,3 +74,13 @@ trap 'kill -KILL $watcher' EXIT
 eventually all_gone
 echo front > markets/uk/ads/later
 eventually all_gone
+trap - EXIT
+kill -KILL $watcher
+
+echo "the reader pauses while warnings alone fill the pipe"
+mkdir markets/fr/links
+(cd markets/fr/links && ln -s $(seq -f '../%0200g' $copies) .)
+plant_copies
+run_sync 2>&1 > /dev/null | { eventually all_gone && cat > out; }
+grep -x 0 code
+grep -q 'fr/links/.* is a link' out
