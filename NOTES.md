@@ -54,4 +54,5 @@
 - Runs on the same markets take turns.
 - If changes can't be printed, the work goes on and `sync` exits with 1. If their reader pauses for two
   seconds, the rest are printed after the work. `watch` then drops what isn't read in two more.
-- `sync` waits if its warnings fill a pipe that nobody reads. `watch` drops them.
+- Warnings never hold up the work. Up to 1 MB wait for their reader, for five seconds after the work
+  is done. The rest are dropped, and counted.

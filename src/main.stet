@@ -3,6 +3,7 @@
 import cli
 import error
 import io
+import serving
 import sockets
 import time { Date }
 import ./cache { Cache }
@@ -98,6 +99,7 @@ fn sync_once(options: SyncOptions, edit report: Report) {
     markets: options.markets.path(),
   }
 
+  _serving = serving.begin()  // Otherwise warnings that nobody reads would block the work.
   var last_good: Tables? = none
   sync.run(folders, options.dry_run, edit last_good, edit report)
 }
