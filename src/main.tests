@@ -991,3 +991,19 @@ test "whenever the master folder hangs, and whatever is running, expired picture
     first.signal(:kill)
   })
 }
+
+fn make_too_large_to_copy(path: Str, text: Str) {
+  main_host().edit_disk(disk => {
+    disk.max_file_size = 5000
+    disk.files["master/{path}"] = text.pad_end(6000).into_bytes()
+  })
+}
+
+test "a view's other file is used when its first can't be copied" with scenarios {
+  with_shop(() => {
+    write_file("master/coat/beach/back.png", "beach back")
+    write_file("tables/rights.csv", "{rights_table}coat/beach/back.png,uk,2027-01-01,forever\n")
+    make_too_large_to_copy("coat/beach/back.jpg", "beach back")
+    expect run_sync().exit_code == 1 and shown("uk") == beach_set
+  })
+}
