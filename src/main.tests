@@ -1007,3 +1007,46 @@ test "a view's other file is used when its first can't be copied" with scenarios
     expect run_sync().exit_code == 1 and shown("uk") == beach_set
   })
 }
+
+data Supply { can_be_copied: Bool, is_showing: Bool }
+
+test "whichever copies fail, a product gets the first shoot that can still be had" (
+  supplies: [Supply; 5],
+) with scenarios {
+  with_shop(() => {
+    files: List<(Text, Text, Text)> = [
+      ("beach", "front", "front.jpg"),
+      ("beach", "back", "back.jpg"),
+      ("beach", "back", "back.gif"),
+      ("studio", "front", "front.png"),
+      ("studio", "back", "back.png"),
+    ]
+    var rights = "picture,markets,from,until\n"
+    for (shoot, _, name) in files {
+      write_file("master/coat/{shoot}/{name}", "{shoot} {name}")
+      rights.add("coat/{shoot}/{name},uk,2027-03-02,forever\n")
+    }
+
+    write_file("tables/rights.csv", rights)
+    _ = run_sync()
+    var can_be_had = Set<Text>()
+    for at, (shoot, view, name) in files {
+      Supply { can_be_copied, is_showing } = supplies[at]
+      if is_showing { write_file("markets/uk/coat/{name}", "{shoot} {name}") }
+      if not can_be_copied {
+        make_too_large_to_copy("coat/{shoot}/{name}", "{shoot} {name}")
+      }
+
+      if can_be_copied or is_showing { can_be_had.add("{shoot} {view}") }
+    }
+
+    skip_days(1)
+    _ = run_sync()
+    expected = [beach_set, studio_set].first_where(
+      set => set.split_text(", ").all(view => can_be_had.has(view))
+    )
+    var views: List<Text> = contents("markets/uk").map(text => copy text.cut('.').0)
+    views.dedup()
+    expect views.join(", ") == (expected else "")
+  })
+}
