@@ -39,7 +39,8 @@
 - An extra picture of a product that's directly in its folder stays only if it's from the set's shoot.
 - Another product's picture may stay in that folder, but not under a view's name, even if the two
   shoots have the same name.
-- If a shoot has several licensed files for one view, the first listed that's at hand is used.
+- If a shoot has several licensed files for one view, the first listed that can be had is used.
+- A view's earlier version stays in its set for as long as the retouch can't be copied.
 - A preferred set that lacks a master is reported, by a dry run too, and the exit code is 1.
 - A product's folder stays when its last picture goes.
 - A master that's open for writing isn't copied, and a table that is gets a minute to be finished.

@@ -70,18 +70,19 @@ pub fn at_hand(product: Product, index: Index, showing: [Found]) -> Set<Picture>
 // What turns the files that a product is showing into a chosen set.
 pub data Refit { surplus: List<Found>, lacking: List<Picture> }
 
-fn is_in_place(file: Found, picture: Picture) -> Bool {
-  shows(file, picture) and not file.outdated.has(picture)
+fn is_in_place(file: Found, picture: Picture, uncopyable: [Picture]) -> Bool {
+  shows(file, picture) and (uncopyable.has(picture) or not file.outdated.has(picture))
 }
 
 // An extra picture from the same shoot may stay, unless it has the name of one of the set's views.
-fn belongs(file: Found, set: PictureSet) -> Bool {
-  if set.pictures.any(picture => is_in_place(file, picture)) { return true }
+fn belongs(file: Found, set: PictureSet, uncopyable: [Picture]) -> Bool {
+  if set.pictures.any(picture => is_in_place(file, picture, uncopyable)) { return true }
   file.pictures.any(picture => picture.product == set.product and picture.shoot == set.shoot)
     and set.pictures.all(picture => picture.market_path() != file.path)
 }
 
-pub fn refit(showing: [Found], set: PictureSet) -> Refit {
+// An earlier version will do for a picture that can't be copied.
+pub fn refit(showing: [Found], set: PictureSet, uncopyable: [Picture] = []) -> Refit {
   // What stays and what's added are all from one shoot of one product.
   claim every file in showing {
     result.surplus.has(file) or any picture in file.pictures { is_from_shoot(picture, set) }
@@ -101,7 +102,9 @@ pub fn refit(showing: [Found], set: PictureSet) -> Refit {
   }
 
   Refit {
-    surplus: showing.filter(file => not belongs(file, set)),
-    lacking: set.pictures.filter(picture => not showing.any(file => is_in_place(file, picture))),
+    surplus: showing.filter(file => not belongs(file, set, uncopyable)),
+    lacking: set.pictures.filter(
+      picture => not showing.any(file => is_in_place(file, picture, uncopyable))
+    ),
   }
 }

@@ -62,6 +62,12 @@ Unrecorded is Shown {
   fn text(self) -> LogLine { "nothing is copied until the history is saved" }
 }
 
+data NotCopied { picture: Picture, cause: io.Error }
+
+NotCopied is Shown {
+  fn text(self) -> LogLine { "{@cause}" }
+}
+
 fn announce_addition(market: Str, picture: Picture, edit report: Report) {
   report.announce("add {market}/{picture.market_path()} from {picture.master_path()}")
 }
@@ -150,14 +156,25 @@ pub fn Pass.save_history(edit self, remembered: History) {
 fn Pass.stage(self, market: Str, picture: Picture) {
   if not @is_history_saved { fail Unrecorded {} }
 
-  // One that has no master was at hand in the product's folder, until a failed try removed it.
-  expected = @index.current.get(picture) else fail master.failure(@master, picture, :missing)
-  changes.stage(@root, market, picture, @master, expected)
+  {
+    // One that has no master was at hand in the product's folder, until a failed try removed it.
+    expected = @index.current.get(picture) else fail master.failure(@master, picture, :missing)
+    changes.stage(@root, market, picture, @master, expected)
+  } catch io.Error(cause) {
+    fail NotCopied { picture, cause }
+  }
 }
 
 // The old set stays until the new one is safely on the disk, and is gone before any of the new one
 // appears. So shoots aren't mixed, wherever this is cut short.
-fn Pass.install(self, market: Str, showing: [Found], set: PictureSet, edit report: Report) {
+fn Pass.install(
+  self,
+  market: Str,
+  showing: [Found],
+  set: PictureSet,
+  uncopyable: [Picture],
+  edit report: Report,
+) {
   // New views appear only when every view from another shoot has gone. A removal that failed
   // doesn't count.
   claim before changes.publish(_, target, folder, pictures) {
@@ -169,7 +186,7 @@ fn Pass.install(self, market: Str, showing: [Found], set: PictureSet, edit repor
       }
   }
 
-  refit = decisions.refit(showing, set)
+  refit = decisions.refit(showing, set, uncopyable)
   for picture in refit.lacking { @stage(market, picture) }
   @check_day()
   for at, file in refit.surplus {
@@ -195,7 +212,7 @@ fn Pass.make_do(
   set: PictureSet,
   edit report: Report,
 ) -> List<Picture> {
-  refit = decisions.refit(showing.map(file => Found { ..file, outdated: [] }), set)
+  refit = decisions.refit(showing, set, uncopyable: set.pictures)
   if refit.lacking.is_empty() {
     for file in refit.surplus {
       @try_to_take_out(market, file, making_way_for(set), edit report)
@@ -243,10 +260,12 @@ fn Pass.restock(self, market: Str, product: Product, edit cache: Cache, edit rep
   }
 
   // Each try goes by a fresh look at the folder, since one that failed may have left views there.
-  claim before Pass.install(_, target, showing, set, _) { is_fresh(showing, target, set.product) }
+  claim before Pass.install(_, target, showing, set, _, _) {
+    is_fresh(showing, target, set.product)
+  }
 
   // Until a try fails, it goes by the choice among all the pictures at hand, as the calendar does.
-  claim before Pass.install(_, target, showing, set, _) {
+  claim before Pass.install(_, target, showing, set, _, _) {
     Pass.install failed _
       or sets.choose(product, decisions.at_hand(product, @index, showing), target, @day_in(target))
         == set
@@ -265,14 +284,14 @@ fn Pass.restock(self, market: Str, product: Product, edit cache: Cache, edit rep
 
   name = product.name
   var showing = survey.of_product(@root, market, name, @index, edit cache, edit report)
-  var at_hand = decisions.at_hand(product, @index, showing)
+  var at_hand = decisions.at_hand(product, @index, showing), uncopyable = List<Picture>()
   @report_missing_masters(market, product, at_hand, edit report)
   while sets.choose(product, at_hand, market, @day_in(market)) is some(set) {
     invariant is_fresh(showing, market, name)
     invariant Pass.install failed _
       or identical(at_hand, decisions.at_hand(product, @index, showing))
 
-    @install(market, showing, set, edit report) catch e {
+    @install(market, showing, set, uncopyable, edit report) catch e {
       @clear_staging(market, edit report)
       if e is NewDay(_) { fail NewDay {} }
       if e is master.Hung(_) { fail master.Hung {} }  // Each further try would wait as long.
@@ -281,7 +300,14 @@ fn Pass.restock(self, market: Str, product: Product, edit cache: Cache, edit rep
       missing = @make_do(market, showing, set, edit report)
       if missing.is_empty() { return }
 
-      at_hand.retain(picture => not missing.has(picture))
+      // If just one picture failed, the shoot may do with its earlier version, or another file.
+      if e is NotCopied(failure) {
+        uncopyable.push(failure.picture)
+        if missing.has(failure.picture) { _ = at_hand.swap_remove(failure.picture) }
+      } else {
+        at_hand.retain(picture => not missing.has(picture))
+      }
+
       continue
     }
 
