@@ -1050,3 +1050,13 @@ test "whichever copies fail, a product gets the first shoot that can still be ha
     expect views.join(", ") == (expected else "")
   })
 }
+
+test "a shared photograph keeps the rights of a name that can't be read" with scenarios {
+  with_shop(() => {
+    write_file("master/hat/beach/back.jpg", "beach back")
+    write_file("markets/uk/hero.jpg", "beach back")
+    _ = run_sync()
+    set_mode("master/coat/beach/back.jpg", 0)
+    expect run_sync().exit_code == 1 and shown("uk") == "beach back, {beach_set}"
+  })
+}
