@@ -2,7 +2,7 @@
 import file_details
 import server/scenarios {
   CommandResult, becomes_true, check_concurrent, main_host, move_clock, power_loss, read_file,
-  remove_file, run_command, set_disk_fault, start_command, wait, write_file,
+  read_file_bytes, remove_file, run_command, set_disk_fault, start_command, wait, write_file,
 }
 
 // The coat launches with the beach shoot, whose front expires first. Japan has only the studio's.
@@ -1058,5 +1058,27 @@ test "a shared photograph keeps the rights of a name that can't be read" with sc
     _ = run_sync()
     set_mode("master/coat/beach/back.jpg", 0)
     expect run_sync().exit_code == 1 and shown("uk") == "beach back, {beach_set}"
+  })
+}
+
+test "whatever part of the master folder can't be read, nothing is taken down or forgotten" (
+  photographs: [Day; 8],
+  unreadable: Shot,
+) with scenarios {
+  with_shop(() => {
+    launch_hat()
+    for at, shot in all_shots() {
+      write_file("master/{shot.path()}", "photograph {photographs[at]}")
+      write_file("markets/uk/ads/{at}", "photograph {photographs[at]}")
+    }
+
+    expect run_sync().exit_code == 0
+    remembered = read_file_bytes("markets/.seasons/history")
+    depth = each(1..=3)
+    names = unreadable.path().split('/').list()
+    top: Path = "master"
+    set_mode(top.inside(names[..depth].join("/")) else panic("it's below the master folder"), 0)
+    expect run_sync() is CommandResult { exit_code: 1, stdout: "", .. }
+    expect read_file_bytes("markets/.seasons/history")?.size == remembered?.size
   })
 }
