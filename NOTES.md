@@ -36,6 +36,7 @@
 - Any file at `PRODUCT/SHOOT/NAME.EXTENSION` in the master folder is a picture, unless it's hidden or
   empty. Names are case-sensitive.
 - A photograph that's filed under several names may stay in a market while any of them may be shown.
+  A name that can't be read in the master folder still counts.
 - An extra picture of a product that's directly in its folder stays only if it's from the set's shoot.
 - Another product's picture may stay in that folder, but not under a view's name, even if the two
   shoots have the same name.

@@ -1,5 +1,6 @@
 // Which bytes are which picture.
 import ./fingerprints { Fingerprint }
+import ./master
 import ./pictures { Picture }
 import ./rights { Catalog }
 
@@ -12,16 +13,24 @@ pub type Index {
 }
 
 // Bytes that have left the master folder keep the names that they had last. Those that are still
-// there lose their old names, so a misfiled photograph doesn't keep another's rights.
+// there lose the names that they're seen to have left, so a misfiled photograph doesn't keep
+// another's rights.
 pub fn Index.new(
-  take current: Map<Picture, Fingerprint>,
+  take masters: master.Survey,
   remembered: Map<Fingerprint, List<Picture>>,
   catalog: Catalog,
 ) -> Index {
   var known = Map<Fingerprint, List<Picture>>()
-  for picture, fingerprint in current { known.get_or_insert(fingerprint, []).push(picture) }
+  for picture, fingerprint in masters.pictures {
+    known.get_or_insert(fingerprint, []).push(picture)
+  }
+
   for fingerprint, pictures in remembered {
-    if not known.has(fingerprint) { known[fingerprint] = pictures }
+    if edit known.get(fingerprint) is some(names) {
+      names.append(pictures.filter(picture => masters.has_missed(picture)))
+    } else {
+      known[fingerprint] = pictures
+    }
   }
 
   sizes = Set.of(known.keys().map(fingerprint => fingerprint.size))
@@ -35,7 +44,7 @@ pub fn Index.new(
     view_paths.extend(product.grants.map(grant => grant.picture.market_path()))
   }
 
-  Index { current, known, sizes, view_paths }
+  Index { current: masters.pictures, known, sizes, view_paths }
 }
 
 // A file of any other size isn't a picture, and needn't be read.

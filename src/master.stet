@@ -17,23 +17,37 @@ fn is_product_or_shoot(path: Str) -> Bool {
 }
 
 // An empty file isn't a picture, or every empty file in a market would pass for a copy of it.
-pub fn list_pictures(folder: io.Folder, on_failure: fn(io.Error)) -> List<Picture> {
+pub fn list_pictures(folder: io.Folder, on_failure: fn(Str, io.Error)) -> List<Picture> {
   folder
-    .walk(enter: is_product_or_shoot, on_failure: (_, e) => on_failure(e))
+    .walk(enter: is_product_or_shoot, on_failure: (path, e) => on_failure(path, e))
     .filter(entry => entry.stat.kind is :file and entry.stat.size > 0)
     .filter_map(entry => Picture.parse(entry.name))
 }
 
-pub data Survey { pictures: Map<Picture, Fingerprint> = Map(), failures: List<io.Error> = [] }
+pub data Survey {
+  pictures: Map<Picture, Fingerprint> = Map(),
+  failures: Map<Text, io.Error> = Map(),  // by their path in the master folder, which itself is ""
+}
+
+// Whether a failure kept the survey from seeing if this picture is still there.
+pub fn Survey.has_missed(self, picture: Picture) -> Bool {
+  paths: List<Text> = [
+    "",
+    picture.product,
+    "{picture.product}/{picture.shoot}",
+    picture.master_path(),
+  ]
+  paths.any(path => @failures.has(path))
+}
 
 // Finds the fingerprint of every picture that can be read.
 pub fn survey(top: Path, edit cache: Cache) -> Survey {
   folder = io.Folder.open_to_read(top)
   var found = Survey {}
-  for picture in list_pictures(folder, e => found.failures.push(e)) {
+  for picture in list_pictures(folder, (path, e) => { found.failures[path] = e }) {
     fingerprint = cache.fingerprint(folder, picture.master_path()) catch e {
       if e.reason is :canceled { fail e }
-      found.failures.push(e)
+      found.failures[picture.master_path()] = e
       continue
     }
 

@@ -4,7 +4,6 @@ import time { Date }
 import ./cache { Cache }
 import ./changes
 import ./decisions
-import ./fingerprints { Fingerprint }
 import ./history { History }
 import ./index { Index }
 import ./master
@@ -29,7 +28,7 @@ pub fn Pass.new(
   root: io.Folder,
   master_folder: Path,
   tables: Tables,
-  take current: Map<Picture, Fingerprint>,
+  take masters: master.Survey,
   remembered: History,
 ) -> Pass {
   claim every market in tables.catalog.markets() { result.markets.has(market) }
@@ -39,7 +38,7 @@ pub fn Pass.new(
     root,
     master: master_folder,
     tables,
-    index: Index.new(current, remembered.pictures, tables.catalog),
+    index: Index.new(masters, remembered.pictures, tables.catalog),
     markets: tables.catalog.markets().union(remembered.markets).keys().sorted(),
     began: Clock.now(),
   }

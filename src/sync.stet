@@ -126,17 +126,17 @@ fn update_markets(
     if not is_dry_run and not remembered.pictures.is_empty() {
       report.warning("the master folder is slow, so removals are going ahead without it")
       reload_tables(folders.tables, edit loaded, edit report)
-      Pass.new(root, folders.master, loaded, Map(), remembered)
+      Pass.new(root, folders.master, loaded, master.Survey {}, remembered)
         .withdraw_all(edit old_cache, edit report)
     }
 
     next_due(loaded, began)
   }) catch io.Error(e) {
-    master.Survey { failures: [e] }
+    master.Survey { failures: Map.of_pairs([("", e)]) }
   }
 
   if was_master_slow { reload_tables(folders.tables, edit loaded, edit report) }
-  for e in masters.failures { report.problem("can't read {e.unquoted()}") }
+  for _, e in masters.failures { report.problem("can't read {e.unquoted()}") }
   has_master = not masters.pictures.is_empty()
   if not has_master and remembered.pictures.is_empty() {
     // Every view in every market would be set aside as unknown.
@@ -144,7 +144,7 @@ fn update_markets(
   }
 
   _dry_run_lock = if is_dry_run { some(root.lock()) } else { none }
-  var work = Pass.new(root, folders.master, loaded, masters.pictures, remembered)
+  var work = Pass.new(root, folders.master, loaded, masters, remembered)
   if is_dry_run { return work.preview(edit cache, edit report) }
 
   work.withdraw_all(edit cache, edit report)
