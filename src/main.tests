@@ -1082,3 +1082,18 @@ test "whatever part of the master folder can't be read, nothing is taken down or
     expect read_file_bytes("markets/.seasons/history")?.size == remembered?.size
   })
 }
+
+test "a master that's emptied after it was listed doesn't make empty files pictures"
+    with scenarios {
+  with_shop(() => {
+    write_file("markets/jp/ads/.keep", "")
+    set_disk_fault(:stalled("master/coat/beach/back.jpg"))
+    process = start_command("sync {folders}")
+    wait(1s)
+    write_file("master/coat/beach/front.jpg", "")
+    set_disk_fault(:ok)
+    exit_code = process.wait_for_exit(1m)
+    expect read_file("markets/jp/ads/.keep") == ""
+    expect exit_code == 1 and shown("uk") == studio_set
+  })
+}
