@@ -11,6 +11,9 @@ pub type Index {
   sizes: Set<Int>,
   view_paths: Set<Text>,
 }
+  // An empty file is never copied in, or taken for a copy.
+  claim every _, fingerprint in @current { fingerprint.size > 0 }
+  claim every fingerprint, _ in @known { fingerprint.size > 0 }
 
 // Bytes that have left the master folder keep the names that they had last. Those that are still
 // there lose the names that they're seen to have left, so a misfiled photograph doesn't keep
