@@ -19,16 +19,19 @@ pub type Index {
 // there lose the names that they're seen to have left, so a misfiled photograph doesn't keep
 // another's rights.
 pub fn Index.new(
-  take masters: master.Survey,
+  masters: master.Survey,
   remembered: Map<Fingerprint, List<Picture>>,
   catalog: Catalog,
 ) -> Index {
+  // A master may be emptied after it's listed, and an older history may have one that was.
+  var current = masters.pictures
+  current.retain((_, fingerprint) => fingerprint.size > 0)
+
   var known = Map<Fingerprint, List<Picture>>()
-  for picture, fingerprint in masters.pictures {
-    known.get_or_insert(fingerprint, []).push(picture)
-  }
+  for picture, fingerprint in current { known.get_or_insert(fingerprint, []).push(picture) }
 
   for fingerprint, pictures in remembered {
+    if fingerprint.size <= 0 { continue }
     if edit known.get(fingerprint) is some(names) {
       names.append(pictures.filter(picture => masters.has_missed(picture)))
     } else {
@@ -47,7 +50,7 @@ pub fn Index.new(
     view_paths.extend(product.grants.map(grant => grant.picture.market_path()))
   }
 
-  Index { current: masters.pictures, known, sizes, view_paths }
+  Index { current, known, sizes, view_paths }
 }
 
 // A file of any other size isn't a picture, and needn't be read.

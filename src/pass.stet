@@ -28,7 +28,7 @@ pub fn Pass.new(
   root: io.Folder,
   master_folder: Path,
   tables: Tables,
-  take masters: master.Survey,
+  masters: master.Survey,
   remembered: History,
 ) -> Pass {
   claim every market in tables.catalog.markets() { result.markets.has(market) }
