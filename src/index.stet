@@ -57,11 +57,16 @@ pub fn Index.new(
 pub fn Index.has_size(self, size: Int) -> Bool { @sizes.has(size) }
 
 pub fn Index.identify(self, fingerprint: Fingerprint) -> List<Picture> {
+  // A size chart may have a name for every product, and as many copies in each market.
+  claim never allocates
+
   @known.get(fingerprint) else []
 }
 
 // Returns the pictures that these bytes are an earlier version of.
 pub fn Index.outdated(self, fingerprint: Fingerprint) -> List<Picture> {
+  claim never allocates
+
   @identify(fingerprint)
     .filter(picture => @current.get(picture) is some(latest) and latest != fingerprint)
 }

@@ -1,5 +1,6 @@
 #!/bin/sh
 # Takes a whole range through a launch and a change of shoot. Set PRODUCTS to try a larger one.
+# Every product's last view is a size chart that they share.
 set -eu
 products=${PRODUCTS:-200}
 
@@ -9,18 +10,18 @@ seq "$products" | awk '
     print "picture,markets,from,until" > "tables/rights.csv"
     print "product,market,launch,views" > "tables/launches.csv"
     split("beach studio", shoots)
-    split("front back side detail", views)
+    split("front back side sizes", views)
     split("uk jp us", markets)
   }
   {
     system("mkdir -p master/" $1 "/beach master/" $1 "/studio")
     for (m = 1; m <= 3; m++) {
-      print $1 "," markets[m] ",2020-01-01,front back side detail" > "tables/launches.csv"
+      print $1 "," markets[m] ",2020-01-01,front back side sizes" > "tables/launches.csv"
     }
     for (s = 1; s <= 2; s++) for (v = 1; v <= 4; v++) {
       picture = $1 "/" shoots[s] "/" views[v] ".jpg"
       print picture ",*,2020-01-01,2999-0" s "-01" > "tables/rights.csv"
-      printf "%4000s\n", picture > ("master/" picture)
+      printf "%4000s\n", (v == 4 ? "the " shoots[s] " chart" : picture) > ("master/" picture)
       close("master/" picture)
     }
   }'
