@@ -8,6 +8,7 @@ pub type Index {
   pub readonly current: Map<Picture, Fingerprint>,
   // One photograph may be filed under several names, as when it shows two products.
   pub readonly known: Map<Fingerprint, List<Picture>>,
+  earlier_versions: Map<Fingerprint, List<Picture>>,
   sizes: Set<Int>,
   view_paths: Set<Text>,
 }
@@ -39,6 +40,15 @@ pub fn Index.new(
     }
   }
 
+  var earlier_versions = Map<Fingerprint, List<Picture>>()
+  for fingerprint, pictures in known {
+    for picture in pictures {
+      if current.get(picture) is some(latest) and latest != fingerprint {
+        earlier_versions.get_or_insert(fingerprint, []).push(picture)
+      }
+    }
+  }
+
   sizes = Set.of(known.keys().map(fingerprint => fingerprint.size))
 
   var view_paths = Set<Text>()
@@ -50,13 +60,15 @@ pub fn Index.new(
     view_paths.extend(product.grants.map(grant => grant.picture.market_path()))
   }
 
-  Index { current, known, sizes, view_paths }
+  Index { current, known, earlier_versions, sizes, view_paths }
 }
 
 // A file of any other size isn't a picture, and needn't be read.
 pub fn Index.has_size(self, size: Int) -> Bool { @sizes.has(size) }
 
-pub fn Index.identify(self, fingerprint: Fingerprint) -> List<Picture> {
+pub fn Index.identify(self, fingerprint: Fingerprint) -> [Picture] {
+  from self
+
   // A size chart may have a name for every product, and as many copies in each market.
   claim never allocates
 
@@ -64,11 +76,11 @@ pub fn Index.identify(self, fingerprint: Fingerprint) -> List<Picture> {
 }
 
 // Returns the pictures that these bytes are an earlier version of.
-pub fn Index.outdated(self, fingerprint: Fingerprint) -> List<Picture> {
+pub fn Index.outdated(self, fingerprint: Fingerprint) -> [Picture] {
+  from self
   claim never allocates
 
-  @identify(fingerprint)
-    .filter(picture => @current.get(picture) is some(latest) and latest != fingerprint)
+  @earlier_versions.get(fingerprint) else []
 }
 
 // Whether a shop would take the file at this path in a market for a view of a product.

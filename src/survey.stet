@@ -8,8 +8,8 @@ import ./report { Report }
 pub data Found {
   path: Text,  // below the market's folder
   stat: io.Stat,
-  pictures: List<Picture> = [],  // what it's a copy of
-  outdated: List<Picture> = [],  // those of them that have a newer master
+  pictures: [Picture] = [],  // what it's a copy of
+  outdated: [Picture] = [],  // those of them that have a newer master
 }
 
 fn examine(
@@ -21,6 +21,8 @@ fn examine(
   edit cache: Cache,
   edit report: Report,
 ) -> Found {
+  from index
+
   if stat.kind is not :file or not index.has_size(stat.size) { return Found { path, stat } }
   fingerprint = cache.fingerprint(root, "{market}/{path}") catch e {
     report.problem("can't read {e.unquoted()}")
@@ -38,6 +40,8 @@ pub fn of_market(
   edit cache: Cache,
   edit report: Report,
 ) -> List<Found> {
+  from index
+
   if root.stat(market) is none { return [] }
   entries = root.walk(
     market,
@@ -67,6 +71,8 @@ pub fn of_product(
   edit cache: Cache,
   edit report: Report,
 ) -> List<Found> {
+  from index
+
   entries = root.list("{market}/{product}") catch io.Error { reason: :missing, .. } { return [] }
   var files = List<Found>()
   for entry in entries {
