@@ -16,13 +16,20 @@ spec fn has_turns(days: [Date], grant: Grant, since: Date) -> Bool {
 }
 
 // Returns the only days on which the product's sets can change, beginning with its launch.
-fn turning_days(product: Product, launch: Launch) -> List<Date> {
+fn turning_days(product: Product, market: Str, launch: Launch) -> List<Date> {
   claim result.first() == launch.day
   claim every later in 0..result.size {
     every earlier in 0..later { result[earlier] < result[later] }
   }
 
   claim every grant in product.grants { has_turns(result, grant, launch.day) }
+
+  // Each day costs a choice among all the rows, so other markets' dates are left out.
+  claim every day in result {
+    day == launch.day or any grant in product.grants {
+      grant.includes(market) and (grant.first_day == day or grant.last_day?.plus_days(1) == day)
+    }
+  }
 
   var days: List<Date> = [launch.day]
   for row, grant in product.grants {
@@ -61,7 +68,7 @@ fn periods(product: Product, market: Str, launch: Launch, in_master: Set<Picture
     }
   }
 
-  days = turning_days(product, launch)
+  days = turning_days(product, market, launch)
   var found = List<Period>()
   for turn, day in days {
     invariant is_timeline(found)

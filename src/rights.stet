@@ -41,7 +41,7 @@ pub spec fn is_launched(product: Product, market: Str, day: Date) -> Bool {
   product.launches.get(market) is some(launch) and launch.day <= day
 }
 
-fn Grant.includes(self, market: Str) -> Bool {
+pub fn Grant.includes(self, market: Str) -> Bool {
   match @territory {
     :everywhere => true
     :only(markets) => markets.has(market)
