@@ -9,10 +9,19 @@ part lemmas/forecast
 // What a product shows in a market, from this day until the next period begins.
 data Period { first_day: Date, set: PictureSet? }
 
-// The days include those, from `since` on, when this right begins and when it has ended.
-spec fn has_turns(days: [Date], grant: Grant, since: Date) -> Bool {
-  (grant.first_day < since or days.has(grant.first_day))
-    and if grant.last_day?.plus_days(1) is some(end) { end < since or days.has(end) }
+// If the right is for this market, the days include those, from `since` on, when it begins and when
+// it has ended.
+spec fn has_turns(days: [Date], grant: Grant, market: Str, since: Date) -> Bool {
+  if grant.includes(market) {
+    (grant.first_day < since or days.has(grant.first_day))
+      and if grant.last_day?.plus_days(1) is some(end) { end < since or days.has(end) }
+  }
+}
+
+spec fn is_turn(day: Date, product: Product, market: Str) -> Bool {
+  any grant in product.grants {
+    grant.includes(market) and (grant.first_day == day or grant.last_day?.plus_days(1) == day)
+  }
 }
 
 // Returns the only days on which the product's sets can change, beginning with its launch.
@@ -22,20 +31,20 @@ fn turning_days(product: Product, market: Str, launch: Launch) -> List<Date> {
     every earlier in 0..later { result[earlier] < result[later] }
   }
 
-  claim every grant in product.grants { has_turns(result, grant, launch.day) }
+  claim every grant in product.grants { has_turns(result, grant, market, launch.day) }
 
   // Each day costs a choice among all the rows, so other markets' dates are left out.
-  claim every day in result {
-    day == launch.day or any grant in product.grants {
-      grant.includes(market) and (grant.first_day == day or grant.last_day?.plus_days(1) == day)
-    }
-  }
+  claim every day in result { day == launch.day or is_turn(day, product, market) }
 
   var days: List<Date> = [launch.day]
   for row, grant in product.grants {
     invariant days.has(launch.day)
-    invariant every earlier in product.grants[..row] { has_turns(days, earlier, launch.day) }
+    invariant every day in days { day == launch.day or is_turn(day, product, market) }
+    invariant every earlier in product.grants[..row] {
+      has_turns(days, earlier, market, launch.day)
+    }
 
+    if not grant.includes(market) { continue }
     days.push(grant.first_day)
     if grant.last_day?.plus_days(1) is some(end) { days.push(end) }
   }

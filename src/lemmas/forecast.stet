@@ -20,7 +20,7 @@ proof fn no_turn(
   later: Date,
 ) {
   require product.launches.get(market) == launch and launch.day <= day <= later
-  require every grant in product.grants { has_turns(days, grant, launch.day) }
+  require every grant in product.grants { has_turns(days, grant, market, launch.day) }
   require every turn in days { turn <= day or later < turn }
   claim sets.choose(product, in_master, market, day)
     == sets.choose(product, in_master, market, later)
