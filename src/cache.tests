@@ -44,3 +44,14 @@ test "a damaged cache is built again" {
   var cache = Cache.load(root)
   expect cache.fingerprint(root, "front.jpg") == first
 }
+
+test "whichever byte of the cache is damaged, a file keeps its fingerprint" {
+  root = io.Folder.open_or_create("markets")
+  first = cache_front(root, 1m)
+  var saved = root.read(cache_path)
+  saved[each(0..saved.size)] ^= 1
+  root.save(cache_path, saved)
+
+  var cache = Cache.load(root)
+  expect cache.fingerprint(root, "front.jpg") == first
+}
