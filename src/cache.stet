@@ -1,5 +1,6 @@
 // Saves reading every picture on every run. Losing the cache costs only time.
 import bytes { Bytes }
+import crc
 import file_details
 import io
 import system { FileTime }
@@ -19,10 +20,22 @@ const cache_path = ".seasons/cache"
 // The coarsest clock that a disk has. A second edit within one tick would leave the same stamp.
 const disk_tick = 2s
 
+// The file begins with a checksum, since a damaged fingerprint would be believed for good.
+fn encode(entries: Entries) -> List<u8> {
+  body = bytes.encode(entries)
+  concat([crc.crc32(0, body).be_bytes(), body])
+}
+
+fn decode(saved: [u8]) -> Entries? {
+  checksum = try saved.be32(0)
+  if crc.crc32(0, saved[4..]) != checksum { return none }
+  bytes.try_decode<Entries>(saved[4..])
+}
+
 // A cache that can't be read, for whatever reason, is built again.
 pub fn Cache.load(root: io.Folder) -> Cache {
   saved = root.read(cache_path) catch _ { [] }
-  Cache { loaded: bytes.try_decode<Entries>(saved) else Entries {}, used: Entries {} }
+  Cache { loaded: decode(saved) else Entries {}, used: Entries {} }
 }
 
 pub fn Cache.fingerprint(edit self, folder: io.Folder, path: Str) -> Fingerprint {
@@ -45,5 +58,5 @@ pub fn Cache.fingerprint(edit self, folder: io.Folder, path: Str) -> Fingerprint
 
 // Keeps only the files that this run has seen.
 pub fn Cache.save(self, root: io.Folder) {
-  if @used != @loaded { root.save(cache_path, bytes.encode(@used)) }
+  if @used != @loaded { root.save(cache_path, encode(@used)) }
 }
