@@ -1097,3 +1097,14 @@ test "a master that's emptied after it was listed doesn't make empty files pictu
     expect exit_code == 1 and shown("uk") == studio_set
   })
 }
+
+test "a run that's cut short in its copies keeps what it has read" with scenarios {
+  with_shop(() => {
+    wait(1m)
+    set_disk_fault(:slow(1s))
+    process = start_command("sync {folders}")
+    expect becomes_true(1m, () => shown("uk") != "")
+    process.signal(:kill)
+    expect read_file_bytes("markets/.seasons/cache") is not none
+  })
+}
