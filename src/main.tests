@@ -970,9 +970,9 @@ test "whenever the master folder hangs, and whatever is running, expired picture
     skip_days(9)                               // Japan's set is due to be copied.
     set_disk_fault(:slow(1s), optional: true)  // This spreads out the steps of a run.
     first = start_command("{each("sync", "sync --dry-run", "watch")} {folders}")
-    seconds = each(0..=12)
+    seconds = each(0..=14)
     if seconds > 0 { wait(1s * seconds - 500ms) }
-    if seconds == 12 { expect first.stdout().contains("add jp/") }  // So every step had its turn.
+    if seconds == 14 { expect first.stdout().contains("add jp/") }  // So every step had its turn.
     set_disk_fault(:stalled("master"))
     wait(2m)
 

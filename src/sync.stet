@@ -152,13 +152,13 @@ fn update_markets(
     work.save_history(remembered) catch e { report.problem("can't save {e.unquoted()}") }
   }
 
-  work.restock_all(edit cache, edit report)
-
-  // Otherwise a moment without the master folder would mean reading all of it again.
+  // The copies may be cut short, and the hunt has seen every file by now. Saving without the master
+  // folder would mean reading all of it again.
   if has_master {
     cache.save(root) catch e { report.problem("can't save {e.unquoted()}") }
   }
 
+  work.restock_all(edit cache, edit report)
   work.check_day()
 }
 
