@@ -84,3 +84,8 @@ plant_copies
 run_sync 2>&1 > /dev/null | { eventually all_gone && cat > out; }
 grep -x 0 code
 grep -q 'fr/links/.* is a link' out
+
+echo "a calendar that can't be printed has begun, so it exits with 1"
+code=0
+"$PROGRAM" calendar --tables tables --master master > /dev/full || code=$?
+[ $code = 1 ]
