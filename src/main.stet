@@ -89,7 +89,9 @@ fn show_calendar(options: CalendarOptions, edit report: Report) {
   last = first.plus_days(options.days - 1) else fail error.other("--days goes past the year 9999")
   folder = io.Folder.open_to_read(options.master.path())
   pictures = master.list_pictures(folder, (_, e) => report.problem("can't list {e.unquoted()}"))
-  io.with_stdout(add => add(calendar.render(catalog, Set.of(pictures), first, last)))
+  io.with_stdout(add => add(calendar.render(catalog, Set.of(pictures), first, last))) catch e {
+    report.problem("can't print the calendar: {e.unquoted()}")
+  }
 }
 
 fn sync_once(options: SyncOptions, edit report: Report) {
