@@ -1108,3 +1108,24 @@ test "a run that's cut short in its copies keeps what it has read" with scenario
     expect read_file_bytes("markets/.seasons/cache") is not none
   })
 }
+
+test "a folder or a link that can't leave a market's own disk stays, and is reported"
+    with scenarios {
+  with_shop(() => {
+    write_file("markets/uk/coat/notes", "notes")
+    if each(true, false) {
+      write_file("markets/uk/coat/front.jpg/draft", "draft")
+    } else {
+      main_host().run_function(() => {
+        file_details.make_symlink("notes", "markets/uk/coat/front.jpg") catch e { panic("{e}") }
+      })
+    }
+
+    main_host().edit_disk(disk => disk.mount("markets/uk"))
+    before = shown("uk")
+    result = run_sync()
+    expect result.exit_code == 1
+      and result.stderr.contains("can't remove markets/uk/coat/front.jpg")
+    expect shown("uk") == before
+  })
+}
