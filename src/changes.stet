@@ -19,6 +19,8 @@ pub fn remove(root: io.Folder, market: Str, file: Found) {
   // Nothing but a copy of a master picture is ever destroyed.
   proved require not file.pictures.is_empty()
   claim if succeeds { was_removed("{market}/{file.path}") }
+  claim before io.Folder.remove(_, removed, _) { removed == "{market}/{file.path}" }
+  claim never uses files except [files.read, io.Folder.remove]
 
   remove_if_unchanged(root, "{market}/{file.path}", file.stat)
 }
@@ -56,7 +58,12 @@ pub fn set_aside(root: io.Folder, market: Str, file: Found) -> Text {
 // disk of its own, so that a rename can put them in place.
 pub const staging = ".seasons-incoming"
 
-pub fn clear_staging(root: io.Folder, market: Str) { root.remove_tree("{market}/{staging}") }
+pub fn clear_staging(root: io.Folder, market: Str) {
+  claim before io.Folder.remove_tree(_, removed, _) { removed == "{market}/{staging}" }
+  claim never uses files except [io.Folder.remove_tree]
+
+  root.remove_tree("{market}/{staging}")
+}
 
 // Fails unless the copy has the expected fingerprint, since a later hunt wouldn't recognize it.
 pub fn stage(
@@ -80,6 +87,16 @@ pub fn publish(root: io.Folder, market: Str, product: Str, pictures: [Picture]) 
   claim before io.Folder.rename_new(_, _, _, _, _) {
     io.Folder.sync(_, "{market}/{product}") returned _
   }
+
+  // Only these pictures appear, and only in this market.
+  claim before io.Folder.rename_new(_, source, destination, _, _) {
+    any picture in pictures {
+      source == "{market}/{staging}/{picture.file_name()}"
+        and destination == "{market}/{product}/{picture.file_name()}"
+    }
+  }
+
+  claim never uses files except [io.Folder.make_folders, io.Folder.sync, io.Folder.rename_new]
 
   folder = "{market}/{product}"
   root.make_folders(folder)

@@ -16,6 +16,14 @@ pub type Index {
   claim every _, fingerprint in @current { fingerprint.size > 0 }
   claim every fingerprint, _ in @known { fingerprint.size > 0 }
 
+spec fn is_known_as(
+  known: Map<Fingerprint, List<Picture>>,
+  fingerprint: Fingerprint,
+  picture: Picture,
+) -> Bool {
+  known.get(fingerprint) is some(names) and names.has(picture)
+}
+
 // Bytes that have left the master folder keep the names that they had last. Those that are still
 // there lose the names that they're seen to have left, so a misfiled photograph doesn't keep
 // another's rights.
@@ -24,14 +32,29 @@ pub fn Index.new(
   remembered: Map<Fingerprint, List<Picture>>,
   catalog: Catalog,
 ) -> Index {
+  // Every master is known by its name, and no bytes that were once a picture are forgotten.
+  claim every picture, fingerprint in result.current {
+    is_known_as(result.known, fingerprint, picture)
+  }
+
+  claim every fingerprint, _ in remembered {
+    fingerprint.size <= 0 or result.known.has(fingerprint)
+  }
+
   // A master may be emptied after it's listed, and an older history may have one that was.
   var current = masters.pictures
   current.retain((_, fingerprint) => fingerprint.size > 0)
 
   var known = Map<Fingerprint, List<Picture>>()
-  for picture, fingerprint in current { known.get_or_insert(fingerprint, []).push(picture) }
+  for picture, fingerprint in current {
+    invariant every done, latest in current { _rest.has(done) or is_known_as(known, latest, done) }
+
+    known.get_or_insert(fingerprint, []).push(picture)
+  }
 
   for fingerprint, pictures in remembered {
+    invariant every picture, latest in current { is_known_as(known, latest, picture) }
+
     if fingerprint.size <= 0 { continue }
     if edit known.get(fingerprint) is some(names) {
       names.append(pictures.filter(picture => masters.has_missed(picture)))

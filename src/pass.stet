@@ -335,6 +335,9 @@ pub fn Pass.restock_all(self, edit cache: Cache, edit report: Report) {
 
   claim before changes.stage(_, _, _, _, _) { @is_history_saved }
 
+  // A copy is checked against the master of the very picture that was allowed.
+  claim before changes.stage(_, _, picture, _, expected) { @index.current.get(picture) == expected }
+
   for market in @markets {
     for name, product in @tables.catalog.products {
       @restock(market, product, edit cache, edit report) catch io.Error(e) {
