@@ -101,8 +101,7 @@ fn update_markets(
   root = io.Folder.open_to_edit(folders.markets)
 
   // The tables are read after the wait for the lock, or an old plan could undo a newer one.
-  // A dry run removes nothing while it waits for the master folder, so it takes its turn after
-  // that.
+  // A dry run takes its turn after the survey, since it would remove nothing if that hung.
   _lock = if is_dry_run { none } else { some(root.lock()) }
   if edit last_good is some(earlier) {
     reload_tables(folders.tables, edit earlier, edit report)
@@ -164,10 +163,12 @@ fn update_markets(
 
 pub fn run(folders: Folders, is_dry_run: Bool, edit last_good: Tables?, edit report: Report) {
   loop {
-    (update_markets(folders, is_dry_run, edit last_good, edit report) catch master.Hung(e) {
-      report.problem("{e}")
-    }) catch NewDay(_) {
-      continue
+    update_markets(folders, is_dry_run, edit last_good, edit report) catch e {
+      match e {
+        NewDay(_) => continue
+        master.Hung(hung) => report.problem("{hung}")
+        else => fail e
+      }
     }
 
     return

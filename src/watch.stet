@@ -22,11 +22,12 @@ const max_settling_time = 1m
 const max_wait_for_reader = 2s
 
 fn report_changes(folder: Path, suffix: Str, on_change: fn()) {
+  ignored: [Str; 2] = [history.state_folder, changes.staging]
+
   // This goes through the whole folder, whose disk may have hung.
-  var watch = cores.without_blocking(() => file_watch.watch_tree(folder, [
-    history.state_folder,
-    changes.staging,
-  ])) catch cores.Interrupted(_) {
+  var watch = cores.without_blocking(
+    () => file_watch.watch_tree(folder, ignored)
+  ) catch cores.Interrupted(_) {
     return
   }
 
