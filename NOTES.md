@@ -14,6 +14,19 @@
   photograph needs a name of its own.
 - **Should a set stay when its master file is deleted?** Today it stays while its rights last. The
   calendar can't see the markets, so it shows the substitute from the start, and misses that change.
+  It could be given `--markets`.
+- **Should a photograph keep the rights of a name that it has left?** Today, if its bytes are still in
+  the master folder under another name, it doesn't, so a misfiled one loses them. But renaming a shoot's
+  folder, or deleting or saving over one name of a shared photograph, takes its copies down too.
+- **Should a table that's still open for writing after a minute be used?** Today it is, since a
+  spreadsheet may stay open for days. So an export that stalls takes down the pictures of its missing
+  rows, and copies placed by hand don't come back. Refusing it would stop pictures from expiring.
+- **Should a link to an expired picture be removed?** Today it only gets a warning, unless it has a
+  view's file name.
+- **Is `front.webp` a view if no shoot has that extension?** Today it isn't, so a converted copy stays
+  after its shoot has gone, beside the next one. Going by `front.*` would set aside `front.txt` too.
+- **Should a set come down if another shoot's view in it can't be removed?** Today it stays mixed, and
+  every run reports it.
 
 ## Rules that must always hold
 1. A picture is copied into a market only when the product has launched there and the picture's
@@ -30,8 +43,11 @@
 ## Other rules
 - A set may lack views during a run, or after one was killed. The next run completes it.
 - Copies wait in `MARKET/.seasons-incoming`, which every run empties.
-- A market is a folder that the tables name, or once named. Other folders are left alone. It may be a
-  mount, but not a link.
+- A market is a folder that the rights or the launches name, or once named. Other folders are left
+  alone. It may be a mount, but not a link.
+- In a market that's a mount, a folder or a link in a view's place can't be set aside. It's reported,
+  and blocks the product's sets until someone moves it.
+- A view that can't be read is set aside, like one that isn't recognized.
 - Links below the master and market folders aren't followed. Each one in a market gets a warning.
 - Any file at `PRODUCT/SHOOT/NAME.EXTENSION` in the master folder is a picture, unless it's hidden or
   empty. Names are case-sensitive.
@@ -50,10 +66,11 @@
   wait a minute for a slow one, and are then repeated by the latest tables at each midnight and every
   five minutes. What's left of a set stays until the master folder answers.
 - If a copy waits a minute for its next 4 MB, the run ends there, and `sync` exits with 1.
-- If the history is damaged or can't be saved, pictures are removed but none are copied.
+- If the history is damaged or can't be saved, pictures are removed but none are copied. It has no
+  checksum, so damage that leaves it readable isn't noticed.
 - Days before a launch don't count as days with no pictures. A gap's cause is that of the first day
   shown.
-- Runs on the same markets take turns.
+- Runs on the same markets take turns. A dry run waits for the master folder before it takes its own.
 - If changes can't be printed, the work goes on and `sync` exits with 1. If their reader pauses for two
   seconds, the rest are printed after the work. `watch` then drops what isn't read in two more.
 - Warnings never hold up the work. Up to 1 MB wait for their reader, for five seconds after the work

@@ -65,14 +65,17 @@ The exit code is 1 if some of the work couldn't be done, and 2 if it couldn't be
 its work even if its output is lost, as with `| head`, and `sync` then exits with 1.
 
 Copies are recognized by their bytes. **A cropped or re-encoded copy isn't found,** unless it has a
-view's name in its product's folder. Then it's moved to `markets/.seasons/set-aside/`.
+view's name and extension in its product's folder. Then it's moved to `markets/.seasons/set-aside/`.
+Nor is a copy of a picture that left the master folder before any run saw it.
 `.seasons` also remembers pictures that have left the master folder, so keep it, and don't publish it.
 
 ## What's proved
 
 Every proof starts from the tables as they were read, the run's day, and the files that were found
 and recognized. Reading the tables, telling the day, and finding and recognizing files, with the cache
-and the history, are only tested. No proof covers what someone else changes during a run.
+and the history, are only tested. Of recognizing, it's proved only that a run's index has the name of
+each master in it, keeps every picture of the history, and has no empty one. No proof covers what
+someone else changes during a run.
 
 - **Rights.** A picture is copied in only if its product's launch and its rights allow it in that
   market on the run's day. Starting again when that day ends during a run is only tested.
@@ -88,8 +91,8 @@ and the history, are only tested. No proof covers what someone else changes duri
 - **Removals.** Before the first copy, the hunt goes to every market that the rights, the launches or
   the history name. Unless that market can't be listed, it tries to remove each picture that it finds
   and that may not be shown, whichever others fail, and deletes no picture that may be shown. A run
-  makes no print that a closed pipe could kill. Carrying on when the output is lost or unread is only
-  tested.
+  makes no print that a closed pipe could kill. Carrying on when the output is lost or unread, or the
+  master folder hangs, is only tested.
 - **Other files.** A file that isn't recognized as a picture is never chosen for deletion, outside the
   program's own `.seasons-incoming`. One that's set aside on another disk is copied before it's
   removed. That it replaces nothing there is only tested.
@@ -101,7 +104,7 @@ and the history, are only tested. No proof covers what someone else changes duri
 - **A dry run** changes no file. That it prints what a run would do is only tested.
 
 The tests compare the folders, the dry run and the calendar with models, day by day, while files are
-planted, deleted and retouched. They also try kills, power cuts, full and failing disks, a hung master
-folder, closed and unread pipes, and two runs at once. When `watch` runs is only tested. At run time,
-each copy is checked against its master's SHA-256, each product is checked to be filed under its own
-name, and every write outside `--markets` is denied.
+planted, deleted and retouched. They also try kills, power cuts, full and failing disks, a damaged
+cache, closed and unread pipes, and two runs at once. A hung master folder is tried only on a simulated
+disk. When `watch` runs is only tested. At run time, each copy is checked against its master's SHA-256,
+each product is checked to be filed under its own name, and every write outside `--markets` is denied.
