@@ -1129,3 +1129,50 @@ test "a folder or a link that can't leave a market's own disk stays, and is repo
     expect shown("uk") == before
   })
 }
+
+const bad_row = "hat/studio/front.jpg,uk,2027-01-01,31/03/2027\n"
+
+test "a bad row doesn't keep an expired picture up" with scenarios {
+  with_shop(() => {
+    skip_days(9)
+    _ = run_sync()
+    write_file("tables/rights.csv", "{rights_table}{bad_row}")
+    write_file("markets/uk/promo/hero.jpg", "beach front")
+    skip_days(1)
+
+    expected = """
+      remove uk/coat/front.jpg: coat/beach/front.jpg has expired
+      remove uk/promo/hero.jpg: coat/beach/front.jpg has expired
+      remove uk/coat/back.jpg: there's no complete set
+
+      """
+    complaint =
+      "seasons: rights.csv: line 6: until should be a date such as 2027-03-31, or forever, "
+        + "but it's \"31/03/2027\", so nothing is being copied, and removals go by the last good tables\n"
+    for command in ["sync --dry-run", "sync"] {
+      expect run_command("{command} {folders}")
+        == CommandResult { exit_code: 1, stdout: expected, stderr: complaint }
+    }
+
+    expect shown("uk") == "" and shown("jp") == studio_set
+    expect run_calendar("") is CommandResult { exit_code: 2, stdout: "", .. }
+
+    write_file("tables/rights.csv", rights_table)
+    expect run_sync().exit_code == 0 and shown("uk") == studio_set
+  })
+}
+
+test "watch doesn't bring a picture back while a table has a bad row" with scenarios {
+  with_shop(() => {
+    process = start_command("watch {folders}")
+    wait(10s)
+    write_file("tables/rights.csv", "{rights_table.replace("2027-03-10", "2027-02-28")}{bad_row}")
+    remove_file("markets/uk/coat/front.jpg")
+    wait(10s)
+    expect shown("uk") == "" and process.exit_code() is none
+
+    write_file("tables/rights.csv", rights_table.replace("2027-03-10", "2027-02-28"))
+    expect becomes_true(10s, () => shown("uk") == studio_set)
+    process.signal(:kill)
+  })
+}
