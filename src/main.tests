@@ -676,6 +676,7 @@ data Shop {
   masters: Map<Shot, Text> = Map(),
   files: Map<(Item, Place), Text> = Map(),
   set_aside: List<Text> = [],
+  has_good_tables: Bool = true,
 }
 
 fn Shop.save_master(edit self, shot: Shot, version: Int) {
@@ -708,7 +709,7 @@ fn Shop.meddle(edit self, meddling: Meddling, day: Int) {
 // Returns a view's latest version, if it has rights and can be had.
 fn Shop.view(self, shot: Shot, place: Place, day: Int) -> Text? {
   if @last_days[shot] < day { return none }
-  if @masters.get(shot) is some(latest) { return latest }
+  if @has_good_tables and @masters.get(shot) is some(latest) { return latest }
   showing = try @files.get((shot.item, place))
   if shot_in(showing) == shot { showing } else { none }
 }
@@ -739,6 +740,32 @@ fn Shop.sync(edit self, item: Item, day: Int) {
   for place, text in views { @files[(item, place)] = text }
 }
 
+type Mistake = bad_right | bad_launch | bad_zone | empty_table | missing_table | not_text
+
+// What's still readable in the rights allows more than it did.
+fn Mistake.make(self) {
+  rights = (read_file("tables/rights.csv") else panic("the tables are good")).replace(
+    "2027-03-",
+    "2028-03-",
+  )
+  write_file("tables/rights.csv", rights)
+  match self {
+    :bad_right => write_file("tables/rights.csv", "{rights}{bad_row}")
+    :bad_launch =>
+      write_file("tables/launches.csv", "product,market,launch,views\ncoat,uk,,front\n")
+    :bad_zone => write_file("tables/zones.csv", "market,zone\njp,Tokyo\n")
+    :empty_table => write_file("tables/launches.csv", "")
+    :missing_table => remove_file("tables/launches.csv")
+    :not_text => write_file("tables/zones.csv", [0xff, 0xfe])
+  }
+}
+
+fn write_good_tables(rights: Str, launches: Str) {
+  write_file("tables/rights.csv", rights)
+  write_file("tables/launches.csv", launches)
+  write_file("tables/zones.csv", "market,zone\n")
+}
+
 // A dry run doesn't say where a file would be set aside.
 fn without_destinations(output: Str) -> List<Text> {
   output.lines().map(line => {
@@ -750,6 +777,7 @@ fn without_destinations(output: Str) -> List<Text> {
 test "whatever people do between runs, each one matches the model and its dry run" (
   days_lost: [Day; 8],
   rounds: [Round; 4],
+  mistakes: [Mistake?; 4],
 ) with scenarios {
   set_time_limit(120s)
   with_shop(() => {
@@ -768,19 +796,23 @@ test "whatever people do between runs, each one matches the model and its dry ru
       shop.sync(item, 1)
     }
 
-    write_file("tables/rights.csv", rights)
-    write_file("tables/launches.csv", launches)
+    write_good_tables(rights, launches)
     expect run_sync().exit_code == 0
 
     for at, round in rounds {
       day = at + 2
       skip_days(1)
       for meddling in round { shop.meddle(meddling, day) }
+      write_good_tables(rights, launches)
+      shop.has_good_tables = mistakes[at] is none
+      if mistakes[at] is some(mistake) { mistake.make() }
+
       masters = contents("master")
       preview = run_command("sync {folders} --dry-run")
       result = run_sync()
       expect without_destinations(result.stdout) == without_destinations(preview.stdout)
       expect result.exit_code == preview.exit_code and result.stderr == preview.stderr
+      if not shop.has_good_tables { expect result.exit_code == 1 }
 
       for item in Item.all {
         shop.sync(item, day)
@@ -1173,6 +1205,44 @@ test "watch doesn't bring a picture back while a table has a bad row" with scena
 
     write_file("tables/rights.csv", rights_table.replace("2027-03-10", "2027-02-28"))
     expect becomes_true(10s, () => shown("uk") == studio_set)
+    process.signal(:kill)
+  })
+}
+
+type Runner = sync | new_watch | running_watch
+
+test "whatever the mistake, and whatever runs, the last good tables remove and nothing is copied"
+    with scenarios {
+  with_shop(() => {
+    runner = each(Runner.all)
+    write_file("tables/rights.csv", rights_table.replace("2027-03-10", "forever"))
+    _ = run_sync()
+    write_good_tables(rights_table, launch_table)
+    var process =
+      start_command("{if runner is :running_watch { "watch" } else { "sync" }} {folders}")
+    wait(10s)
+
+    // No real run uses these.
+    if runner is not :running_watch {
+      write_file("tables/rights.csv", rights_table.replace("2027-03-10", "forever"))
+      expect run_command("sync {folders} --dry-run").exit_code == 0
+    }
+
+    each(Mistake.all).make()
+    write_file("markets/uk/ads/hero", "beach front")
+    for (days, left) in [(9, "{beach_set}, beach front"), (1, "")] {
+      skip_days(days)
+      if runner is not :running_watch {
+        process.signal(:kill)
+        process = start_command("{if runner is :sync { "sync" } else { "watch" }} {folders}")
+      }
+
+      wait(2m)
+      expect shown("uk") == left and shown("jp") == ""
+      expect process.exit_code() == (if runner is :sync { some(1) } else { none })
+      expect process.stderr().contains("nothing is being copied")
+    }
+
     process.signal(:kill)
   })
 }

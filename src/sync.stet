@@ -5,6 +5,7 @@ import error
 import io
 import tasks
 import ./cache { Cache }
+import ./changes
 import ./history { History }
 import ./master
 import ./pass { NewDay, Pass }
@@ -77,6 +78,11 @@ fn update_markets(
 ) {
   // Every market's removals come before the first copy, which could fail or hang.
   claim before Pass.restock_all(_, _, _) { Pass.withdraw_all returned _ }
+
+  // Nothing is copied in unless the latest reading of the tables found no mistake.
+  claim before changes.stage(_, _, _, _, _) { last tables.load returned _ }
+  claim before changes.publish(_, _, _, _) { last tables.load returned _ }
+
   claim if is_dry_run {
     Pass.withdraw_all never called and Pass.restock_all never called
   }
