@@ -1,9 +1,9 @@
 // Saves reading every picture on every run. Losing the cache costs only time.
 import bytes { Bytes }
-import crc
 import file_details
 import io
 import system { FileTime }
+import ./checksum
 import ./fingerprints { Fingerprint }
 
 // `changed` is the kernel's own time of change, which `cp -p` and `touch` can't set back.
@@ -20,17 +20,9 @@ const cache_path = ".seasons/cache"
 // The coarsest clock that a disk has. A second edit within one tick would leave the same stamp.
 const disk_tick = 2s
 
-// The file begins with a checksum, since a damaged fingerprint would be believed for good.
-fn encode(entries: Entries) -> List<u8> {
-  body = bytes.encode(entries)
-  concat([crc.crc32(0, body).be_bytes(), body])
-}
-
-fn decode(saved: [u8]) -> Entries? {
-  checksum = try saved.be32(0)
-  if crc.crc32(0, saved[4..]) != checksum { return none }
-  bytes.try_decode<Entries>(saved[4..])
-}
+// A damaged fingerprint would be believed for good.
+fn encode(entries: Entries) -> List<u8> { checksum.add(bytes.encode(entries)) }
+fn decode(saved: [u8]) -> Entries? { bytes.try_decode<Entries>(try checksum.verify(saved)) }
 
 // A cache that can't be read, for whatever reason, is built again.
 pub fn Cache.load(root: io.Folder) -> Cache {
