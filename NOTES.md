@@ -4,9 +4,6 @@
 - **Which shoot wins when several are complete?** The spec doesn't say. Today it's the one that the
   rights table lists first for that product, so sorting the table can change the choice.
 - **Is the last day of a right included?** Today it is.
-- **Should a mistake in a table stop removals?** Today `sync` refuses to run, since skipping bad rows
-  could empty a shop, so nothing expires until it's mended. A running `watch` goes on by the last
-  good tables.
 - **Should the hunt take more than expired pictures?** Today it also takes copies that have no rights
   in that market, or whose product hasn't launched there, such as a teaser placed by hand.
 - **Is a master that's saved over still the same photograph?** Today it's taken for a retouch. Sets
@@ -39,6 +36,7 @@
    changed.
 6. The calendar shows every change and every day without pictures that the runs will bring, with
    the pictures that are in the master folder now.
+7. A mistake in a table never brings a picture in, or keeps one up that the last good tables forbid.
 
 ## Other rules
 - A set may lack views during a run, or after one was killed. The next run completes it.
@@ -68,6 +66,11 @@
 - If a copy waits a minute for its next 4 MB, the run ends there, and `sync` exits with 1.
 - If the history is damaged or can't be saved, pictures are removed but none are copied. It has no
   checksum, so damage that leaves it readable isn't noticed.
+- The last good tables are saved before a run's removals. A dry run saves none, and nor does a run
+  that exits with 2. If they can't be saved, that's reported and the run goes on. Only a `watch` that
+  keeps running then knows them, and other runs fall back on the ones before.
+- Last good tables that are damaged or can't be read get a warning, and count as none.
+- While a table has a mistake, retouches wait too, and missing masters aren't reported.
 - Days before a launch don't count as days with no pictures. A gap's cause is that of the first day
   shown.
 - Runs on the same markets take turns. A dry run waits for the master folder before it takes its own.

@@ -52,6 +52,12 @@ uk  coat  Mon 2030-03-11  to Thu 2030-03-14 (4 days)  beach lacks rights to fron
 - **zones.csv** is optional, with the columns `market,zone` and rows such as `jp,Asia/Tokyo`. Other
   markets go by the machine's time zone.
 
+If a table has a mistake or can't be read, **nothing is copied in until it's mended.** `sync`, its dry
+run and `watch` report it, and go by the last good tables that a real run on these markets used, for
+removals only. What those forbid today goes, and so does what's left of an incomplete set. `sync` exits
+with 1, and `watch` keeps running. If there are no such tables yet, nothing changes and the exit code
+is 2. `calendar` always refuses bad tables.
+
 ## Commands
 
 - `sync` takes out what may not be shown in any market, and then gives each product the first
@@ -67,7 +73,8 @@ its work even if its output is lost, as with `| head`, and `sync` then exits wit
 Copies are recognized by their bytes. **A cropped or re-encoded copy isn't found,** unless it has a
 view's name and extension in its product's folder. Then it's moved to `markets/.seasons/set-aside/`.
 Nor is a copy of a picture that left the master folder before any run saw it.
-`.seasons` also remembers pictures that have left the master folder, so keep it, and don't publish it.
+`.seasons` also has the last good tables, and remembers pictures that have left the master folder. So
+keep it, and don't publish it.
 
 ## What's proved
 
@@ -79,6 +86,9 @@ someone else changes during a run.
 
 - **Rights.** A picture is copied in only if its product's launch and its rights allow it in that
   market on the run's day. Starting again when that day ends during a run is only tested.
+- **Bad tables.** A run copies nothing unless its latest reading of the tables succeeded. Either way
+  it does the removals below, and first tries to save the tables that it goes by. That a later run
+  gets those back, and which sets stay meanwhile, are only tested.
 - **The choice of set.** It's from one shoot of that product, and has exactly the required views. If
   any shoot has all of those licensed and at hand, a set is chosen, and no such shoot is listed before
   it. A picture is at hand if it's in the master folder or already in place. A run tries that set

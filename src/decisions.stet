@@ -67,6 +67,22 @@ pub fn at_hand(product: Product, index: Index, showing: [Found]) -> Set<Picture>
   found
 }
 
+// Returns the pictures that a set can be made of when nothing may be copied.
+pub fn in_place(product: Product, showing: [Found]) -> Set<Picture> {
+  claim every grant in product.grants {
+    result.has(grant.picture) == any file in showing {
+      file.pictures.has(grant.picture) and file.path == grant.picture.market_path()
+    }
+  }
+
+  var found = Set<Picture>()
+  for grant in product.grants {
+    if showing.any(file => shows(file, grant.picture)) { found.add(grant.picture) }
+  }
+
+  found
+}
+
 // What turns the files that a product is showing into a chosen set.
 pub data Refit { surplus: List<Found>, lacking: List<Picture> }
 

@@ -10,6 +10,7 @@ import ./cache { Cache }
 import ./calendar
 import ./changes
 import ./history
+import ./last_good { LastGood }
 import ./master
 import ./pass { Pass }
 import ./report { Report }
@@ -34,6 +35,7 @@ claim never uses files except [
   changes.clear_staging,
   changes.stage,
   changes.publish,
+  LastGood.save,
   history.save,
   Cache.save,
 ]
@@ -84,7 +86,7 @@ CalendarOptions is cli.Cli {
 }
 
 fn show_calendar(options: CalendarOptions, edit report: Report) {
-  Tables { catalog, clocks } = tables.load(options.tables.path())
+  Tables { catalog, clocks, .. } = tables.load(options.tables.path())
   first = options.from else clocks.earliest_day(Clock.now())
   last = first.plus_days(options.days - 1) else fail error.other("--days goes past the year 9999")
   folder = io.Folder.open_to_read(options.master.path())
@@ -102,7 +104,7 @@ fn sync_once(options: SyncOptions, edit report: Report) {
   }
 
   _serving = serving.begin()  // Otherwise warnings that nobody reads would block the work.
-  var last_good: Tables? = none
+  var last_good: LastGood? = none
   sync.run(folders, options.dry_run, edit last_good, edit report)
 }
 

@@ -122,7 +122,7 @@ test "the hunt goes on past a folder that can't be listed" with scenarios {
   })
 }
 
-test "a bad table changes nothing" with scenarios {
+test "a bad table changes nothing if no run has had good ones" with scenarios {
   with_shop(() => {
     write_file("markets/uk/hero.jpg", "beach front")
     write_file("tables/rights.csv", rights_table.replace("2027-03-10", "10/03/2027"))
@@ -442,7 +442,11 @@ test "a market's day is that of its own time zone" with scenarios {
     expect run_sync().exit_code == 0 and shown("jp") == "" and shown("uk") == studio_set
 
     write_file("tables/zones.csv", "market,zone\n{each("jp,Tokyo", "jp,UTC\njp,UTC")}")
-    expect run_sync().exit_code == 2
+    expect run_calendar("").exit_code == 2
+
+    // The last good tables have the zones too.
+    write_file("markets/jp/hero.jpg", "studio front")
+    expect run_sync().exit_code == 1 and shown("jp") == "" and shown("uk") == studio_set
   })
 }
 
@@ -515,16 +519,19 @@ test "watch acts on new files, new rights and midnight" with scenarios {
   })
 }
 
-test "watch goes by the last good tables while one has a mistake, but won't start on it"
+test "watch goes by the last good tables while one has a mistake, but won't start without any"
     with scenarios {
   with_shop(() => {
+    write_file("tables/rights.csv", "")
+    expect run_command("watch {folders}").exit_code == 2
+
+    write_file("tables/rights.csv", rights_table)
     process = start_command("watch {folders}")
     wait(10s)
     write_file("tables/rights.csv", "")
     skip_days(10)
     wait(2m)
-    expect shown("uk") == studio_set and process.stderr().contains("rights.csv has no column")
-    expect run_command("watch {folders}").exit_code == 2
+    expect shown("uk") == "" and process.stderr().contains("rights.csv has no column")
     process.signal(:kill)
   })
 }
@@ -1244,5 +1251,107 @@ test "whatever the mistake, and whatever runs, the last good tables remove and n
     }
 
     process.signal(:kill)
+  })
+}
+
+test "while a table has a mistake, a set keeps a view whose master is retouched" with scenarios {
+  with_shop(() => {
+    _ = run_sync()
+    write_file("master/coat/beach/front.jpg", "retouched")
+    write_file("markets/uk/coat/back.png", "studio back")
+    Mistake.bad_right.make()
+    expected = "remove uk/coat/back.png: making way for the beach set\n"
+    expect run_sync() is CommandResult { exit_code: 1, stdout, .. } and stdout == expected
+    expect shown("uk") == beach_set
+  })
+}
+
+test "a run that couldn't begin leaves no last good tables" with scenarios {
+  with_shop(() => {
+    master = each("unmounted", ".")
+    expect run_command("sync --tables tables --master {master} --markets markets").exit_code == 2
+    expect contents("markets/.seasons") == []
+  })
+}
+
+const saved_tables = "markets/.seasons/last-good-tables"
+
+test "last good tables that are damaged aren't believed, and good ones replace them"
+    with scenarios {
+  with_shop(() => {
+    _ = run_sync()
+    saved = read_file_bytes(saved_tables) else panic("the run saved its tables")
+    write_file(saved_tables, saved.replace("2027-03-10", "2027-02-10"))
+    Mistake.bad_right.make()
+    result = run_sync()
+    expect result.exit_code == 2 and result.stderr.contains("last-good-tables is damaged")
+    expect shown("uk") == beach_set
+
+    write_file("tables/rights.csv", rights_table)
+    expect run_sync().exit_code == 0 and read_file_bytes(saved_tables) == saved
+  })
+}
+
+test "watch goes by its own last good tables if it couldn't save them" with scenarios {
+  with_shop(() => {
+    process = start_command("watch {folders}")
+    wait(10s)
+    set_mode("markets/.seasons", 0o555)
+    write_file("tables/rights.csv", rights_table.replace("2027-03-10", "2027-03-01"))
+    wait(10s)
+    expect process.stderr().contains("can't save {saved_tables}")
+
+    Mistake.bad_right.make()
+    skip_days(1)
+    wait(2m)
+    expect shown("uk") == ""
+    process.signal(:kill)
+  })
+}
+
+test "watch goes by last good tables that another run has used since" with scenarios {
+  with_shop(() => {
+    process = start_command("watch {folders}")
+    wait(10s)
+    Mistake.bad_right.make()
+    write_file("mended/rights.csv", rights_table.replace("2027-03-10", "2027-03-01"))
+    write_file("mended/launches.csv", launch_table)
+    expect run_command("sync --tables mended --master master --markets markets").exit_code == 0
+
+    skip_days(1)
+    wait(2m)
+    expect shown("uk") == ""
+    process.signal(:kill)
+  })
+}
+
+test "a mistake that's made while the master folder has hung stops copies, and not removals"
+    with scenarios {
+  with_shop(() => {
+    _ = run_sync()
+    write_file("tables/rights.csv", rights_table.replace("2027-03-10", "2027-03-01"))
+    set_disk_fault(:stalled("master"))
+    process = start_command("sync {folders}")
+    wait(10s)
+    Mistake.bad_right.make()
+    skip_days(1)
+    wait(2m)
+    expect shown("uk") == "beach back"
+
+    set_disk_fault(:ok)
+    expect process.wait_for_exit(1m) == 1 and shown("uk") == ""
+  })
+}
+
+test "whatever fails in a run, the next has good tables to go by" with scenarios {
+  with_shop(() => {
+    _ = run_sync()
+    write_file("tables/rights.csv", rights_table.replace("2027-03-10", "2027-03-01"))
+    exit_code = simulate(except: [:clock_jump], () => run_sync().exit_code)
+    power_loss()
+
+    Mistake.bad_right.make()
+    skip_days(if exit_code == 0 { 1 } else { 10 })
+    expect run_sync().exit_code == 1 and not shown("uk").contains("beach")
   })
 }

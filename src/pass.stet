@@ -347,6 +347,30 @@ pub fn Pass.restock_all(self, edit cache: Cache, edit report: Report) {
   }
 }
 
+// Keeps the first set that's complete as it stands, or else no pictures.
+fn Pass.trim(self, market: Str, product: Product, edit cache: Cache, edit report: Report) {
+  showing = survey.of_product(@root, market, product.name, @index, edit cache, edit report)
+  in_place = decisions.in_place(product, showing)
+  if sets.choose(product, in_place, market, @day_in(market)) is some(set) {
+    _ = @make_do(market, showing, set, edit report)
+  } else {
+    for file in showing { @try_to_take_out(market, file, no_complete_set, edit report) }
+  }
+}
+
+// This takes the place of restocking when nothing may be copied.
+pub fn Pass.trim_all(self, edit cache: Cache, edit report: Report) {
+  claim never uses files except [files.read, changes.remove, changes.set_aside]
+
+  for market in @markets {
+    for name, product in @tables.catalog.products {
+      @trim(market, product, edit cache, edit report) catch e {
+        report.problem("can't update {market}/{name}: {e.unquoted()}")
+      }
+    }
+  }
+}
+
 fn Pass.preview_withdrawal(self, market: Str, edit cache: Cache, edit report: Report) {
   for file in survey.of_market(@root, market, @index, edit cache, edit report) {
     if file.path.cut('/').0 == changes.staging { continue }  // A run empties that without a word.
@@ -359,15 +383,24 @@ fn Pass.preview_restock(
   self,
   market: Str,
   product: Product,
+  may_copy: Bool,
   edit cache: Cache,
   edit report: Report,
 ) {
   found = survey.of_product(@root, market, product.name, @index, edit cache, edit report)
   showing = found.filter(file => @objection(market, file) is none)
-  at_hand = decisions.at_hand(product, @index, showing)
-  @report_missing_masters(market, product, at_hand, edit report)
+  at_hand = if may_copy {
+    decisions.at_hand(product, @index, showing)
+  } else {
+    decisions.in_place(product, showing)
+  }
+
+  if may_copy {
+    @report_missing_masters(market, product, at_hand, edit report)
+  }
+
   if sets.choose(product, at_hand, market, @day_in(market)) is some(set) {
-    refit = decisions.refit(showing, set)
+    refit = decisions.refit(showing, set, uncopyable: if may_copy { [] } else { set.pictures })
     for file in refit.surplus {
       announce_removal(market, file, making_way_for(set), edit report)
     }
@@ -379,7 +412,7 @@ fn Pass.preview_restock(
 }
 
 // Prints the changes that a pass would make, if none of them failed.
-pub fn Pass.preview(self, edit cache: Cache, edit report: Report) {
+pub fn Pass.preview(self, may_copy: Bool, edit cache: Cache, edit report: Report) {
   claim never uses files except [files.read]
 
   for market in @markets {
@@ -390,7 +423,7 @@ pub fn Pass.preview(self, edit cache: Cache, edit report: Report) {
 
   for market in @markets {
     for name, product in @tables.catalog.products {
-      @preview_restock(market, product, edit cache, edit report) catch e {
+      @preview_restock(market, product, may_copy, edit cache, edit report) catch e {
         report.problem("can't update {market}/{name}: {e.unquoted()}")
       }
     }

@@ -7,6 +7,7 @@ import tasks
 import ./cache { Cache }
 import ./changes
 import ./history { History }
+import ./last_good { LastGood }
 import ./master
 import ./pass { NewDay, Pass }
 import ./report { Report }
@@ -63,37 +64,40 @@ fn survey_master(
   found
 }
 
-// A mistake in a table mustn't stop pictures from expiring, once there have been good tables.
-fn reload_tables(folder: Path, edit loaded: Tables, edit report: Report) {
-  loaded = tables.load(folder) catch e {
-    return report.problem("{e}, so the tables are being used as they last were")
-  }
-}
-
 fn update_markets(
   folders: Folders,
   is_dry_run: Bool,
-  edit last_good: Tables?,
+  edit last_good: LastGood?,
   edit report: Report,
 ) {
   // Every market's removals come before the first copy, which could fail or hang.
   claim before Pass.restock_all(_, _, _) { Pass.withdraw_all returned _ }
+
+  // No run acts on tables that it hasn't tried to leave for the next.
+  claim before Pass.withdraw_all(_, _, _) {
+    LastGood.save called and after LastGood.reload returned _ { LastGood.save called }
+  }
 
   // Nothing is copied in unless the latest reading of the tables found no mistake.
   claim before changes.stage(_, _, _, _, _) { last tables.load returned _ }
   claim before changes.publish(_, _, _, _) { last tables.load returned _ }
 
   claim if is_dry_run {
-    Pass.withdraw_all never called and Pass.restock_all never called
+    Pass.withdraw_all never called and Pass.restock_all never called and Pass.trim_all never called
   }
 
-  claim if is_dry_run { history.save never called and Cache.save never called }
+  claim if is_dry_run {
+    history.save never called and Cache.save never called and LastGood.save never called
+  }
+
   claim never uses files except [
     files.read,
     io.Folder.open_to_edit,
     io.Folder.lock,
     Pass.withdraw_all,
     Pass.restock_all,
+    Pass.trim_all,
+    LastGood.save,
     history.save,
     Cache.save,
   ]
@@ -101,8 +105,10 @@ fn update_markets(
   // No trouble with the master folder, the history or the cache makes a run skip a round and
   // succeed.
   claim if succeeds and not is_dry_run {
-    Pass.withdraw_all returned _ and Pass.restock_all returned _
+    Pass.withdraw_all returned _ and (Pass.restock_all returned _ or Pass.trim_all returned _)
   }
+
+  claim before Pass.trim_all(_, _, _) { tables.load failed _ }
 
   root = io.Folder.open_to_edit(folders.markets)
 
@@ -110,9 +116,9 @@ fn update_markets(
   // A dry run takes its turn after the survey, since it would remove nothing if that hung.
   _lock = if is_dry_run { none } else { some(root.lock()) }
   if edit last_good is some(earlier) {
-    reload_tables(folders.tables, edit earlier, edit report)
+    earlier.reload(folders.tables, root, edit report)
   } else {
-    last_good = tables.load(folders.tables)
+    last_good = LastGood.load(folders.tables, root, edit report)
   }
 
   edit loaded = last_good else panic("the tables have just been loaded")
@@ -130,17 +136,18 @@ fn update_markets(
     began = Clock.now()
     if not is_dry_run and not remembered.pictures.is_empty() {
       report.warning("the master folder is slow, so removals are going ahead without it")
-      reload_tables(folders.tables, edit loaded, edit report)
-      Pass.new(root, folders.master, loaded, master.Survey {}, remembered)
+      loaded.reload(folders.tables, root, edit report)
+      loaded.save(root) catch e { report.problem("can't save {e.unquoted()}") }
+      Pass.new(root, folders.master, loaded.tables, master.Survey {}, remembered)
         .withdraw_all(edit old_cache, edit report)
     }
 
-    next_due(loaded, began)
+    next_due(loaded.tables, began)
   }) catch io.Error(e) {
     master.Survey { failures: Map.of_pairs([("", e)]) }
   }
 
-  if was_master_slow { reload_tables(folders.tables, edit loaded, edit report) }
+  if was_master_slow { loaded.reload(folders.tables, root, edit report) }
   for _, e in masters.failures { report.problem("can't read {e.unquoted()}") }
   has_master = not masters.pictures.is_empty()
   if not has_master and remembered.pictures.is_empty() {
@@ -148,10 +155,14 @@ fn update_markets(
     fail error.other("--master has no pictures, named as PRODUCT/SHOOT/VIEW.EXTENSION")
   }
 
-  _dry_run_lock = if is_dry_run { some(root.lock()) } else { none }
-  var work = Pass.new(root, folders.master, loaded, masters, remembered)
-  if is_dry_run { return work.preview(edit cache, edit report) }
+  if is_dry_run {
+    _dry_run_lock = root.lock()
+    return Pass.new(root, folders.master, loaded.tables, masters, remembered)
+      .preview(loaded.is_current, edit cache, edit report)
+  }
 
+  loaded.save(root) catch e { report.problem("can't save {e.unquoted()}") }
+  var work = Pass.new(root, folders.master, loaded.tables, masters, remembered)
   work.withdraw_all(edit cache, edit report)
   if is_history_loaded {
     work.save_history(remembered) catch e { report.problem("can't save {e.unquoted()}") }
@@ -163,11 +174,16 @@ fn update_markets(
     cache.save(root) catch e { report.problem("can't save {e.unquoted()}") }
   }
 
-  work.restock_all(edit cache, edit report)
+  if loaded.is_current {
+    work.restock_all(edit cache, edit report)
+  } else {
+    work.trim_all(edit cache, edit report)
+  }
+
   work.check_day()
 }
 
-pub fn run(folders: Folders, is_dry_run: Bool, edit last_good: Tables?, edit report: Report) {
+pub fn run(folders: Folders, is_dry_run: Bool, edit last_good: LastGood?, edit report: Report) {
   loop {
     update_markets(folders, is_dry_run, edit last_good, edit report) catch e {
       match e {

@@ -1,5 +1,6 @@
 // Reads the tables that merchandisers keep. One bad row refuses them all, since skipping it would
 // take down pictures that still have rights.
+import bytes { Bytes }
 import csv
 import io
 import system
@@ -11,7 +12,12 @@ import ./clocks { Clocks }
 import ./pictures { Picture, is_name }
 import ./rights { Catalog, Grant, Launch, Product, Territory }
 
-pub data Tables { catalog: Catalog, clocks: Clocks }
+// The text of each file.
+pub data Source { rights: Text, launches: Text, zones: Text? }
+
+pub Source is Bytes { is_saved = true }
+
+pub data Tables { catalog: Catalog, clocks: Clocks, source: Source }
 
 pub data BadTable { message: Text }
 
@@ -139,9 +145,9 @@ fn read_table(path: Path) -> Text {
   io.read_text(path)
 }
 
-fn load_zones(folder: Path) -> Map<Text, Zone> {
+fn parse_zones(source: Source) -> Map<Text, Zone> {
   var zones = Map<Text, Zone>()
-  text = read_table("{folder}/zones.csv") catch io.Error { reason: :missing, .. } { return zones }
+  text = source.zones else return zones
   each_row("zones.csv", text, ["market", "zone"], row => {
     market = market_in(row)
     if zones.has(market) { fail BadRow { message: "{market} already has a zone" } }
@@ -152,9 +158,18 @@ fn load_zones(folder: Path) -> Map<Text, Zone> {
   zones
 }
 
-pub fn load(folder: Path) -> Tables {
+pub fn of_source(take source: Source) -> Tables {
   Tables {
-    catalog: parse(read_table("{folder}/rights.csv"), read_table("{folder}/launches.csv")),
-    clocks: Clocks { machine: zone.local(system.time_zone()), by_market: load_zones(folder) },
+    catalog: parse(source.rights, source.launches),
+    clocks: Clocks { machine: zone.local(system.time_zone()), by_market: parse_zones(source) },
+    source,
   }
+}
+
+pub fn load(folder: Path) -> Tables {
+  of_source(Source {
+    rights: read_table("{folder}/rights.csv"),
+    launches: read_table("{folder}/launches.csv"),
+    zones: some(read_table("{folder}/zones.csv")) catch io.Error { reason: :missing, .. } { none },
+  })
 }

@@ -7,9 +7,9 @@ import serving
 import tasks
 import ./changes
 import ./history
+import ./last_good { LastGood }
 import ./report { Report, warn }
 import ./sync { Folders }
-import ./tables { Tables }
 
 // How soon a folder that can't be watched is tried again.
 const retry_interval = 5m
@@ -54,7 +54,7 @@ fn wait_for_work(deadline: Moment, next_change: fn() -> Bool) {
 }
 
 fn keep_in_step(folders: Folders, next_change: fn() -> Bool) {
-  var last_good: Tables? = none, is_first_run = true
+  var last_good: LastGood? = none, is_first_run = true
   while not tasks.is_canceled() {
     began = Clock.now()
     var report = Report.new()
@@ -71,7 +71,7 @@ fn keep_in_step(folders: Folders, next_change: fn() -> Bool) {
     tasks.limit_waits(max_wait_for_reader, () => report.finish())
     is_first_run = false
     loaded = last_good else panic("the first run loaded the tables")
-    wait_for_work(sync.next_due(loaded, began), next_change)
+    wait_for_work(sync.next_due(loaded.tables, began), next_change)
   }
 }
 

@@ -1,0 +1,79 @@
+// The tables that runs go by. A mistake in a table mustn't stop pictures from expiring, so the last
+// good ones that a real run used are kept with the markets.
+import bytes
+import io
+import ./checksum
+import ./history
+import ./report { Report }
+import ./tables { Source, Tables }
+
+pub type LastGood {
+  pub readonly tables: Tables,
+  pub readonly is_current: Bool,  // If they aren't, they're only good for removals.
+  // What the markets' copy was at the latest look. It may be older than `tables`, since a save can
+  // fail. But if it changes, another run has used later ones.
+  saved: Source?,
+}
+
+const path = ".seasons/last-good-tables"
+
+// Returns none if there's no copy that can be trusted.
+fn read_saved(root: io.Folder, edit report: Report) -> Source? {
+  saved = root.read(path) catch e {
+    if e.reason is not :missing { report.warning("can't read {e.unquoted()}") }
+    return none
+  }
+
+  if checksum.verify(saved) is some(body) and bytes.try_decode<Source>(body) is some(source) {
+    return source
+  }
+
+  report.warning("{root.name_of(path)} is damaged")
+  none
+}
+
+fn parse_saved(saved: Source?) -> Tables? {
+  some(tables.of_source(try saved)) catch _ { none }  // Another release may have been less strict.
+}
+
+fn report_mistake(mistake: Str, edit report: Report) {
+  report.problem("{mistake}, so nothing is being copied, and removals go by the last good tables")
+}
+
+// Fails if a table has a mistake or can't be read, and no real run has had good ones.
+pub fn LastGood.load(folder: Path, root: io.Folder, edit report: Report) -> LastGood {
+  claim if succeeds {
+    if result.is_current { last tables.load returned _ } else { tables.load failed _ }
+  }
+
+  saved = read_saved(root, edit report)
+  current = tables.load(folder) catch e {
+    earlier = parse_saved(saved) else fail e
+    report_mistake("{e}", edit report)
+    return LastGood { tables: earlier, is_current: false, saved }
+  }
+
+  LastGood { tables: current, is_current: true, saved }
+}
+
+pub fn LastGood.reload(edit self, folder: Path, root: io.Folder, edit report: Report) {
+  claim if @is_current { last tables.load returned _ } else { tables.load failed _ }
+
+  seen_before = replace(edit @saved, read_saved(root, edit report))
+  @tables = tables.load(folder) catch e {
+    if @saved != seen_before and parse_saved(@saved) is some(later) { @tables = later }
+    @is_current = false
+    return report_mistake("{e}", edit report)
+  }
+
+  @is_current = true
+}
+
+pub fn LastGood.save(edit self, root: io.Folder) {
+  claim identical(@tables, old @tables) and @is_current == old @is_current
+
+  if @saved == @tables.source { return }
+  root.make_folders(history.state_folder)
+  root.save(path, checksum.add(bytes.encode(@tables.source)))
+  @saved = @tables.source
+}
