@@ -1355,3 +1355,35 @@ test "whatever fails in a run, the next has good tables to go by" with scenarios
     expect run_sync().exit_code == 1 and not shown("uk").contains("beach")
   })
 }
+
+const unrecognized = "it isn't recognized as a master picture"
+
+test "a converted view leaves with the picture that it's beside" with scenarios {
+  with_shop(() => {
+    _ = run_sync()
+    name = each("front.webp", "front.jpeg", "front.JPG", "front.avif", "front.Tiff", "front.heic")
+    write_file("markets/uk/coat/{name}", "converted")
+    write_file("markets/uk/coat/front.txt", "caption")
+    expect run_sync() == CommandResult {}
+
+    skip_days(10)
+    expect run_sync().stdout
+      .lines()
+      .has("set aside uk/coat/{name} as .seasons/set-aside/uk/coat/{name}: {unrecognized}")
+    expect shown("uk") == "caption, {studio_set}"
+    expect contents("markets/.seasons/set-aside") == ["converted"]
+  })
+}
+
+test "a converted view that's left over is set aside before the new set appears" with scenarios {
+  with_shop(() => {
+    write_file("markets/uk/coat/back.JPEG", "converted")
+    expected = """
+      set aside uk/coat/back.JPEG as .seasons/set-aside/uk/coat/back.JPEG: {unrecognized}
+      add uk/coat/front.jpg from coat/beach/front.jpg
+      add uk/coat/back.jpg from coat/beach/back.jpg
+
+      """
+    expect run_sync() == CommandResult { stdout: expected }
+  })
+}
