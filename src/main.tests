@@ -645,7 +645,25 @@ test "whichever change fails as one good set replaces another, they don't mix" w
 }
 
 type Item = coat | hat
-type Place = front | back | side | extra | banner
+
+table Place       | file: Str {
+  front           | "front.jpg"
+  back            | "back.jpg"
+  side            | "side.jpg"
+  extra           | "extra.jpg"
+  banner          | "ads/front.jpg"
+  converted_front | "front.webp"
+  converted_back  | "back.JPG"
+  converted_side  | "side.png"
+  caption         | "front.txt"
+}
+
+table original_of(place: Place) -> Place? {
+  :converted_front => :front
+  :converted_back  => :back
+  :converted_side  => :side
+  else             => none
+}
 
 data Shot { item: Item, photo: Photo }
 
@@ -653,6 +671,7 @@ data Shot { item: Item, photo: Photo }
 type Meddling =
   | copy_in(Shot, folder: Item, Place)
   | save_own_file(folder: Item, Place)
+  | convert_views(folder: Item)
   | delete(folder: Item, Place)
   | lose_master(Shot)
   | retouch(Shot)
@@ -661,9 +680,7 @@ type Round = List<Meddling> where it.size <= 6
 
 fn Shot.path(self) -> Text { "{@item.name}/{@photo.shoot.name}/{@photo.view.name}.jpg" }
 
-fn Place.path(self, folder: Item) -> Text {
-  "markets/uk/{folder.name}/{if self is :banner { "ads/" } else { "" }}{@name}.jpg"
-}
+fn Place.path(self, folder: Item) -> Text { "markets/uk/{folder.name}/{@file}" }
 
 fn all_shots() -> List<Shot> {
   Item.all.flat_map(item => Shoot.all.flat_map(shoot => View.all.map(view => Shot {
@@ -701,6 +718,9 @@ fn Shop.meddle(edit self, meddling: Meddling, day: Int) {
   match meddling {
     :copy_in(shot, folder, place) => @save(folder, place, "{shot.path()} version 0")
     :save_own_file(folder, place) => @save(folder, place, "own work of day {day}")
+    :convert_views(folder) => for place in Place.all {
+      if original_of(place) is not none { @save(folder, place, "converted on day {day}") }
+    }
     :retouch(shot) => @save_master(shot, day)
     :delete(folder, place) => {
       _ = @files.swap_remove((folder, place))
@@ -722,6 +742,7 @@ fn Shop.view(self, shot: Shot, place: Place, day: Int) -> Text? {
 }
 
 fn Shop.sync(edit self, item: Item, day: Int) {
+  before = copy @files
   var chosen: Shoot? = none, views = Map<Place, Text>()
   for shoot in Shoot.all {
     front = @view(Shot { item, photo: Photo { shoot, view: :front } }, :front, day) else continue
@@ -745,6 +766,19 @@ fn Shop.sync(edit self, item: Item, day: Int) {
   }
 
   for place, text in views { @files[(item, place)] = text }
+
+  for place in Place.all {
+    original = original_of(place) else continue
+    text = @files.get((item, place)) else continue
+    has_kept_original = before.get((item, original)) is some(picture)
+      and picture.starts_with(item.name)
+      and picture.contains(original.file)
+      and @files.get((item, original)) == picture
+    if shot_in(text) is none and not has_kept_original {
+      @set_aside.push(text)
+      _ = @files.swap_remove((item, place))
+    }
+  }
 }
 
 type Mistake = bad_right | bad_launch | bad_zone | empty_table | missing_table | not_text
@@ -1385,5 +1419,67 @@ test "a converted view that's left over is set aside before the new set appears"
 
       """
     expect run_sync() == CommandResult { stdout: expected }
+  })
+}
+
+type Turnover = view_expires | other_view_expires | preferred_set_arrives | view_is_retouched
+
+// Puts the beach set up with a converted front, and then gives that front a reason to go.
+fn Turnover.prepare(self) {
+  write_file("tables/launches.csv", launch_table.replace("2027-03-05", "2028-01-01"))
+  _ = run_sync()
+  write_file("markets/uk/coat/front.webp", "converted")
+  rows = rights_table.lines()
+  match self {
+    :view_expires => skip_days(10)
+    :other_view_expires =>
+      write_file("tables/rights.csv", rights_table.replace("forever", "2027-02-01"))
+    :preferred_set_arrives =>
+      write_file("tables/rights.csv", [0, 3, 4, 1, 2].map(at => rows[at]).join("\n"))
+    :view_is_retouched => write_file("master/coat/beach/front.jpg", "retouched")
+  }
+}
+
+fn check_converted_view_is_safe() {
+  files = contents("markets/uk/coat")
+  expect not files.has("converted")
+    or files.all(file => file == "converted" or file.starts_with("beach"))
+  expect contents("markets").has("converted")
+}
+
+test "whatever fails, a converted view is neither lost nor left beside a new picture"
+    with scenarios {
+  with_shop(() => {
+    each(Turnover.all).prepare()
+    _ = simulate(except: [:clock_jump], () => run_sync().exit_code)
+    power_loss()
+    check_converted_view_is_safe()
+
+    expect run_sync().exit_code == 0 and not shown("uk").contains("converted")
+    check_converted_view_is_safe()
+  })
+}
+
+test "a converted view that can't be set aside keeps new pictures out" with scenarios {
+  with_shop(() => {
+    each(Turnover.all).prepare()
+    write_file("markets/.seasons/set-aside", "not a folder")
+    expect run_sync().exit_code == 1
+    check_converted_view_is_safe()
+  })
+}
+
+test "a converted view goes when its picture does, even if nothing can be copied" with scenarios {
+  with_shop(() => {
+    turnover = each(Turnover.all)
+    turnover.prepare()
+    for path in ["beach/front.jpg", "studio/front.jpg"] {
+      make_too_large_to_copy("coat/{path}", path)
+    }
+
+    _ = run_sync()
+    stays = turnover is :preferred_set_arrives | :view_is_retouched
+    expect shown("uk") == if stays { "{beach_set}, converted" } else { "" }
+    check_converted_view_is_safe()
   })
 }
