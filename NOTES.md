@@ -20,8 +20,6 @@
   rows, and copies placed by hand don't come back. Refusing it would stop pictures from expiring.
 - **Should a link to an expired picture be removed?** Today it only gets a warning, unless it has a
   view's file name.
-- **Is `front.webp` a view if no shoot has that extension?** Today it isn't, so a converted copy stays
-  after its shoot has gone, beside the next one. Going by `front.*` would set aside `front.txt` too.
 - **Should a set come down if another shoot's view in it can't be removed?** Today it stays mixed, and
   every run reports it.
 
@@ -37,6 +35,7 @@
 6. The calendar shows every change and every day without pictures that the runs will bring, with
    the pictures that are in the master folder now.
 7. A mistake in a table never brings a picture in, or keeps one up that the last good tables forbid.
+8. A converted view is never destroyed, and never stays into another shoot's set, even after a crash.
 
 ## Other rules
 - A set may lack views during a run, or after one was killed. The next run completes it.
@@ -46,6 +45,11 @@
 - In a market that's a mount, a folder or a link in a view's place can't be set aside. It's reported,
   and blocks the product's sets until someone moves it.
 - A view that can't be read is set aside, like one that isn't recognized.
+- A product's views are those that its launches, its rights, the master folder or the history name.
+- Only a picture under its own name keeps a converted view up. A link can be a converted view, but a
+  folder can't.
+- A converted view that can't be set aside is reported, and nothing is copied into its folder. The
+  pictures that were making way have gone by then.
 - Links below the master and market folders aren't followed. Each one in a market gets a warning.
 - Any file at `PRODUCT/SHOOT/NAME.EXTENSION` in the master folder is a picture, unless it's hidden or
   empty. Names are case-sensitive.

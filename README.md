@@ -70,11 +70,26 @@ is 2. `calendar` always refuses bad tables.
 The exit code is 1 if some of the work couldn't be done, and 2 if it couldn't begin. A run finishes
 its work even if its output is lost, as with `| head`, and `sync` then exits with 1.
 
-Copies are recognized by their bytes. **A cropped or re-encoded copy isn't found,** unless it has a
-view's name and extension in its product's folder. Then it's moved to `markets/.seasons/set-aside/`.
-Nor is a copy of a picture that left the master folder before any run saw it.
-`.seasons` also has the last good tables, and remembers pictures that have left the master folder. So
-keep it, and don't publish it.
+Copies are recognized by their bytes. `markets/.seasons` remembers pictures that have left the master
+folder, and has the last good tables. So keep it, and don't publish it.
+
+## Edited and converted views
+
+An unrecognized file that has a view's name and extension in its product's folder is moved to
+`markets/.seasons/set-aside/`.
+
+If it has the view's name with another image extension, as `front.webp` does, it's a *converted view*.
+Those extensions are jpg, jpeg, png, webp, avif, gif, tif, tiff and heic, in any case. It stays while a
+recognized picture of that view stays in place beside it. When that picture is removed or replaced, or
+isn't there, it's set aside too, before any new view appears. Other files, such as `front.txt`, stay.
+
+## Limits
+
+- **Nobody can tell which shoot a converted view was made from.** One that's made from another shoot
+  stays as long as the picture beside it, even after its own rights have ended. So does one that's
+  there when someone puts another shoot's picture in place by hand.
+- **Any other cropped or re-encoded copy isn't found.** Nor is a copy of a picture that left the master
+  folder before any run saw it.
 
 ## What's proved
 
@@ -95,9 +110,12 @@ someone else changes during a run.
   first, by a plan that leaves no view out. Going through all the products, copying a set, falling
   back on a substitute if that fails, and clearing a product that has no set are only tested.
 - **No mixing.** New views are put in place only after every view that isn't from that product's
-  shoot has been removed or set aside. A removal that failed doesn't count, and the folder is looked
-  at again after each failed try. The folder is synced first, but what a power cut leaves is only
-  tested. If someone mixes a set by hand and the odd view can't be removed, it stays and is reported.
+  shoot has been removed or set aside. So has every converted view, unless a picture from that shoot
+  stays beside it. A removal that failed doesn't count, and the folder is looked at again after each
+  failed try. The folder is synced first, but what a power cut leaves is only tested. So are telling
+  which files are converted views, matching them to pictures by name, and setting them aside when
+  nothing is copied. If someone mixes a set by hand and the odd view can't be removed, it stays and is
+  reported.
 - **Removals.** Before the first copy, the hunt goes to every market that the rights, the launches or
   the history name. Unless that market can't be listed, it tries to remove each picture that it finds
   and that may not be shown, whichever others fail, and deletes no picture that may be shown. A run

@@ -1,7 +1,7 @@
 // Decides what to do with the files that were found in a market.
 import time { Date }
 import ./index { Index }
-import ./pictures { Picture }
+import ./pictures { Picture, without_extension }
 import ./rights { Catalog, Product, Refusal, may_show }
 import ./sets { PictureSet, is_from_shoot }
 import ./survey { Found }
@@ -45,6 +45,47 @@ pub fn objection(
 // Whether the file is some version of the picture, under that picture's name.
 fn shows(file: Found, picture: Picture) -> Bool {
   file.pictures.has(picture) and file.path == picture.market_path()
+}
+
+// Whether the file is a picture under its own name, and not a renamed copy.
+pub fn is_view(file: Found) -> Bool {
+  // A size chart may have a name for every product, so this builds no path for each.
+  (product, some(name)) = file.path.cut('/') else return false
+  (view, some(extension)) = name.cut_last('.') else return false
+  file.pictures.any(
+    picture => picture.product == product
+      and picture.view == view
+      and picture.extension == extension
+  )
+}
+
+pub spec fn is_same_view(file: Found, other: Found) -> Bool {
+  without_extension(file.path) == without_extension(other.path)
+}
+
+// Nobody can tell which shoot a converted view was made from, so it only stays beside a picture of
+// that view. Of the files that would otherwise stay, this returns the ones that have none.
+pub fn stranded(take staying: List<Found>) -> List<Found> {
+  claim every file in result { (old staying).has(file) and file.is_converted }
+  claim every file in old staying {
+    result.has(file)
+      == (file.is_converted
+        and not any other in old staying { is_view(other) and is_same_view(other, file) })
+  }
+
+  if not staying.any(file => file.is_converted) { return [] }
+  var views = Set<Text>()
+  for at, file in staying {
+    invariant every converted in staying {
+      views.has(without_extension(converted.path))
+        == any other in staying[..at] { is_view(other) and is_same_view(other, converted) }
+    }
+
+    if is_view(file) { views.add(without_extension(file.path)) }
+  }
+
+  staying.retain(file => file.is_converted and not views.has(without_extension(file.path)))
+  staying
 }
 
 // Returns the pictures that a set can be made of. One that's already showing needs no master.
@@ -97,11 +138,23 @@ fn belongs(file: Found, set: PictureSet, uncopyable: [Picture]) -> Bool {
     and set.pictures.all(picture => picture.market_path() != file.path)
 }
 
+pub spec fn is_from(file: Found, set: PictureSet) -> Bool {
+  any picture in file.pictures { is_from_shoot(picture, set) }
+}
+
 // An earlier version will do for a picture that can't be copied.
 pub fn refit(showing: [Found], set: PictureSet, uncopyable: [Picture] = []) -> Refit {
-  // What stays and what's added are all from one shoot of one product.
+  // What stays and what's added are all from one shoot of one product, apart from converted views
+  // beside the pictures that stay.
   claim every file in showing {
-    result.surplus.has(file) or any picture in file.pictures { is_from_shoot(picture, set) }
+    result.surplus.has(file)
+      or is_from(file, set)
+      or (file.is_converted and any other in showing {
+        is_view(other)
+          and is_same_view(other, file)
+          and is_from(other, set)
+          and not result.surplus.has(other)
+      })
   }
 
   claim every picture in result.lacking {
@@ -117,10 +170,23 @@ pub fn refit(showing: [Found], set: PictureSet, uncopyable: [Picture] = []) -> R
     }
   }
 
-  Refit {
-    surplus: showing.filter(file => not belongs(file, set, uncopyable)),
-    lacking: set.pictures.filter(
-      picture => not showing.any(file => is_in_place(file, picture, uncopyable))
-    ),
+  var surplus = List<Found>(), staying = List<Found>()
+  for at, file in showing {
+    invariant every earlier in showing[..at] { surplus.has(earlier) or staying.has(earlier) }
+    invariant every kept in staying {
+      showing.has(kept) and (kept.is_converted or is_from(kept, set))
+    }
+
+    invariant every kept in staying { not surplus.has(kept) }
+
+    if file.is_converted or belongs(file, set, uncopyable) {
+      staying.push(file)
+    } else {
+      surplus.push(file)
+    }
   }
+
+  lacking =
+    set.pictures.filter(picture => not staying.any(file => is_in_place(file, picture, uncopyable)))
+  Refit { surplus: surplus + stranded(staying), lacking }
 }

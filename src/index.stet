@@ -1,7 +1,7 @@
 // Which bytes are which picture.
 import ./fingerprints { Fingerprint }
 import ./master
-import ./pictures { Picture }
+import ./pictures { Picture, without_extension }
 import ./rights { Catalog }
 
 pub type Index {
@@ -11,6 +11,7 @@ pub type Index {
   earlier_versions: Map<Fingerprint, List<Picture>>,
   sizes: Set<Int>,
   view_paths: Set<Text>,
+  views: Set<Text>,  // as PRODUCT/VIEW
 }
   // An empty file is never copied in, or taken for a copy.
   claim every _, fingerprint in @current { fingerprint.size > 0 }
@@ -83,7 +84,13 @@ pub fn Index.new(
     view_paths.extend(product.grants.map(grant => grant.picture.market_path()))
   }
 
-  Index { current, known, earlier_versions, sizes, view_paths }
+  var views = Set<Text>()
+  for path in view_paths { views.add(without_extension(path)) }
+  for name, product in catalog.products {
+    for _, launch in product.launches { views.extend(launch.views.map(view => "{name}/{view}")) }
+  }
+
+  Index { current, known, earlier_versions, sizes, view_paths, views }
 }
 
 // A file of any other size isn't a picture, and needn't be read.
@@ -108,3 +115,13 @@ pub fn Index.outdated(self, fingerprint: Fingerprint) -> [Picture] {
 
 // Whether a shop would take the file at this path in a market for a view of a product.
 pub fn Index.is_view_path(self, path: Str) -> Bool { @view_paths.has(path) }
+
+const image_extensions: List<Text> = [
+  "jpg", "jpeg", "png", "webp", "avif", "gif", "tif", "tiff", "heic",
+]
+
+// Whether this is a view's path but for its extension, which is another that images have.
+pub fn Index.is_converted_path(self, path: Str) -> Bool {
+  (view, some(extension)) = path.cut_last('.') else return false
+  @views.has(view) and not @is_view_path(path) and image_extensions.has(extension.lower_ascii())
+}

@@ -1483,3 +1483,51 @@ test "a converted view goes when its picture does, even if nothing can be copied
     check_converted_view_is_safe()
   })
 }
+
+test "only an image that has a view's name, in that product's own folder, is a converted view"
+    with scenarios {
+  with_shop(() => {
+    others = [
+      "coat/Front.webp", "coat/front.webp.txt", "coat/front", "coat/front.old.png",
+      "coat/ads/front.webp", "coat/front.gif/notes", "hat/front.webp", "front.webp",
+    ]
+    for path in others { write_file("markets/uk/{path}", "ours") }
+    expect run_sync().exit_code == 0 and contents("markets/.seasons/set-aside") == []
+  })
+}
+
+test "a view's exact name is set aside though its picture is beside it" with scenarios {
+  with_shop(() => {
+    _ = run_sync()
+    write_file("markets/uk/coat/back.png", "converted")  // That's the studio's name for it.
+    expect run_sync().exit_code == 0 and shown("uk") == beach_set
+  })
+}
+
+test "a renamed copy doesn't keep a converted view up" with scenarios {
+  with_shop(() => {
+    write_file("markets/uk/coat/front.png", "beach front")
+    write_file("markets/uk/coat/front.webp", "converted")
+    expect run_sync().exit_code == 0 and shown("uk") == "{beach_set}, beach front"
+  })
+}
+
+test "a converted view stays with a photograph that both shoots have" with scenarios {
+  with_shop(() => {
+    write_file("master/coat/studio/front.jpg", "beach front")
+    Turnover.view_expires.prepare()
+    expect run_sync().exit_code == 0 and shown("uk") == "beach front, converted, studio back"
+  })
+}
+
+test "a converted view goes though the tables have dropped its product, or only its launch has it"
+    with scenarios {
+  with_shop(() => {
+    _ = run_sync()
+    write_file("markets/uk/coat/front.webp", "converted")
+    write_file("markets/uk/hat/top.webp", "converted")
+    write_file("tables/rights.csv", rights_table.lines()[0])
+    write_file("tables/launches.csv", "product,market,launch,views\nhat,uk,2027-03-01,top\n")
+    expect run_sync().exit_code == 0 and shown("uk") == ""
+  })
+}

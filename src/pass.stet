@@ -71,9 +71,16 @@ fn announce_addition(market: Str, picture: Picture, edit report: Report) {
   report.announce("add {market}/{picture.market_path()} from {picture.master_path()}")
 }
 
+const unrecognized = decisions.Objection.unknown_view.wording()
+
+// A converted view is explained in the same way, whatever took its picture out.
+fn explain(file: Found, reason: Str) -> Text {
+  if file.is_converted { unrecognized } else { reason }
+}
+
 fn announce_removal(market: Str, file: Found, reason: Str, edit report: Report) {
   verb = if file.pictures.is_empty() { "set aside" } else { "remove" }
-  report.announce("{verb} {market}/{file.path}: {reason}")
+  report.announce("{verb} {market}/{file.path}: {explain(file, reason)}")
 }
 
 fn making_way_for(set: PictureSet) -> Text { "making way for the {set.shoot} set" }
@@ -93,7 +100,7 @@ fn Pass.take_out(self, market: Str, file: Found, reason: Str, edit report: Repor
 
   if file.pictures.is_empty() {
     destination = changes.set_aside(@root, market, file)
-    report.announce("set aside {market}/{file.path} as {destination}: {reason}")
+    report.announce("set aside {market}/{file.path} as {destination}: {explain(file, reason)}")
   } else {
     changes.remove(@root, market, file)
     announce_removal(market, file, reason, edit report)
@@ -136,13 +143,21 @@ fn Pass.withdraw(self, market: Str, edit cache: Cache, edit report: Report) {
 
   @clear_staging(market, edit report)
   files = survey.of_market(@root, market, @index, edit cache, edit report)
+  var staying = List<Found>()
   for at, file in files {
     invariant every earlier in files[..at] {
       not @is_forbidden(market, earlier) or changes.remove(_, market, earlier) called
     }
 
-    objection = @objection(market, file) else continue
-    @try_to_take_out(market, file, objection.wording(), edit report)
+    if @objection(market, file) is some(objection) {
+      @try_to_take_out(market, file, objection.wording(), edit report)
+    } else {
+      staying.push(file)
+    }
+  }
+
+  for file in decisions.stranded(staying) {
+    @try_to_take_out(market, file, unrecognized, edit report)
   }
 }
 
@@ -175,13 +190,20 @@ fn Pass.install(
   edit report: Report,
 ) {
   // New views appear only when every view from another shoot has gone. A removal that failed
-  // doesn't count.
+  // doesn't count. A converted view has gone too, unless its picture is from this shoot and stays.
   claim before changes.publish(_, target, folder, pictures) {
     target == market
       and folder == set.product
       and every picture in pictures { is_from_shoot(picture, set) }
       and every file in showing {
-        was_taken_out(market, file) or any picture in file.pictures { is_from_shoot(picture, set) }
+        was_taken_out(market, file)
+          or decisions.is_from(file, set)
+          or (file.is_converted and any other in showing {
+            decisions.is_view(other)
+              and decisions.is_same_view(other, file)
+              and decisions.is_from(other, set)
+              and Pass.take_out(file: other) never called
+          })
       }
   }
 
@@ -190,6 +212,9 @@ fn Pass.install(
   @check_day()
   for at, file in refit.surplus {
     invariant every earlier in refit.surplus[..at] { was_taken_out(market, earlier) }
+    invariant every other in showing {
+      refit.surplus.has(other) or Pass.take_out(file: other) never called
+    }
 
     @take_out(market, file, making_way_for(set), edit report)
   }
@@ -372,10 +397,18 @@ pub fn Pass.trim_all(self, edit cache: Cache, edit report: Report) {
 }
 
 fn Pass.preview_withdrawal(self, market: Str, edit cache: Cache, edit report: Report) {
+  var staying = List<Found>()
   for file in survey.of_market(@root, market, @index, edit cache, edit report) {
     if file.path.cut('/').0 == changes.staging { continue }  // A run empties that without a word.
-    objection = @objection(market, file) else continue
-    announce_removal(market, file, objection.wording(), edit report)
+    if @objection(market, file) is some(objection) {
+      announce_removal(market, file, objection.wording(), edit report)
+    } else {
+      staying.push(file)
+    }
+  }
+
+  for file in decisions.stranded(staying) {
+    announce_removal(market, file, unrecognized, edit report)
   }
 }
 
@@ -388,7 +421,9 @@ fn Pass.preview_restock(
   edit report: Report,
 ) {
   found = survey.of_product(@root, market, product.name, @index, edit cache, edit report)
-  showing = found.filter(file => @objection(market, file) is none)
+  allowed = found.filter(file => @objection(market, file) is none)
+  stranded = decisions.stranded(allowed)
+  showing = allowed.filter(file => not stranded.has(file))
   at_hand = if may_copy {
     decisions.at_hand(product, @index, showing)
   } else {

@@ -24,6 +24,8 @@ pub fn Picture.file_name(self) -> Text { "{@view}.{@extension}" }
 pub fn Picture.master_path(self) -> Text { "{@product}/{@shoot}/{@file_name()}" }
 pub fn Picture.market_path(self) -> Text { "{@product}/{@file_name()}" }
 
+pub fn without_extension(path: Str) -> Str { path.cut_last('.').0 }
+
 test "a path gives the product, the shoot and the view" {
   picture = Picture.parse("coat/summer 27/front.v2.jpg") else panic("that's a picture")
   expect picture

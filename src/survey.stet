@@ -8,8 +8,15 @@ import ./report { Report }
 pub data Found {
   path: Text,  // below the market's folder
   stat: io.Stat,
-  pictures: [Picture] = [],  // what it's a copy of
-  outdated: [Picture] = [],  // those of them that have a newer master
+  pictures: [Picture] = [],    // what it's a copy of
+  outdated: [Picture] = [],    // those of them that have a newer master
+  is_converted: Bool = false,  // It may have been made from a view, in another format.
+} where not is_converted or pictures.is_empty()
+
+fn unrecognized(path: Str, stat: io.Stat, index: Index) -> Found {
+  from index
+
+  Found { path, stat, is_converted: stat.kind is not :folder and index.is_converted_path(path) }
 }
 
 fn examine(
@@ -23,13 +30,18 @@ fn examine(
 ) -> Found {
   from index
 
-  if stat.kind is not :file or not index.has_size(stat.size) { return Found { path, stat } }
-  fingerprint = cache.fingerprint(root, "{market}/{path}") catch e {
-    report.problem("can't read {e.unquoted()}")
-    return Found { path, stat }
+  if stat.kind is not :file or not index.has_size(stat.size) {
+    return unrecognized(path, stat, index)
   }
 
-  Found { path, stat, pictures: index.identify(fingerprint), outdated: index.outdated(fingerprint) }
+  fingerprint = cache.fingerprint(root, "{market}/{path}") catch e {
+    report.problem("can't read {e.unquoted()}")
+    return unrecognized(path, stat, index)
+  }
+
+  pictures = index.identify(fingerprint)
+  if pictures.is_empty() { return unrecognized(path, stat, index) }
+  Found { path, stat, pictures, outdated: index.outdated(fingerprint) }
 }
 
 // Returns everything but the folders, at any depth.
@@ -62,7 +74,7 @@ pub fn of_market(
 }
 
 // Returns the files that make up a product's set. They're directly in its folder, and are either
-// pictures of it or have the name of one of its views.
+// pictures of it or have the name of one of its views, in any format.
 pub fn of_product(
   root: io.Folder,
   market: Str,
@@ -78,7 +90,9 @@ pub fn of_product(
   for entry in entries {
     file =
       examine(root, market, "{product}/{entry.name}", entry.stat, index, edit cache, edit report)
-    if index.is_view_path(file.path) or file.pictures.any(picture => picture.product == product) {
+    if index.is_view_path(file.path)
+        or file.is_converted
+        or file.pictures.any(picture => picture.product == product) {
       files.push(file)
     }
   }
