@@ -1531,3 +1531,36 @@ test "a converted view goes though the tables have dropped its product, or only 
     expect run_sync().exit_code == 0 and shown("uk") == ""
   })
 }
+
+test "the calendar counts on a set that's up without its master, until a run takes it out"
+    with scenarios {
+  with_shop(() => {
+    _ = run_sync()
+    remove_file("master/coat/beach/front.jpg")
+    rights = rights_table.replace(
+      "studio/front.jpg,*,2027-01-01,2027-03-20",
+      "studio/front.jpg,*,2027-03-15,forever",
+    )
+    write_file("tables/rights.csv", "{rights}coat/beach/front.jpg,uk,2027-03-13,forever\n")
+    write_file("tables/launches.csv", launch_table.replace("2027-03-05", "2028-01-01"))
+    before = contents("markets")
+
+    expected = """
+      Changes from 2027-03-02 to 2027-03-21
+      uk  coat  Thu 2027-03-11  beach -> no pictures
+      uk  coat  Mon 2027-03-15  no pictures -> studio
+
+      Days with no pictures
+      uk  coat  Thu 2027-03-11  to Sun 2027-03-14 (4 days)  beach lacks rights to front; studio lacks rights to front
+
+      """
+    expect run_calendar("--markets markets --from 2027-03-02 --days 20")
+      == CommandResult { stdout: expected }
+
+    // The front's new rights are no use, since it was taken out before they began.
+    expect run_calendar("--markets markets --from 2027-03-13 --days 1").stdout
+      .contains("Sat 2027-03-13  to Sun 2027-03-14 (2 days)  beach lacks master files")
+    expect run_calendar("--from 2027-03-02").stdout.contains("Tue 2027-03-02  to Sun 2027-03-14")
+    expect contents("markets") == before
+  })
+}
