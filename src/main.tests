@@ -1564,3 +1564,89 @@ test "the calendar counts on a set that's up without its master, until a run tak
     expect contents("markets") == before
   })
 }
+
+// A picture has rights except in a pause, which may be empty.
+data Asset { pause: (Day, Day), has_master: Bool, is_showing: Bool }
+
+// Returns the shoot whose views are all there. The fronts tell the shoots apart.
+fn shoot_showing() -> Text {
+  front = read_file("markets/uk/coat/front.jpg") else return "no pictures"
+  shoot = front.cut(' ').0
+  has_back = contents("markets/uk/coat").any(file => file.contains("back") and file.contains(shoot))
+  if has_back { shoot } else { "no pictures" }
+}
+
+fn set_up_assets(assets: [Asset; 6], is_back_shared: Bool) {
+  shared_back = "beach and studio back"
+  files: List<(Text, Text)> = [
+    ("coat/beach/front.jpg", "beach front"),
+    ("coat/beach/back.jpg", if is_back_shared { shared_back } else { "beach back" }),
+    ("coat/beach/back.png", "beach back, with the hat"),
+    ("coat/studio/front.jpg", "studio front"),
+    ("coat/studio/back.jpg", if is_back_shared { shared_back } else { "studio back" }),
+    ("hat/beach/back.png", "beach back, with the hat"),
+  ]
+  var rights = "picture,markets,from,until\n"
+  write_file("tables/rights.csv", rights)
+  for (path, text) in files { write_file("master/{path}", text) }
+  _ = run_sync()
+
+  for at, (path, text) in reverse files {
+    Asset { pause: (last, next), has_master, is_showing } = assets[at]
+    if not has_master { remove_file("master/{path}") }
+    if is_showing and path.starts_with("coat") {
+      write_file("markets/uk/coat/{path.cut_last('/').1 else ""}", text)
+    }
+
+    rights = rights.replace(
+      "until\n",
+      "until\n{path},uk,2027-01-01,2027-03-0{last}\n{path},uk,2027-03-0{next + 1},forever\n",
+    )
+  }
+
+  write_file("tables/rights.csv", rights)
+  write_file(
+    "tables/launches.csv",
+    "product,market,launch,views\ncoat,uk,2027-01-01,front back\nhat,uk,2027-01-01,top\n",
+  )
+}
+
+// Returns each of the coat's rows in a section of the calendar, as its day of March and the rest.
+fn rows_in(section: Str) -> List<(Int, Text)> {
+  section.lines().filter(line => line.starts_with("uk  coat")).map(line => {
+    rest = line.cut_text("2027-03-").1 else panic("a row has a date")
+    (rest[..2].to_int() else panic("a date has a day"), "{rest[2..].trim()}")
+  })
+}
+
+test "with the markets, the calendar has just the changes and empty days that daily runs bring" (
+  assets: [Asset; 6],
+  is_back_shared: Bool,
+  first: Day,
+) with scenarios {
+  set_time_limit(120s)
+  with_shop(() => {
+    set_up_assets(assets, is_back_shared)
+    before = contents("markets")
+    result = run_calendar("--markets markets --from 2027-03-0{first + 1} --days {8 - first}")
+    expect result.exit_code == 0 and contents("markets") == before
+    (changes, some(gaps)) = result.stdout.cut_text("Days with no") else panic("it lists gaps")
+
+    var changes_seen = List<(Int, Text)>(), empty_days = List<Int>()
+    for day in 1..=8 {
+      from = shoot_showing()
+      _ = run_sync()
+      to = shoot_showing()
+      if day > first and from != to { changes_seen.push((day, "{from} -> {to}")) }
+      if day > first and to == "no pictures" { empty_days.push(day) }
+      skip_days(1)
+    }
+
+    // A change between a shoot's two backs doesn't show in the folder, if both stay.
+    expect rows_in(changes).filter(((_, change)) => change != "beach -> beach") == changes_seen
+    expect empty_days == rows_in(gaps).flat_map(((day, length)) => {
+      last = length.cut_text("2027-03-").1.map(date => date[..2].to_int() else 0) else 8
+      List.filled_by(last - day + 1, at => day + at)
+    })
+  })
+}
