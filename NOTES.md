@@ -9,9 +9,6 @@
 - **Is a master that's saved over still the same photograph?** Today it's taken for a retouch. Sets
   get the new version, and other copies of the old one keep that name's rights. So a different
   photograph needs a name of its own.
-- **Should a set stay when its master file is deleted?** Today it stays while its rights last. The
-  calendar can't see the markets, so it shows the substitute from the start, and misses that change.
-  It could be given `--markets`.
 - **Should a photograph keep the rights of a name that it has left?** Today, if its bytes are still in
   the master folder under another name, it doesn't, so a misfiled one loses them. But renaming a shoot's
   folder, or deleting or saving over one name of a shared photograph, takes its copies down too.
@@ -32,8 +29,9 @@
 4. After a run, a product has a complete set if any shoot can supply one, and otherwise none.
 5. A file that isn't a copy of a master picture is never destroyed, and the master folder is never
    changed.
-6. The calendar shows every change and every day without pictures that the runs will bring, with
-   the pictures that are in the master folder now.
+6. With `--markets`, the calendar shows exactly the changes and the days without pictures that daily
+   runs will bring, if nobody changes anything and no copy fails. Without it, that holds of runs that
+   have only the pictures that are in the master folder now.
 7. A mistake in a table never brings a picture in, or keeps one up that the last good tables forbid.
 8. A converted view is never destroyed, and never stays into another shoot's set, even after a crash.
 
@@ -77,6 +75,9 @@
 - While a table has a mistake, retouches wait too, and missing masters aren't reported.
 - Days before a launch don't count as days with no pictures. A gap's cause is that of the first day
   shown.
+- `calendar --markets` reads the masters as a run does, and waits for a run that's under way. It exits
+  with 1 if it can't read a master, a product's folder or the history, and with 2 if either top folder
+  is missing or inside the other. Before today, it counts on the pictures that are in place now.
 - Runs on the same markets take turns. A dry run waits for the master folder before it takes its own.
 - If changes can't be printed, the work goes on and `sync` exits with 1. If their reader pauses for two
   seconds, the rest are printed after the work. `watch` then drops what isn't read in two more.

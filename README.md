@@ -65,7 +65,10 @@ is 2. `calendar` always refuses bad tables.
   that are already in use.
 - `watch` takes the same three folders. It syncs at each market's midnight, when files change, and
   every five minutes. After SIGTERM, a sync has 30 seconds to finish.
-- `calendar` shows the next 90 days, unless you choose others.
+- `calendar` shows the next 90 days, unless you choose others. A set stays up while its rights last,
+  even if its masters are deleted, and the calendar only knows that if you add `--markets FOLDER`. Then
+  a picture that's in place counts as at hand until the day that a run would take it out, and never
+  afterwards.
 
 The exit code is 1 if some of the work couldn't be done, and 2 if it couldn't begin. A run finishes
 its work even if its output is lost, as with `| head`, and `sync` then exits with 1.
@@ -126,9 +129,9 @@ someone else changes during a run.
   removed. That it replaces nothing there is only tested.
 - **The calendar.** For a product and a market, its forecast has the launch, exactly the later days
   when the choice of set changes, with the sets before and after, and exactly the days with no set.
-  That's the same choice that a run makes with the same pictures at hand. But the calendar doesn't see
-  the markets, so it can't foresee a copy that fails, or a set that stays though its master has gone.
-  Gathering the forecasts and printing them are only tested.
+  That's the same choice that a run makes with the same pictures at hand. It can't foresee a copy that
+  fails. With `--markets`, working out when each picture in place will be taken out is only tested. So
+  are gathering the forecasts and printing them. It changes no file.
 - **A dry run** changes no file. That it prints what a run would do is only tested.
 
 The tests compare the folders, the dry run and the calendar with models, day by day, while files are

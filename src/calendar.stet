@@ -2,7 +2,8 @@
 import time { Date }
 import unicode
 import zone
-import ./forecast { Change }
+import ./forecast { Change, Forecast }
+import ./holdings { Holding, Holdings }
 import ./pictures { Picture }
 import ./rights { Catalog, Launch, Product }
 import ./sets
@@ -49,12 +50,38 @@ fn section(title: Str, take entries: List<Entry>) -> Text {
   "{title}\n{unicode.format_table(rows, [])}"
 }
 
+fn forecast_with(
+  holding: Holding,
+  product: Product,
+  market: Str,
+  launch: Launch,
+  in_master: Set<Picture>,
+  first: Date,
+  last: Date,
+) -> Forecast {
+  proved require product.launches.get(market) == launch
+
+  limited = Product { ..product, grants: product.grants.map(grant => holding.limit(grant)) }
+  forecast.between(limited, market, launch, holding.at_hand(product, in_master), first, last)
+}
+
 // Covers the days from `first` to `last`. A gap that runs past `last` is shown to its real end.
-pub fn render(catalog: Catalog, in_master: Set<Picture>, first: Date, last: Date) -> Text {
+pub fn render(
+  catalog: Catalog,
+  in_master: Set<Picture>,
+  first: Date,
+  last: Date,
+  held: Holdings = Map(),
+) -> Text {
   var changes = List<Entry>(), gaps = List<Entry>()
   for name, product in catalog.products {
     for market, launch in product.launches {
-      coming = forecast.between(product, market, launch, in_master, first, last)
+      coming = if held.get((market, name)) is some(holding) {
+        forecast_with(holding, product, market, launch, in_master, first, last)
+      } else {
+        forecast.between(product, market, launch, in_master, first, last)
+      }
+
       for change in coming.changes {
         details: List<Text> = [describe_change(change, launch)]
         changes.push(Entry { day: change.day, market, product: name, details })

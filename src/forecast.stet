@@ -55,6 +55,12 @@ fn turning_days(product: Product, market: Str, launch: Launch) -> List<Date> {
   days
 }
 
+// Returns the first day after this one when some right of a launched product begins or has ended.
+pub fn next_turn(product: Product, market: Str, day: Date) -> Date? {
+  launch = try product.launches.get(market)
+  turning_days(product, market, launch).first_where(turn => day < turn)
+}
+
 spec fn is_during(timeline: [Period], at: Int, day: Date) -> Bool {
   timeline.get(at) is some(period)
     and period.first_day <= day

@@ -9,10 +9,13 @@ import time { Date }
 import ./cache { Cache }
 import ./calendar
 import ./changes
-import ./history
+import ./history { History }
+import ./holdings { Holdings }
+import ./index { Index }
 import ./last_good { LastGood }
 import ./master
 import ./pass { Pass }
+import ./pictures { Picture }
 import ./report { Report }
 import ./sync
 import ./tables { Tables }
@@ -75,6 +78,7 @@ WatchOptions is cli.Cli {
 data CalendarOptions {
   tables: cli.File,     // has rights.csv and launches.csv
   master: cli.File,     // has each picture as PRODUCT/SHOOT/VIEW.EXTENSION
+  markets: cli.File?,   // count on the pictures that are in place there too
   from: Date?,          // the first day to show, if not today
   days: DayCount = 90,  // how many days to show
 }
@@ -82,16 +86,58 @@ data CalendarOptions {
 type DayCount = Int where it >= 1
 
 CalendarOptions is cli.Cli {
-  tables as "--tables FOLDER", master as "--master FOLDER", from as "--from DATE"
+  tables as "--tables FOLDER",
+  master as "--master FOLDER",
+  markets as "--markets FOLDER",
+  from as "--from DATE"
+}
+
+// Finds the pictures in the master folder and in the markets, as a run would.
+fn take_stock(
+  folders: sync.Folders,
+  loaded: Tables,
+  edit report: Report,
+) -> (Set<Picture>, Holdings) {
+  root = io.Folder.open_to_read(folders.markets)
+  sync.refuse_overlap(folders)
+  var cache = Cache.load(root)
+  masters = master.survey(folders.master, edit cache)
+  for _, e in masters.failures { report.problem("can't read {e.unquoted()}") }
+
+  // A run may be halfway through a set. The master folder came first, since it could hang.
+  _lock = root.lock(shared: true)
+  remembered = history.load(root) catch e {
+    report.problem("can't load the history: {e}")
+    History {}
+  }
+
+  index = Index.new(masters, remembered.pictures, loaded.catalog)
+  (Set.of(index.current.keys()), holdings.of_markets(root, loaded, index, edit cache, edit report))
 }
 
 fn show_calendar(options: CalendarOptions, edit report: Report) {
-  Tables { catalog, clocks, .. } = tables.load(options.tables.path())
-  first = options.from else clocks.earliest_day(Clock.now())
+  claim never uses files except [files.read, io.Folder.lock]
+
+  loaded = tables.load(options.tables.path())
+  first = options.from else loaded.clocks.earliest_day(Clock.now())
   last = first.plus_days(options.days - 1) else fail error.other("--days goes past the year 9999")
-  folder = io.Folder.open_to_read(options.master.path())
-  pictures = master.list_pictures(folder, (_, e) => report.problem("can't list {e.unquoted()}"))
-  io.with_stdout(add => add(calendar.render(catalog, Set.of(pictures), first, last))) catch e {
+  (in_master, held) = if options.markets is some(markets) {
+    folders = sync.Folders {
+      tables: options.tables.path(),
+      master: options.master.path(),
+      markets: markets.path(),
+    }
+
+    take_stock(folders, loaded, edit report)
+  } else {
+    folder = io.Folder.open_to_read(options.master.path())
+    pictures = master.list_pictures(folder, (_, e) => report.problem("can't list {e.unquoted()}"))
+    (Set.of(pictures), Holdings())
+  }
+
+  io.with_stdout(
+    add => add(calendar.render(loaded.catalog, in_master, first, last, held))
+  ) catch e {
     report.problem("can't print the calendar: {e.unquoted()}")
   }
 }

@@ -1650,3 +1650,63 @@ test "with the markets, the calendar has just the changes and empty days that da
     })
   })
 }
+
+test "the calendar waits for a run that's halfway through a set" with scenarios {
+  with_shop(() => {
+    set_disk_fault(:slow(1s))
+    process = start_command("sync {folders}")
+    expect becomes_true(1m, () => shown("uk") != "")
+    expect run_calendar("--markets markets").exit_code == 0 and shown("uk") == beach_set
+    expect process.wait_for_exit(1m) == 0
+  })
+}
+
+test "the calendar says when it can't see what the markets have" with scenarios {
+  with_shop(() => {
+    _ = run_sync()
+    expect run_calendar("--markets {each("missing", "master", ".")}")
+      is CommandResult { exit_code: 2, stdout: "", .. }
+
+    if each(true, false) {
+      write_file("markets/.seasons/history", "garbage")
+    } else {
+      set_mode("markets/uk/coat", 0)
+    }
+
+    result = run_calendar("--markets markets")
+    expect result.exit_code == 1 and result.stdout.contains("beach -> studio")
+  })
+}
+
+test "a picture without a master lasts as long as another product's rights keep it" with scenarios {
+  with_shop(() => {
+    write_file("master/coat/beach/back.png", "shared back")
+    write_file("master/hat/beach/back.png", "shared back")
+    _ = run_sync()
+    write_file("markets/uk/coat/back.png", "shared back")
+    for product in ["coat", "hat"] { remove_file("master/{product}/beach/back.png") }
+
+    // The coat needs that back from the 11th, so the hat has to keep it until the 10th.
+    hat_until = each(9, 10)
+    write_file("tables/launches.csv", "{launch_table}hat,uk,2027-01-01,top\n")
+    write_file(
+      "tables/rights.csv",
+      """
+        picture,markets,from,until
+        coat/beach/front.jpg,uk,2027-01-01,forever
+        coat/beach/back.jpg,uk,2027-01-01,2027-03-10
+        coat/beach/back.png,uk,2027-03-11,forever
+        hat/beach/back.png,uk,2027-01-01,2027-03-{hat_until.zero_pad(2)}
+        """,
+    )
+    expect run_calendar("--markets markets").stdout.contains("beach -> no pictures")
+      == (hat_until == 9)
+
+    for _ in 0..10 {
+      skip_days(1)
+      _ = run_sync()
+    }
+
+    expect (shown("uk") == "") == (hat_until == 9)
+  })
+}

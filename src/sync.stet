@@ -25,7 +25,7 @@ pub fn next_due(loaded: Tables, began: Moment) -> Moment {
 }
 
 // The hunt would take the masters themselves for copies.
-fn refuse_overlap(folders: Folders) {
+pub fn refuse_overlap(folders: Folders) {
   if io.is_within(folders.master, folders.markets)
       or io.is_within(folders.markets, folders.master) {
     fail error.other("neither --master nor --markets may be inside the other")

@@ -1,0 +1,142 @@
+// A picture that's in place needs no master, but once a run has taken it out, it can't come back.
+// This works out when that will be, by playing the runs through from today.
+import io
+import time { Date }
+import ./cache { Cache }
+import ./decisions
+import ./forecast
+import ./index { Index }
+import ./pictures { Picture }
+import ./report { Report }
+import ./rights { Catalog, Grant, Product, is_in_force }
+import ./sets
+import ./survey { Found }
+import ./tables { Tables }
+
+// What one market has of one product.
+pub data Holding {
+  // For each picture that's in place and has no master, the day that a run will take it out, if
+  // any.
+  last_days: Map<Picture, Date?>,
+}
+
+// By market and product.
+pub type Holdings = Map<(Text, Text), Holding>
+
+// Returns a name under which the hunt leaves the file alone, and this product's if there is one.
+fn allowed_name(
+  file: Found,
+  product: Product,
+  catalog: Catalog,
+  market: Str,
+  day: Date,
+) -> Picture? {
+  file.pictures.first_where(
+    picture => picture.product == product.name and product.refusal(picture, market, day) is none
+  ) else file.pictures.first_where(picture => catalog.refusal(picture, market, day) is none)
+}
+
+// Drops the files that the day's run would take out of the product's folder.
+fn play_run(
+  edit files: List<Found>,
+  product: Product,
+  catalog: Catalog,
+  index: Index,
+  market: Str,
+  day: Date,
+) {
+  files.retain(file => allowed_name(file, product, catalog, market, day) is not none)
+  set = sets.choose(product, decisions.at_hand(product, index, files), market, day)
+    else return files.clear()
+  surplus: List<Text> = decisions.refit(files, set).surplus.map(file => file.path)
+  files.retain(file => not surplus.has(file.path))
+}
+
+// Returns the next day on which a run might take one of these files out. A shared photograph may be
+// staying on another product's rights.
+fn next_risk(left: [Found], product: Product, catalog: Catalog, market: Str, day: Date) -> Date? {
+  var names = Set.of([product.name])
+  for file in left {
+    picture = allowed_name(file, product, catalog, market, day) else panic("the run left it")
+    names.add(picture.product)
+  }
+
+  names.filter_map(name => forecast.next_turn(catalog.products[name], market, day)).min()
+}
+
+fn last_days(
+  showing: [Found],
+  product: Product,
+  catalog: Catalog,
+  index: Index,
+  market: Str,
+  today: Date,
+) -> Map<Picture, Date?> {
+  var held = decisions.in_place(product, showing)
+  held.retain(picture => not index.current.has(picture))
+
+  var found = Map<Picture, Date?>(), day = today
+  var files = showing.filter(file => held.any(picture => picture.market_path() == file.path))
+  while not held.is_empty() {
+    play_run(edit files, product, catalog, index, market, day)
+    still_in_place = decisions.in_place(product, files)
+    for picture in held {
+      found[picture] = if still_in_place.has(picture) { none } else { some(day) }
+    }
+
+    held.retain(picture => still_in_place.has(picture))
+    day = next_risk(files, product, catalog, market, day) else break
+  }
+
+  found
+}
+
+pub fn of_markets(
+  root: io.Folder,
+  tables: Tables,
+  index: Index,
+  edit cache: Cache,
+  edit report: Report,
+) -> Holdings {
+  now = Clock.now()
+  var holdings = Holdings()
+  for name, product in tables.catalog.products {
+    for market, _ in product.launches {
+      showing = survey.of_product(root, market, name, index, edit cache, edit report) catch e {
+        report.problem("can't list {e.unquoted()}")
+        continue
+      }
+
+      today = tables.clocks.day_in(market, now)
+      holdings[(market, name)] = Holding {
+        last_days: last_days(showing, product, tables.catalog, index, market, today),
+      }
+    }
+  }
+
+  holdings
+}
+
+// Returns the product's pictures that are at hand today.
+pub fn Holding.at_hand(self, product: Product, in_master: Set<Picture>) -> Set<Picture> {
+  Set.of(
+    product.grants
+      .map(grant => grant.picture)
+      .filter(picture => in_master.has(picture) or @last_days.has(picture))
+  )
+}
+
+// For the choice of set, a picture that has gone is like one whose rights have ended.
+pub fn Holding.limit(self, grant: Grant) -> Grant {
+  claim result.picture == grant.picture
+  claim every market: Text {
+    every day: Date {
+      is_in_force(result, market, day)
+        == (is_in_force(grant, market, day)
+          and if @last_days.get(grant.picture) is some(some(last)) { day <= last })
+    }
+  }
+
+  some(some(last)) = @last_days.get(grant.picture) else return grant
+  Grant { ..grant, last_day: min(grant.last_day else last, last) }
+}
