@@ -1622,13 +1622,14 @@ fn rows_in(section: Str) -> List<(Int, Text)> {
 test "with the markets, the calendar has just the changes and empty days that daily runs bring" (
   assets: [Asset; 6],
   is_back_shared: Bool,
-  first: Day,
+  later: Day,
 ) with scenarios {
   set_time_limit(120s)
   with_shop(() => {
+    first = each(1, later + 1)
     set_up_assets(assets, is_back_shared)
     before = contents("markets")
-    result = run_calendar("--markets markets --from 2027-03-0{first + 1} --days {8 - first}")
+    result = run_calendar("--markets markets --from 2027-03-0{first} --days {9 - first}")
     expect result.exit_code == 0 and contents("markets") == before
     (changes, some(gaps)) = result.stdout.cut_text("Days with no") else panic("it lists gaps")
 
@@ -1637,8 +1638,8 @@ test "with the markets, the calendar has just the changes and empty days that da
       from = shoot_showing()
       _ = run_sync()
       to = shoot_showing()
-      if day > first and from != to { changes_seen.push((day, "{from} -> {to}")) }
-      if day > first and to == "no pictures" { empty_days.push(day) }
+      if day >= first and from != to { changes_seen.push((day, "{from} -> {to}")) }
+      if day >= first and to == "no pictures" { empty_days.push(day) }
       skip_days(1)
     }
 
@@ -1708,5 +1709,20 @@ test "a picture without a master lasts as long as another product's rights keep 
     }
 
     expect (shown("uk") == "") == (hat_until == 9)
+  })
+}
+
+test "with the markets, today's change is the one that the next run will make" with scenarios {
+  with_shop(() => {
+    _ = run_sync()
+    skip_days(1)
+    write_file(
+      "tables/rights.csv",
+      rights_table.lines().filter(row => not row.contains("beach")).join("\n"),
+    )
+    expect rows_in(run_calendar("--markets markets --days 1").stdout) == [(2, "beach -> studio")]
+
+    _ = run_sync()
+    expect rows_in(run_calendar("--markets markets --days 1").stdout) == []
   })
 }
