@@ -78,6 +78,8 @@
 - `calendar --markets` reads the masters as a run does, and waits for a run that's under way. It exits
   with 1 if it can't read a master, a product's folder or the history, and with 2 if either top folder
   is missing or inside the other. Before today, it counts on the pictures that are in place now.
+- With `--markets`, today's change is from the complete set that's up now, so it's no longer listed once
+  a run has made it. A launch always is. A product that has no launch in a market isn't in its calendar.
 - Runs on the same markets take turns. A dry run waits for the master folder before it takes its own.
 - If changes can't be printed, the work goes on and `sync` exits with 1. If their reader pauses for two
   seconds, the rest are printed after the work. `watch` then drops what isn't read in two more.

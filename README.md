@@ -130,8 +130,8 @@ someone else changes during a run.
 - **The calendar.** For a product and a market, its forecast has the launch, exactly the later days
   when the choice of set changes, with the sets before and after, and exactly the days with no set.
   That's the same choice that a run makes with the same pictures at hand. It can't foresee a copy that
-  fails. With `--markets`, working out when each picture in place will be taken out is only tested. So
-  are gathering the forecasts and printing them. It changes no file.
+  fails. With `--markets`, today's change, and when each picture in place will be taken out, are only
+  tested. So are gathering the forecasts and printing them. It changes no file.
 - **A dry run** changes no file. That it prints what a run would do is only tested.
 
 The tests compare the folders, the dry run and the calendar with models, day by day, while files are

@@ -62,7 +62,17 @@ fn forecast_with(
   proved require product.launches.get(market) == launch
 
   limited = Product { ..product, grants: product.grants.map(grant => holding.limit(grant)) }
-  forecast.between(limited, market, launch, holding.at_hand(product, in_master), first, last)
+  var coming =
+    forecast.between(limited, market, launch, holding.at_hand(product, in_master), first, last)
+
+  // What's up now needn't be what the tables give for yesterday.
+  today = holding.next_run.day
+  if first <= today <= last and today != launch.day {
+    coming.changes.retain(change => change.day != today)
+    if holding.next_run.from != holding.next_run.to { coming.changes.push(holding.next_run) }
+  }
+
+  coming
 }
 
 // Covers the days from `first` to `last`. A gap that runs past `last` is shown to its real end.

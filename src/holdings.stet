@@ -4,17 +4,19 @@ import io
 import time { Date }
 import ./cache { Cache }
 import ./decisions
-import ./forecast
+import ./forecast { Change }
 import ./index { Index }
 import ./pictures { Picture }
 import ./report { Report }
-import ./rights { Catalog, Grant, Product, is_in_force }
+import ./rights { Catalog, Grant, Launch, Product, is_in_force }
 import ./sets
 import ./survey { Found }
 import ./tables { Tables }
 
 // What one market has of one product.
 pub data Holding {
+  // What today's run has yet to do. It's from a set to the same one if there's nothing.
+  next_run: Change,
   // For each picture that's in place and has no master, the day that a run will take it out, if
   // any.
   last_days: Map<Picture, Date?>,
@@ -91,30 +93,61 @@ fn last_days(
   found
 }
 
-pub fn of_markets(
-  root: io.Folder,
-  tables: Tables,
-  index: Index,
+// Returns the product's pictures that are in place, even if the tables no longer list them.
+fn pictures_up(showing: [Found], product: Str) -> List<Picture> {
+  showing.flat_map(
+    file => file.pictures.filter(
+      picture => picture.product == product and picture.market_path() == file.path
+    )
+  )
+}
+
+pub data Markets {
+  root: read io.Folder,
+  tables: read Tables,
+  index: read Index,
+  last_seen: read Index,  // as the last run left it
+  now: Moment,
+}
+
+fn Markets.holding(
+  self,
+  market: Str,
+  product: Product,
+  launch: Launch,
   edit cache: Cache,
   edit report: Report,
-) -> Holdings {
-  now = Clock.now()
-  var holdings = Holdings()
-  for name, product in tables.catalog.products {
-    for market, _ in product.launches {
-      showing = survey.of_product(root, market, name, index, edit cache, edit report) catch e {
+) -> Holding {
+  today = @tables.clocks.day_in(market, @now)
+  showing = survey.of_product(@root, market, product.name, @index, edit cache, edit report)
+  up = pictures_up(showing, product.name)
+  to = sets.choose(product, decisions.at_hand(product, @index, showing), market, today)
+  from = if to is some(set) and set.pictures.all(picture => up.has(picture)) {
+    to
+  } else {
+    // A shared photograph may have lost its name here since it was put up.
+    as_put_up = survey.of_product(@root, market, product.name, @last_seen, edit cache, edit report)
+    sets.any_set_of(up + pictures_up(as_put_up, product.name), product, launch.views)
+  }
+
+  Holding {
+    next_run: Change { day: today, from, to },
+    last_days: last_days(showing, product, @tables.catalog, @index, market, today),
+  }
+}
+
+pub fn Markets.holdings(self, edit cache: Cache, edit report: Report) -> Holdings {
+  var found = Holdings()
+  for name, product in @tables.catalog.products {
+    for market, launch in product.launches {
+      found[(market, name)] = @holding(market, product, launch, edit cache, edit report) catch e {
         report.problem("can't list {e.unquoted()}")
         continue
-      }
-
-      today = tables.clocks.day_in(market, now)
-      holdings[(market, name)] = Holding {
-        last_days: last_days(showing, product, tables.catalog, index, market, today),
       }
     }
   }
 
-  holdings
+  found
 }
 
 // Returns the product's pictures that are at hand today.

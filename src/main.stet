@@ -112,7 +112,9 @@ fn take_stock(
   }
 
   index = Index.new(masters, remembered.pictures, loaded.catalog)
-  (Set.of(index.current.keys()), holdings.of_markets(root, loaded, index, edit cache, edit report))
+  last_seen = Index.new(master.Survey {}, remembered.pictures, loaded.catalog)
+  markets = holdings.Markets { root, tables: loaded, index, last_seen, now: Clock.now() }
+  (Set.of(index.current.keys()), markets.holdings(edit cache, edit report))
 }
 
 fn show_calendar(options: CalendarOptions, edit report: Report) {

@@ -1726,3 +1726,15 @@ test "with the markets, today's change is the one that the next run will make" w
     expect rows_in(run_calendar("--markets markets --days 1").stdout) == []
   })
 }
+
+test "the calendar shows today's loss of a set whose shared photograph has lost its name"
+    with scenarios {
+  with_shop(() => {
+    write_file("master/hat/beach/back.jpg", "beach back")
+    _ = run_sync()
+    skip_days(1)
+    remove_file("master/coat/beach/back.jpg")
+    expect rows_in(run_calendar("--markets markets --days 1").stdout) == [(2, "beach -> studio")]
+    expect run_sync().exit_code == 1 and shown("uk") == studio_set
+  })
+}

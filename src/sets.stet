@@ -222,6 +222,15 @@ pub fn passed_over(
   found
 }
 
+// Returns a complete set of these pictures, whatever their rights, if there is one.
+pub fn any_set_of(pictures: [Picture], product: Product, views: [Text]) -> PictureSet? {
+  for picture in pictures {
+    if complete_set(product, picture.shoot, views, pictures) is some(set) { return set }
+  }
+
+  none
+}
+
 // Returns the views that a shoot has no rights to.
 pub fn missing_views(
   product: Product,
