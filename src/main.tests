@@ -1738,3 +1738,90 @@ test "the calendar shows today's loss of a set whose shared photograph has lost 
     expect run_sync().exit_code == 1 and shown("uk") == studio_set
   })
 }
+
+// Gives each of the coat's four pictures its rows, as "from,until" with spaces between them.
+fn write_terms(terms: [Str], more: Str = "") {
+  var table_text = "picture,markets,from,until\n"
+  for at, name in ["beach/front", "beach/back", "studio/front", "studio/back"] {
+    for term in terms[at].words() { table_text.add("coat/{name}.jpg,uk,{term}\n") }
+  }
+
+  write_file("tables/rights.csv", "{table_text}{more}")
+}
+
+fn expect_sync(exit_code: Int, lines: [Text]) {
+  result = run_sync()
+  expect result.exit_code == exit_code and result.stdout == lines.map(line => "{line}\n").join("")
+  expect result.stderr.contains("31/03/2027") == (exit_code != 0)
+}
+
+test "one shop goes through a bad table, converted views and a lost master" with scenarios {
+  with_shop(() => {
+    ended = "2020-01-01,2020-06-30"
+    lasting = "2020-01-01,forever"
+    remove_file("master/coat/studio/back.png")
+    write_file("master/coat/studio/back.jpg", "studio back")
+    write_file(
+      "tables/launches.csv",
+      "product,market,launch,views\ncoat,uk,2020-01-01,front back\n",
+    )
+    write_file("markets/uk/promo/hero.jpg", "beach front")
+    write_terms([ended, ended, lasting, lasting], bad_row)
+    expect_sync(2, [])
+
+    remove_file("markets/uk/promo/hero.jpg")
+    write_terms([ended, ended, lasting, lasting])
+    add_studio: List<Text> = [
+      "add uk/coat/front.jpg from coat/studio/front.jpg",
+      "add uk/coat/back.jpg from coat/studio/back.jpg",
+    ]
+    expect_sync(0, add_studio)
+
+    write_terms([ended, ended, lasting, lasting], bad_row)
+    write_file("markets/uk/promo/hero.jpg", "beach front")
+    expect_sync(1, ["remove uk/promo/hero.jpg: coat/beach/front.jpg has expired"])
+    write_file("markets/uk/coat/front.jpg", "beach front")
+    expect_sync(1, [
+      "remove uk/coat/front.jpg: coat/beach/front.jpg has expired",
+      "remove uk/coat/back.jpg: there's no complete set",
+    ])
+
+    write_terms([ended, ended, lasting, lasting])
+    write_file("markets/uk/coat/back.JPEG", "a converted back")
+    write_file("markets/uk/coat/front.txt", "a caption")
+    set_aside: List<Text> = [
+      "set aside uk/coat/back.JPEG as .seasons/set-aside/uk/coat/back.JPEG: {unrecognized}",
+    ]
+    expect_sync(0, set_aside + add_studio)
+    write_file("markets/uk/coat/front.webp", "a converted front")
+    expect_sync(0, [])
+
+    write_terms(["2020-01-01,2090-03-10", lasting, ended, ended])
+    expect_sync(0, [
+      "remove uk/coat/back.jpg: coat/studio/back.jpg has expired",
+      "remove uk/coat/front.jpg: coat/studio/front.jpg has expired",
+      "set aside uk/coat/front.webp as .seasons/set-aside/uk/coat/front.webp: {unrecognized}",
+      "add uk/coat/front.jpg from coat/beach/front.jpg",
+      "add uk/coat/back.jpg from coat/beach/back.jpg",
+    ])
+
+    write_terms([
+      "2020-01-01,2090-03-10 2090-03-13,forever",
+      lasting,
+      "2090-03-15,forever",
+      lasting,
+    ])
+    remove_file("master/coat/beach/front.jpg")
+    expected = """
+      Changes from 2090-03-01 to 2090-03-31
+      uk  coat  Sat 2090-03-11  beach -> no pictures
+      uk  coat  Wed 2090-03-15  no pictures -> studio
+
+      Days with no pictures
+      uk  coat  Sat 2090-03-11  to Tue 2090-03-14 (4 days)  beach lacks rights to front; studio lacks rights to front
+
+      """
+    expect run_calendar("--markets markets --from 2090-03-01 --days 31")
+      == CommandResult { stdout: expected }
+  })
+}

@@ -36,7 +36,23 @@ run_sync
 "$PROGRAM" calendar --tables tables --master master --from 2021-01-01 --days 400000 > out
 [ "$(grep -c 'beach -> studio' out)" = $((products * 3)) ]
 
-sed -i '/beach.front/s/2999/2020/' tables/rights.csv
+# Every set loses its chart's master, and gains converted views.
+rm master/*/beach/sizes.jpg
+for folder in markets/*/*/; do
+  for view in front sizes; do echo converted > "$folder$view.webp"; done
+done
+
+"$PROGRAM" calendar --tables tables --master master --markets markets --days 400000 > out
+[ "$(grep -c '2999-01-02  beach -> studio' out)" = $((products * 3)) ]
+
+echo mistake >> tables/rights.csv
+code=0
+run_sync || code=$?
+[ $code = 1 ]
+[ ! -s out ]
+
+sed -i '/mistake/d; /beach.front/s/2999/2020/' tables/rights.csv
 run_sync
+[ "$(grep -c '^set aside ' out)" = $((products * 6)) ]
 [ "$(grep -c '^remove ' out)" = $((products * 12)) ]
 [ "$(grep -c '^add .*/studio/' out)" = $((products * 12)) ]

@@ -66,6 +66,13 @@ echo "a missing master folder takes nothing down"
 expect_exit 1 "$PROGRAM" sync --tables tables --master unmounted --markets markets
 shows beach
 
+echo "without the tables' folder, the last good tables remove, and nothing is copied"
+rm markets/uk/coat/front.jpg
+expect_exit 1 "$PROGRAM" sync --tables unmounted --master master --markets markets
+[ -z "$(ls markets/uk/coat)" ]
+"$PROGRAM" sync $folders
+shows beach
+
 echo "the hunt finds hard links and odd names, and isn't led astray by links or pipes"
 mkdir markets/uk/ads outside
 cp master/coat/beach/front.jpg outside/kept.jpg
