@@ -1,24 +1,7 @@
 # Notes
 
 ## Open questions
-- **Which shoot wins when several are complete?** The spec doesn't say. Today it's the one that the
-  rights table lists first for that product, so sorting the table can change the choice.
-- **Is the last day of a right included?** Today it is.
-- **Should the hunt take more than expired pictures?** Today it also takes copies that have no rights
-  in that market, or whose product hasn't launched there, such as a teaser placed by hand.
-- **Is a master that's saved over still the same photograph?** Today it's taken for a retouch. Sets
-  get the new version, and other copies of the old one keep that name's rights. So a different
-  photograph needs a name of its own.
-- **Should a photograph keep the rights of a name that it has left?** Today, if its bytes are still in
-  the master folder under another name, it doesn't, so a misfiled one loses them. But renaming a shoot's
-  folder, or deleting or saving over one name of a shared photograph, takes its copies down too.
-- **Should a table that's still open for writing after a minute be used?** Today it is, since a
-  spreadsheet may stay open for days. So an export that stalls takes down the pictures of its missing
-  rows, and copies placed by hand don't come back. Refusing it would stop pictures from expiring.
-- **Should a link to an expired picture be removed?** Today it only gets a warning, unless it has a
-  view's file name.
-- **Should a set come down if another shoot's view in it can't be removed?** Today it stays mixed, and
-  every run reports it.
+None.
 
 ## Rules that must always hold
 1. A picture is copied into a market only when the product has launched there and the picture's
@@ -36,6 +19,13 @@
 8. A converted view is never destroyed, and never stays into another shoot's set, even after a crash.
 
 ## Other rules
+- The hunt also takes copies that have no rights in that market, or whose product hasn't launched
+  there, such as a teaser placed by hand.
+- A master that's saved over is a retouch. Sets get the new version, and other copies of the old one
+  keep that name's rights. So a different photograph needs a name of its own.
+- A photograph that's still in the master folder loses the rights of any name that it has left. So
+  renaming a shoot's folder, or deleting or saving over one name of a shared photograph, takes its
+  copies down.
 - A set may lack views during a run, or after one was killed. The next run completes it.
 - Copies wait in `MARKET/.seasons-incoming`, which every run empties.
 - A market is a folder that the rights or the launches name, or once named. Other folders are left

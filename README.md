@@ -47,7 +47,7 @@ uk  coat  Mon 2030-03-11  to Thu 2030-03-14 (4 days)  beach lacks rights to fron
 
 - **rights.csv** says where and when each picture may be shown. Both days are included, `*` is every
   market, and a picture may have several rows. One with no row has no rights. A product's shoots are
-  preferred in the order that they're first listed.
+  preferred in the order that they're first listed, so sorting the table can change the choice.
 - **launches.csv** gives a product's launch in each market, and the views that make a complete set.
 - **zones.csv** is optional, with the columns `market,zone` and rows such as `jp,Asia/Tokyo`. Other
   markets go by the machine's time zone.
@@ -93,6 +93,11 @@ isn't there, it's set aside too, before any new view appears. Other files, such 
   there when someone puts another shoot's picture in place by hand.
 - **Any other cropped or re-encoded copy isn't found.** Nor is a copy of a picture that left the master
   folder before any run saw it.
+- **Links aren't followed.** A link to an expired picture stays, and only gets a warning. It's set aside
+  only if it has the name of a view or a converted view, by the rules above.
+- **An export that stalls is used as it stands.** A table that's still open for writing after a minute
+  is read anyway, since a spreadsheet may stay open for days. If it has no mistake, it counts as good,
+  and the pictures of its missing rows come down. Copies that were placed by hand don't come back.
 
 ## What's proved
 
