@@ -135,12 +135,13 @@ someone else changes during a run.
 - **The calendar.** For a product and a market, its forecast has the launch, exactly the later days
   when the choice of set changes, with the sets before and after, and exactly the days with no set.
   That's the same choice that a run makes with the same pictures at hand. It can't foresee a copy that
-  fails. With `--markets`, today's change, and when each picture in place will be taken out, are only
-  tested. So are gathering the forecasts and printing them. It changes no file.
+  fails. With `--markets`, today's change and which pictures are at hand on each day are only tested.
+  So are gathering the forecasts and printing them. It changes no file.
 - **A dry run** changes no file. That it prints what a run would do is only tested.
 
 The tests compare the folders, the dry run and the calendar with models, day by day, while files are
-planted, deleted and retouched. They also try kills, power cuts, full and failing disks, a damaged
+planted, deleted, converted and retouched, and tables are broken. With `--markets`, they compare the
+calendar with real daily runs. They also try kills, power cuts, full and failing disks, a damaged
 cache, closed and unread pipes, and two runs at once. A hung master folder is tried only on a simulated
 disk. When `watch` runs is only tested. At run time, each copy is checked against its master's SHA-256,
 each product is checked to be filed under its own name, and every write outside `--markets` is denied.

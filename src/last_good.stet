@@ -71,6 +71,8 @@ pub fn LastGood.reload(edit self, folder: Path, root: io.Folder, edit report: Re
 
 pub fn LastGood.save(edit self, root: io.Folder) {
   claim identical(@tables, old @tables) and @is_current == old @is_current
+  claim before io.Folder.save(_, file, _, _, _) { file == path }
+  claim never uses files except [io.Folder.make_folders, io.Folder.save]
 
   if @saved == @tables.source { return }
   root.make_folders(history.state_folder)
