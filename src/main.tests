@@ -1460,6 +1460,17 @@ test "whatever fails, a converted view is neither lost nor left beside a new pic
   })
 }
 
+test "a converted view doesn't come back beside new pictures after its move couldn't be synced"
+    with scenarios {
+  with_shop(() => {
+    Turnover.view_is_retouched.prepare()
+    result = simulate(replay: "error(Disk.sync_yielding, 12, failed(other))", () => run_sync())
+    expect result.stderr.contains("front.webp")
+    power_loss()
+    check_converted_view_is_safe()
+  })
+}
+
 test "a converted view that can't be set aside keeps new pictures out" with scenarios {
   with_shop(() => {
     each(Turnover.all).prepare()
