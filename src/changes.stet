@@ -25,6 +25,8 @@ pub fn remove(root: io.Folder, market: Str, file: Found) {
   remove_if_unchanged(root, "{market}/{file.path}", file.stat)
 }
 
+const set_aside_folder = ".seasons/set-aside"
+
 // Moves a file out of the market without losing it, and returns its new path below the root.
 pub fn set_aside(root: io.Folder, market: Str, file: Found) -> Text {
   spec source = "{market}/{file.path}"
@@ -37,7 +39,7 @@ pub fn set_aside(root: io.Folder, market: Str, file: Found) -> Text {
   }
 
   path = "{market}/{file.path}"
-  first_choice = ".seasons/set-aside/{path}"
+  first_choice = "{set_aside_folder}/{path}"
   root.make_folders(first_choice.cut_last('/').0)
 
   var destination = first_choice, copies = 1
@@ -83,9 +85,11 @@ pub fn stage(
 // Moves staged pictures into the product's folder, and replaces nothing.
 pub fn publish(root: io.Folder, market: Str, product: Str, pictures: [Picture]) {
   // A run may have been killed between a removal and its sync. A power cut could then bring that
-  // picture back, beside these.
+  // picture back, beside these. A file that was set aside isn't safely gone until the folder that
+  // it went to is synced too.
   claim before io.Folder.rename_new(_, _, _, _, _) {
     io.Folder.sync(_, "{market}/{product}") returned _
+      and io.Folder.sync(_, "{set_aside_folder}/{market}/{product}") called
   }
 
   // Only these pictures appear, and only in this market.
@@ -100,6 +104,12 @@ pub fn publish(root: io.Folder, market: Str, product: Str, pictures: [Picture]) 
 
   folder = "{market}/{product}"
   root.make_folders(folder)
+
+  // Nothing can have been moved to a folder that can't be reached.
+  root.sync("{set_aside_folder}/{folder}") catch e {
+    if e.reason is not :not_folder | :link | :denied { fail e }
+  }
+
   root.sync(folder)
   for picture in pictures {
     name = picture.file_name()

@@ -1836,3 +1836,16 @@ test "one shop goes through a bad table, converted views and a lost master" with
       == CommandResult { stdout: expected }
   })
 }
+
+test "a set-aside folder that can't be used doesn't stop copies that don't need it" with scenarios {
+  with_shop(() => {
+    if each(true, false) {
+      write_file("markets/.seasons/set-aside", "not a folder")
+    } else {
+      write_file("markets/.seasons/set-aside/uk/coat/front.jpg", "an edit")
+      set_mode("markets/.seasons/set-aside/uk", 0)
+    }
+
+    expect run_sync().exit_code == 0 and shown("uk") == beach_set
+  })
+}
