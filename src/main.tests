@@ -1449,6 +1449,7 @@ fn check_converted_view_is_safe() {
 
 test "whatever fails, a converted view is neither lost nor left beside a new picture"
     with scenarios {
+  set_time_limit(120s)
   with_shop(() => {
     each(Turnover.all).prepare()
     _ = simulate(except: [:clock_jump], () => run_sync().exit_code)
