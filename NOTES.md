@@ -17,6 +17,9 @@ None.
    have only the pictures that are in the master folder now.
 7. A mistake in a table never brings a picture in, or keeps one up that the last good tables forbid.
 8. A converted view is never destroyed, and never stays into another shoot's set, even after a crash.
+9. A banned picture is never copied in, and is removed even if its replacement fails to copy, whatever
+   rights it has.
+10. A row with `*`, regions or exceptions allows exactly what it would if written out in full.
 
 ## Other rules
 - The hunt also takes copies that have no rights in that market, or whose product hasn't launched
@@ -30,6 +33,13 @@ None.
 - Copies wait in `MARKET/.seasons-incoming`, which every run empties.
 - A market is a folder that the rights or the launches name, or once named. Other folders are left
   alone. It may be a mount, but not a link.
+- A rights row names the markets that remain after its exceptions, even if it matches no picture. `*`
+  names none. A former market is still hunted after its name has become a region's.
+- `*` in a `markets` cell may only have exceptions beside it, and no word may be there twice. A cell
+  whose exceptions leave nothing isn't a mistake. A region needs a market, and can't begin with `-`.
+- A row with `*` matches a master that can't be read, but not a name that a photograph has lost. Its
+  extension has to match exactly.
+- A regions.csv or bans.csv that's a link to nothing is a bad table.
 - In a market that's a mount, a folder or a link in a view's place can't be set aside. It's reported,
   and blocks the product's sets until someone moves it.
 - A view that can't be read is set aside, like one that isn't recognized.
@@ -42,13 +52,17 @@ None.
 - Any file at `PRODUCT/SHOOT/NAME.EXTENSION` in the master folder is a picture, unless it's hidden or
   empty. Names are case-sensitive.
 - A photograph that's filed under several names may stay in a market while any of them may be shown.
-  A name that can't be read in the master folder still counts.
+  A name that can't be read in the master folder still counts. When it goes, a banned name is given as
+  the reason, if it has one.
 - An extra picture of a product that's directly in its folder stays only if it's from the set's shoot.
 - Another product's picture may stay in that folder, but not under a view's name, even if the two
   shoots have the same name.
 - If a shoot has several licensed files for one view, the first listed that can be had is used.
 - A view's earlier version stays in its set for as long as the retouch can't be copied.
-- A preferred set that lacks a master is reported, by a dry run too, and the exit code is 1.
+- A preferred set that lacks a master is reported, by a dry run too, and the exit code is 1. That's
+  only for a master that some row names without `*`, whatever that row's markets and days.
+- A ban gets its warning if it matches nothing in the master folder or the history, in any extension.
+  Rows that have ended get theirs too, and so do the last good tables while a run goes by them.
 - A product's folder stays when its last picture goes.
 - A master that's open for writing isn't copied, and a table that is gets a minute to be finished.
   Linux can only tell for the user's own files on a local disk.
@@ -62,9 +76,13 @@ None.
   that exits with 2. If they can't be saved, that's reported and the run goes on. Only a `watch` that
   keeps running then knows them, and other runs fall back on the ones before.
 - Last good tables that are damaged or can't be read get a warning, and count as none.
+- Last good tables from a release without `*` and exceptions mean what they did then: there, `*` in a
+  picture and `-` before a market are parts of names.
 - While a table has a mistake, retouches wait too, and missing masters aren't reported.
 - Days before a launch don't count as days with no pictures. A gap's cause is that of the first day
   shown.
+- A gap's cause leaves out a shoot that has no picture of the product and no row that names the
+  product. If that leaves none, it has the shoots whose `*` rows would cover one of its views that day.
 - `calendar --markets` reads the masters as a run does, and waits for a run that's under way. It exits
   with 1 if it can't read a master, a product's folder or the history, and with 2 if either top folder
   is missing or inside the other. Before today, it counts on the pictures that are in place now.
