@@ -1,5 +1,5 @@
-import ./rights { Grant }
-import ./samples { all_pictures, coat, grant, march, picture }
+import ./rights { Grant, Term }
+import ./samples { all_pictures, coat, grant, march, picture, term }
 
 fn calendar_of(product: Product, in_master: Set<Picture>, first: Int, last: Int) -> Text {
   render(
@@ -50,7 +50,7 @@ test "a set doesn't count while one of its files is missing" {
 test "rights may last until the last day that there is" {
   product = coat(1, ["front", "back"].map(view => Grant {
     ..grant("beach/{view}", 1, 1),
-    last_day: Date.of(9999, 12, 31),
+    term: Term { ..term(1, 1), last_day: Date.of(9999, 12, 31) },
   }))
 
   expect calendar_of(product, all_pictures(product), 1, 31).ends_with("no pictures\nNone\n")

@@ -1,7 +1,7 @@
 // Works out when one product's set will change in one market, and when it will have none.
 import time { Date }
 import ./pictures { Picture }
-import ./rights { Grant, Launch, Product, is_in_force }
+import ./rights { Launch, Product, Term, is_in_force }
 import ./sets { PictureSet }
 
 part lemmas/forecast
@@ -9,18 +9,19 @@ part lemmas/forecast
 // What a product shows in a market, from this day until the next period begins.
 data Period { first_day: Date, set: PictureSet? }
 
-// If the right is for this market, the days include those, from `since` on, when it begins and when
+// If the term is for this market, the days include those, from `since` on, when it begins and when
 // it has ended.
-spec fn has_turns(days: [Date], grant: Grant, market: Str, since: Date) -> Bool {
-  if grant.includes(market) {
-    (grant.first_day < since or days.has(grant.first_day))
-      and if grant.last_day?.plus_days(1) is some(end) { end < since or days.has(end) }
+spec fn has_turns(days: [Date], term: Term, market: Str, since: Date) -> Bool {
+  if term.includes(market) {
+    (term.first_day < since or days.has(term.first_day))
+      and if term.last_day?.plus_days(1) is some(end) { end < since or days.has(end) }
   }
 }
 
 spec fn is_turn(day: Date, product: Product, market: Str) -> Bool {
   any grant in product.grants {
-    grant.includes(market) and (grant.first_day == day or grant.last_day?.plus_days(1) == day)
+    grant.term.includes(market)
+      and (grant.term.first_day == day or grant.term.last_day?.plus_days(1) == day)
   }
 }
 
@@ -31,7 +32,7 @@ fn turning_days(product: Product, market: Str, launch: Launch) -> List<Date> {
     every earlier in 0..later { result[earlier] < result[later] }
   }
 
-  claim every grant in product.grants { has_turns(result, grant, market, launch.day) }
+  claim every grant in product.grants { has_turns(result, grant.term, market, launch.day) }
 
   // Each day costs a choice among all the rows, so other markets' dates are left out.
   claim every day in result { day == launch.day or is_turn(day, product, market) }
@@ -41,12 +42,12 @@ fn turning_days(product: Product, market: Str, launch: Launch) -> List<Date> {
     invariant days.has(launch.day)
     invariant every day in days { day == launch.day or is_turn(day, product, market) }
     invariant every earlier in product.grants[..row] {
-      has_turns(days, earlier, market, launch.day)
+      has_turns(days, earlier.term, market, launch.day)
     }
 
-    if not grant.includes(market) { continue }
-    days.push(grant.first_day)
-    if grant.last_day?.plus_days(1) is some(end) { days.push(end) }
+    if not grant.term.includes(market) { continue }
+    days.push(grant.term.first_day)
+    if grant.term.last_day?.plus_days(1) is some(end) { days.push(end) }
   }
 
   days.retain(day => launch.day <= day)

@@ -8,7 +8,7 @@ import ./forecast { Change }
 import ./index { Index }
 import ./pictures { Picture }
 import ./report { Report }
-import ./rights { Catalog, Grant, Launch, Product, is_in_force }
+import ./rights { Catalog, Grant, Launch, Product, Term, is_in_force }
 import ./sets
 import ./survey { Found }
 import ./tables { Tables }
@@ -164,12 +164,12 @@ pub fn Holding.limit(self, grant: Grant) -> Grant {
   claim result.picture == grant.picture
   claim every market: Text {
     every day: Date {
-      is_in_force(result, market, day)
-        == (is_in_force(grant, market, day)
+      is_in_force(result.term, market, day)
+        == (is_in_force(grant.term, market, day)
           and if @last_days.get(grant.picture) is some(some(last)) { day <= last })
     }
   }
 
   some(some(last)) = @last_days.get(grant.picture) else return grant
-  Grant { ..grant, last_day: min(grant.last_day else last, last) }
+  Grant { ..grant, term: Term { ..grant.term, last_day: min(grant.term.last_day else last, last) } }
 }

@@ -4,8 +4,11 @@ import ./pictures { Picture }
 
 pub type Territory = everywhere | only(List<Text>)
 
-// A row of the rights table. Both days are included, and a right with no last day never ends.
-pub data Grant { picture: Picture, territory: Territory, first_day: Date, last_day: Date? }
+// Where and when a row applies. Both days are included, and a term with no last day never ends.
+pub data Term { territory: Territory, first_day: Date, last_day: Date? }
+
+// A row of the rights table.
+pub data Grant { picture: Picture, term: Term }
 
 // The views that make up a complete set.
 pub type Views = List<Text> where it.size > 0
@@ -28,29 +31,31 @@ pub table Refusal | wording: Str {
 }
 
 pub spec fn is_licensed(product: Product, picture: Picture, market: Str, day: Date) -> Bool {
-  any grant in product.grants { grant.picture == picture and is_in_force(grant, market, day) }
+  any grant in product.grants {
+    grant.picture == picture and is_in_force(grant.term, market, day)
+  }
 }
 
-pub spec fn is_in_force(grant: Grant, market: Str, day: Date) -> Bool {
-  (if grant.territory is :only(markets) { markets.has(market) } else { true })
-    and grant.first_day <= day
-    and (if grant.last_day is some(last) { day <= last } else { true })
+pub spec fn is_in_force(term: Term, market: Str, day: Date) -> Bool {
+  (if term.territory is :only(markets) { markets.has(market) } else { true })
+    and term.first_day <= day
+    and (if term.last_day is some(last) { day <= last } else { true })
 }
 
 pub spec fn is_launched(product: Product, market: Str, day: Date) -> Bool {
   product.launches.get(market) is some(launch) and launch.day <= day
 }
 
-pub fn Grant.includes(self, market: Str) -> Bool {
+pub fn Term.includes(self, market: Str) -> Bool {
   match @territory {
     :everywhere => true
     :only(markets) => markets.has(market)
   }
 }
 
-fn Grant.has_ended(self, day: Date) -> Bool { @last_day is some(last) and last < day }
+fn Term.has_ended(self, day: Date) -> Bool { @last_day is some(last) and last < day }
 
-pub fn Grant.covers(self, market: Str, day: Date) -> Bool {
+pub fn Term.covers(self, market: Str, day: Date) -> Bool {
   claim result == is_in_force(self, market, day)
 
   @first_day <= day and not @has_ended(day) and @includes(market)
@@ -61,13 +66,13 @@ pub fn Product.refusal(self, picture: Picture, market: Str, day: Date) -> Refusa
   claim (result is none)
     == (is_licensed(self, picture, market, day) and is_launched(self, market, day))
 
-  if @grants.any(grant => grant.picture == picture and grant.covers(market, day)) {
+  if @grants.any(grant => grant.picture == picture and grant.term.covers(market, day)) {
     if @launches.get(market) is some(launch) and launch.day <= day { return none }
     return :not_launched
   }
 
   had_rights = @grants.any(
-    grant => grant.picture == picture and grant.includes(market) and grant.has_ended(day)
+    grant => grant.picture == picture and grant.term.includes(market) and grant.term.has_ended(day)
   )
   if had_rights { :expired } else { :unlicensed }
 }
@@ -93,7 +98,7 @@ pub fn Catalog.markets(self) -> Set<Text> {
 
   claim every _, product in @products {
     every grant in product.grants {
-      if grant.territory is :only(named) {
+      if grant.term.territory is :only(named) {
         every market in named { result.has(market) }
       }
     }
@@ -103,7 +108,7 @@ pub fn Catalog.markets(self) -> Set<Text> {
   for _, product in @products {
     markets.extend(product.launches.keys())
     for grant in product.grants {
-      if grant.territory is :only(named) { markets.extend(named) }
+      if grant.term.territory is :only(named) { markets.extend(named) }
     }
   }
 

@@ -1,4 +1,4 @@
-import ./samples { coat, grant, march, picture }
+import ./samples { coat, grant, march, open_term, picture }
 
 fn refusal_of_front(product: Product, market: Str, day: Int) -> Refusal? {
   product.refusal(picture("coat/beach/front.jpg"), market, march(day))
@@ -21,7 +21,7 @@ test "rights and launches are for their own markets" {
   in_uk = grant("beach/front", 1, 31)
   expect refusal_of_front(coat(1, [in_uk]), "jp", 5) == :unlicensed
 
-  worldwide = coat(1, [Grant { ..in_uk, territory: :everywhere, last_day: none }])
+  worldwide = coat(1, [Grant { ..in_uk, term: open_term() }])
   expect refusal_of_front(worldwide, "uk", 5) is none
   expect refusal_of_front(worldwide, "jp", 5) == :not_launched
 }

@@ -1,20 +1,25 @@
 // Short ways to write the values that tests need.
 import time { Date }
 import ./pictures { Picture }
-import ./rights { Grant, Launch, Product }
+import ./rights { Grant, Launch, Product, Term }
 
 pub fn march(day: Int) -> Date { Date.of(2027, 3, day) else panic("March has that day") }
 
 pub fn picture(path: Str) -> Picture { Picture.parse(path) else panic("that's a picture") }
 
+// In the UK, between two days of March.
+pub fn term(first: Int, last: Int) -> Term {
+  Term { territory: :only(["uk"]), first_day: march(first), last_day: march(last) }
+}
+
+// Everywhere, from 1 March on.
+pub fn open_term() -> Term {
+  Term { territory: :everywhere, first_day: march(1), last_day: none }
+}
+
 // Rights in the UK to a picture of the coat, such as "beach/front", between two days of March.
 pub fn grant(name: Str, first: Int, last: Int) -> Grant {
-  Grant {
-    picture: picture("coat/{name}.jpg"),
-    territory: :only(["uk"]),
-    first_day: march(first),
-    last_day: march(last),
-  }
+  Grant { picture: picture("coat/{name}.jpg"), term: term(first, last) }
 }
 
 // A product that launches in the UK in March, and needs a front and a back.

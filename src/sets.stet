@@ -39,7 +39,7 @@ pub spec fn can_supply(
     and every view in launch.views {
       any grant in product.grants {
         is_view(grant.picture, product, shoot, view)
-          and is_in_force(grant, market, day)
+          and is_in_force(grant.term, market, day)
           and at_hand.has(grant.picture)
       }
     }
@@ -76,10 +76,10 @@ pub fn shoots(product: Product) -> List<Text> {
 fn licensed_pictures(product: Product, market: Str, day: Date) -> List<Picture> {
   claim every picture in result { is_licensed(product, picture, market, day) }
   claim every grant in product.grants {
-    if is_in_force(grant, market, day) { result.has(grant.picture) }
+    if is_in_force(grant.term, market, day) { result.has(grant.picture) }
   }
 
-  product.grants.filter_map(grant => if grant.covers(market, day) {
+  product.grants.filter_map(grant => if grant.term.covers(market, day) {
     some(grant.picture)
   } else {
     none
@@ -87,7 +87,9 @@ fn licensed_pictures(product: Product, market: Str, day: Date) -> List<Picture> 
 }
 
 spec fn usable_rows(product: Product, at_hand: Set<Picture>, market: Str, day: Date) -> [Grant] {
-  product.grants.filter(grant => is_in_force(grant, market, day) and at_hand.has(grant.picture))
+  product.grants.filter(
+    grant => is_in_force(grant.term, market, day) and at_hand.has(grant.picture)
+  )
 }
 
 fn usable_pictures(
@@ -99,7 +101,7 @@ fn usable_pictures(
   claim result == usable_rows(product, at_hand, market, day).map(grant => grant.picture)
 
   product.grants
-    .filter(grant => grant.covers(market, day) and at_hand.has(grant.picture))
+    .filter(grant => grant.term.covers(market, day) and at_hand.has(grant.picture))
     .map(grant => grant.picture)
 }
 
@@ -191,7 +193,7 @@ pub proof fn same_choice(
 ) {
   require is_launched(product, market, day) == is_launched(product, market, other_day)
   require every grant in product.grants {
-    is_in_force(grant, market, day) == is_in_force(grant, market, other_day)
+    is_in_force(grant.term, market, day) == is_in_force(grant.term, market, other_day)
       and at_hand.has(grant.picture) == other_at_hand.has(grant.picture)
   }
 

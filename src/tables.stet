@@ -10,7 +10,7 @@ import tzdata
 import zone { Zone }
 import ./clocks { Clocks }
 import ./pictures { Picture, is_name }
-import ./rights { Catalog, Grant, Launch, Product, Territory }
+import ./rights { Catalog, Grant, Launch, Product, Term, Territory }
 
 // The text of each file.
 pub data Source { rights: Text, launches: Text, zones: Text? }
@@ -72,9 +72,7 @@ fn last_day_in(row: csv.Reader) -> Date? {
   Date.parse(text) else fail bad_cell(row, "until", "a date such as 2027-03-31, or forever")
 }
 
-fn grant_in(row: csv.Reader) -> Grant {
-  picture = Picture.parse(cell(row, "picture"))
-    else fail bad_cell(row, "picture", "PRODUCT/SHOOT/VIEW.EXTENSION")
+fn term_in(row: csv.Reader) -> Term {
   territory: Territory = if cell(row, "markets") == "*" {
     :everywhere
   } else {
@@ -87,7 +85,13 @@ fn grant_in(row: csv.Reader) -> Grant {
     fail BadRow { message: "the rights end before they begin" }
   }
 
-  Grant { picture, territory, first_day, last_day }
+  Term { territory, first_day, last_day }
+}
+
+fn grant_in(row: csv.Reader) -> Grant {
+  picture = Picture.parse(cell(row, "picture"))
+    else fail bad_cell(row, "picture", "PRODUCT/SHOOT/VIEW.EXTENSION")
+  Grant { picture, term: term_in(row) }
 }
 
 fn each_row(file: Str, text: Str, columns: [Str], handle: fn(csv.Reader) fails BadRow) {

@@ -1,4 +1,4 @@
-import ./samples { coat, grant, march }
+import ./samples { coat, grant, march, open_term }
 
 const rights_header = "picture,markets,from,until\n"
 const launches_header = "product,market,launch,views\n"
@@ -18,7 +18,7 @@ test "tables are read as a spreadsheet saves them" {
     + ",forever,2027-03-01,*,coat/beach/back.jpg\r\n"
   catalog = parse(rights, "{launches_header}coat,uk,2027-03-05,front  back\n")
 
-  back = Grant { ..grant("beach/back", 1, 1), territory: :everywhere, last_day: none }
+  back = Grant { ..grant("beach/back", 1, 1), term: open_term() }
   expect catalog.products.keys() == ["coat"]
   expect catalog.products["coat"] == coat(5, [grant("beach/front", 2, 9), back])
 }
@@ -53,5 +53,5 @@ test "an empty file isn't taken to mean that nothing has rights" {
 test "a row that's cut short never grants more than the whole row" {
   row = "coat/beach/front.jpg,uk,2027-03-01,2027-03-19"
   catalog = parse("{rights_header}{row[..each(1..=row.size)]}", launches_header) catch _ { return }
-  expect catalog.products["coat"].grants[0].last_day == march(19)
+  expect catalog.products["coat"].grants[0].term.last_day == march(19)
 }

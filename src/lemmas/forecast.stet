@@ -20,15 +20,15 @@ proof fn no_turn(
   later: Date,
 ) {
   require product.launches.get(market) == launch and launch.day <= day <= later
-  require every grant in product.grants { has_turns(days, grant, market, launch.day) }
+  require every grant in product.grants { has_turns(days, grant.term, market, launch.day) }
   require every turn in days { turn <= day or later < turn }
   claim sets.choose(product, in_master, market, day)
     == sets.choose(product, in_master, market, later)
 
   prove every grant in product.grants {
-    is_in_force(grant, market, day) == is_in_force(grant, market, later)
+    is_in_force(grant.term, market, day) == is_in_force(grant.term, market, later)
   } by {
-    if grant.last_day is some(last) { day_after(last) }
+    if grant.term.last_day is some(last) { day_after(last) }
   }
 
   sets.same_choice(product, market, in_master, day, in_master, later)
