@@ -3,6 +3,7 @@
 import io
 import time { Date }
 import ./cache { Cache }
+import ./clocks { Clocks }
 import ./decisions
 import ./forecast { Change }
 import ./index { Index }
@@ -11,7 +12,6 @@ import ./report { Report }
 import ./rights { Catalog, Grant, Launch, Product, Term, is_in_force }
 import ./sets
 import ./survey { Found }
-import ./tables { Tables }
 
 // What one market has of one product.
 pub data Holding {
@@ -104,7 +104,8 @@ fn pictures_up(showing: [Found], product: Str) -> List<Picture> {
 
 pub data Markets {
   root: read io.Folder,
-  tables: read Tables,
+  catalog: read Catalog,
+  clocks: read Clocks,
   index: read Index,
   last_seen: read Index,  // as the last run left it
   now: Moment,
@@ -118,7 +119,7 @@ fn Markets.holding(
   edit cache: Cache,
   edit report: Report,
 ) -> Holding {
-  today = @tables.clocks.day_in(market, @now)
+  today = @clocks.day_in(market, @now)
   showing = survey.of_product(@root, market, product.name, @index, edit cache, edit report)
   up = pictures_up(showing, product.name)
   to = sets.choose(product, decisions.at_hand(product, @index, showing), market, today)
@@ -132,13 +133,13 @@ fn Markets.holding(
 
   Holding {
     next_run: Change { day: today, from, to },
-    last_days: last_days(showing, product, @tables.catalog, @index, market, today),
+    last_days: last_days(showing, product, @catalog, @index, market, today),
   }
 }
 
 pub fn Markets.holdings(self, edit cache: Cache, edit report: Report) -> Holdings {
   var found = Holdings()
-  for name, product in @tables.catalog.products {
+  for name, product in @catalog.products {
     for market, launch in product.launches {
       found[(market, name)] = @holding(market, product, launch, edit cache, edit report) catch e {
         report.problem("can't list {e.unquoted()}")

@@ -1,8 +1,9 @@
 // Which bytes are which picture.
+import ./contracts { Contracts }
 import ./fingerprints { Fingerprint }
 import ./master
+import ./patterns { Gallery }
 import ./pictures { Picture, without_extension }
-import ./rights { Catalog }
 
 pub type Index {
   pub readonly current: Map<Picture, Fingerprint>,
@@ -31,7 +32,7 @@ spec fn is_known_as(
 pub fn Index.new(
   masters: master.Survey,
   remembered: Map<Fingerprint, List<Picture>>,
-  catalog: Catalog,
+  contracts: Contracts,
 ) -> Index {
   // Every master is known by its name, and no bytes that were once a picture are forgotten.
   claim every picture, fingerprint in result.current {
@@ -80,17 +81,22 @@ pub fn Index.new(
     view_paths.extend(pictures.map(picture => picture.market_path()))
   }
 
-  for _, product in catalog.products {
-    view_paths.extend(product.grants.map(grant => grant.picture.market_path()))
-  }
+  view_paths.extend(contracts.rights.filter_map(row => row.pattern.picture()?.market_path()))
 
   var views = Set<Text>()
   for path in view_paths { views.add(without_extension(path)) }
-  for name, product in catalog.products {
-    for _, launch in product.launches { views.extend(launch.views.map(view => "{name}/{view}")) }
+  for name, launches in contracts.launches {
+    for _, launch in launches { views.extend(launch.views.map(view => "{name}/{view}")) }
   }
 
   Index { current, known, earlier_versions, sizes, view_paths, views }
+}
+
+// Returns the pictures that a `*` can stand for, including masters that couldn't be read.
+pub fn Index.gallery(self, masters: master.Survey) -> Gallery {
+  var pictures = Set.of(masters.failures.keys().filter_map(path => Picture.parse(path)))
+  for _, names in @known { pictures.extend(names) }
+  Gallery.new(pictures)
 }
 
 // A file of any other size isn't a picture, and needn't be read.

@@ -15,8 +15,10 @@ import ./index { Index }
 import ./last_good { LastGood }
 import ./master
 import ./pass { Pass }
+import ./patterns { Gallery }
 import ./pictures { Picture }
 import ./report { Report }
+import ./rights { Catalog }
 import ./sync
 import ./tables { Tables }
 import ./watch
@@ -97,7 +99,7 @@ fn take_stock(
   folders: sync.Folders,
   loaded: Tables,
   edit report: Report,
-) -> (Set<Picture>, Holdings) {
+) -> (Catalog, Set<Picture>, Holdings) {
   root = io.Folder.open_to_read(folders.markets)
   sync.refuse_overlap(folders)
   var cache = Cache.load(root)
@@ -111,10 +113,20 @@ fn take_stock(
     History {}
   }
 
-  index = Index.new(masters, remembered.pictures, loaded.catalog)
-  last_seen = Index.new(master.Survey {}, remembered.pictures, loaded.catalog)
-  markets = holdings.Markets { root, tables: loaded, index, last_seen, now: Clock.now() }
-  (Set.of(index.current.keys()), markets.holdings(edit cache, edit report))
+  index = Index.new(masters, remembered.pictures, loaded.contracts)
+  last_seen = Index.new(master.Survey {}, remembered.pictures, loaded.contracts)
+  catalog = loaded.contracts.catalog(index.gallery(masters))
+  markets = holdings.Markets {
+    root,
+    catalog,
+    clocks: loaded.clocks,
+    index,
+    last_seen,
+    now: Clock.now(),
+  }
+
+  held = markets.holdings(edit cache, edit report)
+  (catalog, Set.of(index.current.keys()), held)
 }
 
 fn show_calendar(options: CalendarOptions, edit report: Report) {
@@ -123,7 +135,7 @@ fn show_calendar(options: CalendarOptions, edit report: Report) {
   loaded = tables.load(options.tables.path())
   first = options.from else loaded.clocks.earliest_day(Clock.now())
   last = first.plus_days(options.days - 1) else fail error.other("--days goes past the year 9999")
-  (in_master, held) = if options.markets is some(markets) {
+  (catalog, in_master, held) = if options.markets is some(markets) {
     folders = sync.Folders {
       tables: options.tables.path(),
       master: options.master.path(),
@@ -133,13 +145,12 @@ fn show_calendar(options: CalendarOptions, edit report: Report) {
     take_stock(folders, loaded, edit report)
   } else {
     folder = io.Folder.open_to_read(options.master.path())
-    pictures = master.list_pictures(folder, (_, e) => report.problem("can't list {e.unquoted()}"))
-    (Set.of(pictures), Holdings())
+    listed = master.list_pictures(folder, (_, e) => report.problem("can't list {e.unquoted()}"))
+    pictures = Set.of(listed)
+    (loaded.contracts.catalog(Gallery.new(pictures)), pictures, Holdings())
   }
 
-  io.with_stdout(
-    add => add(calendar.render(loaded.catalog, in_master, first, last, held))
-  ) catch e {
+  io.with_stdout(add => add(calendar.render(catalog, in_master, first, last, held))) catch e {
     report.problem("can't print the calendar: {e.unquoted()}")
   }
 }

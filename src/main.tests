@@ -1,4 +1,5 @@
 // These tests run the real main on a simulated machine, where it's 09:00 UTC on 1 March 2027.
+import codec
 import file_details
 import server/scenarios {
   CommandResult, becomes_true, check_concurrent, main_host, move_clock, power_loss, read_file,
@@ -1848,5 +1849,89 @@ test "a set-aside folder that can't be used doesn't stop copies that don't need 
     }
 
     expect run_sync().exit_code == 0 and shown("uk") == beach_set
+  })
+}
+
+fn write_rights(rows: [Str]) {
+  write_file("tables/rights.csv", "picture,markets,from,until\n{rows.join("\n")}\n")
+}
+
+test "a star covers masters that are added later, in the order of their products" with scenarios {
+  with_shop(() => {
+    write_rights(["*/beach/*.jpg,uk,2027-01-01,forever"])
+    expect run_sync().exit_code == 0 and shown("uk") == beach_set
+
+    write_file(
+      "tables/launches.csv",
+      "{launch_table}hat-2,uk,2027-03-01,top\nhat,uk,2027-03-01,top\nbag,uk,2027-03-01,top\n",
+    )
+    for path in ["hat-2/beach/top.jpg", "hat/beach/top.jpg", "bag/beach/top.png"] {
+      write_file("master/{path}", path)
+    }
+
+    expected = """
+      add uk/hat/top.jpg from hat/beach/top.jpg
+      add uk/hat-2/top.jpg from hat-2/beach/top.jpg
+
+      """
+    expect run_sync() == CommandResult { stdout: expected }
+  })
+}
+
+test "a star covers the history, so a set outlasts its masters" with scenarios {
+  with_shop(() => {
+    write_rights(["coat/beach/*.jpg,uk,2027-01-01,2027-03-10"])
+    _ = run_sync()
+    set_disk_fault(:stalled("master"))
+    process = start_command("sync {folders}")
+    wait(2m)
+    set_disk_fault(:ok)
+    expect process.wait_for_exit(1m) == 0 and process.stdout() == ""
+
+    remove_file("master/coat/beach/front.jpg")
+    expect run_sync() == CommandResult {} and shown("uk") == beach_set
+    expect rows_in(run_calendar("--markets markets").stdout).has((11, "beach -> no pictures"))
+    expect rows_in(run_calendar("").stdout).has((1, "launches with no pictures"))
+
+    skip_days(10)
+    expect run_sync().stdout.contains("coat/beach/front.jpg has expired") and shown("uk") == ""
+  })
+}
+
+// The release before `*` and exceptions saved these, having taken both for parts of names:
+//   coat/beach/front.jpg,uk -de,2027-01-01,2027-03-10
+//   coat/*/back.jpg,uk,2027-01-01,forever
+//   */beach/*.jpg,uk,2027-01-01,forever
+// The coat only needs a front, and the history has "old side" as coat/beach/side.jpg.
+const earlier_state: List<(Text, Text)> = [
+  (
+    "last-good-tables",
+    "6SwzFIOCILhj1nRYl3BpY3R1cmUsbWFya2V0cyxmcm9tLHVudGlsCmNvYXQvYmVhY2gvZnJvbnQuanBnLHVrIC1k"
+      + "ZSwyMDI3LTAxLTAxLDIwMjctMDMtMTAKY29hdC8qL2JhY2suanBnLHVrLDIwMjctMDEtMDEsZm9yZXZlcgoqL2Jl"
+      + "YWNoLyouanBnLHVrLDIwMjctMDEtMDEsZm9yZXZlcgpYNXByb2R1Y3QsbWFya2V0LGxhdW5jaCx2aWV3cwpjb2F0"
+      + "LHVrLDIwMjctMDEtMDEsZnJvbnQK4A==",
+  ),
+  (
+    "history",
+    "gpYaxNpiQy1kZUJ1a2KC+az8+lggBdxIuIzCgismda52/YJAC6JKdQMmyGtlimDSQRkIAhoIoQRlIlwvZKRFuEVi"
+      + "ZWFjaERzaWRlRGNvYXRDanBn",
+  ),
+]
+
+test "what an earlier release saved still means what it did" with scenarios {
+  with_shop(() => {
+    for (name, saved) in earlier_state {
+      write_file("markets/.seasons/{name}", codec.from_base64(saved) else panic("it's base64"))
+    }
+
+    write_file("markets/uk/coat/front.jpg", "beach front")
+    write_file("markets/uk/hero.jpg", "old side")
+    write_rights(["coat/*/back.jpg,uk,2027-01-01,forever"])
+    result = run_sync()
+    expect result.exit_code == 1
+    expect result.stdout == "remove uk/hero.jpg: coat/beach/side.jpg has no rights here today\n"
+
+    skip_days(10)
+    expect run_sync().stdout == "remove uk/coat/front.jpg: coat/beach/front.jpg has expired\n"
   })
 }

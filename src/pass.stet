@@ -9,7 +9,7 @@ import ./index { Index }
 import ./master
 import ./pictures { Picture }
 import ./report { Report }
-import ./rights { Product, is_launched, is_licensed, may_show }
+import ./rights { Catalog, Product, is_launched, is_licensed, may_show }
 import ./sets { PictureSet, is_from_shoot }
 import ./survey { Found }
 import ./tables { Tables }
@@ -18,6 +18,7 @@ pub type Pass {
   root: read io.Folder,
   master: Path,
   tables: read Tables,
+  catalog: Catalog,
   index: Index,
   markets: List<Text>,
   began: Moment,
@@ -31,15 +32,17 @@ pub fn Pass.new(
   masters: master.Survey,
   remembered: History,
 ) -> Pass {
-  claim every market in tables.catalog.markets() { result.markets.has(market) }
+  claim every market in tables.contracts.markets() { result.markets.has(market) }
   claim every market in remembered.markets { result.markets.has(market) }
 
+  index = Index.new(masters, remembered.pictures, tables.contracts)
   Pass {
     root,
     master: master_folder,
     tables,
-    index: Index.new(masters, remembered.pictures, tables.catalog),
-    markets: tables.catalog.markets().union(remembered.markets).keys().sorted(),
+    catalog: tables.contracts.catalog(index.gallery(masters)),
+    index,
+    markets: tables.contracts.markets().union(remembered.markets).keys().sorted(),
     began: Clock.now(),
   }
 }
@@ -118,13 +121,12 @@ fn Pass.clear_staging(self, market: Str, edit report: Report) {
 }
 
 fn Pass.objection(self, market: Str, file: Found) -> decisions.Objection? {
-  decisions.objection(file, @tables.catalog, @index, market, @day_in(market))
+  decisions.objection(file, @catalog, @index, market, @day_in(market))
 }
 
 spec fn Pass.is_forbidden(self, market: Str, file: Found) -> Bool {
-  not file.pictures.is_empty() and every picture in file.pictures {
-    not may_show(@tables.catalog, picture, market, @day_in(market))
-  }
+  not file.pictures.is_empty()
+    and every picture in file.pictures { not may_show(@catalog, picture, market, @day_in(market)) }
 }
 
 // Takes out every file that the market may not show.
@@ -355,7 +357,7 @@ pub fn Pass.withdraw_all(self, edit cache: Cache, edit report: Report) {
 pub fn Pass.restock_all(self, edit cache: Cache, edit report: Report) {
   // Nothing is put in that the hunt would take out.
   claim before changes.publish(_, target, _, pictures) {
-    every picture in pictures { may_show(@tables.catalog, picture, target, @day_in(target)) }
+    every picture in pictures { may_show(@catalog, picture, target, @day_in(target)) }
   }
 
   claim before changes.stage(_, _, _, _, _) { @is_history_saved }
@@ -364,7 +366,7 @@ pub fn Pass.restock_all(self, edit cache: Cache, edit report: Report) {
   claim before changes.stage(_, _, picture, _, expected) { @index.current.get(picture) == expected }
 
   for market in @markets {
-    for name, product in @tables.catalog.products {
+    for name, product in @catalog.products {
       @restock(market, product, edit cache, edit report) catch io.Error(e) {
         report.problem("can't update {market}/{name}: {e.unquoted()}")
       }
@@ -388,7 +390,7 @@ pub fn Pass.trim_all(self, edit cache: Cache, edit report: Report) {
   claim never uses files except [files.read, changes.remove, changes.set_aside]
 
   for market in @markets {
-    for name, product in @tables.catalog.products {
+    for name, product in @catalog.products {
       @trim(market, product, edit cache, edit report) catch e {
         report.problem("can't update {market}/{name}: {e.unquoted()}")
       }
@@ -457,7 +459,7 @@ pub fn Pass.preview(self, may_copy: Bool, edit cache: Cache, edit report: Report
   }
 
   for market in @markets {
-    for name, product in @tables.catalog.products {
+    for name, product in @catalog.products {
       @preview_restock(market, product, may_copy, edit cache, edit report) catch e {
         report.problem("can't update {market}/{name}: {e.unquoted()}")
       }

@@ -1,5 +1,6 @@
 // Whether a picture may be shown in a market on a day.
 import time { Date }
+import ./patterns { Pattern }
 import ./pictures { Picture }
 
 pub type Territory = everywhere | only(List<Text>)
@@ -8,6 +9,9 @@ pub type Territory = everywhere | only(List<Text>)
 pub data Term { territory: Territory, first_day: Date, last_day: Date? }
 
 // A row of the rights table.
+pub data Row { pattern: Pattern, term: Term }
+
+// What a row of rights gives to one of its pictures.
 pub data Grant { picture: Picture, term: Term }
 
 // The views that make up a complete set.
@@ -88,29 +92,4 @@ pub fn Catalog.refusal(self, picture: Picture, market: Str, day: Date) -> Refusa
 
   product = @products.get(picture.product) else return :unlicensed
   product.refusal(picture, market, day)
-}
-
-// Returns every market that either table names.
-pub fn Catalog.markets(self) -> Set<Text> {
-  claim every _, product in @products {
-    every market, _ in product.launches { result.has(market) }
-  }
-
-  claim every _, product in @products {
-    every grant in product.grants {
-      if grant.term.territory is :only(named) {
-        every market in named { result.has(market) }
-      }
-    }
-  }
-
-  var markets = Set<Text>()
-  for _, product in @products {
-    markets.extend(product.launches.keys())
-    for grant in product.grants {
-      if grant.term.territory is :only(named) { markets.extend(named) }
-    }
-  }
-
-  markets
 }

@@ -9,15 +9,24 @@ import time { Date }
 import tzdata
 import zone { Zone }
 import ./clocks { Clocks }
+import ./contracts { Contracts }
+import ./patterns { Pattern }
 import ./pictures { Picture, is_name }
-import ./rights { Catalog, Grant, Launch, Product, Term, Territory }
+import ./rights { Launch, Row, Term, Territory }
 
 // The text of each file.
-pub data Source { rights: Text, launches: Text, zones: Text? }
+pub data Source {
+  rights: Text,
+  launches: Text,
+  zones: Text?,
+  // This is false in tables that were saved when `*` in a picture was just part of a name. They
+  // mustn't become mistakes, or allow more than they did.
+  has_shorthand: Bool = false,
+}
 
 pub Source is Bytes { is_saved = true }
 
-pub data Tables { catalog: Catalog, clocks: Clocks, source: Source }
+pub data Tables { contracts: Contracts, clocks: Clocks, source: Source }
 
 pub data BadTable { message: Text }
 
@@ -88,10 +97,18 @@ fn term_in(row: csv.Reader) -> Term {
   Term { territory, first_day, last_day }
 }
 
-fn grant_in(row: csv.Reader) -> Grant {
+fn right_in(row: csv.Reader, has_shorthand: Bool) -> Row {
   picture = Picture.parse(cell(row, "picture"))
     else fail bad_cell(row, "picture", "PRODUCT/SHOOT/VIEW.EXTENSION")
-  Grant { picture, term: term_in(row) }
+  if not has_shorthand {
+    return Row { pattern: Pattern.exactly(picture), term: term_in(row) }
+  }
+
+  if Pattern.of(picture) is some(pattern) and pattern.shoot is not none {
+    return Row { pattern, term: term_in(row) }
+  }
+
+  fail bad_cell(row, "picture", "a path with * only for a whole product or view")
 }
 
 fn each_row(file: Str, text: Str, columns: [Str], handle: fn(csv.Reader) fails BadRow) {
@@ -114,26 +131,29 @@ fn each_row(file: Str, text: Str, columns: [Str], handle: fn(csv.Reader) fails B
   }
 }
 
-pub fn parse(rights: Str, launches: Str) -> Catalog {
-  var products = Map<Text, Product>()
-  each_row("rights.csv", rights, ["picture", "markets", "from", "until"], row => {
-    grant = grant_in(row)
-    name = grant.picture.product
-    products.get_or_insert(name, Product { name }).grants.push(grant)
-  })
-
-  each_row("launches.csv", launches, ["product", "market", "launch", "views"], row => {
+fn parse_launches(text: Str) -> Map<Text, Map<Text, Launch>> {
+  var by_product = Map<Text, Map<Text, Launch>>()
+  each_row("launches.csv", text, ["product", "market", "launch", "views"], row => {
     name = name_in(row, "product")
     market = market_in(row)
-    edit product = products.get_or_insert(name, Product { name })
-    if product.launches.has(market) {
+    edit launches = by_product.get_or_insert(name, Map())
+    if launches.has(market) {
       fail BadRow { message: "{name} already has a launch in {market}" }
     }
 
-    product.launches[market] = Launch { day: date_in(row, "launch"), views: words_in(row, "views") }
+    launches[market] = Launch { day: date_in(row, "launch"), views: words_in(row, "views") }
   })
 
-  Catalog { products }
+  by_product
+}
+
+fn parse(source: Source) -> Contracts {
+  var rights = List<Row>()
+  each_row("rights.csv", source.rights, ["picture", "markets", "from", "until"], row => {
+    rights.push(right_in(row, source.has_shorthand))
+  })
+
+  Contracts { rights, launches: parse_launches(source.launches) }
 }
 
 const max_wait_for_writer = 1m
@@ -164,7 +184,7 @@ fn parse_zones(source: Source) -> Map<Text, Zone> {
 
 pub fn of_source(take source: Source) -> Tables {
   Tables {
-    catalog: parse(source.rights, source.launches),
+    contracts: parse(source),
     clocks: Clocks { machine: zone.local(system.time_zone()), by_market: parse_zones(source) },
     source,
   }
@@ -175,5 +195,6 @@ pub fn load(folder: Path) -> Tables {
     rights: read_table("{folder}/rights.csv"),
     launches: read_table("{folder}/launches.csv"),
     zones: some(read_table("{folder}/zones.csv")) catch io.Error { reason: :missing, .. } { none },
+    has_shorthand: true,
   })
 }

@@ -1,10 +1,16 @@
+import ./patterns { Gallery }
+import ./rights { Catalog, Grant }
 import ./samples { coat, grant, march, open_term }
 
 const rights_header = "picture,markets,from,until\n"
 const launches_header = "product,market,launch,views\n"
 
+fn catalog_of(rights: Str, launches: Str) -> Catalog {
+  parse(Source { rights, launches, zones: none, has_shorthand: true }).catalog(Gallery.new(Set()))
+}
+
 fn complaint(rights_rows: Str, launch_rows: Str = "") -> Text {
-  _ = parse("{rights_header}{rights_rows}", "{launches_header}{launch_rows}") catch e {
+  _ = catalog_of("{rights_header}{rights_rows}", "{launches_header}{launch_rows}") catch e {
     return e.message
   }
 
@@ -16,7 +22,7 @@ test "tables are read as a spreadsheet saves them" {
     + "\"Ann, 2026\",2027-03-09,2027-03-02,uk, coat/beach/front.jpg\r\n"
     + ",,,,\r\n"
     + ",forever,2027-03-01,*,coat/beach/back.jpg\r\n"
-  catalog = parse(rights, "{launches_header}coat,uk,2027-03-05,front  back\n")
+  catalog = catalog_of(rights, "{launches_header}coat,uk,2027-03-05,front  back\n")
 
   back = Grant { ..grant("beach/back", 1, 1), term: open_term() }
   expect catalog.products.keys() == ["coat"]
@@ -45,13 +51,28 @@ test "a bad launch is refused with its line" {
 }
 
 test "an empty file isn't taken to mean that nothing has rights" {
-  expect parse("", launches_header) fails BadTable {
+  expect catalog_of("", launches_header) fails BadTable {
     message: "rights.csv has no column called picture",
   }
 }
 
 test "a row that's cut short never grants more than the whole row" {
   row = "coat/beach/front.jpg,uk,2027-03-01,2027-03-19"
-  catalog = parse("{rights_header}{row[..each(1..=row.size)]}", launches_header) catch _ { return }
+  catalog = catalog_of("{rights_header}{row[..each(1..=row.size)]}", launches_header) catch _ {
+    return
+  }
+
   expect catalog.products["coat"].grants[0].term.last_day == march(19)
+}
+
+test "in the rights, a star only stands for a whole product or view" {
+  expect complaint("{each("*/b/c.jpg", "a/b/*.jpg", "*/b/*.jpg")},uk,2027-03-01,forever")
+    == "no complaint"
+}
+
+test "any other star in a picture is a mistake" {
+  path = each("a/*/c.jpg", "a*/b/c.jpg", "a/b/c*.jpg", "a/b/*.*")
+  expect complaint("{path},uk,2027-03-01,forever")
+    == "rights.csv: line 2: picture should be a path with * only for a whole product or view, "
+      + "but it's \"{path}\""
 }

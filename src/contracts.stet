@@ -1,0 +1,53 @@
+// The tables' rows as contracts give them, and the catalog that they stand for when written out.
+import ./patterns { Gallery, Pattern }
+import ./pictures { Picture }
+import ./rights { Catalog, Grant, Launch, Product, Row }
+
+pub data Contracts {
+  rights: List<Row>,                       // in the table's order
+  launches: Map<Text, Map<Text, Launch>>,  // by product and then market
+}
+
+// A row without `*` names its picture even if there's no such file.
+fn pictures_for(pattern: Pattern, gallery: Gallery) -> List<Picture> {
+  if pattern.picture() is some(picture) { return [picture] }
+  gallery.candidates(pattern).filter(picture => pattern.matches(picture))
+}
+
+// Writes the rows out for the pictures that there are.
+pub fn Contracts.catalog(self, gallery: Gallery) -> Catalog {
+  var products = Map<Text, Product>()
+  for row in @rights {
+    for picture in pictures_for(row.pattern, gallery) {
+      name = picture.product
+      products.get_or_insert(name, Product { name }).grants.push(Grant { picture, term: row.term })
+    }
+  }
+
+  for name, launches in @launches {
+    products.get_or_insert(name, Product { name }).launches = launches
+  }
+
+  Catalog { products }
+}
+
+// Returns every market that the rights or the launches name.
+pub fn Contracts.markets(self) -> Set<Text> {
+  claim every _, launches in @launches {
+    every market, _ in launches { result.has(market) }
+  }
+
+  claim every row in @rights {
+    if row.term.territory is :only(named) {
+      every market in named { result.has(market) }
+    }
+  }
+
+  var markets = Set<Text>()
+  for _, launches in @launches { markets.extend(launches.keys()) }
+  for row in @rights {
+    if row.term.territory is :only(named) { markets.extend(named) }
+  }
+
+  markets
+}
