@@ -20,7 +20,8 @@ pub fn Contracts.catalog(self, gallery: Gallery) -> Catalog {
   for row in @rights {
     for picture in pictures_for(row.pattern, gallery) {
       name = picture.product
-      products.get_or_insert(name, Product { name }).grants.push(Grant { picture, term: row.term })
+      grant = Grant { picture, term: row.term, is_from_star: row.pattern.has_star() }
+      products.get_or_insert(name, Product { name }).grants.push(grant)
     }
   }
 

@@ -1935,3 +1935,29 @@ test "what an earlier release saved still means what it did" with scenarios {
     expect run_sync().stdout == "remove uk/coat/front.jpg: coat/beach/front.jpg has expired\n"
   })
 }
+
+test "a set is only reported for lacking a master that a row names in full" with scenarios {
+  with_shop(() => {
+    // The beach set loses both of its JPEGs, but its front has another file.
+    (named, is_reported) =
+      each(("back.jpg", true), ("back.gif", true), ("front.jpg", false), ("front.png", false))
+    write_file("master/coat/beach/front.png", "beach front as a PNG")
+    write_file(
+      "tables/rights.csv",
+      """
+        picture,markets,from,until
+        */beach/*.jpg,uk,2027-03-02,forever
+        */beach/*.png,uk,2027-03-02,forever
+        coat/beach/{named},uk,2027-03-02,forever
+        """,
+    )
+    expect run_sync() == CommandResult {}
+    for view in ["front", "back"] { remove_file("master/coat/beach/{view}.jpg") }
+    skip_days(1)
+
+    stderr =
+      "seasons: can't give uk/coat the beach set: there's no usable master for coat/beach/{named}\n"
+    expect run_command("{each("sync", "sync --dry-run")} {folders}")
+      == if is_reported { CommandResult { exit_code: 1, stderr } } else { CommandResult {} }
+  })
+}

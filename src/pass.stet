@@ -255,8 +255,7 @@ fn Pass.report_missing_masters(
   at_hand: Set<Picture>,
   edit report: Report,
 ) {
-  for set in sets.passed_over(product, at_hand, market, @day_in(market)) {
-    missing = set.pictures.filter(picture => not at_hand.has(picture))
+  for (set, missing) in sets.passed_over(product, at_hand, market, @day_in(market)) {
     paths = missing.map(picture => picture.master_path()).join(", ")
     report.problem("{cannot_give(market, set)}: there's no usable master for {paths}")
   }

@@ -12,7 +12,7 @@ pub data Term { territory: Territory, first_day: Date, last_day: Date? }
 pub data Row { pattern: Pattern, term: Term }
 
 // What a row of rights gives to one of its pictures.
-pub data Grant { picture: Picture, term: Term }
+pub data Grant { picture: Picture, term: Term, is_from_star: Bool = false }
 
 // The views that make up a complete set.
 pub type Views = List<Text> where it.size > 0

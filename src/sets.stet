@@ -203,22 +203,38 @@ pub proof fn same_choice(
     == usable_rows(product, other_at_hand, market, other_day)
 }
 
-// Returns the sets that would be preferred to the chosen one, if their pictures were at hand.
+// A `*` takes the pictures as they come, so only a row without one expects a master.
+fn is_expected(product: Product, picture: Picture) -> Bool {
+  product.grants.any(grant => grant.picture == picture and not grant.is_from_star)
+}
+
+// Returns the sets that would be preferred to the chosen one but lack expected masters, and those
+// masters.
 pub fn passed_over(
   product: Product,
   at_hand: Set<Picture>,
   market: Str,
   day: Date,
-) -> List<PictureSet> {
+) -> List<(PictureSet, List<Picture>)> {
   launch = product.launches.get(market) else return []
   if day < launch.day or product.grants.all(grant => at_hand.has(grant.picture)) { return [] }
 
   chosen = choose(product, at_hand, market, day)
   licensed = licensed_pictures(product, market, day)
-  var found = List<PictureSet>()
+  usable = usable_pictures(product, at_hand, market, day)
+  lost = licensed.filter(picture => not at_hand.has(picture) and is_expected(product, picture))
+  var found = List<(PictureSet, List<Picture>)>()
   for shoot in shoots(product) {
     if chosen?.shoot == shoot { break }
-    if complete_set(product, shoot, launch.views, licensed) is some(set) { found.push(set) }
+    set = complete_set(product, shoot, launch.views, licensed) else continue
+    missing = set.pictures
+      .filter(picture => not at_hand.has(picture))
+      .filter_map(picture => find_view(product, shoot, picture.view, lost))
+
+    // A view that has another file isn't what the set is waiting for.
+    if missing.any(picture => find_view(product, shoot, picture.view, usable) is none) {
+      found.push((set, missing))
+    }
   }
 
   found
