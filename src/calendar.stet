@@ -2,11 +2,11 @@
 import time { Date }
 import unicode
 import zone
+import ./causes { Causes }
 import ./forecast { Change, Forecast }
 import ./holdings { Holding, Holdings }
 import ./pictures { Picture }
 import ./rights { Catalog, Launch, Product }
-import ./sets
 
 data Entry { day: Date, market: Text, product: Text, details: List<Text> }
 
@@ -14,21 +14,6 @@ fn describe_change(change: Change, launch: Launch) -> Text {
   to = change.to?.shoot else "no pictures"
   if change.day == launch.day { return "launches with {to}" }
   "{change.from?.shoot else "no pictures"} -> {to}"
-}
-
-// Says what each shoot lacks, on a day when none is complete.
-fn explain_gap(product: Product, market: Str, launch: Launch, day: Date) -> Text {
-  if product.grants.is_empty() { return "it isn't in the rights table" }
-  reasons = sets.shoots(product).map(shoot => {
-    views = sets.missing_views(product, shoot, launch.views, market, day)
-    if views.is_empty() {
-      "{shoot} lacks master files"
-    } else {
-      "{shoot} lacks rights to {views.join(", ")}"
-    }
-  })
-
-  reasons.join("; ")
 }
 
 fn with_weekday(day: Date) -> Text { "{zone.format("%a", day.start_of_day())} {day}" }
@@ -78,6 +63,7 @@ fn forecast_with(
 // Covers the days from `first` to `last`. A gap that runs past `last` is shown to its real end.
 pub fn render(
   catalog: Catalog,
+  causes: Causes,
   in_master: Set<Picture>,
   first: Date,
   last: Date,
@@ -100,7 +86,7 @@ pub fn render(
       for gap in coming.gaps {
         details: List<Text> = [
           describe_length(gap.first_day, gap.end),
-          explain_gap(product, market, launch, gap.first_day),
+          causes.explain(product, market, launch, gap.first_day),
         ]
         gaps.push(Entry { day: gap.first_day, market, product: name, details })
       }

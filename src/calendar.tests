@@ -1,9 +1,16 @@
-import ./rights { Grant, Term }
+import ./contracts { Contracts }
+import ./patterns { Pattern }
+import ./rights { Grant, Row, Term }
 import ./samples { all_pictures, coat, grant, march, picture, term }
+import ./sets
 
 fn calendar_of(product: Product, in_master: Set<Picture>, first: Int, last: Int) -> Text {
+  rights =
+    product.grants.map(each => Row { pattern: Pattern.exactly(each.picture), term: each.term })
+  contracts = Contracts { rights, launches: Map() }
   render(
     Catalog { products: Map.of_pairs([("coat", product)]) },
+    Causes.new(contracts),
     in_master,
     march(first),
     march(last),

@@ -8,6 +8,7 @@ import sockets
 import time { Date }
 import ./cache { Cache }
 import ./calendar
+import ./causes { Causes }
 import ./changes
 import ./history { History }
 import ./holdings { Holdings }
@@ -150,7 +151,10 @@ fn show_calendar(options: CalendarOptions, edit report: Report) {
     (loaded.contracts.catalog(Gallery.new(pictures)), pictures, Holdings())
   }
 
-  io.with_stdout(add => add(calendar.render(catalog, in_master, first, last, held))) catch e {
+  causes = Causes.new(loaded.contracts)
+  io.with_stdout(
+    add => add(calendar.render(catalog, causes, in_master, first, last, held))
+  ) catch e {
     report.problem("can't print the calendar: {e.unquoted()}")
   }
 }

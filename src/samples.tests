@@ -1,7 +1,8 @@
 // Short ways to write the values that tests need.
 import time { Date }
+import ./patterns { Pattern }
 import ./pictures { Picture }
-import ./rights { Grant, Launch, Product, Term }
+import ./rights { Grant, Launch, Product, Row, Term }
 
 pub fn march(day: Int) -> Date { Date.of(2027, 3, day) else panic("March has that day") }
 
@@ -20,6 +21,10 @@ pub fn open_term() -> Term {
 // Rights in the UK to a picture of the coat, such as "beach/front", between two days of March.
 pub fn grant(name: Str, first: Int, last: Int) -> Grant {
   Grant { picture: picture("coat/{name}.jpg"), term: term(first, last) }
+}
+
+pub fn row(path: Str, first: Int, last: Int) -> Row {
+  Row { pattern: Pattern.of(picture(path)) else panic("that's a pattern"), term: term(first, last) }
 }
 
 // A product that launches in the UK in March, and needs a front and a back.

@@ -248,15 +248,3 @@ pub fn any_set_of(pictures: [Picture], product: Product, views: [Text]) -> Pictu
 
   none
 }
-
-// Returns the views that a shoot has no rights to.
-pub fn missing_views(
-  product: Product,
-  shoot: Str,
-  views: [Text],
-  market: Str,
-  day: Date,
-) -> List<Text> {
-  licensed = licensed_pictures(product, market, day)
-  views.filter(view => find_view(product, shoot, view, licensed) is none)
-}

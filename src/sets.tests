@@ -27,7 +27,6 @@ test "when one view expires, the whole set gives way to the next shoot" {
 test "two half sets don't make a whole one" {
   product = coat(1, [grant("beach/front", 1, 31), grant("studio/back", 1, 31)])
   expect shoots_on(product, 5) == ""
-  expect missing_views(product, "beach", ["front", "back"], "uk", march(5)) == ["back"]
 }
 
 test "a set leaves out views that weren't asked for, and has each of the others once" {
