@@ -3,9 +3,12 @@ import ./patterns { Gallery, Pattern }
 import ./pictures { Picture }
 import ./rights { Catalog, Grant, Launch, Product, Row }
 
+// By product and then market.
+pub type Launches = Map<Text, Map<Text, Launch>>
+
 pub data Contracts {
-  rights: List<Row>,                       // in the table's order
-  launches: Map<Text, Map<Text, Launch>>,  // by product and then market
+  rights: List<Row>,  // in the table's order
+  launches: Launches,
 }
 
 // A row without `*` names its picture even if there's no such file.

@@ -1961,3 +1961,30 @@ test "a set is only reported for lacking a master that a row names in full" with
       == if is_reported { CommandResult { exit_code: 1, stderr } } else { CommandResult {} }
   })
 }
+
+test "only the markets that remain in a row of rights are hunted" with scenarios {
+  with_shop(() => {
+    write_file("tables/regions.csv", "region,markets\neu,fr de\nnordic,se\n")
+    write_rights([
+      "*/beach/*.jpg,eu uk -de,2027-01-01,forever",
+      "*/studio/*.jpg,* -se,2027-01-01,forever",
+    ])
+    for folder in ["eu", "fr", "de", "se"] { write_file("markets/{folder}/hero", "beach front") }
+    expect run_sync().exit_code == 0 and shown("uk") == beach_set and shown("fr") == ""
+    for folder in ["eu", "de", "se"] { expect shown(folder) == "beach front" }
+
+    // The last good tables have the regions too.
+    write_file("tables/regions.csv", "")
+    write_file("markets/fr/hero", "beach front")
+    expect run_sync().exit_code == 1 and shown("fr") == "" and shown("eu") == "beach front"
+  })
+}
+
+test "a market that becomes a region doesn't keep its pictures for good" with scenarios {
+  with_shop(() => {
+    _ = run_sync()
+    write_file("tables/regions.csv", "region,markets\nuk,gb ni\n")
+    write_file("tables/launches.csv", launch_table.replace("uk", "gb"))
+    expect run_sync().exit_code == 0 and shown("gb") == beach_set and shown("uk") == ""
+  })
+}

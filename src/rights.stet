@@ -3,7 +3,14 @@ import time { Date }
 import ./patterns { Pattern }
 import ./pictures { Picture }
 
-pub type Territory = everywhere | only(List<Text>)
+pub type Territory = all_but(List<Text>) | only(List<Text>)
+
+pub fn Territory.includes(self, market: Str) -> Bool {
+  match self {
+    :all_but(markets) => not markets.has(market)
+    :only(markets) => markets.has(market)
+  }
+}
 
 // Where and when a row applies. Both days are included, and a term with no last day never ends.
 pub data Term { territory: Territory, first_day: Date, last_day: Date? }
@@ -42,6 +49,7 @@ pub spec fn is_licensed(product: Product, picture: Picture, market: Str, day: Da
 
 pub spec fn is_in_force(term: Term, market: Str, day: Date) -> Bool {
   (if term.territory is :only(markets) { markets.has(market) } else { true })
+    and (if term.territory is :all_but(markets) { not markets.has(market) } else { true })
     and term.first_day <= day
     and (if term.last_day is some(last) { day <= last } else { true })
 }
@@ -50,12 +58,7 @@ pub spec fn is_launched(product: Product, market: Str, day: Date) -> Bool {
   product.launches.get(market) is some(launch) and launch.day <= day
 }
 
-pub fn Term.includes(self, market: Str) -> Bool {
-  match @territory {
-    :everywhere => true
-    :only(markets) => markets.has(market)
-  }
-}
+pub fn Term.includes(self, market: Str) -> Bool { @territory.includes(market) }
 
 fn Term.has_ended(self, day: Date) -> Bool { @last_day is some(last) and last < day }
 

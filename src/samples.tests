@@ -15,7 +15,7 @@ pub fn term(first: Int, last: Int) -> Term {
 
 // Everywhere, from 1 March on.
 pub fn open_term() -> Term {
-  Term { territory: :everywhere, first_day: march(1), last_day: none }
+  Term { territory: :all_but([]), first_day: march(1), last_day: none }
 }
 
 // Rights in the UK to a picture of the coat, such as "beach/front", between two days of March.

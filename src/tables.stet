@@ -2,6 +2,7 @@
 // take down pictures that still have rights.
 import bytes { Bytes }
 import csv
+import file_details
 import io
 import system
 import tasks
@@ -9,9 +10,10 @@ import time { Date }
 import tzdata
 import zone { Zone }
 import ./clocks { Clocks }
-import ./contracts { Contracts }
+import ./contracts { Contracts, Launches }
 import ./patterns { Pattern }
 import ./pictures { Picture, is_name }
+import ./regions { Regions }
 import ./rights { Launch, Row, Term, Territory }
 
 // The text of each file.
@@ -19,8 +21,9 @@ pub data Source {
   rights: Text,
   launches: Text,
   zones: Text?,
-  // This is false in tables that were saved when `*` in a picture was just part of a name. They
-  // mustn't become mistakes, or allow more than they did.
+  regions: Text? = none,
+  // This is false in tables that were saved when `*` in a picture and `-` before a market were just
+  // parts of names. They mustn't become mistakes, or allow more than they did.
   has_shorthand: Bool = false,
 }
 
@@ -55,16 +58,23 @@ fn is_word(text: Str) -> Bool {
   is_name(text) and not [" ", ",", ";", "*"].any(mark => text.contains(mark))
 }
 
-fn market_in(row: csv.Reader) -> Text {
+fn market_in(row: csv.Reader, regions: Regions) -> Text {
   market = cell(row, "market")
   if not is_word(market) { fail bad_cell(row, "market", "one market's name") }
+  if regions.members.has(market) { fail bad_cell(row, "market", "a market and not a region") }
   market
+}
+
+const different_words = "different names with spaces between them"
+
+fn are_different_words(words: [Text]) -> Bool {
+  words.all(word => is_word(word)) and Set.of(words).size == words.size
 }
 
 fn words_in(row: csv.Reader, column: Str) -> List<Text> {
   words: List<Text> = cell(row, column).words().map(word => copy word)
-  if words.is_empty() or not words.all(word => is_word(word)) or Set.of(words).size < words.size {
-    fail bad_cell(row, column, "different names with spaces between them")
+  if words.is_empty() or not are_different_words(words) {
+    fail bad_cell(row, column, different_words)
   }
 
   words
@@ -81,13 +91,49 @@ fn last_day_in(row: csv.Reader) -> Date? {
   Date.parse(text) else fail bad_cell(row, "until", "a date such as 2027-03-31, or forever")
 }
 
-fn term_in(row: csv.Reader) -> Term {
-  territory: Territory = if cell(row, "markets") == "*" {
-    :everywhere
-  } else {
-    :only(words_in(row, "markets"))
+// What the rows of rights may say.
+data Vocabulary {
+  has_shorthand: Bool,
+  regions: read Regions,
+  defined: Set<Text>,  // the regions, their markets and the launches' markets
+}
+
+// A misspelled name is harmless where it grants rights, but not where it takes them away.
+fn Vocabulary.check_defined(self, names: [Text]) {
+  if names.first_where(name => not @defined.has(name)) is some(name) {
+    fail BadRow { message: "{name} isn't a region, or a market in launches.csv or regions.csv" }
+  }
+}
+
+fn is_exception(word: Str) -> Bool { word.starts_with("-") }
+
+fn territory_in(row: csv.Reader, vocabulary: Vocabulary) -> Territory {
+  var named = List<Text>(), excepted = List<Text>()
+  for word in cell(row, "markets").words() {
+    if vocabulary.has_shorthand and is_exception(word) {
+      excepted.push(word[1..])
+    } else {
+      named.push(word)
+    }
   }
 
+  if named.is_empty() and not excepted.is_empty() {
+    fail bad_cell(row, "markets", "more than exceptions, as in * -de")
+  }
+
+  is_everywhere = named is ["*"]
+  if named.is_empty()
+      or not (is_everywhere or are_different_words(named))
+      or not are_different_words(excepted) {
+    fail bad_cell(row, "markets", different_words)
+  }
+
+  vocabulary.check_defined(excepted)
+  vocabulary.regions.territory(if is_everywhere { none } else { named }, excepted)
+}
+
+fn term_in(row: csv.Reader, vocabulary: Vocabulary) -> Term {
+  territory = territory_in(row, vocabulary)
   first_day = date_in(row, "from")
   last_day = last_day_in(row)
   if last_day is some(last) and last < first_day {
@@ -97,15 +143,15 @@ fn term_in(row: csv.Reader) -> Term {
   Term { territory, first_day, last_day }
 }
 
-fn right_in(row: csv.Reader, has_shorthand: Bool) -> Row {
+fn right_in(row: csv.Reader, vocabulary: Vocabulary) -> Row {
   picture = Picture.parse(cell(row, "picture"))
     else fail bad_cell(row, "picture", "PRODUCT/SHOOT/VIEW.EXTENSION")
-  if not has_shorthand {
-    return Row { pattern: Pattern.exactly(picture), term: term_in(row) }
+  if not vocabulary.has_shorthand {
+    return Row { pattern: Pattern.exactly(picture), term: term_in(row, vocabulary) }
   }
 
   if Pattern.of(picture) is some(pattern) and pattern.shoot is not none {
-    return Row { pattern, term: term_in(row) }
+    return Row { pattern, term: term_in(row, vocabulary) }
   }
 
   fail bad_cell(row, "picture", "a path with * only for a whole product or view")
@@ -131,11 +177,40 @@ fn each_row(file: Str, text: Str, columns: [Str], handle: fn(csv.Reader) fails B
   }
 }
 
-fn parse_launches(text: Str) -> Map<Text, Map<Text, Launch>> {
-  var by_product = Map<Text, Map<Text, Launch>>()
+fn parse_regions(source: Source) -> Regions {
+  text = source.regions else return Regions {}
+  var members = Map<Text, List<Text>>(), held = Set<Text>()
+  each_row("regions.csv", text, ["region", "markets"], row => {
+    region = cell(row, "region")
+    if not is_word(region) or is_exception(region) { fail bad_cell(row, "region", "one name") }
+    if members.has(region) { fail BadRow { message: "{region} is already a region" } }
+    markets = words_in(row, "markets")
+    if markets.any(name => is_exception(name)) {
+      fail bad_cell(row, "markets", "names without exceptions")
+    }
+
+    held.extend(markets)
+    inner: Text? = if held.has(region) {
+      region
+    } else {
+      markets.first_where(name => members.has(name))
+    }
+
+    if inner is some(name) {
+      fail BadRow { message: "{name} is a region, so a region can't hold it" }
+    }
+
+    members[region] = markets
+  })
+
+  Regions { members }
+}
+
+fn parse_launches(text: Str, regions: Regions) -> Launches {
+  var by_product = Launches()
   each_row("launches.csv", text, ["product", "market", "launch", "views"], row => {
     name = name_in(row, "product")
-    market = market_in(row)
+    market = market_in(row, regions)
     edit launches = by_product.get_or_insert(name, Map())
     if launches.has(market) {
       fail BadRow { message: "{name} already has a launch in {market}" }
@@ -147,13 +222,27 @@ fn parse_launches(text: Str) -> Map<Text, Map<Text, Launch>> {
   by_product
 }
 
-fn parse(source: Source) -> Contracts {
+fn defined_names(regions: Regions, launches: Launches) -> Set<Text> {
+  var names = Set.of(regions.members.keys())
+  for _, markets in regions.members { names.extend(markets) }
+  for _, by_market in launches { names.extend(by_market.keys()) }
+  names
+}
+
+fn parse(source: Source, regions: Regions) -> Contracts {
+  launches = parse_launches(source.launches, regions)
+  vocabulary = Vocabulary {
+    has_shorthand: source.has_shorthand,
+    regions,
+    defined: defined_names(regions, launches),
+  }
+
   var rights = List<Row>()
   each_row("rights.csv", source.rights, ["picture", "markets", "from", "until"], row => {
-    rights.push(right_in(row, source.has_shorthand))
+    rights.push(right_in(row, vocabulary))
   })
 
-  Contracts { rights, launches: parse_launches(source.launches) }
+  Contracts { rights, launches }
 }
 
 const max_wait_for_writer = 1m
@@ -169,11 +258,17 @@ fn read_table(path: Path) -> Text {
   io.read_text(path)
 }
 
-fn parse_zones(source: Source) -> Map<Text, Zone> {
+// A link to a table that has gone mustn't pass for having no such table.
+fn read_optional_table(path: Path) -> Text? {
+  if file_details.metadata(path, follow: false) is none { return none }
+  read_table(path)
+}
+
+fn parse_zones(source: Source, regions: Regions) -> Map<Text, Zone> {
   var zones = Map<Text, Zone>()
   text = source.zones else return zones
   each_row("zones.csv", text, ["market", "zone"], row => {
-    market = market_in(row)
+    market = market_in(row, regions)
     if zones.has(market) { fail BadRow { message: "{market} already has a zone" } }
     zones[market] =
       tzdata.load(cell(row, "zone")) else fail bad_cell(row, "zone", "a name such as Asia/Tokyo")
@@ -183,9 +278,13 @@ fn parse_zones(source: Source) -> Map<Text, Zone> {
 }
 
 pub fn of_source(take source: Source) -> Tables {
+  regions = parse_regions(source)
   Tables {
-    contracts: parse(source),
-    clocks: Clocks { machine: zone.local(system.time_zone()), by_market: parse_zones(source) },
+    contracts: parse(source, regions),
+    clocks: Clocks {
+      machine: zone.local(system.time_zone()),
+      by_market: parse_zones(source, regions),
+    },
     source,
   }
 }
@@ -195,6 +294,7 @@ pub fn load(folder: Path) -> Tables {
     rights: read_table("{folder}/rights.csv"),
     launches: read_table("{folder}/launches.csv"),
     zones: some(read_table("{folder}/zones.csv")) catch io.Error { reason: :missing, .. } { none },
+    regions: read_optional_table("{folder}/regions.csv"),
     has_shorthand: true,
   })
 }

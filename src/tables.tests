@@ -6,7 +6,8 @@ const rights_header = "picture,markets,from,until\n"
 const launches_header = "product,market,launch,views\n"
 
 fn catalog_of(rights: Str, launches: Str) -> Catalog {
-  parse(Source { rights, launches, zones: none, has_shorthand: true }).catalog(Gallery.new(Set()))
+  parse(Source { rights, launches, zones: none, has_shorthand: true }, Regions {})
+    .catalog(Gallery.new(Set()))
 }
 
 fn complaint(rights_rows: Str, launch_rows: Str = "") -> Text {
@@ -37,7 +38,8 @@ test "a bad row of rights is refused with its line" {
   expect complaint("a/b/c.jpg,uk,2027-03-02,2027-03-01").contains("end before they begin")
   expect complaint("a/b/c.jpg,uk,2027-03-01").starts_with("rights.csv: ")
 
-  markets = each("", "uk;jp", "* -jp", "..", "a/b")
+  markets =
+    each("", "uk;jp", "* jp", "-uk", "uk -", "uk -*", "* *", "uk uk", "* -uk -uk", "..", "a/b")
   expect complaint("a/b/c.jpg,{markets},2027-03-01,forever").contains("markets should be")
 }
 
@@ -75,4 +77,61 @@ test "any other star in a picture is a mistake" {
   expect complaint("{path},uk,2027-03-01,forever")
     == "rights.csv: line 2: picture should be a path with * only for a whole product or view, "
       + "but it's \"{path}\""
+}
+
+// The coat launches in fr and us, and `markets` is the cell of its one right.
+fn with_regions(markets: Str, regions: Str = "eu,fr de it\nalps,de ch") -> Source {
+  Source {
+    rights: "{rights_header}coat/beach/front.jpg,{markets},2027-03-01,forever",
+    launches: "{launches_header}coat,fr,2027-03-01,front\ncoat,us,2027-03-01,front",
+    zones: "market,zone\njp,Asia/Tokyo",
+    regions: "region,markets\n{regions}",
+    has_shorthand: true,
+  }
+}
+
+fn territory_of(markets: Str) -> Territory {
+  source = with_regions(markets)
+  parse(source, parse_regions(source)).rights[0].term.territory
+}
+
+fn mistake_in(source: Source) -> Text {
+  {
+    regions = parse_regions(source)
+    _ = (parse(source, regions), parse_zones(source, regions))
+  } catch e {
+    return e.message
+  }
+
+  "no complaint"
+}
+
+test "an exception wins wherever it stands" {
+  expect territory_of(each("eu uk -de", "-de eu uk", "eu -de de uk", "eu uk -alps"))
+    == :only(["fr", "it", "uk"])
+  expect territory_of(each("* -alps -us", "-alps * -us")) == :all_but(["de", "ch", "us"])
+  expect territory_of("fr -eu") == :only([])
+}
+
+test "an excepted name has to be in the regions or the launches" {
+  name = each("US", "uk", "jp", "-us")
+  expect mistake_in(with_regions("uk -{name}"))
+    == "rights.csv: line 2: {name} isn't a region, or a market in launches.csv or regions.csv"
+}
+
+test "a bad region is refused with its line" {
+  (regions, message) = each(
+    ("eu,fr\neu,de", "regions.csv: line 3: eu is already a region"),
+    ("eu,fr\nall,us eu", "regions.csv: line 3: eu is a region"),
+    ("all,us eu\neu,fr", "regions.csv: line 3: eu is a region"),
+    ("eu,fr eu", "regions.csv: line 2: eu is a region"),
+    ("eu,fr -de", "regions.csv: line 2: markets should be"),
+    ("eu,*", "regions.csv: line 2: markets should be"),
+    ("eu,", "regions.csv: line 2: markets should be"),
+    ("-eu,fr", "regions.csv: line 2: region should be"),
+    ("*,fr", "regions.csv: line 2: region should be"),
+    ("us,ny", "launches.csv: line 3: market should be a market and not a region"),
+    ("jp,tokyo", "zones.csv: line 2: market should be a market and not a region"),
+  )
+  expect mistake_in(with_regions("fr", regions)).starts_with(message)
 }
