@@ -1,13 +1,14 @@
 // The tables' rows as contracts give them, and the catalog that they stand for when written out.
 import ./patterns { Gallery, Pattern }
 import ./pictures { Picture }
-import ./rights { Catalog, Grant, Launch, Product, Row }
+import ./rights { Bans, Catalog, Grant, Launch, Product, Row }
 
 // By product and then market.
 pub type Launches = Map<Text, Map<Text, Launch>>
 
 pub data Contracts {
   rights: List<Row>,  // in the table's order
+  bans: List<Row> = [],
   launches: Launches,
 }
 
@@ -15,6 +16,24 @@ pub data Contracts {
 fn pictures_for(pattern: Pattern, gallery: Gallery) -> List<Picture> {
   if pattern.picture() is some(picture) { return [picture] }
   gallery.candidates(pattern).filter(picture => pattern.matches(picture))
+}
+
+fn file_by_product(rows: [Row]) -> Bans {
+  var bans = Bans {}
+  for ban in rows {
+    if ban.pattern.product is some(name) {
+      bans.by_product.get_or_insert(name, []).push(ban)
+    } else {
+      bans.on_every_product.push(ban)
+    }
+  }
+
+  bans
+}
+
+// Each of a product's bans adds days for the calendar to look at, so other shoots' are left out.
+fn bans_on(product: Product, bans: [Row]) -> List<Row> {
+  bans.filter(ban => product.grants.any(grant => ban.pattern.has_view_of(grant.picture)))
 }
 
 // Writes the rows out for the pictures that there are.
@@ -32,7 +51,13 @@ pub fn Contracts.catalog(self, gallery: Gallery) -> Catalog {
     products.get_or_insert(name, Product { name }).launches = launches
   }
 
-  Catalog { products }
+  bans = file_by_product(@bans)
+  for name, edit product in products {
+    product.bans =
+      bans_on(product, bans.by_product.get(name) else []) + bans_on(product, bans.on_every_product)
+  }
+
+  Catalog { products, bans }
 }
 
 // Returns every market that the rights or the launches name.

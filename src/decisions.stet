@@ -36,7 +36,9 @@ pub fn objection(
   var found: Objection? = none
   for picture in file.pictures {
     refusal = catalog.refusal(picture, market, day) else return none
-    found = :refused(picture, refusal)
+    if refusal is :banned or found is not some(:refused(_, :banned)) {
+      found = :refused(picture, refusal)
+    }
   }
 
   found

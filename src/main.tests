@@ -189,10 +189,11 @@ test "a product launches, changes to its substitute set, and runs out of picture
 
 type Obstacle = missing_master | empty_master | unreadable_master | full_disk
 
-test "an expired picture is removed though its replacement can't be copied" with scenarios {
+test "an expired or banned picture is removed though its replacement can't be copied"
+    with scenarios {
   with_shop(() => {
     _ = run_sync()
-    skip_days(10)
+    if each(true, false) { skip_days(10) } else { write_bans([front_ban]) }
     match each(Obstacle.all) {
       :missing_master => remove_file("master/coat/studio/back.png")
       :empty_master => write_file("master/coat/studio/back.png", "")
@@ -1423,7 +1424,12 @@ test "a converted view that's left over is set aside before the new set appears"
   })
 }
 
-type Turnover = view_expires | other_view_expires | preferred_set_arrives | view_is_retouched
+type Turnover =
+  | view_expires
+  | view_is_banned
+  | other_view_expires
+  | preferred_set_arrives
+  | view_is_retouched
 
 // Puts the beach set up with a converted front, and then gives that front a reason to go.
 fn Turnover.prepare(self) {
@@ -1433,6 +1439,7 @@ fn Turnover.prepare(self) {
   rows = rights_table.lines()
   match self {
     :view_expires => skip_days(10)
+    :view_is_banned => write_bans([front_ban])
     :other_view_expires =>
       write_file("tables/rights.csv", rights_table.replace("forever", "2027-02-01"))
     :preferred_set_arrives =>
@@ -1986,5 +1993,110 @@ test "a market that becomes a region doesn't keep its pictures for good" with sc
     write_file("tables/regions.csv", "region,markets\nuk,gb ni\n")
     write_file("tables/launches.csv", launch_table.replace("uk", "gb"))
     expect run_sync().exit_code == 0 and shown("gb") == beach_set and shown("uk") == ""
+  })
+}
+
+fn write_bans(rows: [Str]) {
+  write_file("tables/bans.csv", "picture,markets,from,until\n{rows.join("\n")}\n")
+}
+
+const front_ban = "coat/beach/front.jpg,uk,2027-03-01,2027-03-02"
+
+test "a ban covers every extension, on both of its days, and then the rights apply again"
+    with scenarios {
+  with_shop(() => {
+    write_file("master/coat/beach/front.png", "beach front as a PNG")
+    write_file("tables/rights.csv", "{rights_table}coat/beach/front.png,uk,2027-01-01,forever\n")
+    write_bans([
+      "coat/beach/front.jpg,uk,2027-03-02,2027-03-03",
+      "*/*/*.jpg,* -uk,2027-01-01,forever",
+    ])
+    for set in [beach_set, studio_set, studio_set, beach_set, beach_set] {
+      expect run_sync().exit_code == 0 and shown("uk") == set and shown("jp") == ""
+      skip_days(1)
+    }
+  })
+}
+
+test "a ban is the reason, whatever else is wrong with the picture" with scenarios {
+  with_shop(() => {
+    (path, market) = each(
+      ("coat/beach/front.jpg", "uk"),   // expired
+      ("coat/beach/front.jpg", "jp"),   // no rights there
+      ("coat/studio/front.jpg", "jp"),  // not launched
+      ("coat/city/front.png", "uk"),    // no row
+      ("hat/beach/front.jpg", "uk"),    // no such product
+    )
+    write_file("tables/rights.csv", rights_table.replace("2027-03-10", "2027-02-28"))
+    write_bans(["{each("*", path.cut('/').0)}/*/front.jpg,*,2027-01-01,forever"])
+    for name in ["bag/city/top.jpg", path, "vest/city/top.jpg"] {
+      write_file("master/{name}", "photo")
+    }
+
+    write_file("markets/{market}/hero", "photo")
+    expect run_sync().stdout.lines()[0] == "remove {market}/hero: {path} is banned here"
+  })
+}
+
+test "a banned photograph stays under another name that may be shown, but leaves its set"
+    with scenarios {
+  with_shop(() => {
+    launch_hat()
+    write_file("master/hat/beach/front.jpg", "beach front")
+    write_file("markets/uk/ads/hero", "beach front")
+    _ = run_sync()
+    write_bans([front_ban])
+    expect run_sync().exit_code == 0 and shown("uk/coat") == studio_set
+    expect shown("uk/hat") == "beach front" and shown("uk/ads") == "beach front"
+  })
+}
+
+type Unreadable = locked | folder | broken_link | empty
+
+test "a new table that's there but can't be read is bad, and the last good bans hold"
+    with scenarios {
+  with_shop(() => {
+    write_file("tables/regions.csv", "region,markets\n")
+    write_bans([front_ban])
+    _ = run_sync()
+
+    name = each("bans.csv", "regions.csv")
+    match each(Unreadable.all) {
+      :locked => set_mode("tables/{name}", 0)
+      :empty => write_file("tables/{name}", "")
+      :folder => {
+        remove_file("tables/{name}")
+        write_file("tables/{name}/notes", "notes")
+      }
+      :broken_link => {
+        remove_file("tables/{name}")
+        main_host().run_function(() => {
+          file_details.make_symlink("gone.csv", "tables/{name}") catch e { panic("{e}") }
+        })
+      }
+    }
+
+    write_file("markets/uk/hero", "beach front")
+    result = run_sync()
+    expect result.exit_code == 1 and result.stderr.contains(name) and shown("uk") == studio_set
+    expect run_calendar("").exit_code == 2
+  })
+}
+
+test "watch acts on new bans and regions, and on the end of a ban" with scenarios {
+  with_shop(() => {
+    write_file("tables/regions.csv", "region,markets\nisles,uk\n")
+    process = start_command("watch {folders}")
+    wait(10s)
+    write_bans([front_ban.replace("uk", "isles")])
+    expect becomes_true(10s, () => shown("uk") == studio_set)
+    match each(0..3) {
+      0 => write_file("tables/regions.csv", "region,markets\nisles,jp\n")
+      1 => remove_file("tables/bans.csv")
+      else => skip_days(2)
+    }
+
+    expect becomes_true(2m, () => shown("uk") == beach_set)
+    process.signal(:kill)
   })
 }

@@ -15,7 +15,7 @@ pub fn Territory.includes(self, market: Str) -> Bool {
 // Where and when a row applies. Both days are included, and a term with no last day never ends.
 pub data Term { territory: Territory, first_day: Date, last_day: Date? }
 
-// A row of the rights table.
+// A row of the rights or the bans.
 pub data Row { pattern: Pattern, term: Term }
 
 // What a row of rights gives to one of its pictures.
@@ -29,20 +29,31 @@ pub data Launch { day: Date, views: Views }
 pub data Product {
   name: Text,
   grants: List<Grant> = [],             // in the table's order, which is the order of preference
+  bans: List<Row> = [],                 // those that cover a picture of its grants
   launches: Map<Text, Launch> = Map(),  // by market
 }
 
-pub data Catalog { products: Map<Text, Product> = Map() }
+pub data Bans { by_product: Map<Text, List<Row>> = Map(), on_every_product: List<Row> = [] }
+
+pub data Catalog { products: Map<Text, Product> = Map(), bans: Bans = Bans {} }
   where every name, product in products { product.name == name }
 
 pub table Refusal | wording: Str {
+  banned          | "is banned here"
   expired         | "has expired"
   unlicensed      | "has no rights here today"
   not_launched    | "hasn't launched here"
 }
 
+pub spec fn is_banned(bans: [Row], picture: Picture, market: Str, day: Date) -> Bool {
+  any ban in bans {
+    ban.pattern.has_view_of(picture) and is_in_force(ban.term, market, day)
+  }
+}
+
+// It has rights, and no ban outranks them.
 pub spec fn is_licensed(product: Product, picture: Picture, market: Str, day: Date) -> Bool {
-  any grant in product.grants {
+  not is_banned(product.bans, picture, market, day) and any grant in product.grants {
     grant.picture == picture and is_in_force(grant.term, market, day)
   }
 }
@@ -68,11 +79,38 @@ pub fn Term.covers(self, market: Str, day: Date) -> Bool {
   @first_day <= day and not @has_ended(day) and @includes(market)
 }
 
+fn Product.has_ban(self, picture: Picture, market: Str, day: Date) -> Bool {
+  claim result == is_banned(@bans, picture, market, day)
+
+  @bans.any(ban => ban.term.covers(market, day) and ban.pattern.has_view_of(picture))
+}
+
+pub spec fn is_effective(product: Product, grant: Grant, market: Str, day: Date) -> Bool {
+  is_in_force(grant.term, market, day) and not is_banned(product.bans, grant.picture, market, day)
+}
+
+pub fn Product.can_use(self, grant: Grant, market: Str, day: Date) -> Bool {
+  claim result == is_effective(self, grant, market, day)
+
+  grant.term.covers(market, day) and not @has_ban(grant.picture, market, day)
+}
+
+// This is for explanations, which have to know of a ban even on a view with no rights or no file.
+pub fn Bans.cover(self, product: Str, shoot: Str, view: Str, market: Str, day: Date) -> Bool {
+  lists: [[Row]; 2] = [@by_product.get(product) else [], @on_every_product]
+  lists.any(
+    bans => bans.any(
+      ban => ban.term.covers(market, day) and ban.pattern.has_view(product, shoot, view)
+    )
+  )
+}
+
 // Returns why the picture may not be shown, or none if it may.
 pub fn Product.refusal(self, picture: Picture, market: Str, day: Date) -> Refusal? {
   claim (result is none)
     == (is_licensed(self, picture, market, day) and is_launched(self, market, day))
 
+  if @has_ban(picture, market, day) { return :banned }
   if @grants.any(grant => grant.picture == picture and grant.term.covers(market, day)) {
     if @launches.get(market) is some(launch) and launch.day <= day { return none }
     return :not_launched
@@ -93,6 +131,17 @@ pub spec fn may_show(catalog: Catalog, picture: Picture, market: Str, day: Date)
 pub fn Catalog.refusal(self, picture: Picture, market: Str, day: Date) -> Refusal? {
   claim (result is none) == may_show(self, picture, market, day)
 
-  product = @products.get(picture.product) else return :unlicensed
-  product.refusal(picture, market, day)
+  refusal: Refusal = if @products.get(picture.product) is some(product) {
+    try product.refusal(picture, market, day)
+  } else {
+    :unlicensed
+  }
+
+  // A product doesn't know of the bans on a picture that has no grant.
+  if refusal is :unlicensed
+      and @bans.cover(picture.product, picture.shoot, picture.view, market, day) {
+    return :banned
+  }
+
+  refusal
 }

@@ -1,7 +1,7 @@
 // Chooses a product's set of views. Runs, dry runs and the calendar all ask `choose`.
 import time { Date }
 import ./pictures { Picture }
-import ./rights { Grant, Product, is_in_force, is_launched, is_licensed }
+import ./rights { Grant, Product, is_effective, is_launched, is_licensed }
 
 // Only this module can make one.
 pub type PictureSet {
@@ -39,7 +39,7 @@ pub spec fn can_supply(
     and every view in launch.views {
       any grant in product.grants {
         is_view(grant.picture, product, shoot, view)
-          and is_in_force(grant.term, market, day)
+          and is_effective(product, grant, market, day)
           and at_hand.has(grant.picture)
       }
     }
@@ -76,10 +76,10 @@ pub fn shoots(product: Product) -> List<Text> {
 fn licensed_pictures(product: Product, market: Str, day: Date) -> List<Picture> {
   claim every picture in result { is_licensed(product, picture, market, day) }
   claim every grant in product.grants {
-    if is_in_force(grant.term, market, day) { result.has(grant.picture) }
+    if is_effective(product, grant, market, day) { result.has(grant.picture) }
   }
 
-  product.grants.filter_map(grant => if grant.term.covers(market, day) {
+  product.grants.filter_map(grant => if product.can_use(grant, market, day) {
     some(grant.picture)
   } else {
     none
@@ -88,7 +88,7 @@ fn licensed_pictures(product: Product, market: Str, day: Date) -> List<Picture> 
 
 spec fn usable_rows(product: Product, at_hand: Set<Picture>, market: Str, day: Date) -> [Grant] {
   product.grants.filter(
-    grant => is_in_force(grant.term, market, day) and at_hand.has(grant.picture)
+    grant => is_effective(product, grant, market, day) and at_hand.has(grant.picture)
   )
 }
 
@@ -101,7 +101,7 @@ fn usable_pictures(
   claim result == usable_rows(product, at_hand, market, day).map(grant => grant.picture)
 
   product.grants
-    .filter(grant => grant.term.covers(market, day) and at_hand.has(grant.picture))
+    .filter(grant => product.can_use(grant, market, day) and at_hand.has(grant.picture))
     .map(grant => grant.picture)
 }
 
@@ -180,9 +180,9 @@ pub fn choose(product: Product, at_hand: Set<Picture>, market: Str, day: Date) -
   first_complete_set(product, launch.views, usable_pictures(product, at_hand, market, day))
 }
 
-// After the launch, the choice depends only on which rows are in force and at hand. So it stays the
-// same between the days when rights begin or end, and it's the same for everyone who has those
-// pictures.
+// After the launch, the choice depends only on which rows are in effect and at hand. So it stays
+// the same between the days when rights or bans begin or end, and it's the same for everyone who
+// has those pictures.
 pub proof fn same_choice(
   product: Product,
   market: Str,
@@ -193,7 +193,7 @@ pub proof fn same_choice(
 ) {
   require is_launched(product, market, day) == is_launched(product, market, other_day)
   require every grant in product.grants {
-    is_in_force(grant.term, market, day) == is_in_force(grant.term, market, other_day)
+    is_effective(product, grant, market, day) == is_effective(product, grant, market, other_day)
       and at_hand.has(grant.picture) == other_at_hand.has(grant.picture)
   }
 

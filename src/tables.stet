@@ -22,6 +22,7 @@ pub data Source {
   launches: Text,
   zones: Text?,
   regions: Text? = none,
+  bans: Text? = none,
   // This is false in tables that were saved when `*` in a picture and `-` before a market were just
   // parts of names. They mustn't become mistakes, or allow more than they did.
   has_shorthand: Bool = false,
@@ -91,7 +92,7 @@ fn last_day_in(row: csv.Reader) -> Date? {
   Date.parse(text) else fail bad_cell(row, "until", "a date such as 2027-03-31, or forever")
 }
 
-// What the rows of rights may say.
+// What the rows of rights and bans may say.
 data Vocabulary {
   has_shorthand: Bool,
   regions: read Regions,
@@ -99,8 +100,8 @@ data Vocabulary {
 }
 
 // A misspelled name is harmless where it grants rights, but not where it takes them away.
-fn Vocabulary.check_defined(self, names: [Text]) {
-  if names.first_where(name => not @defined.has(name)) is some(name) {
+fn Vocabulary.check_defined(self, name: Str) {
+  if not @defined.has(name) {
     fail BadRow { message: "{name} isn't a region, or a market in launches.csv or regions.csv" }
   }
 }
@@ -128,33 +129,47 @@ fn territory_in(row: csv.Reader, vocabulary: Vocabulary) -> Territory {
     fail bad_cell(row, "markets", different_words)
   }
 
-  vocabulary.check_defined(excepted)
+  for name in excepted { vocabulary.check_defined(name) }
   vocabulary.regions.territory(if is_everywhere { none } else { named }, excepted)
 }
 
-fn term_in(row: csv.Reader, vocabulary: Vocabulary) -> Term {
+fn term_in(row: csv.Reader, vocabulary: Vocabulary, if_backward: Str) -> Term {
   territory = territory_in(row, vocabulary)
   first_day = date_in(row, "from")
   last_day = last_day_in(row)
-  if last_day is some(last) and last < first_day {
-    fail BadRow { message: "the rights end before they begin" }
-  }
-
+  if last_day is some(last) and last < first_day { fail BadRow { message: if_backward } }
   Term { territory, first_day, last_day }
 }
 
-fn right_in(row: csv.Reader, vocabulary: Vocabulary) -> Row {
-  picture = Picture.parse(cell(row, "picture"))
+fn picture_in(row: csv.Reader) -> Picture {
+  Picture.parse(cell(row, "picture"))
     else fail bad_cell(row, "picture", "PRODUCT/SHOOT/VIEW.EXTENSION")
-  if not vocabulary.has_shorthand {
-    return Row { pattern: Pattern.exactly(picture), term: term_in(row, vocabulary) }
+}
+
+fn right_in(row: csv.Reader, vocabulary: Vocabulary) -> Row {
+  picture = picture_in(row)
+  found: Pattern? = if vocabulary.has_shorthand {
+    Pattern.of(picture)
+  } else {
+    Pattern.exactly(picture)
   }
 
-  if Pattern.of(picture) is some(pattern) and pattern.shoot is not none {
-    return Row { pattern, term: term_in(row, vocabulary) }
+  if found is some(pattern) and pattern.shoot is not none {
+    return Row { pattern, term: term_in(row, vocabulary, "the rights end before they begin") }
   }
 
   fail bad_cell(row, "picture", "a path with * only for a whole product or view")
+}
+
+fn ban_in(row: csv.Reader, vocabulary: Vocabulary) -> Row {
+  pattern = Pattern.of(picture_in(row))
+    else fail bad_cell(row, "picture", "a path with * only for a whole product, shoot or view")
+  term = term_in(row, vocabulary, "the ban ends before it begins")
+  for word in cell(row, "markets").words() {
+    if word != "*" and not is_exception(word) { vocabulary.check_defined(word) }
+  }
+
+  Row { pattern, term }
 }
 
 fn each_row(file: Str, text: Str, columns: [Str], handle: fn(csv.Reader) fails BadRow) {
@@ -237,12 +252,14 @@ fn parse(source: Source, regions: Regions) -> Contracts {
     defined: defined_names(regions, launches),
   }
 
-  var rights = List<Row>()
-  each_row("rights.csv", source.rights, ["picture", "markets", "from", "until"], row => {
-    rights.push(right_in(row, vocabulary))
-  })
+  columns = ["picture", "markets", "from", "until"]
+  var rights = List<Row>(), bans = List<Row>()
+  each_row("rights.csv", source.rights, columns, row => rights.push(right_in(row, vocabulary)))
+  if source.bans is some(text) {
+    each_row("bans.csv", text, columns, row => bans.push(ban_in(row, vocabulary)))
+  }
 
-  Contracts { rights, launches }
+  Contracts { rights, bans, launches }
 }
 
 const max_wait_for_writer = 1m
@@ -295,6 +312,7 @@ pub fn load(folder: Path) -> Tables {
     launches: read_table("{folder}/launches.csv"),
     zones: some(read_table("{folder}/zones.csv")) catch io.Error { reason: :missing, .. } { none },
     regions: read_optional_table("{folder}/regions.csv"),
+    bans: read_optional_table("{folder}/bans.csv"),
     has_shorthand: true,
   })
 }

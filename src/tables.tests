@@ -135,3 +135,18 @@ test "a bad region is refused with its line" {
   )
   expect mistake_in(with_regions("fr", regions)).starts_with(message)
 }
+
+test "a bad ban is refused with its line" {
+  (ban, message) = each(
+    ("hat/*/*.jpg,FR,2027-03-01,forever", "FR isn't a region, or a market"),
+    ("hat/*/*.jpg,eu uk,2027-03-01,forever", "uk isn't a region, or a market"),
+    ("hat/*/*.jpg,* -US,2027-03-01,forever", "US isn't a region, or a market"),
+    ("hat/*/*.jpg,-us,2027-03-01,forever", "markets should be more than exceptions"),
+    ("hat/*/*.*,eu,2027-03-01,forever", "picture should be"),
+    ("hat/b*/*.jpg,eu,2027-03-01,forever", "picture should be"),
+    ("hat/*/*.jpg,eu,2027-03-01,", "until should be"),
+    ("hat/*/*.jpg,eu,2027-03-02,2027-03-01", "the ban ends before it begins"),
+  )
+  expect mistake_in(Source { ..with_regions("uk"), bans: "{rights_header}{ban}" })
+    .starts_with("bans.csv: line 2: {message}")
+}
