@@ -86,7 +86,7 @@ pub fn render(
       for gap in coming.gaps {
         details: List<Text> = [
           describe_length(gap.first_day, gap.end),
-          causes.explain(product, market, launch, gap.first_day),
+          causes.explain(product, catalog.bans, market, launch, gap.first_day),
         ]
         gaps.push(Entry { day: gap.first_day, market, product: name, details })
       }

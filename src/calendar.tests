@@ -1,7 +1,7 @@
 import ./contracts { Contracts }
 import ./patterns { Pattern }
 import ./rights { Grant, Row, Term }
-import ./samples { all_pictures, coat, grant, march, picture, term }
+import ./samples { all_pictures, coat, grant, march, picture, row, term }
 import ./sets
 
 fn calendar_of(product: Product, in_master: Set<Picture>, first: Int, last: Int) -> Text {
@@ -70,10 +70,14 @@ type View = front | back
 test "no day is missed by looking only at the turning days" (
   launch_day: Day,
   rows: List<(Shoot, View, Day, Day)>,
+  bans: [(Shoot, Day, Day)?; 2],
 ) {
-  product = coat(
+  var product = coat(
     launch_day,
     rows.map(((shoot, view, a, b)) => grant("{shoot.name}/{view.name}", min(a, b), max(a, b))),
+  )
+  product.bans = bans.filter_map(
+    ban => ban.map(((shoot, a, b)) => row("*/{shoot.name}/front.png", min(a, b), max(a, b)))
   )
   var yesterday = "unlaunched"
   for day in 1..=14 {

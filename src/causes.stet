@@ -1,7 +1,7 @@
 // Says what each of a product's shoots lacks, on a day when none is complete.
 import time { Date }
 import ./contracts { Contracts }
-import ./rights { Launch, Product, Row }
+import ./rights { Bans, Launch, Product, Row }
 
 pub type Causes {
   rights: [Row],
@@ -25,7 +25,14 @@ fn is_about(row: Row, product: Product) -> Bool {
     or product.grants.any(grant => grant.is_from_star and row.pattern.matches(grant.picture))
 }
 
-pub fn Causes.explain(self, product: Product, market: Str, launch: Launch, day: Date) -> Text {
+pub fn Causes.explain(
+  self,
+  product: Product,
+  bans: Bans,
+  market: Str,
+  launch: Launch,
+  day: Date,
+) -> Text {
   var shoots = List<Text>()
   var covered = Set<(Text, Text)>()  // Each shoot and view that has rights, even without a file.
   for at in @rows_for(product) {
@@ -46,7 +53,15 @@ pub fn Causes.explain(self, product: Product, market: Str, launch: Launch, day: 
   if shoots.is_empty() { return "it isn't in the rights table" }
 
   reasons = shoots.map(shoot => {
-    views = launch.views.filter(view => not covered.has((shoot, view)))
+    var views = List<Text>()
+    for view in launch.views {
+      if bans.cover(product.name, shoot, view, market, day) {
+        views.push("{view} (banned)")
+      } else if not covered.has((shoot, view)) {
+        views.push(view)
+      }
+    }
+
     if views.is_empty() {
       "{shoot} lacks master files"
     } else {

@@ -2,11 +2,12 @@ import ./patterns { Gallery }
 import ./samples { coat, march, picture, row }
 
 // Explains why the coat has no front and back on 15 March.
-fn cause(take rights: List<Row>, masters: [Str]) -> Text {
+fn cause(take rights: List<Row>, masters: [Str], take bans: List<Row> = []) -> Text {
   launches = coat(1, []).launches
-  contracts = Contracts { rights, launches: Map.of_pairs([("coat", launches)]) }
+  contracts = Contracts { rights, bans, launches: Map.of_pairs([("coat", launches)]) }
   catalog = contracts.catalog(Gallery.new(Set.of(masters.map(picture))))
-  Causes.new(contracts).explain(catalog.products["coat"], "uk", launches["uk"], march(15))
+  Causes.new(contracts)
+    .explain(catalog.products["coat"], catalog.bans, "uk", launches["uk"], march(15))
 }
 
 test "each shoot's missing views are named" {
@@ -36,4 +37,16 @@ test "a shoot that's listed for the product keeps its place without any file" {
     [row("coat/city/*.jpg", 1, 31), row("*/studio/*.jpg", 1, 14)],
     ["coat/studio/front.jpg"],
   ) == "city lacks master files; studio lacks rights to front, back"
+}
+
+test "a banned view is marked, even if it has no file or no rights" {
+  bans: List<Row> = [
+    row(each("*/*/front.png", "coat/beach/front.jpg"), 15, 15),
+    row("*/*/*.jpg", 1, 14),
+  ]
+  masters = [each("coat/beach/front.jpg", "coat/beach/back.jpg")]
+  expect cause([row("*/beach/*.jpg", 1, 31)], masters, bans)
+    == "beach lacks rights to front (banned)"
+  expect cause([row("*/beach/*.jpg", 1, 14)], masters, bans)
+    == "beach lacks rights to front (banned), back"
 }

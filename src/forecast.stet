@@ -18,11 +18,19 @@ spec fn has_turns(days: [Date], term: Term, market: Str, since: Date) -> Bool {
   }
 }
 
+spec fn turns_on(term: Term, market: Str, day: Date) -> Bool {
+  term.includes(market) and (term.first_day == day or term.last_day?.plus_days(1) == day)
+}
+
 spec fn is_turn(day: Date, product: Product, market: Str) -> Bool {
-  any grant in product.grants {
-    grant.term.includes(market)
-      and (grant.term.first_day == day or grant.term.last_day?.plus_days(1) == day)
-  }
+  (any grant in product.grants { turns_on(grant.term, market, day) })
+    or any ban in product.bans { turns_on(ban.term, market, day) }
+}
+
+fn add_turns(edit days: List<Date>, term: Term, market: Str) {
+  if not term.includes(market) { return }
+  days.push(term.first_day)
+  if term.last_day?.plus_days(1) is some(end) { days.push(end) }
 }
 
 // Returns the only days on which the product's sets can change, beginning with its launch.
@@ -33,6 +41,7 @@ fn turning_days(product: Product, market: Str, launch: Launch) -> List<Date> {
   }
 
   claim every grant in product.grants { has_turns(result, grant.term, market, launch.day) }
+  claim every ban in product.bans { has_turns(result, ban.term, market, launch.day) }
 
   // Each day costs a choice among all the rows, so other markets' dates are left out.
   claim every day in result { day == launch.day or is_turn(day, product, market) }
@@ -45,9 +54,18 @@ fn turning_days(product: Product, market: Str, launch: Launch) -> List<Date> {
       has_turns(days, earlier.term, market, launch.day)
     }
 
-    if not grant.term.includes(market) { continue }
-    days.push(grant.term.first_day)
-    if grant.term.last_day?.plus_days(1) is some(end) { days.push(end) }
+    add_turns(edit days, grant.term, market)
+  }
+
+  for row, ban in product.bans {
+    invariant days.has(launch.day)
+    invariant every day in days { day == launch.day or is_turn(day, product, market) }
+    invariant every grant in product.grants { has_turns(days, grant.term, market, launch.day) }
+    invariant every earlier in product.bans[..row] {
+      has_turns(days, earlier.term, market, launch.day)
+    }
+
+    add_turns(edit days, ban.term, market)
   }
 
   days.retain(day => launch.day <= day)
@@ -56,7 +74,7 @@ fn turning_days(product: Product, market: Str, launch: Launch) -> List<Date> {
   days
 }
 
-// Returns the first day after this one when some right of a launched product begins or has ended.
+// Returns the first day after this one when a launched product's right or ban begins or has ended.
 pub fn next_turn(product: Product, market: Str, day: Date) -> Date? {
   launch = try product.launches.get(market)
   turning_days(product, market, launch).first_where(turn => day < turn)

@@ -1585,8 +1585,8 @@ test "the calendar counts on a set that's up without its master, until a run tak
   })
 }
 
-// A picture has rights except in a pause, which may be empty.
-data Asset { pause: (Day, Day), has_master: Bool, is_showing: Bool }
+// A picture has rights except in a pause and a ban, either of which may be empty.
+data Asset { pause: (Day, Day), ban: (Day, Day)?, has_master: Bool, is_showing: Bool }
 
 // Returns the shoot whose views are all there. The fronts tell the shoots apart.
 fn shoot_showing() -> Text {
@@ -1611,8 +1611,13 @@ fn set_up_assets(assets: [Asset; 6], is_back_shared: Bool) {
   for (path, text) in files { write_file("master/{path}", text) }
   _ = run_sync()
 
+  var bans = List<Text>()
   for at, (path, text) in reverse files {
-    Asset { pause: (last, next), has_master, is_showing } = assets[at]
+    Asset { pause: (last, next), ban, has_master, is_showing } = assets[at]
+    if ban is some((from, until)) and from <= until {
+      bans.push("{path},uk,2027-03-0{from},2027-03-0{until}")
+    }
+
     if not has_master { remove_file("master/{path}") }
     if is_showing and path.starts_with("coat") {
       write_file("markets/uk/coat/{path.cut_last('/').1 else ""}", text)
@@ -1625,6 +1630,7 @@ fn set_up_assets(assets: [Asset; 6], is_back_shared: Bool) {
   }
 
   write_file("tables/rights.csv", rights)
+  write_bans(bans)
   write_file(
     "tables/launches.csv",
     "product,market,launch,views\ncoat,uk,2027-01-01,front back\nhat,uk,2027-01-01,top\n",
@@ -1859,7 +1865,7 @@ test "a set-aside folder that can't be used doesn't stop copies that don't need 
   })
 }
 
-fn write_rights(rows: [Str]) {
+fn write_rights(rows: [Text]) {
   write_file("tables/rights.csv", "picture,markets,from,until\n{rows.join("\n")}\n")
 }
 
@@ -1996,7 +2002,7 @@ test "a market that becomes a region doesn't keep its pictures for good" with sc
   })
 }
 
-fn write_bans(rows: [Str]) {
+fn write_bans(rows: [Text]) {
   write_file("tables/bans.csv", "picture,markets,from,until\n{rows.join("\n")}\n")
 }
 

@@ -21,6 +21,7 @@ proof fn no_turn(
 ) {
   require product.launches.get(market) == launch and launch.day <= day <= later
   require every grant in product.grants { has_turns(days, grant.term, market, launch.day) }
+  require every ban in product.bans { has_turns(days, ban.term, market, launch.day) }
   require every turn in days { turn <= day or later < turn }
   claim sets.choose(product, in_master, market, day)
     == sets.choose(product, in_master, market, later)
@@ -29,6 +30,12 @@ proof fn no_turn(
     is_in_force(grant.term, market, day) == is_in_force(grant.term, market, later)
   } by {
     if grant.term.last_day is some(last) { day_after(last) }
+  }
+
+  prove every ban in product.bans {
+    is_in_force(ban.term, market, day) == is_in_force(ban.term, market, later)
+  } by {
+    if ban.term.last_day is some(last) { day_after(last) }
   }
 
   sets.same_choice(product, market, in_master, day, in_master, later)
