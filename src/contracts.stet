@@ -60,6 +60,25 @@ pub fn Contracts.catalog(self, gallery: Gallery) -> Catalog {
   Catalog { products, bans }
 }
 
+// Returns a warning for each ban, and each right with a `*`, that may be misspelled.
+pub fn Contracts.warnings(self, gallery: Gallery) -> List<Text> {
+  var found = List<Text>()
+  for row in @rights {
+    if row.pattern.has_star()
+        and not gallery.candidates(row.pattern).any(picture => row.pattern.matches(picture)) {
+      found.push("rights.csv: \"{row.pattern.path()}\" matches no picture")
+    }
+  }
+
+  for ban in @bans {
+    if not gallery.candidates(ban.pattern).any(picture => ban.pattern.has_view_of(picture)) {
+      found.push("bans.csv: \"{ban.pattern.path()}\" matches no picture")
+    }
+  }
+
+  found
+}
+
 // Returns every market that the rights or the launches name.
 pub fn Contracts.markets(self) -> Set<Text> {
   claim every _, launches in @launches {

@@ -2106,3 +2106,30 @@ test "watch acts on new bans and regions, and on the end of a ban" with scenario
     process.signal(:kill)
   })
 }
+
+test "a ban or a star that matches no picture gets a warning" with scenarios {
+  with_shop(() => {
+    term = "uk,2027-01-01,2027-01-02"
+    rights = ["*/baech/*.jpg", "coat/beach/*.png", "*/studio/*.png", "hat/beach/top.jpg"]
+    write_file("tables/rights.csv", rights_table + rights.map(path => "{path},{term}\n").join(""))
+    write_bans(
+      ["coat/beach/front.png", "hat/beach/top.jpg", "*/*/top.jpg"].map(path => "{path},{term}")
+    )
+    expected = """
+      seasons: rights.csv: "*/baech/*.jpg" matches no picture
+      seasons: rights.csv: "coat/beach/*.png" matches no picture
+      seasons: bans.csv: "hat/beach/top.jpg" matches no picture
+      seasons: bans.csv: "*/*/top.jpg" matches no picture
+
+      """
+    for command in ["sync --dry-run", "sync"] {
+      result = run_command("{command} {folders}")
+      expect result.exit_code == 0 and result.stderr == expected
+    }
+
+    expect run_calendar(each("", "--markets markets")).stderr == ""
+    process = start_command("watch {folders}")
+    expect becomes_true(10s, () => process.stderr().starts_with(expected))
+    process.signal(:kill)
+  })
+}

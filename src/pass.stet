@@ -22,6 +22,7 @@ pub type Pass {
   index: Index,
   markets: List<Text>,
   began: Moment,
+  pub readonly warnings: List<Text>,  // about the tables
   is_history_saved: Bool = false,
 }
 
@@ -36,14 +37,16 @@ pub fn Pass.new(
   claim every market in remembered.markets { result.markets.has(market) }
 
   index = Index.new(masters, remembered.pictures, tables.contracts)
+  gallery = index.gallery(masters)
   Pass {
     root,
     master: master_folder,
     tables,
-    catalog: tables.contracts.catalog(index.gallery(masters)),
+    catalog: tables.contracts.catalog(gallery),
     index,
     markets: tables.contracts.markets().union(remembered.markets).keys().sorted(),
     began: Clock.now(),
+    warnings: tables.contracts.warnings(gallery),
   }
 }
 
