@@ -2265,3 +2265,130 @@ test "stars, regions and bans match the model, and do just what they would writt
     }
   })
 }
+
+const range_launches = """
+  product,market,launch,views
+  coat,fr,2020-01-01,front back
+  coat,us,2020-01-01,front back
+  hat,de,2020-01-01,front
+  hat,fr,2020-01-01,front
+
+  """
+
+fn write_masters(product: Str, names: Str) {
+  for name in names.words() { write_file("master/{product}/{name}", "{product}/{name}") }
+}
+
+fn with_range(scene: fn()) {
+  with_shop(() => {
+    remove_file("master/coat/studio/back.png")
+    write_masters("coat", "beach/front.jpg beach/back.jpg beach/front.CR2 beach/front.png")
+    write_masters("coat", "studio/front.jpg studio/back.jpg")
+    write_masters("hat", "beach/front.jpg studio/front.jpg")
+    write_file("tables/launches.csv", range_launches)
+    write_file("tables/regions.csv", "region,markets\neu,fr de\n")
+    write_file("markets/fr/notes.txt", "ours")
+    scene()
+  })
+}
+
+fn expect_outcome(result: CommandResult, exit_code: Int, complaint: Str, lines: [Text]) {
+  expect result.exit_code == exit_code and result.stdout == lines.map(line => "{line}\n").join("")
+  expect result.stderr.contains(complaint) and result.stderr.is_empty() == complaint.is_empty()
+}
+
+test "one shop goes through whole shoots, bans, a bad ban and a new product" with scenarios {
+  with_range(() => {
+    write_rights([
+      "*/beach/*.jpg,eu -de,2020-01-01,2090-03-20",
+      "coat/beach/front.png,fr,2020-01-01,2090-03-20",
+      "*/studio/*.jpg,*,2020-01-01,forever",
+    ])
+    write_file("markets/eu/old.jpg", "coat/beach/front.jpg")
+    expect_outcome(run_sync(), 0, "", [
+      "add de/hat/front.jpg from hat/studio/front.jpg",
+      "add fr/coat/front.jpg from coat/beach/front.jpg",
+      "add fr/coat/back.jpg from coat/beach/back.jpg",
+      "add fr/hat/front.jpg from hat/beach/front.jpg",
+      "add us/coat/front.jpg from coat/studio/front.jpg",
+      "add us/coat/back.jpg from coat/studio/back.jpg",
+    ])
+
+    ban = "coat/beach/front.jpg,* -us,2020-01-01,2090-03-10"
+    hero_goes = "remove fr/promo/hero.jpg: coat/beach/front.jpg is banned here"
+    write_bans([ban])
+    write_file("markets/fr/promo/hero.jpg", "coat/beach/front.jpg")
+    write_file("markets/fr/coat/front.webp", "a converted front")
+    expect_outcome(run_sync(), 0, "", [
+      "remove fr/coat/front.jpg: coat/beach/front.jpg is banned here",
+      hero_goes,
+      "set aside fr/coat/front.webp as .seasons/set-aside/fr/coat/front.webp: {unrecognized}",
+      "remove fr/coat/back.jpg: making way for the studio set",
+      "add fr/coat/front.jpg from coat/studio/front.jpg",
+      "add fr/coat/back.jpg from coat/studio/back.jpg",
+    ])
+
+    write_bans([ban.replace("* -us", "FR")])
+    write_file("markets/fr/promo/hero.jpg", "coat/beach/front.jpg")
+    expect_outcome(run_sync(), 1, "FR", [hero_goes])
+
+    write_bans([ban])
+    write_file("tables/launches.csv", "{range_launches}scarf,fr,2020-01-01,front back\n")
+    write_masters("scarf", "beach/front.jpg studio/front.jpg studio/back.jpg")
+    expect_outcome(run_sync(), 0, "", [
+      "add fr/scarf/front.jpg from scarf/studio/front.jpg",
+      "add fr/scarf/back.jpg from scarf/studio/back.jpg",
+    ])
+
+    write_bans([ban, "*/studio/back.jpg,eu,2090-03-05,2090-03-14"])
+    expect_outcome(run_calendar("--markets markets --from 2090-03-01 --days 31"), 0, "", [
+      "Changes from 2090-03-01 to 2090-03-31",
+      "fr  coat   Sun 2090-03-05  studio -> no pictures",
+      "fr  scarf  Sun 2090-03-05  studio -> no pictures",
+      "fr  coat   Sat 2090-03-11  no pictures -> beach",
+      "fr  scarf  Wed 2090-03-15  no pictures -> studio",
+      "fr  coat   Tue 2090-03-21  beach -> studio",
+      "fr  hat    Tue 2090-03-21  beach -> studio",
+      "",
+      "Days with no pictures",
+      "fr  coat   Sun 2090-03-05  to Fri 2090-03-10 (6 days)   "
+        + "beach lacks rights to front (banned); studio lacks rights to back (banned)",
+      "fr  scarf  Sun 2090-03-05  to Tue 2090-03-14 (10 days)  "
+        + "beach lacks master files; studio lacks rights to back (banned)",
+    ])
+
+    write_bans([
+      ban.replace("2090-03-10", "2020-06-30"),
+      "hat/*/*.jpg,eu,2020-01-01,forever",
+      "coat/baech/*.jpg,*,2020-01-01,forever",
+    ])
+    expect_outcome(run_sync(), 0, "coat/baech/*.jpg", [
+      "remove de/hat/front.jpg: hat/studio/front.jpg is banned here",
+      "remove fr/hat/front.jpg: hat/beach/front.jpg is banned here",
+      "remove fr/coat/back.jpg: making way for the beach set",
+      "remove fr/coat/front.jpg: making way for the beach set",
+      "add fr/coat/front.jpg from coat/beach/front.jpg",
+      "add fr/coat/back.jpg from coat/beach/back.jpg",
+    ])
+  })
+}
+
+test "an exception affects its own row alone, and has to be spelled right" with scenarios {
+  with_range(() => {
+    write_rights([
+      "hat/studio/front.jpg,de,2020-01-01,2020-06-30",
+      "*/beach/*.jpg,-eu *,2020-01-01,forever",
+      "hat/beach/*.jpg,eu,2020-01-01,forever",
+      "*/studio/*.jpg,* -fr,2020-01-01,forever",
+    ])
+    expect_outcome(run_command("sync {folders} --dry-run"), 0, "", [
+      "add de/hat/front.jpg from hat/studio/front.jpg",
+      "add fr/hat/front.jpg from hat/beach/front.jpg",
+      "add us/coat/front.jpg from coat/beach/front.jpg",
+      "add us/coat/back.jpg from coat/beach/back.jpg",
+    ])
+
+    write_rights(["*/beach/*.jpg,* -US,2020-01-01,forever"])
+    expect_outcome(run_sync(), 2, "US", [])
+  })
+}

@@ -56,3 +56,19 @@ run_sync
 [ "$(grep -c '^set aside ' out)" = $((products * 6)) ]
 [ "$(grep -c '^remove ' out)" = $((products * 12)) ]
 [ "$(grep -c '^add .*/studio/' out)" = $((products * 12)) ]
+
+# Two rows keep the same sets up, and then one ban clears a region.
+printf 'region,markets\nislands,uk jp\n' > tables/regions.csv
+cat > tables/rights.csv <<END
+picture,markets,from,until
+*/beach/*.jpg,*,2020-01-01,2020-01-01
+*/studio/*.jpg,islands us,2020-01-01,forever
+END
+run_sync
+[ ! -s out ]
+
+printf 'picture,markets,from,until\n*/*/*.jpg,islands,2020-01-01,2999-01-01\n' > tables/bans.csv
+run_sync
+[ "$(grep -c 'is banned here$' out)" = $((products * 8)) ]
+"$PROGRAM" calendar --tables tables --master master --markets markets --days 400000 > out
+[ "$(grep -c '2999-01-02  no pictures -> studio' out)" = $((products * 2)) ]

@@ -47,6 +47,22 @@ expect_exit() {
   [ "$code" = "$expected" ]
 }
 
+echo "a sync waits for the bans too, and a link to nothing doesn't lift them"
+exec 3> tables/bans.csv
+echo picture,markets,from,until >&3
+"$PROGRAM" sync $folders 3>&- &
+sleep 1
+echo '*/beach/*.jpg,uk,2020-01-01,forever' >&3
+exec 3>&-
+wait $!
+shows studio
+ln -sf gone.csv tables/bans.csv
+expect_exit 1 "$PROGRAM" sync $folders
+shows studio
+rm tables/bans.csv
+"$PROGRAM" sync $folders
+shows beach
+
 echo "a master that's still being uploaded isn't copied"
 exec 3> master/coat/beach/front.jpg
 printf beach/ >&3
