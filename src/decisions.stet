@@ -36,12 +36,14 @@ pub fn objection(
   var found: Objection? = none
   for picture in file.pictures {
     refusal = catalog.refusal(picture, market, day) else return none
-    if refusal is :banned or found is not some(:refused(_, :banned)) {
-      found = :refused(picture, refusal)
-    }
+    found = :refused(picture, refusal)
   }
 
-  found
+  // A ban comes ahead of any other reason, even if the picture never had rights.
+  banned = file.pictures.last_where(
+    picture => catalog.bans.cover(picture.product, picture.shoot, picture.view, market, day)
+  ) else return found
+  :refused(banned, :banned)
 }
 
 // Whether the file is some version of the picture, under that picture's name.

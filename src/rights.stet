@@ -100,7 +100,7 @@ pub fn Bans.cover(self, product: Str, shoot: Str, view: Str, market: Str, day: D
   lists: [[Row]; 2] = [@by_product.get(product) else [], @on_every_product]
   lists.any(
     bans => bans.any(
-      ban => ban.term.covers(market, day) and ban.pattern.has_view(product, shoot, view)
+      ban => ban.pattern.has_view(product, shoot, view) and ban.term.covers(market, day)
     )
   )
 }
@@ -131,17 +131,6 @@ pub spec fn may_show(catalog: Catalog, picture: Picture, market: Str, day: Date)
 pub fn Catalog.refusal(self, picture: Picture, market: Str, day: Date) -> Refusal? {
   claim (result is none) == may_show(self, picture, market, day)
 
-  refusal: Refusal = if @products.get(picture.product) is some(product) {
-    try product.refusal(picture, market, day)
-  } else {
-    :unlicensed
-  }
-
-  // A product doesn't know of the bans on a picture that has no grant.
-  if refusal is :unlicensed
-      and @bans.cover(picture.product, picture.shoot, picture.view, market, day) {
-    return :banned
-  }
-
-  refusal
+  product = @products.get(picture.product) else return :unlicensed
+  product.refusal(picture, market, day)
 }
