@@ -33,6 +33,20 @@ fn add_turns(edit days: List<Date>, term: Term, market: Str) {
   if term.last_day?.plus_days(1) is some(end) { days.push(end) }
 }
 
+fn in_order_from(first: Date, take days: List<Date>) -> List<Date> {
+  claim every day: Date { result.has(day) == ((old days).has(day) and first <= day) }
+  claim every later in 0..result.size {
+    every earlier in 0..later { result[earlier] < result[later] }
+  }
+
+  claim if (old days).has(first) { result.first() == first }
+
+  days.retain(day => first <= day)
+  days.sort()
+  days.dedup()
+  days
+}
+
 // Returns the only days on which the product's sets can change, beginning with its launch.
 fn turning_days(product: Product, market: Str, launch: Launch) -> List<Date> {
   claim result.first() == launch.day
@@ -68,10 +82,7 @@ fn turning_days(product: Product, market: Str, launch: Launch) -> List<Date> {
     add_turns(edit days, ban.term, market)
   }
 
-  days.retain(day => launch.day <= day)
-  days.sort()
-  days.dedup()
-  days
+  in_order_from(launch.day, days)
 }
 
 // Returns the first day after this one when a launched product's right or ban begins or has ended.

@@ -22,7 +22,7 @@ pub type Pass {
   index: Index,
   markets: List<Text>,
   began: Moment,
-  pub readonly warnings: List<Text>,  // about the tables
+  warnings: List<Text>,
   is_history_saved: Bool = false,
 }
 
@@ -48,6 +48,10 @@ pub fn Pass.new(
     began: Clock.now(),
     warnings: tables.contracts.warnings(gallery),
   }
+}
+
+pub fn Pass.warn_about_tables(self, edit report: Report) {
+  for warning in @warnings { report.warning(warning) }
 }
 
 fn Pass.day_in(self, market: Str) -> Date { @tables.clocks.day_in(market, @began) }

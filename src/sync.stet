@@ -158,13 +158,13 @@ fn update_markets(
   if is_dry_run {
     _dry_run_lock = root.lock()
     rehearsal = Pass.new(root, folders.master, loaded.tables, masters, remembered)
-    for warning in rehearsal.warnings { report.warning(warning) }
+    rehearsal.warn_about_tables(edit report)
     return rehearsal.preview(loaded.is_current, edit cache, edit report)
   }
 
   loaded.save(root) catch e { report.problem("can't save {e.unquoted()}") }
   var work = Pass.new(root, folders.master, loaded.tables, masters, remembered)
-  for warning in work.warnings { report.warning(warning) }
+  work.warn_about_tables(edit report)
   work.withdraw_all(edit cache, edit report)
   if is_history_loaded {
     work.save_history(remembered) catch e { report.problem("can't save {e.unquoted()}") }
