@@ -9,7 +9,7 @@ import ./index { Index }
 import ./master
 import ./pictures { Picture }
 import ./report { Report }
-import ./rights { Catalog, Product, is_launched, is_licensed, may_show }
+import ./rights { Catalog, Product, is_banned, is_launched, is_licensed, may_show }
 import ./sets { PictureSet, is_from_shoot }
 import ./survey { Found }
 import ./tables { Tables }
@@ -35,6 +35,17 @@ pub fn Pass.new(
 ) -> Pass {
   claim every market in tables.contracts.markets() { result.markets.has(market) }
   claim every market in remembered.markets { result.markets.has(market) }
+
+  // Copies and removals go by this catalog, so they obey every ban in the tables.
+  claim every picture: Picture {
+    every market: Text {
+      every day: Date {
+        if is_banned(tables.contracts.bans, picture, market, day) {
+          not may_show(result.catalog, picture, market, day)
+        }
+      }
+    }
+  }
 
   index = Index.new(masters, remembered.pictures, tables.contracts)
   gallery = index.gallery(masters)

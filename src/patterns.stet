@@ -50,6 +50,11 @@ pub fn Pattern.has_view(self, product: Str, shoot: Str, view: Str) -> Bool {
 }
 
 pub fn Pattern.has_view_of(self, picture: Picture) -> Bool {
+  claim result
+    == ((@product is none or @product == picture.product)
+      and (@shoot is none or @shoot == picture.shoot)
+      and (@view is none or @view == picture.view))
+
   @has_view(picture.product, picture.shoot, picture.view)
 }
 
@@ -63,20 +68,52 @@ pub type Gallery {
   by_product: Map<Text, List<Picture>>,
   by_shoot: Map<Text, List<Picture>>,
 }
+  claim every picture in @pictures {
+    is_filed(@by_product, picture.product, picture) and is_filed(@by_shoot, picture.shoot, picture)
+  }
+
+  claim every _, group in @by_product {
+    every picture in group { @pictures.has(picture) }
+  }
+  claim every _, group in @by_shoot {
+    every picture in group { @pictures.has(picture) }
+  }
+
+spec fn is_filed(groups: Map<Text, List<Picture>>, name: Str, picture: Picture) -> Bool {
+  groups.get(name) is some(group) and group.has(picture)
+}
 
 pub fn Gallery.new(unsorted: Set<Picture>) -> Gallery {
+  claim every picture: Picture { result.pictures.has(picture) == unsorted.has(picture) }
+
   var pictures = unsorted.keys()
   pictures.sort_by(picture => (picture.product[..], picture.view[..]))
-  Gallery {
-    by_product: pictures.group_by(picture => copy picture.product),
-    by_shoot: pictures.group_by(picture => copy picture.shoot),
-    pictures,
+  var by_product = Map<Text, List<Picture>>(), by_shoot = Map<Text, List<Picture>>()
+  for at, picture in pictures {
+    invariant every done in pictures[..at] {
+      is_filed(by_product, done.product, done) and is_filed(by_shoot, done.shoot, done)
+    }
+
+    invariant every _, group in by_product {
+      every each in group { pictures.has(each) }
+    }
+
+    invariant every _, group in by_shoot {
+      every each in group { pictures.has(each) }
+    }
+
+    by_product.get_or_insert(picture.product, []).push(picture)
+    by_shoot.get_or_insert(picture.shoot, []).push(picture)
   }
+
+  Gallery { pictures, by_product, by_shoot }
 }
 
 // Returns pictures that include all of the pattern's views, ordered by product and then view.
 pub fn Gallery.candidates(self, pattern: Pattern) -> [Picture] {
   from self
+  claim every picture in result { @pictures.has(picture) }
+  claim every picture in @pictures { result.has(picture) or not pattern.has_view_of(picture) }
 
   if pattern.product is some(product) { return @by_product.get(product) else [] }
   if pattern.shoot is some(shoot) { return @by_shoot.get(shoot) else [] }
