@@ -152,6 +152,7 @@ pub fn Contracts.catalog(self, gallery: Gallery) -> Catalog {
     products[name] = Product { name, grants, bans: bans_on(name, grants, bans), launches }
   }
 
+  // No ban that was left out of a product could have covered one of its grants.
   prove every _, product in products {
     every grant in product.grants {
       every market: Text {

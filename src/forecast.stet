@@ -62,8 +62,6 @@ fn turning_days(product: Product, market: Str, launch: Launch) -> List<Date> {
 
   var days: List<Date> = [launch.day]
   for row, grant in product.grants {
-    invariant days.has(launch.day)
-    invariant every day in days { day == launch.day or is_turn(day, product, market) }
     invariant every earlier in product.grants[..row] {
       has_turns(days, earlier.term, market, launch.day)
     }
@@ -72,9 +70,7 @@ fn turning_days(product: Product, market: Str, launch: Launch) -> List<Date> {
   }
 
   for row, ban in product.bans {
-    invariant days.has(launch.day)
     invariant every day in days { day == launch.day or is_turn(day, product, market) }
-    invariant every grant in product.grants { has_turns(days, grant.term, market, launch.day) }
     invariant every earlier in product.bans[..row] {
       has_turns(days, earlier.term, market, launch.day)
     }

@@ -199,6 +199,7 @@ pub proof fn same_choice(
 
   claim choose(product, at_hand, market, day) == choose(product, other_at_hand, market, other_day)
 
+  // Both choices are made among the same rows.
   prove usable_rows(product, at_hand, market, day)
     == usable_rows(product, other_at_hand, market, other_day)
 }
