@@ -1911,6 +1911,18 @@ test "a star covers the history, so a set outlasts its masters" with scenarios {
   })
 }
 
+test "a master that can't be read still gives its shoot a place in the order" with scenarios {
+  with_shop(() => {
+    write_file("master/coat/studio/side.jpg", "studio side")
+    set_mode("master/coat/studio/side.jpg", 0)
+    write_file(
+      "tables/rights.csv",
+      rights_table.replace("until\n", "until\n*/studio/side.jpg,uk,2027-01-01,forever\n"),
+    )
+    expect not run_sync().stderr.contains("matches no picture") and shown("uk") == studio_set
+  })
+}
+
 // The release before `*` and exceptions saved these, having taken both for parts of names:
 //   coat/beach/front.jpg,uk -de,2027-01-01,2027-03-10
 //   coat/*/back.jpg,uk,2027-01-01,forever
