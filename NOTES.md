@@ -1,7 +1,10 @@
 # Notes
 
 ## Open questions
-None.
+- "A region has no folder", but what if its name was once a market's? That folder is still hunted,
+  since its pictures would otherwise never expire (rule 2).
+- Should `*/beach/*.jpg` put "beach lacks master files" in the gaps of a product that was never in that
+  shoot? For now it only does if the product has no shoot at all, or each gap would list every contract.
 
 ## Rules that must always hold
 1. A picture is copied into a market only when the product has launched there and the picture's

@@ -51,12 +51,41 @@ uk  coat  Mon 2030-03-11  to Thu 2030-03-14 (4 days)  beach lacks rights to fron
 - **launches.csv** gives a product's launch in each market, and the views that make a complete set.
 - **zones.csv** is optional, with the columns `market,zone` and rows such as `jp,Asia/Tokyo`. Other
   markets go by the machine's time zone.
+- **regions.csv** is optional, with the columns `region,markets` and rows such as `eu,fr de`.
+- **bans.csv** is optional, with the columns of rights.csv.
 
 If a table has a mistake or can't be read, **nothing is copied in until it's mended.** `sync`, its dry
 run and `watch` report it, and go by the last good tables that a real run on these markets used, for
 removals only. What those forbid today goes, and so does what's left of an incomplete set. `sync` exits
 with 1, and `watch` keeps running. If there are no such tables yet, nothing changes and the exit code
 is 2. `calendar` always refuses bad tables.
+
+### Whole shoots, regions and bans
+
+"The beach shoot, in the EU except Germany" is one row of rights.csv:
+
+```text
+*/beach/*.jpg,eu -de,2027-01-01,2027-12-31
+```
+
+- **`*` in a picture** stands for its whole product, its whole view or both. Any other is a mistake. The
+  row stands for one row, at that place, for each matching picture in the master folder or the history,
+  ordered by product and then view. Masters that are added later count. `calendar` only has the history
+  with `--markets`. A set isn't reported for lacking a master that only such rows name.
+- **A `markets` cell** may name regions, and may except markets or regions, as in `eu uk -de` or `* -eu`.
+  An exception wins wherever it stands, and affects that row alone. A cell can't have only exceptions.
+  An excepted name has to be a region, or a market in launches.csv or regions.csv.
+- **Regions** may overlap. One can't be defined twice, be a market in launches.csv or zones.csv, or hold
+  a region, an exception or `*`. A region has no folder, and exceptions, bans and regions.csv alone make
+  no folder a market.
+- **A ban** outranks every right, in its markets and on its days, both included. It covers its views in
+  every extension, and `*` may also stand for the shoot, so `hat/*/*.jpg` ends a product's season. Each
+  name in its `markets` has to be a region, or a market in launches.csv or regions.csv. A banned picture
+  goes as an expired one does, and its rights apply again when the ban ends. Bans don't change the order
+  of shoots. The calendar marks them, as in `beach lacks rights to front (banned), back`.
+
+`sync`, its dry run and `watch` warn of each ban, and each row with `*` in its picture, that matches no
+picture. That doesn't change the exit code.
 
 ## Commands
 
@@ -88,6 +117,10 @@ isn't there, it's set aside too, before any new view appears. Other files, such 
 
 ## Limits
 
+- **A ban goes by name.** A photograph that's also filed under a name that may be shown stays, and is
+  copied in under that name. To pull it, ban each of its names.
+- **An optional table that's deleted isn't a mistake.** Without bans.csv, nothing is banned. Without
+  regions.csv, a region's name in the rights is taken for a market's.
 - **Nobody can tell which shoot a converted view was made from.** One that's made from another shoot
   stays as long as the picture beside it, even after its own rights have ended. So does one that's
   there when someone puts another shoot's picture in place by hand.
@@ -108,13 +141,18 @@ each master in it, keeps every picture of the history, and has no empty one. No 
 someone else changes during a run.
 
 - **Rights.** A picture is copied in only if its product's launch and its rights allow it in that
-  market on the run's day. Starting again when that day ends during a run is only tested.
+  market on the run's day, and no ban covers it. Starting again when that day ends during a run is only
+  tested.
+- **Whole shoots, regions and bans.** A picture may be shown exactly when its product has launched, a
+  row in force stands for it, and no ban in force covers its view. A cell's regions and exceptions give
+  exactly the markets that remain. Gathering the pictures that a `*` can stand for, the order of the
+  rows once they're written out, the reasons given and the warnings are only tested.
 - **Bad tables.** A run copies nothing unless its latest reading of the tables succeeded. Either way
   it does the removals below, and first tries to save the tables that it goes by. That a later run
   gets those back, and which sets stay meanwhile, are only tested.
 - **The choice of set.** It's from one shoot of that product, and has exactly the required views. If
-  any shoot has all of those licensed and at hand, a set is chosen, and no such shoot is listed before
-  it. A picture is at hand if it's in the master folder or already in place. A run tries that set
+  any shoot has all of those licensed, unbanned and at hand, a set is chosen, and no such shoot is listed
+  before it. A picture is at hand if it's in the master folder or already in place. A run tries that set
   first, by a plan that leaves no view out. Going through all the products, copying a set, falling
   back on a substitute if that fails, and clearing a product that has no set are only tested.
 - **No mixing.** New views are put in place only after every view that isn't from that product's
@@ -136,12 +174,13 @@ someone else changes during a run.
   when the choice of set changes, with the sets before and after, and exactly the days with no set.
   That's the same choice that a run makes with the same pictures at hand. It can't foresee a copy that
   fails. With `--markets`, today's change and which pictures are at hand on each day are only tested.
-  So are gathering the forecasts and printing them. It changes no file.
+  So are gathering the forecasts, a gap's cause and the printing. It changes no file.
 - **A dry run** changes no file. That it prints what a run would do is only tested.
 
 The tests compare the folders, the dry run and the calendar with models, day by day, while files are
 planted, deleted, converted and retouched, and tables are broken. With `--markets`, they compare the
-calendar with real daily runs. They also try kills, power cuts, full and failing disks, a damaged
+calendar with real daily runs. They compare tables that have `*`, regions and bans with a model, and
+with the same tables written out. They also try kills, power cuts, full and failing disks, a damaged
 cache, closed and unread pipes, and two runs at once. A hung master folder is tried only on a simulated
 disk. When `watch` runs is only tested. At run time, each copy is checked against its master's SHA-256,
 each product is checked to be filed under its own name, and every write outside `--markets` is denied.
