@@ -2191,28 +2191,48 @@ fn Clause.row(self) -> Text {
   "{path},{exception}{@area?.name else "*"},{@days()}"
 }
 
-fn Clause.written_out(self, shots: [Shot]) -> List<Text> {
+// A row without `*` names its picture even if there's no master.
+fn Clause.shots(self, masters: [Shot]) -> List<Shot> {
+  has_star = @item is none or @shoot is none or @view is none
+  all_shots().filter(shot => @has_shot(shot) and (masters.has(shot) or not has_star))
+}
+
+fn Clause.written_out(self, masters: [Shot]) -> List<Text> {
   markets = Market.all.filter(market => @has_market(market)).map(market => market.name).join(" ")
-  shots.filter(shot => @has_shot(shot)).map(shot => "{shot.path()},fr {markets},{@days()}")
+  @shots(masters).map(shot => "{shot.path()},fr {markets},{@days()}")
 }
 
 // A model of rights and bans, which shares nothing with the program.
 data Deal { rights: List<Clause>, bans: List<Clause>, shots: List<Shot> }
 
 fn Deal.allows(self, shot: Shot, market: Market, day: Int) -> Bool {
-  @shots.has(shot)
-    and @rights.any(right => right.covers(shot, market, day))
+  @rights.any(right => right.shots(@shots).has(shot) and right.covers(shot, market, day))
     and not @bans.any(ban => ban.covers(shot, market, day))
 }
 
+// Returns the sets that may be shown, from the most preferred, even if they lack masters.
+fn Deal.sets(self, item: Item, market: Market, day: Int) -> List<List<Shot>> {
+  @rights
+    .filter_map(right => right.shots(@shots).first_where(shot => shot.item == item)?.photo.shoot)
+    .map(shoot => View.all.map(view => Shot { item, photo: Photo { shoot, view } }))
+    .filter(set => set.all(shot => @allows(shot, market, day)))
+}
+
+fn Deal.has_masters(self, set: [Shot]) -> Bool { set.all(shot => @shots.has(shot)) }
+
 fn Deal.set(self, item: Item, market: Market, day: Int) -> List<Text> {
-  for right in @rights {
-    listed = @shots.first_where(shot => shot.item == item and right.has_shot(shot)) else continue
-    set = View.all.map(view => Shot { item, photo: Photo { shoot: listed.photo.shoot, view } })
-    if set.all(shot => @allows(shot, market, day)) { return set.map(shot => shot.path()).sorted() }
+  set = @sets(item, market, day).first_where(each => @has_masters(each)) else return []
+  set.map(shot => shot.path()).sorted()
+}
+
+fn Deal.exit_code(self, day: Int) -> Int {
+  for item in Item.all {
+    for market in Market.all {
+      if @sets(item, market, day).first() is some(set) and not @has_masters(set) { return 1 }
+    }
   }
 
-  []
+  0
 }
 
 test "stars, regions and bans match the model, and do just what they would written out" (
@@ -2263,7 +2283,7 @@ test "stars, regions and bans match the model, and do just what they would writt
         options = "--tables tables --master range --markets {top}"
         forecast = if day == 2 { run_command("calendar {options}").stdout } else { "" }
         result = run_command("sync {options}")
-        expect result.exit_code == 0
+        expect result.exit_code == deal.exit_code(day)
         outputs.push("{forecast.cut_text("Days with no").0}{result.stdout}")
       }
 
