@@ -1,10 +1,11 @@
 # Notes
 
 ## Open questions
-- "A region has no folder", but what if its name was once a market's? That folder is still hunted,
-  since its pictures would otherwise never expire (rule 2).
-- Should `*/beach/*.jpg` put "beach lacks master files" in the gaps of a product that was never in that
-  shoot? For now it only does if the product has no shoot at all, or each gap would list every contract.
+- The ticket on `--max-removals` says that a held run leaves the pictures where they are. Rules 2, 7
+  and 9 say that some pictures always go, and the ticket doesn't name them. So a held run still takes
+  those out, however many there are. Should the limit outrank them?
+- If that takes one view out of a set, should the rest go too? For now they stay, as the ticket says,
+  until a run isn't held.
 
 ## Rules that must always hold
 1. A picture is copied into a market only when the product has launched there and the picture's
@@ -12,17 +13,20 @@
 2. An expired picture is removed, whatever it's called and wherever it is in the market's folder,
    even if its replacement can't be copied or nobody reads the output.
 3. A product's set never mixes views from different shoots, not even after a crash.
-4. After a run, a product has a complete set if any shoot can supply one, and otherwise none.
+4. After a run that isn't held, a product has a complete set if any shoot can supply one, and
+   otherwise none.
 5. A file that isn't a copy of a master picture is never destroyed, and the master folder is never
    changed.
 6. With `--markets`, the calendar shows exactly the changes and the days without pictures that daily
-   runs will bring, if nobody changes anything and no copy fails. Without it, that holds of runs that
-   have only the pictures that are in the master folder now.
+   runs will bring, if nobody changes anything, no copy fails and no run is held. Without it, that
+   holds of runs that have only the pictures that are in the master folder now.
 7. A mistake in a table never brings a picture in, or keeps one up that the last good tables forbid.
 8. A converted view is never destroyed, and never stays into another shoot's set, even after a crash.
 9. A banned picture is never copied in, and is removed even if its replacement fails to copy, whatever
    rights it has.
 10. A row with `*`, regions or exceptions allows exactly what it would if written out in full.
+11. With a limit, a table that has lost its rows can't take down more pictures than the limit.
+12. A run that's within the limit does exactly what it would do without one.
 
 ## Other rules
 - The hunt also takes copies that have no rights in that market, or whose product hasn't launched
@@ -75,9 +79,9 @@
 - If a copy waits a minute for its next 4 MB, the run ends there, and `sync` exits with 1.
 - If the history is damaged or can't be saved, pictures are removed but none are copied. It has no
   checksum, so damage that leaves it readable isn't noticed.
-- The last good tables are saved before a run's removals. A dry run saves none, and nor does a run
-  that exits with 2. If they can't be saved, that's reported and the run goes on. Only a `watch` that
-  keeps running then knows them, and other runs fall back on the ones before.
+- The last good tables are saved before a run's removals. A dry run saves none, and nor does a held
+  run or one that exits with 2. If they can't be saved, that's reported and the run goes on. Only a
+  `watch` that keeps running then knows them, and other runs fall back on the ones before.
 - Last good tables that are damaged or can't be read get a warning, and count as none.
 - Last good tables from a release without `*` and exceptions mean what they did then: there, `*` in a
   picture and `-` before a market are parts of names.
@@ -91,6 +95,17 @@
   is missing or inside the other. Before today, it counts on the pictures that are in place now.
 - With `--markets`, today's change is from the complete set that's up now, so it's no longer listed once
   a run has made it. A launch always is. A product that has no launch in a market isn't in its calendar.
+- A limit is written in digits alone. Each file counts once, expired and banned ones too, and a folder
+  in a view's place counts as one. A run that starts again at midnight counts afresh.
+- A held run takes a picture for expired if the last good tables say so and the new ones don't allow it.
+  If only the new ones say so, it takes a row with new dates, or else a lost renewal would pass for an
+  expiry. That isn't needed if the last good tables don't allow the picture, or there are none.
+- A held run sets aside the converted views of the pictures that it removes, and no others. It adds new
+  masters to the history, but no markets. It doesn't report missing masters.
+- Removals that don't wait for a slow master folder are counted first, by the history, and share the
+  run's limit. Holding them gets a warning, and the count with the master folder decides the exit code.
+- If a run finds files that its count missed, and they'd take it over the limit, it's held from there on.
+  Its message has the files that it had come to. A run that's held late puts the last good tables back.
 - Runs on the same markets take turns. A dry run waits for the master folder before it takes its own.
 - If changes can't be printed, the work goes on and `sync` exits with 1. If their reader pauses for two
   seconds, the rest are printed after the work. `watch` then drops what isn't read in two more.
