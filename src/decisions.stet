@@ -148,6 +148,8 @@ pub spec fn is_from(file: Found, set: PictureSet) -> Bool {
 
 // An earlier version will do for a picture that can't be copied.
 pub fn refit(showing: [Found], set: PictureSet, uncopyable: [Picture] = []) -> Refit {
+  from showing
+
   // What stays and what's added are all from one shoot of one product, apart from converted views
   // beside the pictures that stay.
   claim every file in showing {

@@ -2424,3 +2424,14 @@ test "an exception affects its own row alone, and has to be spelled right" with 
     expect_outcome(run_sync(), 2, "US", [])
   })
 }
+
+test "a dry run has the removals that the hunt leaves for the product's turn" with scenarios {
+  with_shop(() => {
+    write_file("markets/uk/coat/back.jpg/notes", "notes")
+    write_file("markets/uk/coat/front.jpg", "an edit")
+    if each(true, false) { set_mode("markets/uk", 0o311) }
+    preview = run_command("sync {folders} --dry-run")
+    expect preview.stdout.count("set aside ") == 2
+    expect without_destinations(run_sync().stdout) == without_destinations(preview.stdout)
+  })
+}

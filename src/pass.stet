@@ -415,71 +415,87 @@ pub fn Pass.trim_all(self, edit cache: Cache, edit report: Report) {
   }
 }
 
-fn Pass.preview_withdrawal(self, market: Str, edit cache: Cache, edit report: Report) {
-  var staying = List<Found>()
-  for file in survey.of_market(@root, market, @index, edit cache, edit report) {
+data Removal { file: Found, reason: Text }
+
+// Returns what the hunt takes out of a market that has these files.
+fn Pass.withdrawals(self, market: Str, files: [Found]) -> List<Removal> {
+  from files
+
+  var removals = List<Removal>(), staying = List<Found>()
+  for file in files {
     if file.path.cut('/').0 == changes.staging { continue }  // A run empties that without a word.
     if @objection(market, file) is some(objection) {
-      announce_removal(market, file, objection.wording(), edit report)
+      removals.push(Removal { file, reason: objection.wording() })
     } else {
       staying.push(file)
     }
   }
 
-  for file in decisions.stranded(staying) {
-    announce_removal(market, file, unrecognized, edit report)
-  }
+  removals + decisions.stranded(staying).map(file => Removal { file, reason: unrecognized })
 }
 
-fn Pass.preview_restock(
+// Returns what goes from a product's folder and what comes in, if no copy fails.
+fn Pass.plan(
   self,
   market: Str,
   product: Product,
+  showing: [Found],
   may_copy: Bool,
-  edit cache: Cache,
-  edit report: Report,
-) {
-  found = survey.of_product(@root, market, product.name, @index, edit cache, edit report)
-  allowed = found.filter(file => @objection(market, file) is none)
-  stranded = decisions.stranded(allowed)
-  showing = allowed.filter(file => not stranded.has(file))
+) -> (List<Removal>, List<Picture>) {
+  from showing
+
   at_hand = if may_copy {
     decisions.at_hand(product, @index, showing)
   } else {
     decisions.in_place(product, showing)
   }
 
-  if may_copy {
-    @report_missing_masters(market, product, at_hand, edit report)
-  }
-
-  if sets.choose(product, at_hand, market, @day_in(market)) is some(set) {
-    refit = decisions.refit(showing, set, uncopyable: if may_copy { [] } else { set.pictures })
-    for file in refit.surplus {
-      announce_removal(market, file, making_way_for(set), edit report)
-    }
-
-    for picture in refit.lacking { announce_addition(market, picture, edit report) }
-  } else {
-    for file in showing { announce_removal(market, file, no_complete_set, edit report) }
-  }
+  set = sets.choose(product, at_hand, market, @day_in(market))
+    else return (showing.map(file => Removal { file, reason: no_complete_set }), [])
+  refit = decisions.refit(showing, set, uncopyable: if may_copy { [] } else { set.pictures })
+  (refit.surplus.map(file => Removal { file, reason: making_way_for(set) }), refit.lacking)
 }
 
-// Prints the changes that a pass would make, if none of them failed.
-pub fn Pass.preview(self, may_copy: Bool, edit cache: Cache, edit report: Report) {
+// Prints the changes that a pass would make, if none of them failed. It returns the files that
+// would be taken out, by their paths below the markets' folder.
+pub fn Pass.preview(self, may_copy: Bool, edit cache: Cache, edit report: Report) -> Set<Text> {
   claim never uses files except [files.read]
 
+  var gone = Set<Text>()
   for market in @markets {
-    @preview_withdrawal(market, edit cache, edit report) catch e {
+    files = survey.of_market(@root, market, @index, edit cache, edit report) catch e {
       report.problem("can't list {e.unquoted()}")
+      continue
     }
+
+    preview_removals(market, @withdrawals(market, files), edit gone, edit report)
   }
 
   for market in @markets {
     for name, product in @catalog.products {
-      @preview_restock(market, product, may_copy, edit cache, edit report) catch e {
+      found = survey.of_product(@root, market, name, @index, edit cache, edit report) catch e {
         report.problem("can't update {market}/{name}: {e.unquoted()}")
+        continue
       }
+
+      showing = found.filter(file => not gone.has("{market}/{file.path}"))
+      if may_copy {
+        at_hand = decisions.at_hand(product, @index, showing)
+        @report_missing_masters(market, product, at_hand, edit report)
+      }
+
+      (removals, additions) = @plan(market, product, showing, may_copy)
+      preview_removals(market, removals, edit gone, edit report)
+      for picture in additions { announce_addition(market, picture, edit report) }
     }
+  }
+
+  gone
+}
+
+fn preview_removals(market: Str, removals: [Removal], edit gone: Set<Text>, edit report: Report) {
+  for Removal { file, reason } in removals {
+    announce_removal(market, file, reason, edit report)
+    gone.add("{market}/{file.path}")
   }
 }

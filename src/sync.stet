@@ -159,7 +159,8 @@ fn update_markets(
     _dry_run_lock = root.lock()
     rehearsal = Pass.new(root, folders.master, loaded.tables, masters, remembered)
     rehearsal.warn_about_tables(edit report)
-    return rehearsal.preview(loaded.is_current, edit cache, edit report)
+    _ = rehearsal.preview(loaded.is_current, edit cache, edit report)
+    return
   }
 
   loaded.save(root) catch e { report.problem("can't save {e.unquoted()}") }
