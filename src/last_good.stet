@@ -13,6 +13,8 @@ pub type LastGood {
   // What the markets' copy was at the latest look. It may be older than `tables`, since a save can
   // fail. But if it changes, another run has used later ones.
   saved: Source?,
+  pub readonly used: Source?,  // The latest that a real run went ahead with, saved or not.
+  is_held: Bool = false,       // If so, a mistake mustn't fall back on `tables`.
 }
 
 const path = ".seasons/last-good-tables"
@@ -50,30 +52,39 @@ pub fn LastGood.load(folder: Path, root: io.Folder, edit report: Report) -> Last
   current = tables.load(folder) catch e {
     earlier = parse_saved(saved) else fail e
     report_mistake("{e}", edit report)
-    return LastGood { tables: earlier, is_current: false, saved }
+    return LastGood { tables: earlier, is_current: false, saved, used: saved }
   }
 
-  LastGood { tables: current, is_current: true, saved }
+  LastGood { tables: current, is_current: true, saved, used: saved }
 }
 
 pub fn LastGood.reload(edit self, folder: Path, root: io.Folder, edit report: Report) {
   claim if @is_current { last tables.load returned _ } else { tables.load failed _ }
 
   seen_before = replace(edit @saved, read_saved(root, edit report))
+  has_changed = @saved is not none and @saved != seen_before
+  if has_changed { @used = @saved }
   @tables = tables.load(folder) catch e {
-    if @saved != seen_before and parse_saved(@saved) is some(later) { @tables = later }
+    if (has_changed or @is_held) and parse_saved(@used) is some(used) { @tables = used }
     @is_current = false
     return report_mistake("{e}", edit report)
   }
 
   @is_current = true
+  @is_held = false
 }
+
+// Whether a reload that finds a mistake has tables to fall back on.
+pub fn LastGood.has_fallback(self) -> Bool { not @is_held or parse_saved(@used) is not none }
+
+pub fn LastGood.hold(edit self) { @is_held = true }
 
 pub fn LastGood.save(edit self, root: io.Folder) {
   claim identical(@tables, old @tables) and @is_current == old @is_current
   claim before io.Folder.save(_, file, _, _, _) { file == path }
   claim never uses files except [io.Folder.make_folders, io.Folder.save]
 
+  @used = @tables.source
   if @saved == @tables.source { return }
   root.make_folders(history.state_folder)
   root.save(path, checksum.add(bytes.encode(@tables.source)))

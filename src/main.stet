@@ -18,6 +18,7 @@ import ./master
 import ./pass { Pass }
 import ./patterns { Gallery }
 import ./pictures { Picture }
+import ./quota { Limit }
 import ./report { Report }
 import ./rights { Catalog }
 import ./sync
@@ -58,24 +59,32 @@ type Command =
 Command is cli.Cli
 
 data SyncOptions {
-  tables: cli.File,   // has rights.csv and launches.csv
-  master: cli.File,   // has each picture as PRODUCT/SHOOT/VIEW.EXTENSION
-  markets: cli.File,  // has a folder for each market
-  dry_run: Bool,      // print the changes without making them
+  tables: cli.File,      // has rights.csv and launches.csv
+  master: cli.File,      // has each picture as PRODUCT/SHOOT/VIEW.EXTENSION
+  markets: cli.File,     // has a folder for each market
+  dry_run: Bool,         // print the changes without making them
+  max_removals: Limit?,  // hold the run if it would take out more than N files
 }
 
 SyncOptions is cli.Cli {
-  tables as "--tables FOLDER", master as "--master FOLDER", markets as "--markets FOLDER"
+  tables as "--tables FOLDER",
+  master as "--master FOLDER",
+  markets as "--markets FOLDER",
+  max_removals as "--max-removals N"
 }
 
 data WatchOptions {
-  tables: cli.File,   // has rights.csv and launches.csv
-  master: cli.File,   // has each picture as PRODUCT/SHOOT/VIEW.EXTENSION
-  markets: cli.File,  // has a folder for each market
+  tables: cli.File,      // has rights.csv and launches.csv
+  master: cli.File,      // has each picture as PRODUCT/SHOOT/VIEW.EXTENSION
+  markets: cli.File,     // has a folder for each market
+  max_removals: Limit?,  // hold any run that would take out more than N files
 }
 
 WatchOptions is cli.Cli {
-  tables as "--tables FOLDER", master as "--master FOLDER", markets as "--markets FOLDER"
+  tables as "--tables FOLDER",
+  master as "--master FOLDER",
+  markets as "--markets FOLDER",
+  max_removals as "--max-removals N"
 }
 
 data CalendarOptions {
@@ -168,7 +177,7 @@ fn sync_once(options: SyncOptions, edit report: Report) {
 
   _serving = serving.begin()  // Otherwise warnings that nobody reads would block the work.
   var last_good: LastGood? = none
-  sync.run(folders, options.dry_run, edit last_good, edit report)
+  sync.run(folders, options.dry_run, options.max_removals, edit last_good, edit report)
 }
 
 // How long a run may go on after SIGTERM. It's safe to cut one short, since the next finishes it.
@@ -181,7 +190,8 @@ fn watch_until_stopped(options: WatchOptions) {
     markets: options.markets.path(),
   }
 
-  (_, received) = sockets.until_signal([:term], shutdown_grace, () => watch.run(folders))
+  (_, received) =
+    sockets.until_signal([:term], shutdown_grace, () => watch.run(folders, options.max_removals))
   if received is some(signal) { Signals.exit_with_signal(signal) }
 }
 

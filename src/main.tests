@@ -314,6 +314,7 @@ test "a damaged history stops copies but not removals, and isn't written over" w
 
 test "whatever fails during a change of shoot, sets don't mix and the next run finishes"
     with scenarios {
+  set_time_limit(120s)
   with_shop(() => {
     write_file("tables/launches.csv", launch_table.replace("2027-03-05", "2028-01-01"))
     _ = run_sync()
@@ -2433,5 +2434,132 @@ test "a dry run has the removals that the hunt leaves for the product's turn" wi
     preview = run_command("sync {folders} --dry-run")
     expect preview.stdout.count("set aside ") == 2
     expect without_destinations(run_sync().stdout) == without_destinations(preview.stdout)
+  })
+}
+
+fn run_limited(limit: Int, options: Str = "") -> CommandResult {
+  run_command("sync {folders} --max-removals {limit} {options}")
+}
+
+fn held_message(removals: Int, limit: Int) -> Text {
+  "seasons: held: {removals} removal{if removals == 1 { "" } else { "s" }}, and the limit is {limit}\n"
+}
+
+fn held_run(removals: Int, limit: Int, stdout: Str = "") -> CommandResult {
+  CommandResult { exit_code: 1, stdout, stderr: held_message(removals, limit) }
+}
+
+test "one shop goes through lost rows, a misspelled region and a change that's let through"
+    with scenarios {
+  with_shop(() => {
+    remove_file("master/coat/studio/back.png")
+    write_masters("coat", "beach/front.jpg beach/back.jpg studio/front.jpg studio/back.jpg")
+    write_masters("hat", "beach/front.jpg")
+    write_file(
+      "tables/launches.csv",
+      """
+        product,market,launch,views
+        coat,fr,2020-01-01,front back
+        coat,uk,2020-01-01,front back
+        hat,de,2020-01-01,front
+        """,
+    )
+    write_file("tables/regions.csv", "region,markets\neu,fr de\n")
+    write_file("markets/fr/notes.txt", "ours")
+    beach = "*/beach/*.jpg,eu uk,2020-01-01,forever"
+    studio = "*/studio/*.jpg,*,2020-01-01,forever"
+    write_rights([beach, studio])
+    expect_outcome(run_limited(0), 0, "", [
+      "add de/hat/front.jpg from hat/beach/front.jpg",
+      "add fr/coat/front.jpg from coat/beach/front.jpg",
+      "add fr/coat/back.jpg from coat/beach/back.jpg",
+      "add uk/coat/front.jpg from coat/beach/front.jpg",
+      "add uk/coat/back.jpg from coat/beach/back.jpg",
+    ])
+
+    write_rights([])
+    write_file("markets/fr/promo/hero.jpg", "coat/beach/front.jpg")
+    expect_outcome(run_limited(5), 1, "held: 6 removals, and the limit is 5", [])
+    write_rights([beach.replace("forever", "soon")])
+    expect_outcome(run_sync(), 1, "soon", [])
+    write_rights([beach.replace("eu", "EU"), studio])
+    expect_outcome(run_limited(3, "--dry-run"), 1, "held: 4 removals, and the limit is 3", [])
+
+    write_rights([studio, beach])
+    write_file("markets/fr/coat/front.webp", "a converted front")
+    expect_outcome(run_limited(4), 1, "held: 5 removals, and the limit is 4", [])
+    expect_outcome(run_limited(5), 0, "", [
+      "remove fr/coat/back.jpg: making way for the studio set",
+      "remove fr/coat/front.jpg: making way for the studio set",
+      "set aside fr/coat/front.webp as .seasons/set-aside/fr/coat/front.webp: {unrecognized}",
+      "add fr/coat/front.jpg from coat/studio/front.jpg",
+      "add fr/coat/back.jpg from coat/studio/back.jpg",
+      "remove uk/coat/back.jpg: making way for the studio set",
+      "remove uk/coat/front.jpg: making way for the studio set",
+      "add uk/coat/front.jpg from coat/studio/front.jpg",
+      "add uk/coat/back.jpg from coat/studio/back.jpg",
+    ])
+
+    write_rights([])
+    expect_outcome(run_command("sync {folders} --max-removals many"), 2, "max-removals", [])
+    expect_outcome(run_sync(), 0, "", [
+      "remove de/hat/front.jpg: hat/beach/front.jpg has no rights here today",
+      "remove fr/coat/back.jpg: coat/studio/back.jpg has no rights here today",
+      "remove fr/coat/front.jpg: coat/studio/front.jpg has no rights here today",
+      "remove fr/promo/hero.jpg: coat/beach/front.jpg has no rights here today",
+      "remove uk/coat/back.jpg: coat/studio/back.jpg has no rights here today",
+      "remove uk/coat/front.jpg: coat/studio/front.jpg has no rights here today",
+    ])
+  })
+}
+
+test "a limit is a whole number of any size, and the calendar takes none" with scenarios {
+  with_shop(() => {
+    option = "--max-removals={each("-1", "+1", "1.0", "1e3", "1,000", "0x10", "many", "")}"
+    result = run_command("{each("sync", "watch")} {folders} {option}")
+    expect result.exit_code == 2 and result.stderr.contains("max-removals") and shown("uk") == ""
+    expect run_calendar("--max-removals 1").exit_code == 2
+
+    write_file("markets/jp/hero", "beach front")
+    expect run_command("sync {folders} --max-removals {"9".repeat(30)}").exit_code == 0
+    expect shown("jp") == ""
+  })
+}
+
+test "a held run copies nothing in, and a folder in a view's place counts as one" with scenarios {
+  with_shop(() => {
+    write_file("markets/{each("jp/hero", "uk/coat/back.jpg/notes")}", "beach front")
+    expect run_limited(0, each("", "--dry-run")) == held_run(1, 0)
+    expect shown("jp") + shown("uk") == "beach front" and read_file_bytes(saved_tables) is none
+    expect run_limited(1).exit_code == 0 and shown("jp") + shown("uk") == beach_set
+  })
+}
+
+test "watch counts afresh at each run, and doesn't fall back on tables that were held"
+    with scenarios {
+  with_shop(() => {
+    has_last_good = each(true, false)
+    _ = run_sync()
+    if not has_last_good { remove_file(saved_tables) }
+    write_rights([])
+    process = start_command("watch {folders} --max-removals 1")
+    wait(6m)
+    expect shown("uk") == beach_set and process.stderr().count(held_message(2, 1)) >= 2
+
+    // By the held tables, the one picture that's left could go.
+    write_rights(["mistake"])
+    write_file("markets/uk/hero", "beach back")
+    for view in ["front", "back"] { remove_file("markets/uk/coat/{view}.jpg") }
+    wait(6m)
+    expect shown("uk") == "beach back"
+
+    write_file("tables/rights.csv", rights_table)
+    for _ in 0..3 {
+      write_file("markets/jp/hero", "beach front")
+      expect becomes_true(10s, () => shown("jp") == "" and shown("uk/coat") == beach_set)
+    }
+
+    expect process.exit_code() is none
+    process.signal(:kill)
   })
 }

@@ -8,6 +8,7 @@ import ./history { History }
 import ./index { Index }
 import ./master
 import ./pictures { Picture }
+import ./quota { Quota }
 import ./report { Report }
 import ./rights { Catalog, Product, is_banned, is_launched, is_licensed, may_show }
 import ./sets { PictureSet, is_from_shoot }
@@ -491,6 +492,12 @@ pub fn Pass.preview(self, may_copy: Bool, edit cache: Cache, edit report: Report
   }
 
   gone
+}
+
+// Fails if a pass would take out more than there's room for. It prints nothing.
+pub fn Pass.count(self, may_copy: Bool, quota: Quota, edit cache: Cache) {
+  var unheard = Report.silent()
+  quota.check(@preview(may_copy, edit cache, edit unheard))
 }
 
 fn preview_removals(market: Str, removals: [Removal], edit gone: Set<Text>, edit report: Report) {

@@ -12,11 +12,13 @@ pub type Report {
   // What's waiting for a reader who has paused. Warnings wait too, since they may share the pipe.
   backlog: List<Line> = [],
   output_failure: io.Error? = none,
+  is_silent: Bool = false,
 }
 
 const reader_patience = 2s
 
 pub fn Report.new() -> Report { Report {} }
+pub fn Report.silent() -> Report { Report { is_silent: true } }
 
 pub fn warn(message: Str) { Log.line("seasons: {system.unquoted_line(message)}") }
 
@@ -29,6 +31,7 @@ fn print(line: Line) {
 
 // Prints at once if it can, so that a run that's killed has still said what it did.
 fn Report.add(edit self, take line: Line) {
+  if @is_silent { return }
   if not @backlog.is_empty() { return @backlog.push(line) }
   tasks.limit_waits(reader_patience, () => print(line)) catch e {
     if e.reason is :canceled { @backlog.push(line) } else { @output_failure = e }

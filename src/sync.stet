@@ -10,6 +10,7 @@ import ./history { History }
 import ./last_good { LastGood }
 import ./master
 import ./pass { NewDay, Pass }
+import ./quota { Held, Limit, Quota }
 import ./report { Report }
 import ./tables { Tables }
 
@@ -67,6 +68,7 @@ fn survey_master(
 fn update_markets(
   folders: Folders,
   is_dry_run: Bool,
+  limit: Limit?,
   edit last_good: LastGood?,
   edit report: Report,
 ) {
@@ -115,7 +117,7 @@ fn update_markets(
   // The tables are read after the wait for the lock, or an old plan could undo a newer one.
   // A dry run takes its turn after the survey, since it would remove nothing if that hung.
   _lock = if is_dry_run { none } else { some(root.lock()) }
-  if edit last_good is some(earlier) {
+  if edit last_good is some(earlier) and earlier.has_fallback() {
     earlier.reload(folders.tables, root, edit report)
   } else {
     last_good = LastGood.load(folders.tables, root, edit report)
@@ -155,8 +157,17 @@ fn update_markets(
     fail error.other("--master has no pictures, named as PRODUCT/SHOOT/VIEW.EXTENSION")
   }
 
+  _dry_run_lock = if is_dry_run { some(root.lock()) } else { none }
+  quota = Quota.new(limit)
+  if limit is not none {
+    Pass.new(root, folders.master, loaded.tables, masters, remembered)
+        .count(loaded.is_current, quota, edit cache) catch Held(held) {
+      loaded.hold()
+      return report.problem("{held}")
+    }
+  }
+
   if is_dry_run {
-    _dry_run_lock = root.lock()
     rehearsal = Pass.new(root, folders.master, loaded.tables, masters, remembered)
     rehearsal.warn_about_tables(edit report)
     _ = rehearsal.preview(loaded.is_current, edit cache, edit report)
@@ -186,9 +197,15 @@ fn update_markets(
   work.check_day()
 }
 
-pub fn run(folders: Folders, is_dry_run: Bool, edit last_good: LastGood?, edit report: Report) {
+pub fn run(
+  folders: Folders,
+  is_dry_run: Bool,
+  limit: Limit?,
+  edit last_good: LastGood?,
+  edit report: Report,
+) {
   loop {
-    update_markets(folders, is_dry_run, edit last_good, edit report) catch e {
+    update_markets(folders, is_dry_run, limit, edit last_good, edit report) catch e {
       match e {
         NewDay(_) => continue
         master.Hung(hung) => report.problem("{hung}")

@@ -8,6 +8,7 @@ import tasks
 import ./changes
 import ./history
 import ./last_good { LastGood }
+import ./quota { Limit }
 import ./report { Report, warn }
 import ./sync { Folders }
 
@@ -53,7 +54,7 @@ fn wait_for_work(deadline: Moment, next_change: fn() -> Bool) {
   })
 }
 
-fn keep_in_step(folders: Folders, next_change: fn() -> Bool) {
+fn keep_in_step(folders: Folders, limit: Limit?, next_change: fn() -> Bool) {
   var last_good: LastGood? = none, is_first_run = true
   while not tasks.is_canceled() {
     began = Clock.now()
@@ -62,7 +63,7 @@ fn keep_in_step(folders: Folders, next_change: fn() -> Bool) {
     // A shutdown lets the run finish, so that no product is left with half a set.
     tasks.uncanceled(
       forever,
-      () => sync.run(folders, is_dry_run: false, edit last_good, edit report),
+      () => sync.run(folders, is_dry_run: false, limit, edit last_good, edit report),
     ) catch e {
       if is_first_run { fail e }  // It's probably a mistake in the options.
       warn("{e}")
@@ -76,7 +77,7 @@ fn keep_in_step(folders: Folders, next_change: fn() -> Bool) {
 }
 
 // Runs until it's canceled.
-pub fn run(folders: Folders) {
+pub fn run(folders: Folders, limit: Limit?) {
   _serving = serving.begin()  // Otherwise a log that nobody reads would block it.
 
   // The tables' folder may have other files in it, such as this program's log.
@@ -87,7 +88,7 @@ pub fn run(folders: Folders) {
   ]
   queue.Queue<Bool>.new(1).with_handle(
     pending => tasks.cancel_when(
-      () => keep_in_step(folders, () => queue.pop(pending) is :ok(_)),
+      () => keep_in_step(folders, limit, () => queue.pop(pending) is :ok(_)),
       () => tasks.each_index(places.size, at => {
         follow(places[at].0, places[at].1, () => { _ = queue.try_put(pending, true) })
       }),
