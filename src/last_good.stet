@@ -34,7 +34,7 @@ fn read_saved(root: io.Folder, edit report: Report) -> Source? {
   none
 }
 
-fn parse_saved(saved: Source?) -> Tables? {
+pub fn parse_saved(saved: Source?) -> Tables? {
   some(tables.of_source(try saved)) catch _ { none }  // Another release may have been less strict.
 }
 

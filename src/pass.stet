@@ -7,6 +7,7 @@ import ./decisions
 import ./history { History }
 import ./index { Index }
 import ./master
+import ./overdue { Reading }
 import ./pictures { Picture }
 import ./quota { Quota }
 import ./report { Report }
@@ -60,6 +61,11 @@ pub fn Pass.new(
     began: Clock.now(),
     warnings: tables.contracts.warnings(gallery),
   }
+}
+
+// Returns a pass over the same markets, by other tables.
+pub fn Pass.by(self, tables: Tables, masters: master.Survey, remembered: History) -> Pass {
+  Pass.new(@root, @master, tables, masters, remembered)
 }
 
 pub fn Pass.warn_about_tables(self, edit report: Report) {
@@ -186,6 +192,11 @@ fn Pass.withdraw(self, market: Str, edit cache: Cache, edit report: Report) {
 pub fn Pass.save_history(edit self, remembered: History) {
   history.save(@root, remembered, History { pictures: @index.known, markets: Set.of(@markets) })
   @is_history_saved = true
+}
+
+// A held run's tables may have misspelled markets, so it only adds the masters that it has seen.
+pub fn Pass.save_pictures(self, remembered: History) {
+  history.save(@root, remembered, History { ..remembered, pictures: @index.known })
 }
 
 fn Pass.stage(self, market: Str, picture: Picture) {
@@ -418,13 +429,16 @@ pub fn Pass.trim_all(self, edit cache: Cache, edit report: Report) {
 
 data Removal { file: Found, reason: Text }
 
+// A run empties that folder without a word.
+fn is_staged(file: Found) -> Bool { file.path.cut('/').0 == changes.staging }
+
 // Returns what the hunt takes out of a market that has these files.
 fn Pass.withdrawals(self, market: Str, files: [Found]) -> List<Removal> {
   from files
 
   var removals = List<Removal>(), staying = List<Found>()
   for file in files {
-    if file.path.cut('/').0 == changes.staging { continue }  // A run empties that without a word.
+    if is_staged(file) { continue }
     if @objection(market, file) is some(objection) {
       removals.push(Removal { file, reason: objection.wording() })
     } else {
@@ -505,4 +519,97 @@ fn preview_removals(market: Str, removals: [Removal], edit gone: Set<Text>, edit
     announce_removal(market, file, reason, edit report)
     gone.add("{market}/{file.path}")
   }
+}
+
+// Returns what goes from a market even though the run is held. `last_good` is a pass by the last
+// good tables, if there are any.
+fn Pass.overdue(
+  self,
+  market: Str,
+  files: [Found],
+  last_good: Pass?,
+  has_mistake: Bool,
+) -> List<Removal> {
+  from files
+
+  no_rights = Catalog {}
+  held = Reading { catalog: @catalog, market, day: @day_in(market) }
+  earlier = if last_good is some(pass) {
+    Reading { catalog: pass.catalog, market, day: pass.day_in(market) }
+  } else {
+    Reading { ..held, catalog: no_rights }
+  }
+
+  var removals = List<Removal>(), staying = List<Found>()
+  for file in files {
+    if is_staged(file) { continue }
+    if overdue.objection(file.pictures, held, earlier, has_mistake and last_good is not none)
+        is some(objection) {
+      removals.push(Removal { file, reason: objection.wording() })
+    } else {
+      staying.push(file)
+    }
+  }
+
+  // A converted view goes with its picture. One that had none can wait.
+  waiting = Set.of(decisions.stranded(copy files).map(file => file.path))
+  for file in decisions.stranded(staying) {
+    if not waiting.has(file.path) { removals.push(Removal { file, reason: unrecognized }) }
+  }
+
+  removals
+}
+
+// Calls `handle` on each file that goes even though the run is held, with its market.
+fn Pass.each_overdue(
+  self,
+  last_good: Pass?,
+  has_mistake: Bool,
+  edit cache: Cache,
+  edit report: Report,
+  handle: fn(Str, Removal, edit Report),
+) {
+  for market in @markets {
+    files = survey.of_market(@root, market, @index, edit cache, edit report) catch e {
+      report.problem("can't list {e.unquoted()}")
+      continue
+    }
+
+    for removal in @overdue(market, files, last_good, has_mistake) {
+      handle(market, removal, edit report)
+    }
+  }
+}
+
+// This takes the place of both rounds when a run is held.
+pub fn Pass.withdraw_overdue(
+  self,
+  last_good: Pass?,
+  has_mistake: Bool,
+  edit cache: Cache,
+  edit report: Report,
+) {
+  claim never uses files except [
+    files.read,
+    changes.remove,
+    changes.set_aside,
+    changes.clear_staging,
+  ]
+
+  for market in @markets { @clear_staging(market, edit report) }
+  @each_overdue(last_good, has_mistake, edit cache, edit report, (market, removal, edit output) => {
+    @try_to_take_out(market, removal.file, removal.reason, edit output)
+  })
+}
+
+pub fn Pass.preview_overdue(
+  self,
+  last_good: Pass?,
+  has_mistake: Bool,
+  edit cache: Cache,
+  edit report: Report,
+) {
+  @each_overdue(last_good, has_mistake, edit cache, edit report, (market, removal, edit output) => {
+    announce_removal(market, removal.file, removal.reason, edit output)
+  })
 }

@@ -71,7 +71,7 @@ pub spec fn is_launched(product: Product, market: Str, day: Date) -> Bool {
 
 pub fn Term.includes(self, market: Str) -> Bool { @territory.includes(market) }
 
-fn Term.has_ended(self, day: Date) -> Bool { @last_day is some(last) and last < day }
+pub fn Term.has_ended(self, day: Date) -> Bool { @last_day is some(last) and last < day }
 
 pub fn Term.covers(self, market: Str, day: Date) -> Bool {
   claim result == is_in_force(self, market, day)

@@ -7,7 +7,7 @@ import tasks
 import ./cache { Cache }
 import ./changes
 import ./history { History }
-import ./last_good { LastGood }
+import ./last_good { LastGood, parse_saved }
 import ./master
 import ./pass { NewDay, Pass }
 import ./quota { Held, Limit, Quota }
@@ -65,6 +65,25 @@ fn survey_master(
   found
 }
 
+// Takes out only what can't wait.
+fn hold(
+  work: Pass,
+  loaded: LastGood,
+  masters: master.Survey,
+  remembered: History,
+  is_dry_run: Bool,
+  edit cache: Cache,
+  edit report: Report,
+) {
+  used = parse_saved(loaded.used)
+  earlier = if used is some(tables) { some(work.by(tables, masters, remembered)) } else { none }
+  if is_dry_run {
+    work.preview_overdue(earlier, not loaded.is_current, edit cache, edit report)
+  } else {
+    work.withdraw_overdue(earlier, not loaded.is_current, edit cache, edit report)
+  }
+}
+
 fn update_markets(
   folders: Folders,
   is_dry_run: Bool,
@@ -88,6 +107,8 @@ fn update_markets(
     Pass.withdraw_all never called and Pass.restock_all never called and Pass.trim_all never called
   }
 
+  claim if is_dry_run { Pass.withdraw_overdue never called }
+
   claim if is_dry_run {
     history.save never called and Cache.save never called and LastGood.save never called
   }
@@ -99,6 +120,7 @@ fn update_markets(
     Pass.withdraw_all,
     Pass.restock_all,
     Pass.trim_all,
+    Pass.withdraw_overdue,
     LastGood.save,
     history.save,
     Cache.save,
@@ -163,6 +185,18 @@ fn update_markets(
     Pass.new(root, folders.master, loaded.tables, masters, remembered)
         .count(loaded.is_current, quota, edit cache) catch Held(held) {
       loaded.hold()
+      work = Pass.new(root, folders.master, loaded.tables, masters, remembered)
+      work.warn_about_tables(edit report)
+      hold(work, loaded, masters, remembered, is_dry_run, edit cache, edit report)
+      if not is_dry_run and is_history_loaded {
+        work.save_pictures(remembered) catch e { report.problem("can't save {e.unquoted()}") }
+      }
+
+      if not is_dry_run and has_master {
+        cache.save(root) catch e { report.problem("can't save {e.unquoted()}") }
+      }
+
+      work.check_day()
       return report.problem("{held}")
     }
   }

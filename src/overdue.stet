@@ -1,0 +1,72 @@
+// What goes even in a held run, since a limit mustn't keep an expired or banned picture up. The
+// tables that were held may have lost rows, so they're read beside the last good ones.
+import time { Date }
+import ./decisions { Objection }
+import ./pictures { Picture }
+import ./rights { Catalog, Grant, Refusal, may_show }
+
+// One set of tables, for a market on the day that they say it is there.
+pub data Reading { catalog: read Catalog, market: Str, day: Date }
+
+pub spec fn Reading.allows(self, picture: Picture) -> Bool {
+  may_show(@catalog, picture, @market, @day)
+}
+
+fn Reading.refusal(self, picture: Picture) -> Refusal? { @catalog.refusal(picture, @market, @day) }
+
+// A ban holds even if the picture has no row of rights.
+fn Reading.is_banned(self, picture: Picture) -> Bool {
+  @catalog.bans.cover(picture.product, picture.shoot, picture.view, @market, @day)
+}
+
+fn Reading.has_expired(self, picture: Picture) -> Bool { @refusal(picture) is some(:expired) }
+
+fn Reading.grants(self, picture: Picture) -> List<Grant> {
+  product = @catalog.products.get(picture.product) else return []
+  product.grants.filter(grant => grant.picture == picture and grant.term.includes(@market))
+}
+
+// A picture whose renewal was lost looks expired too, but only by rows that it had before.
+fn is_cut_short(picture: Picture, held: Reading, last_good: Reading) -> Bool {
+  earlier = last_good.grants(picture)
+  held.has_expired(picture)
+    and held.grants(picture).any(
+      grant => grant.term.has_ended(held.day)
+        and not earlier.any(
+          other => other.term.first_day == grant.term.first_day
+            and other.term.last_day == grant.term.last_day
+        )
+    )
+}
+
+// Whether the picture would be refused even if the held tables got back any rows that they've lost.
+fn is_surely_refused(picture: Picture, held: Reading, last_good: Reading) -> Bool {
+  held.refusal(picture) is not none
+    and (last_good.refusal(picture) is not none
+      or held.is_banned(picture)
+      or is_cut_short(picture, held, last_good))
+}
+
+// Returns why a file that's a copy of these pictures can't wait, or none if it can. While a table
+// has a mistake, nothing that the last good tables forbid can.
+pub fn objection(
+  pictures: [Picture],
+  held: Reading,
+  last_good: Reading,
+  has_mistake: Bool,
+) -> Objection? {
+  if not pictures.all(picture => is_surely_refused(picture, held, last_good)) { return none }
+  for reading in [held, last_good] {
+    if pictures.last_where(picture => reading.is_banned(picture)) is some(banned) {
+      return :refused(banned, :banned)
+    }
+
+    if pictures.last_where(picture => reading.has_expired(picture)) is some(expired) {
+      return :refused(expired, :expired)
+    }
+  }
+
+  if not has_mistake { return none }
+  picture = try pictures.last()
+  :refused(picture, try held.refusal(picture))
+}
