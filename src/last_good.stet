@@ -34,6 +34,11 @@ fn read_saved(root: io.Folder, edit report: Report) -> Source? {
   none
 }
 
+fn write(root: io.Folder, source: Source) {
+  root.make_folders(history.state_folder)
+  root.save(path, checksum.add(bytes.encode(source)))
+}
+
 pub fn parse_saved(saved: Source?) -> Tables? {
   some(tables.of_source(try saved)) catch _ { none }  // Another release may have been less strict.
 }
@@ -77,8 +82,6 @@ pub fn LastGood.reload(edit self, folder: Path, root: io.Folder, edit report: Re
 // Whether a reload that finds a mistake has tables to fall back on.
 pub fn LastGood.has_fallback(self) -> Bool { not @is_held or parse_saved(@used) is not none }
 
-pub fn LastGood.hold(edit self) { @is_held = true }
-
 pub fn LastGood.save(edit self, root: io.Folder) {
   claim identical(@tables, old @tables) and @is_current == old @is_current
   claim before io.Folder.save(_, file, _, _, _) { file == path }
@@ -86,7 +89,20 @@ pub fn LastGood.save(edit self, root: io.Folder) {
 
   @used = @tables.source
   if @saved == @tables.source { return }
-  root.make_folders(history.state_folder)
-  root.save(path, checksum.add(bytes.encode(@tables.source)))
+  write(root, @tables.source)
   @saved = @tables.source
+}
+
+// A run may be held after it has saved its tables. This puts back the ones that it began with.
+pub fn LastGood.put_back(edit self, root: io.Folder, earlier: Source?) {
+  claim identical(@tables, old @tables) and @is_current == old @is_current
+  claim @used == earlier
+  claim before io.Folder.save(_, file, _, _, _) { file == path }
+  claim before io.Folder.remove(_, file, _) { file == path }
+  claim never uses files except [io.Folder.make_folders, io.Folder.save, io.Folder.remove]
+
+  @is_held = true
+  if replace(edit @used, earlier) == earlier { return }
+  if earlier is some(source) { write(root, source) } else { root.remove(path) }
+  @saved = earlier
 }

@@ -43,6 +43,7 @@ claim never uses files except [
   changes.stage,
   changes.publish,
   LastGood.save,
+  LastGood.put_back,
   history.save,
   Cache.save,
 ]

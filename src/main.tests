@@ -2674,3 +2674,103 @@ test "a held run remembers new masters, but not its tables' markets" with scenar
     expect run_sync().exit_code == 0 and shown("uk") == beach_set and shown("UK") == "beach side"
   })
 }
+
+fn without_row(picture: Str) -> Text {
+  rights_table.lines().filter(row => not row.starts_with(picture)).join("\n")
+}
+
+test "lost rows are held while the master folder has hung, and a ban isn't" with scenarios {
+  with_shop(() => {
+    _ = run_sync()
+    saved = read_file_bytes(saved_tables)
+    write_file("tables/rights.csv", without_row("coat/beach/front"))
+    set_disk_fault(:stalled("master"))
+    process = start_command("{each("sync", "watch")} {folders} --max-removals 1")
+    wait(2m)
+    expect shown("uk") == beach_set and process.stderr().contains(held_message(2, 1))
+
+    write_file("markets/uk/hero", "studio front")
+    write_bans(["coat/studio/front.jpg,uk,2027-01-01,forever"])
+    wait(6m)
+    expect shown("uk") == beach_set
+
+    set_disk_fault(:ok)
+    wait(1m)
+    expect shown("uk") == beach_set and read_file_bytes(saved_tables) == saved
+    process.signal(:kill)
+  })
+}
+
+test "removals that didn't wait for the master folder share the run's limit" with scenarios {
+  with_shop(() => {
+    _ = run_sync()
+    has_last_good = each(true, false)
+    if not has_last_good { remove_file(saved_tables) }
+    saved = read_file_bytes(saved_tables)
+
+    // Without the master folder, nobody can tell that the studio set is to take over.
+    write_file("markets/jp/hero", "beach front")
+    write_file("tables/rights.csv", [0, 3, 4, 1, 2].map(at => rights_table.lines()[at]).join("\n"))
+    set_disk_fault(:stalled("master"))
+    limit = each(2, 3)
+    process = start_command("sync {folders} --max-removals {limit}")
+    wait(2m)
+    expect shown("jp") == ""
+
+    set_disk_fault(:ok)
+    if limit == 3 {
+      expect process.wait_for_exit(1m) == 0 and shown("uk") == studio_set
+    } else {
+      expect process.wait_for_exit(1m) == 1 and process.stderr().ends_with(held_message(3, 2))
+      expect shown("uk") == beach_set and read_file_bytes(saved_tables) == saved
+    }
+  })
+}
+
+test "a set that the master folder completes isn't held for having been short of a view"
+    with scenarios {
+  with_shop(() => {
+    _ = run_sync()
+    remove_file("markets/uk/coat/front.jpg")
+    set_disk_fault(:stalled("master"))
+    process = start_command("sync {folders} --max-removals 0")
+    wait(2m)
+    set_disk_fault(:ok)
+    expect process.wait_for_exit(1m) == 0 and shown("uk") == beach_set
+  })
+}
+
+test "whatever fails, lost rows take down no more than the limit" with scenarios {
+  set_time_limit(120s)
+  with_shop(() => {
+    _ = run_sync()
+    for name in ["a", "b"] { write_file("markets/uk/ads/{name}", "beach front") }
+    write_file("tables/rights.csv", without_row(each("coat", "coat/beach/front")))
+    _ = simulate(except: [:clock_jump], () => run_limited(1).exit_code)
+    expect contents("markets/uk").count(file => file.starts_with("beach")) >= 3
+  })
+}
+
+test "files that turn up after the count hold the run where it is" with scenarios {
+  with_shop(() => {
+    _ = run_sync()
+    saved = read_file_bytes(saved_tables)
+    write_file("markets/jp/hero", "beach front")
+    write_file("tables/rights.csv", without_row("coat/studio"))
+    set_disk_fault(:slow(1s))
+    process = start_command("sync {folders} --max-removals 1")
+    expect becomes_true(2m, () => read_file_bytes(saved_tables) != saved)
+    write_file("markets/uk/hero", "studio front")
+    expect process.wait_for_exit(2m) == 1 and process.stderr() == held_message(2, 1)
+    expect shown("jp") == "" and shown("uk") == "{beach_set}, studio front"
+    expect read_file_bytes(saved_tables) == saved
+  })
+}
+
+test "two runs at once take turns under a limit" with scenarios {
+  set_time_limit(120s)
+  with_shop(() => {
+    for name in ["a", "b"] { write_file("markets/jp/{name}", "beach front") }
+    check_concurrent("sync {folders} --max-removals 1", "sync {folders} --max-removals 2")
+  })
+}

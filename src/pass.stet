@@ -63,11 +63,6 @@ pub fn Pass.new(
   }
 }
 
-// Returns a pass over the same markets, by other tables.
-pub fn Pass.by(self, tables: Tables, masters: master.Survey, remembered: History) -> Pass {
-  Pass.new(@root, @master, tables, masters, remembered)
-}
-
 pub fn Pass.warn_about_tables(self, edit report: Report) {
   for warning in @warnings { report.warning(warning) }
 }
@@ -155,7 +150,7 @@ spec fn Pass.is_forbidden(self, market: Str, file: Found) -> Bool {
 }
 
 // Takes out every file that the market may not show.
-fn Pass.withdraw(self, market: Str, edit cache: Cache, edit report: Report) {
+fn Pass.withdraw(self, market: Str, edit quota: Quota, edit cache: Cache, edit report: Report) {
   // Every copy that the hunt finds gets its own removal, whichever others fail.
   claim if succeeds {
     last survey.of_market(market: market) returned found and every file in found {
@@ -163,13 +158,15 @@ fn Pass.withdraw(self, market: Str, edit cache: Cache, edit report: Report) {
     }
   }
 
-  claim if fails { survey.of_market failed _ }
+  claim if fails { survey.of_market failed _ or Quota.spend failed _ }
 
   // It never deletes a picture that may be shown.
   claim before changes.remove(_, target, file) { @is_forbidden(target, file) }
 
   @clear_staging(market, edit report)
   files = survey.of_market(@root, market, @index, edit cache, edit report)
+  if quota.limit is not none { quota.spend(paths_of(market, @withdrawals(market, files))) }
+
   var staying = List<Found>()
   for at, file in files {
     invariant every earlier in files[..at] {
@@ -300,7 +297,14 @@ spec fn is_fresh(showing: [Found], market: Str, product: Str) -> Bool {
 }
 
 // Gives a product the first of its sets that can be put in place, or else no pictures.
-fn Pass.restock(self, market: Str, product: Product, edit cache: Cache, edit report: Report) {
+fn Pass.restock(
+  self,
+  market: Str,
+  product: Product,
+  edit quota: Quota,
+  edit cache: Cache,
+  edit report: Report,
+) {
   // A picture is copied in only when both its launch date and its rights allow it.
   claim before changes.stage(_, target, picture, _, _) {
     is_launched(product, target, @day_in(target))
@@ -339,6 +343,7 @@ fn Pass.restock(self, market: Str, product: Product, edit cache: Cache, edit rep
 
   name = product.name
   var showing = survey.of_product(@root, market, name, @index, edit cache, edit report)
+  @spend_on(market, product, showing, may_copy: true, edit quota)
   var at_hand = decisions.at_hand(product, @index, showing), uncopyable = List<Picture>()
   @report_missing_masters(market, product, at_hand, edit report)
   while sets.choose(product, at_hand, market, @day_in(market)) is some(set) {
@@ -372,18 +377,22 @@ fn Pass.restock(self, market: Str, product: Product, edit cache: Cache, edit rep
   for file in showing { @try_to_take_out(market, file, no_complete_set, edit report) }
 }
 
-pub fn Pass.withdraw_all(self, edit cache: Cache, edit report: Report) {
+pub fn Pass.withdraw_all(self, edit quota: Quota, edit cache: Cache, edit report: Report) {
   // A market that can't be searched doesn't stop the others.
-  claim every market in @markets { Pass.withdraw(market: market) called }
+  claim if succeeds {
+    every market in @markets { Pass.withdraw(market: market) called }
+  }
+
+  claim if fails { Quota.spend failed _ }
 
   for market in @markets {
-    @withdraw(market, edit cache, edit report) catch e {
+    @withdraw(market, edit quota, edit cache, edit report) catch io.Error(e) {
       report.problem("can't list {e.unquoted()}")
     }
   }
 }
 
-pub fn Pass.restock_all(self, edit cache: Cache, edit report: Report) {
+pub fn Pass.restock_all(self, edit quota: Quota, edit cache: Cache, edit report: Report) {
   // Nothing is put in that the hunt would take out.
   claim before changes.publish(_, target, _, pictures) {
     every picture in pictures { may_show(@catalog, picture, target, @day_in(target)) }
@@ -396,7 +405,7 @@ pub fn Pass.restock_all(self, edit cache: Cache, edit report: Report) {
 
   for market in @markets {
     for name, product in @catalog.products {
-      @restock(market, product, edit cache, edit report) catch io.Error(e) {
+      @restock(market, product, edit quota, edit cache, edit report) catch io.Error(e) {
         report.problem("can't update {market}/{name}: {e.unquoted()}")
       }
     }
@@ -404,8 +413,16 @@ pub fn Pass.restock_all(self, edit cache: Cache, edit report: Report) {
 }
 
 // Keeps the first set that's complete as it stands, or else no pictures.
-fn Pass.trim(self, market: Str, product: Product, edit cache: Cache, edit report: Report) {
+fn Pass.trim(
+  self,
+  market: Str,
+  product: Product,
+  edit quota: Quota,
+  edit cache: Cache,
+  edit report: Report,
+) {
   showing = survey.of_product(@root, market, product.name, @index, edit cache, edit report)
+  @spend_on(market, product, showing, may_copy: false, edit quota)
   in_place = decisions.in_place(product, showing)
   if sets.choose(product, in_place, market, @day_in(market)) is some(set) {
     _ = @make_do(market, showing, set, edit report)
@@ -415,12 +432,12 @@ fn Pass.trim(self, market: Str, product: Product, edit cache: Cache, edit report
 }
 
 // This takes the place of restocking when nothing may be copied.
-pub fn Pass.trim_all(self, edit cache: Cache, edit report: Report) {
+pub fn Pass.trim_all(self, edit quota: Quota, edit cache: Cache, edit report: Report) {
   claim never uses files except [files.read, changes.remove, changes.set_aside]
 
   for market in @markets {
     for name, product in @catalog.products {
-      @trim(market, product, edit cache, edit report) catch e {
+      @trim(market, product, edit quota, edit cache, edit report) catch io.Error(e) {
         report.problem("can't update {market}/{name}: {e.unquoted()}")
       }
     }
@@ -471,6 +488,24 @@ fn Pass.plan(
   (refit.surplus.map(file => Removal { file, reason: making_way_for(set) }), refit.lacking)
 }
 
+fn paths_of(market: Str, removals: [Removal]) -> List<Text> {
+  removals.map(removal => "{market}/{removal.file.path}")
+}
+
+// The count may have missed files, as when a folder couldn't be listed for a moment. So whatever is
+// about to go is charged to the limit, folder by folder.
+fn Pass.spend_on(
+  self,
+  market: Str,
+  product: Product,
+  showing: [Found],
+  may_copy: Bool,
+  edit quota: Quota,
+) {
+  if quota.limit is none { return }
+  quota.spend(paths_of(market, @plan(market, product, showing, may_copy).0))
+}
+
 // Prints the changes that a pass would make, if none of them failed. It returns the files that
 // would be taken out, by their paths below the markets' folder.
 pub fn Pass.preview(self, may_copy: Bool, edit cache: Cache, edit report: Report) -> Set<Text> {
@@ -508,17 +543,9 @@ pub fn Pass.preview(self, may_copy: Bool, edit cache: Cache, edit report: Report
   gone
 }
 
-// Fails if a pass would take out more than there's room for. It prints nothing.
-pub fn Pass.count(self, may_copy: Bool, quota: Quota, edit cache: Cache) {
-  var unheard = Report.silent()
-  quota.check(@preview(may_copy, edit cache, edit unheard))
-}
-
 fn preview_removals(market: Str, removals: [Removal], edit gone: Set<Text>, edit report: Report) {
-  for Removal { file, reason } in removals {
-    announce_removal(market, file, reason, edit report)
-    gone.add("{market}/{file.path}")
-  }
+  for Removal { file, reason } in removals { announce_removal(market, file, reason, edit report) }
+  gone.extend(paths_of(market, removals))
 }
 
 // Returns what goes from a market even though the run is held. `last_good` is a pass by the last

@@ -22,13 +22,23 @@ pub Held is Shown {
   }
 }
 
-pub type Quota { pub readonly limit: Int? }
+pub type Quota {
+  pub readonly limit: Size?,
+  // What the run has set out to remove so far. Files go by their paths below the markets' folder.
+  pub readonly spent: Set<Text> = Set(),
+}
+  claim if @limit is some(limit) { @spent.size <= limit }
 
 pub fn Quota.new(limit: Limit?) -> Quota { Quota { limit: limit?.max_removals } }
 
-// Fails unless there's room for these files, which are given by their paths below the markets.
-pub fn Quota.check(self, files: Set<Text>) {
-  claim fails == (@limit is some(limit) and files.size > limit)
+// Fails unless there's room for these files too.
+pub fn Quota.check(self, files: [Text]) {
+  limit = @limit else return
+  removals = @spent.size + Set.of(files).count(file => not @spent.has(file))
+  if removals > limit { fail Held { removals, limit } }
+}
 
-  if @limit is some(limit) and files.size > limit { fail Held { removals: files.size, limit } }
+pub fn Quota.spend(edit self, files: [Text]) {
+  @check(files)
+  @spent.extend(files)
 }

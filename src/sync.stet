@@ -65,18 +65,34 @@ fn survey_master(
   found
 }
 
+// What every pass of a run has in common.
+data Site { root: read io.Folder, master: Path, remembered: read History }
+
+fn Site.pass(self, tables: Tables, masters: master.Survey) -> Pass {
+  Pass.new(@root, @master, tables, masters, @remembered)
+}
+
+// Fails if a pass would take out more than there's room for.
+fn count(site: Site, loaded: LastGood, masters: master.Survey, quota: Quota, edit cache: Cache) {
+  if quota.limit is none { return }
+  var unheard = Report.silent()
+  quota.check(
+    site.pass(loaded.tables, masters).preview(loaded.is_current, edit cache, edit unheard).keys()
+  )
+}
+
 // Takes out only what can't wait.
 fn hold(
+  site: Site,
   work: Pass,
   loaded: LastGood,
   masters: master.Survey,
-  remembered: History,
   is_dry_run: Bool,
   edit cache: Cache,
   edit report: Report,
 ) {
   used = parse_saved(loaded.used)
-  earlier = if used is some(tables) { some(work.by(tables, masters, remembered)) } else { none }
+  earlier = if used is some(tables) { some(site.pass(tables, masters)) } else { none }
   if is_dry_run {
     work.preview_overdue(earlier, not loaded.is_current, edit cache, edit report)
   } else {
@@ -92,10 +108,10 @@ fn update_markets(
   edit report: Report,
 ) {
   // Every market's removals come before the first copy, which could fail or hang.
-  claim before Pass.restock_all(_, _, _) { Pass.withdraw_all returned _ }
+  claim before Pass.restock_all(_, _, _, _) { Pass.withdraw_all returned _ }
 
   // No run acts on tables that it hasn't tried to leave for the next.
-  claim before Pass.withdraw_all(_, _, _) {
+  claim before Pass.withdraw_all(_, _, _, _) {
     LastGood.save called and after LastGood.reload returned _ { LastGood.save called }
   }
 
@@ -107,7 +123,9 @@ fn update_markets(
     Pass.withdraw_all never called and Pass.restock_all never called and Pass.trim_all never called
   }
 
-  claim if is_dry_run { Pass.withdraw_overdue never called }
+  claim if is_dry_run {
+    Pass.withdraw_overdue never called and LastGood.put_back never called
+  }
 
   claim if is_dry_run {
     history.save never called and Cache.save never called and LastGood.save never called
@@ -122,17 +140,19 @@ fn update_markets(
     Pass.trim_all,
     Pass.withdraw_overdue,
     LastGood.save,
+    LastGood.put_back,
     history.save,
     Cache.save,
   ]
 
   // No trouble with the master folder, the history or the cache makes a run skip a round and
-  // succeed.
+  // succeed. Only the limit does.
   claim if succeeds and not is_dry_run {
-    Pass.withdraw_all returned _ and (Pass.restock_all returned _ or Pass.trim_all returned _)
+    (Pass.withdraw_all returned _ and (Pass.restock_all returned _ or Pass.trim_all returned _))
+      or (Quota.check failed _ and Pass.withdraw_overdue returned _)
   }
 
-  claim before Pass.trim_all(_, _, _) { tables.load failed _ }
+  claim before Pass.trim_all(_, _, _, _) { tables.load failed _ }
 
   root = io.Folder.open_to_edit(folders.markets)
 
@@ -154,16 +174,27 @@ fn update_markets(
     History {}
   }
 
-  var cache = Cache.load(root), was_master_slow = false
+  site = Site { root, master: folders.master, remembered }
+  used_before = copy loaded.used
+  var quota = Quota.new(limit), cache = Cache.load(root), was_master_slow = false
   masters = survey_master(folders, edit cache, (edit old_cache) => {
     was_master_slow = true
     began = Clock.now()
     if not is_dry_run and not remembered.pictures.is_empty() {
       report.warning("the master folder is slow, so removals are going ahead without it")
       loaded.reload(folders.tables, root, edit report)
-      loaded.save(root) catch e { report.problem("can't save {e.unquoted()}") }
-      Pass.new(root, folders.master, loaded.tables, master.Survey {}, remembered)
-        .withdraw_all(edit old_cache, edit report)
+      no_masters = master.Survey {}
+
+      {
+        count(site, loaded, no_masters, quota, edit old_cache)
+        loaded.save(root) catch e { report.problem("can't save {e.unquoted()}") }
+        site.pass(loaded.tables, no_masters).withdraw_all(edit quota, edit old_cache, edit report)
+      } catch Held(held) {
+        loaded.put_back(root, used_before) catch e { report.problem("can't save {e.unquoted()}") }
+        work = site.pass(loaded.tables, no_masters)
+        hold(site, work, loaded, no_masters, is_dry_run, edit old_cache, edit report)
+        report.warning("{held}")  // With the master folder, the count may be lower.
+      }
     }
 
     next_due(loaded.tables, began)
@@ -180,55 +211,56 @@ fn update_markets(
   }
 
   _dry_run_lock = if is_dry_run { some(root.lock()) } else { none }
-  quota = Quota.new(limit)
-  if limit is not none {
-    Pass.new(root, folders.master, loaded.tables, masters, remembered)
-        .count(loaded.is_current, quota, edit cache) catch Held(held) {
-      loaded.hold()
-      work = Pass.new(root, folders.master, loaded.tables, masters, remembered)
-      work.warn_about_tables(edit report)
-      hold(work, loaded, masters, remembered, is_dry_run, edit cache, edit report)
-      if not is_dry_run and is_history_loaded {
-        work.save_pictures(remembered) catch e { report.problem("can't save {e.unquoted()}") }
-      }
 
-      if not is_dry_run and has_master {
-        cache.save(root) catch e { report.problem("can't save {e.unquoted()}") }
-      }
-
-      work.check_day()
-      return report.problem("{held}")
+  {
+    count(site, loaded, masters, quota, edit cache)
+    if is_dry_run {
+      rehearsal = site.pass(loaded.tables, masters)
+      rehearsal.warn_about_tables(edit report)
+      _ = rehearsal.preview(loaded.is_current, edit cache, edit report)
+      return
     }
-  }
 
-  if is_dry_run {
-    rehearsal = Pass.new(root, folders.master, loaded.tables, masters, remembered)
-    rehearsal.warn_about_tables(edit report)
-    _ = rehearsal.preview(loaded.is_current, edit cache, edit report)
-    return
-  }
+    loaded.save(root) catch e { report.problem("can't save {e.unquoted()}") }
+    var work = site.pass(loaded.tables, masters)
+    work.warn_about_tables(edit report)
+    work.withdraw_all(edit quota, edit cache, edit report)
+    if is_history_loaded {
+      work.save_history(remembered) catch e { report.problem("can't save {e.unquoted()}") }
+    }
 
-  loaded.save(root) catch e { report.problem("can't save {e.unquoted()}") }
-  var work = Pass.new(root, folders.master, loaded.tables, masters, remembered)
-  work.warn_about_tables(edit report)
-  work.withdraw_all(edit cache, edit report)
-  if is_history_loaded {
-    work.save_history(remembered) catch e { report.problem("can't save {e.unquoted()}") }
-  }
+    // The copies may be cut short, and the hunt has seen every file by now. Saving without the
+    // master folder would mean reading all of it again.
+    if has_master {
+      cache.save(root) catch e { report.problem("can't save {e.unquoted()}") }
+    }
 
-  // The copies may be cut short, and the hunt has seen every file by now. Saving without the master
-  // folder would mean reading all of it again.
-  if has_master {
-    cache.save(root) catch e { report.problem("can't save {e.unquoted()}") }
-  }
+    if loaded.is_current {
+      work.restock_all(edit quota, edit cache, edit report)
+    } else {
+      work.trim_all(edit quota, edit cache, edit report)
+    }
 
-  if loaded.is_current {
-    work.restock_all(edit cache, edit report)
-  } else {
-    work.trim_all(edit cache, edit report)
-  }
+    work.check_day()
+  } catch Held(held) {
+    if not is_dry_run {
+      loaded.put_back(root, used_before) catch e { report.problem("can't save {e.unquoted()}") }
+    }
 
-  work.check_day()
+    work = site.pass(loaded.tables, masters)
+    work.warn_about_tables(edit report)
+    hold(site, work, loaded, masters, is_dry_run, edit cache, edit report)
+    if not is_dry_run and is_history_loaded {
+      work.save_pictures(remembered) catch e { report.problem("can't save {e.unquoted()}") }
+    }
+
+    if not is_dry_run and has_master {
+      cache.save(root) catch e { report.problem("can't save {e.unquoted()}") }
+    }
+
+    work.check_day()
+    report.problem("{held}")
+  }
 }
 
 pub fn run(
