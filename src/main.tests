@@ -2774,3 +2774,125 @@ test "two runs at once take turns under a limit" with scenarios {
     check_concurrent("sync {folders} --max-removals 1", "sync {folders} --max-removals 2")
   })
 }
+
+// What has become of a picture's rows by the second day.
+table Fate        | before: Str                      | after: Str         | is_banned: Bool | is_over: Bool {
+  kept            | "01-01,forever"                  | "01-01,forever"    | false           | false
+  lost            | "01-01,forever"                  | ""                 | false           | false
+  renewal_lost    | "01-01,2027-01-31 02-01,forever" | "01-01,2027-01-31" | false           | false
+  renewed         | "01-01,2027-03-01"               | "01-01,forever"    | false           | false
+  ended           | "01-01,2027-03-01"               | "01-01,2027-03-01" | false           | true
+  ended_and_lost  | "01-01,2027-03-01"               | ""                 | false           | true
+  cut_short       | "01-01,forever"                  | "01-01,2027-03-01" | false           | true
+  banned          | "01-01,forever"                  | "01-01,forever"    | true            | true
+  banned_and_lost | "01-01,forever"                  | ""                 | true            | true
+}
+
+type SmallLimit = Int where 0 <= it <= 8
+
+fn write_fates(fates: Map<Shot, Fate>, terms: fn(Fate) -> Text) {
+  write_rights(
+    all_shots().flat_map(
+      shot => terms(fates.get(shot) else :kept).words().map(term => "{shot.path()},uk,2027-{term}")
+    )
+  )
+}
+
+// Returns the files in a folder, by their paths below it.
+fn files_below(folder: Str) -> Map<Text, List<u8>> {
+  main_host().edit_disk(
+    disk => Map.of_pairs(
+      disk.files.filter_map(
+        (path, bytes) => (copy (try path.strip_prefix("{folder}/")), copy bytes)
+      )
+    )
+  )
+}
+
+test "a run within the limit is like one without, and a held one only takes what's over" (
+  changes: [(Shot, Fate); 4],
+  round: Round,
+  limit: SmallLimit,
+  are_launches_lost: Bool,
+) with scenarios {
+  set_time_limit(120s)
+  with_shop(() => {
+    fates = Map.of_pairs(changes)
+    var shop = Shop {}
+    for shot in all_shots() { shop.save_master(shot, 0) }
+    write_fates(fates, fate => fate.before)
+    header = "product,market,launch,views\n"
+    launches = Item.all.map(item => "{item.name},uk,2027-03-01,front back\n")
+    write_file("tables/launches.csv", header + launches.join(""))
+    expect run_sync().exit_code == 0
+
+    skip_days(1)
+    for meddling in round { shop.meddle(meddling, 2) }
+    write_fates(fates, fate => fate.after)
+    write_bans(
+      all_shots()
+        .filter(shot => fates.get(shot)?.is_banned == true)
+        .map(shot => "{shot.path()},*,2027-01-01,forever")
+    )
+    if are_launches_lost {
+      write_file("tables/launches.csv", "{header}bag,uk,2027-03-01,top\n")
+    }
+
+    before = files_below("markets")
+    for path, bytes in before { write_file("twin/{path}", bytes) }
+    unlimited = run_command("sync --tables tables --master master --markets twin")
+    removals = unlimited.stdout.lines().count(line => not line.starts_with("add "))
+    preview = run_limited(limit, "--dry-run")
+    result = run_limited(limit)
+    expect without_destinations(result.stdout) == without_destinations(preview.stdout)
+    expect result.exit_code == preview.exit_code and result.stderr == preview.stderr
+    if removals <= limit {
+      expect result == unlimited and files_below("markets/uk") == files_below("twin/uk")
+      expect read_file_bytes(saved_tables) == read_file_bytes("twin/.seasons/last-good-tables")
+      return
+    }
+
+    expect result.exit_code == 1 and result.stderr == held_message(removals, limit)
+    expect read_file_bytes(saved_tables) == before.get(".seasons/last-good-tables")
+    for item in Item.all {
+      for place in Place.all {
+        had = before.get("uk/{item.name}/{place.file}").map(bytes => bytes.utf8_lossy())
+        goes = if shot_in(had else "") is some(shot) {
+          fates.get(shot)?.is_over == true
+        } else {
+          original_of(place) is some(original)
+            and before.get("uk/{item.name}/{original.file}") is some(bytes)
+            and shot_in(bytes.utf8_lossy()) is some(shot)
+            and shot.item == item
+            and shot.path().ends_with(original.file)
+            and fates.get(shot)?.is_over == true
+        }
+
+        expect read_file(place.path(item)) == if goes { none } else { had }
+      }
+    }
+  })
+}
+
+test "a renewed picture isn't taken for expired when its launch is lost" with scenarios {
+  with_shop(() => {
+    _ = run_sync()
+    skip_days(10)
+    write_file("tables/rights.csv", rights_table.replace("2027-03-10", "forever"))
+    write_file("tables/launches.csv", launch_table.lines()[0])
+    expect run_limited(1) == held_run(2, 1) and shown("uk") == beach_set
+  })
+}
+
+test "a ban in the last good tables begins on time, though every table has lost its rows"
+    with scenarios {
+  with_shop(() => {
+    write_bans(["coat/beach/front.jpg,uk,2027-03-02,forever"])
+    _ = run_sync()
+    write_rights([])
+    write_bans([])
+    skip_days(1)
+    expect run_limited(1)
+      == held_run(2, 1, "remove uk/coat/front.jpg: coat/beach/front.jpg is banned here\n")
+  })
+}

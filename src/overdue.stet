@@ -47,6 +47,16 @@ fn is_surely_refused(picture: Picture, held: Reading, last_good: Reading) -> Boo
       or is_cut_short(picture, held, last_good))
 }
 
+// Where the held tables give a picture no rights at all, the last good ones say what became of it.
+fn has_expired(picture: Picture, held: Reading, last_good: Reading) -> Bool {
+  held.has_expired(picture)
+    or (held.refusal(picture) is some(:unlicensed) and last_good.has_expired(picture))
+}
+
+fn is_still_banned(picture: Picture, held: Reading, last_good: Reading) -> Bool {
+  held.refusal(picture) is some(:unlicensed) and last_good.is_banned(picture)
+}
+
 // Returns why a file that's a copy of these pictures can't wait, or none if it can. While a table
 // has a mistake, nothing that the last good tables forbid can.
 pub fn objection(
@@ -56,14 +66,16 @@ pub fn objection(
   has_mistake: Bool,
 ) -> Objection? {
   if not pictures.all(picture => is_surely_refused(picture, held, last_good)) { return none }
-  for reading in [held, last_good] {
-    if pictures.last_where(picture => reading.is_banned(picture)) is some(banned) {
-      return :refused(banned, :banned)
-    }
+  if pictures.last_where(picture => held.is_banned(picture)) is some(banned) {
+    return :refused(banned, :banned)
+  }
 
-    if pictures.last_where(picture => reading.has_expired(picture)) is some(expired) {
-      return :refused(expired, :expired)
-    }
+  if pictures.last_where(picture => has_expired(picture, held, last_good)) is some(expired) {
+    return :refused(expired, :expired)
+  }
+
+  if pictures.last_where(picture => is_still_banned(picture, held, last_good)) is some(banned) {
+    return :refused(banned, :banned)
   }
 
   if not has_mistake { return none }

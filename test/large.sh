@@ -72,3 +72,17 @@ run_sync
 [ "$(grep -c 'is banned here$' out)" = $((products * 8)) ]
 "$PROGRAM" calendar --tables tables --master master --markets markets --days 400000 > out
 [ "$(grep -c '2999-01-02  no pictures -> studio' out)" = $((products * 2)) ]
+
+# A table that's cut to its header is held, until the limit has room for all that's left.
+sed -i '2,$d' tables/rights.csv
+run_limited() {
+  "$PROGRAM" sync --tables tables --master master --markets markets --max-removals "$1" > out 2> err
+}
+
+code=0
+run_limited $((products * 4 - 1)) || code=$?
+[ $code = 1 ]
+[ ! -s out ]
+grep -F "held: $((products * 4)) removals, and the limit is $((products * 4 - 1))" err
+run_limited $((products * 4))
+[ "$(grep -c '^remove ' out)" = $((products * 4)) ]
