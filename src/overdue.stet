@@ -57,6 +57,17 @@ fn is_still_banned(picture: Picture, held: Reading, last_good: Reading) -> Bool 
   held.refusal(picture) is some(:unlicensed) and last_good.is_banned(picture)
 }
 
+spec fn has_no_new_row(picture: Picture, held: Reading, last_good: Reading) -> Bool {
+  held.market == last_good.market
+    and if held.catalog.products.get(picture.product) is some(product) {
+      every grant in product.grants {
+        grant.picture != picture
+          or (last_good.catalog.products.get(picture.product) is some(earlier)
+            and earlier.grants.has(grant))
+      }
+    }
+}
+
 // Returns why a file that's a copy of these pictures can't wait, or none if it can. While a table
 // has a mistake, nothing that the last good tables forbid can.
 pub fn objection(
@@ -65,6 +76,35 @@ pub fn objection(
   last_good: Reading,
   has_mistake: Bool,
 ) -> Objection? {
+  // Only a picture goes, and only if none of its names may be shown.
+  claim if result is not none {
+    not pictures.is_empty() and every picture in pictures { not held.allows(picture) }
+  }
+
+  // Losing rows takes down nothing that the last good tables allow.
+  claim every picture in pictures {
+    if last_good.allows(picture)
+        and not held.is_banned(picture)
+        and has_no_new_row(picture, held, last_good) {
+      result is none
+    }
+  }
+
+  // A picture goes if each of its names is banned, or has expired and isn't allowed by the last
+  // good tables either.
+  claim if not pictures.is_empty() and every picture in pictures {
+    not held.allows(picture)
+      and (held.is_banned(picture) or (held.has_expired(picture) and not last_good.allows(picture)))
+  } {
+    result is not none
+  }
+
+  claim if has_mistake
+      and not pictures.is_empty()
+      and every picture in pictures { not held.allows(picture) and not last_good.allows(picture) } {
+    result is not none
+  }
+
   if not pictures.all(picture => is_surely_refused(picture, held, last_good)) { return none }
   if pictures.last_where(picture => held.is_banned(picture)) is some(banned) {
     return :refused(banned, :banned)

@@ -488,8 +488,8 @@ fn Pass.plan(
   (refit.surplus.map(file => Removal { file, reason: making_way_for(set) }), refit.lacking)
 }
 
-fn paths_of(market: Str, removals: [Removal]) -> List<Text> {
-  removals.map(removal => "{market}/{removal.file.path}")
+fn paths_of(market: Str, removals: [Removal]) -> Set<Text> {
+  Set.of(removals.map(removal => "{market}/{removal.file.path}"))
 }
 
 // The count may have missed files, as when a folder couldn't be listed for a moment. So whatever is
@@ -545,7 +545,7 @@ pub fn Pass.preview(self, may_copy: Bool, edit cache: Cache, edit report: Report
 
 fn preview_removals(market: Str, removals: [Removal], edit gone: Set<Text>, edit report: Report) {
   for Removal { file, reason } in removals { announce_removal(market, file, reason, edit report) }
-  gone.extend(paths_of(market, removals))
+  gone.add_all(paths_of(market, removals))
 }
 
 // Returns what goes from a market even though the run is held. `last_good` is a pass by the last
@@ -558,6 +558,9 @@ fn Pass.overdue(
   has_mistake: Bool,
 ) -> List<Removal> {
   from files
+  claim every removal in result {
+    removal.file.pictures.is_empty() or @is_forbidden(market, removal.file)
+  }
 
   no_rights = Catalog {}
   held = Reading { catalog: @catalog, market, day: @day_in(market) }
@@ -622,6 +625,9 @@ pub fn Pass.withdraw_overdue(
     changes.set_aside,
     changes.clear_staging,
   ]
+
+  // It never deletes a picture that may be shown.
+  claim before changes.remove(_, target, file) { @is_forbidden(target, file) }
 
   for market in @markets { @clear_staging(market, edit report) }
   @each_overdue(last_good, has_mistake, edit cache, edit report, (market, removal, edit output) => {

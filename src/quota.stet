@@ -32,13 +32,22 @@ pub type Quota {
 pub fn Quota.new(limit: Limit?) -> Quota { Quota { limit: limit?.max_removals } }
 
 // Fails unless there's room for these files too.
-pub fn Quota.check(self, files: [Text]) {
+pub fn Quota.check(self, files: Set<Text>) {
+  claim fails == (@limit is some(limit) and @spent.union(files).size > limit)
+
   limit = @limit else return
-  removals = @spent.size + Set.of(files).count(file => not @spent.has(file))
+  removals = @spent.size + files.difference(@spent).size
   if removals > limit { fail Held { removals, limit } }
 }
 
-pub fn Quota.spend(edit self, files: [Text]) {
+pub fn Quota.spend(edit self, files: Set<Text>) {
+  claim @limit == old @limit and @spent.has_all(old @spent)
+  claim if succeeds {
+    every file in files { @spent.has(file) }
+  }
+
+  claim fails == (@limit is some(limit) and (old @spent).union(files).size > limit)
+
   @check(files)
-  @spent.extend(files)
+  @spent.add_all(files)
 }

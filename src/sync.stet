@@ -12,7 +12,7 @@ import ./master
 import ./pass { NewDay, Pass }
 import ./quota { Held, Limit, Quota }
 import ./report { Report }
-import ./tables { Tables }
+import ./tables { Source, Tables }
 
 pub data Folders { tables: Path, master: Path, markets: Path }
 
@@ -74,10 +74,16 @@ fn Site.pass(self, tables: Tables, masters: master.Survey) -> Pass {
 
 // Fails if a pass would take out more than there's room for.
 fn count(site: Site, loaded: LastGood, masters: master.Survey, quota: Quota, edit cache: Cache) {
+  claim if quota.limit is some(limit) {
+    last Pass.preview returned gone and fails == (quota.spent.union(gone).size > limit)
+  } else {
+    succeeds
+  }
+
   if quota.limit is none { return }
   var unheard = Report.silent()
   quota.check(
-    site.pass(loaded.tables, masters).preview(loaded.is_current, edit cache, edit unheard).keys()
+    site.pass(loaded.tables, masters).preview(loaded.is_current, edit cache, edit unheard)
   )
 }
 
@@ -100,6 +106,31 @@ fn hold(
   }
 }
 
+// Makes the removals that don't wait for a slow master folder.
+fn withdraw_early(
+  site: Site,
+  edit loaded: LastGood,
+  used_before: Source?,
+  edit quota: Quota,
+  edit cache: Cache,
+  edit report: Report,
+) {
+  claim loaded.is_current == old loaded.is_current and tables.load never called
+
+  no_masters = master.Survey {}
+
+  {
+    count(site, loaded, no_masters, quota, edit cache)
+    loaded.save(site.root) catch e { report.problem("can't save {e.unquoted()}") }
+    site.pass(loaded.tables, no_masters).withdraw_all(edit quota, edit cache, edit report)
+  } catch Held(held) {
+    loaded.put_back(site.root, used_before) catch e { report.problem("can't save {e.unquoted()}") }
+    work = site.pass(loaded.tables, no_masters)
+    hold(site, work, loaded, no_masters, is_dry_run: false, edit cache, edit report)
+    report.warning("{held}")  // With the master folder, the count may be lower.
+  }
+}
+
 fn update_markets(
   folders: Folders,
   is_dry_run: Bool,
@@ -118,6 +149,19 @@ fn update_markets(
   // Nothing is copied in unless the latest reading of the tables found no mistake.
   claim before changes.stage(_, _, _, _, _) { last tables.load returned _ }
   claim before changes.publish(_, _, _, _) { last tables.load returned _ }
+
+  // A run only goes ahead, or saves its tables, once it has been counted and found within its
+  // limit.
+  claim before Pass.withdraw_all(_, _, _, _) { last count returned _ }
+  claim before Pass.restock_all(_, _, _, _) { last count returned _ }
+  claim before Pass.trim_all(_, _, _, _) { last count returned _ }
+  claim before LastGood.save(_, _) { last count returned _ }
+  claim before Pass.withdraw_overdue(_, _, _, _, _) {
+    LastGood.put_back called and after LastGood.save returned _ { LastGood.put_back called }
+  }
+
+  // Nothing but the limit holds a run.
+  claim before Pass.withdraw_overdue(_, _, _, _, _) { Quota.check failed _ }
 
   claim if is_dry_run {
     Pass.withdraw_all never called and Pass.restock_all never called and Pass.trim_all never called
@@ -183,18 +227,7 @@ fn update_markets(
     if not is_dry_run and not remembered.pictures.is_empty() {
       report.warning("the master folder is slow, so removals are going ahead without it")
       loaded.reload(folders.tables, root, edit report)
-      no_masters = master.Survey {}
-
-      {
-        count(site, loaded, no_masters, quota, edit old_cache)
-        loaded.save(root) catch e { report.problem("can't save {e.unquoted()}") }
-        site.pass(loaded.tables, no_masters).withdraw_all(edit quota, edit old_cache, edit report)
-      } catch Held(held) {
-        loaded.put_back(root, used_before) catch e { report.problem("can't save {e.unquoted()}") }
-        work = site.pass(loaded.tables, no_masters)
-        hold(site, work, loaded, no_masters, is_dry_run, edit old_cache, edit report)
-        report.warning("{held}")  // With the master folder, the count may be lower.
-      }
+      withdraw_early(site, edit loaded, used_before, edit quota, edit old_cache, edit report)
     }
 
     next_due(loaded.tables, began)
@@ -203,6 +236,7 @@ fn update_markets(
   }
 
   if was_master_slow { loaded.reload(folders.tables, root, edit report) }
+  prove if loaded.is_current { last tables.load returned _ } else { tables.load failed _ }
   for _, e in masters.failures { report.problem("can't read {e.unquoted()}") }
   has_master = not masters.pictures.is_empty()
   if not has_master and remembered.pictures.is_empty() {
