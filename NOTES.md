@@ -6,6 +6,8 @@
   those out, however many there are. Should the limit outrank them?
 - If that takes one view out of a set, should the rest go too? For now they stay, as the ticket says,
   until a run isn't held.
+- Rule 11 gives way in two cases. A failed copy may take the rest of its set down, as rules 4 and 12
+  ask. And with no last good tables, a lost renewal passes for an expiry (rule 2). Is that acceptable?
 
 ## Rules that must always hold
 1. A picture is copied into a market only when the product has launched there and the picture's
@@ -97,9 +99,8 @@
   a run has made it. A launch always is. A product that has no launch in a market isn't in its calendar.
 - A limit is written in digits alone. Each file counts once, expired and banned ones too, and a folder
   in a view's place counts as one. A run that starts again at midnight counts afresh.
-- A held run takes a picture for expired if the last good tables say so and the new ones don't allow it.
-  If only the new ones say so, it takes a row with new dates, or else a lost renewal would pass for an
-  expiry. That isn't needed if the last good tables don't allow the picture, or there are none.
+- In a held run, a picture that the last good tables allow has only expired if a row with new dates says
+  so. One that the held tables give no rights goes if the last good ones call it expired or banned.
 - A held run sets aside the converted views of the pictures that it removes, and no others. It adds new
   masters to the history, but no markets. It doesn't report missing masters.
 - Removals that don't wait for a slow master folder are counted first, by the history, and share the

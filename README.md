@@ -105,6 +105,30 @@ its work even if its output is lost, as with `| head`, and `sync` then exits wit
 Copies are recognized by their bytes. `markets/.seasons` remembers pictures that have left the master
 folder, and has the last good tables. So keep it, and don't publish it.
 
+### A limit on removals
+
+A rights.csv that's cut to its header has no mistake in it, and would empty every market. To guard
+against that, give `sync` or `watch` the option `--max-removals N`, where N is 0 or more.
+
+A run then first counts the files that it would remove or set aside if no copy failed, in all markets
+together, including those that make way for another set. If there are N or fewer, it goes ahead as
+usual. Otherwise it's *held*, and says so on standard error:
+
+```text
+seasons: held: 6 removals, and the limit is 5
+```
+
+A held run copies nothing in, and its tables don't become the last good tables. `sync` and its dry run
+exit with 1. `watch` keeps running, and counts afresh at each run.
+
+**To let a large change through, run `sync` once with a higher limit, or with none.** A dry run without
+the limit shows what the change is.
+
+A held run leaves the pictures where they are, **except for expired and banned ones,** which go with
+their converted views however many there are. So a set may lack a view until a run isn't held. A picture
+isn't taken for expired just because the row that renewed it is lost. While a table has a mistake,
+whatever the last good tables forbid goes too.
+
 ## Edited and converted views
 
 An unrecognized file that has a view's name and extension in its product's folder is moved to
@@ -131,6 +155,9 @@ isn't there, it's set aside too, before any new view appears. Other files, such 
 - **An export that stalls is used as it stands.** A table that's still open for writing after a minute
   is read anyway, since a spreadsheet may stay open for days. If it has no mistake, it counts as good,
   and the pictures of its missing rows come down. Copies that were placed by hand don't come back.
+  `--max-removals` guards against that.
+- **`--max-removals` doesn't foresee a copy that fails.** What's left of that product's set may then go
+  too, beyond the limit. And without last good tables, a lost renewal can't be told from an expiry.
 
 ## What's proved
 
@@ -147,9 +174,9 @@ someone else changes during a run.
   row in force stands for it, and no ban in force covers its view. A cell's regions and exceptions give
   exactly the markets that remain. Gathering the pictures that a `*` can stand for, the order of the
   rows once they're written out, the reasons given and the warnings are only tested.
-- **Bad tables.** A run copies nothing unless its latest reading of the tables succeeded. Either way
-  it does the removals below, and first tries to save the tables that it goes by. That a later run
-  gets those back, and which sets stay meanwhile, are only tested.
+- **Bad tables.** A run copies nothing unless its latest reading of the tables succeeded. Either way,
+  unless it's held, it does the removals below, and first tries to save the tables that it goes by.
+  That a later run gets those back, and which sets stay meanwhile, are only tested.
 - **The choice of set.** It's from one shoot of that product, and has exactly the required views. If
   any shoot has all of those licensed, unbanned and at hand, a set is chosen, and no such shoot is listed
   before it. A picture is at hand if it's in the master folder or already in place. A run tries that set
@@ -163,24 +190,33 @@ someone else changes during a run.
   nothing is copied. If someone mixes a set by hand and the odd view can't be removed, it stays and is
   reported.
 - **Removals.** Before the first copy, the hunt goes to every market that the rights, the launches or
-  the history name. Unless that market can't be listed, it tries to remove each picture that it finds
-  and that may not be shown, whichever others fail, and deletes no picture that may be shown. A run
-  makes no print that a closed pipe could kill. Carrying on when the output is lost or unread, or the
-  master folder hangs, is only tested.
+  the history name. Unless that market can't be listed or the run is held, it tries to remove each
+  picture that it finds and that may not be shown, whichever others fail. It deletes no picture that may
+  be shown. A run makes no print that a closed pipe could kill. Carrying on when the output is lost or
+  unread, or the master folder hangs, is only tested.
+- **The limit.** A run only goes ahead, or saves its tables, after a count that was within its limit, and
+  nothing else holds it. That the count has just what the run would take out, and that a run within the
+  limit is like one without, are only tested. Each folder's removals are also checked against the limit
+  at run time. A held run tries to put the last good tables back, and deletes no picture that its tables
+  allow. It spares one that the last good tables allow, unless that has a ban or a new row. It picks one
+  whose every name is banned, or has expired and isn't allowed by the last good tables. Looking up those
+  bans, telling an expiry from other refusals, and going through the files are only tested.
 - **Other files.** A file that isn't recognized as a picture is never chosen for deletion, outside the
   program's own `.seasons-incoming`. One that's set aside on another disk is copied before it's
   removed. That it replaces nothing there is only tested.
 - **The calendar.** For a product and a market, its forecast has the launch, exactly the later days
   when the choice of set changes, with the sets before and after, and exactly the days with no set.
   That's the same choice that a run makes with the same pictures at hand. It can't foresee a copy that
-  fails. With `--markets`, today's change and which pictures are at hand on each day are only tested.
-  So are gathering the forecasts, a gap's cause and the printing. It changes no file.
+  fails, or a run that's held. With `--markets`, today's change and which pictures are at hand on each
+  day are only tested. So are gathering the forecasts, a gap's cause and the printing. It changes no
+  file.
 - **A dry run** changes no file. That it prints what a run would do is only tested.
 
 The tests compare the folders, the dry run and the calendar with models, day by day, while files are
 planted, deleted, converted and retouched, and tables are broken. With `--markets`, they compare the
 calendar with real daily runs. They compare tables that have `*`, regions and bans with a model, and
-with the same tables written out. They also try kills, power cuts, full and failing disks, a damaged
+with the same tables written out. They compare runs that have a limit with runs that have none, and held
+ones with a model. They also try kills, power cuts, full and failing disks, a damaged
 cache, closed and unread pipes, and two runs at once. A hung master folder is tried only on a simulated
 disk. When `watch` runs is only tested. At run time, each copy is checked against its master's SHA-256,
 each product is checked to be filed under its own name, and every write outside `--markets` is denied.
