@@ -161,55 +161,55 @@ isn't there, it's set aside too, before any new view appears. Other files, such 
 
 ## What's proved
 
-Every proof starts from the tables as they were read, the run's day, and the files that were found
-and recognized. Reading the tables, telling the day, and finding and recognizing files, with the cache
-and the history, are only tested. Of recognizing, it's proved only that a run's index has the name of
-each master in it, keeps every picture of the history, and has no empty one. No proof covers what
-someone else changes during a run.
+Every proof starts from the tables that a run goes by, its day, and the files that it has found and
+recognized. Reading the tables, choosing between those and the last good ones, telling the day, and
+finding and recognizing files are only tested. No proof covers what someone else changes during a run.
+Rights and bans go by name, so a photograph with several names may be shown if any of them may.
+
+Each rule below is proved, except for the parts that it calls only tested. REVIEWS.md lists known bugs in
+what's only tested.
 
 - **Rights.** A picture is copied in only if its product's launch and its rights allow it in that
   market on the run's day, and no ban covers it. Starting again when that day ends during a run is only
   tested.
 - **Whole shoots, regions and bans.** A picture may be shown exactly when its product has launched, a
-  row in force stands for it, and no ban in force covers its view. A cell's regions and exceptions give
-  exactly the markets that remain. Gathering the pictures that a `*` can stand for, the order of the
-  rows once they're written out, the reasons given and the warnings are only tested.
-- **Bad tables.** A run copies nothing unless its latest reading of the tables succeeded. Either way,
-  unless it's held, it does the removals below, and first tries to save the tables that it goes by.
-  That a later run gets those back, and which sets stay meanwhile, are only tested.
-- **The choice of set.** It's from one shoot of that product, and has exactly the required views. If
-  any shoot has all of those licensed, unbanned and at hand, a set is chosen, and no such shoot is listed
-  before it. A picture is at hand if it's in the master folder or already in place. A run tries that set
-  first, by a plan that leaves no view out. Going through all the products, copying a set, falling
-  back on a substitute if that fails, and clearing a product that has no set are only tested.
-- **No mixing.** New views are put in place only after every view that isn't from that product's
-  shoot has been removed or set aside. So has every converted view, unless a picture from that shoot
-  stays beside it. A removal that failed doesn't count, and the folder is looked at again after each
-  failed try. The folder is synced first, but what a power cut leaves is only tested. So are telling
-  which files are converted views, matching them to pictures by name, and setting them aside when
-  nothing is copied. If someone mixes a set by hand and the odd view can't be removed, it stays and is
-  reported.
-- **Removals.** Before the first copy, the hunt goes to every market that the rights, the launches or
-  the history name. Unless that market can't be listed or the run is held, it tries to remove each
-  picture that it finds and that may not be shown, whichever others fail. It deletes no picture that may
-  be shown. A run makes no print that a closed pipe could kill. Carrying on when the output is lost or
+  row of rights covers it in that market on that day, and no ban does. A cell's regions and exceptions
+  give exactly the markets that remain. Gathering the pictures that a `*` can stand for, the reasons
+  given and the warnings are only tested.
+- **Bad tables.** A run copies nothing in unless its latest reading of the tables succeeded. A run that
+  goes ahead by the last good tables still makes the removals below. Saving those tables and getting
+  them back are only tested.
+- **The choice of set.** A chosen set is from one shoot of its product, and has exactly the required
+  views. It's from the most preferred shoot that has them all licensed, unbanned and *at hand*, which
+  means in the master folder or already in place. If there's such a shoot, a set is chosen, and a run
+  tries that one first. That the preference follows the order of rights.csv is only tested. So are going
+  through all the products, copying a set, leaving a right one alone, falling back on a substitute,
+  clearing a product that has no set, and which sets stay while a table has a mistake.
+- **No mixing.** New views appear only after every view from another shoot or product has been removed
+  or set aside. So has every converted view, unless its picture is from the new shoot and stays beside
+  it. Telling which files are converted views and whose they are, setting them aside when nothing is
+  copied, and what a power cut leaves are only tested. If someone mixes a set by hand and the odd view
+  can't be removed, it stays and is reported.
+- **Removals.** Before the first copy, a run that isn't held hunts through every market that the rights,
+  the launches or the history name. In each one that it can list, it tries to remove every picture that
+  may not be shown, even if other removals fail. The hunt deletes no picture that may be shown, though
+  one may go afterwards, when its set is replaced or incomplete. Carrying on when the output is lost or
   unread, or the master folder hangs, is only tested.
 - **The limit.** A run only goes ahead, or saves its tables, after a count that was within its limit, and
-  nothing else holds it. That the count has just what the run would take out, and that a run within the
-  limit is like one without, are only tested. Each folder's removals are also checked against the limit
-  at run time. A held run tries to put the last good tables back, and deletes no picture that its tables
-  allow. It spares one that the last good tables allow, unless that has a ban or a new row. It picks one
-  whose every name is banned, or has expired and isn't allowed by the last good tables. Looking up those
-  bans, telling an expiry from other refusals, and going through the files are only tested.
+  nothing but the limit holds a run. Once it's held, it deletes no picture that its tables allow.
+  **It isn't proved that lost rows can't take down more than the limit.** That's only tested, as are
+  the count itself, which pictures a held run removes or spares, putting the last good tables back, and
+  that a run within the limit is like one without. Each folder's planned removals are checked against
+  the limit at run time. Those of a held run, and those that follow a failed copy, aren't.
 - **Other files.** A file that isn't recognized as a picture is never chosen for deletion, outside the
   program's own `.seasons-incoming`. One that's set aside on another disk is copied before it's
   removed. That it replaces nothing there is only tested.
-- **The calendar.** For a product and a market, its forecast has the launch, exactly the later days
-  when the choice of set changes, with the sets before and after, and exactly the days with no set.
-  That's the same choice that a run makes with the same pictures at hand. It can't foresee a copy that
-  fails, or a run that's held. With `--markets`, today's change and which pictures are at hand on each
-  day are only tested. So are gathering the forecasts, a gap's cause and the printing. It changes no
-  file.
+- **The calendar.** For each product and market, within the days asked for, it works out the launch,
+  exactly the later days when the choice of set changes, with the sets before and after, and exactly the
+  days with no set. That's the same choice that a run makes with the same pictures at hand. It can't
+  foresee a copy that fails, or a run that's held. It changes no file. Going through all the products, a
+  gap's cause and the printing are only tested. With `--markets`, so are today's change and which
+  pictures are at hand on each day.
 - **A dry run** changes no file. That it prints what a run would do is only tested.
 
 The tests compare the folders, the dry run and the calendar with models, day by day, while files are
