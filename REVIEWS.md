@@ -97,3 +97,97 @@ README.md or NOTES.md names each of these gaps, except the one marked new. I saw
 - **Are the copies that the hunt misses acceptable?** After an expiry, a link stayed with a warning, and a
   re-encoded `uk/hero.webp` with none. So did an exact copy, once its master was gone and one bit of the history
   was changed. The exit code was 0.
+
+## 2027-01-08, at ca4404b
+
+A second review of the same code, looking where the first didn't. Six more bugs, each seen in the built program
+at about 07:00 UTC. They're numbered on from the first review's, which I didn't try again.
+
+**Tried without finding one:** unreadable and read-only masters, views, folders and saved files. A copy stopped
+by a limit on file size. Closed and full output, and FIFOs. `watch` over a midnight (brought near by `TZ`), and
+while each of its three folders was swapped. Odd zones, CSV with bare CRs, Latin-1 or repeated columns, and a
+writer that kept reopening a table and a master. 2,000 products in 27 markets, with 270 rows that have `*`
+(36 s and 1.6 GB at most, once filled). 1,800 random ranges whose masters were deleted, retouched or shared,
+each run for ten days by shifting its dates, against its calendar, the dry run and a second run. In 22, a
+stray view stayed, which looks like bug 9, though I traced only one. The 600 that shared no photograph had none.
+**Not tried:** mounts, network disks, a disk that's really full, power cuts and a second user.
+
+### Bugs, worst first
+
+Unless a case says otherwise, it starts as the first review's do, with the beach set up in uk.
+
+7. **Renaming a shoot destroys licensed copies if the master folder takes over a minute to read.**
+   - Input: copy the beach front by hand to `uk/hero.jpg`, and sync. Rename the shoot to `summer`, in both the
+     master folder and rights.csv. Give the run a lot to read: I used
+     `truncate -s 150G master/coat/summer/film.mov`, which took 200 s. Run `sync --max-removals 3`, with
+     `--dry-run` and without.
+   - Right: nothing changes, as happens without the large file. The pictures may be shown throughout, and the
+     ticket says that a dry run prints what the real run would. NOTES.md lets removals go by the history while
+     the master folder is slow, but this one is healthy, and nothing has expired.
+   - Seen: the dry run prints nothing. The real run says that the master folder is slow, and removes both views
+     and `hero.jpg`, as "has no rights here today". The views come back when the reading ends, but `hero.jpg`
+     is gone for good. Both runs exit with 0.
+
+8. **A zones.csv that has lost its rows takes pictures down past the limit.**
+   - Input: every run is `sync --max-removals 0`, with `TZ=America/Los_Angeles`, while it's 7 January there and
+     the 8th in London. zones.csv has `uk,Europe/London`, and the ban
+     `coat/beach/*.jpg,uk,2027-01-01,2027-01-07` has ended. Sync empty markets, copy the front by hand to
+     `uk/hero.jpg`, cut zones.csv to its header, and sync again.
+   - Right: the run is held, and all three stay. The ticket and rule 11 say so of any table that has lost its
+     rows. The last good tables allow the pictures, no ban was added, and no copy failed.
+   - Seen: all three are removed, as "is banned here", and then `held: 3 removals, and the limit is 0`. A ban
+     that begins tomorrow in a market that's behind the machine does the same. So does a regions.csv that's cut
+     from `home,ie uk` to `home,ie`, under a ban in `* -home`, at any time of day.
+
+9. **A shared photograph stays up as a view of a set that has gone, and shoots are mixed.**
+   - Input: empty markets. The studio masters and their row are `.png`. `hat/beach/front.jpg` is the same
+     photograph as `coat/beach/front.jpg`, and the hat has launched with `front`. Sync, delete
+     `master/coat/beach`, and sync again.
+   - Right: `uk/coat` has one shoot's views (SPEC.md and rule 3). NOTES.md says that deleting one name of a
+     shared photograph takes its copies down, and that another product's picture can't stay under a view's name.
+   - Seen: the beach `front.jpg` stays beside the studio's `front.png` and `back.png`, on later runs too, with
+     no warning and exit code 0. With `.jpg` throughout and no substitute, a shared `size.jpg` stays alone,
+     against rule 4. This is close to bug 6, but nothing is placed by hand, and the extension needn't differ.
+
+10. **A converted view outlasts its picture once the product is renamed.**
+    - Input: add a converted `uk/coat/front.webp`, and sync. Rename `master/coat` to `master/coat-old`, delete
+      the coat's launch, and sync.
+    - Right: it's set aside with `front.jpg`. README.md says that it is "when that picture is removed or
+      replaced, or isn't there", and it is if the masters are deleted instead.
+    - Seen: both `.jpg` views go, and `front.webp` stays, with no warning and exit code 0. If the product is
+      renamed to `parka` in the master folder and the launches, it stays even after the beach rights expire.
+
+11. **Tables that are replaced all at once are read half old and half new.**
+    - Input: `tables` is a link to `v1`, with the region `eu,uk` and only the right
+      `*/beach/*.jpg,eu,2020-01-01,forever`. `v2` is the same, with `europe` for `eu` in both tables. Sync, and
+      copy the front by hand to `uk/hero.jpg`. Hold `v1/launches.csv` open for writing for five seconds, as a
+      spreadsheet would, and start `sync`. Two seconds in, rename a link to `v2` over `tables`.
+    - Right: nothing changes, since both versions allow all three pictures, and no other was ever there.
+    - Seen: all three are removed, as "has no rights here today", with no warning and exit code 0. The next
+      run brings back the views, but not `hero.jpg`.
+
+12. **A held run takes minutes to remove expired pictures if the products share a size chart.**
+    - Input: 8,000 products in 3 markets, each with two shoots of four views, where every `size.jpg` is the same
+      file. With the sets up, end both `*` rows on 2026-12-31, and run `sync --max-removals 100`.
+    - Right: seconds. It takes 9 s if the charts differ. This is the end of a season, so every picture is expired.
+    - Seen: I stopped it after 400 s, with 32,000 of the 96,000 expired pictures still up. It takes 18 s for
+      2,000 products, and 120 s for 4,000. Without the limit, 8,000 take 72 s. (A release build, in memory.)
+
+### For the owner to decide
+
+NOTES.md or README.md names the first three in part, and the rest are new. I saw each.
+
+- **Should a backup beside a retouch take copies down?** With the old `front.jpg` kept as `front.jpg_original`,
+  as exiftool does, `uk/hero.jpg` was deleted for having no rights. Without the backup, NOTES.md says it stays.
+- **Should one shared view cost a set whose masters are deleted?** README.md says that such a set stays up. With
+  a size chart that a hat also has, deleting `master/coat` destroyed the last copies of the front and back.
+- **Should another shoot's format rule out a converted view?** Once the studio had a `front.png`, a `front.png`
+  that was made from the beach front was set aside, though its picture stayed.
+- **Should a misspelled market in regions.csv be reported?** With `eu,fr DE`, a right in `* -eu` copied pictures
+  into de. With `eu,fr UK`, a ban in `eu` left them up in uk. There was no warning, and the exit code was 0.
+- **Should a cell that swallows a row be reported?** In a `note` column of bans.csv, `"pulled` on one row and
+  `heel 3"` on the next made one cell, as CSV has it. The second ban was lost without a word.
+- **Should a table be allowed to be a link out of its folder?** It's refused as unreadable, with advice to edit
+  package.stet, which a merchandiser can't follow. README.md doesn't mention it.
+- **Should `watch` ignore its own log in the markets' folder?** With standard error sent to `markets/watch.log`,
+  each `held` message set off another run, every two seconds.
