@@ -1,13 +1,7 @@
 # Notes
 
 ## Open questions
-- The ticket on `--max-removals` says that a held run leaves the pictures where they are. Rules 2, 7
-  and 9 say that some pictures always go, and the ticket doesn't name them. So a held run still takes
-  those out, however many there are. Should the limit outrank them?
-- If that takes one view out of a set, should the rest go too? For now they stay, as the ticket says,
-  until a run isn't held.
-- Rule 11 gives way in two cases. A failed copy may take the rest of its set down, as rules 4 and 12
-  ask. And with no last good tables, a lost renewal passes for an expiry (rule 2). Is that acceptable?
+None.
 
 ## Rules that must always hold
 1. A picture is copied into a market only when the product has launched there and the picture's
@@ -27,7 +21,10 @@
 9. A banned picture is never copied in, and is removed even if its replacement fails to copy, whatever
    rights it has.
 10. A row with `*`, regions or exceptions allows exactly what it would if written out in full.
-11. With a limit, a table that has lost its rows can't take down more pictures than the limit.
+11. With a limit, a table that has lost its rows can't take down more pictures than the limit. Expired
+    and banned pictures outrank the limit, and the rest of their set stays until a run isn't held. The
+    rule gives way in four cases: a failed copy, having no last good tables, a renewal that's lost
+    before it begins, and lost zones or regions that bring a ban into force.
 12. A run that's within the limit does exactly what it would do without one.
 
 ## Other rules

@@ -126,8 +126,16 @@ the limit shows what the change is.
 
 A held run leaves the pictures where they are, **except for expired and banned ones,** which go with
 their converted views however many there are. So a set may lack a view until a run isn't held. A picture
-isn't taken for expired just because the row that renewed it is lost. While a table has a mistake,
-whatever the last good tables forbid goes too.
+isn't taken for expired just because the row that renewed it is lost, once that renewal has begun. While
+a table has a mistake, whatever the last good tables forbid goes too.
+
+Lost rows can take down more than the limit in four cases:
+
+- **A copy fails.** The count doesn't foresee that, and what's left of that product's set may go too.
+- **There are no last good tables.** A lost renewal then can't be told from an expiry.
+- **A renewal is lost before it begins.** That takes nothing down on the day, so it passes for a real
+  change, and the pictures expire when their earlier rights end.
+- **Lost zones or regions bring a ban into force.** That looks like a real ban, so its pictures go.
 
 ## Edited and converted views
 
@@ -156,8 +164,6 @@ isn't there, it's set aside too, before any new view appears. Other files, such 
   is read anyway, since a spreadsheet may stay open for days. If it has no mistake, it counts as good,
   and the pictures of its missing rows come down. Copies that were placed by hand don't come back.
   `--max-removals` guards against that.
-- **`--max-removals` doesn't foresee a copy that fails.** What's left of that product's set may then go
-  too, beyond the limit. And without last good tables, a lost renewal can't be told from an expiry.
 
 ## What's proved
 

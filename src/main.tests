@@ -2896,3 +2896,38 @@ test "a ban in the last good tables begins on time, though every table has lost 
       == held_run(2, 1, "remove uk/coat/front.jpg: coat/beach/front.jpg is banned here\n")
   })
 }
+
+const beach_expires = """
+  remove uk/coat/back.jpg: coat/beach/back.jpg has expired
+  remove uk/coat/front.jpg: coat/beach/front.jpg has expired
+
+  """
+
+test "the limit gives way to a renewal that's lost before it begins" with scenarios {
+  with_shop(() => {
+    ending = "*/beach/*.jpg,uk,2027-01-01,2027-03-01"
+    write_rights([ending, "*/beach/*.jpg,uk,2027-03-02,forever"])
+    _ = run_sync()
+    write_rights([ending])
+    expect run_limited(0) == CommandResult {}
+    skip_days(1)
+    expect run_limited(0) == held_run(2, 0, beach_expires)
+  })
+}
+
+test "the limit gives way to lost zones or regions that bring a ban into force" with scenarios {
+  with_shop(() => {
+    move_clock(7h)  // It's 2 March in Tokyo.
+    write_file("tables/zones.csv", "market,zone\nuk,Asia/Tokyo\n")
+    write_file("tables/regions.csv", "region,markets\nhome,ie uk\n")
+    write_bans([
+      "coat/beach/*.jpg,uk,2027-01-01,2027-03-01",
+      "coat/beach/*.jpg,* -home,2027-01-01,forever",
+    ])
+    expect run_sync().exit_code == 0 and shown("uk") == beach_set
+
+    (name, rest) = each(("zones.csv", "market,zone"), ("regions.csv", "region,markets\nhome,ie"))
+    write_file("tables/{name}", rest)
+    expect run_limited(0) == held_run(2, 0, beach_expires.replace("has expired", "is banned here"))
+  })
+}
