@@ -2931,3 +2931,59 @@ test "the limit gives way to lost zones or regions that bring a ban into force" 
     expect run_limited(0) == held_run(2, 0, beach_expires.replace("has expired", "is banned here"))
   })
 }
+
+// Starts with no tables and just these masters, each of which holds its own path.
+fn with_masters(paths: Str, scene: fn()) {
+  scenarios.run(main, autostart: false, files: [("markets/uk/notes.txt", "ours")], () => {
+    for path in paths.words() { write_file("master/{path}", path) }
+    scene()
+  })
+}
+
+fn write_launches(rows: [Text]) {
+  write_file("tables/launches.csv", "product,market,launch,views\n{rows.join("\n")}\n")
+}
+
+fn write_beach_markets(markets: Str) {
+  write_rights([
+    "*/beach/*.jpg,{markets},2020-01-01,forever",
+    "*/studio/*.png,uk,2020-01-01,forever",
+  ])
+}
+
+// The coat's and the hat's beach fronts are one photograph.
+fn with_shared_front(scene: fn()) {
+  with_masters(
+    "coat/beach/front.jpg coat/beach/back.jpg coat/studio/front.png coat/studio/back.png",
+    () => {
+      write_file("master/hat/beach/front.jpg", "coat/beach/front.jpg")
+      write_launches([
+        "coat,uk,2020-01-01,front back",
+        "hat,de,2020-01-01,front",
+        "hat,fr,2020-01-01,front",
+        "hat,uk,2020-01-01,front",
+      ])
+      write_file("tables/regions.csv", "region,markets\neu,fr de\n")
+      write_beach_markets("eu uk -de")
+      scene()
+    },
+  )
+}
+
+test "pasted text doesn't defeat an exception" with scenarios {
+  with_shared_front(() => {
+    write_beach_markets("eu uk\u{a0}-de")
+    expect_outcome(run_sync(), 2, "rights.csv: line 2: markets has U+00A0", [])
+
+    write_beach_markets("eu uk -de")
+    expect_outcome(run_sync(), 0, "", [
+      "add fr/hat/front.jpg from hat/beach/front.jpg",
+      "add uk/coat/front.jpg from coat/beach/front.jpg",
+      "add uk/coat/back.jpg from coat/beach/back.jpg",
+      "add uk/hat/front.jpg from hat/beach/front.jpg",
+    ])
+
+    write_beach_markets("eu uk \u{2013}de")
+    expect_outcome(run_sync(), 1, "rights.csv: line 2: markets has U+2013", [])
+  })
+}
