@@ -26,6 +26,7 @@ None.
     rule gives way in four cases: a failed copy, having no last good tables, a renewal that's lost
     before it begins, and lost zones or regions that bring a ban into force.
 12. A run that's within the limit does exactly what it would do without one.
+13. A market's name that hides a pasted character, or a table that can't be read, never brings a picture in.
 
 ## Other rules
 - The hunt also takes copies that have no rights in that market, or whose product hasn't launched
@@ -84,6 +85,9 @@ None.
 - Last good tables that are damaged or can't be read get a warning, and count as none.
 - Last good tables from a release without `*` and exceptions mean what they did then: there, `*` in a
   picture and `-` before a market are parts of names.
+- Last good tables that were saved with a pasted character still serve, and there it's part of a name.
+- A pasted character is reported ahead of other cells' mistakes. Joiners and variation selectors count as
+  invisible, whatever the script.
 - While a table has a mistake, retouches wait too, and missing masters aren't reported.
 - Days before a launch don't count as days with no pictures. A gap's cause is that of the first day
   shown.

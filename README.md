@@ -54,6 +54,10 @@ uk  coat  Mon 2030-03-11  to Thu 2030-03-14 (4 days)  beach lacks rights to fron
 - **regions.csv** is optional, with the columns `region,markets` and rows such as `eu,fr de`.
 - **bans.csv** is optional, with the columns of rights.csv.
 
+In every table, a cell that names markets or regions has a mistake if it holds a space, a dash, a minus
+sign or an invisible character that isn't ASCII, as pasted text may. The message gives the table, the
+line and the character, such as `U+00A0`. Names such as `österreich` are fine.
+
 If a table has a mistake or can't be read, **nothing is copied in until it's mended.** `sync`, its dry
 run and `watch` report it, and go by the last good tables that a real run on these markets used, for
 removals only. What those forbid today goes, and so does what's left of an incomplete set. `sync` exits

@@ -11,6 +11,7 @@ import tzdata
 import zone { Zone }
 import ./clocks { Clocks }
 import ./contracts { Contracts, Launches }
+import ./pasted
 import ./patterns { Pattern }
 import ./pictures { Picture, is_name }
 import ./regions { Regions }
@@ -306,13 +307,42 @@ pub fn of_source(take source: Source) -> Tables {
   }
 }
 
+fn refuse_pasted_text(file: Str, text: Str, columns: [Str]) {
+  if text.is_ascii() { return }
+  each_row(file, text, [], row => {
+    for column in columns {
+      value = row.get(column) else continue  // Parsing reports a missing column.
+      if pasted.find(value) is some(char) {
+        fail BadRow {
+          message: "{column} has {char}, which isn't a plain space or hyphen, so retype it",
+        }
+      }
+    }
+  })
+}
+
+// This is no part of parsing, since last good tables that were saved with such text still serve.
+fn check_market_names(source: Source) {
+  refuse_pasted_text("rights.csv", source.rights, ["markets"])
+  refuse_pasted_text("launches.csv", source.launches, ["market"])
+  if source.zones is some(text) { refuse_pasted_text("zones.csv", text, ["market"]) }
+  if source.regions is some(text) {
+    refuse_pasted_text("regions.csv", text, ["region", "markets"])
+  }
+
+  if source.bans is some(text) { refuse_pasted_text("bans.csv", text, ["markets"]) }
+}
+
 pub fn load(folder: Path) -> Tables {
-  of_source(Source {
+  source = Source {
     rights: read_table("{folder}/rights.csv"),
     launches: read_table("{folder}/launches.csv"),
     zones: some(read_table("{folder}/zones.csv")) catch io.Error { reason: :missing, .. } { none },
     regions: read_optional_table("{folder}/regions.csv"),
     bans: read_optional_table("{folder}/bans.csv"),
     has_shorthand: true,
-  })
+  }
+
+  check_market_names(source)
+  of_source(source)
 }
