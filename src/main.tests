@@ -3066,3 +3066,22 @@ test "last good tables that were saved with a pasted character still serve" with
     ])
   })
 }
+
+fn link_to_gone_csv(path: Path) {
+  main_host().run_function(() => {
+    file_details.make_symlink("gone.csv", path) catch e { panic("{e}") }
+  })
+}
+
+test "a zones.csv that's a link to nothing doesn't launch a product early" with scenarios {
+  with_shop(() => {
+    zones = "market,zone\nuk,Pacific/Honolulu\n"  // It's still February there.
+    write_file("tables/gone.csv", zones)
+    link_to_gone_csv("tables/zones.csv")
+    expect run_sync() == CommandResult {}
+
+    remove_file("tables/gone.csv")
+    write_file("tables/renamed.csv", zones)
+    expect_outcome(run_sync(), 1, "zones.csv", [])
+  })
+}
