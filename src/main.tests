@@ -2072,14 +2072,15 @@ test "a banned photograph stays under another name that may be shown, but leaves
 
 type Unreadable = locked | folder | broken_link | empty
 
-test "a new table that's there but can't be read is bad, and the last good bans hold"
+test "any table that's there but can't be read is bad: the last good bans hold, and nothing is copied"
     with scenarios {
   with_shop(() => {
+    write_file("tables/zones.csv", "market,zone\n")
     write_file("tables/regions.csv", "region,markets\n")
     write_bans([front_ban])
     _ = run_sync()
 
-    name = each("bans.csv", "regions.csv")
+    name = each("rights.csv", "launches.csv", "zones.csv", "regions.csv", "bans.csv")
     match each(Unreadable.all) {
       :locked => set_mode("tables/{name}", 0)
       :empty => write_file("tables/{name}", "")
@@ -2089,9 +2090,7 @@ test "a new table that's there but can't be read is bad, and the last good bans 
       }
       :broken_link => {
         remove_file("tables/{name}")
-        main_host().run_function(() => {
-          file_details.make_symlink("gone.csv", "tables/{name}") catch e { panic("{e}") }
-        })
+        link_to_gone_csv("tables/{name}")
       }
     }
 
@@ -2099,6 +2098,11 @@ test "a new table that's there but can't be read is bad, and the last good bans 
     result = run_sync()
     expect result.exit_code == 1 and result.stderr.contains(name) and shown("uk") == studio_set
     expect run_calendar("").exit_code == 2
+
+    skip_days(4)  // The ban has ended, and Japan's launch has come.
+    expect run_sync() is CommandResult { exit_code: 1, stdout: "", .. }
+    remove_file(saved_tables)
+    expect run_sync() is CommandResult { exit_code: 2, stdout: "", .. }
   })
 }
 
