@@ -46,7 +46,7 @@ None.
   whose exceptions leave nothing isn't a mistake. A region needs a market, and can't begin with `-`.
 - A row with `*` matches a master that can't be read, but not a name that a photograph has lost. Its
   extension has to match exactly.
-- A regions.csv or bans.csv that's a link to nothing is a bad table.
+- A table that's a link to nothing is a bad table, even if it's optional.
 - In a market that's a mount, a folder or a link in a view's place can't be set aside. It's reported,
   and blocks the product's sets until someone moves it.
 - A view that can't be read is set aside, like one that isn't recognized.

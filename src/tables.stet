@@ -337,7 +337,7 @@ pub fn load(folder: Path) -> Tables {
   source = Source {
     rights: read_table("{folder}/rights.csv"),
     launches: read_table("{folder}/launches.csv"),
-    zones: some(read_table("{folder}/zones.csv")) catch io.Error { reason: :missing, .. } { none },
+    zones: read_optional_table("{folder}/zones.csv"),
     regions: read_optional_table("{folder}/regions.csv"),
     bans: read_optional_table("{folder}/bans.csv"),
     has_shorthand: true,
