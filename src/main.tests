@@ -3089,3 +3089,30 @@ test "a zones.csv that's a link to nothing doesn't launch a product early" with 
     expect_outcome(run_sync(), 1, "zones.csv", [])
   })
 }
+
+test "a shared photograph goes with the set whose masters are deleted" with scenarios {
+  with_shared_front(() => {
+    _ = run_sync()
+    for view in ["front", "back"] { remove_file("master/coat/beach/{view}.jpg") }
+    expect_outcome(run_sync(), 0, "", [
+      "remove uk/coat/back.jpg: making way for the studio set",
+      "remove uk/coat/front.jpg: making way for the studio set",
+      "add uk/coat/front.png from coat/studio/front.png",
+      "add uk/coat/back.png from coat/studio/back.png",
+    ])
+  })
+}
+
+test "a shared size chart doesn't stay alone when there's no substitute" with scenarios {
+  with_masters("coat/beach/front.jpg", () => {
+    for product in ["coat", "hat"] { write_file("master/{product}/beach/size.jpg", "sizes") }
+    write_launches(["coat,uk,2020-01-01,front size", "hat,uk,2020-01-01,size"])
+    write_rights(["*/beach/*.jpg,uk,2020-01-01,forever"])
+    _ = run_sync()
+    for view in ["front", "size"] { remove_file("master/coat/beach/{view}.jpg") }
+    expect_outcome(run_sync(), 0, "", [
+      "remove uk/coat/front.jpg: there's no complete set",
+      "remove uk/coat/size.jpg: there's no complete set",
+    ])
+  })
+}
