@@ -759,7 +759,8 @@ fn Shop.sync(edit self, item: Item, day: Int) {
     text = @files.swap_remove((item, place)) else continue
     is_view = place is :front | :back | :side
     if shot_in(text) is some(shot) {
-      fits = if shot.item == item { shot.photo.shoot == chosen } else { not is_view }
+      has_view_name = is_view or original_of(place) is not none
+      fits = if shot.item == item { shot.photo.shoot == chosen } else { not has_view_name }
       if day <= @last_days[shot] and (fits or place is :banner) { @files[(item, place)] = text }
     } else if is_view {
       @set_aside.push(text)
@@ -3114,5 +3115,86 @@ test "a shared size chart doesn't stay alone when there's no substitute" with sc
       "remove uk/coat/front.jpg: there's no complete set",
       "remove uk/coat/size.jpg: there's no complete set",
     ])
+  })
+}
+
+// Where the coat stands when the hat's picture turns up in its folder.
+table Standing   | reason: Str {
+  has_set        | "making way for the beach set"
+  has_substitute | "making way for the studio set"
+  has_no_set     | "there's no complete set"
+  not_launched   | "there's no complete set"
+  not_listed     | "there's no complete set"
+}
+
+fn Standing.make(self) {
+  hat_right = "hat/beach/front.jpg,uk,2027-01-01,forever"
+  hat_launch = "hat,uk,2027-03-01,front"
+  match self {
+    :has_set => {}
+    :has_substitute => skip_days(10)
+    :has_no_set => skip_days(30)
+    :not_launched => write_launches([hat_launch])
+    :not_listed => {
+      write_rights([hat_right])
+      write_launches([hat_launch])
+    }
+  }
+}
+
+test "another product's picture never stays under a view's name, wherever the product stands"
+    with scenarios {
+  with_shop(() => {
+    launch_hat()
+    _ = run_sync()
+    standing = each(Standing.all)
+    standing.make()
+    _ = run_sync()
+
+    views = ["front.jpeg", "front.PNG", "front.webp", "back.avif", "back.gif", "back.Heic"]
+    others = ["front.txt", "front.old.jpg", "Front.jpg", "with.jpg", "ads/front.jpg"]
+    for name in views { write_file("markets/uk/coat/{name}", "hat front") }
+    for name in others { write_file("markets/uk/coat/{name}", "hat front") }
+    if each(false, true) { Mistake.bad_zone.make() }
+
+    expect run_limited(views.size - 1).stderr.ends_with(held_message(views.size, views.size - 1))
+    preview = run_command("sync {folders} --dry-run")
+    expect run_sync() == preview
+    expect preview.stdout
+      == views.sorted().map(name => "remove uk/coat/{name}: {standing.reason}\n").join("")
+    expect views.all(name => read_file("markets/uk/coat/{name}") is none)
+    expect others.all(name => read_file("markets/uk/coat/{name}") == "hat front")
+    expect shown("uk/hat") == "hat front"
+  })
+}
+
+test "another product's picture goes from a view's name even if a copy fails or hangs"
+    with scenarios {
+  with_shop(() => {
+    launch_hat()
+    _ = run_sync()
+    skip_days(4)  // Japan's set is due, and comes before the UK's turn.
+    for name in ["front.png", "with.png"] { write_file("markets/uk/coat/{name}", "hat front") }
+    set_disk_fault(:slow(1s))
+    process = start_command("sync {folders}")
+    expect becomes_true(2m, () => shown("jp") != "")
+    set_disk_fault(if each(true, false) { :full } else { :stalled("master") })
+    expect process.wait_for_exit(5m) == 1
+    expect process.stdout() == "remove uk/coat/front.png: making way for the beach set\n"
+    expect shown("uk/coat") == "{beach_set}, hat front"
+  })
+}
+
+test "a file or a link may have the name of a product that isn't in the tables" with scenarios {
+  with_shop(() => {
+    write_file("master/hat/beach/front.jpg", "hat front")
+    _ = run_sync()
+    if each(true, false) {
+      write_file("markets/uk/hat", "notes")
+    } else {
+      link_to_gone_csv("markets/uk/hat")
+    }
+
+    expect run_command("{each("sync", "sync --dry-run")} {folders}").exit_code == 0
   })
 }
