@@ -27,6 +27,7 @@ None.
     before it begins, and lost zones or regions that bring a ban into force.
 12. A run that's within the limit does exactly what it would do without one.
 13. A market's name that hides a pasted character, or a table that can't be read, never brings a picture in.
+14. Another product's picture is never left under a view's name by a run that isn't held.
 
 ## Other rules
 - The hunt also takes copies that have no rights in that market, or whose product hasn't launched
@@ -62,8 +63,10 @@ None.
   A name that can't be read in the master folder still counts. When it goes, a banned name is given as
   the reason, if it has one.
 - An extra picture of a product that's directly in its folder stays only if it's from the set's shoot.
-- Another product's picture may stay in that folder, but not under a view's name, even if the two
-  shoots have the same name.
+- Another product's picture can't stay under a view's name even if the two shoots have the same name.
+  It goes at the product's turn, so it waits for a slow master folder.
+- A product that only the master folder or the history names has no set, and its turn comes last. A file
+  or a link in its folder's place isn't a problem.
 - If a shoot has several licensed files for one view, the first listed that can be had is used.
 - A view's earlier version stays in its set for as long as the retouch can't be copied.
 - A preferred set that lacks a master is reported, by a dry run too, and the exit code is 1. That's
@@ -76,7 +79,8 @@ None.
 - Without the master folder, removals go by the history, and sets stay while their rights last. They
   wait a minute for a slow one, and are then repeated by the latest tables at each midnight and every
   five minutes. What's left of a set stays until the master folder answers.
-- If a copy waits a minute for its next 4 MB, the run ends there, and `sync` exits with 1.
+- If a copy waits a minute for its next 4 MB, the run only goes on to take other products' pictures out of
+  views' names, and `sync` exits with 1.
 - If the history is damaged or can't be saved, pictures are removed but none are copied. It has no
   checksum, so damage that leaves it readable isn't noticed.
 - The last good tables are saved before a run's removals. A dry run saves none, and nor does a held

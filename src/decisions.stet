@@ -63,6 +63,10 @@ pub fn is_view(file: Found) -> Bool {
   )
 }
 
+pub fn is_of_other_product(file: Found, product: Str) -> Bool {
+  not file.pictures.is_empty() and file.pictures.all(picture => picture.product != product)
+}
+
 pub spec fn is_same_view(file: Found, other: Found) -> Bool {
   without_extension(file.path) == without_extension(other.path)
 }

@@ -99,6 +99,11 @@ pub fn Index.gallery(self, masters: master.Survey) -> Gallery {
   Gallery.new(pictures)
 }
 
+// Returns every product that has a view, even if the tables don't name it.
+pub fn Index.products(self) -> List<Text> {
+  Set.of(@views.map(view => copy view.cut('/').0)).keys().sorted()
+}
+
 // A file of any other size isn't a picture, and needn't be read.
 pub fn Index.has_size(self, size: Int) -> Bool { @sizes.has(size) }
 

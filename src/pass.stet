@@ -55,7 +55,7 @@ pub fn Pass.new(
     root,
     master: master_folder,
     tables,
-    catalog: tables.contracts.catalog(gallery),
+    catalog: tables.contracts.catalog(gallery).including(index.products()),
     index,
     markets: tables.contracts.markets().union(remembered.markets).keys().sorted(),
     began: Clock.now(),
@@ -110,6 +110,12 @@ fn making_way_for(set: PictureSet) -> Text { "making way for the {set.shoot} set
 
 fn cannot_give(market: Str, set: PictureSet) -> Text {
   "can't give {market}/{set.product} the {set.shoot} set"
+}
+
+fn cannot_update(market: Str, product: Product, e: io.Error, edit report: Report) {
+  // A product that gets no set needs no folder, so a file or a link may have its name.
+  if not product.is_in_tables() and e.reason is :not_folder | :link { return }
+  report.problem("can't update {market}/{product.name}: {e.unquoted()}")
 }
 
 const no_complete_set = "there's no complete set"
@@ -403,10 +409,36 @@ pub fn Pass.restock_all(self, edit quota: Quota, edit cache: Cache, edit report:
   // A copy is checked against the master of the very picture that was allowed.
   claim before changes.stage(_, _, picture, _, expected) { @index.current.get(picture) == expected }
 
+  {
+    for market in @markets {
+      for _, product in @catalog.products {
+        @restock(market, product, edit quota, edit cache, edit report) catch io.Error(e) {
+          cannot_update(market, product, e, edit report)
+        }
+      }
+    }
+  } catch master.Hung(hung) {
+    @evict_all(edit quota, edit cache, edit report)
+    fail hung
+  }
+}
+
+// A copy that hangs ends the run, but other products' pictures can't wait for the next one.
+fn Pass.evict_all(self, edit quota: Quota, edit cache: Cache, edit report: Report) {
+  claim never uses files except [files.read, changes.remove, changes.set_aside]
+
   for market in @markets {
     for name, product in @catalog.products {
-      @restock(market, product, edit quota, edit cache, edit report) catch io.Error(e) {
-        report.problem("can't update {market}/{name}: {e.unquoted()}")
+      showing = survey.of_product(@root, market, name, @index, edit cache, edit report) catch e {
+        cannot_update(market, product, e, edit report)
+        continue
+      }
+
+      removals = @plan(market, product, showing, may_copy: true).0
+        .filter(removal => decisions.is_of_other_product(removal.file, name))
+      quota.spend(paths_of(market, removals))
+      for Removal { file, reason } in removals {
+        @try_to_take_out(market, file, reason, edit report)
       }
     }
   }
@@ -436,9 +468,9 @@ pub fn Pass.trim_all(self, edit quota: Quota, edit cache: Cache, edit report: Re
   claim never uses files except [files.read, changes.remove, changes.set_aside]
 
   for market in @markets {
-    for name, product in @catalog.products {
+    for _, product in @catalog.products {
       @trim(market, product, edit quota, edit cache, edit report) catch io.Error(e) {
-        report.problem("can't update {market}/{name}: {e.unquoted()}")
+        cannot_update(market, product, e, edit report)
       }
     }
   }
@@ -524,7 +556,7 @@ pub fn Pass.preview(self, may_copy: Bool, edit cache: Cache, edit report: Report
   for market in @markets {
     for name, product in @catalog.products {
       found = survey.of_product(@root, market, name, @index, edit cache, edit report) catch e {
-        report.problem("can't update {market}/{name}: {e.unquoted()}")
+        cannot_update(market, product, e, edit report)
         continue
       }
 

@@ -128,6 +128,27 @@ pub spec fn may_show(catalog: Catalog, picture: Picture, market: Str, day: Date)
     and is_launched(product, market, day)
 }
 
+// Adds any of these products that the tables leave out. They have no rights, and so no set.
+pub fn Catalog.including(take self, names: [Text]) -> Catalog {
+  claim every picture: Picture {
+    every market: Text {
+      every day: Date {
+        may_show(result, picture, market, day) == may_show(old self, picture, market, day)
+      }
+    }
+  }
+
+  Catalog { products, bans } = take self
+  var all = products
+  for name in names {
+    if not all.has(name) { all[name] = Product { name } }
+  }
+
+  Catalog { products: all, bans }
+}
+
+pub fn Product.is_in_tables(self) -> Bool { not @grants.is_empty() or not @launches.is_empty() }
+
 pub fn Catalog.refusal(self, picture: Picture, market: Str, day: Date) -> Refusal? {
   claim (result is none) == may_show(self, picture, market, day)
 

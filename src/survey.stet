@@ -91,7 +91,7 @@ pub fn of_product(
     file =
       examine(root, market, "{product}/{entry.name}", entry.stat, index, edit cache, edit report)
     if index.is_view_path(file.path)
-        or file.is_converted
+        or (file.stat.kind is not :folder and index.is_converted_path(file.path))
         or file.pictures.any(picture => picture.product == product) {
       files.push(file)
     }
