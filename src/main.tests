@@ -3198,3 +3198,54 @@ test "a file or a link may have the name of a product that isn't in the tables" 
     expect run_command("{each("sync", "sync --dry-run")} {folders}").exit_code == 0
   })
 }
+
+// Replaces this text in the paths of the masters that have it.
+fn rename_masters(from: Str, to: Str) {
+  for path, bytes in files_below("master") {
+    if not path.contains(from) { continue }
+    remove_file("master/{path}")
+    write_file("master/{path.replace(from, to)}", bytes)
+  }
+}
+
+fn sets_aside(path: Str) -> Text {
+  "set aside {path} as .seasons/set-aside/{path}: {unrecognized}"
+}
+
+// The coat's beach set is up, with a converted front.
+fn with_converted_coat(scene: fn()) {
+  with_masters("coat/beach/front.jpg coat/beach/back.jpg", () => {
+    write_launches(["coat,uk,2020-01-01,front back"])
+    write_rights(["*/beach/*.jpg,uk,2020-01-01,2027-03-10"])
+    expect run_sync().exit_code == 0
+    write_file("markets/uk/coat/front.webp", "converted")
+    scene()
+  })
+}
+
+test "a converted view goes with its picture when the product is renamed and dropped"
+    with scenarios {
+  with_converted_coat(() => {
+    rename_masters("coat/", "coat-old/")
+    write_launches([])
+    expect_outcome(run_sync(), 0, "", [
+      "remove uk/coat/back.jpg: coat-old/beach/back.jpg hasn't launched here",
+      "remove uk/coat/front.jpg: coat-old/beach/front.jpg hasn't launched here",
+      sets_aside("uk/coat/front.webp"),
+    ])
+  })
+}
+
+test "a product that's renamed in the launches too leaves its old folder at once" with scenarios {
+  with_converted_coat(() => {
+    rename_masters("coat/", "parka/")
+    write_launches(["parka,uk,2020-01-01,front back"])
+    expect_outcome(run_sync(), 0, "", [
+      sets_aside("uk/coat/front.webp"),
+      "add uk/parka/front.jpg from parka/beach/front.jpg",
+      "add uk/parka/back.jpg from parka/beach/back.jpg",
+      "remove uk/coat/back.jpg: there's no complete set",
+      "remove uk/coat/front.jpg: there's no complete set",
+    ])
+  })
+}
