@@ -3249,3 +3249,45 @@ test "a product that's renamed in the launches too leaves its old folder at once
     ])
   })
 }
+
+// Each takes the coat's front away from its name. `launch` follows that in the launches.
+table Rename | from: Str    | to: Str      | launch: Str {
+  product    | "coat/"      | "parka/"     | "parka,uk,2020-01-01,front back"
+  view       | "front."     | "face."      | "coat,uk,2020-01-01,face back"
+  extension  | ".jpg"       | ".jpeg"      | "coat,uk,2020-01-01,back"
+  whole_path | "coat/beach" | "attic/coat" | "attic,uk,2020-01-01,front back"
+}
+
+test "however a master is renamed, and whatever has run since, its view is still a view"
+    with scenarios {
+  with_converted_coat(() => {
+    rename = each(Rename.all)
+    rename_masters(rename.from, rename.to)
+    write_launches(each(List<Text>(), [copy rename.launch]))
+    for _ in 0..each(0..=2) { _ = run_limited(each(0, 99)) }
+
+    skip_days(10)
+    expect run_sync().exit_code == 0 and shown("uk") == "ours"
+    expect contents("markets/.seasons/set-aside") == ["converted"]
+
+    // That lasts after the masters have gone too.
+    for path, _ in files_below("master") { remove_file("master/{path}") }
+    _ = run_sync()
+    for name in ["front.jpg", "front.gif"] { write_file("markets/uk/coat/{name}", "an edit") }
+    write_file("markets/uk/coat/side.jpg", "never a view")
+    expect run_sync().exit_code == 0 and shown("uk") == "never a view, ours"
+  })
+}
+
+test "a view stays a view when its shared photograph is deleted under that name" with scenarios {
+  with_shared_front(() => {
+    remove_file("master/coat/studio/front.png")  // That would keep the view's name known.
+    _ = run_sync()
+    for path, _ in files_below("master/coat") { remove_file("master/coat/{path}") }
+    write_launches(["hat,uk,2020-01-01,front"])
+    for _ in 0..2 {
+      write_file("markets/uk/coat/front.jpg", "coat/beach/front.jpg")
+      expect run_sync().stdout.contains("remove uk/coat/front.jpg: there's no complete set")
+    }
+  })
+}
