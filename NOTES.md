@@ -52,6 +52,7 @@ None.
   and blocks the product's sets until someone moves it.
 - A view that can't be read is set aside, like one that isn't recognized.
 - A product's views are those that its launches, its rights, the master folder or the history name.
+  The history keeps them for good, even when a photograph has lost that name.
 - Only a picture under its own name keeps a converted view up. A link can be a converted view, but a
   folder can't.
 - A converted view that can't be set aside is reported, and nothing is copied into its folder. The

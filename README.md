@@ -151,6 +151,9 @@ Those extensions are jpg, jpeg, png, webp, avif, gif, tif, tiff and heic, in any
 recognized picture of that view stays in place beside it. When that picture is removed or replaced, or
 isn't there, it's set aside too, before any new view appears. Other files, such as `front.txt`, stay.
 
+A product's views stay its views when its masters are renamed or deleted. So renaming a product clears
+the views and converted views out of its old folder.
+
 Another product's picture may be in a product's folder, but never under a view's name, in any of those
 extensions. It's removed, however it got there, and whether or not the product has a set.
 

@@ -5,7 +5,12 @@ import io
 import ./fingerprints { Fingerprint }
 import ./pictures { Picture }
 
-pub data History { pictures: Map<Fingerprint, List<Picture>> = Map(), markets: Set<Text> = Set() }
+pub data History {
+  pictures: Map<Fingerprint, List<Picture>> = Map(),
+  markets: Set<Text> = Set(),
+  // The names that pictures have lost, as PRODUCT/VIEW.EXTENSION. They're still views.
+  former_views: Set<Text> = Set(),
+}
 
 History is Bytes { is_saved = true }
 

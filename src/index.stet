@@ -1,6 +1,7 @@
 // Which bytes are which picture.
 import ./contracts { Contracts }
 import ./fingerprints { Fingerprint }
+import ./history { History }
 import ./master
 import ./patterns { Gallery }
 import ./pictures { Picture, without_extension }
@@ -13,6 +14,7 @@ pub type Index {
   sizes: Set<Int>,
   view_paths: Set<Text>,
   views: Set<Text>,  // as PRODUCT/VIEW
+  former_views: Set<Text>,
 }
   // An empty file is never copied in, or taken for a copy.
   claim every _, fingerprint in @current { fingerprint.size > 0 }
@@ -29,17 +31,13 @@ spec fn is_known_as(
 // Bytes that have left the master folder keep the names that they had last. Those that are still
 // there lose the names that they're seen to have left, so a misfiled photograph doesn't keep
 // another's rights.
-pub fn Index.new(
-  masters: master.Survey,
-  remembered: Map<Fingerprint, List<Picture>>,
-  contracts: Contracts,
-) -> Index {
+pub fn Index.new(masters: master.Survey, remembered: History, contracts: Contracts) -> Index {
   // Every master is known by its name, and no bytes that were once a picture are forgotten.
   claim every picture, fingerprint in result.current {
     is_known_as(result.known, fingerprint, picture)
   }
 
-  claim every fingerprint, _ in remembered {
+  claim every fingerprint, _ in remembered.pictures {
     fingerprint.size <= 0 or result.known.has(fingerprint)
   }
 
@@ -54,7 +52,7 @@ pub fn Index.new(
     known.get_or_insert(fingerprint, []).push(picture)
   }
 
-  for fingerprint, pictures in remembered {
+  for fingerprint, pictures in remembered.pictures {
     invariant every picture, latest in current { is_known_as(known, latest, picture) }
 
     if fingerprint.size <= 0 { continue }
@@ -81,6 +79,15 @@ pub fn Index.new(
     view_paths.extend(pictures.map(picture => picture.market_path()))
   }
 
+  var former_views = remembered.former_views
+  for fingerprint, pictures in remembered.pictures {
+    if known.get(fingerprint) is some(names) and names != pictures {
+      former_views.extend(pictures.map(picture => picture.market_path()))
+    }
+  }
+
+  former_views.retain(path => not view_paths.has(path))
+  view_paths.add_all(former_views)
   view_paths.extend(contracts.rights.filter_map(row => row.pattern.picture()?.market_path()))
 
   var views = Set<Text>()
@@ -89,7 +96,12 @@ pub fn Index.new(
     for _, launch in launches { views.extend(launch.views.map(view => "{name}/{view}")) }
   }
 
-  Index { current, known, earlier_versions, sizes, view_paths, views }
+  Index { current, known, earlier_versions, sizes, view_paths, views, former_views }
+}
+
+// Returns what the next run has to remember.
+pub fn Index.history(self, take markets: Set<Text>) -> History {
+  History { pictures: @known, markets, former_views: @former_views }
 }
 
 // Returns the pictures that a `*` can stand for, including masters that couldn't be read.

@@ -124,8 +124,8 @@ fn take_stock(
     History {}
   }
 
-  index = Index.new(masters, remembered.pictures, loaded.contracts)
-  last_seen = Index.new(master.Survey {}, remembered.pictures, loaded.contracts)
+  index = Index.new(masters, remembered, loaded.contracts)
+  last_seen = Index.new(master.Survey {}, remembered, loaded.contracts)
   catalog = loaded.contracts.catalog(index.gallery(masters))
   markets = holdings.Markets {
     root,

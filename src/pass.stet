@@ -49,7 +49,7 @@ pub fn Pass.new(
     }
   }
 
-  index = Index.new(masters, remembered.pictures, tables.contracts)
+  index = Index.new(masters, remembered, tables.contracts)
   gallery = index.gallery(masters)
   Pass {
     root,
@@ -193,13 +193,13 @@ fn Pass.withdraw(self, market: Str, edit quota: Quota, edit cache: Cache, edit r
 
 // This has to come before the first copy, so that every copy can be recognized later.
 pub fn Pass.save_history(edit self, remembered: History) {
-  history.save(@root, remembered, History { pictures: @index.known, markets: Set.of(@markets) })
+  history.save(@root, remembered, @index.history(Set.of(@markets)))
   @is_history_saved = true
 }
 
 // A held run's tables may have misspelled markets, so it only adds the masters that it has seen.
 pub fn Pass.save_pictures(self, remembered: History) {
-  history.save(@root, remembered, History { ..remembered, pictures: @index.known })
+  history.save(@root, remembered, @index.history(remembered.markets))
 }
 
 fn Pass.stage(self, market: Str, picture: Picture) {
