@@ -3291,3 +3291,47 @@ test "a view stays a view when its shared photograph is deleted under that name"
     }
   })
 }
+
+test "one shop goes through a rename that's held, an expiry and a renamed product" with scenarios {
+  with_masters("coat/beach/front.jpg coat/beach/back.jpg dress/studio/front.jpg", () => {
+    coat_launch = "coat,uk,2020-01-01,front back"
+    studio = "*/studio/*.jpg,uk,2020-01-01,forever"
+    write_launches([coat_launch, "dress,uk,2020-01-01,front"])
+    write_rights(["*/beach/*.jpg,uk,2020-01-01,forever", studio])
+    expect_outcome(run_sync(), 0, "", [
+      "add uk/coat/front.jpg from coat/beach/front.jpg",
+      "add uk/coat/back.jpg from coat/beach/back.jpg",
+      "add uk/dress/front.jpg from dress/studio/front.jpg",
+    ])
+
+    rename_masters("beach/", "beach-old/")
+    write_file("markets/uk/dress/front.webp", "a converted front")
+    expect_outcome(run_limited(1), 1, held_message(2, 1), [])
+
+    write_rights(["*/beach/*.jpg,uk,2020-01-01,2021-12-31", studio])
+    expect_outcome(
+      run_limited(1),
+      1,
+      held_message(2, 1),
+      beach_expires.lines().map(line => copy line),
+    )
+
+    rename_masters("dress/", "dress-old/")
+    write_launches([coat_launch])
+    expect_outcome(run_sync(), 0, "matches no picture", [
+      "remove uk/dress/front.jpg: dress-old/studio/front.jpg hasn't launched here",
+      sets_aside("uk/dress/front.webp"),
+    ])
+  })
+}
+
+test "a held run takes out a banned front whose master was moved" with scenarios {
+  with_converted_coat(() => {
+    write_bans([front_ban])
+    rename_masters("beach/front", "pulled/front")
+    expect_outcome(run_limited(1), 1, held_message(3, 1), [
+      "remove uk/coat/front.jpg: coat/beach/front.jpg is banned here",
+      sets_aside("uk/coat/front.webp"),
+    ])
+  })
+}
