@@ -3335,3 +3335,181 @@ test "a held run takes out a banned front whose master was moved" with scenarios
     ])
   })
 }
+
+// The part of a master's path that's renamed. No row names what it becomes.
+type Part = product | shoot | view
+
+fn Part.rename(self, path: Str) -> Text {
+  match self {
+    :product => "old-{path}"
+    :shoot => "{path.cut_last('/').0}-old/{path.cut_last('/').1 else ""}"
+    :view => path.replace(".jpg", "-old.jpg")
+  }
+}
+
+type Renames = List<(Shot, Part)> where it.size <= 4
+
+test "held runs take out just what they would if no master had been renamed" (
+  photographs: [Day; 8],
+  changes: [(Shot, Fate); 6],
+  rounds: [Renames; 3],
+  day_of_changes: Day,
+) with scenarios {
+  set_time_limit(120s)
+  with_masters("bag/beach/top.jpg", () => {
+    fates = Map.of_pairs(changes)
+    var paths = Map<Shot, Text>()
+    write_file("twin-master/bag/beach/top.jpg", "bag/beach/top.jpg")
+    write_file("twin/uk/notes.txt", "ours")
+    for at, shot in all_shots() {
+      paths[shot] = shot.path()
+      for top in ["master", "twin-master"] {
+        write_file("{top}/{shot.path()}", "photograph {photographs[at]}")
+      }
+    }
+
+    twin = "sync --tables tables --master twin-master --markets twin"
+    write_fates(fates, fate => fate.before)
+    write_launches(Item.all.map(item => "{item.name},uk,2027-03-01,front back"))
+    expect run_sync().exit_code == 0 and run_command(twin).exit_code == 0
+
+    for at, round in rounds {
+      for top in ["markets", "twin"] {
+        write_file("{top}/uk/ads/bag", "bag/beach/top.jpg")  // This alone holds a run.
+        for day in 1..=6 { write_file("{top}/uk/ads/{day}", "photograph {day}") }
+        for view in ["coat/front", "hat/back"] { write_file("{top}/uk/{view}.webp", "converted") }
+      }
+
+      for (shot, part) in round {
+        text = read_file("master/{paths[shot]}") else panic("it's there")
+        remove_file("master/{paths[shot]}")
+        paths[shot] = part.rename(paths[shot])
+        write_file("master/{paths[shot]}", text)
+      }
+
+      if at == day_of_changes % 3 {
+        skip_days(1)
+        write_fates(fates, fate => fate.after)
+        write_bans(
+          all_shots()
+            .filter(shot => fates.get(shot)?.is_banned == true)
+            .map(shot => "{shot.path()},*,2027-01-01,forever")
+        )
+      }
+
+      preview = run_limited(0, "--dry-run")
+      result = run_limited(0)
+      expect result.stderr.contains("held: ")
+      expect result.stdout == run_command("{twin} --max-removals 0").stdout
+      expect without_destinations(result.stdout) == without_destinations(preview.stdout)
+      expect files_below("markets/uk") == files_below("twin/uk")
+    }
+  })
+}
+
+const front_goes: List<Text> = [
+  "remove uk/coat/front.jpg: coat/beach/front.jpg is banned here",
+  sets_aside("uk/coat/front.webp"),
+]
+
+test "a renamed picture stays in a held run only if its new name may be shown" with scenarios {
+  with_converted_coat(() => {
+    write_file("markets/uk/coat/back.gif", "converted")
+    write_bans([front_ban])
+    (name, stays) = each(("beach/face.jpg", true), ("beach/face.png", false))
+    rename_masters("beach/front.jpg", name)
+    if each(false, true) { write_rights([]) }  // The last good tables still allow the new name.
+    expect_outcome(run_limited(0), 1, "held: ", if stays { [] } else { front_goes })
+  })
+}
+
+test "a held run takes out a picture that's renamed to a banned name" with scenarios {
+  with_converted_coat(() => {
+    write_bans(["*/pulled/*.jpg,*,2020-01-01,forever"])
+    rename_masters("beach/front", "pulled/front")
+    expect_outcome(
+      run_limited(0),
+      1,
+      "held: ",
+      front_goes.map(line => line.replace("beach", "pulled")),
+    )
+  })
+}
+
+test "a rename alone is held, though the photograph has an expired name too" with scenarios {
+  with_converted_coat(() => {
+    write_file("master/coat/spring/front.jpg", "coat/beach/front.jpg")
+    write_rights(["*/beach/*.jpg,uk,2020-01-01,forever", "*/spring/*.jpg,uk,2020-01-01,2020-06-30"])
+    expect run_sync() == CommandResult {}
+    (from, to) = each(("coat/", "coat-old/"), ("beach/", "beach-old/"))
+    rename_masters(from, to)
+    expect_outcome(run_limited(0), 1, "held: ", [])
+  })
+}
+
+test "deleting a photograph's licensed name doesn't save it from its banned one" with scenarios {
+  with_converted_coat(() => {
+    write_file("master/coat/beach/face.jpg", "coat/beach/front.jpg")
+    write_bans([front_ban])
+    write_file("markets/uk/hero", "coat/beach/front.jpg")
+    _ = run_sync()
+    remove_file("master/coat/beach/face.jpg")
+    if each(false, true) { rename_masters("beach/front", "pulled/front") }
+    expect_outcome(run_limited(0), 1, "held: ", [
+      "remove uk/hero: coat/beach/front.jpg is banned here",
+    ])
+  })
+}
+
+test "a name that a held run saw first counts as an old one" with scenarios {
+  with_converted_coat(() => {
+    write_file("markets/uk/coat/side.gif", "left over")
+    write_file("master/coat/attic/side.jpg", "side")
+    if each(false, true) { expect run_limited(0).exit_code == 1 }
+    write_file("master/coat/city/side.jpg", "side")
+    expect run_limited(0).exit_code == 1
+
+    write_bans(["coat/city/side.jpg,uk,2020-01-01,forever"])
+    rename_masters("city/", "pulled/")
+    write_file("markets/uk/hero", "side")
+    expect_outcome(run_limited(0), 1, "held: ", [
+      "remove uk/hero: coat/city/side.jpg is banned here",
+    ])
+  })
+}
+
+test "old names last until a run isn't held, even if one is slow or is held late" with scenarios {
+  with_converted_coat(() => {
+    rename_masters("beach/", "beach-old/")
+    expect_outcome(run_limited(0), 1, "held: ", [])
+    match each(0..3) {
+      0 => {
+        expect run_sync().exit_code == 0
+        write_bans([front_ban])
+        write_file("markets/uk/hero", "coat/beach/front.jpg")
+        expect_outcome(run_limited(0), 1, "held: ", [])
+      }
+      1 => {
+        write_bans([front_ban])
+        set_disk_fault(:stalled("master"))
+        process = start_command("sync {folders} --max-removals 0")
+        wait(2m)
+        expect process.stdout() == "{front_goes.join("\n")}\n"
+        process.signal(:kill)
+      }
+      else => {
+        history = read_file_bytes("markets/.seasons/history")
+        set_disk_fault(:slow(1s))
+        process = start_command("sync {folders} --max-removals 3")
+        expect becomes_true(5m, () => read_file_bytes("markets/.seasons/history") != history)
+        write_file("markets/uk/coat/back.gif", "left over")
+        expect process.wait_for_exit(5m) == 1 and process.stderr().contains(held_message(4, 3))
+
+        set_disk_fault(:ok)
+        write_bans([front_ban])
+        write_file("markets/uk/hero", "coat/beach/front.jpg")
+        expect run_limited(0).stdout == "remove uk/hero: coat/beach/front.jpg is banned here\n"
+      }
+    }
+  })
+}
