@@ -28,6 +28,8 @@ None.
 12. A run that's within the limit does exactly what it would do without one.
 13. A market's name that hides a pasted character, or a table that can't be read, never brings a picture in.
 14. Another product's picture is never left under a view's name by a run that isn't held.
+15. Renaming a master never keeps an expired or banned picture up, or its converted view, unless the new
+    name may be shown.
 
 ## Other rules
 - The hunt also takes copies that have no rights in that market, or whose product hasn't launched
@@ -45,8 +47,8 @@ None.
   names none. A former market is still hunted after its name has become a region's.
 - `*` in a `markets` cell may only have exceptions beside it, and no word may be there twice. A cell
   whose exceptions leave nothing isn't a mistake. A region needs a market, and can't begin with `-`.
-- A row with `*` matches a master that can't be read, but not a name that a photograph has lost. Its
-  extension has to match exactly.
+- A row with `*` matches a master that can't be read, but not a name that a photograph has lost, except
+  to see what a held run takes out. Its extension has to match exactly.
 - A table that's a link to nothing is a bad table, even if it's optional.
 - In a market that's a mount, a folder or a link in a view's place can't be set aside. It's reported,
   and blocks the product's sets until someone moves it.
@@ -107,6 +109,12 @@ None.
   in a view's place counts as one. A run that starts again at midnight counts afresh.
 - In a held run, a picture that the last good tables allow has only expired if a row with new dates says
   so. One that the held tables give no rights goes if the last good ones call it expired or banned.
+- In a held run, a new name that only the last good tables allow may still be shown, unless it's banned or
+  cut short (rule 11). A rename to a name that's expired or banned isn't held. Nor is any rename to a name
+  without rights while a table has a mistake (rule 7).
+- Renames are told by a photograph's bytes, so a held run also judges a shared photograph by the names that
+  have been deleted. If some of its names were deleted and others renamed, the licensed ones count as
+  the deleted ones. A name that a held run saw added counts as an old one.
 - A held run sets aside the converted views of the pictures that it removes, and no others. It adds new
   masters to the history, but no markets. It doesn't report missing masters.
 - Removals that don't wait for a slow master folder are counted first, by the history, and share the

@@ -133,6 +133,10 @@ their converted views however many there are. So a set may lack a view until a r
 isn't taken for expired just because the row that renewed it is lost, once that renewal has begun. While
 a table has a mistake, whatever the last good tables forbid goes too.
 
+Renaming a master doesn't save a picture. A held run takes out whatever it would have if no master had
+been renamed since the last run that wasn't held, unless a new name may be shown, and the reason gives
+the old name. A rename alone is held.
+
 Lost rows can take down more than the limit in four cases:
 
 - **A copy fails.** The count doesn't foresee that, and what's left of that product's set may go too.

@@ -10,6 +10,9 @@ pub data History {
   markets: Set<Text> = Set(),
   // The names that pictures have lost, as PRODUCT/VIEW.EXTENSION. They're still views.
   former_views: Set<Text> = Set(),
+  // For each photograph that has lost a name since the last run that wasn't held, the names that it
+  // had then, and any that were added without one going.
+  old_names: Map<Fingerprint, List<Picture>> = Map(),
 }
 
 History is Bytes { is_saved = true }

@@ -15,6 +15,7 @@ pub type Index {
   view_paths: Set<Text>,
   views: Set<Text>,  // as PRODUCT/VIEW
   former_views: Set<Text>,
+  old_names: Map<Fingerprint, List<Picture>>,
 }
   // An empty file is never copied in, or taken for a copy.
   claim every _, fingerprint in @current { fingerprint.size > 0 }
@@ -26,6 +27,26 @@ spec fn is_known_as(
   picture: Picture,
 ) -> Bool {
   known.get(fingerprint) is some(names) and names.has(picture)
+}
+
+fn old_names_in(
+  remembered: History,
+  known: Map<Fingerprint, List<Picture>>,
+) -> Map<Fingerprint, List<Picture>> {
+  var found = Map<Fingerprint, List<Picture>>()
+  for fingerprint, latest in known {
+    previous = remembered.pictures.get(fingerprint) else continue
+    earlier = remembered.old_names.get(fingerprint) else previous
+    if earlier == latest { continue }
+
+    // A name that came while none went is no rename.
+    (had, has) = (Set.of(previous), Set.of(latest))
+    var names = Set.of(earlier)
+    if has.has_all(had) { names.add_all(has.difference(had)) }
+    if not has.has_all(names) { found[fingerprint] = names.keys() }
+  }
+
+  found
 }
 
 // Bytes that have left the master folder keep the names that they had last. Those that are still
@@ -96,18 +117,35 @@ pub fn Index.new(masters: master.Survey, remembered: History, contracts: Contrac
     for _, launch in launches { views.extend(launch.views.map(view => "{name}/{view}")) }
   }
 
-  Index { current, known, earlier_versions, sizes, view_paths, views, former_views }
+  Index {
+    current,
+    known,
+    earlier_versions,
+    sizes,
+    view_paths,
+    views,
+    former_views,
+    old_names: old_names_in(remembered, known),
+  }
 }
 
 // Returns what the next run has to remember.
-pub fn Index.history(self, take markets: Set<Text>) -> History {
-  History { pictures: @known, markets, former_views: @former_views }
+pub fn Index.history(self, take markets: Set<Text>, is_held: Bool) -> History {
+  old_names = if is_held { @old_names } else { Map() }
+  History { pictures: @known, markets, former_views: @former_views, old_names }
 }
 
 // Returns the pictures that a `*` can stand for, including masters that couldn't be read.
 pub fn Index.gallery(self, masters: master.Survey) -> Gallery {
   var pictures = Set.of(masters.failures.keys().filter_map(path => Picture.parse(path)))
   for _, names in @known { pictures.extend(names) }
+  Gallery.new(pictures)
+}
+
+// In a held run, a `*` stands for the old names too.
+pub fn Index.with_old_names(self, gallery: Gallery) -> Gallery {
+  var pictures = Set.of(gallery.pictures)
+  for _, names in @old_names { pictures.extend(names) }
   Gallery.new(pictures)
 }
 
@@ -134,6 +172,13 @@ pub fn Index.outdated(self, fingerprint: Fingerprint) -> [Picture] {
   claim never allocates
 
   @earlier_versions.get(fingerprint) else []
+}
+
+// Returns the names that these bytes had at the last run that wasn't held, if they've lost any.
+pub fn Index.old_names_of(self, fingerprint: Fingerprint) -> [Picture] {
+  from self
+
+  @old_names.get(fingerprint) else []
 }
 
 // Whether a shop would take the file at this path in a market for a view of a product.

@@ -68,10 +68,43 @@ spec fn has_no_new_row(picture: Picture, held: Reading, last_good: Reading) -> B
     }
 }
 
+fn is_over(picture: Picture, held: Reading, last_good: Reading) -> Bool {
+  held.is_banned(picture)
+    or has_expired(picture, held, last_good)
+    or is_still_banned(picture, held, last_good)
+}
+
+// Judges a photograph that has just these names.
+fn objection_to_names(
+  pictures: [Picture],
+  held: Reading,
+  last_good: Reading,
+  has_mistake: Bool,
+) -> Objection? {
+  if not pictures.all(picture => is_surely_refused(picture, held, last_good)) { return none }
+  if pictures.last_where(picture => held.is_banned(picture)) is some(banned) {
+    return :refused(banned, :banned)
+  }
+
+  if pictures.last_where(picture => has_expired(picture, held, last_good)) is some(expired) {
+    return :refused(expired, :expired)
+  }
+
+  if pictures.last_where(picture => is_still_banned(picture, held, last_good)) is some(banned) {
+    return :refused(banned, :banned)
+  }
+
+  if not has_mistake { return none }
+  picture = try pictures.last()
+  :refused(picture, try held.refusal(picture))
+}
+
 // Returns why a file that's a copy of these pictures can't wait, or none if it can. While a table
-// has a mistake, nothing that the last good tables forbid can.
+// has a mistake, nothing that the last good tables forbid can. If the photograph has lost a name
+// since the last run that wasn't held, `old_names` are those that it had.
 pub fn objection(
   pictures: [Picture],
+  old_names: [Picture],
   held: Reading,
   last_good: Reading,
   has_mistake: Bool,
@@ -105,20 +138,30 @@ pub fn objection(
     result is not none
   }
 
-  if not pictures.all(picture => is_surely_refused(picture, held, last_good)) { return none }
-  if pictures.last_where(picture => held.is_banned(picture)) is some(banned) {
-    return :refused(banned, :banned)
+  // A rename saves no picture that would have gone, unless a new name may be shown.
+  claim if not pictures.is_empty()
+      and objection_to_names(old_names, held, last_good, has_mistake) is not none
+      and every picture in pictures { not held.allows(picture) and not last_good.allows(picture) } {
+    result is not none
   }
 
-  if pictures.last_where(picture => has_expired(picture, held, last_good)) is some(expired) {
-    return :refused(expired, :expired)
+  by_names = objection_to_names(pictures, held, last_good, has_mistake)
+  if old_names.is_empty() { return by_names }
+  if pictures.is_empty()
+      or not pictures.all(picture => is_surely_refused(picture, held, last_good)) {
+    return none
   }
 
-  if pictures.last_where(picture => is_still_banned(picture, held, last_good)) is some(banned) {
-    return :refused(banned, :banned)
+  // If more licensed names have gone than were deleted, one was renamed. That alone is held, even
+  // beside a name that had expired, unless it's to a name that's over.
+  refused = old_names.filter(picture => is_surely_refused(picture, held, last_good))
+  if refused.size < min(old_names.size, pictures.size) {
+    has_more_over = pictures.count(picture => is_over(picture, held, last_good))
+      > refused.count(picture => is_over(picture, held, last_good))
+    return if has_more_over or has_mistake { by_names } else { none }
   }
 
-  if not has_mistake { return none }
-  picture = try pictures.last()
-  :refused(picture, try held.refusal(picture))
+  by_old_names = objection_to_names(refused, held, last_good, has_mistake)
+  is_renamed = not Set.of(old_names).has_all(Set.of(pictures))
+  if is_renamed { by_old_names else by_names } else { by_names else by_old_names }
 }

@@ -34,6 +34,7 @@ pub fn Pass.new(
   tables: Tables,
   masters: master.Survey,
   remembered: History,
+  is_held: Bool,
 ) -> Pass {
   claim every market in tables.contracts.markets() { result.markets.has(market) }
   claim every market in remembered.markets { result.markets.has(market) }
@@ -51,11 +52,12 @@ pub fn Pass.new(
 
   index = Index.new(masters, remembered, tables.contracts)
   gallery = index.gallery(masters)
+  catalog = tables.contracts.catalog(if is_held { index.with_old_names(gallery) } else { gallery })
   Pass {
     root,
     master: master_folder,
     tables,
-    catalog: tables.contracts.catalog(gallery).including(index.products()),
+    catalog: catalog.including(index.products()),
     index,
     markets: tables.contracts.markets().union(remembered.markets).keys().sorted(),
     began: Clock.now(),
@@ -192,14 +194,16 @@ fn Pass.withdraw(self, market: Str, edit quota: Quota, edit cache: Cache, edit r
 }
 
 // This has to come before the first copy, so that every copy can be recognized later.
-pub fn Pass.save_history(edit self, remembered: History) {
-  history.save(@root, remembered, @index.history(Set.of(@markets)))
+pub fn Pass.save_history(edit self, remembered: History) -> History {
+  latest = @index.history(Set.of(@markets), is_held: false)
+  history.save(@root, remembered, latest)
   @is_history_saved = true
+  latest
 }
 
 // A held run's tables may have misspelled markets, so it only adds the masters that it has seen.
-pub fn Pass.save_pictures(self, remembered: History) {
-  history.save(@root, remembered, @index.history(remembered.markets))
+pub fn Pass.save_pictures(self, saved: History) {
+  history.save(@root, saved, @index.history(saved.markets, is_held: true))
 }
 
 fn Pass.stage(self, market: Str, picture: Picture) {
@@ -605,21 +609,37 @@ fn Pass.overdue(
   var removals = List<Removal>(), staying = List<Found>()
   for file in files {
     if is_staged(file) { continue }
-    if overdue.objection(file.pictures, held, earlier, has_mistake and last_good is not none)
-        is some(objection) {
+    if overdue.objection(
+      file.pictures,
+      file.old_names,
+      held,
+      earlier,
+      has_mistake and last_good is not none,
+    ) is some(objection) {
       removals.push(Removal { file, reason: objection.wording() })
     } else {
       staying.push(file)
     }
   }
 
-  // A converted view goes with its picture. One that had none can wait.
-  waiting = Set.of(decisions.stranded(copy files).map(file => file.path))
-  for file in decisions.stranded(staying) {
-    if not waiting.has(file.path) { removals.push(Removal { file, reason: unrecognized }) }
+  // A converted view goes with its picture, whether that's a view by its new names or its old ones.
+  var orphans = orphaned(copy files, staying)
+  orphans.add_all(
+    orphaned(files.map(file => file.by_old_names()), staying.map(file => file.by_old_names()))
+  )
+  for file in staying {
+    if file.is_converted and orphans.has(file.path) {
+      removals.push(Removal { file, reason: unrecognized })
+    }
   }
 
   removals
+}
+
+// Returns the converted views whose pictures aren't staying. One that had none can wait.
+fn orphaned(take files: List<Found>, take staying: List<Found>) -> Set<Text> {
+  waiting = Set.of(decisions.stranded(files).map(file => file.path))
+  Set.of(decisions.stranded(staying).map(file => file.path)).difference(waiting)
 }
 
 // Calls `handle` on each file that goes even though the run is held, with its market.

@@ -10,8 +10,20 @@ pub data Found {
   stat: io.Stat,
   pictures: [Picture] = [],    // what it's a copy of
   outdated: [Picture] = [],    // those of them that have a newer master
+  old_names: [Picture] = [],   // what they were called, if they've lost a name
   is_converted: Bool = false,  // It may have been made from a view, in another format.
 } where not is_converted or pictures.is_empty()
+
+// Returns the file as it would be recognized if no master had been renamed.
+pub fn Found.by_old_names(self) -> Found {
+  from self
+
+  if @pictures.is_empty() or @old_names.is_empty() {
+    self
+  } else {
+    Found { ..self, pictures: @old_names }
+  }
+}
 
 fn unrecognized(path: Str, stat: io.Stat, index: Index) -> Found {
   from index
@@ -41,7 +53,13 @@ fn examine(
 
   pictures = index.identify(fingerprint)
   if pictures.is_empty() { return unrecognized(path, stat, index) }
-  Found { path, stat, pictures, outdated: index.outdated(fingerprint) }
+  Found {
+    path,
+    stat,
+    pictures,
+    outdated: index.outdated(fingerprint),
+    old_names: index.old_names_of(fingerprint),
+  }
 }
 
 // Returns everything but the folders, at any depth.

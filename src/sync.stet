@@ -68,8 +68,8 @@ fn survey_master(
 // What every pass of a run has in common.
 data Site { root: read io.Folder, master: Path, remembered: read History }
 
-fn Site.pass(self, tables: Tables, masters: master.Survey) -> Pass {
-  Pass.new(@root, @master, tables, masters, @remembered)
+fn Site.pass(self, tables: Tables, masters: master.Survey, is_held: Bool = false) -> Pass {
+  Pass.new(@root, @master, tables, masters, @remembered, is_held)
 }
 
 // Fails if a pass would take out more than there's room for.
@@ -98,7 +98,12 @@ fn hold(
   edit report: Report,
 ) {
   used = parse_saved(loaded.used)
-  earlier = if used is some(tables) { some(site.pass(tables, masters)) } else { none }
+  earlier = if used is some(tables) {
+    some(site.pass(tables, masters, is_held: true))
+  } else {
+    none
+  }
+
   if is_dry_run {
     work.preview_overdue(earlier, not loaded.is_current, edit cache, edit report)
   } else {
@@ -125,7 +130,7 @@ fn withdraw_early(
     site.pass(loaded.tables, no_masters).withdraw_all(edit quota, edit cache, edit report)
   } catch Held(held) {
     loaded.put_back(site.root, used_before) catch e { report.problem("can't save {e.unquoted()}") }
-    work = site.pass(loaded.tables, no_masters)
+    work = site.pass(loaded.tables, no_masters, is_held: true)
     hold(site, work, loaded, no_masters, is_dry_run: false, edit cache, edit report)
     report.warning("{held}")  // With the master folder, the count may be lower.
   }
@@ -245,6 +250,7 @@ fn update_markets(
   }
 
   _dry_run_lock = if is_dry_run { some(root.lock()) } else { none }
+  var saved_history: History? = none  // A run may be held after it has saved one.
 
   {
     count(site, loaded, masters, quota, edit cache)
@@ -260,7 +266,11 @@ fn update_markets(
     work.warn_about_tables(edit report)
     work.withdraw_all(edit quota, edit cache, edit report)
     if is_history_loaded {
-      work.save_history(remembered) catch e { report.problem("can't save {e.unquoted()}") }
+      {
+        saved_history = work.save_history(remembered)
+      } catch e {
+        report.problem("can't save {e.unquoted()}")
+      }
     }
 
     // The copies may be cut short, and the hunt has seen every file by now. Saving without the
@@ -281,11 +291,13 @@ fn update_markets(
       loaded.put_back(root, used_before) catch e { report.problem("can't save {e.unquoted()}") }
     }
 
-    work = site.pass(loaded.tables, masters)
+    work = site.pass(loaded.tables, masters, is_held: true)
     work.warn_about_tables(edit report)
     hold(site, work, loaded, masters, is_dry_run, edit cache, edit report)
     if not is_dry_run and is_history_loaded {
-      work.save_pictures(remembered) catch e { report.problem("can't save {e.unquoted()}") }
+      work.save_pictures(saved_history else remembered) catch e {
+        report.problem("can't save {e.unquoted()}")
+      }
     }
 
     if not is_dry_run and has_master {
