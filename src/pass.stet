@@ -4,6 +4,7 @@ import time { Date }
 import ./cache { Cache }
 import ./changes
 import ./decisions
+import ./fingerprints { Fingerprint }
 import ./history { History }
 import ./index { Index }
 import ./master
@@ -594,6 +595,7 @@ fn Pass.overdue(
   has_mistake: Bool,
 ) -> List<Removal> {
   from files
+  proved require every file in files { file.is_named_by(@index) }
   claim every removal in result {
     removal.file.pictures.is_empty() or @is_forbidden(market, removal.file)
   }
@@ -606,16 +608,21 @@ fn Pass.overdue(
     Reading { ..held, catalog: no_rights }
   }
 
+  // A size chart may have a name for every product, and as many copies, so it's only judged once.
+  var verdicts = Map<Fingerprint, decisions.Objection?>()
   var removals = List<Removal>(), staying = List<Found>()
+  goes_by_last_good = has_mistake and last_good is not none
   for file in files {
+    invariant every judged, verdict in verdicts {
+      verdict is none or every picture in @index.identify(judged) { not held.allows(picture) }
+    }
+
     if is_staged(file) { continue }
-    if overdue.objection(
-      file.pictures,
-      file.old_names,
-      held,
-      earlier,
-      has_mistake and last_good is not none,
-    ) is some(objection) {
+    if file.fingerprint is some(fingerprint)
+        and verdicts.get_or_insert_by(
+          fingerprint,
+          () => overdue.objection(file.pictures, file.old_names, held, earlier, goes_by_last_good),
+        ) is some(objection) {
       removals.push(Removal { file, reason: objection.wording() })
     } else {
       staying.push(file)

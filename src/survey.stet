@@ -1,6 +1,7 @@
 // Finds out what's in a market's folder, without changing it or following any link.
 import io
 import ./cache { Cache }
+import ./fingerprints { Fingerprint }
 import ./index { Index }
 import ./pictures { Picture }
 import ./report { Report }
@@ -8,10 +9,11 @@ import ./report { Report }
 pub data Found {
   path: Text,  // below the market's folder
   stat: io.Stat,
-  pictures: [Picture] = [],    // what it's a copy of
-  outdated: [Picture] = [],    // those of them that have a newer master
-  old_names: [Picture] = [],   // what they were called, if they've lost a name
-  is_converted: Bool = false,  // It may have been made from a view, in another format.
+  fingerprint: Fingerprint? = none,  // if it's recognized
+  pictures: [Picture] = [],          // what it's a copy of
+  outdated: [Picture] = [],          // those of them that have a newer master
+  old_names: [Picture] = [],         // what they were called, if they've lost a name
+  is_converted: Bool = false,        // It may have been made from a view, in another format.
 } where not is_converted or pictures.is_empty()
 
 // Returns the file as it would be recognized if no master had been renamed.
@@ -23,6 +25,10 @@ pub fn Found.by_old_names(self) -> Found {
   } else {
     Found { ..self, pictures: @old_names }
   }
+}
+
+pub spec fn Found.is_named_by(self, index: Index) -> Bool {
+  if @fingerprint is some(fingerprint) { @pictures == index.identify(fingerprint) }
 }
 
 fn unrecognized(path: Str, stat: io.Stat, index: Index) -> Found {
@@ -41,6 +47,7 @@ fn examine(
   edit report: Report,
 ) -> Found {
   from index
+  claim result.is_named_by(index)
 
   if stat.kind is not :file or not index.has_size(stat.size) {
     return unrecognized(path, stat, index)
@@ -56,6 +63,7 @@ fn examine(
   Found {
     path,
     stat,
+    fingerprint,
     pictures,
     outdated: index.outdated(fingerprint),
     old_names: index.old_names_of(fingerprint),
@@ -71,6 +79,9 @@ pub fn of_market(
   edit report: Report,
 ) -> List<Found> {
   from index
+  claim if succeeds {
+    every file in result { file.is_named_by(index) }
+  }
 
   if root.stat(market) is none { return [] }
   entries = root.walk(

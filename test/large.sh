@@ -86,3 +86,22 @@ run_limited $((products * 4 - 1)) || code=$?
 grep -F "held: $((products * 4)) removals, and the limit is $((products * 4 - 1))" err
 run_limited $((products * 4))
 [ "$(grep -c '^remove ' out)" = $((products * 4)) ]
+
+# The sets come back. Then every master is renamed, which is held until the rights end.
+rm tables/bans.csv
+echo '*/studio/*.jpg,*,2020-01-01,forever' >> tables/rights.csv
+run_sync
+for folder in markets/*/*/; do echo converted > "${folder}sizes.webp"; done
+for product in master/*; do mv "$product/studio" "$product/studio-old"; done
+
+code=0
+run_limited 0 || code=$?
+[ $code = 1 ]
+[ ! -s out ]
+
+sed -i 's/forever/2020-06-30/' tables/rights.csv
+code=0
+run_limited 0 || code=$?
+[ $code = 1 ]
+[ "$(grep -c '/studio/.* has expired$' out)" = $((products * 12)) ]
+[ "$(grep -c '^set aside ' out)" = $((products * 3)) ]
