@@ -29,6 +29,35 @@ spec fn is_known_as(
   known.get(fingerprint) is some(names) and names.has(picture)
 }
 
+fn market_paths(known: Map<Fingerprint, List<Picture>>) -> Set<Text> {
+  claim every _, pictures in known { has_views(result, pictures) }
+
+  var paths = Set<Text>()
+  for _, pictures in known { paths.extend(pictures.map(picture => picture.market_path())) }
+  paths
+}
+
+spec fn has_views(paths: Set<Text>, pictures: [Picture]) -> Bool {
+  every picture in pictures { paths.has(picture.market_path()) }
+}
+
+// Returns the remembered views, apart from those of photographs whose names haven't changed.
+fn past_views(remembered: History, known: Map<Fingerprint, List<Picture>>) -> Set<Text> {
+  claim result.has_all(remembered.former_views)
+  claim every fingerprint, pictures in remembered.pictures {
+    if known.get(fingerprint) is some(names) and names != pictures { has_views(result, pictures) }
+  }
+
+  var paths = remembered.former_views
+  for fingerprint, pictures in remembered.pictures {
+    if known.get(fingerprint) is some(names) and names != pictures {
+      paths.extend(pictures.map(picture => picture.market_path()))
+    }
+  }
+
+  paths
+}
+
 fn old_names_in(
   remembered: History,
   known: Map<Fingerprint, List<Picture>>,
@@ -61,6 +90,15 @@ pub fn Index.new(masters: master.Survey, remembered: History, contracts: Contrac
   claim every fingerprint, _ in remembered.pictures {
     fingerprint.size <= 0 or result.known.has(fingerprint)
   }
+
+  // A view stays a view, whatever becomes of its master.
+  claim every fingerprint, pictures in remembered.pictures {
+    every picture in pictures {
+      fingerprint.size <= 0 or result.is_view_path(picture.market_path())
+    }
+  }
+
+  claim every path in remembered.former_views { result.is_view_path(path) }
 
   // A master may be emptied after it's listed, and an older history may have one that was.
   var current = masters.pictures
@@ -95,19 +133,8 @@ pub fn Index.new(masters: master.Survey, remembered: History, contracts: Contrac
 
   sizes = Set.of(known.keys().map(fingerprint => fingerprint.size))
 
-  var view_paths = Set<Text>()
-  for _, pictures in known {
-    view_paths.extend(pictures.map(picture => picture.market_path()))
-  }
-
-  var former_views = remembered.former_views
-  for fingerprint, pictures in remembered.pictures {
-    if known.get(fingerprint) is some(names) and names != pictures {
-      former_views.extend(pictures.map(picture => picture.market_path()))
-    }
-  }
-
-  former_views.retain(path => not view_paths.has(path))
+  var view_paths = market_paths(known)
+  former_views = past_views(remembered, known).difference(view_paths)
   view_paths.add_all(former_views)
   view_paths.extend(contracts.rights.filter_map(row => row.pattern.picture()?.market_path()))
 

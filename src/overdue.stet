@@ -41,6 +41,12 @@ fn is_cut_short(picture: Picture, held: Reading, last_good: Reading) -> Bool {
 
 // Whether the picture would be refused even if the held tables got back any rows that they've lost.
 fn is_surely_refused(picture: Picture, held: Reading, last_good: Reading) -> Bool {
+  claim if last_good.allows(picture)
+      and not held.is_banned(picture)
+      and has_no_new_row(picture, held, last_good) {
+    not result
+  }
+
   held.refusal(picture) is not none
     and (last_good.refusal(picture) is not none
       or held.is_banned(picture)
@@ -68,20 +74,26 @@ spec fn has_no_new_row(picture: Picture, held: Reading, last_good: Reading) -> B
     }
 }
 
+spec fn must_go(picture: Picture, held: Reading, last_good: Reading) -> Bool {
+  not held.allows(picture)
+    and (held.is_banned(picture) or (held.has_expired(picture) and not last_good.allows(picture)))
+}
+
 fn is_over(picture: Picture, held: Reading, last_good: Reading) -> Bool {
   held.is_banned(picture)
     or has_expired(picture, held, last_good)
     or is_still_banned(picture, held, last_good)
 }
 
-// Judges a photograph that has just these names.
+// Judges a photograph that has just these names, all of which are surely refused.
 fn objection_to_names(
   pictures: [Picture],
   held: Reading,
   last_good: Reading,
   has_mistake: Bool,
 ) -> Objection? {
-  if not pictures.all(picture => is_surely_refused(picture, held, last_good)) { return none }
+  claim if any picture in pictures { must_go(picture, held, last_good) } { result is not none }
+
   if pictures.last_where(picture => held.is_banned(picture)) is some(banned) {
     return :refused(banned, :banned)
   }
@@ -125,10 +137,16 @@ pub fn objection(
 
   // A picture goes if each of its names is banned, or has expired and isn't allowed by the last
   // good tables either.
-  claim if not pictures.is_empty() and every picture in pictures {
-    not held.allows(picture)
-      and (held.is_banned(picture) or (held.has_expired(picture) and not last_good.allows(picture)))
-  } {
+  claim if not pictures.is_empty()
+      and every picture in pictures { must_go(picture, held, last_good) } {
+    result is not none
+  }
+
+  // So it does if that's true of its old names, unless a new name may be shown.
+  claim if not pictures.is_empty()
+      and not old_names.is_empty()
+      and (every picture in pictures { not held.allows(picture) and not last_good.allows(picture) })
+      and every picture in old_names { must_go(picture, held, last_good) } {
     result is not none
   }
 
@@ -138,19 +156,10 @@ pub fn objection(
     result is not none
   }
 
-  // A rename saves no picture that would have gone, unless a new name may be shown.
-  claim if not pictures.is_empty()
-      and objection_to_names(old_names, held, last_good, has_mistake) is not none
-      and every picture in pictures { not held.allows(picture) and not last_good.allows(picture) } {
-    result is not none
-  }
-
+  if pictures.is_empty() { return none }
+  if not pictures.all(picture => is_surely_refused(picture, held, last_good)) { return none }
   by_names = objection_to_names(pictures, held, last_good, has_mistake)
   if old_names.is_empty() { return by_names }
-  if pictures.is_empty()
-      or not pictures.all(picture => is_surely_refused(picture, held, last_good)) {
-    return none
-  }
 
   // If more licensed names have gone than were deleted, one was renamed. That alone is held, even
   // beside a name that had expired, unless it's to a name that's over.
