@@ -314,7 +314,7 @@ fn refuse_pasted_text(file: Str, text: Str, columns: [Str]) {
       value = row.get(column) else continue  // Parsing reports a missing column.
       if pasted.find(value) is some(char) {
         fail BadRow {
-          message: "{column} has {char}, which isn't a plain space or hyphen, so retype it",
+          message: "{column} has {char}, a space, dash or invisible character that isn't ASCII",
         }
       }
     }
