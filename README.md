@@ -107,7 +107,7 @@ The exit code is 1 if some of the work couldn't be done, and 2 if it couldn't be
 its work even if its output is lost, as with `| head`, and `sync` then exits with 1.
 
 Copies are recognized by their bytes. `markets/.seasons` remembers pictures that have left the master
-folder, and has the last good tables. So keep it, and don't publish it.
+folder or been renamed, and has the last good tables. So keep it, and don't publish it.
 
 ### A limit on removals
 
@@ -166,12 +166,14 @@ extensions. It's removed, however it got there, and whether or not the product h
 - **A ban goes by name.** A photograph that's also filed under a name that may be shown stays, and is
   copied in under that name. To pull it, ban each of its names.
 - **An optional table that's deleted isn't a mistake.** Without bans.csv, nothing is banned. Without
-  regions.csv, a region's name in the rights is taken for a market's.
+  regions.csv, a region's name in the rights is taken for a market's. A link to nothing is a bad table.
 - **Nobody can tell which shoot a converted view was made from.** One that's made from another shoot
   stays as long as the picture beside it, even after its own rights have ended. So does one that's
   there when someone puts another shoot's picture in place by hand.
 - **Any other cropped or re-encoded copy isn't found.** Nor is a copy of a picture that left the master
   folder before any run saw it.
+- **Earlier releases didn't remember renames.** If one has already run since a master was renamed, the old
+  name is lost, so look through that product's old folder by hand.
 - **Links aren't followed.** A link to an expired picture stays, and only gets a warning. It's set aside
   only if it has the name of a view or a converted view, by the rules above.
 - **An export that stalls is used as it stands.** A table that's still open for writing after a minute
@@ -198,7 +200,7 @@ what's only tested.
   given and the warnings are only tested.
 - **Bad tables.** A run copies nothing in unless its latest reading of the tables succeeded. A run that
   goes ahead by the last good tables still makes the removals below. Saving those tables and getting
-  them back are only tested.
+  them back are only tested, as is refusing pasted characters and links to nothing.
 - **The choice of set.** A chosen set is from one shoot of its product, and has exactly the required
   views. It's from the most preferred shoot that has them all licensed, unbanned and *at hand*, which
   means in the master folder or already in place. If there's such a shoot, a set is chosen, and a run
@@ -208,7 +210,8 @@ what's only tested.
 - **No mixing.** New views appear only after every view from another shoot or product has been removed
   or set aside. So has every converted view, unless its picture is from the new shoot and stays beside
   it. Telling which files are converted views and whose they are, setting them aside when nothing is
-  copied, and what a power cut leaves are only tested. If someone mixes a set by hand and the odd view
+  copied, and what a power cut leaves are only tested. So is finding another product's picture under a
+  view's name, and removing it when nothing is copied. If someone mixes a set by hand and the odd view
   can't be removed, it stays and is reported.
 - **Removals.** Before the first copy, a run that isn't held hunts through every market that the rights,
   the launches or the history name. In each one that it can list, it tries to remove every picture that
@@ -221,6 +224,9 @@ what's only tested.
   the count itself, which pictures a held run removes or spares, putting the last good tables back, and
   that a run within the limit is like one without. Each folder's planned removals are checked against
   the limit at run time. Those of a held run, and those that follow a failed copy, aren't.
+- **Renames.** Each view that the history has is still a view in the next run, whatever has become of its
+  master. Saving those views, clearing a renamed product's folder, and what a held run takes out after a
+  rename are only tested.
 - **Other files.** A file that isn't recognized as a picture is never chosen for deletion, outside the
   program's own `.seasons-incoming`. One that's set aside on another disk is copied before it's
   removed. That it replaces nothing there is only tested.
@@ -234,9 +240,10 @@ what's only tested.
 
 The tests compare the folders, the dry run and the calendar with models, day by day, while files are
 planted, deleted, converted and retouched, and tables are broken. With `--markets`, they compare the
-calendar with real daily runs. They compare tables that have `*`, regions and bans with a model, and
-with the same tables written out. They compare runs that have a limit with runs that have none, and held
-ones with a model. They also try kills, power cuts, full and failing disks, a damaged
-cache, closed and unread pipes, and two runs at once. A hung master folder is tried only on a simulated
-disk. When `watch` runs is only tested. At run time, each copy is checked against its master's SHA-256,
-each product is checked to be filed under its own name, and every write outside `--markets` is denied.
+calendar with real daily runs. They compare tables that have `*`, regions and bans with a model, and with
+the same tables written out. They compare runs that have a limit with runs that have none, and held ones
+with a model and with a twin whose masters aren't renamed. They also try kills, power cuts, full and
+failing disks, a damaged cache, closed and unread pipes, and two runs at once. A hung master folder is
+tried only on a simulated disk. When `watch` runs is only tested. At run time, each copy is checked
+against its master's SHA-256, each product is checked to be filed under its own name, and every write
+outside `--markets` is denied.

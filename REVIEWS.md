@@ -1,5 +1,8 @@
 # Reviews
 
+Bugs 5, 7 and 11 are still open. Bugs 2, 3, 4, 6, 9, 10 and 12 are fixed. The owner has accepted 1 and 8 as
+exceptions to rule 11 in NOTES.md.
+
 ## 2027-01-08, at 45241f7
 
 Six bugs, each seen in the built program on a real disk, at about 06:15 UTC on a machine that keeps UTC.
