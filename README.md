@@ -174,12 +174,24 @@ extensions. It's removed, however it got there, and whether or not the product h
   folder before any run saw it.
 - **Earlier releases didn't remember renames.** If one has already run since a master was renamed, the old
   name is lost, so look through that product's old folder by hand.
-- **Links aren't followed.** A link to an expired picture stays, and only gets a warning. It's set aside
-  only if it has the name of a view or a converted view, by the rules above.
+- **Links below the master and market folders aren't followed.** Each one in a market gets a warning, and
+  stays even if it leads to an expired picture. It's set aside only if it has the name of a view or a
+  converted view, by the rules above.
 - **An export that stalls is used as it stands.** A table that's still open for writing after a minute
   is read anyway, since a spreadsheet may stay open for days. If it has no mistake, it counts as good,
   and the pictures of its missing rows come down. Copies that were placed by hand don't come back.
   `--max-removals` guards against that.
+- **Renaming a shoot can lose its hand-placed copies,** even if it's renamed in both the masters and the
+  rights. That happens if the master folder takes over a minute to read.
+- **Tables that are swapped during a run** may be read half old and half new.
+- **With a damaged history, a dry run differs from the real run,** which copies nothing and may remove more.
+- **Some slips aren't reported.** They are a misspelled market in zones.csv or regions.csv, lost bans, a
+  quoted cell that swallows a row, and an emptied master folder under `*` rows.
+- **A stray file among the masters counts as a master with no rights,** so its copies go. That includes a
+  backup beside a retouch, and a file that isn't an image.
+- **A removed picture is deleted,** even if it's the last copy.
+- **A table can't be a link out of its folder.**
+- **`watch` is set off by its own log,** if that's in the markets' folder.
 
 ## What's proved
 
@@ -188,8 +200,7 @@ recognized. Reading the tables, choosing between those and the last good ones, t
 finding and recognizing files are only tested. No proof covers what someone else changes during a run.
 Rights and bans go by name, so a photograph with several names may be shown if any of them may.
 
-Each rule below is proved, except for the parts that it calls only tested. REVIEWS.md lists known bugs in
-what's only tested.
+Each rule below is proved, except for the parts that it calls only tested.
 
 - **Rights.** A picture is copied in only if its product's launch and its rights allow it in that
   market on the run's day, and no ban covers it. Starting again when that day ends during a run is only
