@@ -257,8 +257,8 @@ test "copies are found after their master and their rows have been tidied away" 
     _ = run_sync()
     write_file("markets/uk/hero.jpg", "beach front")
     remove_file("master/coat/beach/front.jpg")
-    write_file("tables/rights.csv", rights_table.lines()[0])
-    write_file("tables/launches.csv", launch_table.lines()[0])
+    write_rights([])
+    write_launches([])
     expect run_sync().exit_code == 0 and shown("uk") == ""
   })
 }
@@ -384,12 +384,13 @@ fn Season.shoot(self, market: Market, day: Int) -> Shoot? {
 fn Season.write_tables(self) {
   rows = @rights.map(right => {
     last = (right.first + right.extra_days).zero_pad(2)
-    "{right.photo.path()},{right.market?.name else "*"},2027-03-0{right.first},2027-03-{last}\n"
+    "{right.photo.path()},{right.market?.name else "*"},2027-03-0{right.first},2027-03-{last}"
   })
 
-  write_file("tables/rights.csv", "picture,markets,from,until\n{rows.join("")}")
-  launches = Market.all.map(market => "coat,{market.name},2027-03-0{@launch(market)},front back\n")
-  write_file("tables/launches.csv", "product,market,launch,views\n{launches.join("")}")
+  write_rights(rows)
+  write_launches(
+    Market.all.map(market => "coat,{market.name},2027-03-0{@launch(market)},front back")
+  )
 }
 
 test "day by day, the folders and the calendar match the model" (
@@ -436,7 +437,7 @@ test "day by day, the folders and the calendar match the model" (
 
 test "a market's day is that of its own time zone" with scenarios {
   with_shop(() => {
-    write_file("tables/zones.csv", "market,zone\njp,Asia/Tokyo\n")
+    write_zones(["jp,Asia/Tokyo"])
     skip_days(19)
     move_clock(5h + 59m)  // In Tokyo, the studio set has a minute left.
     expect run_sync().exit_code == 0 and shown("jp") == studio_set
@@ -444,7 +445,7 @@ test "a market's day is that of its own time zone" with scenarios {
     move_clock(1m)
     expect run_sync().exit_code == 0 and shown("jp") == "" and shown("uk") == studio_set
 
-    write_file("tables/zones.csv", "market,zone\n{each("jp,Tokyo", "jp,UTC\njp,UTC")}")
+    write_zones([each("jp,Tokyo", "jp,UTC\njp,UTC")])
     expect run_calendar("").exit_code == 2
 
     // The last good tables have the zones too.
@@ -795,20 +796,19 @@ fn Mistake.make(self) {
   )
   write_file("tables/rights.csv", rights)
   match self {
-    :bad_right => write_file("tables/rights.csv", "{rights}{bad_row}")
-    :bad_launch =>
-      write_file("tables/launches.csv", "product,market,launch,views\ncoat,uk,,front\n")
-    :bad_zone => write_file("tables/zones.csv", "market,zone\njp,Tokyo\n")
+    :bad_right => write_file("tables/rights.csv", "{rights}{bad_row}\n")
+    :bad_launch => write_launches(["coat,uk,,front"])
+    :bad_zone => write_zones(["jp,Tokyo"])
     :empty_table => write_file("tables/launches.csv", "")
     :missing_table => remove_file("tables/launches.csv")
     :not_text => write_file("tables/zones.csv", [0xff, 0xfe])
   }
 }
 
-fn write_good_tables(rights: Str, launches: Str) {
-  write_file("tables/rights.csv", rights)
-  write_file("tables/launches.csv", launches)
-  write_file("tables/zones.csv", "market,zone\n")
+fn write_good_tables(rights: [Text], launches: [Text]) {
+  write_rights(rights)
+  write_launches(launches)
+  write_zones([])
 }
 
 // A dry run doesn't say where a file would be set aside.
@@ -827,17 +827,16 @@ test "whatever people do between runs, each one matches the model and its dry ru
   set_time_limit(120s)
   with_shop(() => {
     var shop = Shop {}
-    var rights = "picture,markets,from,until\n"
-    var launches = "product,market,launch,views\n"
+    var rights = List<Text>(), launches = List<Text>()
     for at, shot in all_shots() {
       shop.last_days[shot] = 7 - days_lost[at]
       shop.save_master(shot, 0)
-      rights.add("{shot.path()},uk,2027-01-01,2027-03-0{shop.last_days[shot]}\n")
+      rights.push("{shot.path()},uk,2027-01-01,2027-03-0{shop.last_days[shot]}")
     }
 
     for item in Item.all {
-      rights.add("{item.name}/beach/side.jpg,uk,2027-01-01,forever\n")
-      launches.add("{item.name},uk,2027-03-01,front back\n")
+      rights.push("{item.name}/beach/side.jpg,uk,2027-01-01,forever")
+      launches.push("{item.name},uk,2027-03-01,front back")
       shop.sync(item, 1)
     }
 
@@ -942,14 +941,14 @@ test "another shoot's picture leaves a set whose retouch can't be copied" with s
 
 test "the calendar begins on the earliest day that it is in any market" with scenarios {
   with_shop(() => {
-    write_file("tables/zones.csv", "market,zone\nuk,Pacific/Honolulu\n")
+    write_zones(["uk,Pacific/Honolulu"])
     expect run_calendar("").stdout.starts_with("Changes from 2027-02-28 ")
   })
 }
 
 test "watch removes a set at the market's own midnight" with scenarios {
   with_shop(() => {
-    write_file("tables/zones.csv", "market,zone\njp,Asia/Tokyo\n")
+    write_zones(["jp,Asia/Tokyo"])
     skip_days(19)
     move_clock(6h - 3m)  // In Tokyo, the studio set has three minutes left.
     process = start_command("watch {folders}")
@@ -1098,13 +1097,13 @@ test "whichever copies fail, a product gets the first shoot that can still be ha
       ("studio", "front", "front.png"),
       ("studio", "back", "back.png"),
     ]
-    var rights = "picture,markets,from,until\n"
+    var rights = List<Text>()
     for (shoot, _, name) in files {
       write_file("master/coat/{shoot}/{name}", "{shoot} {name}")
-      rights.add("coat/{shoot}/{name},uk,2027-03-02,forever\n")
+      rights.push("coat/{shoot}/{name},uk,2027-03-02,forever")
     }
 
-    write_file("tables/rights.csv", rights)
+    write_rights(rights)
     _ = run_sync()
     var can_be_had = Set<Text>()
     for at, (shoot, view, name) in files {
@@ -1207,13 +1206,13 @@ test "a folder or a link that can't leave a market's own disk stays, and is repo
   })
 }
 
-const bad_row = "hat/studio/front.jpg,uk,2027-01-01,31/03/2027\n"
+const bad_row = "hat/studio/front.jpg,uk,2027-01-01,31/03/2027"
 
 test "a bad row doesn't keep an expired picture up" with scenarios {
   with_shop(() => {
     skip_days(9)
     _ = run_sync()
-    write_file("tables/rights.csv", "{rights_table}{bad_row}")
+    write_file("tables/rights.csv", "{rights_table}{bad_row}\n")
     write_file("markets/uk/promo/hero.jpg", "beach front")
     skip_days(1)
 
@@ -1243,7 +1242,7 @@ test "watch doesn't bring a picture back while a table has a bad row" with scena
   with_shop(() => {
     process = start_command("watch {folders}")
     wait(10s)
-    write_file("tables/rights.csv", "{rights_table.replace("2027-03-10", "2027-02-28")}{bad_row}")
+    write_file("tables/rights.csv", "{rights_table.replace("2027-03-10", "2027-02-28")}{bad_row}\n")
     remove_file("markets/uk/coat/front.jpg")
     wait(10s)
     expect shown("uk") == "" and process.exit_code() is none
@@ -1262,7 +1261,8 @@ test "whatever the mistake, and whatever runs, the last good tables remove and n
     runner = each(Runner.all)
     write_file("tables/rights.csv", rights_table.replace("2027-03-10", "forever"))
     _ = run_sync()
-    write_good_tables(rights_table, launch_table)
+    write_file("tables/rights.csv", rights_table)
+    write_zones([])
     var process =
       start_command("{if runner is :running_watch { "watch" } else { "sync" }} {folders}")
     wait(10s)
@@ -1405,9 +1405,7 @@ test "a converted view leaves with the picture that it's beside" with scenarios 
     expect run_sync() == CommandResult {}
 
     skip_days(10)
-    expect run_sync().stdout
-      .lines()
-      .has("set aside uk/coat/{name} as .seasons/set-aside/uk/coat/{name}: {unrecognized}")
+    expect run_sync().stdout.lines().has(sets_aside("uk/coat/{name}"))
     expect shown("uk") == "caption, {studio_set}"
     expect contents("markets/.seasons/set-aside") == ["converted"]
   })
@@ -1417,7 +1415,7 @@ test "a converted view that's left over is set aside before the new set appears"
   with_shop(() => {
     write_file("markets/uk/coat/back.JPEG", "converted")
     expected = """
-      set aside uk/coat/back.JPEG as .seasons/set-aside/uk/coat/back.JPEG: {unrecognized}
+      {sets_aside("uk/coat/back.JPEG")}
       add uk/coat/front.jpg from coat/beach/front.jpg
       add uk/coat/back.jpg from coat/beach/back.jpg
 
@@ -1548,8 +1546,8 @@ test "a converted view goes though the tables have dropped its product, or only 
     _ = run_sync()
     write_file("markets/uk/coat/front.webp", "converted")
     write_file("markets/uk/hat/top.webp", "converted")
-    write_file("tables/rights.csv", rights_table.lines()[0])
-    write_file("tables/launches.csv", "product,market,launch,views\nhat,uk,2027-03-01,top\n")
+    write_rights([])
+    write_launches(["hat,uk,2027-03-01,top"])
     expect run_sync().exit_code == 0 and shown("uk") == ""
   })
 }
@@ -1608,12 +1606,11 @@ fn set_up_assets(assets: [Asset; 6], is_back_shared: Bool) {
     ("coat/studio/back.jpg", if is_back_shared { shared_back } else { "studio back" }),
     ("hat/beach/back.png", "beach back, with the hat"),
   ]
-  var rights = "picture,markets,from,until\n"
-  write_file("tables/rights.csv", rights)
+  write_rights([])
   for (path, text) in files { write_file("master/{path}", text) }
   _ = run_sync()
 
-  var bans = List<Text>()
+  var rights = List<Text>(), bans = List<Text>()
   for at, (path, text) in reverse files {
     Asset { pause: (last, next), ban, has_master, is_showing } = assets[at]
     if ban is some((from, until)) and from <= until {
@@ -1625,18 +1622,13 @@ fn set_up_assets(assets: [Asset; 6], is_back_shared: Bool) {
       write_file("markets/uk/coat/{path.cut_last('/').1 else ""}", text)
     }
 
-    rights = rights.replace(
-      "until\n",
-      "until\n{path},uk,2027-01-01,2027-03-0{last}\n{path},uk,2027-03-0{next + 1},forever\n",
-    )
+    rights.insert(0, "{path},uk,2027-01-01,2027-03-0{last}")
+    rights.insert(1, "{path},uk,2027-03-0{next + 1},forever")
   }
 
-  write_file("tables/rights.csv", rights)
+  write_rights(rights)
   write_bans(bans)
-  write_file(
-    "tables/launches.csv",
-    "product,market,launch,views\ncoat,uk,2027-01-01,front back\nhat,uk,2027-01-01,top\n",
-  )
+  write_launches(["coat,uk,2027-01-01,front back", "hat,uk,2027-01-01,top"])
 }
 
 // Returns each of the coat's rows in a section of the calendar, as its day of March and the rest.
@@ -1718,16 +1710,12 @@ test "a picture without a master lasts as long as another product's rights keep 
     // The coat needs that back from the 11th, so the hat has to keep it until the 10th.
     hat_until = each(9, 10)
     write_file("tables/launches.csv", "{launch_table}hat,uk,2027-01-01,top\n")
-    write_file(
-      "tables/rights.csv",
-      """
-        picture,markets,from,until
-        coat/beach/front.jpg,uk,2027-01-01,forever
-        coat/beach/back.jpg,uk,2027-01-01,2027-03-10
-        coat/beach/back.png,uk,2027-03-11,forever
-        hat/beach/back.png,uk,2027-01-01,2027-03-{hat_until.zero_pad(2)}
-        """,
-    )
+    write_rights([
+      "coat/beach/front.jpg,uk,2027-01-01,forever",
+      "coat/beach/back.jpg,uk,2027-01-01,2027-03-10",
+      "coat/beach/back.png,uk,2027-03-11,forever",
+      "hat/beach/back.png,uk,2027-01-01,2027-03-{hat_until.zero_pad(2)}",
+    ])
     expect run_calendar("--markets markets").stdout.contains("beach -> no pictures")
       == (hat_until == 9)
 
@@ -1768,13 +1756,13 @@ test "the calendar shows today's loss of a set whose shared photograph has lost 
 }
 
 // Gives each of the coat's four pictures its rows, as "from,until" with spaces between them.
-fn write_terms(terms: [Str], more: Str = "") {
-  var table_text = "picture,markets,from,until\n"
+fn write_terms(terms: [Str], more_rows: [Text] = []) {
+  var rows = List<Text>()
   for at, name in ["beach/front", "beach/back", "studio/front", "studio/back"] {
-    for term in terms[at].words() { table_text.add("coat/{name}.jpg,uk,{term}\n") }
+    for term in terms[at].words() { rows.push("coat/{name}.jpg,uk,{term}") }
   }
 
-  write_file("tables/rights.csv", "{table_text}{more}")
+  write_rights(rows + more_rows)
 }
 
 fn expect_sync(exit_code: Int, lines: [Text]) {
@@ -1789,12 +1777,9 @@ test "one shop goes through a bad table, converted views and a lost master" with
     lasting = "2020-01-01,forever"
     remove_file("master/coat/studio/back.png")
     write_file("master/coat/studio/back.jpg", "studio back")
-    write_file(
-      "tables/launches.csv",
-      "product,market,launch,views\ncoat,uk,2020-01-01,front back\n",
-    )
+    write_launches(["coat,uk,2020-01-01,front back"])
     write_file("markets/uk/promo/hero.jpg", "beach front")
-    write_terms([ended, ended, lasting, lasting], bad_row)
+    write_terms([ended, ended, lasting, lasting], [bad_row])
     expect_sync(2, [])
 
     remove_file("markets/uk/promo/hero.jpg")
@@ -1805,7 +1790,7 @@ test "one shop goes through a bad table, converted views and a lost master" with
     ]
     expect_sync(0, add_studio)
 
-    write_terms([ended, ended, lasting, lasting], bad_row)
+    write_terms([ended, ended, lasting, lasting], [bad_row])
     write_file("markets/uk/promo/hero.jpg", "beach front")
     expect_sync(1, ["remove uk/promo/hero.jpg: coat/beach/front.jpg has expired"])
     write_file("markets/uk/coat/front.jpg", "beach front")
@@ -1817,9 +1802,7 @@ test "one shop goes through a bad table, converted views and a lost master" with
     write_terms([ended, ended, lasting, lasting])
     write_file("markets/uk/coat/back.JPEG", "a converted back")
     write_file("markets/uk/coat/front.txt", "a caption")
-    set_aside: List<Text> = [
-      "set aside uk/coat/back.JPEG as .seasons/set-aside/uk/coat/back.JPEG: {unrecognized}",
-    ]
+    set_aside: List<Text> = [sets_aside("uk/coat/back.JPEG")]
     expect_sync(0, set_aside + add_studio)
     write_file("markets/uk/coat/front.webp", "a converted front")
     expect_sync(0, [])
@@ -1828,7 +1811,7 @@ test "one shop goes through a bad table, converted views and a lost master" with
     expect_sync(0, [
       "remove uk/coat/back.jpg: coat/studio/back.jpg has expired",
       "remove uk/coat/front.jpg: coat/studio/front.jpg has expired",
-      "set aside uk/coat/front.webp as .seasons/set-aside/uk/coat/front.webp: {unrecognized}",
+      sets_aside("uk/coat/front.webp"),
       "add uk/coat/front.jpg from coat/beach/front.jpg",
       "add uk/coat/back.jpg from coat/beach/back.jpg",
     ])
@@ -1867,9 +1850,23 @@ test "a set-aside folder that can't be used doesn't stop copies that don't need 
   })
 }
 
-fn write_rights(rows: [Text]) {
-  write_file("tables/rights.csv", "picture,markets,from,until\n{rows.join("\n")}\n")
+fn as_lines(lines: [Text]) -> Text { lines.map(line => "{line}\n").join("") }
+
+fn write_table(name: Str, header: Str, rows: [Text]) {
+  write_file("tables/{name}", "{header}\n{as_lines(rows)}")
 }
+
+fn write_rights(rows: [Text]) {
+  write_table("rights.csv", "picture,markets,from,until", rows)
+}
+
+fn write_launches(rows: [Text]) {
+  write_table("launches.csv", "product,market,launch,views", rows)
+}
+
+fn write_zones(rows: [Text]) { write_table("zones.csv", "market,zone", rows) }
+fn write_regions(rows: [Text]) { write_table("regions.csv", "region,markets", rows) }
+fn write_bans(rows: [Text]) { write_table("bans.csv", "picture,markets,from,until", rows) }
 
 test "a star covers masters that are added later, in the order of their products" with scenarios {
   with_shop(() => {
@@ -1969,15 +1966,11 @@ test "a set is only reported for lacking a master that a row names in full" with
     (named, is_reported) =
       each(("back.jpg", true), ("back.gif", true), ("front.jpg", false), ("front.png", false))
     write_file("master/coat/beach/front.png", "beach front as a PNG")
-    write_file(
-      "tables/rights.csv",
-      """
-        picture,markets,from,until
-        */beach/*.jpg,uk,2027-03-02,forever
-        */beach/*.png,uk,2027-03-02,forever
-        coat/beach/{named},uk,2027-03-02,forever
-        """,
-    )
+    write_rights([
+      "*/beach/*.jpg,uk,2027-03-02,forever",
+      "*/beach/*.png,uk,2027-03-02,forever",
+      "coat/beach/{named},uk,2027-03-02,forever",
+    ])
     expect run_sync() == CommandResult {}
     for view in ["front", "back"] { remove_file("master/coat/beach/{view}.jpg") }
     skip_days(1)
@@ -1991,7 +1984,7 @@ test "a set is only reported for lacking a master that a row names in full" with
 
 test "only the markets that remain in a row of rights are hunted" with scenarios {
   with_shop(() => {
-    write_file("tables/regions.csv", "region,markets\neu,fr de\nnordic,se\n")
+    write_regions(["eu,fr de", "nordic,se"])
     write_rights([
       "*/beach/*.jpg,eu uk -de,2027-01-01,forever",
       "*/studio/*.jpg,* -se,2027-01-01,forever",
@@ -2010,14 +2003,10 @@ test "only the markets that remain in a row of rights are hunted" with scenarios
 test "a market that becomes a region doesn't keep its pictures for good" with scenarios {
   with_shop(() => {
     _ = run_sync()
-    write_file("tables/regions.csv", "region,markets\nuk,gb ni\n")
+    write_regions(["uk,gb ni"])
     write_file("tables/launches.csv", launch_table.replace("uk", "gb"))
     expect run_sync().exit_code == 0 and shown("gb") == beach_set and shown("uk") == ""
   })
-}
-
-fn write_bans(rows: [Text]) {
-  write_file("tables/bans.csv", "picture,markets,from,until\n{rows.join("\n")}\n")
 }
 
 const front_ban = "coat/beach/front.jpg,uk,2027-03-01,2027-03-02"
@@ -2076,8 +2065,8 @@ type Unreadable = locked | folder | broken_link | empty
 test "any table that's there but can't be read is bad: the last good bans hold, and nothing is copied"
     with scenarios {
   with_shop(() => {
-    write_file("tables/zones.csv", "market,zone\n")
-    write_file("tables/regions.csv", "region,markets\n")
+    write_zones([])
+    write_regions([])
     write_bans([front_ban])
     _ = run_sync()
 
@@ -2109,13 +2098,13 @@ test "any table that's there but can't be read is bad: the last good bans hold, 
 
 test "watch acts on new bans and regions, and on the end of a ban" with scenarios {
   with_shop(() => {
-    write_file("tables/regions.csv", "region,markets\nisles,uk\n")
+    write_regions(["isles,uk"])
     process = start_command("watch {folders}")
     wait(10s)
     write_bans([front_ban.replace("uk", "isles")])
     expect becomes_true(10s, () => shown("uk") == studio_set)
     match each(0..3) {
-      0 => write_file("tables/regions.csv", "region,markets\nisles,jp\n")
+      0 => write_regions(["isles,jp"])
       1 => remove_file("tables/bans.csv")
       else => skip_days(2)
     }
@@ -2267,7 +2256,7 @@ test "stars, regions and bans match the model, and do just what they would writt
   with_shop(() => {
     for shot in shots { write_file("range/{shot.path()}", shot.path()) }
     write_file("in-full/README", "the markets of the tables that are written out")
-    write_file("tables/regions.csv", "region,markets\neurope,uk fr\nislands,uk jp\n")
+    write_regions(["europe,uk fr", "islands,uk jp"])
     launches = Item.all.flat_map(
       item => Market.all.map(market => "{item.name},{market.name},2027-01-01,front back\n")
     )
@@ -2324,7 +2313,7 @@ fn with_range(scene: fn()) {
     write_masters("coat", "studio/front.jpg studio/back.jpg")
     write_masters("hat", "beach/front.jpg studio/front.jpg")
     write_file("tables/launches.csv", range_launches)
-    write_file("tables/regions.csv", "region,markets\neu,fr de\n")
+    write_regions(["eu,fr de"])
     write_file("markets/fr/notes.txt", "ours")
     scene()
   })
@@ -2360,7 +2349,7 @@ test "one shop goes through whole shoots, bans, a bad ban and a new product" wit
     expect_outcome(run_sync(), 0, "", [
       "remove fr/coat/front.jpg: coat/beach/front.jpg is banned here",
       hero_goes,
-      "set aside fr/coat/front.webp as .seasons/set-aside/fr/coat/front.webp: {unrecognized}",
+      sets_aside("fr/coat/front.webp"),
       "remove fr/coat/back.jpg: making way for the studio set",
       "add fr/coat/front.jpg from coat/studio/front.jpg",
       "add fr/coat/back.jpg from coat/studio/back.jpg",
@@ -2460,16 +2449,12 @@ test "one shop goes through lost rows, a misspelled region and a change that's l
     remove_file("master/coat/studio/back.png")
     write_masters("coat", "beach/front.jpg beach/back.jpg studio/front.jpg studio/back.jpg")
     write_masters("hat", "beach/front.jpg")
-    write_file(
-      "tables/launches.csv",
-      """
-        product,market,launch,views
-        coat,fr,2020-01-01,front back
-        coat,uk,2020-01-01,front back
-        hat,de,2020-01-01,front
-        """,
-    )
-    write_file("tables/regions.csv", "region,markets\neu,fr de\n")
+    write_launches([
+      "coat,fr,2020-01-01,front back",
+      "coat,uk,2020-01-01,front back",
+      "hat,de,2020-01-01,front",
+    ])
+    write_regions(["eu,fr de"])
     write_file("markets/fr/notes.txt", "ours")
     beach = "*/beach/*.jpg,eu uk,2020-01-01,forever"
     studio = "*/studio/*.jpg,*,2020-01-01,forever"
@@ -2496,7 +2481,7 @@ test "one shop goes through lost rows, a misspelled region and a change that's l
     expect_outcome(run_limited(5), 0, "", [
       "remove fr/coat/back.jpg: making way for the studio set",
       "remove fr/coat/front.jpg: making way for the studio set",
-      "set aside fr/coat/front.webp as .seasons/set-aside/fr/coat/front.webp: {unrecognized}",
+      sets_aside("fr/coat/front.webp"),
       "add fr/coat/front.jpg from coat/studio/front.jpg",
       "add fr/coat/back.jpg from coat/studio/back.jpg",
       "remove uk/coat/back.jpg: making way for the studio set",
@@ -2884,7 +2869,7 @@ test "a renewed picture isn't taken for expired when its launch is lost" with sc
     _ = run_sync()
     skip_days(10)
     write_file("tables/rights.csv", rights_table.replace("2027-03-10", "forever"))
-    write_file("tables/launches.csv", launch_table.lines()[0])
+    write_launches([])
     expect run_limited(1) == held_run(2, 1) and shown("uk") == beach_set
   })
 }
@@ -2923,8 +2908,8 @@ test "the limit gives way to a renewal that's lost before it begins" with scenar
 test "the limit gives way to lost zones or regions that bring a ban into force" with scenarios {
   with_shop(() => {
     move_clock(7h)  // It's 2 March in Tokyo.
-    write_file("tables/zones.csv", "market,zone\nuk,Asia/Tokyo\n")
-    write_file("tables/regions.csv", "region,markets\nhome,ie uk\n")
+    write_zones(["uk,Asia/Tokyo"])
+    write_regions(["home,ie uk"])
     write_bans([
       "coat/beach/*.jpg,uk,2027-01-01,2027-03-01",
       "coat/beach/*.jpg,* -home,2027-01-01,forever",
@@ -2943,10 +2928,6 @@ fn with_masters(paths: Str, scene: fn()) {
     for path in paths.words() { write_file("master/{path}", path) }
     scene()
   })
-}
-
-fn write_launches(rows: [Text]) {
-  write_file("tables/launches.csv", "product,market,launch,views\n{rows.join("\n")}\n")
 }
 
 fn write_beach_markets(markets: Str) {
@@ -2968,7 +2949,7 @@ fn with_shared_front(scene: fn()) {
         "hat,fr,2020-01-01,front",
         "hat,uk,2020-01-01,front",
       ])
-      write_file("tables/regions.csv", "region,markets\neu,fr de\n")
+      write_regions(["eu,fr de"])
       write_beach_markets("eu uk -de")
       scene()
     },
