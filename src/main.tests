@@ -85,6 +85,10 @@ fn set_mode(path: Path, mode: Int) {
   main_host().run_function(() => file_details.chmod(path, mode) catch e { panic("{e}") })
 }
 
+fn make_link(path: Path, target: Path) {
+  main_host().run_function(() => file_details.make_symlink(target, path) catch e { panic("{e}") })
+}
+
 test "a renamed copy is hunted down the day after its rights end" with scenarios {
   with_shop(() => {
     write_file("markets/uk/banners/.old/hero", "beach front")
@@ -671,6 +675,10 @@ table original_of(place: Place) -> Place? {
 
 data Shot { item: Item, photo: Photo }
 
+// There are fewer photographs than shots, so some are filed under several names.
+const photograph_count = 6
+type PhotographNumber = Int where 1 <= it <= photograph_count
+
 // What people do between runs.
 type Meddling =
   | copy_in(Shot, folder: Item, Place)
@@ -882,9 +890,7 @@ test "a dry run matches the real one in odd folders too" with scenarios {
     write_file("markets/uk/hero.jpg", "beach front")
     write_file("tables/launches.csv", "{launch_table}coat,fr,2028-01-01,front\n")
     match each(Oddity.all) {
-      :market_is_a_link => main_host().run_function(() => {
-        file_details.make_symlink("uk", "markets/fr") catch e { panic("{e}") }
-      })
+      :market_is_a_link => make_link("markets/fr", target: "uk")
       :product_is_a_file => write_file("markets/fr/coat", "notes")
       :copy_left_in_staging => write_file("markets/uk/.seasons-incoming/front.jpg", "beach front")
       :shared_photo_retouched => {
@@ -1138,7 +1144,7 @@ test "a shared photograph keeps the rights of a name that can't be read" with sc
 }
 
 test "whatever part of the master folder can't be read, nothing is taken down or forgotten" (
-  photographs: [Day; 8],
+  photographs: [PhotographNumber; 8],
   unreadable: Shot,
 ) with scenarios {
   with_shop(() => {
@@ -1192,9 +1198,7 @@ test "a folder or a link that can't leave a market's own disk stays, and is repo
     if each(true, false) {
       write_file("markets/uk/coat/front.jpg/draft", "draft")
     } else {
-      main_host().run_function(() => {
-        file_details.make_symlink("notes", "markets/uk/coat/front.jpg") catch e { panic("{e}") }
-      })
+      make_link("markets/uk/coat/front.jpg", target: "notes")
     }
 
     main_host().edit_disk(disk => disk.mount("markets/uk"))
@@ -1765,12 +1769,6 @@ fn write_terms(terms: [Str], more_rows: [Text] = []) {
   write_rights(rows + more_rows)
 }
 
-fn expect_sync(exit_code: Int, lines: [Text]) {
-  result = run_sync()
-  expect result.exit_code == exit_code and result.stdout == lines.map(line => "{line}\n").join("")
-  expect result.stderr.contains("31/03/2027") == (exit_code != 0)
-}
-
 test "one shop goes through a bad table, converted views and a lost master" with scenarios {
   with_shop(() => {
     ended = "2020-01-01,2020-06-30"
@@ -1780,7 +1778,7 @@ test "one shop goes through a bad table, converted views and a lost master" with
     write_launches(["coat,uk,2020-01-01,front back"])
     write_file("markets/uk/promo/hero.jpg", "beach front")
     write_terms([ended, ended, lasting, lasting], [bad_row])
-    expect_sync(2, [])
+    expect_outcome(run_sync(), 2, "31/03/2027", [])
 
     remove_file("markets/uk/promo/hero.jpg")
     write_terms([ended, ended, lasting, lasting])
@@ -1788,13 +1786,15 @@ test "one shop goes through a bad table, converted views and a lost master" with
       "add uk/coat/front.jpg from coat/studio/front.jpg",
       "add uk/coat/back.jpg from coat/studio/back.jpg",
     ]
-    expect_sync(0, add_studio)
+    expect_outcome(run_sync(), 0, "", add_studio)
 
     write_terms([ended, ended, lasting, lasting], [bad_row])
     write_file("markets/uk/promo/hero.jpg", "beach front")
-    expect_sync(1, ["remove uk/promo/hero.jpg: coat/beach/front.jpg has expired"])
+    expect_outcome(run_sync(), 1, "31/03/2027", [
+      "remove uk/promo/hero.jpg: coat/beach/front.jpg has expired",
+    ])
     write_file("markets/uk/coat/front.jpg", "beach front")
-    expect_sync(1, [
+    expect_outcome(run_sync(), 1, "31/03/2027", [
       "remove uk/coat/front.jpg: coat/beach/front.jpg has expired",
       "remove uk/coat/back.jpg: there's no complete set",
     ])
@@ -1803,12 +1803,12 @@ test "one shop goes through a bad table, converted views and a lost master" with
     write_file("markets/uk/coat/back.JPEG", "a converted back")
     write_file("markets/uk/coat/front.txt", "a caption")
     set_aside: List<Text> = [sets_aside("uk/coat/back.JPEG")]
-    expect_sync(0, set_aside + add_studio)
+    expect_outcome(run_sync(), 0, "", set_aside + add_studio)
     write_file("markets/uk/coat/front.webp", "a converted front")
-    expect_sync(0, [])
+    expect_outcome(run_sync(), 0, "", [])
 
     write_terms(["2020-01-01,2090-03-10", lasting, ended, ended])
-    expect_sync(0, [
+    expect_outcome(run_sync(), 0, "", [
       "remove uk/coat/back.jpg: coat/studio/back.jpg has expired",
       "remove uk/coat/front.jpg: coat/studio/front.jpg has expired",
       sets_aside("uk/coat/front.webp"),
@@ -2080,7 +2080,7 @@ test "any table that's there but can't be read is bad: the last good bans hold, 
       }
       :broken_link => {
         remove_file("tables/{name}")
-        link_to_gone_csv("tables/{name}")
+        make_link("tables/{name}", target: "gone.csv")
       }
     }
 
@@ -2302,16 +2302,18 @@ const range_launches = """
 
   """
 
-fn write_masters(product: Str, names: Str) {
-  for name in names.words() { write_file("master/{product}/{name}", "{product}/{name}") }
+// Each master holds its own path.
+fn write_masters(paths: Str) {
+  for path in paths.words() { write_file("master/{path}", path) }
 }
 
 fn with_range(scene: fn()) {
   with_shop(() => {
     remove_file("master/coat/studio/back.png")
-    write_masters("coat", "beach/front.jpg beach/back.jpg beach/front.CR2 beach/front.png")
-    write_masters("coat", "studio/front.jpg studio/back.jpg")
-    write_masters("hat", "beach/front.jpg studio/front.jpg")
+    write_masters("coat/beach/front.jpg coat/beach/back.jpg")
+    write_masters("coat/beach/front.CR2 coat/beach/front.png")
+    write_masters("coat/studio/front.jpg coat/studio/back.jpg")
+    write_masters("hat/beach/front.jpg hat/studio/front.jpg")
     write_file("tables/launches.csv", range_launches)
     write_regions(["eu,fr de"])
     write_file("markets/fr/notes.txt", "ours")
@@ -2320,7 +2322,7 @@ fn with_range(scene: fn()) {
 }
 
 fn expect_outcome(result: CommandResult, exit_code: Int, complaint: Str, lines: [Text]) {
-  expect result.exit_code == exit_code and result.stdout == lines.map(line => "{line}\n").join("")
+  expect result.exit_code == exit_code and result.stdout == as_lines(lines)
   expect result.stderr.contains(complaint) and result.stderr.is_empty() == complaint.is_empty()
 }
 
@@ -2361,7 +2363,7 @@ test "one shop goes through whole shoots, bans, a bad ban and a new product" wit
 
     write_bans([ban])
     write_file("tables/launches.csv", "{range_launches}scarf,fr,2020-01-01,front back\n")
-    write_masters("scarf", "beach/front.jpg studio/front.jpg studio/back.jpg")
+    write_masters("scarf/beach/front.jpg scarf/studio/front.jpg scarf/studio/back.jpg")
     expect_outcome(run_sync(), 0, "", [
       "add fr/scarf/front.jpg from scarf/studio/front.jpg",
       "add fr/scarf/back.jpg from scarf/studio/back.jpg",
@@ -2447,8 +2449,9 @@ test "one shop goes through lost rows, a misspelled region and a change that's l
     with scenarios {
   with_shop(() => {
     remove_file("master/coat/studio/back.png")
-    write_masters("coat", "beach/front.jpg beach/back.jpg studio/front.jpg studio/back.jpg")
-    write_masters("hat", "beach/front.jpg")
+    write_masters("coat/beach/front.jpg coat/beach/back.jpg")
+    write_masters("coat/studio/front.jpg coat/studio/back.jpg")
+    write_masters("hat/beach/front.jpg")
     write_launches([
       "coat,fr,2020-01-01,front back",
       "coat,uk,2020-01-01,front back",
@@ -2922,10 +2925,10 @@ test "the limit gives way to lost zones or regions that bring a ban into force" 
   })
 }
 
-// Starts with no tables and just these masters, each of which holds its own path.
+// Starts with no tables and just these masters.
 fn with_masters(paths: Str, scene: fn()) {
   scenarios.run(main, autostart: false, files: [("markets/uk/notes.txt", "ours")], () => {
-    for path in paths.words() { write_file("master/{path}", path) }
+    write_masters(paths)
     scene()
   })
 }
@@ -3053,17 +3056,11 @@ test "last good tables that were saved with a pasted character still serve" with
   })
 }
 
-fn link_to_gone_csv(path: Path) {
-  main_host().run_function(() => {
-    file_details.make_symlink("gone.csv", path) catch e { panic("{e}") }
-  })
-}
-
 test "a zones.csv that's a link to nothing doesn't launch a product early" with scenarios {
   with_shop(() => {
     zones = "market,zone\nuk,Pacific/Honolulu\n"  // It's still February there.
     write_file("tables/gone.csv", zones)
-    link_to_gone_csv("tables/zones.csv")
+    make_link("tables/zones.csv", target: "gone.csv")
     expect run_sync() == CommandResult {}
 
     remove_file("tables/gone.csv")
@@ -3173,7 +3170,7 @@ test "a file or a link may have the name of a product that isn't in the tables" 
     if each(true, false) {
       write_file("markets/uk/hat", "notes")
     } else {
-      link_to_gone_csv("markets/uk/hat")
+      make_link("markets/uk/hat", target: "gone")
     }
 
     expect run_command("{each("sync", "sync --dry-run")} {folders}").exit_code == 0
@@ -3331,7 +3328,7 @@ fn Part.rename(self, path: Str) -> Text {
 type Renames = List<(Shot, Part)> where it.size <= 4
 
 test "held runs take out just what they would if no master had been renamed" (
-  photographs: [Day; 8],
+  photographs: [PhotographNumber; 8],
   changes: [(Shot, Fate); 6],
   rounds: [Renames; 3],
   day_of_changes: Day,
@@ -3357,7 +3354,10 @@ test "held runs take out just what they would if no master had been renamed" (
     for at, round in rounds {
       for top in ["markets", "twin"] {
         write_file("{top}/uk/ads/bag", "bag/beach/top.jpg")  // This alone holds a run.
-        for day in 1..=6 { write_file("{top}/uk/ads/{day}", "photograph {day}") }
+        for number in 1..=photograph_count {
+          write_file("{top}/uk/ads/{number}", "photograph {number}")
+        }
+
         for view in ["coat/front", "hat/back"] { write_file("{top}/uk/{view}.webp", "converted") }
       }
 
@@ -3492,5 +3492,90 @@ test "old names last until a run isn't held, even if one is slow or is held late
         expect run_limited(0).stdout == "remove uk/hero: coat/beach/front.jpg is banned here\n"
       }
     }
+  })
+}
+
+test "one shop goes through edits, a retouch, a lost renewal, no master folder and a bad history"
+    with scenarios {
+  with_masters("coat/beach/front.jpg coat/studio/front.jpg coat/studio/back.jpg", () => {
+    rights: List<Text> = [
+      "coat/beach/front.jpg,uk,2020-01-01,2020-12-31",
+      "coat/beach/back.jpg,uk,2020-01-01,forever",
+      "coat/studio/*.jpg,uk,2020-01-01,forever",
+    ]
+    write_rights(rights + ["coat/beach/front.jpg,uk,2021-01-01,forever"])
+    write_launches(["coat,uk,2020-01-01,front back"])
+    write_file("markets/uk/coat/front.jpg", "a first edit")
+    expect_outcome(run_sync(), 1, "no usable master for coat/beach/back.jpg", [
+      sets_aside("uk/coat/front.jpg"),
+      "add uk/coat/front.jpg from coat/studio/front.jpg",
+      "add uk/coat/back.jpg from coat/studio/back.jpg",
+    ])
+
+    write_masters("coat/beach/back.jpg")
+    write_file("markets/uk/coat/front.jpg", "a second edit")
+    write_file("markets/uk/coat/back.webp", "a converted back")
+    expect_outcome(run_command("sync {folders} --dry-run"), 0, "", [
+      "set aside uk/coat/front.jpg: {unrecognized}",
+      "remove uk/coat/back.jpg: making way for the beach set",
+      "set aside uk/coat/back.webp: {unrecognized}",
+      "add uk/coat/front.jpg from coat/beach/front.jpg",
+      "add uk/coat/back.jpg from coat/beach/back.jpg",
+    ])
+    expect_outcome(run_sync(), 0, "", [
+      "set aside uk/coat/front.jpg as .seasons/set-aside/uk/coat/front.jpg.2: {unrecognized}",
+      "remove uk/coat/back.jpg: making way for the beach set",
+      sets_aside("uk/coat/back.webp"),
+      "add uk/coat/front.jpg from coat/beach/front.jpg",
+      "add uk/coat/back.jpg from coat/beach/back.jpg",
+    ])
+
+    write_file("master/coat/beach/front.jpg", "a retouched front")
+    write_file("markets/uk/hero.jpg", "coat/beach/front.jpg")
+    expect_outcome(run_sync(), 0, "", [
+      "remove uk/coat/front.jpg: making way for the beach set",
+      "add uk/coat/front.jpg from coat/beach/front.jpg",
+    ])
+
+    write_rights(rights)
+    expect run_limited(0) == held_run(3, 0)
+    unmounted = run_command("sync --tables tables --master unmounted --markets markets")
+    expect_outcome(unmounted, 1, "unmounted", [
+      "remove uk/coat/front.jpg: coat/beach/front.jpg has expired",
+      "remove uk/hero.jpg: coat/beach/front.jpg has expired",
+      "remove uk/coat/back.jpg: there's no complete set",
+    ])
+
+    write_file("markets/.seasons/history", "garbage")
+    write_file("markets/uk/hero.jpg", "a retouched front")
+    expect_outcome(run_sync(), 1, "damaged", [
+      "remove uk/hero.jpg: coat/beach/front.jpg has expired",
+    ])
+  })
+}
+
+test "the calendar has launches without pictures, gaps of one day and gaps that never end"
+    with scenarios {
+  with_masters("coat/beach/front.jpg coat/beach/back.jpg", () => {
+    write_masters("coat/studio/front.jpg coat/studio/back.jpg")
+    write_launches(["coat,uk,2090-03-03,front back", "hat,uk,2090-03-05,front"])
+    write_rights([
+      "coat/beach/*.jpg,uk,2090-01-01,2090-03-10",
+      "coat/studio/*.jpg,uk,2090-03-12,2090-03-20",
+    ])
+    no_rights = "beach lacks rights to front, back; studio lacks rights to front, back"
+    expect_outcome(run_calendar("--from 2090-03-01 --days 31"), 0, "", [
+      "Changes from 2090-03-01 to 2090-03-31",
+      "uk  coat  Fri 2090-03-03  launches with beach",
+      "uk  hat   Sun 2090-03-05  launches with no pictures",
+      "uk  coat  Sat 2090-03-11  beach -> no pictures",
+      "uk  coat  Sun 2090-03-12  no pictures -> studio",
+      "uk  coat  Tue 2090-03-21  studio -> no pictures",
+      "",
+      "Days with no pictures",
+      "uk  hat   Sun 2090-03-05  onward                     it isn't in the rights table",
+      "uk  coat  Sat 2090-03-11  to Sat 2090-03-11 (1 day)  {no_rights}",
+      "uk  coat  Tue 2090-03-21  onward                     {no_rights}",
+    ])
   })
 }
