@@ -1,48 +1,45 @@
-// These tests run the real main on a simulated machine, where it's 09:00 UTC on 1 March 2027.
+// These tests run the real main on a simulated machine.
 import codec
-import file_details
 import server/scenarios {
   CommandResult, becomes_true, check_concurrent, main_host, move_clock, power_loss, read_file,
   read_file_bytes, remove_file, run_command, set_disk_fault, start_command, wait, write_file,
 }
+import ./scenes/helpers/disk {
+  contents, files_below, make_link, make_too_large_to_copy, rename_masters, set_mode, shown,
+  write_masters,
+}
+import ./scenes/helpers/messages {
+  beach_expires, expect_outcome, held_message, held_run, rows_in, sets_aside, unrecognized,
+  without_destinations,
+}
+import ./scenes/helpers/sheets {
+  Mistake, bad_row, saved_tables, write_bans, write_launches, write_regions, write_rights,
+  write_zones,
+}
+import ./scenes/helpers/shops {
+  beach_set, front_ban, launch_hat, launch_table, range_launches, rights_table, studio_set,
+  with_converted_coat, with_masters, with_range, with_shared_front, with_shop, without_row,
+  write_beach_markets,
+}
 
-// The coat launches with the beach shoot, whose front expires first. Japan has only the studio's.
-const rights_table = """
-  picture,markets,from,until
-  coat/beach/front.jpg,uk,2027-01-01,2027-03-10
-  coat/beach/back.jpg,uk,2027-01-01,forever
-  coat/studio/front.jpg,*,2027-01-01,2027-03-20
-  coat/studio/back.png,*,2027-01-01,2027-03-25
+// Plays a scene on a machine that has just these files, where it's 09:00 UTC on 1 March 2027.
+pub fn with_files(files: [(Str, Str)], scene: fn()) {
+  scenarios.run(main, autostart: false, files: files.map(x => (x.0, x.1.bytes)), scene)
+}
 
-  """
+const folders = "--tables tables --master master --markets markets"
 
-const launch_table = """
-  product,market,launch,views
-  coat,uk,2027-03-01,front back
-  coat,jp,2027-03-05,front back
+pub fn run_sync() -> CommandResult { run_command("sync {folders}") }
 
-  """
-
-fn with_shop(scene: fn()) {
-  scenarios.run(
-    main,
-    autostart: false,
-    files: [
-      ("tables/rights.csv", rights_table),
-      ("tables/launches.csv", launch_table),
-      ("master/coat/beach/front.jpg", "beach front"),
-      ("master/coat/beach/back.jpg", "beach back"),
-      ("master/coat/studio/front.jpg", "studio front"),
-      ("master/coat/studio/back.png", "studio back"),
-      ("markets/README", "a folder for each market"),
-    ],
-    scene,
-  )
+fn run_limited(limit: Int, options: Str = "") -> CommandResult {
+  run_command("sync {folders} --max-removals {limit} {options}")
 }
 
 fn run_calendar(options: Str) -> CommandResult {
   run_command("calendar --tables tables --master master {options}")
 }
+
+fn skip_days(days: Int) { move_clock(24h * days) }
 
 test "the calendar begins today" with scenarios {
   with_shop(() => {
@@ -74,19 +71,6 @@ test "the calendar refuses days that don't exist" with scenarios {
       each("--days 0", "--days 9223372036854775807", "--from 9999-12-31", "--from 2027-02-30")
     expect run_calendar(options) is CommandResult { exit_code: 2, stdout: "", .. }
   })
-}
-
-const folders = "--tables tables --master master --markets markets"
-
-fn run_sync() -> CommandResult { run_command("sync {folders}") }
-fn skip_days(days: Int) { move_clock(24h * days) }
-
-fn set_mode(path: Path, mode: Int) {
-  main_host().run_function(() => file_details.chmod(path, mode) catch e { panic("{e}") })
-}
-
-fn make_link(path: Path, target: Path) {
-  main_host().run_function(() => file_details.make_symlink(target, path) catch e { panic("{e}") })
 }
 
 test "a renamed copy is hunted down the day after its rights end" with scenarios {
@@ -147,24 +131,6 @@ test "a master folder among the markets is refused" with scenarios {
     expect read_file("markets/jp/coat/beach/front.jpg") == "beach front"
   })
 }
-
-// Returns the contents of every file below a folder.
-fn contents(folder: Str) -> List<Text> {
-  main_host().edit_disk(disk => {
-    disk.files
-      .filter_map((path, bytes) => if path.starts_with("{folder}/") {
-        some(bytes.utf8_lossy())
-      } else {
-        none
-      })
-      .sorted()
-  })
-}
-
-fn shown(market: Str) -> Text { contents("markets/{market}").join(", ") }
-
-const beach_set = "beach back, beach front"
-const studio_set = "studio back, studio front"
 
 test "a product launches, changes to its substitute set, and runs out of pictures" with scenarios {
   with_shop(() => {
@@ -570,13 +536,6 @@ test "a folder that has a view's name doesn't block the set" with scenarios {
   })
 }
 
-// The hat has a beach shoot too, which needn't be the coat's.
-fn launch_hat() {
-  write_file("master/hat/beach/front.jpg", "hat front")
-  write_file("tables/rights.csv", "{rights_table}hat/beach/front.jpg,uk,2027-01-01,forever\n")
-  write_file("tables/launches.csv", "{launch_table}hat,uk,2027-03-01,front\n")
-}
-
 test "another product's picture can't be a view, though its shoot has the same name"
     with scenarios {
   with_shop(() => {
@@ -677,6 +636,7 @@ data Shot { item: Item, photo: Photo }
 
 // There are fewer photographs than shots, so some are filed under several names.
 const photograph_count = 6
+
 type PhotographNumber = Int where 1 <= it <= photograph_count
 
 // What people do between runs.
@@ -794,37 +754,10 @@ fn Shop.sync(edit self, item: Item, day: Int) {
   }
 }
 
-type Mistake = bad_right | bad_launch | bad_zone | empty_table | missing_table | not_text
-
-// What's still readable in the rights allows more than it did.
-fn Mistake.make(self) {
-  rights = (read_file("tables/rights.csv") else panic("the tables are good")).replace(
-    "2027-03-",
-    "2028-03-",
-  )
-  write_file("tables/rights.csv", rights)
-  match self {
-    :bad_right => write_file("tables/rights.csv", "{rights}{bad_row}\n")
-    :bad_launch => write_launches(["coat,uk,,front"])
-    :bad_zone => write_zones(["jp,Tokyo"])
-    :empty_table => write_file("tables/launches.csv", "")
-    :missing_table => remove_file("tables/launches.csv")
-    :not_text => write_file("tables/zones.csv", [0xff, 0xfe])
-  }
-}
-
 fn write_good_tables(rights: [Text], launches: [Text]) {
   write_rights(rights)
   write_launches(launches)
   write_zones([])
-}
-
-// A dry run doesn't say where a file would be set aside.
-fn without_destinations(output: Str) -> List<Text> {
-  output.lines().map(line => {
-    (change, some(rest)) = line.cut_text(" as .seasons/") else return "{line}"
-    "{change}{rest[rest.find_or_end(':')..]}"
-  })
 }
 
 test "whatever people do between runs, each one matches the model and its dry run" (
@@ -1074,13 +1007,6 @@ test "whenever the master folder hangs, and whatever is running, expired picture
   })
 }
 
-fn make_too_large_to_copy(path: Str, text: Str) {
-  main_host().edit_disk(disk => {
-    disk.max_file_size = 5000
-    disk.files["master/{path}"] = text.pad_end(6000).into_bytes()
-  })
-}
-
 test "a view's other file is used when its first can't be copied" with scenarios {
   with_shop(() => {
     write_file("master/coat/beach/back.png", "beach back")
@@ -1210,8 +1136,6 @@ test "a folder or a link that can't leave a market's own disk stays, and is repo
   })
 }
 
-const bad_row = "hat/studio/front.jpg,uk,2027-01-01,31/03/2027"
-
 test "a bad row doesn't keep an expired picture up" with scenarios {
   with_shop(() => {
     skip_days(9)
@@ -1316,8 +1240,6 @@ test "a run that couldn't begin leaves no last good tables" with scenarios {
   })
 }
 
-const saved_tables = "markets/.seasons/last-good-tables"
-
 test "last good tables that are damaged aren't believed, and good ones replace them"
     with scenarios {
   with_shop(() => {
@@ -1397,8 +1319,6 @@ test "whatever fails in a run, the next has good tables to go by" with scenarios
     expect run_sync().exit_code == 1 and not shown("uk").contains("beach")
   })
 }
-
-const unrecognized = "it isn't recognized as a master picture"
 
 test "a converted view leaves with the picture that it's beside" with scenarios {
   with_shop(() => {
@@ -1635,14 +1555,6 @@ fn set_up_assets(assets: [Asset; 6], is_back_shared: Bool) {
   write_launches(["coat,uk,2027-01-01,front back", "hat,uk,2027-01-01,top"])
 }
 
-// Returns each of the coat's rows in a section of the calendar, as its day of March and the rest.
-fn rows_in(section: Str) -> List<(Int, Text)> {
-  section.lines().filter(line => line.starts_with("uk  coat")).map(line => {
-    rest = line.cut_text("2027-03-").1 else panic("a row has a date")
-    (rest[..2].to_int() else panic("a date has a day"), "{rest[2..].trim()}")
-  })
-}
-
 test "with the markets, the calendar has just the changes and empty days that daily runs bring" (
   assets: [Asset; 6],
   is_back_shared: Bool,
@@ -1850,24 +1762,6 @@ test "a set-aside folder that can't be used doesn't stop copies that don't need 
   })
 }
 
-fn as_lines(lines: [Text]) -> Text { lines.map(line => "{line}\n").join("") }
-
-fn write_table(name: Str, header: Str, rows: [Text]) {
-  write_file("tables/{name}", "{header}\n{as_lines(rows)}")
-}
-
-fn write_rights(rows: [Text]) {
-  write_table("rights.csv", "picture,markets,from,until", rows)
-}
-
-fn write_launches(rows: [Text]) {
-  write_table("launches.csv", "product,market,launch,views", rows)
-}
-
-fn write_zones(rows: [Text]) { write_table("zones.csv", "market,zone", rows) }
-fn write_regions(rows: [Text]) { write_table("regions.csv", "region,markets", rows) }
-fn write_bans(rows: [Text]) { write_table("bans.csv", "picture,markets,from,until", rows) }
-
 test "a star covers masters that are added later, in the order of their products" with scenarios {
   with_shop(() => {
     write_rights(["*/beach/*.jpg,uk,2027-01-01,forever"])
@@ -2008,8 +1902,6 @@ test "a market that becomes a region doesn't keep its pictures for good" with sc
     expect run_sync().exit_code == 0 and shown("gb") == beach_set and shown("uk") == ""
   })
 }
-
-const front_ban = "coat/beach/front.jpg,uk,2027-03-01,2027-03-02"
 
 test "a ban covers every extension, on both of its days, and then the rights apply again"
     with scenarios {
@@ -2293,39 +2185,6 @@ test "stars, regions and bans match the model, and do just what they would writt
   })
 }
 
-const range_launches = """
-  product,market,launch,views
-  coat,fr,2020-01-01,front back
-  coat,us,2020-01-01,front back
-  hat,de,2020-01-01,front
-  hat,fr,2020-01-01,front
-
-  """
-
-// Each master holds its own path.
-fn write_masters(paths: Str) {
-  for path in paths.words() { write_file("master/{path}", path) }
-}
-
-fn with_range(scene: fn()) {
-  with_shop(() => {
-    remove_file("master/coat/studio/back.png")
-    write_masters("coat/beach/front.jpg coat/beach/back.jpg")
-    write_masters("coat/beach/front.CR2 coat/beach/front.png")
-    write_masters("coat/studio/front.jpg coat/studio/back.jpg")
-    write_masters("hat/beach/front.jpg hat/studio/front.jpg")
-    write_file("tables/launches.csv", range_launches)
-    write_regions(["eu,fr de"])
-    write_file("markets/fr/notes.txt", "ours")
-    scene()
-  })
-}
-
-fn expect_outcome(result: CommandResult, exit_code: Int, complaint: Str, lines: [Text]) {
-  expect result.exit_code == exit_code and result.stdout == as_lines(lines)
-  expect result.stderr.contains(complaint) and result.stderr.is_empty() == complaint.is_empty()
-}
-
 test "one shop goes through whole shoots, bans, a bad ban and a new product" with scenarios {
   with_range(() => {
     write_rights([
@@ -2431,18 +2290,6 @@ test "a dry run has the removals that the hunt leaves for the product's turn" wi
     expect preview.stdout.count("set aside ") == 2
     expect without_destinations(run_sync().stdout) == without_destinations(preview.stdout)
   })
-}
-
-fn run_limited(limit: Int, options: Str = "") -> CommandResult {
-  run_command("sync {folders} --max-removals {limit} {options}")
-}
-
-fn held_message(removals: Int, limit: Int) -> Text {
-  "seasons: held: {removals} removal{if removals == 1 { "" } else { "s" }}, and the limit is {limit}\n"
-}
-
-fn held_run(removals: Int, limit: Int, stdout: Str = "") -> CommandResult {
-  CommandResult { exit_code: 1, stdout, stderr: held_message(removals, limit) }
 }
 
 test "one shop goes through lost rows, a misspelled region and a change that's let through"
@@ -2668,10 +2515,6 @@ test "a held run remembers new masters, but not its tables' markets" with scenar
   })
 }
 
-fn without_row(picture: Str) -> Text {
-  rights_table.lines().filter(row => not row.starts_with(picture)).join("\n")
-}
-
 test "lost rows are held while the master folder has hung, and a ban isn't" with scenarios {
   with_shop(() => {
     _ = run_sync()
@@ -2791,17 +2634,6 @@ fn write_fates(fates: Map<Shot, Fate>, terms: fn(Fate) -> Text) {
   )
 }
 
-// Returns the files in a folder, by their paths below it.
-fn files_below(folder: Str) -> Map<Text, List<u8>> {
-  main_host().edit_disk(
-    disk => Map.of_pairs(
-      disk.files.filter_map(
-        (path, bytes) => (copy (try path.strip_prefix("{folder}/")), copy bytes)
-      )
-    )
-  )
-}
-
 test "a run within the limit is like one without, and a held one only takes what's over" (
   changes: [(Shot, Fate); 4],
   round: Round,
@@ -2890,12 +2722,6 @@ test "a ban in the last good tables begins on time, though every table has lost 
   })
 }
 
-const beach_expires = """
-  remove uk/coat/back.jpg: coat/beach/back.jpg has expired
-  remove uk/coat/front.jpg: coat/beach/front.jpg has expired
-
-  """
-
 test "the limit gives way to a renewal that's lost before it begins" with scenarios {
   with_shop(() => {
     ending = "*/beach/*.jpg,uk,2027-01-01,2027-03-01"
@@ -2923,40 +2749,6 @@ test "the limit gives way to lost zones or regions that bring a ban into force" 
     write_file("tables/{name}", rest)
     expect run_limited(0) == held_run(2, 0, beach_expires.replace("has expired", "is banned here"))
   })
-}
-
-// Starts with no tables and just these masters.
-fn with_masters(paths: Str, scene: fn()) {
-  scenarios.run(main, autostart: false, files: [("markets/uk/notes.txt", "ours")], () => {
-    write_masters(paths)
-    scene()
-  })
-}
-
-fn write_beach_markets(markets: Str) {
-  write_rights([
-    "*/beach/*.jpg,{markets},2020-01-01,forever",
-    "*/studio/*.png,uk,2020-01-01,forever",
-  ])
-}
-
-// The coat's and the hat's beach fronts are one photograph.
-fn with_shared_front(scene: fn()) {
-  with_masters(
-    "coat/beach/front.jpg coat/beach/back.jpg coat/studio/front.png coat/studio/back.png",
-    () => {
-      write_file("master/hat/beach/front.jpg", "coat/beach/front.jpg")
-      write_launches([
-        "coat,uk,2020-01-01,front back",
-        "hat,de,2020-01-01,front",
-        "hat,fr,2020-01-01,front",
-        "hat,uk,2020-01-01,front",
-      ])
-      write_regions(["eu,fr de"])
-      write_beach_markets("eu uk -de")
-      scene()
-    },
-  )
 }
 
 test "pasted text doesn't defeat an exception" with scenarios {
@@ -3174,30 +2966,6 @@ test "a file or a link may have the name of a product that isn't in the tables" 
     }
 
     expect run_command("{each("sync", "sync --dry-run")} {folders}").exit_code == 0
-  })
-}
-
-// Replaces this text in the paths of the masters that have it.
-fn rename_masters(from: Str, to: Str) {
-  for path, bytes in files_below("master") {
-    if not path.contains(from) { continue }
-    remove_file("master/{path}")
-    write_file("master/{path.replace(from, to)}", bytes)
-  }
-}
-
-fn sets_aside(path: Str) -> Text {
-  "set aside {path} as .seasons/set-aside/{path}: {unrecognized}"
-}
-
-// The coat's beach set is up, with a converted front.
-fn with_converted_coat(scene: fn()) {
-  with_masters("coat/beach/front.jpg coat/beach/back.jpg", () => {
-    write_launches(["coat,uk,2020-01-01,front back"])
-    write_rights(["*/beach/*.jpg,uk,2020-01-01,2027-03-10"])
-    expect run_sync().exit_code == 0
-    write_file("markets/uk/coat/front.webp", "converted")
-    scene()
   })
 }
 
