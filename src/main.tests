@@ -1,4 +1,5 @@
-// These tests run the real main on a simulated machine.
+// Runs the real main on a simulated machine. The tests that do so are in scenes/, with a file for
+// each subject, and those that compare it with a model are in scenes/models/.
 import codec
 import server/scenarios {
   CommandResult, becomes_true, check_concurrent, main_host, move_clock, power_loss, read_file,
@@ -21,10 +22,13 @@ import ./scenes/helpers/shops {
   with_converted_coat, with_masters, with_range, with_shared_front, with_shop, without_row,
   write_beach_markets,
 }
+import ./scenes/models/photos {
+  Day, Item, Photo, PhotographNumber, Shoot, Shot, all_shots, photograph_count, shot_in,
+}
 
 // Plays a scene on a machine that has just these files, where it's 09:00 UTC on 1 March 2027.
-pub fn with_files(files: [(Str, Str)], scene: fn()) {
-  scenarios.run(main, autostart: false, files: files.map(x => (x.0, x.1.bytes)), scene)
+pub fn with_files(files: [(Str, [u8])], scene: fn()) {
+  scenarios.run(main, autostart: false, files: files, scene)
 }
 
 const folders = "--tables tables --master master --markets markets"
@@ -35,11 +39,11 @@ fn run_limited(limit: Int, options: Str = "") -> CommandResult {
   run_command("sync {folders} --max-removals {limit} {options}")
 }
 
-fn run_calendar(options: Str) -> CommandResult {
+pub fn run_calendar(options: Str) -> CommandResult {
   run_command("calendar --tables tables --master master {options}")
 }
 
-fn skip_days(days: Int) { move_clock(24h * days) }
+pub fn skip_days(days: Int) { move_clock(24h * days) }
 
 test "the calendar begins today" with scenarios {
   with_shop(() => {
@@ -319,92 +323,6 @@ test "every market's expired pictures are gone before the first copy begins" wit
   })
 }
 
-type Day = Int where 1 <= it <= 6
-type Shoot = beach | studio
-type View = front | back
-type Market = uk | jp
-
-data Photo { shoot: Shoot, view: View }
-data Right { photo: Photo, market: Market?, first: Day, extra_days: Day }
-
-fn Photo.path(self) -> Text { "coat/{@shoot.name}/{@view.name}.jpg" }
-fn Photo.contents(self) -> Text { "{@shoot.name} {@view.name}" }
-
-// A model of the spec, which shares nothing with the program.
-data Season { rights: List<Right>, uk_launch: Day, jp_launch: Day }
-
-fn Season.launch(self, market: Market) -> Int {
-  if market is :uk { @uk_launch } else { @jp_launch }
-}
-
-fn Season.allows(self, photo: Photo, market: Market, day: Int) -> Bool {
-  @launch(market) <= day and @rights.any(right => {
-    right.photo == photo
-      and (right.market else market) == market
-      and right.first <= day <= right.first + right.extra_days
-  })
-}
-
-fn Season.shoot(self, market: Market, day: Int) -> Shoot? {
-  @rights
-    .map(right => right.photo.shoot)
-    .first_where(shoot => View.all.all(view => @allows(Photo { shoot, view }, market, day)))
-}
-
-fn Season.write_tables(self) {
-  rows = @rights.map(right => {
-    last = (right.first + right.extra_days).zero_pad(2)
-    "{right.photo.path()},{right.market?.name else "*"},2027-03-0{right.first},2027-03-{last}"
-  })
-
-  write_rights(rows)
-  write_launches(
-    Market.all.map(market => "coat,{market.name},2027-03-0{@launch(market)},front back")
-  )
-}
-
-test "day by day, the folders and the calendar match the model" (
-  terms: [(Day, Day); 4],
-  more_rights: List<Right>,
-  uk_launch: Day,
-  jp_launch: Day,
-  banner: Photo,
-) with scenarios {
-  // Every photo has rights at some time, so that complete sets are common.
-  photos = Shoot.all.flat_map(shoot => View.all.map(view => Photo { shoot, view }))
-  var rights = copy more_rights
-  for at, (first, extra_days) in terms {
-    rights.push(Right { photo: photos[at], market: none, first, extra_days })
-  }
-
-  season = Season { rights, uk_launch, jp_launch }
-
-  with_shop(() => {
-    for photo in photos { write_file("master/{photo.path()}", photo.contents()) }
-    season.write_tables()
-    for day in 1..=9 {
-      for market in Market.all {
-        write_file("markets/{market.name}/ads/hero", banner.contents())
-      }
-
-      expect run_sync() is CommandResult { exit_code: 0, stderr: "", .. }
-      forecast = run_calendar("--days 1").stdout
-      gaps = forecast.cut_text("Days with no pictures").1 else panic("the calendar lists gaps")
-
-      for market in Market.all {
-        shoot = season.shoot(market, day)
-        views = if shoot is some(chosen) { "{chosen.name} back, {chosen.name} front" } else { "" }
-        expect shown("{market.name}/coat") == views
-        expect (shown("{market.name}/ads") != "") == season.allows(banner, market, day)
-        expect gaps.contains("{market.name}  coat")
-          == (shoot is none and season.launch(market) <= day)
-      }
-
-      skip_days(1)
-    }
-  })
-}
-
 test "a market's day is that of its own time zone" with scenarios {
   with_shop(() => {
     write_zones(["jp,Asia/Tokyo"])
@@ -611,8 +529,6 @@ test "whichever change fails as one good set replaces another, they don't mix" w
   })
 }
 
-type Item = coat | hat
-
 table Place       | file: Str {
   front           | "front.jpg"
   back            | "back.jpg"
@@ -632,13 +548,6 @@ table original_of(place: Place) -> Place? {
   else             => none
 }
 
-data Shot { item: Item, photo: Photo }
-
-// There are fewer photographs than shots, so some are filed under several names.
-const photograph_count = 6
-
-type PhotographNumber = Int where 1 <= it <= photograph_count
-
 // What people do between runs.
 type Meddling =
   | copy_in(Shot, folder: Item, Place)
@@ -650,21 +559,7 @@ type Meddling =
 
 type Round = List<Meddling> where it.size <= 6
 
-fn Shot.path(self) -> Text { "{@item.name}/{@photo.shoot.name}/{@photo.view.name}.jpg" }
-
 fn Place.path(self, folder: Item) -> Text { "markets/uk/{folder.name}/{@file}" }
-
-fn all_shots() -> List<Shot> {
-  Item.all.flat_map(item => Shoot.all.flat_map(shoot => View.all.map(view => Shot {
-    item,
-    photo: Photo { shoot, view },
-  })))
-}
-
-// Each version of a picture begins with its path.
-fn shot_in(text: Str) -> Shot? {
-  all_shots().first_where(shot => text.starts_with(shot.path()))
-}
 
 // A model of a market's folder, which shares nothing with the program.
 data Shop {
@@ -2030,158 +1925,6 @@ test "a ban or a star that matches no picture gets a warning" with scenarios {
     process = start_command("watch {folders}")
     expect becomes_true(10s, () => process.stderr().starts_with(expected))
     process.signal(:kill)
-  })
-}
-
-// A cell's names. The regions overlap, and `fr` has no launch.
-table Area | markets: Str {
-  uk       | "uk"
-  jp       | "jp"
-  europe   | "uk fr"
-  islands  | "uk jp"
-}
-
-// A row of a contract. A part that's none is `*`.
-data Clause {
-  item: Item?,
-  shoot: Shoot?,
-  view: View?,
-  area: Area?,
-  except: Area?,
-  first: Day,
-  extra_days: Day,
-}
-
-fn Area.has(self, market: Market) -> Bool { @markets.contains(market.name) }
-
-fn Clause.has_shot(self, shot: Shot) -> Bool {
-  (@item else shot.item) == shot.item
-    and (@shoot else shot.photo.shoot) == shot.photo.shoot
-    and (@view else shot.photo.view) == shot.photo.view
-}
-
-fn Clause.has_market(self, market: Market) -> Bool {
-  @area?.has(market) != false and @except?.has(market) != true
-}
-
-fn Clause.covers(self, shot: Shot, market: Market, day: Int) -> Bool {
-  @has_shot(shot) and @has_market(market) and @first <= day <= @first + @extra_days
-}
-
-fn Clause.days(self) -> Text {
-  "2027-03-0{@first},2027-03-{(@first + @extra_days).zero_pad(2)}"
-}
-
-fn Clause.row(self) -> Text {
-  exception = if @except is some(area) { "-{area.name} " } else { "" }
-  path = "{@item?.name else "*"}/{@shoot?.name else "*"}/{@view?.name else "*"}.jpg"
-  "{path},{exception}{@area?.name else "*"},{@days()}"
-}
-
-// A row without `*` names its picture even if there's no master.
-fn Clause.shots(self, masters: [Shot]) -> List<Shot> {
-  has_star = @item is none or @shoot is none or @view is none
-  all_shots().filter(shot => @has_shot(shot) and (masters.has(shot) or not has_star))
-}
-
-fn Clause.written_out(self, masters: [Shot]) -> List<Text> {
-  markets = Market.all.filter(market => @has_market(market)).map(market => market.name).join(" ")
-  @shots(masters).map(shot => "{shot.path()},fr {markets},{@days()}")
-}
-
-// A model of rights and bans, which shares nothing with the program.
-data Deal { rights: List<Clause>, bans: List<Clause>, shots: List<Shot> }
-
-fn Deal.allows(self, shot: Shot, market: Market, day: Int) -> Bool {
-  @rights.any(right => right.shots(@shots).has(shot) and right.covers(shot, market, day))
-    and not @bans.any(ban => ban.covers(shot, market, day))
-}
-
-// Returns the sets that may be shown, from the most preferred, even if they lack masters.
-fn Deal.sets(self, item: Item, market: Market, day: Int) -> List<List<Shot>> {
-  @rights
-    .filter_map(right => right.shots(@shots).first_where(shot => shot.item == item)?.photo.shoot)
-    .map(shoot => View.all.map(view => Shot { item, photo: Photo { shoot, view } }))
-    .filter(set => set.all(shot => @allows(shot, market, day)))
-}
-
-fn Deal.has_masters(self, set: [Shot]) -> Bool { set.all(shot => @shots.has(shot)) }
-
-fn Deal.set(self, item: Item, market: Market, day: Int) -> List<Text> {
-  set = @sets(item, market, day).first_where(each => @has_masters(each)) else return []
-  set.map(shot => shot.path()).sorted()
-}
-
-fn Deal.exit_code(self, day: Int) -> Int {
-  for item in Item.all {
-    for market in Market.all {
-      if @sets(item, market, day).first() is some(set) and not @has_masters(set) { return 1 }
-    }
-  }
-
-  0
-}
-
-test "stars, regions and bans match the model, and do just what they would written out" (
-  clauses: [(Clause, Shoot); 4],
-  bans: [Clause?; 3],
-  missing: [Shot?; 2],
-  banner: Shot,
-) with scenarios {
-  set_time_limit(120s)
-
-  // The last rows make complete sets common.
-  rights = clauses.map(((clause, shoot)) => Clause { ..clause, shoot })
-    + Shoot.all.map(shoot => Clause {
-      item: none,
-      shoot,
-      view: none,
-      area: none,
-      except: none,
-      first: 3,
-      extra_days: 3,
-    })
-
-  shots = all_shots().filter(shot => shot == banner or not missing.has(shot))
-  deal = Deal { rights, bans: bans.filter_map(ban => ban), shots }
-
-  with_shop(() => {
-    for shot in shots { write_file("range/{shot.path()}", shot.path()) }
-    write_file("in-full/README", "the markets of the tables that are written out")
-    write_regions(["europe,uk fr", "islands,uk jp"])
-    launches = Item.all.flat_map(
-      item => Market.all.map(market => "{item.name},{market.name},2027-01-01,front back\n")
-    )
-    write_file("tables/launches.csv", "product,market,launch,views\n{launches.join("")}")
-
-    for day in 2..=7 {
-      skip_days(1)
-      var outputs = List<Text>()
-      for top in ["in-full", "markets"] {
-        if top == "in-full" {
-          write_rights(deal.rights.flat_map(right => right.written_out(shots)))
-          write_bans(deal.bans.flat_map(ban => ban.written_out(shots)))
-        } else {
-          write_rights(deal.rights.map(right => right.row()))
-          write_bans(deal.bans.map(ban => ban.row()))
-        }
-
-        for market in Market.all { write_file("{top}/{market.name}/ads/hero", banner.path()) }
-        options = "--tables tables --master range --markets {top}"
-        forecast = if day == 2 { run_command("calendar {options}").stdout } else { "" }
-        result = run_command("sync {options}")
-        expect result.exit_code == deal.exit_code(day)
-        outputs.push("{forecast.cut_text("Days with no").0}{result.stdout}")
-      }
-
-      expect outputs[0] == outputs[1]
-      for market in Market.all {
-        expect (shown("{market.name}/ads") != "") == deal.allows(banner, market, day)
-        for item in Item.all {
-          expect contents("markets/{market.name}/{item.name}") == deal.set(item, market, day)
-        }
-      }
-    }
   })
 }
 
