@@ -22,8 +22,9 @@ import ./scenes/helpers/shops {
   with_converted_coat, with_masters, with_range, with_shared_front, with_shop, without_row,
   write_beach_markets,
 }
+import ./scenes/models/meddling { Place, Round, Shop, original_of }
 import ./scenes/models/photos {
-  Day, Item, Photo, PhotographNumber, Shoot, Shot, all_shots, photograph_count, shot_in,
+  Day, Item, PhotographNumber, Shot, all_shots, photograph_count, shot_in,
 }
 
 // Plays a scene on a machine that has just these files, where it's 09:00 UTC on 1 March 2027.
@@ -31,7 +32,7 @@ pub fn with_files(files: [(Str, [u8])], scene: fn()) {
   scenarios.run(main, autostart: false, files: files, scene)
 }
 
-const folders = "--tables tables --master master --markets markets"
+pub const folders = "--tables tables --master master --markets markets"
 
 pub fn run_sync() -> CommandResult { run_command("sync {folders}") }
 
@@ -526,185 +527,6 @@ test "whichever change fails as one good set replaces another, they don't mix" w
     expect shown("uk/coat") == beach_set
       or (shown("uk/coat") == studio_set and result.exit_code == 1)
     if failing_change == 29 { expect result.exit_code == 0 }  // So every change has had its turn.
-  })
-}
-
-table Place       | file: Str {
-  front           | "front.jpg"
-  back            | "back.jpg"
-  side            | "side.jpg"
-  extra           | "extra.jpg"
-  banner          | "ads/front.jpg"
-  converted_front | "front.webp"
-  converted_back  | "back.JPG"
-  converted_side  | "side.png"
-  caption         | "front.txt"
-}
-
-table original_of(place: Place) -> Place? {
-  :converted_front => :front
-  :converted_back  => :back
-  :converted_side  => :side
-  else             => none
-}
-
-// What people do between runs.
-type Meddling =
-  | copy_in(Shot, folder: Item, Place)
-  | save_own_file(folder: Item, Place)
-  | convert_views(folder: Item)
-  | delete(folder: Item, Place)
-  | lose_master(Shot)
-  | retouch(Shot)
-
-type Round = List<Meddling> where it.size <= 6
-
-fn Place.path(self, folder: Item) -> Text { "markets/uk/{folder.name}/{@file}" }
-
-// A model of a market's folder, which shares nothing with the program.
-data Shop {
-  last_days: Map<Shot, Int> = Map(),
-  masters: Map<Shot, Text> = Map(),
-  files: Map<(Item, Place), Text> = Map(),
-  set_aside: List<Text> = [],
-  has_good_tables: Bool = true,
-}
-
-fn Shop.save_master(edit self, shot: Shot, version: Int) {
-  @masters[shot] = "{shot.path()} version {version}"
-  write_file("master/{shot.path()}", @masters[shot])
-}
-
-fn Shop.save(edit self, folder: Item, place: Place, text: Str) {
-  @files[(folder, place)] = text
-  write_file(place.path(folder), text)
-}
-
-// Changes both the model and the disk.
-fn Shop.meddle(edit self, meddling: Meddling, day: Int) {
-  match meddling {
-    :copy_in(shot, folder, place) => @save(folder, place, "{shot.path()} version 0")
-    :save_own_file(folder, place) => @save(folder, place, "own work of day {day}")
-    :convert_views(folder) => for place in Place.all {
-      if original_of(place) is not none { @save(folder, place, "converted on day {day}") }
-    }
-    :retouch(shot) => @save_master(shot, day)
-    :delete(folder, place) => {
-      _ = @files.swap_remove((folder, place))
-      remove_file(place.path(folder))
-    }
-    :lose_master(shot) => {
-      _ = @masters.swap_remove(shot)
-      remove_file("master/{shot.path()}")
-    }
-  }
-}
-
-// Returns a view's latest version, if it has rights and can be had.
-fn Shop.view(self, shot: Shot, place: Place, day: Int) -> Text? {
-  if @last_days[shot] < day { return none }
-  if @has_good_tables and @masters.get(shot) is some(latest) { return latest }
-  showing = try @files.get((shot.item, place))
-  if shot_in(showing) == shot { showing } else { none }
-}
-
-fn Shop.sync(edit self, item: Item, day: Int) {
-  before = copy @files
-  var chosen: Shoot? = none, views = Map<Place, Text>()
-  for shoot in Shoot.all {
-    front = @view(Shot { item, photo: Photo { shoot, view: :front } }, :front, day) else continue
-    back = @view(Shot { item, photo: Photo { shoot, view: :back } }, :back, day) else continue
-    chosen = shoot
-    views = Map.of_pairs([(Place.front, front), (Place.back, back)])
-    break
-  }
-
-  for place in Place.all {
-    text = @files.swap_remove((item, place)) else continue
-    is_view = place is :front | :back | :side
-    if shot_in(text) is some(shot) {
-      has_view_name = is_view or original_of(place) is not none
-      fits = if shot.item == item { shot.photo.shoot == chosen } else { not has_view_name }
-      if day <= @last_days[shot] and (fits or place is :banner) { @files[(item, place)] = text }
-    } else if is_view {
-      @set_aside.push(text)
-    } else {
-      @files[(item, place)] = text
-    }
-  }
-
-  for place, text in views { @files[(item, place)] = text }
-
-  for place in Place.all {
-    original = original_of(place) else continue
-    text = @files.get((item, place)) else continue
-    has_kept_original = before.get((item, original)) is some(picture)
-      and picture.starts_with(item.name)
-      and picture.contains(original.file)
-      and @files.get((item, original)) == picture
-    if shot_in(text) is none and not has_kept_original {
-      @set_aside.push(text)
-      _ = @files.swap_remove((item, place))
-    }
-  }
-}
-
-fn write_good_tables(rights: [Text], launches: [Text]) {
-  write_rights(rights)
-  write_launches(launches)
-  write_zones([])
-}
-
-test "whatever people do between runs, each one matches the model and its dry run" (
-  days_lost: [Day; 8],
-  rounds: [Round; 4],
-  mistakes: [Mistake?; 4],
-) with scenarios {
-  set_time_limit(120s)
-  with_shop(() => {
-    var shop = Shop {}
-    var rights = List<Text>(), launches = List<Text>()
-    for at, shot in all_shots() {
-      shop.last_days[shot] = 7 - days_lost[at]
-      shop.save_master(shot, 0)
-      rights.push("{shot.path()},uk,2027-01-01,2027-03-0{shop.last_days[shot]}")
-    }
-
-    for item in Item.all {
-      rights.push("{item.name}/beach/side.jpg,uk,2027-01-01,forever")
-      launches.push("{item.name},uk,2027-03-01,front back")
-      shop.sync(item, 1)
-    }
-
-    write_good_tables(rights, launches)
-    expect run_sync().exit_code == 0
-
-    for at, round in rounds {
-      day = at + 2
-      skip_days(1)
-      for meddling in round { shop.meddle(meddling, day) }
-      write_good_tables(rights, launches)
-      shop.has_good_tables = mistakes[at] is none
-      if mistakes[at] is some(mistake) { mistake.make() }
-
-      masters = contents("master")
-      preview = run_command("sync {folders} --dry-run")
-      result = run_sync()
-      expect without_destinations(result.stdout) == without_destinations(preview.stdout)
-      expect result.exit_code == preview.exit_code and result.stderr == preview.stderr
-      if not shop.has_good_tables { expect result.exit_code == 1 }
-
-      for item in Item.all {
-        shop.sync(item, day)
-        for place in Place.all {
-          expect read_file(place.path(item)) == shop.files.get((item, place))
-        }
-      }
-
-      expect contents("markets/uk") == shop.files.values().sorted()
-      expect contents("markets/.seasons/set-aside") == shop.set_aside.sorted()
-      expect contents("master") == masters
-    }
   })
 }
 
@@ -1401,85 +1223,6 @@ test "the calendar counts on a set that's up without its master, until a run tak
       .contains("Sat 2027-03-13  to Sun 2027-03-14 (2 days)  beach lacks master files")
     expect run_calendar("--from 2027-03-02").stdout.contains("Tue 2027-03-02  to Sun 2027-03-14")
     expect contents("markets") == before
-  })
-}
-
-// A picture has rights except in a pause and a ban, either of which may be empty.
-data Asset { pause: (Day, Day), ban: (Day, Day)?, has_master: Bool, is_showing: Bool }
-
-// Returns the shoot whose views are all there. The fronts tell the shoots apart.
-fn shoot_showing() -> Text {
-  front = read_file("markets/uk/coat/front.jpg") else return "no pictures"
-  shoot = front.cut(' ').0
-  has_back = contents("markets/uk/coat").any(file => file.contains("back") and file.contains(shoot))
-  if has_back { shoot } else { "no pictures" }
-}
-
-fn set_up_assets(assets: [Asset; 6], is_back_shared: Bool) {
-  shared_back = "beach and studio back"
-  files: List<(Text, Text)> = [
-    ("coat/beach/front.jpg", "beach front"),
-    ("coat/beach/back.jpg", if is_back_shared { shared_back } else { "beach back" }),
-    ("coat/beach/back.png", "beach back, with the hat"),
-    ("coat/studio/front.jpg", "studio front"),
-    ("coat/studio/back.jpg", if is_back_shared { shared_back } else { "studio back" }),
-    ("hat/beach/back.png", "beach back, with the hat"),
-  ]
-  write_rights([])
-  for (path, text) in files { write_file("master/{path}", text) }
-  _ = run_sync()
-
-  var rights = List<Text>(), bans = List<Text>()
-  for at, (path, text) in reverse files {
-    Asset { pause: (last, next), ban, has_master, is_showing } = assets[at]
-    if ban is some((from, until)) and from <= until {
-      bans.push("{path},uk,2027-03-0{from},2027-03-0{until}")
-    }
-
-    if not has_master { remove_file("master/{path}") }
-    if is_showing and path.starts_with("coat") {
-      write_file("markets/uk/coat/{path.cut_last('/').1 else ""}", text)
-    }
-
-    rights.insert(0, "{path},uk,2027-01-01,2027-03-0{last}")
-    rights.insert(1, "{path},uk,2027-03-0{next + 1},forever")
-  }
-
-  write_rights(rights)
-  write_bans(bans)
-  write_launches(["coat,uk,2027-01-01,front back", "hat,uk,2027-01-01,top"])
-}
-
-test "with the markets, the calendar has just the changes and empty days that daily runs bring" (
-  assets: [Asset; 6],
-  is_back_shared: Bool,
-  later: Day,
-) with scenarios {
-  set_time_limit(120s)
-  with_shop(() => {
-    first = each(1, later + 1)
-    set_up_assets(assets, is_back_shared)
-    before = contents("markets")
-    result = run_calendar("--markets markets --from 2027-03-0{first} --days {9 - first}")
-    expect result.exit_code == 0 and contents("markets") == before
-    (changes, some(gaps)) = result.stdout.cut_text("Days with no") else panic("it lists gaps")
-
-    var changes_seen = List<(Int, Text)>(), empty_days = List<Int>()
-    for day in 1..=8 {
-      from = shoot_showing()
-      _ = run_sync()
-      to = shoot_showing()
-      if day >= first and from != to { changes_seen.push((day, "{from} -> {to}")) }
-      if day >= first and to == "no pictures" { empty_days.push(day) }
-      skip_days(1)
-    }
-
-    // A change between a shoot's two backs doesn't show in the folder, if both stay.
-    expect rows_in(changes).filter(((_, change)) => change != "beach -> beach") == changes_seen
-    expect empty_days == rows_in(gaps).flat_map(((day, length)) => {
-      last = length.cut_text("2027-03-").1.map(date => date[..2].to_int() else 0) else 8
-      List.filled_by(last - day + 1, at => day + at)
-    })
   })
 }
 
