@@ -19,13 +19,9 @@ import ./scenes/helpers/sheets {
 }
 import ./scenes/helpers/shops {
   beach_set, front_ban, launch_hat, launch_table, range_launches, rights_table, studio_set,
-  with_converted_coat, with_masters, with_range, with_shared_front, with_shop, without_row,
-  write_beach_markets,
+  with_converted_coat, with_masters, with_range, with_shared_front, with_shop, write_beach_markets,
 }
-import ./scenes/models/meddling { Place, Round, Shop, original_of }
-import ./scenes/models/photos {
-  Day, Item, PhotographNumber, Shot, all_shots, photograph_count, shot_in,
-}
+import ./scenes/models/photos { PhotographNumber, Shot, all_shots }
 
 // Plays a scene on a machine that has just these files, where it's 09:00 UTC on 1 March 2027.
 pub fn with_files(files: [(Str, [u8])], scene: fn()) {
@@ -36,7 +32,7 @@ pub const folders = "--tables tables --master master --markets markets"
 
 pub fn run_sync() -> CommandResult { run_command("sync {folders}") }
 
-fn run_limited(limit: Int, options: Str = "") -> CommandResult {
+pub fn run_limited(limit: Int, options: Str = "") -> CommandResult {
   run_command("sync {folders} --max-removals {limit} {options}")
 }
 
@@ -1839,404 +1835,6 @@ test "one shop goes through lost rows, a misspelled region and a change that's l
   })
 }
 
-test "a limit is a whole number of any size, and the calendar takes none" with scenarios {
-  with_shop(() => {
-    option = "--max-removals={each("-1", "+1", "1.0", "1e3", "1,000", "0x10", "many", "")}"
-    result = run_command("{each("sync", "watch")} {folders} {option}")
-    expect result.exit_code == 2 and result.stderr.contains("max-removals") and shown("uk") == ""
-    expect run_calendar("--max-removals 1").exit_code == 2
-
-    write_file("markets/jp/hero", "beach front")
-    expect run_command("sync {folders} --max-removals {"9".repeat(30)}").exit_code == 0
-    expect shown("jp") == ""
-  })
-}
-
-test "a held run copies nothing in, and a folder in a view's place counts as one" with scenarios {
-  with_shop(() => {
-    write_file("markets/{each("jp/hero", "uk/coat/back.jpg/notes")}", "beach front")
-    expect run_limited(0, each("", "--dry-run")) == held_run(1, 0)
-    expect shown("jp") + shown("uk") == "beach front" and read_file_bytes(saved_tables) is none
-    expect run_limited(1).exit_code == 0 and shown("jp") + shown("uk") == beach_set
-  })
-}
-
-test "watch counts afresh at each run, and doesn't fall back on tables that were held"
-    with scenarios {
-  with_shop(() => {
-    has_last_good = each(true, false)
-    _ = run_sync()
-    if not has_last_good { remove_file(saved_tables) }
-    write_rights([])
-    process = start_command("watch {folders} --max-removals 1")
-    wait(6m)
-    expect shown("uk") == beach_set and process.stderr().count(held_message(2, 1)) >= 2
-
-    // By the held tables, the one picture that's left could go.
-    write_rights(["mistake"])
-    write_file("markets/uk/hero", "beach back")
-    for view in ["front", "back"] { remove_file("markets/uk/coat/{view}.jpg") }
-    wait(6m)
-    expect shown("uk") == "beach back"
-
-    write_file("tables/rights.csv", rights_table)
-    for _ in 0..3 {
-      write_file("markets/jp/hero", "beach front")
-      expect becomes_true(10s, () => shown("jp") == "" and shown("uk/coat") == beach_set)
-    }
-
-    expect process.exit_code() is none
-    process.signal(:kill)
-  })
-}
-
-type Lapse = day_passes | day_passes_and_rows_are_lost | date_is_changed | ban | ban_and_lost_rows
-
-// Ends the beach front's time in the UK, and returns the reason.
-fn Lapse.make(self) -> Text {
-  if self is :day_passes_and_rows_are_lost | :ban_and_lost_rows { write_rights([]) }
-  match self {
-    :day_passes | :day_passes_and_rows_are_lost => skip_days(10)
-    :date_is_changed =>
-      write_file("tables/rights.csv", rights_table.replace("2027-03-10", "2027-02-28"))
-    :ban | :ban_and_lost_rows => {
-      write_bans([front_ban])
-      return "is banned here"
-    }
-  }
-
-  "has expired"
-}
-
-test "a held run still takes out what has expired or is banned, with its converted views"
-    with scenarios {
-  with_shop(() => {
-    _ = run_sync()
-    saved = read_file_bytes(saved_tables)
-    write_file("markets/uk/ads/hero", "beach front")
-    write_file("markets/uk/coat/front.webp", "converted")
-    write_file("markets/uk/coat/back.gif", "converted back")
-    write_file("markets/jp/coat/front.gif", "left over")
-    write_file("markets/jp/hero", "beach back")
-    reason = each(Lapse.all).make()
-
-    expected = """
-      remove uk/ads/hero: coat/beach/front.jpg {reason}
-      remove uk/coat/front.jpg: coat/beach/front.jpg {reason}
-      set aside uk/coat/front.webp: {unrecognized}
-
-      """
-    before = contents("markets")
-    expect run_limited(1, "--dry-run") == held_run(7, 1, expected) and contents("markets") == before
-    result = run_limited(1)
-    expect without_destinations(result.stdout) == without_destinations(expected)
-    expect result.exit_code == 1 and result.stderr == held_message(7, 1)
-    expect shown("uk") == "beach back, converted back" and shown("jp") == "beach back, left over"
-    expect read_file_bytes(saved_tables) == saved
-  })
-}
-
-test "a held run with no last good tables takes its own word for what has expired" with scenarios {
-  with_shop(() => {
-    write_file("markets/uk/hero", "beach front")
-    write_file("markets/jp/hero", "beach front")
-    skip_days(10)
-    expect run_limited(0) == held_run(2, 0, "remove uk/hero: coat/beach/front.jpg has expired\n")
-  })
-}
-
-test "a lost renewal doesn't pass for an expiry, and nor does a renewal that's held"
-    with scenarios {
-  with_shop(() => {
-    ended = "*/beach/*.jpg,uk,2027-01-01,2027-03-01"
-    renewal = "*/beach/*.jpg,uk,2027-03-02,forever"
-    is_lost = each(true, false)
-    write_rights(if is_lost { [ended, renewal] } else { [ended] })
-    _ = run_sync()
-    write_rights(if is_lost { [ended] } else { [ended, renewal] })
-    write_file("markets/jp/hero", "beach front")
-    skip_days(1)
-    expect run_limited(0) == held_run(if is_lost { 3 } else { 1 }, 0)
-    expect shown("uk") == beach_set
-  })
-}
-
-test "a shared photograph isn't taken for expired when its other name's row is lost"
-    with scenarios {
-  with_shop(() => {
-    launch_hat()
-    write_file("master/hat/beach/front.jpg", "beach front")
-    skip_days(10)
-    _ = run_sync()
-    write_file("tables/rights.csv", rights_table)
-    expect run_limited(0) == held_run(1, 0) and shown("uk/hat") == "beach front"
-  })
-}
-
-test "a held run keeps nothing up that the last good tables forbid, while a table has a mistake"
-    with scenarios {
-  with_shop(() => {
-    _ = run_sync()
-    write_file("markets/jp/hero", "beach front")
-    remove_file("markets/uk/coat/back.jpg")
-    each(Mistake.all).make()
-    result = run_limited(1)
-    expect result.stdout == "remove jp/hero: coat/beach/front.jpg has no rights here today\n"
-    expect result.exit_code == 1 and result.stderr.ends_with(held_message(2, 1))
-    expect shown("uk") == "beach front"
-  })
-}
-
-test "a held run remembers new masters, but not its tables' markets" with scenarios {
-  with_shop(() => {
-    _ = run_sync()
-    write_file("master/coat/beach/side.jpg", "beach side")
-    write_file("tables/rights.csv", rights_table.replace("uk", "UK"))
-    expect run_limited(0) == held_run(2, 0)
-
-    remove_file("master/coat/beach/side.jpg")
-    write_file("tables/rights.csv", rights_table)
-    for market in ["uk", "UK"] { write_file("markets/{market}/hero", "beach side") }
-    expect run_sync().exit_code == 0 and shown("uk") == beach_set and shown("UK") == "beach side"
-  })
-}
-
-test "lost rows are held while the master folder has hung, and a ban isn't" with scenarios {
-  with_shop(() => {
-    _ = run_sync()
-    saved = read_file_bytes(saved_tables)
-    write_file("tables/rights.csv", without_row("coat/beach/front"))
-    set_disk_fault(:stalled("master"))
-    process = start_command("{each("sync", "watch")} {folders} --max-removals 1")
-    wait(2m)
-    expect shown("uk") == beach_set and process.stderr().contains(held_message(2, 1))
-
-    write_file("markets/uk/hero", "studio front")
-    write_bans(["coat/studio/front.jpg,uk,2027-01-01,forever"])
-    wait(6m)
-    expect shown("uk") == beach_set
-
-    set_disk_fault(:ok)
-    wait(1m)
-    expect shown("uk") == beach_set and read_file_bytes(saved_tables) == saved
-    process.signal(:kill)
-  })
-}
-
-test "removals that didn't wait for the master folder share the run's limit" with scenarios {
-  with_shop(() => {
-    _ = run_sync()
-    has_last_good = each(true, false)
-    if not has_last_good { remove_file(saved_tables) }
-    saved = read_file_bytes(saved_tables)
-
-    // Without the master folder, nobody can tell that the studio set is to take over.
-    write_file("markets/jp/hero", "beach front")
-    write_file("tables/rights.csv", [0, 3, 4, 1, 2].map(at => rights_table.lines()[at]).join("\n"))
-    set_disk_fault(:stalled("master"))
-    limit = each(2, 3)
-    process = start_command("sync {folders} --max-removals {limit}")
-    wait(2m)
-    expect shown("jp") == ""
-
-    set_disk_fault(:ok)
-    if limit == 3 {
-      expect process.wait_for_exit(1m) == 0 and shown("uk") == studio_set
-    } else {
-      expect process.wait_for_exit(1m) == 1 and process.stderr().ends_with(held_message(3, 2))
-      expect shown("uk") == beach_set and read_file_bytes(saved_tables) == saved
-    }
-  })
-}
-
-test "a set that the master folder completes isn't held for having been short of a view"
-    with scenarios {
-  with_shop(() => {
-    _ = run_sync()
-    remove_file("markets/uk/coat/front.jpg")
-    set_disk_fault(:stalled("master"))
-    process = start_command("sync {folders} --max-removals 0")
-    wait(2m)
-    set_disk_fault(:ok)
-    expect process.wait_for_exit(1m) == 0 and shown("uk") == beach_set
-  })
-}
-
-test "whatever fails, lost rows take down no more than the limit" with scenarios {
-  set_time_limit(120s)
-  with_shop(() => {
-    _ = run_sync()
-    for name in ["a", "b"] { write_file("markets/uk/ads/{name}", "beach front") }
-    write_file("tables/rights.csv", without_row(each("coat", "coat/beach/front")))
-    _ = simulate(except: [:clock_jump], () => run_limited(1).exit_code)
-    expect contents("markets/uk").count(file => file.starts_with("beach")) >= 3
-  })
-}
-
-test "files that turn up after the count hold the run where it is" with scenarios {
-  with_shop(() => {
-    _ = run_sync()
-    saved = read_file_bytes(saved_tables)
-    write_file("markets/jp/hero", "beach front")
-    write_file("tables/rights.csv", without_row("coat/studio"))
-    set_disk_fault(:slow(1s))
-    process = start_command("sync {folders} --max-removals 1")
-    expect becomes_true(2m, () => read_file_bytes(saved_tables) != saved)
-    write_file("markets/uk/hero", "studio front")
-    expect process.wait_for_exit(2m) == 1 and process.stderr() == held_message(2, 1)
-    expect shown("jp") == "" and shown("uk") == "{beach_set}, studio front"
-    expect read_file_bytes(saved_tables) == saved
-  })
-}
-
-test "two runs at once take turns under a limit" with scenarios {
-  set_time_limit(120s)
-  with_shop(() => {
-    for name in ["a", "b"] { write_file("markets/jp/{name}", "beach front") }
-    check_concurrent("sync {folders} --max-removals 1", "sync {folders} --max-removals 2")
-  })
-}
-
-// What has become of a picture's rows by the second day.
-table Fate        | before: Str                      | after: Str         | is_banned: Bool | is_over: Bool {
-  kept            | "01-01,forever"                  | "01-01,forever"    | false           | false
-  lost            | "01-01,forever"                  | ""                 | false           | false
-  renewal_lost    | "01-01,2027-01-31 02-01,forever" | "01-01,2027-01-31" | false           | false
-  renewed         | "01-01,2027-03-01"               | "01-01,forever"    | false           | false
-  ended           | "01-01,2027-03-01"               | "01-01,2027-03-01" | false           | true
-  ended_and_lost  | "01-01,2027-03-01"               | ""                 | false           | true
-  cut_short       | "01-01,forever"                  | "01-01,2027-03-01" | false           | true
-  banned          | "01-01,forever"                  | "01-01,forever"    | true            | true
-  banned_and_lost | "01-01,forever"                  | ""                 | true            | true
-}
-
-type SmallLimit = Int where 0 <= it <= 8
-
-fn write_fates(fates: Map<Shot, Fate>, terms: fn(Fate) -> Text) {
-  write_rights(
-    all_shots().flat_map(
-      shot => terms(fates.get(shot) else :kept).words().map(term => "{shot.path()},uk,2027-{term}")
-    )
-  )
-}
-
-test "a run within the limit is like one without, and a held one only takes what's over" (
-  changes: [(Shot, Fate); 4],
-  round: Round,
-  limit: SmallLimit,
-  are_launches_lost: Bool,
-) with scenarios {
-  set_time_limit(120s)
-  with_shop(() => {
-    fates = Map.of_pairs(changes)
-    var shop = Shop {}
-    for shot in all_shots() { shop.save_master(shot, 0) }
-    write_fates(fates, fate => fate.before)
-    header = "product,market,launch,views\n"
-    launches = Item.all.map(item => "{item.name},uk,2027-03-01,front back\n")
-    write_file("tables/launches.csv", header + launches.join(""))
-    expect run_sync().exit_code == 0
-
-    skip_days(1)
-    for meddling in round { shop.meddle(meddling, 2) }
-    write_fates(fates, fate => fate.after)
-    write_bans(
-      all_shots()
-        .filter(shot => fates.get(shot)?.is_banned == true)
-        .map(shot => "{shot.path()},*,2027-01-01,forever")
-    )
-    if are_launches_lost {
-      write_file("tables/launches.csv", "{header}bag,uk,2027-03-01,top\n")
-    }
-
-    before = files_below("markets")
-    for path, bytes in before { write_file("twin/{path}", bytes) }
-    unlimited = run_command("sync --tables tables --master master --markets twin")
-    removals = unlimited.stdout.lines().count(line => not line.starts_with("add "))
-    preview = run_limited(limit, "--dry-run")
-    result = run_limited(limit)
-    expect without_destinations(result.stdout) == without_destinations(preview.stdout)
-    expect result.exit_code == preview.exit_code and result.stderr == preview.stderr
-    if removals <= limit {
-      expect result == unlimited and files_below("markets/uk") == files_below("twin/uk")
-      expect read_file_bytes(saved_tables) == read_file_bytes("twin/.seasons/last-good-tables")
-      return
-    }
-
-    expect result.exit_code == 1 and result.stderr == held_message(removals, limit)
-    expect read_file_bytes(saved_tables) == before.get(".seasons/last-good-tables")
-    for item in Item.all {
-      for place in Place.all {
-        had = before.get("uk/{item.name}/{place.file}").map(bytes => bytes.utf8_lossy())
-        goes = if shot_in(had else "") is some(shot) {
-          fates.get(shot)?.is_over == true
-        } else {
-          original_of(place) is some(original)
-            and before.get("uk/{item.name}/{original.file}") is some(bytes)
-            and shot_in(bytes.utf8_lossy()) is some(shot)
-            and shot.item == item
-            and shot.path().ends_with(original.file)
-            and fates.get(shot)?.is_over == true
-        }
-
-        expect read_file(place.path(item)) == if goes { none } else { had }
-      }
-    }
-  })
-}
-
-test "a renewed picture isn't taken for expired when its launch is lost" with scenarios {
-  with_shop(() => {
-    _ = run_sync()
-    skip_days(10)
-    write_file("tables/rights.csv", rights_table.replace("2027-03-10", "forever"))
-    write_launches([])
-    expect run_limited(1) == held_run(2, 1) and shown("uk") == beach_set
-  })
-}
-
-test "a ban in the last good tables begins on time, though every table has lost its rows"
-    with scenarios {
-  with_shop(() => {
-    write_bans(["coat/beach/front.jpg,uk,2027-03-02,forever"])
-    _ = run_sync()
-    write_rights([])
-    write_bans([])
-    skip_days(1)
-    expect run_limited(1)
-      == held_run(2, 1, "remove uk/coat/front.jpg: coat/beach/front.jpg is banned here\n")
-  })
-}
-
-test "the limit gives way to a renewal that's lost before it begins" with scenarios {
-  with_shop(() => {
-    ending = "*/beach/*.jpg,uk,2027-01-01,2027-03-01"
-    write_rights([ending, "*/beach/*.jpg,uk,2027-03-02,forever"])
-    _ = run_sync()
-    write_rights([ending])
-    expect run_limited(0) == CommandResult {}
-    skip_days(1)
-    expect run_limited(0) == held_run(2, 0, beach_expires)
-  })
-}
-
-test "the limit gives way to lost zones or regions that bring a ban into force" with scenarios {
-  with_shop(() => {
-    move_clock(7h)  // It's 2 March in Tokyo.
-    write_zones(["uk,Asia/Tokyo"])
-    write_regions(["home,ie uk"])
-    write_bans([
-      "coat/beach/*.jpg,uk,2027-01-01,2027-03-01",
-      "coat/beach/*.jpg,* -home,2027-01-01,forever",
-    ])
-    expect run_sync().exit_code == 0 and shown("uk") == beach_set
-
-    (name, rest) = each(("zones.csv", "market,zone"), ("regions.csv", "region,markets\nhome,ie"))
-    write_file("tables/{name}", rest)
-    expect run_limited(0) == held_run(2, 0, beach_expires.replace("has expired", "is banned here"))
-  })
-}
-
 test "pasted text doesn't defeat an exception" with scenarios {
   with_shared_front(() => {
     write_beach_markets("eu uk\u{a0}-de")
@@ -2565,80 +2163,6 @@ test "a held run takes out a banned front whose master was moved" with scenarios
       "remove uk/coat/front.jpg: coat/beach/front.jpg is banned here",
       sets_aside("uk/coat/front.webp"),
     ])
-  })
-}
-
-// The part of a master's path that's renamed. No row names what it becomes.
-type Part = product | shoot | view
-
-fn Part.rename(self, path: Str) -> Text {
-  match self {
-    :product => "old-{path}"
-    :shoot => "{path.cut_last('/').0}-old/{path.cut_last('/').1 else ""}"
-    :view => path.replace(".jpg", "-old.jpg")
-  }
-}
-
-type Renames = List<(Shot, Part)> where it.size <= 4
-
-test "held runs take out just what they would if no master had been renamed" (
-  photographs: [PhotographNumber; 8],
-  changes: [(Shot, Fate); 6],
-  rounds: [Renames; 3],
-  day_of_changes: Day,
-) with scenarios {
-  set_time_limit(120s)
-  with_masters("bag/beach/top.jpg", () => {
-    fates = Map.of_pairs(changes)
-    var paths = Map<Shot, Text>()
-    write_file("twin-master/bag/beach/top.jpg", "bag/beach/top.jpg")
-    write_file("twin/uk/notes.txt", "ours")
-    for at, shot in all_shots() {
-      paths[shot] = shot.path()
-      for top in ["master", "twin-master"] {
-        write_file("{top}/{shot.path()}", "photograph {photographs[at]}")
-      }
-    }
-
-    twin = "sync --tables tables --master twin-master --markets twin"
-    write_fates(fates, fate => fate.before)
-    write_launches(Item.all.map(item => "{item.name},uk,2027-03-01,front back"))
-    expect run_sync().exit_code == 0 and run_command(twin).exit_code == 0
-
-    for at, round in rounds {
-      for top in ["markets", "twin"] {
-        write_file("{top}/uk/ads/bag", "bag/beach/top.jpg")  // This alone holds a run.
-        for number in 1..=photograph_count {
-          write_file("{top}/uk/ads/{number}", "photograph {number}")
-        }
-
-        for view in ["coat/front", "hat/back"] { write_file("{top}/uk/{view}.webp", "converted") }
-      }
-
-      for (shot, part) in round {
-        text = read_file("master/{paths[shot]}") else panic("it's there")
-        remove_file("master/{paths[shot]}")
-        paths[shot] = part.rename(paths[shot])
-        write_file("master/{paths[shot]}", text)
-      }
-
-      if at == day_of_changes % 3 {
-        skip_days(1)
-        write_fates(fates, fate => fate.after)
-        write_bans(
-          all_shots()
-            .filter(shot => fates.get(shot)?.is_banned == true)
-            .map(shot => "{shot.path()},*,2027-01-01,forever")
-        )
-      }
-
-      preview = run_limited(0, "--dry-run")
-      result = run_limited(0)
-      expect result.stderr.contains("held: ")
-      expect result.stdout == run_command("{twin} --max-removals 0").stdout
-      expect without_destinations(result.stdout) == without_destinations(preview.stdout)
-      expect files_below("markets/uk") == files_below("twin/uk")
-    }
   })
 }
 
