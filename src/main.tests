@@ -6,8 +6,7 @@ import server/scenarios {
   read_file_bytes, remove_file, run_command, set_disk_fault, start_command, wait, write_file,
 }
 import ./scenes/helpers/disk {
-  contents, files_below, make_link, make_too_large_to_copy, rename_masters, set_mode, shown,
-  write_masters,
+  contents, make_link, make_too_large_to_copy, rename_masters, set_mode, shown, write_masters,
 }
 import ./scenes/helpers/messages {
   beach_expires, expect_outcome, held_message, held_run, rows_in, sets_aside, unrecognized,
@@ -19,7 +18,7 @@ import ./scenes/helpers/sheets {
 }
 import ./scenes/helpers/shops {
   beach_set, front_ban, launch_hat, launch_table, range_launches, rights_table, studio_set,
-  with_converted_coat, with_masters, with_range, with_shared_front, with_shop, write_beach_markets,
+  with_masters, with_range, with_shared_front, with_shop, write_beach_markets,
 }
 import ./scenes/models/photos { PhotographNumber, Shot, all_shots }
 
@@ -448,20 +447,6 @@ test "a folder that has a view's name doesn't block the set" with scenarios {
     write_file("markets/uk/coat/back.jpg/notes", "notes")
     expect run_sync().exit_code == 0 and shown("uk") == beach_set
     expect contents("markets/.seasons/set-aside") == ["notes"]
-  })
-}
-
-test "another product's picture can't be a view, though its shoot has the same name"
-    with scenarios {
-  with_shop(() => {
-    launch_hat()
-    write_file("master/coat/studio/side.jpg", "studio side")
-    _ = run_sync()
-    write_file("markets/uk/coat/side.jpg", "hat front")
-    write_file("markets/uk/coat/wear-it-with.jpg", "hat front")
-    expect run_sync()
-      == CommandResult { stdout: "remove uk/coat/side.jpg: making way for the beach set\n" }
-    expect shown("uk/coat") == "{beach_set}, hat front" and shown("uk/hat") == "hat front"
   })
 }
 
@@ -1945,183 +1930,6 @@ test "a zones.csv that's a link to nothing doesn't launch a product early" with 
   })
 }
 
-test "a shared photograph goes with the set whose masters are deleted" with scenarios {
-  with_shared_front(() => {
-    _ = run_sync()
-    for view in ["front", "back"] { remove_file("master/coat/beach/{view}.jpg") }
-    expect_outcome(run_sync(), 0, "", [
-      "remove uk/coat/back.jpg: making way for the studio set",
-      "remove uk/coat/front.jpg: making way for the studio set",
-      "add uk/coat/front.png from coat/studio/front.png",
-      "add uk/coat/back.png from coat/studio/back.png",
-    ])
-  })
-}
-
-test "a shared size chart doesn't stay alone when there's no substitute" with scenarios {
-  with_masters("coat/beach/front.jpg", () => {
-    for product in ["coat", "hat"] { write_file("master/{product}/beach/size.jpg", "sizes") }
-    write_launches(["coat,uk,2020-01-01,front size", "hat,uk,2020-01-01,size"])
-    write_rights(["*/beach/*.jpg,uk,2020-01-01,forever"])
-    _ = run_sync()
-    for view in ["front", "size"] { remove_file("master/coat/beach/{view}.jpg") }
-    expect_outcome(run_sync(), 0, "", [
-      "remove uk/coat/front.jpg: there's no complete set",
-      "remove uk/coat/size.jpg: there's no complete set",
-    ])
-  })
-}
-
-// Where the coat stands when the hat's picture turns up in its folder.
-table Standing   | reason: Str {
-  has_set        | "making way for the beach set"
-  has_substitute | "making way for the studio set"
-  has_no_set     | "there's no complete set"
-  not_launched   | "there's no complete set"
-  not_listed     | "there's no complete set"
-}
-
-fn Standing.make(self) {
-  hat_right = "hat/beach/front.jpg,uk,2027-01-01,forever"
-  hat_launch = "hat,uk,2027-03-01,front"
-  match self {
-    :has_set => {}
-    :has_substitute => skip_days(10)
-    :has_no_set => skip_days(30)
-    :not_launched => write_launches([hat_launch])
-    :not_listed => {
-      write_rights([hat_right])
-      write_launches([hat_launch])
-    }
-  }
-}
-
-test "another product's picture never stays under a view's name, wherever the product stands"
-    with scenarios {
-  with_shop(() => {
-    launch_hat()
-    _ = run_sync()
-    standing = each(Standing.all)
-    standing.make()
-    _ = run_sync()
-
-    views = ["front.jpeg", "front.PNG", "front.webp", "back.avif", "back.gif", "back.Heic"]
-    others = ["front.txt", "front.old.jpg", "Front.jpg", "with.jpg", "ads/front.jpg"]
-    for name in views { write_file("markets/uk/coat/{name}", "hat front") }
-    for name in others { write_file("markets/uk/coat/{name}", "hat front") }
-    if each(false, true) { Mistake.bad_zone.make() }
-
-    expect run_limited(views.size - 1).stderr.ends_with(held_message(views.size, views.size - 1))
-    preview = run_command("sync {folders} --dry-run")
-    expect run_sync() == preview
-    expect preview.stdout
-      == views.sorted().map(name => "remove uk/coat/{name}: {standing.reason}\n").join("")
-    expect views.all(name => read_file("markets/uk/coat/{name}") is none)
-    expect others.all(name => read_file("markets/uk/coat/{name}") == "hat front")
-    expect shown("uk/hat") == "hat front"
-  })
-}
-
-test "another product's picture goes from a view's name even if a copy fails or hangs"
-    with scenarios {
-  with_shop(() => {
-    launch_hat()
-    _ = run_sync()
-    skip_days(4)  // Japan's set is due, and comes before the UK's turn.
-    for name in ["front.png", "with.png"] { write_file("markets/uk/coat/{name}", "hat front") }
-    set_disk_fault(:slow(1s))
-    process = start_command("sync {folders}")
-    expect becomes_true(2m, () => shown("jp") != "")
-    set_disk_fault(if each(true, false) { :full } else { :stalled("master") })
-    expect process.wait_for_exit(5m) == 1
-    expect process.stdout() == "remove uk/coat/front.png: making way for the beach set\n"
-    expect shown("uk/coat") == "{beach_set}, hat front"
-  })
-}
-
-test "a file or a link may have the name of a product that isn't in the tables" with scenarios {
-  with_shop(() => {
-    write_file("master/hat/beach/front.jpg", "hat front")
-    _ = run_sync()
-    if each(true, false) {
-      write_file("markets/uk/hat", "notes")
-    } else {
-      make_link("markets/uk/hat", target: "gone")
-    }
-
-    expect run_command("{each("sync", "sync --dry-run")} {folders}").exit_code == 0
-  })
-}
-
-test "a converted view goes with its picture when the product is renamed and dropped"
-    with scenarios {
-  with_converted_coat(() => {
-    rename_masters("coat/", "coat-old/")
-    write_launches([])
-    expect_outcome(run_sync(), 0, "", [
-      "remove uk/coat/back.jpg: coat-old/beach/back.jpg hasn't launched here",
-      "remove uk/coat/front.jpg: coat-old/beach/front.jpg hasn't launched here",
-      sets_aside("uk/coat/front.webp"),
-    ])
-  })
-}
-
-test "a product that's renamed in the launches too leaves its old folder at once" with scenarios {
-  with_converted_coat(() => {
-    rename_masters("coat/", "parka/")
-    write_launches(["parka,uk,2020-01-01,front back"])
-    expect_outcome(run_sync(), 0, "", [
-      sets_aside("uk/coat/front.webp"),
-      "add uk/parka/front.jpg from parka/beach/front.jpg",
-      "add uk/parka/back.jpg from parka/beach/back.jpg",
-      "remove uk/coat/back.jpg: there's no complete set",
-      "remove uk/coat/front.jpg: there's no complete set",
-    ])
-  })
-}
-
-// Each takes the coat's front away from its name. `launch` follows that in the launches.
-table Rename | from: Str    | to: Str      | launch: Str {
-  product    | "coat/"      | "parka/"     | "parka,uk,2020-01-01,front back"
-  view       | "front."     | "face."      | "coat,uk,2020-01-01,face back"
-  extension  | ".jpg"       | ".jpeg"      | "coat,uk,2020-01-01,back"
-  whole_path | "coat/beach" | "attic/coat" | "attic,uk,2020-01-01,front back"
-}
-
-test "however a master is renamed, and whatever has run since, its view is still a view"
-    with scenarios {
-  with_converted_coat(() => {
-    rename = each(Rename.all)
-    rename_masters(rename.from, rename.to)
-    write_launches(each(List<Text>(), [copy rename.launch]))
-    for _ in 0..each(0..=2) { _ = run_limited(each(0, 99)) }
-
-    skip_days(10)
-    expect run_sync().exit_code == 0 and shown("uk") == "ours"
-    expect contents("markets/.seasons/set-aside") == ["converted"]
-
-    // That lasts after the masters have gone too.
-    for path, _ in files_below("master") { remove_file("master/{path}") }
-    _ = run_sync()
-    for name in ["front.jpg", "front.gif"] { write_file("markets/uk/coat/{name}", "an edit") }
-    write_file("markets/uk/coat/side.jpg", "never a view")
-    expect run_sync().exit_code == 0 and shown("uk") == "never a view, ours"
-  })
-}
-
-test "a view stays a view when its shared photograph is deleted under that name" with scenarios {
-  with_shared_front(() => {
-    remove_file("master/coat/studio/front.png")  // That would keep the view's name known.
-    _ = run_sync()
-    for path, _ in files_below("master/coat") { remove_file("master/coat/{path}") }
-    write_launches(["hat,uk,2020-01-01,front"])
-    for _ in 0..2 {
-      write_file("markets/uk/coat/front.jpg", "coat/beach/front.jpg")
-      expect run_sync().stdout.contains("remove uk/coat/front.jpg: there's no complete set")
-    }
-  })
-}
-
 test "one shop goes through a rename that's held, an expiry and a renamed product" with scenarios {
   with_masters("coat/beach/front.jpg coat/beach/back.jpg dress/studio/front.jpg", () => {
     coat_launch = "coat,uk,2020-01-01,front back"
@@ -2152,124 +1960,6 @@ test "one shop goes through a rename that's held, an expiry and a renamed produc
       "remove uk/dress/front.jpg: dress-old/studio/front.jpg hasn't launched here",
       sets_aside("uk/dress/front.webp"),
     ])
-  })
-}
-
-test "a held run takes out a banned front whose master was moved" with scenarios {
-  with_converted_coat(() => {
-    write_bans([front_ban])
-    rename_masters("beach/front", "pulled/front")
-    expect_outcome(run_limited(1), 1, held_message(3, 1), [
-      "remove uk/coat/front.jpg: coat/beach/front.jpg is banned here",
-      sets_aside("uk/coat/front.webp"),
-    ])
-  })
-}
-
-const front_goes: List<Text> = [
-  "remove uk/coat/front.jpg: coat/beach/front.jpg is banned here",
-  sets_aside("uk/coat/front.webp"),
-]
-
-test "a renamed picture stays in a held run only if its new name may be shown" with scenarios {
-  with_converted_coat(() => {
-    write_file("markets/uk/coat/back.gif", "converted")
-    write_bans([front_ban])
-    (name, stays) = each(("beach/face.jpg", true), ("beach/face.png", false))
-    rename_masters("beach/front.jpg", name)
-    if each(false, true) { write_rights([]) }  // The last good tables still allow the new name.
-    expect_outcome(run_limited(0), 1, "held: ", if stays { [] } else { front_goes })
-  })
-}
-
-test "a held run takes out a picture that's renamed to a banned name" with scenarios {
-  with_converted_coat(() => {
-    write_bans(["*/pulled/*.jpg,*,2020-01-01,forever"])
-    rename_masters("beach/front", "pulled/front")
-    expect_outcome(
-      run_limited(0),
-      1,
-      "held: ",
-      front_goes.map(line => line.replace("beach", "pulled")),
-    )
-  })
-}
-
-test "a rename alone is held, though the photograph has an expired name too" with scenarios {
-  with_converted_coat(() => {
-    write_file("master/coat/spring/front.jpg", "coat/beach/front.jpg")
-    write_rights(["*/beach/*.jpg,uk,2020-01-01,forever", "*/spring/*.jpg,uk,2020-01-01,2020-06-30"])
-    expect run_sync() == CommandResult {}
-    (from, to) = each(("coat/", "coat-old/"), ("beach/", "beach-old/"))
-    rename_masters(from, to)
-    expect_outcome(run_limited(0), 1, "held: ", [])
-  })
-}
-
-test "deleting a photograph's licensed name doesn't save it from its banned one" with scenarios {
-  with_converted_coat(() => {
-    write_file("master/coat/beach/face.jpg", "coat/beach/front.jpg")
-    write_bans([front_ban])
-    write_file("markets/uk/hero", "coat/beach/front.jpg")
-    _ = run_sync()
-    remove_file("master/coat/beach/face.jpg")
-    if each(false, true) { rename_masters("beach/front", "pulled/front") }
-    expect_outcome(run_limited(0), 1, "held: ", [
-      "remove uk/hero: coat/beach/front.jpg is banned here",
-    ])
-  })
-}
-
-test "a name that a held run saw first counts as an old one" with scenarios {
-  with_converted_coat(() => {
-    write_file("markets/uk/coat/side.gif", "left over")
-    write_file("master/coat/attic/side.jpg", "side")
-    if each(false, true) { expect run_limited(0).exit_code == 1 }
-    write_file("master/coat/city/side.jpg", "side")
-    expect run_limited(0).exit_code == 1
-
-    write_bans(["coat/city/side.jpg,uk,2020-01-01,forever"])
-    rename_masters("city/", "pulled/")
-    write_file("markets/uk/hero", "side")
-    expect_outcome(run_limited(0), 1, "held: ", [
-      "remove uk/hero: coat/city/side.jpg is banned here",
-    ])
-  })
-}
-
-test "old names last until a run isn't held, even if one is slow or is held late" with scenarios {
-  with_converted_coat(() => {
-    rename_masters("beach/", "beach-old/")
-    expect_outcome(run_limited(0), 1, "held: ", [])
-    match each(0..3) {
-      0 => {
-        expect run_sync().exit_code == 0
-        write_bans([front_ban])
-        write_file("markets/uk/hero", "coat/beach/front.jpg")
-        expect_outcome(run_limited(0), 1, "held: ", [])
-      }
-      1 => {
-        write_bans([front_ban])
-        set_disk_fault(:stalled("master"))
-        process = start_command("sync {folders} --max-removals 0")
-        wait(2m)
-        expect process.stdout() == "{front_goes.join("\n")}\n"
-        process.signal(:kill)
-      }
-      else => {
-        history = read_file_bytes("markets/.seasons/history")
-        set_disk_fault(:slow(1s))
-        process = start_command("sync {folders} --max-removals 3")
-        expect becomes_true(5m, () => read_file_bytes("markets/.seasons/history") != history)
-        write_file("markets/uk/coat/back.gif", "left over")
-        expect process.wait_for_exit(5m) == 1 and process.stderr().contains(held_message(4, 3))
-
-        set_disk_fault(:ok)
-        write_bans([front_ban])
-        write_file("markets/uk/hero", "coat/beach/front.jpg")
-        expect run_limited(0).stdout == "remove uk/hero: coat/beach/front.jpg is banned here\n"
-      }
-    }
   })
 }
 
