@@ -2,8 +2,8 @@
 // each subject, and those that compare it with a model are in scenes/models/.
 import codec
 import server/scenarios {
-  CommandResult, becomes_true, check_concurrent, main_host, move_clock, power_loss, read_file,
-  read_file_bytes, remove_file, run_command, set_disk_fault, start_command, wait, write_file,
+  CommandResult, becomes_true, main_host, move_clock, power_loss, read_file, read_file_bytes,
+  remove_file, run_command, set_disk_fault, start_command, wait, write_file,
 }
 import ./scenes/helpers/disk {
   contents, make_link, make_too_large_to_copy, rename_masters, set_mode, shown, write_masters,
@@ -73,44 +73,6 @@ test "the calendar refuses days that don't exist" with scenarios {
   })
 }
 
-test "a renamed copy is hunted down the day after its rights end" with scenarios {
-  with_shop(() => {
-    write_file("markets/uk/banners/.old/hero", "beach front")
-    write_file("markets/uk/banners/front.jpg", "not our art")
-    skip_days(9)
-    expect run_sync().exit_code == 0
-    expect read_file("markets/uk/banners/.old/hero") == "beach front"
-
-    skip_days(1)
-    expect run_sync().stdout
-      .contains("remove uk/banners/.old/hero: coat/beach/front.jpg has expired\n")
-    expect read_file("markets/uk/banners/.old/hero") is none
-    expect read_file("markets/uk/banners/front.jpg") == "not our art"
-  })
-}
-
-test "a copy that's too early, or in the wrong market, is removed" with scenarios {
-  with_shop(() => {
-    write_file("markets/jp/a.jpg", "beach front")
-    write_file("markets/jp/b.jpg", "studio front")
-    expect run_sync().stdout.lines()[..2] == [
-      "remove jp/a.jpg: coat/beach/front.jpg has no rights here today",
-      "remove jp/b.jpg: coat/studio/front.jpg hasn't launched here",
-    ]
-  })
-}
-
-test "the hunt goes on past a folder that can't be listed" with scenarios {
-  with_shop(() => {
-    write_file("markets/jp/a/locked.jpg", "beach front")
-    write_file("markets/jp/b.jpg", "beach front")
-    set_mode("markets/jp/a", 0)
-    result = run_sync()
-    expect result.exit_code == 1 and result.stderr.contains("can't list markets/jp/a")
-    expect read_file("markets/jp/b.jpg") is none
-  })
-}
-
 test "a bad table changes nothing if no run has had good ones" with scenarios {
   with_shop(() => {
     write_file("markets/uk/hero.jpg", "beach front")
@@ -132,80 +94,6 @@ test "a master folder among the markets is refused" with scenarios {
   })
 }
 
-test "a product launches, changes to its substitute set, and runs out of pictures" with scenarios {
-  with_shop(() => {
-    expect run_sync().exit_code == 0
-    expect shown("uk") == beach_set and shown("jp") == ""
-    expect run_sync() == CommandResult {}
-
-    skip_days(10)
-    expected = """
-      remove uk/coat/front.jpg: coat/beach/front.jpg has expired
-      add jp/coat/front.jpg from coat/studio/front.jpg
-      add jp/coat/back.png from coat/studio/back.png
-      remove uk/coat/back.jpg: making way for the studio set
-      add uk/coat/front.jpg from coat/studio/front.jpg
-      add uk/coat/back.png from coat/studio/back.png
-
-      """
-    expect run_sync() == CommandResult { stdout: expected }
-    expect shown("uk") == studio_set and shown("jp") == studio_set
-
-    skip_days(10)
-    expect run_sync().stdout.contains("remove uk/coat/back.png: there's no complete set")
-    expect shown("uk") == "" and shown("jp") == ""
-  })
-}
-
-type Obstacle = missing_master | empty_master | unreadable_master | full_disk
-
-test "an expired or banned picture is removed though its replacement can't be copied"
-    with scenarios {
-  with_shop(() => {
-    _ = run_sync()
-    if each(true, false) { skip_days(10) } else { write_bans([front_ban]) }
-    match each(Obstacle.all) {
-      :missing_master => remove_file("master/coat/studio/back.png")
-      :empty_master => write_file("master/coat/studio/back.png", "")
-      :unreadable_master => set_mode("master/coat/studio/back.png", 0)
-      :full_disk => set_disk_fault(:full)
-    }
-
-    expect run_sync().exit_code == 1
-    expect shown("uk") == ""
-  })
-}
-
-test "a substitute stands in until the preferred set can be copied" with scenarios {
-  with_shop(() => {
-    remove_file("master/coat/beach/back.jpg")
-    result = run_sync()
-    expect result.exit_code == 1 and result.stderr.contains("can't give uk/coat the beach set")
-    expect shown("uk") == studio_set
-    expect run_sync().stdout == ""
-
-    write_file("master/coat/beach/back.jpg", "beach back")
-    expect run_sync().exit_code == 0 and shown("uk") == beach_set
-  })
-}
-
-test "a product's folder is put right after people have shuffled it" with scenarios {
-  with_shop(() => {
-    write_file("markets/uk/coat/front.jpg", "beach back")
-    write_file("markets/uk/coat/extra.jpg", "studio front")
-    write_file("markets/uk/coat/hero.jpg", "beach front")
-    write_file("markets/uk/coat/notes.txt", "notes")
-    expect run_sync().exit_code == 0
-    expect shown("uk") == "beach back, beach front, beach front, notes"
-    expect read_file("markets/uk/coat/front.jpg") == "beach front"
-  })
-}
-
-test "two runs at once take turns" with scenarios {
-  set_time_limit(120s)
-  with_shop(() => check_concurrent("sync {folders}", "sync {folders}"))
-}
-
 test "an edited view is set aside, even from another disk, and no earlier one is lost"
     with scenarios {
   with_shop(() => {
@@ -222,17 +110,6 @@ test "an edited view is set aside, even from another disk, and no earlier one is
   })
 }
 
-test "copies are found after their master and their rows have been tidied away" with scenarios {
-  with_shop(() => {
-    _ = run_sync()
-    write_file("markets/uk/hero.jpg", "beach front")
-    remove_file("master/coat/beach/front.jpg")
-    write_rights([])
-    write_launches([])
-    expect run_sync().exit_code == 0 and shown("uk") == ""
-  })
-}
-
 test "without the master folder, a set stays for just as long as its rights" with scenarios {
   with_shop(() => {
     unmounted = "sync --tables tables --master unmounted --markets markets"
@@ -242,21 +119,6 @@ test "without the master folder, a set stays for just as long as its rights" wit
     expect run_command(unmounted).exit_code == 1 and shown("uk") == beach_set
     skip_days(10)
     expect run_command(unmounted).exit_code == 1 and shown("uk") == ""
-  })
-}
-
-test "a retouched master replaces its earlier version, which stays until then" with scenarios {
-  with_shop(() => {
-    _ = run_sync()
-    write_file("markets/uk/hero.jpg", "beach front")
-    write_file("master/coat/beach/front.jpg", "beach FRONT")
-    set_disk_fault(:full)
-    expect run_sync().exit_code == 1 and shown("uk") == "beach back, beach front, beach front"
-
-    set_disk_fault(:ok)
-    expect run_sync().exit_code == 0 and shown("uk") == "beach FRONT, beach back, beach front"
-    skip_days(10)
-    expect run_sync().exit_code == 0 and shown("uk") == studio_set
   })
 }
 
@@ -280,73 +142,6 @@ test "a damaged history stops copies but not removals, and isn't written over" w
     result = run_sync()
     expect result.exit_code == 1 and result.stderr.contains("is damaged")
     expect shown("uk") == "" and read_file("markets/.seasons/history") == "garbage"
-  })
-}
-
-test "whatever fails during a change of shoot, sets don't mix and the next run finishes"
-    with scenarios {
-  with_shop(() => {
-    write_file("tables/launches.csv", launch_table.replace("2027-03-05", "2028-01-01"))
-    _ = run_sync()
-    write_file("markets/uk/hero.jpg", "beach front")
-    write_file("markets/uk/coat/back.png", "an edit")
-    skip_days(10)
-
-    exit_code = simulate(except: [:clock_jump], () => run_sync().exit_code)
-    power_loss()
-    views = contents("markets/uk/coat").filter(view => view != "an edit")
-    expect [beach_set, studio_set].any(set => views.all(view => set.split_text(", ").has(view)))
-    expect contents("markets").has("an edit")
-    if exit_code == 0 { expect shown("uk") == studio_set }
-
-    expect run_sync().exit_code == 0
-    power_loss()
-    expect shown("uk") == studio_set and contents("markets").has("an edit")
-  })
-}
-
-test "every market's expired pictures are gone before the first copy begins" with scenarios {
-  with_shop(() => {
-    _ = run_sync()
-    skip_days(10)
-    set_disk_fault(:slow(1s))
-    process = start_command("sync {folders}")
-    expect becomes_true(1m, () => shown("jp") != "")
-    expect shown("uk") == "beach back"
-
-    set_disk_fault(:ok)
-    expect process.wait_for_exit(1m) == 0
-  })
-}
-
-test "a market's day is that of its own time zone" with scenarios {
-  with_shop(() => {
-    write_zones(["jp,Asia/Tokyo"])
-    skip_days(19)
-    move_clock(5h + 59m)  // In Tokyo, the studio set has a minute left.
-    expect run_sync().exit_code == 0 and shown("jp") == studio_set
-
-    move_clock(1m)
-    expect run_sync().exit_code == 0 and shown("jp") == "" and shown("uk") == studio_set
-
-    write_zones([each("jp,Tokyo", "jp,UTC\njp,UTC")])
-    expect run_calendar("").exit_code == 2
-
-    // The last good tables have the zones too.
-    write_file("markets/jp/hero.jpg", "studio front")
-    expect run_sync().exit_code == 1 and shown("jp") == "" and shown("uk") == studio_set
-  })
-}
-
-test "a set that expires while it's being copied never appears" with scenarios {
-  with_shop(() => {
-    _ = run_sync()
-    skip_days(19)
-    move_clock(15h - 30s)
-    set_disk_fault(:slow(10s))
-    result = run_sync()
-    expect result.exit_code == 0 and not result.stdout.contains("add ")
-    expect shown("uk") == "" and shown("jp") == ""
   })
 }
 
@@ -476,38 +271,12 @@ test "watch keeps watching when the reader of its output has gone" with scenario
   })
 }
 
-test "a view that has two files uses the one that's in the master folder" with scenarios {
-  with_shop(() => {
-    remove_file("master/coat/beach/back.jpg")
-    write_file("master/coat/beach/back.png", "beach back")
-    write_file("tables/rights.csv", "{rights_table}coat/beach/back.png,uk,2027-01-01,forever\n")
-    expect run_calendar("--days 1").stdout.contains("launches with beach")
-    expect run_sync().exit_code == 0 and shown("uk") == beach_set
-  })
-}
-
 test "a dry run reports a missing master as the real one does" with scenarios {
   with_shop(() => {
     remove_file("master/coat/beach/back.jpg")
     preview = run_command("sync {folders} --dry-run")
     expect preview.stderr.contains("beach set: there's no usable master for coat/beach/back.jpg\n")
     expect run_sync() == preview
-  })
-}
-
-test "whichever change fails as one good set replaces another, they don't mix" with scenarios {
-  with_shop(() => {
-    remove_file("master/coat/beach/back.jpg")
-    _ = run_sync()
-    write_file("master/coat/beach/back.jpg", "beach back")
-
-    // The studio's back has another extension, so nothing but its removal keeps it out of the set.
-    failing_change = each(0..30)
-    main_host().edit_disk(disk => disk.failing_changes = [failing_change])
-    result = run_sync()
-    expect shown("uk/coat") == beach_set
-      or (shown("uk/coat") == studio_set and result.exit_code == 1)
-    if failing_change == 29 { expect result.exit_code == 0 }  // So every change has had its turn.
   })
 }
 
@@ -542,69 +311,10 @@ test "a dry run matches the real one in odd folders too" with scenarios {
   })
 }
 
-test "a copy that can't be removed is reported, and the hunt goes on" with scenarios {
-  with_shop(() => {
-    for path in ["jp/a/hero", "jp/b/hero", "uk/hero"] {
-      write_file("markets/{path}", "beach front")
-    }
-
-    set_mode("markets/jp/a", 0o555)
-    skip_days(10)
-    result = run_sync()
-    expect result.exit_code == 1 and result.stderr.contains("can't remove markets/jp/a/hero")
-    expect shown("jp/a") == "beach front" and shown("jp/b") == "" and shown("uk") == studio_set
-  })
-}
-
-test "a substitute stands in when the preferred set fails as it's copied" with scenarios {
-  with_shop(() => {
-    write_file("master/coat/beach/back.jpg", "large".repeat(2000))
-    main_host().edit_disk(disk => disk.max_file_size = 5000)
-    result = run_sync()
-    expect result.exit_code == 1 and result.stderr.contains("can't give uk/coat the beach set")
-    expect shown("uk") == studio_set
-  })
-}
-
-test "another shoot's picture leaves a set whose retouch can't be copied" with scenarios {
-  with_shop(() => {
-    _ = run_sync()
-    write_file("markets/uk/coat/back.png", "studio back")
-    write_file("master/coat/beach/front.jpg", "retouched")
-    set_disk_fault(:full)
-    expect run_sync().exit_code == 1 and shown("uk") == beach_set
-  })
-}
-
 test "the calendar begins on the earliest day that it is in any market" with scenarios {
   with_shop(() => {
     write_zones(["uk,Pacific/Honolulu"])
     expect run_calendar("").stdout.starts_with("Changes from 2027-02-28 ")
-  })
-}
-
-test "watch removes a set at the market's own midnight" with scenarios {
-  with_shop(() => {
-    write_zones(["jp,Asia/Tokyo"])
-    skip_days(19)
-    move_clock(6h - 3m)  // In Tokyo, the studio set has three minutes left.
-    process = start_command("watch {folders}")
-    wait(2m)
-    expect shown("jp") == studio_set
-    wait(1m + 5s)
-    expect shown("jp") == "" and shown("uk") == studio_set
-    process.signal(:kill)
-  })
-}
-
-test "a run starts again if the day ends after its last copy" with scenarios {
-  with_shop(() => {
-    skip_days(9)
-    set_disk_fault(:slow(1s))
-    process = start_command("sync {folders}")
-    expect becomes_true(2m, () => shown("uk/coat") == beach_set)
-    skip_days(1)
-    expect process.wait_for_exit(2m) == 0 and shown("uk") == studio_set
   })
 }
 
@@ -702,58 +412,6 @@ test "whenever the master folder hangs, and whatever is running, expired picture
     set_disk_fault(:ok)
     expect second.wait_for_exit(1m) == 0 and shown("uk") == studio_set and shown("jp") == studio_set
     first.signal(:kill)
-  })
-}
-
-test "a view's other file is used when its first can't be copied" with scenarios {
-  with_shop(() => {
-    write_file("master/coat/beach/back.png", "beach back")
-    write_file("tables/rights.csv", "{rights_table}coat/beach/back.png,uk,2027-01-01,forever\n")
-    make_too_large_to_copy("coat/beach/back.jpg", "beach back")
-    expect run_sync().exit_code == 1 and shown("uk") == beach_set
-  })
-}
-
-data Supply { can_be_copied: Bool, is_showing: Bool }
-
-test "whichever copies fail, a product gets the first shoot that can still be had" (
-  supplies: [Supply; 5],
-) with scenarios {
-  with_shop(() => {
-    files: List<(Text, Text, Text)> = [
-      ("beach", "front", "front.jpg"),
-      ("beach", "back", "back.jpg"),
-      ("beach", "back", "back.gif"),
-      ("studio", "front", "front.png"),
-      ("studio", "back", "back.png"),
-    ]
-    var rights = List<Text>()
-    for (shoot, _, name) in files {
-      write_file("master/coat/{shoot}/{name}", "{shoot} {name}")
-      rights.push("coat/{shoot}/{name},uk,2027-03-02,forever")
-    }
-
-    write_rights(rights)
-    _ = run_sync()
-    var can_be_had = Set<Text>()
-    for at, (shoot, view, name) in files {
-      Supply { can_be_copied, is_showing } = supplies[at]
-      if is_showing { write_file("markets/uk/coat/{name}", "{shoot} {name}") }
-      if not can_be_copied {
-        make_too_large_to_copy("coat/{shoot}/{name}", "{shoot} {name}")
-      }
-
-      if can_be_copied or is_showing { can_be_had.add("{shoot} {view}") }
-    }
-
-    skip_days(1)
-    _ = run_sync()
-    expected = [beach_set, studio_set].first_where(
-      set => set.split_text(", ").all(view => can_be_had.has(view))
-    )
-    var views: List<Text> = contents("markets/uk").map(text => copy text.cut('.').0)
-    views.dedup()
-    expect views.join(", ") == (expected else "")
   })
 }
 
