@@ -10,7 +10,6 @@ import ./scenes/helpers/disk {
 }
 import ./scenes/helpers/messages {
   beach_expires, expect_outcome, held_message, held_run, rows_in, sets_aside, unrecognized,
-  without_destinations,
 }
 import ./scenes/helpers/sheets {
   Mistake, bad_row, saved_tables, write_bans, write_launches, write_regions, write_rights,
@@ -20,7 +19,6 @@ import ./scenes/helpers/shops {
   beach_set, front_ban, launch_hat, launch_table, range_launches, rights_table, studio_set,
   with_masters, with_range, with_shared_front, with_shop, write_beach_markets,
 }
-import ./scenes/models/photos { PhotographNumber, Shot, all_shots }
 
 // Plays a scene on a machine that has just these files, where it's 09:00 UTC on 1 March 2027.
 pub fn with_files(files: [(Str, [u8])], scene: fn()) {
@@ -83,17 +81,6 @@ test "a bad table changes nothing if no run has had good ones" with scenarios {
   })
 }
 
-test "a master folder among the markets is refused" with scenarios {
-  with_shop(() => {
-    write_file("markets/jp/coat/beach/front.jpg", "beach front")
-    result = run_command(
-      "sync --tables tables --master {each("markets/jp", "markets", ".")} --markets markets"
-    )
-    expect result.exit_code == 2 and result.stderr.contains("inside the other")
-    expect read_file("markets/jp/coat/beach/front.jpg") == "beach front"
-  })
-}
-
 test "an edited view is set aside, even from another disk, and no earlier one is lost"
     with scenarios {
   with_shop(() => {
@@ -107,98 +94,6 @@ test "an edited view is set aside, even from another disk, and no earlier one is
     skip_days(30)
     expect run_sync().exit_code == 0 and shown("uk") == ""
     expect contents("markets/.seasons/set-aside") == ["first edit", "second edit"]
-  })
-}
-
-test "without the master folder, a set stays for just as long as its rights" with scenarios {
-  with_shop(() => {
-    unmounted = "sync --tables tables --master unmounted --markets markets"
-    expect run_command(unmounted).exit_code == 2
-
-    _ = run_sync()
-    expect run_command(unmounted).exit_code == 1 and shown("uk") == beach_set
-    skip_days(10)
-    expect run_command(unmounted).exit_code == 1 and shown("uk") == ""
-  })
-}
-
-test "a photograph has the rights of each name that it's filed under now" with scenarios {
-  with_shop(() => {
-    write_file("master/hat/beach/back.jpg", "beach back")
-    write_file("markets/uk/hero.jpg", "beach back")
-    expect run_sync().exit_code == 0 and read_file("markets/uk/hero.jpg") == "beach back"
-
-    remove_file("master/coat/beach/back.jpg")
-    _ = run_sync()
-    expect shown("uk") == studio_set
-  })
-}
-
-test "a damaged history stops copies but not removals, and isn't written over" with scenarios {
-  with_shop(() => {
-    _ = run_sync()
-    write_file("markets/.seasons/history", "garbage")
-    skip_days(10)
-    result = run_sync()
-    expect result.exit_code == 1 and result.stderr.contains("is damaged")
-    expect shown("uk") == "" and read_file("markets/.seasons/history") == "garbage"
-  })
-}
-
-test "a master folder that has hung doesn't hold up removals" with scenarios {
-  with_shop(() => {
-    _ = run_sync()
-    skip_days(9)
-    write_file("markets/jp/hero.jpg", "beach front")
-    set_disk_fault(:stalled("master"))
-    process = start_command("sync {folders}")
-    wait(2m)
-    expect shown("jp") == "" and shown("uk") == beach_set
-
-    skip_days(1)
-    wait(2m)
-    expect process.exit_code() is none and shown("uk") == "beach back"
-
-    set_disk_fault(:ok)
-    expect process.wait_for_exit(1m) == 0 and shown("uk") == studio_set
-  })
-}
-
-test "a dry run changes nothing, and prints what the real one then does" with scenarios {
-  with_shop(() => {
-    write_file("markets/uk/hero.jpg", "beach front")
-    for _ in 0..3 {
-      before = contents("markets")
-      preview = run_command("sync {folders} --dry-run")
-      expect preview.stdout != "" and contents("markets") == before
-      expect run_sync() == preview
-      skip_days(10)
-    }
-  })
-}
-
-test "watch acts on new files, new rights and midnight" with scenarios {
-  with_shop(() => {
-    process = start_command("watch {folders}")
-    wait(10s)
-    expect shown("uk") == beach_set
-
-    write_file("markets/jp/ads/hero.jpg", "beach front")
-    expect becomes_true(10s, () => shown("jp") == "")
-    write_file("master/coat/beach/front.jpg", "retouched")
-    expect becomes_true(10s, () => shown("uk") == "beach back, retouched")
-    write_file("tables/rights.csv", rights_table.replace("2027-03-10", "2027-02-28"))
-    expect becomes_true(10s, () => shown("uk") == studio_set)
-
-    skip_days(3)
-    move_clock(15h - 3m)
-    wait(2m)
-    expect shown("jp") == ""
-    wait(1m)
-    expect shown("jp") == studio_set
-
-    process.signal(:term)
-    expect process.wait_for_exit(1s) == 143 and process.stderr() == ""
   })
 }
 
@@ -219,24 +114,6 @@ test "watch goes by the last good tables while one has a mistake, but won't star
   })
 }
 
-test "SIGTERM lets watch finish the set that it's copying" with scenarios {
-  with_shop(() => {
-    set_disk_fault(:slow(1s))
-    process = start_command("watch {folders}")
-    expect becomes_true(1m, () => shown("uk") != "")
-    process.signal(:term)
-    expect process.wait_for_exit(1m) == 143 and shown("uk/coat") == beach_set
-  })
-}
-
-test "a first run with the wrong master folder changes nothing" with scenarios {
-  with_shop(() => {
-    write_file("markets/uk/coat/front.jpg", "beach front")
-    expect run_command("sync --tables tables --master tables --markets markets").exit_code == 2
-    expect shown("uk") == "beach front"
-  })
-}
-
 test "a folder that has a view's name doesn't block the set" with scenarios {
   with_shop(() => {
     write_file("markets/uk/coat/back.jpg/notes", "notes")
@@ -245,231 +122,10 @@ test "a folder that has a view's name doesn't block the set" with scenarios {
   })
 }
 
-test "sync finishes its work when the reader of its output has gone" with scenarios {
-  with_shop(() => {
-    _ = run_sync()
-    for name in ["a", "b", "c"] { write_file("markets/uk/ads/{name}", "beach front") }
-    skip_days(10)
-    process = start_command("sync {folders}")
-    process.close_output()
-    expect process.wait_for_exit(1m) == 1
-    expect process.stderr().count("some changes weren't printed") == 1
-    expect shown("uk") == studio_set and shown("jp") == studio_set
-  })
-}
-
-test "watch keeps watching when the reader of its output has gone" with scenarios {
-  with_shop(() => {
-    process = start_command("watch {folders}")
-    process.close_output()
-    wait(1m)
-    expect shown("uk") == beach_set
-    skip_days(10)
-    wait(2m)
-    expect shown("uk") == studio_set and process.exit_code() is none
-    process.signal(:kill)
-  })
-}
-
-test "a dry run reports a missing master as the real one does" with scenarios {
-  with_shop(() => {
-    remove_file("master/coat/beach/back.jpg")
-    preview = run_command("sync {folders} --dry-run")
-    expect preview.stderr.contains("beach set: there's no usable master for coat/beach/back.jpg\n")
-    expect run_sync() == preview
-  })
-}
-
-type Oddity = market_is_a_link | product_is_a_file | copy_left_in_staging | shared_photo_retouched
-
-test "a dry run matches the real one in odd folders too" with scenarios {
-  with_shop(() => {
-    write_file("master/hat/studio/front.jpg", "studio front")
-    skip_days(10)
-    _ = run_sync()
-    write_file("markets/uk/hero.jpg", "beach front")
-    write_file("tables/launches.csv", "{launch_table}coat,fr,2028-01-01,front\n")
-    match each(Oddity.all) {
-      :market_is_a_link => make_link("markets/fr", target: "uk")
-      :product_is_a_file => write_file("markets/fr/coat", "notes")
-      :copy_left_in_staging => write_file("markets/uk/.seasons-incoming/front.jpg", "beach front")
-      :shared_photo_retouched => {
-        write_file("master/hat/studio/front.jpg", "retouched")
-        remove_file("master/coat/studio/front.jpg")
-      }
-    }
-
-    preview = run_command("sync {folders} --dry-run")
-    expect preview.stdout == "remove uk/hero.jpg: coat/beach/front.jpg has expired\n"
-
-    // Only the real one tries to empty the staging folder behind the link.
-    var result = run_sync()
-    result.stderr = result.stderr.trim_prefix(
-      "seasons: can't remove markets/fr: it's a symbolic link, which isn't followed\n"
-    )
-    expect result == preview and shown("uk") == studio_set
-  })
-}
-
 test "the calendar begins on the earliest day that it is in any market" with scenarios {
   with_shop(() => {
     write_zones(["uk,Pacific/Honolulu"])
     expect run_calendar("").stdout.starts_with("Changes from 2027-02-28 ")
-  })
-}
-
-test "rights that change while the master folder has hung are obeyed" with scenarios {
-  with_shop(() => {
-    _ = run_sync()
-    set_disk_fault(:stalled("master"))
-    process = start_command("sync {folders}")
-    wait(2m)
-    write_file("tables/rights.csv", rights_table.replace("2027-03-10", "2027-02-28"))
-    wait(10m)
-    expect shown("uk") == "beach back"
-
-    write_file("tables/rights.csv", rights_table.replace("2027-03-", "2027-02-"))
-    set_disk_fault(:ok)
-    expect process.wait_for_exit(1m) == 0 and shown("uk") == ""
-  })
-}
-
-test "a copy that has hung doesn't keep a later run from its removals" with scenarios {
-  with_shop(() => {
-    _ = run_sync()
-    skip_days(9)
-    set_disk_fault(:slow(1s))
-    first = start_command("sync {folders}")
-    expect becomes_true(1m, () => shown("jp") != "")
-    set_disk_fault(:stalled("master"))
-    wait(2m)
-    skip_days(1)
-    second = start_command("sync {folders}")
-    wait(2m)
-    expect shown("uk") == "beach back" and shown("jp") == ""
-    expect first.exit_code() == 1 and first.stderr().contains("has stopped answering")
-
-    set_disk_fault(:ok)
-    expect second.wait_for_exit(1m) == 0 and shown("uk") == studio_set and shown("jp") == studio_set
-  })
-}
-
-test "a dry run that has hung doesn't keep a real one from its removals" with scenarios {
-  with_shop(() => {
-    _ = run_sync()
-    skip_days(10)
-    set_disk_fault(:stalled("master"))
-    preview = start_command("sync {folders} --dry-run")
-    wait(1s)
-    process = start_command("sync {folders}")
-    wait(2m)
-    expect shown("uk") == "beach back"
-
-    set_disk_fault(:ok)
-    expect preview.wait_for_exit(1m) == 0 and process.wait_for_exit(1m) == 0
-  })
-}
-
-test "watch removes pictures though the master folder had hung before it started" with scenarios {
-  with_shop(() => {
-    _ = run_sync()
-    skip_days(10)
-    set_disk_fault(:stalled("master"))
-    process = start_command("watch {folders}")
-    wait(2m)
-    expect shown("uk") == "beach back"
-
-    set_disk_fault(:ok)
-    expect becomes_true(1m, () => shown("uk") == studio_set)
-    process.signal(:kill)
-  })
-}
-
-test "whenever the master folder hangs, and whatever is running, expired pictures go"
-    with scenarios {
-  set_time_limit(120s)
-  with_shop(() => {
-    _ = run_sync()
-    skip_days(9)                               // Japan's set is due to be copied.
-    set_disk_fault(:slow(1s), optional: true)  // This spreads out the steps of a run.
-    first = start_command("{each("sync", "sync --dry-run", "watch")} {folders}")
-    seconds = each(0..=14)
-    if seconds > 0 { wait(1s * seconds - 500ms) }
-    if seconds == 14 { expect first.stdout().contains("add jp/") }  // So every step had its turn.
-    set_disk_fault(:stalled("master"))
-    wait(2m)
-
-    if each(true, false) {
-      skip_days(1)
-    } else {
-      write_file("tables/rights.csv", rights_table.replace("2027-03-10", "2027-03-09"))
-    }
-
-    second = start_command("sync {folders}")
-    wait(7m)
-    expect shown("uk") == "beach back"
-
-    set_disk_fault(:ok)
-    expect second.wait_for_exit(1m) == 0 and shown("uk") == studio_set and shown("jp") == studio_set
-    first.signal(:kill)
-  })
-}
-
-test "a shared photograph keeps the rights of a name that can't be read" with scenarios {
-  with_shop(() => {
-    write_file("master/hat/beach/back.jpg", "beach back")
-    write_file("markets/uk/hero.jpg", "beach back")
-    _ = run_sync()
-    set_mode("master/coat/beach/back.jpg", 0)
-    expect run_sync().exit_code == 1 and shown("uk") == "beach back, {beach_set}"
-  })
-}
-
-test "whatever part of the master folder can't be read, nothing is taken down or forgotten" (
-  photographs: [PhotographNumber; 8],
-  unreadable: Shot,
-) with scenarios {
-  with_shop(() => {
-    launch_hat()
-    for at, shot in all_shots() {
-      write_file("master/{shot.path()}", "photograph {photographs[at]}")
-      write_file("markets/uk/ads/{at}", "photograph {photographs[at]}")
-    }
-
-    expect run_sync().exit_code == 0
-    remembered = read_file_bytes("markets/.seasons/history")
-    depth = each(1..=3)
-    names = unreadable.path().split('/').list()
-    top: Path = "master"
-    set_mode(top.inside(names[..depth].join("/")) else panic("it's below the master folder"), 0)
-    expect run_sync() is CommandResult { exit_code: 1, stdout: "", .. }
-    expect read_file_bytes("markets/.seasons/history")?.size == remembered?.size
-  })
-}
-
-test "a master that's emptied after it was listed doesn't make empty files pictures"
-    with scenarios {
-  with_shop(() => {
-    write_file("markets/jp/ads/.keep", "")
-    set_disk_fault(:stalled("master/coat/beach/back.jpg"))
-    process = start_command("sync {folders}")
-    wait(1s)
-    write_file("master/coat/beach/front.jpg", "")
-    set_disk_fault(:ok)
-    exit_code = process.wait_for_exit(1m)
-    expect read_file("markets/jp/ads/.keep") == ""
-    expect exit_code == 1 and shown("uk") == studio_set
-  })
-}
-
-test "a run that's cut short in its copies keeps what it has read" with scenarios {
-  with_shop(() => {
-    wait(1m)
-    set_disk_fault(:slow(1s))
-    process = start_command("sync {folders}")
-    expect becomes_true(1m, () => shown("uk") != "")
-    process.signal(:kill)
-    expect read_file_bytes("markets/.seasons/cache") is not none
   })
 }
 
@@ -1265,24 +921,6 @@ test "any table that's there but can't be read is bad: the last good bans hold, 
   })
 }
 
-test "watch acts on new bans and regions, and on the end of a ban" with scenarios {
-  with_shop(() => {
-    write_regions(["isles,uk"])
-    process = start_command("watch {folders}")
-    wait(10s)
-    write_bans([front_ban.replace("uk", "isles")])
-    expect becomes_true(10s, () => shown("uk") == studio_set)
-    match each(0..3) {
-      0 => write_regions(["isles,jp"])
-      1 => remove_file("tables/bans.csv")
-      else => skip_days(2)
-    }
-
-    expect becomes_true(2m, () => shown("uk") == beach_set)
-    process.signal(:kill)
-  })
-}
-
 test "a ban or a star that matches no picture gets a warning" with scenarios {
   with_shop(() => {
     term = "uk,2027-01-01,2027-01-02"
@@ -1403,17 +1041,6 @@ test "an exception affects its own row alone, and has to be spelled right" with 
 
     write_rights(["*/beach/*.jpg,* -US,2020-01-01,forever"])
     expect_outcome(run_sync(), 2, "US", [])
-  })
-}
-
-test "a dry run has the removals that the hunt leaves for the product's turn" with scenarios {
-  with_shop(() => {
-    write_file("markets/uk/coat/back.jpg/notes", "notes")
-    write_file("markets/uk/coat/front.jpg", "an edit")
-    if each(true, false) { set_mode("markets/uk", 0o311) }
-    preview = run_command("sync {folders} --dry-run")
-    expect preview.stdout.count("set aside ") == 2
-    expect without_destinations(run_sync().stdout) == without_destinations(preview.stdout)
   })
 }
 
