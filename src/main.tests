@@ -1,9 +1,8 @@
 // Runs the real main on a simulated machine. The tests that do so are in scenes/, with a file for
 // each subject, and those that compare it with a model are in scenes/models/.
-import codec
 import server/scenarios {
-  CommandResult, becomes_true, main_host, move_clock, power_loss, read_file, read_file_bytes,
-  remove_file, run_command, set_disk_fault, start_command, wait, write_file,
+  CommandResult, becomes_true, main_host, move_clock, power_loss, remove_file, run_command,
+  set_disk_fault, start_command, wait, write_file,
 }
 import ./scenes/helpers/disk {
   contents, make_link, make_too_large_to_copy, rename_masters, set_mode, shown, write_masters,
@@ -12,12 +11,11 @@ import ./scenes/helpers/messages {
   beach_expires, expect_outcome, held_message, held_run, rows_in, sets_aside, unrecognized,
 }
 import ./scenes/helpers/sheets {
-  Mistake, bad_row, saved_tables, write_bans, write_launches, write_regions, write_rights,
-  write_zones,
+  bad_row, write_bans, write_launches, write_regions, write_rights, write_zones,
 }
 import ./scenes/helpers/shops {
   beach_set, front_ban, launch_hat, launch_table, range_launches, rights_table, studio_set,
-  with_masters, with_range, with_shared_front, with_shop, write_beach_markets,
+  with_masters, with_range, with_shop,
 }
 
 // Plays a scene on a machine that has just these files, where it's 09:00 UTC on 1 March 2027.
@@ -71,16 +69,6 @@ test "the calendar refuses days that don't exist" with scenarios {
   })
 }
 
-test "a bad table changes nothing if no run has had good ones" with scenarios {
-  with_shop(() => {
-    write_file("markets/uk/hero.jpg", "beach front")
-    write_file("tables/rights.csv", rights_table.replace("2027-03-10", "10/03/2027"))
-    result = run_sync()
-    expect result.exit_code == 2 and result.stderr.starts_with("seasons: rights.csv: line 2: until")
-    expect result.stdout == "" and read_file("markets/uk/hero.jpg") == "beach front"
-  })
-}
-
 test "an edited view is set aside, even from another disk, and no earlier one is lost"
     with scenarios {
   with_shop(() => {
@@ -94,23 +82,6 @@ test "an edited view is set aside, even from another disk, and no earlier one is
     skip_days(30)
     expect run_sync().exit_code == 0 and shown("uk") == ""
     expect contents("markets/.seasons/set-aside") == ["first edit", "second edit"]
-  })
-}
-
-test "watch goes by the last good tables while one has a mistake, but won't start without any"
-    with scenarios {
-  with_shop(() => {
-    write_file("tables/rights.csv", "")
-    expect run_command("watch {folders}").exit_code == 2
-
-    write_file("tables/rights.csv", rights_table)
-    process = start_command("watch {folders}")
-    wait(10s)
-    write_file("tables/rights.csv", "")
-    skip_days(10)
-    wait(2m)
-    expect shown("uk") == "" and process.stderr().contains("rights.csv has no column")
-    process.signal(:kill)
   })
 }
 
@@ -145,190 +116,6 @@ test "a folder or a link that can't leave a market's own disk stays, and is repo
     expect result.exit_code == 1
       and result.stderr.contains("can't remove markets/uk/coat/front.jpg")
     expect shown("uk") == before
-  })
-}
-
-test "a bad row doesn't keep an expired picture up" with scenarios {
-  with_shop(() => {
-    skip_days(9)
-    _ = run_sync()
-    write_file("tables/rights.csv", "{rights_table}{bad_row}\n")
-    write_file("markets/uk/promo/hero.jpg", "beach front")
-    skip_days(1)
-
-    expected = """
-      remove uk/coat/front.jpg: coat/beach/front.jpg has expired
-      remove uk/promo/hero.jpg: coat/beach/front.jpg has expired
-      remove uk/coat/back.jpg: there's no complete set
-
-      """
-    complaint =
-      "seasons: rights.csv: line 6: until should be a date such as 2027-03-31, or forever, "
-        + "but it's \"31/03/2027\", so nothing is being copied, and removals go by the last good tables\n"
-    for command in ["sync --dry-run", "sync"] {
-      expect run_command("{command} {folders}")
-        == CommandResult { exit_code: 1, stdout: expected, stderr: complaint }
-    }
-
-    expect shown("uk") == "" and shown("jp") == studio_set
-    expect run_calendar("") is CommandResult { exit_code: 2, stdout: "", .. }
-
-    write_file("tables/rights.csv", rights_table)
-    expect run_sync().exit_code == 0 and shown("uk") == studio_set
-  })
-}
-
-test "watch doesn't bring a picture back while a table has a bad row" with scenarios {
-  with_shop(() => {
-    process = start_command("watch {folders}")
-    wait(10s)
-    write_file("tables/rights.csv", "{rights_table.replace("2027-03-10", "2027-02-28")}{bad_row}\n")
-    remove_file("markets/uk/coat/front.jpg")
-    wait(10s)
-    expect shown("uk") == "" and process.exit_code() is none
-
-    write_file("tables/rights.csv", rights_table.replace("2027-03-10", "2027-02-28"))
-    expect becomes_true(10s, () => shown("uk") == studio_set)
-    process.signal(:kill)
-  })
-}
-
-type Runner = sync | new_watch | running_watch
-
-test "whatever the mistake, and whatever runs, the last good tables remove and nothing is copied"
-    with scenarios {
-  with_shop(() => {
-    runner = each(Runner.all)
-    write_file("tables/rights.csv", rights_table.replace("2027-03-10", "forever"))
-    _ = run_sync()
-    write_file("tables/rights.csv", rights_table)
-    write_zones([])
-    var process =
-      start_command("{if runner is :running_watch { "watch" } else { "sync" }} {folders}")
-    wait(10s)
-
-    // No real run uses these.
-    if runner is not :running_watch {
-      write_file("tables/rights.csv", rights_table.replace("2027-03-10", "forever"))
-      expect run_command("sync {folders} --dry-run").exit_code == 0
-    }
-
-    each(Mistake.all).make()
-    write_file("markets/uk/ads/hero", "beach front")
-    for (days, left) in [(9, "{beach_set}, beach front"), (1, "")] {
-      skip_days(days)
-      if runner is not :running_watch {
-        process.signal(:kill)
-        process = start_command("{if runner is :sync { "sync" } else { "watch" }} {folders}")
-      }
-
-      wait(2m)
-      expect shown("uk") == left and shown("jp") == ""
-      expect process.exit_code() == (if runner is :sync { some(1) } else { none })
-      expect process.stderr().contains("nothing is being copied")
-    }
-
-    process.signal(:kill)
-  })
-}
-
-test "while a table has a mistake, a set keeps a view whose master is retouched" with scenarios {
-  with_shop(() => {
-    _ = run_sync()
-    write_file("master/coat/beach/front.jpg", "retouched")
-    write_file("markets/uk/coat/back.png", "studio back")
-    Mistake.bad_right.make()
-    expected = "remove uk/coat/back.png: making way for the beach set\n"
-    expect run_sync() is CommandResult { exit_code: 1, stdout, .. } and stdout == expected
-    expect shown("uk") == beach_set
-  })
-}
-
-test "a run that couldn't begin leaves no last good tables" with scenarios {
-  with_shop(() => {
-    master = each("unmounted", ".")
-    expect run_command("sync --tables tables --master {master} --markets markets").exit_code == 2
-    expect contents("markets/.seasons") == []
-  })
-}
-
-test "last good tables that are damaged aren't believed, and good ones replace them"
-    with scenarios {
-  with_shop(() => {
-    _ = run_sync()
-    saved = read_file_bytes(saved_tables) else panic("the run saved its tables")
-    write_file(saved_tables, saved.replace("2027-03-10", "2027-02-10"))
-    Mistake.bad_right.make()
-    result = run_sync()
-    expect result.exit_code == 2 and result.stderr.contains("last-good-tables is damaged")
-    expect shown("uk") == beach_set
-
-    write_file("tables/rights.csv", rights_table)
-    expect run_sync().exit_code == 0 and read_file_bytes(saved_tables) == saved
-  })
-}
-
-test "watch goes by its own last good tables if it couldn't save them" with scenarios {
-  with_shop(() => {
-    process = start_command("watch {folders}")
-    wait(10s)
-    set_mode("markets/.seasons", 0o555)
-    write_file("tables/rights.csv", rights_table.replace("2027-03-10", "2027-03-01"))
-    wait(10s)
-    expect process.stderr().contains("can't save {saved_tables}")
-
-    Mistake.bad_right.make()
-    skip_days(1)
-    wait(2m)
-    expect shown("uk") == ""
-    process.signal(:kill)
-  })
-}
-
-test "watch goes by last good tables that another run has used since" with scenarios {
-  with_shop(() => {
-    process = start_command("watch {folders}")
-    wait(10s)
-    Mistake.bad_right.make()
-    write_file("mended/rights.csv", rights_table.replace("2027-03-10", "2027-03-01"))
-    write_file("mended/launches.csv", launch_table)
-    expect run_command("sync --tables mended --master master --markets markets").exit_code == 0
-
-    skip_days(1)
-    wait(2m)
-    expect shown("uk") == ""
-    process.signal(:kill)
-  })
-}
-
-test "a mistake that's made while the master folder has hung stops copies, and not removals"
-    with scenarios {
-  with_shop(() => {
-    _ = run_sync()
-    write_file("tables/rights.csv", rights_table.replace("2027-03-10", "2027-03-01"))
-    set_disk_fault(:stalled("master"))
-    process = start_command("sync {folders}")
-    wait(10s)
-    Mistake.bad_right.make()
-    skip_days(1)
-    wait(2m)
-    expect shown("uk") == "beach back"
-
-    set_disk_fault(:ok)
-    expect process.wait_for_exit(1m) == 1 and shown("uk") == ""
-  })
-}
-
-test "whatever fails in a run, the next has good tables to go by" with scenarios {
-  with_shop(() => {
-    _ = run_sync()
-    write_file("tables/rights.csv", rights_table.replace("2027-03-10", "2027-03-01"))
-    exit_code = simulate(except: [:clock_jump], () => run_sync().exit_code)
-    power_loss()
-
-    Mistake.bad_right.make()
-    skip_days(if exit_code == 0 { 1 } else { 10 })
-    expect run_sync().exit_code == 1 and not shown("uk").contains("beach")
   })
 }
 
@@ -749,44 +536,6 @@ test "a master that can't be read still gives its shoot a place in the order" wi
   })
 }
 
-// The release before `*` and exceptions saved these, having taken both for parts of names:
-//   coat/beach/front.jpg,uk -de,2027-01-01,2027-03-10
-//   coat/*/back.jpg,uk,2027-01-01,forever
-//   */beach/*.jpg,uk,2027-01-01,forever
-// The coat only needs a front, and the history has "old side" as coat/beach/side.jpg.
-const earlier_state: List<(Text, Text)> = [
-  (
-    "last-good-tables",
-    "6SwzFIOCILhj1nRYl3BpY3R1cmUsbWFya2V0cyxmcm9tLHVudGlsCmNvYXQvYmVhY2gvZnJvbnQuanBnLHVrIC1k"
-      + "ZSwyMDI3LTAxLTAxLDIwMjctMDMtMTAKY29hdC8qL2JhY2suanBnLHVrLDIwMjctMDEtMDEsZm9yZXZlcgoqL2Jl"
-      + "YWNoLyouanBnLHVrLDIwMjctMDEtMDEsZm9yZXZlcgpYNXByb2R1Y3QsbWFya2V0LGxhdW5jaCx2aWV3cwpjb2F0"
-      + "LHVrLDIwMjctMDEtMDEsZnJvbnQK4A==",
-  ),
-  (
-    "history",
-    "gpYaxNpiQy1kZUJ1a2KC+az8+lggBdxIuIzCgismda52/YJAC6JKdQMmyGtlimDSQRkIAhoIoQRlIlwvZKRFuEVi"
-      + "ZWFjaERzaWRlRGNvYXRDanBn",
-  ),
-]
-
-test "what an earlier release saved still means what it did" with scenarios {
-  with_shop(() => {
-    for (name, saved) in earlier_state {
-      write_file("markets/.seasons/{name}", codec.from_base64(saved) else panic("it's base64"))
-    }
-
-    write_file("markets/uk/coat/front.jpg", "beach front")
-    write_file("markets/uk/hero.jpg", "old side")
-    write_rights(["coat/*/back.jpg,uk,2027-01-01,forever"])
-    result = run_sync()
-    expect result.exit_code == 1
-    expect result.stdout == "remove uk/hero.jpg: coat/beach/side.jpg has no rights here today\n"
-
-    skip_days(10)
-    expect run_sync().stdout == "remove uk/coat/front.jpg: coat/beach/front.jpg has expired\n"
-  })
-}
-
 test "a set is only reported for lacking a master that a row names in full" with scenarios {
   with_shop(() => {
     // The beach set loses both of its JPEGs, but its front has another file.
@@ -882,42 +631,6 @@ test "a banned photograph stays under another name that may be shown, but leaves
     write_bans([front_ban])
     expect run_sync().exit_code == 0 and shown("uk/coat") == studio_set
     expect shown("uk/hat") == "beach front" and shown("uk/ads") == "beach front"
-  })
-}
-
-type Unreadable = locked | folder | broken_link | empty
-
-test "any table that's there but can't be read is bad: the last good bans hold, and nothing is copied"
-    with scenarios {
-  with_shop(() => {
-    write_zones([])
-    write_regions([])
-    write_bans([front_ban])
-    _ = run_sync()
-
-    name = each("rights.csv", "launches.csv", "zones.csv", "regions.csv", "bans.csv")
-    match each(Unreadable.all) {
-      :locked => set_mode("tables/{name}", 0)
-      :empty => write_file("tables/{name}", "")
-      :folder => {
-        remove_file("tables/{name}")
-        write_file("tables/{name}/notes", "notes")
-      }
-      :broken_link => {
-        remove_file("tables/{name}")
-        make_link("tables/{name}", target: "gone.csv")
-      }
-    }
-
-    write_file("markets/uk/hero", "beach front")
-    result = run_sync()
-    expect result.exit_code == 1 and result.stderr.contains(name) and shown("uk") == studio_set
-    expect run_calendar("").exit_code == 2
-
-    skip_days(4)  // The ban has ended, and Japan's launch has come.
-    expect run_sync() is CommandResult { exit_code: 1, stdout: "", .. }
-    remove_file(saved_tables)
-    expect run_sync() is CommandResult { exit_code: 2, stdout: "", .. }
   })
 }
 
@@ -1102,116 +815,6 @@ test "one shop goes through lost rows, a misspelled region and a change that's l
       "remove uk/coat/back.jpg: coat/studio/back.jpg has no rights here today",
       "remove uk/coat/front.jpg: coat/studio/front.jpg has no rights here today",
     ])
-  })
-}
-
-test "pasted text doesn't defeat an exception" with scenarios {
-  with_shared_front(() => {
-    write_beach_markets("eu uk\u{a0}-de")
-    expect_outcome(run_sync(), 2, "rights.csv: line 2: markets has U+00A0", [])
-
-    write_beach_markets("eu uk -de")
-    expect_outcome(run_sync(), 0, "", [
-      "add fr/hat/front.jpg from hat/beach/front.jpg",
-      "add uk/coat/front.jpg from coat/beach/front.jpg",
-      "add uk/coat/back.jpg from coat/beach/back.jpg",
-      "add uk/hat/front.jpg from hat/beach/front.jpg",
-    ])
-
-    write_beach_markets("eu uk \u{2013}de")
-    expect_outcome(run_sync(), 1, "rights.csv: line 2: markets has U+2013", [])
-  })
-}
-
-// Every cell that names markets or regions, in a row that's good whatever name stands for NAME.
-table MarketCell | file: Str      | header: Str                   | row: Str {
-  right          | "rights.csv"   | "picture,markets,from,until"  | "*/beach/*.jpg,uk NAME,2020-01-01,forever"
-  ban            | "bans.csv"     | "picture,markets,from,until"  | "*/*/*.jpg,* -uk -NAME,2020-01-01,forever"
-  launch         | "launches.csv" | "product,market,launch,views" | "hat,NAME,2020-01-01,front"
-  zone           | "zones.csv"    | "market,zone"                 | "NAME,UTC"
-  region         | "regions.csv"  | "region,markets"              | "NAME,fr"
-  member         | "regions.csv"  | "region,markets"              | "eu,fr NAME"
-}
-
-fn MarketCell.write(self, name: Str) {
-  write_file("tables/{@file}", "{@header}\n{@row.replace("NAME", name)}\n")
-}
-
-// Spaces, then dashes and minus signs, and then invisible characters.
-const pasted_codes = """
-  0085 00A0 1680 2003 2009 2028 202F 3000
-  02D7 2010 2011 2013 2014 2043 207B 2212 2796 FE63 FF0D
-  009F 00AD 034F 200B 200D 200E 202E 2060 2800 3164 FE0F FEFF FFFC E0020
-  """
-
-test "wherever a market's name hides a pasted character, it's named and nothing is copied"
-    with scenarios {
-  with_shop(() => {
-    cell = each(MarketCell.all)
-    shape = each("?de", "d?e", "de?")
-    for code in pasted_codes.words() {
-      number = code.parse_digits(16) else panic("it's a number")
-      char = Char.of(u32(number)) else panic("it's a character")
-      cell.write(shape.replace("?", "{char}"))
-      result = run_sync()
-      expect result.exit_code == 2 and shown("uk") == ""
-      expect result.stderr.contains("{cell.file}: line 2: ") and result.stderr.contains("U+{code}")
-    }
-  })
-}
-
-test "a market's name may be in any script" with scenarios {
-  with_shop(() => {
-    name = each("österreich", "o\u{308}sterreich", "côte-d’ivoire", "ニュージーランド", "भारत")
-    cell = each(MarketCell.all)
-    if cell is :ban { MarketCell.member.write(name) }
-    cell.write(name)
-    expect run_sync() is CommandResult { exit_code: 0, stderr: "", .. }
-  })
-}
-
-test "cells that name no market may have any spaces and dashes" with scenarios {
-  with_masters("t\u{2011}shirt/été\u{a0}27/front.jpg", () => {
-    write_rights(["*/été\u{a0}27/*.jpg,uk,2020-01-01,forever"])
-    write_file(
-      "tables/launches.csv",
-      "\u{feff}product,market,launch,views,note\nt\u{2011}shirt,uk,2020-01-01,front,\u{2014}",
-    )
-    expect run_sync() is CommandResult { exit_code: 0, stderr: "", .. }
-    expect read_file("markets/uk/t\u{2011}shirt/front.jpg") is not none
-  })
-}
-
-// An earlier release saved these, with a no-break space before `-de`:
-//   coat/beach/front.jpg,uk fr -de,2027-01-01,2027-03-10
-const tables_with_pasted_text =
-  "3WWKWoZ3AYIguGPWdLp4037gWFFwaWN0dXJlLG1hcmtldHMsZnJvbSx1bnRpbApjb2F0L2JlYWNoL2Zyb250Lmpw"
-    + "Zyx1ayBmcsKgLWRlLDIwMjctMDEtMDEsMjAyNy0wMy0xMApYNXByb2R1Y3QsbWFya2V0LGxhdW5jaCx2aWV3cwpj"
-    + "b2F0LHVrLDIwMjctMDEtMDEsZnJvbnQK4OAB"
-
-test "last good tables that were saved with a pasted character still serve" with scenarios {
-  with_shop(() => {
-    write_file(saved_tables, codec.from_base64(tables_with_pasted_text) else panic("it's base64"))
-    write_rights(["coat/beach/front.jpg,uk fr\u{a0}-de,2027-01-01,2027-03-10"])
-    write_file("markets/uk/coat/front.jpg", "beach front")
-    expect_outcome(run_sync(), 1, "U+00A0", [])
-    skip_days(10)
-    expect_outcome(run_sync(), 1, "U+00A0", [
-      "remove uk/coat/front.jpg: coat/beach/front.jpg has expired",
-    ])
-  })
-}
-
-test "a zones.csv that's a link to nothing doesn't launch a product early" with scenarios {
-  with_shop(() => {
-    zones = "market,zone\nuk,Pacific/Honolulu\n"  // It's still February there.
-    write_file("tables/gone.csv", zones)
-    make_link("tables/zones.csv", target: "gone.csv")
-    expect run_sync() == CommandResult {}
-
-    remove_file("tables/gone.csv")
-    write_file("tables/renamed.csv", zones)
-    expect_outcome(run_sync(), 1, "zones.csv", [])
   })
 }
 
