@@ -1,18 +1,14 @@
 // Runs the real main on a simulated machine. The tests that do so are in scenes/, with a file for
 // each subject, and those that compare it with a model are in scenes/models/.
 import server/scenarios {
-  CommandResult, becomes_true, main_host, move_clock, power_loss, remove_file, run_command,
-  set_disk_fault, start_command, wait, write_file,
+  CommandResult, becomes_true, move_clock, remove_file, run_command, set_disk_fault, start_command,
+  wait, write_file,
 }
-import ./scenes/helpers/disk {
-  contents, make_link, make_too_large_to_copy, rename_masters, set_mode, shown, write_masters,
-}
+import ./scenes/helpers/disk { rename_masters, set_mode, shown, write_masters }
 import ./scenes/helpers/messages {
   beach_expires, expect_outcome, held_message, held_run, rows_in, sets_aside, unrecognized,
 }
-import ./scenes/helpers/sheets {
-  bad_row, write_bans, write_launches, write_regions, write_rights, write_zones,
-}
+import ./scenes/helpers/sheets { bad_row, write_bans, write_launches, write_regions, write_rights }
 import ./scenes/helpers/shops {
   beach_set, front_ban, launch_hat, launch_table, range_launches, rights_table, studio_set,
   with_masters, with_range, with_shop,
@@ -36,360 +32,6 @@ pub fn run_calendar(options: Str) -> CommandResult {
 }
 
 pub fn skip_days(days: Int) { move_clock(24h * days) }
-
-test "the calendar begins today" with scenarios {
-  with_shop(() => {
-    expected = """
-      Changes from 2027-03-01 to 2027-03-11
-      uk  coat  Mon 2027-03-01  launches with beach
-      jp  coat  Fri 2027-03-05  launches with studio
-      uk  coat  Thu 2027-03-11  beach -> studio
-
-      Days with no pictures
-      None
-
-      """
-    expect run_calendar("--days 11") == CommandResult { stdout: expected }
-  })
-}
-
-test "the calendar doesn't count on a master that's missing or empty" with scenarios {
-  with_shop(() => {
-    path = "master/coat/studio/back.png"
-    if each(true, false) { remove_file(path) } else { write_file(path, "") }
-    expect run_calendar("--from 2027-03-11").stdout.contains("beach -> no pictures")
-  })
-}
-
-test "the calendar refuses days that don't exist" with scenarios {
-  with_shop(() => {
-    options =
-      each("--days 0", "--days 9223372036854775807", "--from 9999-12-31", "--from 2027-02-30")
-    expect run_calendar(options) is CommandResult { exit_code: 2, stdout: "", .. }
-  })
-}
-
-test "an edited view is set aside, even from another disk, and no earlier one is lost"
-    with scenarios {
-  with_shop(() => {
-    write_file("markets/uk/coat/front.jpg", "first edit")  // A missing folder can't be mounted.
-    if each(false, true) { main_host().edit_disk(disk => disk.mount("markets/uk")) }
-    expect run_sync().stdout
-      .starts_with("set aside uk/coat/front.jpg as .seasons/set-aside/uk/coat/front.jpg: ")
-    expect shown("uk") == beach_set
-
-    write_file("markets/uk/coat/front.jpg", "second edit")
-    skip_days(30)
-    expect run_sync().exit_code == 0 and shown("uk") == ""
-    expect contents("markets/.seasons/set-aside") == ["first edit", "second edit"]
-  })
-}
-
-test "a folder that has a view's name doesn't block the set" with scenarios {
-  with_shop(() => {
-    write_file("markets/uk/coat/back.jpg/notes", "notes")
-    expect run_sync().exit_code == 0 and shown("uk") == beach_set
-    expect contents("markets/.seasons/set-aside") == ["notes"]
-  })
-}
-
-test "the calendar begins on the earliest day that it is in any market" with scenarios {
-  with_shop(() => {
-    write_zones(["uk,Pacific/Honolulu"])
-    expect run_calendar("").stdout.starts_with("Changes from 2027-02-28 ")
-  })
-}
-
-test "a folder or a link that can't leave a market's own disk stays, and is reported"
-    with scenarios {
-  with_shop(() => {
-    write_file("markets/uk/coat/notes", "notes")
-    if each(true, false) {
-      write_file("markets/uk/coat/front.jpg/draft", "draft")
-    } else {
-      make_link("markets/uk/coat/front.jpg", target: "notes")
-    }
-
-    main_host().edit_disk(disk => disk.mount("markets/uk"))
-    before = shown("uk")
-    result = run_sync()
-    expect result.exit_code == 1
-      and result.stderr.contains("can't remove markets/uk/coat/front.jpg")
-    expect shown("uk") == before
-  })
-}
-
-test "a converted view leaves with the picture that it's beside" with scenarios {
-  with_shop(() => {
-    _ = run_sync()
-    name = each("front.webp", "front.jpeg", "front.JPG", "front.avif", "front.Tiff", "front.heic")
-    write_file("markets/uk/coat/{name}", "converted")
-    write_file("markets/uk/coat/front.txt", "caption")
-    expect run_sync() == CommandResult {}
-
-    skip_days(10)
-    expect run_sync().stdout.lines().has(sets_aside("uk/coat/{name}"))
-    expect shown("uk") == "caption, {studio_set}"
-    expect contents("markets/.seasons/set-aside") == ["converted"]
-  })
-}
-
-test "a converted view that's left over is set aside before the new set appears" with scenarios {
-  with_shop(() => {
-    write_file("markets/uk/coat/back.JPEG", "converted")
-    expected = """
-      {sets_aside("uk/coat/back.JPEG")}
-      add uk/coat/front.jpg from coat/beach/front.jpg
-      add uk/coat/back.jpg from coat/beach/back.jpg
-
-      """
-    expect run_sync() == CommandResult { stdout: expected }
-  })
-}
-
-type Turnover =
-  | view_expires
-  | view_is_banned
-  | other_view_expires
-  | preferred_set_arrives
-  | view_is_retouched
-
-// Puts the beach set up with a converted front, and then gives that front a reason to go.
-fn Turnover.prepare(self) {
-  write_file("tables/launches.csv", launch_table.replace("2027-03-05", "2028-01-01"))
-  _ = run_sync()
-  write_file("markets/uk/coat/front.webp", "converted")
-  rows = rights_table.lines()
-  match self {
-    :view_expires => skip_days(10)
-    :view_is_banned => write_bans([front_ban])
-    :other_view_expires =>
-      write_file("tables/rights.csv", rights_table.replace("forever", "2027-02-01"))
-    :preferred_set_arrives =>
-      write_file("tables/rights.csv", [0, 3, 4, 1, 2].map(at => rows[at]).join("\n"))
-    :view_is_retouched => write_file("master/coat/beach/front.jpg", "retouched")
-  }
-}
-
-fn check_converted_view_is_safe() {
-  files = contents("markets/uk/coat")
-  expect not files.has("converted")
-    or files.all(file => file == "converted" or file.starts_with("beach"))
-  expect contents("markets").has("converted")
-}
-
-test "whatever fails, a converted view is neither lost nor left beside a new picture"
-    with scenarios {
-  set_time_limit(120s)
-  with_shop(() => {
-    each(Turnover.all).prepare()
-    _ = simulate(except: [:clock_jump], () => run_sync().exit_code)
-    power_loss()
-    check_converted_view_is_safe()
-
-    expect run_sync().exit_code == 0 and not shown("uk").contains("converted")
-    check_converted_view_is_safe()
-  })
-}
-
-test "a converted view doesn't come back beside new pictures after its move couldn't be synced"
-    with scenarios {
-  with_shop(() => {
-    Turnover.view_is_retouched.prepare()
-    result = simulate(replay: "error(Disk.sync_yielding, 12, failed(other))", () => run_sync())
-    expect result.stderr.contains("front.webp")
-    power_loss()
-    check_converted_view_is_safe()
-  })
-}
-
-test "a converted view that can't be set aside keeps new pictures out" with scenarios {
-  with_shop(() => {
-    each(Turnover.all).prepare()
-    write_file("markets/.seasons/set-aside", "not a folder")
-    expect run_sync().exit_code == 1
-    check_converted_view_is_safe()
-  })
-}
-
-test "a converted view goes when its picture does, even if nothing can be copied" with scenarios {
-  with_shop(() => {
-    turnover = each(Turnover.all)
-    turnover.prepare()
-    for path in ["beach/front.jpg", "studio/front.jpg"] {
-      make_too_large_to_copy("coat/{path}", path)
-    }
-
-    _ = run_sync()
-    stays = turnover is :preferred_set_arrives | :view_is_retouched
-    expect shown("uk") == if stays { "{beach_set}, converted" } else { "" }
-    check_converted_view_is_safe()
-  })
-}
-
-test "only an image that has a view's name, in that product's own folder, is a converted view"
-    with scenarios {
-  with_shop(() => {
-    others = [
-      "coat/Front.webp", "coat/front.webp.txt", "coat/front", "coat/front.old.png",
-      "coat/ads/front.webp", "coat/front.gif/notes", "hat/front.webp", "front.webp",
-    ]
-    for path in others { write_file("markets/uk/{path}", "ours") }
-    expect run_sync().exit_code == 0 and contents("markets/.seasons/set-aside") == []
-  })
-}
-
-test "a view's exact name is set aside though its picture is beside it" with scenarios {
-  with_shop(() => {
-    _ = run_sync()
-    write_file("markets/uk/coat/back.png", "converted")  // That's the studio's name for it.
-    expect run_sync().exit_code == 0 and shown("uk") == beach_set
-  })
-}
-
-test "a renamed copy doesn't keep a converted view up" with scenarios {
-  with_shop(() => {
-    write_file("markets/uk/coat/front.png", "beach front")
-    write_file("markets/uk/coat/front.webp", "converted")
-    expect run_sync().exit_code == 0 and shown("uk") == "{beach_set}, beach front"
-  })
-}
-
-test "a converted view stays with a photograph that both shoots have" with scenarios {
-  with_shop(() => {
-    write_file("master/coat/studio/front.jpg", "beach front")
-    Turnover.view_expires.prepare()
-    expect run_sync().exit_code == 0 and shown("uk") == "beach front, converted, studio back"
-  })
-}
-
-test "a converted view goes though the tables have dropped its product, or only its launch has it"
-    with scenarios {
-  with_shop(() => {
-    _ = run_sync()
-    write_file("markets/uk/coat/front.webp", "converted")
-    write_file("markets/uk/hat/top.webp", "converted")
-    write_rights([])
-    write_launches(["hat,uk,2027-03-01,top"])
-    expect run_sync().exit_code == 0 and shown("uk") == ""
-  })
-}
-
-test "the calendar counts on a set that's up without its master, until a run takes it out"
-    with scenarios {
-  with_shop(() => {
-    _ = run_sync()
-    remove_file("master/coat/beach/front.jpg")
-    rights = rights_table.replace(
-      "studio/front.jpg,*,2027-01-01,2027-03-20",
-      "studio/front.jpg,*,2027-03-15,forever",
-    )
-    write_file("tables/rights.csv", "{rights}coat/beach/front.jpg,uk,2027-03-13,forever\n")
-    write_file("tables/launches.csv", launch_table.replace("2027-03-05", "2028-01-01"))
-    before = contents("markets")
-
-    expected = """
-      Changes from 2027-03-02 to 2027-03-21
-      uk  coat  Thu 2027-03-11  beach -> no pictures
-      uk  coat  Mon 2027-03-15  no pictures -> studio
-
-      Days with no pictures
-      uk  coat  Thu 2027-03-11  to Sun 2027-03-14 (4 days)  beach lacks rights to front; studio lacks rights to front
-
-      """
-    expect run_calendar("--markets markets --from 2027-03-02 --days 20")
-      == CommandResult { stdout: expected }
-
-    // The front's new rights are no use, since it was taken out before they began.
-    expect run_calendar("--markets markets --from 2027-03-13 --days 1").stdout
-      .contains("Sat 2027-03-13  to Sun 2027-03-14 (2 days)  beach lacks master files")
-    expect run_calendar("--from 2027-03-02").stdout.contains("Tue 2027-03-02  to Sun 2027-03-14")
-    expect contents("markets") == before
-  })
-}
-
-test "the calendar waits for a run that's halfway through a set" with scenarios {
-  with_shop(() => {
-    set_disk_fault(:slow(1s))
-    process = start_command("sync {folders}")
-    expect becomes_true(1m, () => shown("uk") != "")
-    expect run_calendar("--markets markets").exit_code == 0 and shown("uk") == beach_set
-    expect process.wait_for_exit(1m) == 0
-  })
-}
-
-test "the calendar says when it can't see what the markets have" with scenarios {
-  with_shop(() => {
-    _ = run_sync()
-    expect run_calendar("--markets {each("missing", "master", ".")}")
-      is CommandResult { exit_code: 2, stdout: "", .. }
-
-    if each(true, false) {
-      write_file("markets/.seasons/history", "garbage")
-    } else {
-      set_mode("markets/uk/coat", 0)
-    }
-
-    result = run_calendar("--markets markets")
-    expect result.exit_code == 1 and result.stdout.contains("beach -> studio")
-  })
-}
-
-test "a picture without a master lasts as long as another product's rights keep it" with scenarios {
-  with_shop(() => {
-    write_file("master/coat/beach/back.png", "shared back")
-    write_file("master/hat/beach/back.png", "shared back")
-    _ = run_sync()
-    write_file("markets/uk/coat/back.png", "shared back")
-    for product in ["coat", "hat"] { remove_file("master/{product}/beach/back.png") }
-
-    // The coat needs that back from the 11th, so the hat has to keep it until the 10th.
-    hat_until = each(9, 10)
-    write_file("tables/launches.csv", "{launch_table}hat,uk,2027-01-01,top\n")
-    write_rights([
-      "coat/beach/front.jpg,uk,2027-01-01,forever",
-      "coat/beach/back.jpg,uk,2027-01-01,2027-03-10",
-      "coat/beach/back.png,uk,2027-03-11,forever",
-      "hat/beach/back.png,uk,2027-01-01,2027-03-{hat_until.zero_pad(2)}",
-    ])
-    expect run_calendar("--markets markets").stdout.contains("beach -> no pictures")
-      == (hat_until == 9)
-
-    for _ in 0..10 {
-      skip_days(1)
-      _ = run_sync()
-    }
-
-    expect (shown("uk") == "") == (hat_until == 9)
-  })
-}
-
-test "with the markets, today's change is the one that the next run will make" with scenarios {
-  with_shop(() => {
-    _ = run_sync()
-    skip_days(1)
-    write_file(
-      "tables/rights.csv",
-      rights_table.lines().filter(row => not row.contains("beach")).join("\n"),
-    )
-    expect rows_in(run_calendar("--markets markets --days 1").stdout) == [(2, "beach -> studio")]
-
-    _ = run_sync()
-    expect rows_in(run_calendar("--markets markets --days 1").stdout) == []
-  })
-}
-
-test "the calendar shows today's loss of a set whose shared photograph has lost its name"
-    with scenarios {
-  with_shop(() => {
-    write_file("master/hat/beach/back.jpg", "beach back")
-    _ = run_sync()
-    skip_days(1)
-    remove_file("master/coat/beach/back.jpg")
-    expect rows_in(run_calendar("--markets markets --days 1").stdout) == [(2, "beach -> studio")]
-    expect run_sync().exit_code == 1 and shown("uk") == studio_set
-  })
-}
 
 // Gives each of the coat's four pictures its rows, as "from,until" with spaces between them.
 fn write_terms(terms: [Str], more_rows: [Text] = []) {
@@ -466,19 +108,6 @@ test "one shop goes through a bad table, converted views and a lost master" with
       """
     expect run_calendar("--markets markets --from 2090-03-01 --days 31")
       == CommandResult { stdout: expected }
-  })
-}
-
-test "a set-aside folder that can't be used doesn't stop copies that don't need it" with scenarios {
-  with_shop(() => {
-    if each(true, false) {
-      write_file("markets/.seasons/set-aside", "not a folder")
-    } else {
-      write_file("markets/.seasons/set-aside/uk/coat/front.jpg", "an edit")
-      set_mode("markets/.seasons/set-aside/uk", 0)
-    }
-
-    expect run_sync().exit_code == 0 and shown("uk") == beach_set
   })
 }
 
@@ -906,32 +535,6 @@ test "one shop goes through edits, a retouch, a lost renewal, no master folder a
     write_file("markets/uk/hero.jpg", "a retouched front")
     expect_outcome(run_sync(), 1, "damaged", [
       "remove uk/hero.jpg: coat/beach/front.jpg has expired",
-    ])
-  })
-}
-
-test "the calendar has launches without pictures, gaps of one day and gaps that never end"
-    with scenarios {
-  with_masters("coat/beach/front.jpg coat/beach/back.jpg", () => {
-    write_masters("coat/studio/front.jpg coat/studio/back.jpg")
-    write_launches(["coat,uk,2090-03-03,front back", "hat,uk,2090-03-05,front"])
-    write_rights([
-      "coat/beach/*.jpg,uk,2090-01-01,2090-03-10",
-      "coat/studio/*.jpg,uk,2090-03-12,2090-03-20",
-    ])
-    no_rights = "beach lacks rights to front, back; studio lacks rights to front, back"
-    expect_outcome(run_calendar("--from 2090-03-01 --days 31"), 0, "", [
-      "Changes from 2090-03-01 to 2090-03-31",
-      "uk  coat  Fri 2090-03-03  launches with beach",
-      "uk  hat   Sun 2090-03-05  launches with no pictures",
-      "uk  coat  Sat 2090-03-11  beach -> no pictures",
-      "uk  coat  Sun 2090-03-12  no pictures -> studio",
-      "uk  coat  Tue 2090-03-21  studio -> no pictures",
-      "",
-      "Days with no pictures",
-      "uk  hat   Sun 2090-03-05  onward                     it isn't in the rights table",
-      "uk  coat  Sat 2090-03-11  to Sat 2090-03-11 (1 day)  {no_rights}",
-      "uk  coat  Tue 2090-03-21  onward                     {no_rights}",
     ])
   })
 }
