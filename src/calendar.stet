@@ -46,9 +46,9 @@ fn forecast_with(
 ) -> Forecast {
   proved require product.launches.get(market) == launch
 
-  limited = Product { ..product, grants: product.grants.map(grant => holding.limit(grant)) }
+  shortened = Product { ..product, grants: product.grants.map(grant => holding.shorten(grant)) }
   var coming =
-    forecast.between(limited, market, launch, holding.at_hand(product, in_master), first, last)
+    forecast.between(shortened, market, launch, holding.at_hand(product, in_master), first, last)
 
   // What's up now needn't be what the tables give for yesterday.
   today = holding.next_run.day
@@ -67,12 +67,12 @@ pub fn render(
   in_master: Set<Picture>,
   first: Date,
   last: Date,
-  held: Holdings = Map(),
+  holdings: Holdings = Map(),
 ) -> Text {
   var changes = List<Entry>(), gaps = List<Entry>()
   for name, product in catalog.products {
     for market, launch in product.launches {
-      coming = if held.get((market, name)) is some(holding) {
+      coming = if holdings.get((market, name)) is some(holding) {
         forecast_with(holding, product, market, launch, in_master, first, last)
       } else {
         forecast.between(product, market, launch, in_master, first, last)

@@ -74,19 +74,20 @@ fn last_days(
   market: Str,
   today: Date,
 ) -> Map<Picture, Date?> {
-  var held = decisions.in_place(product, showing)
-  held.retain(picture => not index.current.has(picture))
+  var irreplaceable = decisions.in_place(product, showing)
+  irreplaceable.retain(picture => not index.current.has(picture))
 
   var found = Map<Picture, Date?>(), day = today
-  var files = showing.filter(file => held.any(picture => picture.market_path() == file.path))
-  while not held.is_empty() {
+  var files =
+    showing.filter(file => irreplaceable.any(picture => picture.market_path() == file.path))
+  while not irreplaceable.is_empty() {
     play_run(edit files, product, catalog, index, market, day)
     still_in_place = decisions.in_place(product, files)
-    for picture in held {
+    for picture in irreplaceable {
       found[picture] = if still_in_place.has(picture) { none } else { some(day) }
     }
 
-    held.retain(picture => still_in_place.has(picture))
+    irreplaceable.retain(picture => still_in_place.has(picture))
     day = next_risk(files, product, catalog, market, day) else break
   }
 
@@ -161,7 +162,7 @@ pub fn Holding.at_hand(self, product: Product, in_master: Set<Picture>) -> Set<P
 }
 
 // For the choice of set, a picture that has gone is like one whose rights have ended.
-pub fn Holding.limit(self, grant: Grant) -> Grant {
+pub fn Holding.shorten(self, grant: Grant) -> Grant {
   claim result.picture == grant.picture
   claim every market: Text {
     every day: Date {

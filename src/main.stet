@@ -11,7 +11,7 @@ import ./calendar
 import ./causes { Causes }
 import ./changes
 import ./history { History }
-import ./holdings { Holdings }
+import ./holdings { Holdings, Markets }
 import ./index { Index }
 import ./last_good { LastGood }
 import ./master
@@ -127,17 +127,10 @@ fn take_stock(
   index = Index.new(masters, remembered, loaded.contracts)
   last_seen = Index.new(master.Survey {}, remembered, loaded.contracts)
   catalog = loaded.contracts.catalog(index.gallery(masters))
-  markets = holdings.Markets {
-    root,
-    catalog,
-    clocks: loaded.clocks,
-    index,
-    last_seen,
-    now: Clock.now(),
-  }
+  markets = Markets { root, catalog, clocks: loaded.clocks, index, last_seen, now: Clock.now() }
 
-  held = markets.holdings(edit cache, edit report)
-  (catalog, Set.of(index.current.keys()), held)
+  holdings = markets.holdings(edit cache, edit report)
+  (catalog, Set.of(index.current.keys()), holdings)
 }
 
 fn show_calendar(options: CalendarOptions, edit report: Report) {
@@ -146,7 +139,7 @@ fn show_calendar(options: CalendarOptions, edit report: Report) {
   loaded = tables.load(options.tables.path())
   first = options.from else loaded.clocks.earliest_day(Clock.now())
   last = first.plus_days(options.days - 1) else fail error.other("--days goes past the year 9999")
-  (catalog, in_master, held) = if options.markets is some(markets) {
+  (catalog, in_master, holdings) = if options.markets is some(markets) {
     folders = sync.Folders {
       tables: options.tables.path(),
       master: options.master.path(),
@@ -163,7 +156,7 @@ fn show_calendar(options: CalendarOptions, edit report: Report) {
 
   causes = Causes.new(loaded.contracts)
   io.with_stdout(
-    add => add(calendar.render(catalog, causes, in_master, first, last, held))
+    add => add(calendar.render(catalog, causes, in_master, first, last, holdings))
   ) catch e {
     report.problem("can't print the calendar: {e.unquoted()}")
   }

@@ -95,7 +95,8 @@ pub fn Product.can_use(self, grant: Grant, market: Str, day: Date) -> Bool {
   grant.term.covers(market, day) and not @has_ban(grant.picture, market, day)
 }
 
-// This is for explanations, which have to know of a ban even on a view with no rights or no file.
+// Whether a ban covers this view, even if it has no rights or no file, which a product's own bans
+// leave out. Held runs remove pictures by this, and it also explains removals and gaps.
 pub fn Bans.cover(self, product: Str, shoot: Str, view: Str, market: Str, day: Date) -> Bool {
   lists: [[Row]; 2] = [@by_product.get(product) else [], @on_every_product]
   lists.any(

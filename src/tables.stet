@@ -195,7 +195,7 @@ fn each_row(file: Str, text: Str, columns: [Str], handle: fn(csv.Reader) fails B
 
 fn parse_regions(source: Source) -> Regions {
   text = source.regions else return Regions {}
-  var members = Map<Text, List<Text>>(), held = Set<Text>()
+  var members = Map<Text, List<Text>>(), all_members = Set<Text>()
   each_row("regions.csv", text, ["region", "markets"], row => {
     region = cell(row, "region")
     if not is_word(region) or is_exception(region) { fail bad_cell(row, "region", "one name") }
@@ -205,8 +205,8 @@ fn parse_regions(source: Source) -> Regions {
       fail bad_cell(row, "markets", "names without exceptions")
     }
 
-    held.extend(markets)
-    inner: Text? = if held.has(region) {
+    all_members.extend(markets)
+    inner: Text? = if all_members.has(region) {
       region
     } else {
       markets.first_where(name => members.has(name))
