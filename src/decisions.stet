@@ -96,6 +96,20 @@ pub fn stranded(take staying: List<Found>) -> List<Found> {
   staying
 }
 
+// Whether some version of the picture is there.
+fn is_in_place(picture: Picture, showing: [Found]) -> Bool {
+  showing.any(file => shows(file, picture))
+}
+
+fn pictures_where(product: Product, is_wanted: fn(Picture) -> Bool) -> Set<Picture> {
+  var found = Set<Picture>()
+  for grant in product.grants {
+    if is_wanted(grant.picture) { found.add(grant.picture) }
+  }
+
+  found
+}
+
 // Returns the pictures that a set can be made of. One that's already showing needs no master.
 pub fn at_hand(product: Product, index: Index, showing: [Found]) -> Set<Picture> {
   claim every grant in product.grants {
@@ -105,15 +119,7 @@ pub fn at_hand(product: Product, index: Index, showing: [Found]) -> Set<Picture>
       })
   }
 
-  var found = Set<Picture>()
-  for grant in product.grants {
-    picture = grant.picture
-    if index.current.has(picture) or showing.any(file => shows(file, picture)) {
-      found.add(picture)
-    }
-  }
-
-  found
+  pictures_where(product, picture => index.current.has(picture) or is_in_place(picture, showing))
 }
 
 // Returns the pictures that a set can be made of when nothing may be copied.
@@ -124,24 +130,20 @@ pub fn in_place(product: Product, showing: [Found]) -> Set<Picture> {
     }
   }
 
-  var found = Set<Picture>()
-  for grant in product.grants {
-    if showing.any(file => shows(file, grant.picture)) { found.add(grant.picture) }
-  }
-
-  found
+  pictures_where(product, picture => is_in_place(picture, showing))
 }
 
 // What turns the files that a product is showing into a chosen set.
 pub data Refit { surplus: List<Found>, lacking: List<Picture> }
 
-fn is_in_place(file: Found, picture: Picture, uncopyable: [Picture]) -> Bool {
+// Whether the file is the picture's latest version, or an earlier one if that can't be copied.
+fn will_do_for(file: Found, picture: Picture, uncopyable: [Picture]) -> Bool {
   shows(file, picture) and (uncopyable.has(picture) or not file.outdated.has(picture))
 }
 
 // An extra picture from the same shoot may stay, unless it has the name of one of the set's views.
 fn belongs(file: Found, set: PictureSet, uncopyable: [Picture]) -> Bool {
-  if set.pictures.any(picture => is_in_place(file, picture, uncopyable)) { return true }
+  if set.pictures.any(picture => will_do_for(file, picture, uncopyable)) { return true }
   file.pictures.any(picture => picture.product == set.product and picture.shoot == set.shoot)
     and set.pictures.all(picture => picture.market_path() != file.path)
 }
@@ -197,6 +199,6 @@ pub fn refit(showing: [Found], set: PictureSet, uncopyable: [Picture] = []) -> R
   }
 
   lacking =
-    set.pictures.filter(picture => not staying.any(file => is_in_place(file, picture, uncopyable)))
+    set.pictures.filter(picture => not staying.any(file => will_do_for(file, picture, uncopyable)))
   Refit { surplus: surplus + stranded(staying), lacking }
 }
