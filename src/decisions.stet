@@ -138,7 +138,7 @@ pub data Refit { surplus: List<Found>, lacking: List<Picture> }
 
 // Whether the file is the picture's latest version, or an earlier one if that can't be copied.
 fn will_do_for(file: Found, picture: Picture, uncopyable: [Picture]) -> Bool {
-  shows(file, picture) and (uncopyable.has(picture) or not file.outdated.has(picture))
+  shows(file, picture) and (uncopyable.has(picture) or not file.retouched.has(picture))
 }
 
 // An extra picture from the same shoot may stay, unless it has the name of one of the set's views.

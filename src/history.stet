@@ -8,14 +8,15 @@ import ./pictures { Picture }
 pub data History {
   pictures: Map<Fingerprint, List<Picture>> = Map(),
   markets: Set<Text> = Set(),
-  // The names that pictures have lost, as PRODUCT/VIEW.EXTENSION. They're still views.
-  former_views: Set<Text> = Set(),
-  // For each photograph that has lost a name since the last run that wasn't held, the names that it
-  // had then, and any that were added without one going.
+  // renames.stet explains these two.
+  vacated_paths: Set<Text> = Set(),
   old_names: Map<Fingerprint, List<Picture>> = Map(),
 }
 
-History is Bytes { is_saved = true }
+History is Bytes {
+  is_saved = true
+  vacated_paths as "former_views"
+}
 
 pub const state_folder = ".seasons"
 const path = ".seasons/history"

@@ -5,17 +5,18 @@ import ./history { History }
 import ./master
 import ./patterns { Gallery }
 import ./pictures { Picture, without_extension }
+import ./renames { has_views }
 
 pub type Index {
   pub readonly current: Map<Picture, Fingerprint>,
   // One photograph may be filed under several names, as when it shows two products.
   pub readonly known: Map<Fingerprint, List<Picture>>,
-  earlier_versions: Map<Fingerprint, List<Picture>>,
+  retouched: Map<Fingerprint, List<Picture>>,  // those of its names that now have a newer master
+  old_names: Map<Fingerprint, List<Picture>>,  // its names before it lost any (renames.stet)
   sizes: Set<Int>,
-  view_paths: Set<Text>,
-  views: Set<Text>,  // as PRODUCT/VIEW
-  former_views: Set<Text>,
-  old_names: Map<Fingerprint, List<Picture>>,
+  view_paths: Set<Text>,     // as PRODUCT/VIEW.EXTENSION
+  vacated_paths: Set<Text>,  // those of them that pictures have left (renames.stet)
+  views: Set<Text>,          // as PRODUCT/VIEW
 }
   // An empty file is never copied in, or taken for a copy.
   claim every _, fingerprint in @current { fingerprint.size > 0 }
@@ -35,47 +36,6 @@ fn market_paths(known: Map<Fingerprint, List<Picture>>) -> Set<Text> {
   var paths = Set<Text>()
   for _, pictures in known { paths.extend(pictures.map(picture => picture.market_path())) }
   paths
-}
-
-spec fn has_views(paths: Set<Text>, pictures: [Picture]) -> Bool {
-  every picture in pictures { paths.has(picture.market_path()) }
-}
-
-// Returns the remembered views, apart from those of photographs whose names haven't changed.
-fn past_views(remembered: History, known: Map<Fingerprint, List<Picture>>) -> Set<Text> {
-  claim result.has_all(remembered.former_views)
-  claim every fingerprint, pictures in remembered.pictures {
-    if known.get(fingerprint) is some(names) and names != pictures { has_views(result, pictures) }
-  }
-
-  var paths = remembered.former_views
-  for fingerprint, pictures in remembered.pictures {
-    if known.get(fingerprint) is some(names) and names != pictures {
-      paths.extend(pictures.map(picture => picture.market_path()))
-    }
-  }
-
-  paths
-}
-
-fn old_names_in(
-  remembered: History,
-  known: Map<Fingerprint, List<Picture>>,
-) -> Map<Fingerprint, List<Picture>> {
-  var found = Map<Fingerprint, List<Picture>>()
-  for fingerprint, latest in known {
-    previous = remembered.pictures.get(fingerprint) else continue
-    earlier = remembered.old_names.get(fingerprint) else previous
-    if earlier == latest { continue }
-
-    // A name that came while none went is no rename.
-    (had, has) = (Set.of(previous), Set.of(latest))
-    var names = Set.of(earlier)
-    if has.has_all(had) { names.add_all(has.difference(had)) }
-    if not has.has_all(names) { found[fingerprint] = names.keys() }
-  }
-
-  found
 }
 
 // Bytes that have left the master folder keep the names that they had last. Those that are still
@@ -98,7 +58,7 @@ pub fn Index.new(masters: master.Survey, remembered: History, contracts: Contrac
     }
   }
 
-  claim every path in remembered.former_views { result.is_view_path(path) }
+  claim every path in remembered.vacated_paths { result.is_view_path(path) }
 
   // A master may be emptied after it's listed, and an older history may have one that was.
   var current = masters.pictures
@@ -122,11 +82,11 @@ pub fn Index.new(masters: master.Survey, remembered: History, contracts: Contrac
     }
   }
 
-  var earlier_versions = Map<Fingerprint, List<Picture>>()
+  var retouched = Map<Fingerprint, List<Picture>>()
   for fingerprint, pictures in known {
     for picture in pictures {
       if current.get(picture) is some(latest) and latest != fingerprint {
-        earlier_versions.get_or_insert(fingerprint, []).push(picture)
+        retouched.get_or_insert(fingerprint, []).push(picture)
       }
     }
   }
@@ -134,8 +94,8 @@ pub fn Index.new(masters: master.Survey, remembered: History, contracts: Contrac
   sizes = Set.of(known.keys().map(fingerprint => fingerprint.size))
 
   var view_paths = market_paths(known)
-  former_views = past_views(remembered, known).difference(view_paths)
-  view_paths.add_all(former_views)
+  vacated_paths = renames.vacated_paths(remembered, known, occupied: view_paths)
+  view_paths.add_all(vacated_paths)
   view_paths.extend(contracts.rights.filter_map(row => row.pattern.picture()?.market_path()))
 
   var views = Set<Text>()
@@ -147,19 +107,19 @@ pub fn Index.new(masters: master.Survey, remembered: History, contracts: Contrac
   Index {
     current,
     known,
-    earlier_versions,
+    retouched,
     sizes,
     view_paths,
     views,
-    former_views,
-    old_names: old_names_in(remembered, known),
+    vacated_paths,
+    old_names: renames.old_names(remembered, known),
   }
 }
 
 // Returns what the next run has to remember.
 pub fn Index.history(self, take markets: Set<Text>, is_held: Bool) -> History {
   old_names = if is_held { @old_names } else { Map() }
-  History { pictures: @known, markets, former_views: @former_views, old_names }
+  History { pictures: @known, markets, vacated_paths: @vacated_paths, old_names }
 }
 
 // Returns the pictures that a `*` can stand for, including masters that couldn't be read.
@@ -194,11 +154,11 @@ pub fn Index.identify(self, fingerprint: Fingerprint) -> [Picture] {
 }
 
 // Returns the pictures that these bytes are an earlier version of.
-pub fn Index.outdated(self, fingerprint: Fingerprint) -> [Picture] {
+pub fn Index.retouched_since(self, fingerprint: Fingerprint) -> [Picture] {
   from self
   claim never allocates
 
-  @earlier_versions.get(fingerprint) else []
+  @retouched.get(fingerprint) else []
 }
 
 // Returns the names that these bytes had at the last run that wasn't held, if they've lost any.

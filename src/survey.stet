@@ -11,7 +11,7 @@ pub data Found {
   stat: io.Stat,
   fingerprint: Fingerprint? = none,  // if it's recognized
   pictures: [Picture] = [],          // what it's a copy of
-  outdated: [Picture] = [],          // those of them that have a newer master
+  retouched: [Picture] = [],         // those of them that have a newer master
   old_names: [Picture] = [],         // what they were called, if they've lost a name
   is_converted: Bool = false,        // It may have been made from a view, in another format.
 } where not is_converted or pictures.is_empty()
@@ -65,7 +65,7 @@ fn examine(
     stat,
     fingerprint,
     pictures,
-    outdated: index.outdated(fingerprint),
+    retouched: index.retouched_since(fingerprint),
     old_names: index.old_names_of(fingerprint),
   }
 }
