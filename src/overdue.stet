@@ -54,7 +54,7 @@ fn is_surely_refused(picture: Picture, held: Reading, last_good: Reading) -> Boo
 }
 
 // Where the held tables give a picture no rights at all, the last good ones say what became of it.
-fn has_expired(picture: Picture, held: Reading, last_good: Reading) -> Bool {
+fn counts_as_expired(picture: Picture, held: Reading, last_good: Reading) -> Bool {
   held.has_expired(picture)
     or (held.refusal(picture) is some(:unlicensed) and last_good.has_expired(picture))
 }
@@ -79,10 +79,24 @@ spec fn must_go(picture: Picture, held: Reading, last_good: Reading) -> Bool {
     and (held.is_banned(picture) or (held.has_expired(picture) and not last_good.allows(picture)))
 }
 
-fn is_over(picture: Picture, held: Reading, last_good: Reading) -> Bool {
-  held.is_banned(picture)
-    or has_expired(picture, held, last_good)
-    or is_still_banned(picture, held, last_good)
+fn count_expired_or_banned(names: [Picture], held: Reading, last_good: Reading) -> Int {
+  names.count(
+    picture => held.is_banned(picture)
+      or counts_as_expired(picture, held, last_good)
+      or is_still_banned(picture, held, last_good)
+  )
+}
+
+// A photograph's bytes show how many of its names were deleted, but not which. The licensed ones
+// are taken to have been deleted first, so that in doubt an expired or banned picture goes.
+fn was_licensed_name_renamed(
+  names: [Picture],
+  old_names: [Picture],
+  refused_old_names: [Picture],
+) -> Bool {
+  licensed_count = old_names.size - refused_old_names.size
+  deleted_count = max(old_names.size - names.size, 0)
+  licensed_count > deleted_count
 }
 
 // Judges a photograph that has just these names, all of which are surely refused.
@@ -98,7 +112,7 @@ fn objection_to_names(
     return :refused(banned, :banned)
   }
 
-  if pictures.last_where(picture => has_expired(picture, held, last_good)) is some(expired) {
+  if pictures.last_where(picture => counts_as_expired(picture, held, last_good)) is some(expired) {
     return :refused(expired, :expired)
   }
 
@@ -161,16 +175,17 @@ pub fn objection(
   by_names = objection_to_names(pictures, held, last_good, has_mistake)
   if old_names.is_empty() { return by_names }
 
-  // If more licensed names have gone than were deleted, one was renamed. That alone is held, even
-  // beside a name that had expired, unless it's to a name that's over.
-  refused = old_names.filter(picture => is_surely_refused(picture, held, last_good))
-  if refused.size < min(old_names.size, pictures.size) {
-    has_more_over = pictures.count(picture => is_over(picture, held, last_good))
-      > refused.count(picture => is_over(picture, held, last_good))
-    return if has_more_over or has_mistake { by_names } else { none }
+  refused_old_names = old_names.filter(picture => is_surely_refused(picture, held, last_good))
+  if was_licensed_name_renamed(pictures, old_names, refused_old_names) {
+    // But for the rename, that name would keep the photograph up, even beside one that had expired.
+    is_renamed_to_expired_or_banned = count_expired_or_banned(pictures, held, last_good)
+      > count_expired_or_banned(refused_old_names, held, last_good)
+    return if is_renamed_to_expired_or_banned or has_mistake { by_names } else { none }
   }
 
-  by_old_names = objection_to_names(refused, held, last_good, has_mistake)
+  // Either list of names can take it out, and the reason is the one that it would have had with no
+  // rename. That's an old name if any was renamed, and a remaining name if some were only deleted.
+  by_old_names = objection_to_names(refused_old_names, held, last_good, has_mistake)
   is_renamed = not Set.of(old_names).has_all(Set.of(pictures))
   if is_renamed { by_old_names else by_names } else { by_names else by_old_names }
 }
