@@ -13,7 +13,6 @@ import ./changes
 import ./history { History }
 import ./holdings { Holdings, Markets }
 import ./index { Index }
-import ./last_good { LastGood }
 import ./master
 import ./pass { Pass }
 import ./patterns { Gallery }
@@ -23,6 +22,7 @@ import ./report { Report }
 import ./rights { Catalog }
 import ./sync
 import ./tables { Tables }
+import ./tables_in_use { TablesInUse }
 import ./watch
 
 // The proof that a copy is allowed is on `restock`, so nothing else may bring a picture in.
@@ -42,8 +42,8 @@ claim never uses files except [
   changes.clear_staging,
   changes.stage,
   changes.publish,
-  LastGood.save,
-  LastGood.put_back,
+  TablesInUse.save,
+  TablesInUse.put_back,
   history.save,
   Cache.save,
 ]
@@ -170,8 +170,8 @@ fn sync_once(options: SyncOptions, edit report: Report) {
   }
 
   _serving = serving.begin()  // Otherwise warnings that nobody reads would block the work.
-  var last_good: LastGood? = none
-  sync.run(folders, options.dry_run, options.max_removals, edit last_good, edit report)
+  var kept_tables: TablesInUse? = none
+  sync.run(folders, options.dry_run, options.max_removals, edit kept_tables, edit report)
 }
 
 // How long a run may go on after SIGTERM. It's safe to cut one short, since the next finishes it.

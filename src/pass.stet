@@ -26,6 +26,7 @@ pub type Pass {
   markets: List<Text>,
   began: Moment,
   warnings: List<Text>,
+  has_mistake: Bool,  // If so, `tables` are the last good ones, and nothing may be copied.
   is_history_saved: Bool = false,
 }
 
@@ -35,6 +36,7 @@ pub fn Pass.new(
   tables: Tables,
   masters: master.Survey,
   remembered: History,
+  has_mistake: Bool,
   is_held: Bool,
 ) -> Pass {
   claim every market in tables.contracts.markets() { result.markets.has(market) }
@@ -63,6 +65,7 @@ pub fn Pass.new(
     markets: tables.contracts.markets().union(remembered.markets).keys().sorted(),
     began: Clock.now(),
     warnings: tables.contracts.warnings(gallery),
+    has_mistake,
   }
 }
 
@@ -354,7 +357,7 @@ fn Pass.restock(
 
   name = product.name
   var showing = survey.of_product(@root, market, name, @index, edit cache, edit report)
-  @spend_on(market, product, showing, may_copy: true, edit quota)
+  @spend_on(market, product, showing, edit quota)
   var at_hand = decisions.at_hand(product, @index, showing), uncopyable = List<Picture>()
   @report_missing_masters(market, product, at_hand, edit report)
   while sets.choose(product, at_hand, market, @day_in(market)) is some(set) {
@@ -439,7 +442,7 @@ fn Pass.evict_all(self, edit quota: Quota, edit cache: Cache, edit report: Repor
         continue
       }
 
-      removals = @plan(market, product, showing, may_copy: true).0
+      removals = @plan(market, product, showing).0
         .filter(removal => decisions.is_of_other_product(removal.file, name))
       quota.spend(paths_of(market, removals))
       for Removal { file, reason } in removals {
@@ -459,7 +462,7 @@ fn Pass.trim(
   edit report: Report,
 ) {
   showing = survey.of_product(@root, market, product.name, @index, edit cache, edit report)
-  @spend_on(market, product, showing, may_copy: false, edit quota)
+  @spend_on(market, product, showing, edit quota)
   in_place = decisions.in_place(product, showing)
   if sets.choose(product, in_place, market, @day_in(market)) is some(set) {
     _ = @make_do(market, showing, set, edit report)
@@ -509,11 +512,10 @@ fn Pass.plan(
   market: Str,
   product: Product,
   showing: [Found],
-  may_copy: Bool,
 ) -> (List<Removal>, List<Picture>) {
   from showing
 
-  at_hand = if may_copy {
+  at_hand = if not @has_mistake {
     decisions.at_hand(product, @index, showing)
   } else {
     decisions.in_place(product, showing)
@@ -521,7 +523,7 @@ fn Pass.plan(
 
   set = sets.choose(product, at_hand, market, @day_in(market))
     else return (showing.map(file => Removal { file, reason: no_complete_set }), [])
-  refit = decisions.refit(showing, set, uncopyable: if may_copy { [] } else { set.pictures })
+  refit = decisions.refit(showing, set, uncopyable: if @has_mistake { set.pictures } else { [] })
   (refit.surplus.map(file => Removal { file, reason: making_way_for(set) }), refit.lacking)
 }
 
@@ -531,21 +533,14 @@ fn paths_of(market: Str, removals: [Removal]) -> Set<Text> {
 
 // The count may have missed files, as when a folder couldn't be listed for a moment. So whatever is
 // about to go is charged to the limit, folder by folder.
-fn Pass.spend_on(
-  self,
-  market: Str,
-  product: Product,
-  showing: [Found],
-  may_copy: Bool,
-  edit quota: Quota,
-) {
+fn Pass.spend_on(self, market: Str, product: Product, showing: [Found], edit quota: Quota) {
   if quota.limit is none { return }
-  quota.spend(paths_of(market, @plan(market, product, showing, may_copy).0))
+  quota.spend(paths_of(market, @plan(market, product, showing).0))
 }
 
 // Prints the changes that a pass would make, if none of them failed. It returns the files that
 // would be taken out, by their paths below the markets' folder.
-pub fn Pass.preview(self, may_copy: Bool, edit cache: Cache, edit report: Report) -> Set<Text> {
+pub fn Pass.preview(self, edit cache: Cache, edit report: Report) -> Set<Text> {
   claim never uses files except [files.read]
 
   var gone = Set<Text>()
@@ -566,12 +561,12 @@ pub fn Pass.preview(self, may_copy: Bool, edit cache: Cache, edit report: Report
       }
 
       showing = found.filter(file => not gone.has("{market}/{file.path}"))
-      if may_copy {
+      if not @has_mistake {
         at_hand = decisions.at_hand(product, @index, showing)
         @report_missing_masters(market, product, at_hand, edit report)
       }
 
-      (removals, additions) = @plan(market, product, showing, may_copy)
+      (removals, additions) = @plan(market, product, showing)
       preview_removals(market, removals, edit gone, edit report)
       for picture in additions { announce_addition(market, picture, edit report) }
     }
@@ -587,13 +582,7 @@ fn preview_removals(market: Str, removals: [Removal], edit gone: Set<Text>, edit
 
 // Returns what goes from a market even though the run is held. `last_good` is a pass by the last
 // good tables, if there are any.
-fn Pass.overdue(
-  self,
-  market: Str,
-  files: [Found],
-  last_good: Pass?,
-  has_mistake: Bool,
-) -> List<Removal> {
+fn Pass.overdue(self, market: Str, files: [Found], last_good: Pass?) -> List<Removal> {
   from files
   proved require every file in files { file.is_named_by(@index) }
   claim every removal in result {
@@ -611,7 +600,7 @@ fn Pass.overdue(
   // A size chart may have a name for every product, and as many copies, so it's only judged once.
   var verdicts = Map<Fingerprint, decisions.Objection?>()
   var removals = List<Removal>(), staying = List<Found>()
-  goes_by_last_good = has_mistake and last_good is not none
+  goes_by_last_good = @has_mistake and last_good is not none
   for file in files {
     invariant every judged, verdict in verdicts {
       verdict is none or every picture in @index.identify(judged) { not held.allows(picture) }
@@ -653,7 +642,6 @@ fn orphaned(take files: List<Found>, take staying: List<Found>) -> Set<Text> {
 fn Pass.each_overdue(
   self,
   last_good: Pass?,
-  has_mistake: Bool,
   edit cache: Cache,
   edit report: Report,
   handle: fn(Str, Removal, edit Report),
@@ -664,20 +652,12 @@ fn Pass.each_overdue(
       continue
     }
 
-    for removal in @overdue(market, files, last_good, has_mistake) {
-      handle(market, removal, edit report)
-    }
+    for removal in @overdue(market, files, last_good) { handle(market, removal, edit report) }
   }
 }
 
 // This takes the place of both rounds when a run is held.
-pub fn Pass.withdraw_overdue(
-  self,
-  last_good: Pass?,
-  has_mistake: Bool,
-  edit cache: Cache,
-  edit report: Report,
-) {
+pub fn Pass.withdraw_overdue(self, last_good: Pass?, edit cache: Cache, edit report: Report) {
   claim never uses files except [
     files.read,
     changes.remove,
@@ -689,19 +669,13 @@ pub fn Pass.withdraw_overdue(
   claim before changes.remove(_, target, file) { @is_forbidden(target, file) }
 
   for market in @markets { @clear_staging(market, edit report) }
-  @each_overdue(last_good, has_mistake, edit cache, edit report, (market, removal, edit output) => {
+  @each_overdue(last_good, edit cache, edit report, (market, removal, edit output) => {
     @try_to_take_out(market, removal.file, removal.reason, edit output)
   })
 }
 
-pub fn Pass.preview_overdue(
-  self,
-  last_good: Pass?,
-  has_mistake: Bool,
-  edit cache: Cache,
-  edit report: Report,
-) {
-  @each_overdue(last_good, has_mistake, edit cache, edit report, (market, removal, edit output) => {
+pub fn Pass.preview_overdue(self, last_good: Pass?, edit cache: Cache, edit report: Report) {
+  @each_overdue(last_good, edit cache, edit report, (market, removal, edit output) => {
     announce_removal(market, removal.file, removal.reason, edit output)
   })
 }

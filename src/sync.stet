@@ -7,12 +7,12 @@ import tasks
 import ./cache { Cache }
 import ./changes
 import ./history { History }
-import ./last_good { LastGood, parse_saved }
 import ./master
 import ./pass { NewDay, Pass }
 import ./quota { Held, Limit, Quota }
 import ./report { Report }
 import ./tables { Source, Tables }
+import ./tables_in_use { TablesInUse, parse_saved }
 
 pub data Folders { tables: Path, master: Path, markets: Path }
 
@@ -21,8 +21,8 @@ pub data Folders { tables: Path, master: Path, markets: Path }
 const recheck_interval = 5m
 
 // Returns when the next look is due, now that the one that began at `began` has ended.
-pub fn next_due(loaded: Tables, began: Moment) -> Moment {
-  min(loaded.clocks.next_midnight(began), Clock.now() + recheck_interval)
+pub fn next_due(tables: Tables, began: Moment) -> Moment {
+  min(tables.clocks.next_midnight(began), Clock.now() + recheck_interval)
 }
 
 // The hunt would take the masters themselves for copies.
@@ -68,12 +68,12 @@ fn survey_master(
 // What every pass of a run has in common.
 data Site { root: read io.Folder, master: Path, remembered: read History }
 
-fn Site.pass(self, tables: Tables, masters: master.Survey, is_held: Bool = false) -> Pass {
-  Pass.new(@root, @master, tables, masters, @remembered, is_held)
+fn Site.pass(self, in_use: TablesInUse, masters: master.Survey, is_held: Bool = false) -> Pass {
+  Pass.new(@root, @master, in_use.tables, masters, @remembered, in_use.has_mistake, is_held)
 }
 
 // Fails if a pass would take out more than there's room for.
-fn count(site: Site, loaded: LastGood, masters: master.Survey, quota: Quota, edit cache: Cache) {
+fn count(site: Site, in_use: TablesInUse, masters: master.Survey, quota: Quota, edit cache: Cache) {
   claim if quota.limit is some(limit) {
     last Pass.preview returned gone and fails == (quota.spent.union(gone).size > limit)
   } else {
@@ -82,56 +82,67 @@ fn count(site: Site, loaded: LastGood, masters: master.Survey, quota: Quota, edi
 
   if quota.limit is none { return }
   var unheard = Report.silent()
-  quota.check(
-    site.pass(loaded.tables, masters).preview(loaded.is_current, edit cache, edit unheard)
-  )
+  quota.check(site.pass(in_use, masters).preview(edit cache, edit unheard))
 }
 
 // Takes out only what can't wait.
 fn hold(
   site: Site,
   work: Pass,
-  loaded: LastGood,
+  in_use: TablesInUse,
   masters: master.Survey,
   is_dry_run: Bool,
   edit cache: Cache,
   edit report: Report,
 ) {
-  used = parse_saved(loaded.used)
+  used = parse_saved(in_use.last_good)
   earlier = if used is some(tables) {
-    some(site.pass(tables, masters, is_held: true))
+    some(
+      Pass.new(
+        site.root,
+        site.master,
+        tables,
+        masters,
+        site.remembered,
+        in_use.has_mistake,
+        is_held: true,
+      )
+    )
   } else {
     none
   }
 
   if is_dry_run {
-    work.preview_overdue(earlier, not loaded.is_current, edit cache, edit report)
+    work.preview_overdue(earlier, edit cache, edit report)
   } else {
-    work.withdraw_overdue(earlier, not loaded.is_current, edit cache, edit report)
+    work.withdraw_overdue(earlier, edit cache, edit report)
   }
 }
 
 // Makes the removals that don't wait for a slow master folder.
 fn withdraw_early(
   site: Site,
-  edit loaded: LastGood,
-  used_before: Source?,
+  edit in_use: TablesInUse,
+  last_good_before: Source?,
   edit quota: Quota,
   edit cache: Cache,
   edit report: Report,
 ) {
-  claim loaded.is_current == old loaded.is_current and tables.load never called
+  claim in_use.has_mistake == old in_use.has_mistake and tables.load never called
 
   no_masters = master.Survey {}
 
   {
-    count(site, loaded, no_masters, quota, edit cache)
-    loaded.save(site.root) catch e { report.problem("can't save {e.unquoted()}") }
-    site.pass(loaded.tables, no_masters).withdraw_all(edit quota, edit cache, edit report)
+    count(site, in_use, no_masters, quota, edit cache)
+    in_use.save(site.root) catch e { report.problem("can't save {e.unquoted()}") }
+    site.pass(in_use, no_masters).withdraw_all(edit quota, edit cache, edit report)
   } catch Held(held) {
-    loaded.put_back(site.root, used_before) catch e { report.problem("can't save {e.unquoted()}") }
-    work = site.pass(loaded.tables, no_masters, is_held: true)
-    hold(site, work, loaded, no_masters, is_dry_run: false, edit cache, edit report)
+    in_use.put_back(site.root, last_good_before) catch e {
+      report.problem("can't save {e.unquoted()}")
+    }
+
+    work = site.pass(in_use, no_masters, is_held: true)
+    hold(site, work, in_use, no_masters, is_dry_run: false, edit cache, edit report)
     report.warning("{held}")  // With the master folder, the count may be lower.
   }
 }
@@ -140,7 +151,7 @@ fn update_markets(
   folders: Folders,
   is_dry_run: Bool,
   limit: Limit?,
-  edit last_good: LastGood?,
+  edit kept_tables: TablesInUse?,
   edit report: Report,
 ) {
   // Every market's removals come before the first copy, which could fail or hang.
@@ -148,7 +159,7 @@ fn update_markets(
 
   // No run acts on tables that it hasn't tried to leave for the next.
   claim before Pass.withdraw_all(_, _, _, _) {
-    LastGood.save called and after LastGood.reload returned _ { LastGood.save called }
+    TablesInUse.save called and after TablesInUse.reload returned _ { TablesInUse.save called }
   }
 
   // Nothing is copied in unless the latest reading of the tables found no mistake.
@@ -160,24 +171,25 @@ fn update_markets(
   claim before Pass.withdraw_all(_, _, _, _) { last count returned _ }
   claim before Pass.restock_all(_, _, _, _) { last count returned _ }
   claim before Pass.trim_all(_, _, _, _) { last count returned _ }
-  claim before LastGood.save(_, _) { last count returned _ }
-  claim before Pass.withdraw_overdue(_, _, _, _, _) {
-    LastGood.put_back called and after LastGood.save returned _ { LastGood.put_back called }
+  claim before TablesInUse.save(_, _) { last count returned _ }
+  claim before Pass.withdraw_overdue(_, _, _, _) {
+    TablesInUse.put_back called
+      and after TablesInUse.save returned _ { TablesInUse.put_back called }
   }
 
   // Nothing but the limit holds a run.
-  claim before Pass.withdraw_overdue(_, _, _, _, _) { Quota.check failed _ }
+  claim before Pass.withdraw_overdue(_, _, _, _) { Quota.check failed _ }
 
   claim if is_dry_run {
     Pass.withdraw_all never called and Pass.restock_all never called and Pass.trim_all never called
   }
 
   claim if is_dry_run {
-    Pass.withdraw_overdue never called and LastGood.put_back never called
+    Pass.withdraw_overdue never called and TablesInUse.put_back never called
   }
 
   claim if is_dry_run {
-    history.save never called and Cache.save never called and LastGood.save never called
+    history.save never called and Cache.save never called and TablesInUse.save never called
   }
 
   claim never uses files except [
@@ -188,8 +200,8 @@ fn update_markets(
     Pass.restock_all,
     Pass.trim_all,
     Pass.withdraw_overdue,
-    LastGood.save,
-    LastGood.put_back,
+    TablesInUse.save,
+    TablesInUse.put_back,
     history.save,
     Cache.save,
   ]
@@ -208,13 +220,13 @@ fn update_markets(
   // The tables are read after the wait for the lock, or an old plan could undo a newer one.
   // A dry run takes its turn after the survey, since it would remove nothing if that hung.
   _lock = if is_dry_run { none } else { some(root.lock()) }
-  if edit last_good is some(earlier) and earlier.has_fallback() {
-    earlier.reload(folders.tables, root, edit report)
+  if edit kept_tables is some(in_use) and in_use.has_fallback() {
+    in_use.reload(folders.tables, root, edit report)
   } else {
-    last_good = LastGood.load(folders.tables, root, edit report)
+    kept_tables = TablesInUse.load(folders.tables, root, edit report)
   }
 
-  edit loaded = last_good else panic("the tables have just been loaded")
+  edit in_use = kept_tables else panic("the tables have just been loaded")
 
   var is_history_loaded = true
   remembered = history.load(root) catch e {
@@ -224,24 +236,24 @@ fn update_markets(
   }
 
   site = Site { root, master: folders.master, remembered }
-  used_before = copy loaded.used
+  last_good_before = copy in_use.last_good
   var quota = Quota.new(limit), cache = Cache.load(root), was_master_slow = false
   masters = survey_master(folders, edit cache, (edit old_cache) => {
     was_master_slow = true
     began = Clock.now()
     if not is_dry_run and not remembered.pictures.is_empty() {
       report.warning("the master folder is slow, so removals are going ahead without it")
-      loaded.reload(folders.tables, root, edit report)
-      withdraw_early(site, edit loaded, used_before, edit quota, edit old_cache, edit report)
+      in_use.reload(folders.tables, root, edit report)
+      withdraw_early(site, edit in_use, last_good_before, edit quota, edit old_cache, edit report)
     }
 
-    next_due(loaded.tables, began)
+    next_due(in_use.tables, began)
   }) catch io.Error(e) {
     master.Survey { failures: Map.of_pairs([("", e)]) }
   }
 
-  if was_master_slow { loaded.reload(folders.tables, root, edit report) }
-  prove if loaded.is_current { last tables.load returned _ } else { tables.load failed _ }
+  if was_master_slow { in_use.reload(folders.tables, root, edit report) }
+  prove if not in_use.has_mistake { last tables.load returned _ } else { tables.load failed _ }
   for _, e in masters.failures { report.problem("can't read {e.unquoted()}") }
   has_master = not masters.pictures.is_empty()
   if not has_master and remembered.pictures.is_empty() {
@@ -253,16 +265,16 @@ fn update_markets(
   var saved_history: History? = none  // A run may be held after it has saved one.
 
   {
-    count(site, loaded, masters, quota, edit cache)
+    count(site, in_use, masters, quota, edit cache)
     if is_dry_run {
-      rehearsal = site.pass(loaded.tables, masters)
+      rehearsal = site.pass(in_use, masters)
       rehearsal.warn_about_tables(edit report)
-      _ = rehearsal.preview(loaded.is_current, edit cache, edit report)
+      _ = rehearsal.preview(edit cache, edit report)
       return
     }
 
-    loaded.save(root) catch e { report.problem("can't save {e.unquoted()}") }
-    var work = site.pass(loaded.tables, masters)
+    in_use.save(root) catch e { report.problem("can't save {e.unquoted()}") }
+    var work = site.pass(in_use, masters)
     work.warn_about_tables(edit report)
     work.withdraw_all(edit quota, edit cache, edit report)
     if is_history_loaded {
@@ -279,7 +291,7 @@ fn update_markets(
       cache.save(root) catch e { report.problem("can't save {e.unquoted()}") }
     }
 
-    if loaded.is_current {
+    if not in_use.has_mistake {
       work.restock_all(edit quota, edit cache, edit report)
     } else {
       work.trim_all(edit quota, edit cache, edit report)
@@ -288,12 +300,14 @@ fn update_markets(
     work.check_day()
   } catch Held(held) {
     if not is_dry_run {
-      loaded.put_back(root, used_before) catch e { report.problem("can't save {e.unquoted()}") }
+      in_use.put_back(root, last_good_before) catch e {
+        report.problem("can't save {e.unquoted()}")
+      }
     }
 
-    work = site.pass(loaded.tables, masters, is_held: true)
+    work = site.pass(in_use, masters, is_held: true)
     work.warn_about_tables(edit report)
-    hold(site, work, loaded, masters, is_dry_run, edit cache, edit report)
+    hold(site, work, in_use, masters, is_dry_run, edit cache, edit report)
     if not is_dry_run and is_history_loaded {
       work.save_pictures(saved_history else remembered) catch e {
         report.problem("can't save {e.unquoted()}")
@@ -313,11 +327,11 @@ pub fn run(
   folders: Folders,
   is_dry_run: Bool,
   limit: Limit?,
-  edit last_good: LastGood?,
+  edit kept_tables: TablesInUse?,
   edit report: Report,
 ) {
   loop {
-    update_markets(folders, is_dry_run, limit, edit last_good, edit report) catch e {
+    update_markets(folders, is_dry_run, limit, edit kept_tables, edit report) catch e {
       match e {
         NewDay(_) => continue
         master.Hung(hung) => report.problem("{hung}")

@@ -7,10 +7,10 @@ import serving
 import tasks
 import ./changes
 import ./history
-import ./last_good { LastGood }
 import ./quota { Limit }
 import ./report { Report, warn }
 import ./sync { Folders }
+import ./tables_in_use { TablesInUse }
 
 // How soon a folder that can't be watched is tried again.
 const retry_interval = 5m
@@ -55,7 +55,7 @@ fn wait_for_work(deadline: Moment, next_change: fn() -> Bool) {
 }
 
 fn keep_in_step(folders: Folders, limit: Limit?, next_change: fn() -> Bool) {
-  var last_good: LastGood? = none, is_first_run = true
+  var kept_tables: TablesInUse? = none, is_first_run = true
   while not tasks.is_canceled() {
     began = Clock.now()
     var report = Report.new()
@@ -63,7 +63,7 @@ fn keep_in_step(folders: Folders, limit: Limit?, next_change: fn() -> Bool) {
     // A shutdown lets the run finish, so that no product is left with half a set.
     tasks.uncanceled(
       forever,
-      () => sync.run(folders, is_dry_run: false, limit, edit last_good, edit report),
+      () => sync.run(folders, is_dry_run: false, limit, edit kept_tables, edit report),
     ) catch e {
       if is_first_run { fail e }  // It's probably a mistake in the options.
       warn("{e}")
@@ -71,8 +71,8 @@ fn keep_in_step(folders: Folders, limit: Limit?, next_change: fn() -> Bool) {
 
     tasks.limit_waits(max_wait_for_reader, () => report.finish())
     is_first_run = false
-    loaded = last_good else panic("the first run loaded the tables")
-    wait_for_work(sync.next_due(loaded.tables, began), next_change)
+    in_use = kept_tables else panic("the first run loaded the tables")
+    wait_for_work(sync.next_due(in_use.tables, began), next_change)
   }
 }
 

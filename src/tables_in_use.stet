@@ -7,14 +7,16 @@ import ./history
 import ./report { Report }
 import ./tables { Source, Tables }
 
-pub type LastGood {
-  pub readonly tables: Tables,
-  pub readonly is_current: Bool,  // If they aren't, they're only good for removals.
-  // What the markets' copy was at the latest look. It may be older than `tables`, since a save can
-  // fail. But if it changes, another run has used later ones.
+// These outlast a run, in `watch` and when a run starts again at midnight.
+pub type TablesInUse {
+  pub readonly tables: Tables,     // those just read, or if they had a mistake, the last good ones
+  pub readonly has_mistake: Bool,  // If so, `tables` are only good for removals.
+  were_held: Bool = false,         // If so, a later mistake mustn't fall back on `tables`.
+  // The latest that a real run went ahead with, saved or not.
+  pub readonly last_good: Source?,
+  // What the markets' copy was at the latest look. It may be older than `last_good`, since a save
+  // can fail. But if it changes, another run has used later ones.
   saved: Source?,
-  pub readonly used: Source?,  // The latest that a real run went ahead with, saved or not.
-  is_held: Bool = false,       // If so, a mistake mustn't fall back on `tables`.
 }
 
 const path = ".seasons/last-good-tables"
@@ -48,61 +50,66 @@ fn report_mistake(mistake: Str, edit report: Report) {
 }
 
 // Fails if a table has a mistake or can't be read, and no real run has had good ones.
-pub fn LastGood.load(folder: Path, root: io.Folder, edit report: Report) -> LastGood {
+pub fn TablesInUse.load(folder: Path, root: io.Folder, edit report: Report) -> TablesInUse {
   claim if succeeds {
-    if result.is_current { last tables.load returned _ } else { tables.load failed _ }
+    if result.has_mistake { tables.load failed _ } else { last tables.load returned _ }
   }
 
   saved = read_saved(root, edit report)
   current = tables.load(folder) catch e {
     earlier = parse_saved(saved) else fail e
     report_mistake("{e}", edit report)
-    return LastGood { tables: earlier, is_current: false, saved, used: saved }
+    return TablesInUse { tables: earlier, has_mistake: true, last_good: saved, saved }
   }
 
-  LastGood { tables: current, is_current: true, saved, used: saved }
+  TablesInUse { tables: current, has_mistake: false, last_good: saved, saved }
 }
 
-pub fn LastGood.reload(edit self, folder: Path, root: io.Folder, edit report: Report) {
-  claim if @is_current { last tables.load returned _ } else { tables.load failed _ }
+pub fn TablesInUse.reload(edit self, folder: Path, root: io.Folder, edit report: Report) {
+  claim if @has_mistake { tables.load failed _ } else { last tables.load returned _ }
 
   seen_before = replace(edit @saved, read_saved(root, edit report))
   has_changed = @saved is not none and @saved != seen_before
-  if has_changed { @used = @saved }
+  if has_changed { @last_good = @saved }
   @tables = tables.load(folder) catch e {
-    if (has_changed or @is_held) and parse_saved(@used) is some(used) { @tables = used }
-    @is_current = false
+    if (has_changed or @were_held) and parse_saved(@last_good) is some(earlier) {
+      @tables = earlier
+    }
+
+    @has_mistake = true
     return report_mistake("{e}", edit report)
   }
 
-  @is_current = true
-  @is_held = false
+  @has_mistake = false
+  @were_held = false
 }
 
 // Whether a reload that finds a mistake has tables to fall back on.
-pub fn LastGood.has_fallback(self) -> Bool { not @is_held or parse_saved(@used) is not none }
+pub fn TablesInUse.has_fallback(self) -> Bool {
+  not @were_held or parse_saved(@last_good) is not none
+}
 
-pub fn LastGood.save(edit self, root: io.Folder) {
-  claim identical(@tables, old @tables) and @is_current == old @is_current
+pub fn TablesInUse.save(edit self, root: io.Folder) {
+  claim identical(@tables, old @tables) and @has_mistake == old @has_mistake
   claim before io.Folder.save(_, file, _, _, _) { file == path }
   claim never uses files except [io.Folder.make_folders, io.Folder.save]
 
-  @used = @tables.source
+  @last_good = @tables.source
   if @saved == @tables.source { return }
   write(root, @tables.source)
   @saved = @tables.source
 }
 
 // A run may be held after it has saved its tables. This puts back the ones that it began with.
-pub fn LastGood.put_back(edit self, root: io.Folder, earlier: Source?) {
-  claim identical(@tables, old @tables) and @is_current == old @is_current
-  claim @used == earlier
+pub fn TablesInUse.put_back(edit self, root: io.Folder, earlier: Source?) {
+  claim identical(@tables, old @tables) and @has_mistake == old @has_mistake
+  claim @last_good == earlier
   claim before io.Folder.save(_, file, _, _, _) { file == path }
   claim before io.Folder.remove(_, file, _) { file == path }
   claim never uses files except [io.Folder.make_folders, io.Folder.save, io.Folder.remove]
 
-  @is_held = true
-  if replace(edit @used, earlier) == earlier { return }
+  @were_held = true
+  if replace(edit @last_good, earlier) == earlier { return }
   if earlier is some(source) { write(root, source) } else { root.remove(path) }
   @saved = earlier
 }
