@@ -10,7 +10,11 @@ import ./index { Index }
 import ./master
 import ./overdue { Reading }
 import ./pictures { Picture }
+import ./plan
 import ./quota { Quota }
+import ./removals {
+  Removal, is_staged, making_way_for, no_complete_set, unrecognized, was_taken_out,
+}
 import ./report { Report }
 import ./rights { Catalog, Product, is_banned, is_launched, is_licensed, may_show }
 import ./sets { PictureSet, is_from_shoot }
@@ -18,16 +22,16 @@ import ./survey { Found }
 import ./tables { Tables }
 
 pub type Pass {
-  root: read io.Folder,
-  master: Path,
+  pub readonly root: read io.Folder,
+  pub readonly master: Path,
   tables: read Tables,
-  catalog: Catalog,
-  index: Index,
-  markets: List<Text>,
+  pub readonly catalog: Catalog,
+  pub readonly index: Index,
+  pub readonly markets: List<Text>,
   began: Moment,
   warnings: List<Text>,
-  has_mistake: Bool,  // If so, `tables` are the last good ones, and nothing may be copied.
-  is_history_saved: Bool = false,
+  pub readonly has_mistake: Bool,  // If so, `tables` are the last good ones, and nothing is copied.
+  pub readonly is_history_saved: Bool = false,
 }
 
 pub fn Pass.new(
@@ -73,7 +77,7 @@ pub fn Pass.warn_about_tables(self, edit report: Report) {
   for warning in @warnings { report.warning(warning) }
 }
 
-fn Pass.day_in(self, market: Str) -> Date { @tables.clocks.day_in(market, @began) }
+pub fn Pass.day_in(self, market: Str) -> Date { @tables.clocks.day_in(market, @began) }
 
 pub data NewDay {}
 
@@ -100,20 +104,6 @@ fn announce_addition(market: Str, picture: Picture, edit report: Report) {
   report.announce("add {market}/{picture.market_path()} from {picture.master_path()}")
 }
 
-const unrecognized = decisions.Objection.unknown_view.wording()
-
-// A converted view is explained in the same way, whatever took its picture out.
-fn explain(file: Found, reason: Str) -> Text {
-  if file.is_converted { unrecognized } else { reason }
-}
-
-fn announce_removal(market: Str, file: Found, reason: Str, edit report: Report) {
-  verb = if file.pictures.is_empty() { "set aside" } else { "remove" }
-  report.announce("{verb} {market}/{file.path}: {explain(file, reason)}")
-}
-
-fn making_way_for(set: PictureSet) -> Text { "making way for the {set.shoot} set" }
-
 fn cannot_give(market: Str, set: PictureSet) -> Text {
   "can't give {market}/{set.product} the {set.shoot} set"
 }
@@ -124,39 +114,11 @@ fn cannot_update(market: Str, product: Product, e: io.Error, edit report: Report
   report.problem("can't update {market}/{product.name}: {e.unquoted()}")
 }
 
-const no_complete_set = "there's no complete set"
-
-spec fn was_taken_out(market: Str, file: Found) -> Bool {
-  changes.remove(_, market, file) returned _ or changes.set_aside(_, market, file) returned _
-}
-
-fn Pass.take_out(self, market: Str, file: Found, reason: Str, edit report: Report) {
-  claim if succeeds { was_taken_out(market, file) }
-
-  if file.pictures.is_empty() {
-    destination = changes.set_aside(@root, market, file)
-    report.announce("set aside {market}/{file.path} as {destination}: {explain(file, reason)}")
-  } else {
-    changes.remove(@root, market, file)
-    announce_removal(market, file, reason, edit report)
-  }
-}
-
-fn Pass.try_to_take_out(self, market: Str, file: Found, reason: Str, edit report: Report) {
-  @take_out(market, file, reason, edit report) catch e {
-    report.problem("can't remove {e.unquoted()}")
-  }
-}
-
 fn Pass.clear_staging(self, market: Str, edit report: Report) {
   changes.clear_staging(@root, market) catch e { report.problem("can't remove {e.unquoted()}") }
 }
 
-fn Pass.objection(self, market: Str, file: Found) -> decisions.Objection? {
-  decisions.objection(file, @catalog, @index, market, @day_in(market))
-}
-
-spec fn Pass.is_forbidden(self, market: Str, file: Found) -> Bool {
+pub spec fn Pass.is_forbidden(self, market: Str, file: Found) -> Bool {
   not file.pictures.is_empty()
     and every picture in file.pictures { not may_show(@catalog, picture, market, @day_in(market)) }
 }
@@ -177,24 +139,7 @@ fn Pass.withdraw(self, market: Str, edit quota: Quota, edit cache: Cache, edit r
 
   @clear_staging(market, edit report)
   files = survey.of_market(@root, market, @index, edit cache, edit report)
-  if quota.limit is not none { quota.spend(paths_of(market, @withdrawals(market, files))) }
-
-  var staying = List<Found>()
-  for at, file in files {
-    invariant every earlier in files[..at] {
-      not @is_forbidden(market, earlier) or changes.remove(_, market, earlier) called
-    }
-
-    if @objection(market, file) is some(objection) {
-      @try_to_take_out(market, file, objection.wording(), edit report)
-    } else {
-      staying.push(file)
-    }
-  }
-
-  for file in decisions.stranded(staying) {
-    @try_to_take_out(market, file, unrecognized, edit report)
-  }
+  removals.carry_out(@root, market, plan.hunt(self, market, files), edit quota, edit report)
 }
 
 // This has to come before the first copy, so that every copy can be recognized later.
@@ -245,7 +190,7 @@ fn Pass.install(
             decisions.is_view(other)
               and decisions.is_same_view(other, file)
               and decisions.is_from(other, set)
-              and Pass.take_out(file: other) never called
+              and removals.take_out(file: other) never called
           })
       }
   }
@@ -256,10 +201,10 @@ fn Pass.install(
   for at, file in refit.surplus {
     invariant every earlier in refit.surplus[..at] { was_taken_out(market, earlier) }
     invariant every other in showing {
-      refit.surplus.has(other) or Pass.take_out(file: other) never called
+      refit.surplus.has(other) or removals.take_out(file: other) never called
     }
 
-    @take_out(market, file, making_way_for(set), edit report)
+    removals.take_out(@root, market, file, making_way_for(set), edit report)
   }
 
   if refit.lacking.is_empty() { return }
@@ -282,7 +227,7 @@ fn Pass.make_do(
   refit = decisions.refit(showing, set, uncopyable: set.pictures)
   if refit.lacking.is_empty() {
     for file in refit.surplus {
-      @try_to_take_out(market, file, making_way_for(set), edit report)
+      removals.try_to_take_out(@root, market, file, making_way_for(set), edit report)
     }
   }
 
@@ -357,7 +302,10 @@ fn Pass.restock(
 
   name = product.name
   var showing = survey.of_product(@root, market, name, @index, edit cache, edit report)
-  @spend_on(market, product, showing, edit quota)
+  if quota.limit is not none {
+    quota.spend(removals.counted_paths(market, plan.turn(self, market, product, showing).removals))
+  }
+
   var at_hand = decisions.at_hand(product, @index, showing), uncopyable = List<Picture>()
   @report_missing_masters(market, product, at_hand, edit report)
   while sets.choose(product, at_hand, market, @day_in(market)) is some(set) {
@@ -388,7 +336,9 @@ fn Pass.restock(
     return
   }
 
-  for file in showing { @try_to_take_out(market, file, no_complete_set, edit report) }
+  for file in showing {
+    removals.try_to_take_out(@root, market, file, no_complete_set, edit report)
+  }
 }
 
 pub fn Pass.withdraw_all(self, edit quota: Quota, edit cache: Cache, edit report: Report) {
@@ -442,12 +392,9 @@ fn Pass.evict_all(self, edit quota: Quota, edit cache: Cache, edit report: Repor
         continue
       }
 
-      removals = @plan(market, product, showing).0
+      intruders = plan.turn(self, market, product, showing).removals
         .filter(removal => decisions.is_of_other_product(removal.file, name))
-      quota.spend(paths_of(market, removals))
-      for Removal { file, reason } in removals {
-        @try_to_take_out(market, file, reason, edit report)
-      }
+      removals.carry_out(@root, market, intruders, edit quota, edit report)
     }
   }
 }
@@ -462,13 +409,8 @@ fn Pass.trim(
   edit report: Report,
 ) {
   showing = survey.of_product(@root, market, product.name, @index, edit cache, edit report)
-  @spend_on(market, product, showing, edit quota)
-  in_place = decisions.in_place(product, showing)
-  if sets.choose(product, in_place, market, @day_in(market)) is some(set) {
-    _ = @make_do(market, showing, set, edit report)
-  } else {
-    for file in showing { @try_to_take_out(market, file, no_complete_set, edit report) }
-  }
+  turn = plan.turn(self, market, product, showing)
+  removals.carry_out(@root, market, turn.removals, edit quota, edit report)
 }
 
 // This takes the place of restocking when nothing may be copied.
@@ -484,60 +426,6 @@ pub fn Pass.trim_all(self, edit quota: Quota, edit cache: Cache, edit report: Re
   }
 }
 
-data Removal { file: Found, reason: Text }
-
-// A run empties that folder without a word.
-fn is_staged(file: Found) -> Bool { file.path.cut('/').0 == changes.staging }
-
-// Returns what the hunt takes out of a market that has these files.
-fn Pass.withdrawals(self, market: Str, files: [Found]) -> List<Removal> {
-  from files
-
-  var removals = List<Removal>(), staying = List<Found>()
-  for file in files {
-    if is_staged(file) { continue }
-    if @objection(market, file) is some(objection) {
-      removals.push(Removal { file, reason: objection.wording() })
-    } else {
-      staying.push(file)
-    }
-  }
-
-  removals + decisions.stranded(staying).map(file => Removal { file, reason: unrecognized })
-}
-
-// Returns what goes from a product's folder and what comes in, if no copy fails.
-fn Pass.plan(
-  self,
-  market: Str,
-  product: Product,
-  showing: [Found],
-) -> (List<Removal>, List<Picture>) {
-  from showing
-
-  at_hand = if not @has_mistake {
-    decisions.at_hand(product, @index, showing)
-  } else {
-    decisions.in_place(product, showing)
-  }
-
-  set = sets.choose(product, at_hand, market, @day_in(market))
-    else return (showing.map(file => Removal { file, reason: no_complete_set }), [])
-  refit = decisions.refit(showing, set, uncopyable: if @has_mistake { set.pictures } else { [] })
-  (refit.surplus.map(file => Removal { file, reason: making_way_for(set) }), refit.lacking)
-}
-
-fn paths_of(market: Str, removals: [Removal]) -> Set<Text> {
-  Set.of(removals.map(removal => "{market}/{removal.file.path}"))
-}
-
-// The count may have missed files, as when a folder couldn't be listed for a moment. So whatever is
-// about to go is charged to the limit, folder by folder.
-fn Pass.spend_on(self, market: Str, product: Product, showing: [Found], edit quota: Quota) {
-  if quota.limit is none { return }
-  quota.spend(paths_of(market, @plan(market, product, showing).0))
-}
-
 // Prints the changes that a pass would make, if none of them failed. It returns the files that
 // would be taken out, by their paths below the markets' folder.
 pub fn Pass.preview(self, edit cache: Cache, edit report: Report) -> Set<Text> {
@@ -550,7 +438,7 @@ pub fn Pass.preview(self, edit cache: Cache, edit report: Report) -> Set<Text> {
       continue
     }
 
-    preview_removals(market, @withdrawals(market, files), edit gone, edit report)
+    preview_removals(market, plan.hunt(self, market, files), edit gone, edit report)
   }
 
   for market in @markets {
@@ -566,18 +454,21 @@ pub fn Pass.preview(self, edit cache: Cache, edit report: Report) -> Set<Text> {
         @report_missing_masters(market, product, at_hand, edit report)
       }
 
-      (removals, additions) = @plan(market, product, showing)
-      preview_removals(market, removals, edit gone, edit report)
-      for picture in additions { announce_addition(market, picture, edit report) }
+      turn = plan.turn(self, market, product, showing)
+      preview_removals(market, turn.removals, edit gone, edit report)
+      for picture in turn.additions { announce_addition(market, picture, edit report) }
     }
   }
 
   gone
 }
 
-fn preview_removals(market: Str, removals: [Removal], edit gone: Set<Text>, edit report: Report) {
-  for Removal { file, reason } in removals { announce_removal(market, file, reason, edit report) }
-  gone.add_all(paths_of(market, removals))
+fn preview_removals(market: Str, planned: [Removal], edit gone: Set<Text>, edit report: Report) {
+  for Removal { file, reason } in planned {
+    if not is_staged(file) { removals.announce(market, file, reason, edit report) }
+  }
+
+  gone.add_all(removals.counted_paths(market, planned))
 }
 
 // Returns what goes from a market even though the run is held. `last_good` is a pass by the last
@@ -670,12 +561,12 @@ pub fn Pass.withdraw_overdue(self, last_good: Pass?, edit cache: Cache, edit rep
 
   for market in @markets { @clear_staging(market, edit report) }
   @each_overdue(last_good, edit cache, edit report, (market, removal, edit output) => {
-    @try_to_take_out(market, removal.file, removal.reason, edit output)
+    removals.try_to_take_out(@root, market, removal.file, removal.reason, edit output)
   })
 }
 
 pub fn Pass.preview_overdue(self, last_good: Pass?, edit cache: Cache, edit report: Report) {
   @each_overdue(last_good, edit cache, edit report, (market, removal, edit output) => {
-    announce_removal(market, removal.file, removal.reason, edit output)
+    removals.announce(market, removal.file, removal.reason, edit output)
   })
 }
