@@ -108,10 +108,50 @@ fn cannot_give(market: Str, set: PictureSet) -> Text {
   "can't give {market}/{set.product} the {set.shoot} set"
 }
 
-fn cannot_update(market: Str, product: Product, e: io.Error, edit report: Report) {
-  // A product that gets no set needs no folder, so a file or a link may have its name.
-  if not product.is_in_tables() and e.reason is :not_folder | :link { return }
-  report.problem("can't update {market}/{product.name}: {e.unquoted()}")
+pub fn Pass.files_in(self, market: Str, edit cache: Cache, edit report: Report) -> List<Found> {
+  from self
+
+  survey.of_market(@root, market, @index, edit cache, edit report)
+}
+
+pub fn Pass.showing(
+  self,
+  market: Str,
+  product: Product,
+  edit cache: Cache,
+  edit report: Report,
+) -> List<Found> {
+  from self
+
+  survey.of_product(@root, market, product.name, @index, edit cache, edit report)
+}
+
+// A market that can't be listed is reported, and doesn't stop the others.
+pub fn Pass.each_market<E>(
+  self,
+  edit report: Report,
+  visit: fn(Str, edit Report) fails io.Error | E,
+) {
+  for market in @markets {
+    visit(market, edit report) catch io.Error(e) { report.problem("can't list {e.unquoted()}") }
+  }
+}
+
+// Gives each product its turn in each market, and goes on past a folder that can't be listed.
+pub fn Pass.each_product<E>(
+  self,
+  edit report: Report,
+  visit: fn(Str, Product, edit Report) fails io.Error | E,
+) {
+  for market in @markets {
+    for name, product in @catalog.products {
+      visit(market, product, edit report) catch io.Error(e) {
+        // A product that gets no set needs no folder, so a file or a link may have its name.
+        if not product.is_in_tables() and e.reason is :not_folder | :link { continue }
+        report.problem("can't update {market}/{name}: {e.unquoted()}")
+      }
+    }
+  }
 }
 
 fn Pass.clear_staging(self, market: Str, edit report: Report) {
@@ -138,7 +178,7 @@ fn Pass.withdraw(self, market: Str, edit quota: Quota, edit cache: Cache, edit r
   claim before changes.remove(_, target, file) { @is_forbidden(target, file) }
 
   @clear_staging(market, edit report)
-  files = survey.of_market(@root, market, @index, edit cache, edit report)
+  files = @files_in(market, edit cache, edit report)
   removals.carry_out(@root, market, plan.hunt(self, market, files), edit quota, edit report)
 }
 
@@ -300,8 +340,7 @@ fn Pass.restock(
     Pass.install returned _ or last Pass.make_do returned [] or last sets.choose returned none
   }
 
-  name = product.name
-  var showing = survey.of_product(@root, market, name, @index, edit cache, edit report)
+  var showing = @showing(market, product, edit cache, edit report)
   if quota.limit is not none {
     quota.spend(removals.counted_paths(market, plan.turn(self, market, product, showing).removals))
   }
@@ -309,7 +348,7 @@ fn Pass.restock(
   var at_hand = decisions.at_hand(product, @index, showing), uncopyable = List<Picture>()
   @report_missing_masters(market, product, at_hand, edit report)
   while sets.choose(product, at_hand, market, @day_in(market)) is some(set) {
-    invariant is_fresh(showing, market, name)
+    invariant is_fresh(showing, market, product.name)
     invariant Pass.install failed _
       or identical(at_hand, decisions.at_hand(product, @index, showing))
 
@@ -318,7 +357,7 @@ fn Pass.restock(
       if e is NewDay(_) { fail NewDay {} }
       if e is master.Hung(_) { fail master.Hung {} }  // Each further try would wait as long.
       report.problem("{cannot_give(market, set)}: {e}")
-      showing = survey.of_product(@root, market, name, @index, edit cache, edit report)
+      showing = @showing(market, product, edit cache, edit report)
       missing = @make_do(market, showing, set, edit report)
       if missing.is_empty() { return }
 
@@ -349,11 +388,9 @@ pub fn Pass.withdraw_all(self, edit quota: Quota, edit cache: Cache, edit report
 
   claim if fails { Quota.spend failed _ }
 
-  for market in @markets {
-    @withdraw(market, edit quota, edit cache, edit report) catch io.Error(e) {
-      report.problem("can't list {e.unquoted()}")
-    }
-  }
+  @each_market(edit report, (market, edit output) => {
+    @withdraw(market, edit quota, edit cache, edit output)
+  })
 }
 
 pub fn Pass.restock_all(self, edit quota: Quota, edit cache: Cache, edit report: Report) {
@@ -367,15 +404,9 @@ pub fn Pass.restock_all(self, edit quota: Quota, edit cache: Cache, edit report:
   // A copy is checked against the master of the very picture that was allowed.
   claim before changes.stage(_, _, picture, _, expected) { @index.current.get(picture) == expected }
 
-  {
-    for market in @markets {
-      for _, product in @catalog.products {
-        @restock(market, product, edit quota, edit cache, edit report) catch io.Error(e) {
-          cannot_update(market, product, e, edit report)
-        }
-      }
-    }
-  } catch master.Hung(hung) {
+  @each_product(edit report, (market, product, edit output) => {
+    @restock(market, product, edit quota, edit cache, edit output)
+  }) catch master.Hung(hung) {
     @evict_all(edit quota, edit cache, edit report)
     fail hung
   }
@@ -385,45 +416,24 @@ pub fn Pass.restock_all(self, edit quota: Quota, edit cache: Cache, edit report:
 fn Pass.evict_all(self, edit quota: Quota, edit cache: Cache, edit report: Report) {
   claim never uses files except [files.read, changes.remove, changes.set_aside]
 
-  for market in @markets {
-    for name, product in @catalog.products {
-      showing = survey.of_product(@root, market, name, @index, edit cache, edit report) catch e {
-        cannot_update(market, product, e, edit report)
-        continue
-      }
-
-      intruders = plan.turn(self, market, product, showing).removals
-        .filter(removal => decisions.is_of_other_product(removal.file, name))
-      removals.carry_out(@root, market, intruders, edit quota, edit report)
-    }
-  }
+  @each_product(edit report, (market, product, edit output) => {
+    showing = @showing(market, product, edit cache, edit output)
+    intruders = plan.turn(self, market, product, showing).removals
+      .filter(removal => decisions.is_of_other_product(removal.file, product.name))
+    removals.carry_out(@root, market, intruders, edit quota, edit output)
+  })
 }
 
-// Keeps the first set that's complete as it stands, or else no pictures.
-fn Pass.trim(
-  self,
-  market: Str,
-  product: Product,
-  edit quota: Quota,
-  edit cache: Cache,
-  edit report: Report,
-) {
-  showing = survey.of_product(@root, market, product.name, @index, edit cache, edit report)
-  turn = plan.turn(self, market, product, showing)
-  removals.carry_out(@root, market, turn.removals, edit quota, edit report)
-}
-
-// This takes the place of restocking when nothing may be copied.
+// This takes the place of restocking while a table has a mistake. Each product keeps the first set
+// that's complete as it stands, or else no pictures.
 pub fn Pass.trim_all(self, edit quota: Quota, edit cache: Cache, edit report: Report) {
   claim never uses files except [files.read, changes.remove, changes.set_aside]
 
-  for market in @markets {
-    for _, product in @catalog.products {
-      @trim(market, product, edit quota, edit cache, edit report) catch io.Error(e) {
-        cannot_update(market, product, e, edit report)
-      }
-    }
-  }
+  @each_product(edit report, (market, product, edit output) => {
+    showing = @showing(market, product, edit cache, edit output)
+    turn = plan.turn(self, market, product, showing)
+    removals.carry_out(@root, market, turn.removals, edit quota, edit output)
+  })
 }
 
 // Prints the changes that a pass would make, if none of them failed. It returns the files that
@@ -432,33 +442,23 @@ pub fn Pass.preview(self, edit cache: Cache, edit report: Report) -> Set<Text> {
   claim never uses files except [files.read]
 
   var gone = Set<Text>()
-  for market in @markets {
-    files = survey.of_market(@root, market, @index, edit cache, edit report) catch e {
-      report.problem("can't list {e.unquoted()}")
-      continue
+  @each_market(edit report, (market, edit output) => {
+    files = @files_in(market, edit cache, edit output)
+    preview_removals(market, plan.hunt(self, market, files), edit gone, edit output)
+  })
+
+  @each_product(edit report, (market, product, edit output) => {
+    var showing = @showing(market, product, edit cache, edit output)
+    showing.retain(file => not gone.has("{market}/{file.path}"))
+    if not @has_mistake {
+      at_hand = decisions.at_hand(product, @index, showing)
+      @report_missing_masters(market, product, at_hand, edit output)
     }
 
-    preview_removals(market, plan.hunt(self, market, files), edit gone, edit report)
-  }
-
-  for market in @markets {
-    for name, product in @catalog.products {
-      found = survey.of_product(@root, market, name, @index, edit cache, edit report) catch e {
-        cannot_update(market, product, e, edit report)
-        continue
-      }
-
-      showing = found.filter(file => not gone.has("{market}/{file.path}"))
-      if not @has_mistake {
-        at_hand = decisions.at_hand(product, @index, showing)
-        @report_missing_masters(market, product, at_hand, edit report)
-      }
-
-      turn = plan.turn(self, market, product, showing)
-      preview_removals(market, turn.removals, edit gone, edit report)
-      for picture in turn.additions { announce_addition(market, picture, edit report) }
-    }
-  }
+    turn = plan.turn(self, market, product, showing)
+    preview_removals(market, turn.removals, edit gone, edit output)
+    for picture in turn.additions { announce_addition(market, picture, edit output) }
+  })
 
   gone
 }
@@ -529,24 +529,6 @@ fn orphaned(take files: List<Found>, take staying: List<Found>) -> Set<Text> {
   Set.of(decisions.stranded(staying).map(file => file.path)).difference(waiting)
 }
 
-// Calls `handle` on each file that goes even though the run is held, with its market.
-fn Pass.each_overdue(
-  self,
-  last_good: Pass?,
-  edit cache: Cache,
-  edit report: Report,
-  handle: fn(Str, Removal, edit Report),
-) {
-  for market in @markets {
-    files = survey.of_market(@root, market, @index, edit cache, edit report) catch e {
-      report.problem("can't list {e.unquoted()}")
-      continue
-    }
-
-    for removal in @overdue(market, files, last_good) { handle(market, removal, edit report) }
-  }
-}
-
 // This takes the place of both rounds when a run is held.
 pub fn Pass.withdraw_overdue(self, last_good: Pass?, edit cache: Cache, edit report: Report) {
   claim never uses files except [
@@ -560,13 +542,19 @@ pub fn Pass.withdraw_overdue(self, last_good: Pass?, edit cache: Cache, edit rep
   claim before changes.remove(_, target, file) { @is_forbidden(target, file) }
 
   for market in @markets { @clear_staging(market, edit report) }
-  @each_overdue(last_good, edit cache, edit report, (market, removal, edit output) => {
-    removals.try_to_take_out(@root, market, removal.file, removal.reason, edit output)
+  @each_market(edit report, (market, edit output) => {
+    files = @files_in(market, edit cache, edit output)
+    for Removal { file, reason } in @overdue(market, files, last_good) {
+      removals.try_to_take_out(@root, market, file, reason, edit output)
+    }
   })
 }
 
 pub fn Pass.preview_overdue(self, last_good: Pass?, edit cache: Cache, edit report: Report) {
-  @each_overdue(last_good, edit cache, edit report, (market, removal, edit output) => {
-    removals.announce(market, removal.file, removal.reason, edit output)
+  @each_market(edit report, (market, edit output) => {
+    files = @files_in(market, edit cache, edit output)
+    for Removal { file, reason } in @overdue(market, files, last_good) {
+      removals.announce(market, file, reason, edit output)
+    }
   })
 }
