@@ -2,8 +2,12 @@
 // tables that were held may have lost rows, so they're read beside the last good ones.
 import time { Date }
 import ./decisions { Objection }
+import ./fingerprints { Fingerprint }
+import ./pass { Pass }
 import ./pictures { Picture }
+import ./removals { Removal, is_staged, unrecognized }
 import ./rights { Catalog, Grant, Refusal, may_show }
+import ./survey { Found }
 
 // One set of tables, for a market on the day that they say it is there.
 pub data Reading { catalog: read Catalog, market: Str, day: Date }
@@ -188,4 +192,66 @@ pub fn objection(
   by_old_names = objection_to_names(refused_old_names, held, last_good, has_mistake)
   is_renamed = not Set.of(old_names).has_all(Set.of(pictures))
   if is_renamed { by_old_names else by_names } else { by_names else by_old_names }
+}
+
+// Returns what goes from a market even though the run is held.
+pub fn removals_from(
+  pass: Pass,
+  last_good_pass: Pass?,
+  market: Str,
+  files: [Found],
+) -> List<Removal> {
+  from files
+  proved require every file in files { file.is_named_by(pass.index) }
+  claim every removal in result {
+    removal.file.pictures.is_empty() or pass.is_forbidden(market, removal.file)
+  }
+
+  no_rights = Catalog {}
+  held = Reading { catalog: pass.catalog, market, day: pass.day_in(market) }
+  last_good = if last_good_pass is some(other) {
+    Reading { catalog: other.catalog, market, day: other.day_in(market) }
+  } else {
+    Reading { ..held, catalog: no_rights }
+  }
+
+  // A size chart may have a name for every product, and as many copies, so it's only judged once.
+  var verdicts = Map<Fingerprint, Objection?>()
+  var removals = List<Removal>(), staying = List<Found>()
+  goes_by_last_good = pass.has_mistake and last_good_pass is not none
+  for file in files {
+    invariant every judged, verdict in verdicts {
+      verdict is none or every picture in pass.index.identify(judged) { not held.allows(picture) }
+    }
+
+    if is_staged(file) { continue }
+    if file.fingerprint is some(fingerprint)
+        and verdicts.get_or_insert_by(
+          fingerprint,
+          () => objection(file.pictures, file.old_names, held, last_good, goes_by_last_good),
+        ) is some(objection) {
+      removals.push(Removal { file, reason: objection.wording() })
+    } else {
+      staying.push(file)
+    }
+  }
+
+  // A converted view goes with its picture, whether that's a view by its new names or its old ones.
+  var orphans = orphaned(copy files, staying)
+  orphans.add_all(
+    orphaned(files.map(file => file.by_old_names()), staying.map(file => file.by_old_names()))
+  )
+  for file in staying {
+    if file.is_converted and orphans.has(file.path) {
+      removals.push(Removal { file, reason: unrecognized })
+    }
+  }
+
+  removals
+}
+
+// Returns the converted views whose pictures aren't staying. One that had none can wait.
+fn orphaned(take files: List<Found>, take staying: List<Found>) -> Set<Text> {
+  waiting = Set.of(decisions.stranded(files).map(file => file.path))
+  Set.of(decisions.stranded(staying).map(file => file.path)).difference(waiting)
 }

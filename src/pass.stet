@@ -4,11 +4,10 @@ import time { Date }
 import ./cache { Cache }
 import ./changes
 import ./decisions
-import ./fingerprints { Fingerprint }
 import ./history { History }
 import ./index { Index }
 import ./master
-import ./overdue { Reading }
+import ./overdue
 import ./pictures { Picture }
 import ./plan
 import ./quota { Quota }
@@ -471,64 +470,6 @@ fn preview_removals(market: Str, planned: [Removal], edit gone: Set<Text>, edit 
   gone.add_all(removals.counted_paths(market, planned))
 }
 
-// Returns what goes from a market even though the run is held. `last_good` is a pass by the last
-// good tables, if there are any.
-fn Pass.overdue(self, market: Str, files: [Found], last_good: Pass?) -> List<Removal> {
-  from files
-  proved require every file in files { file.is_named_by(@index) }
-  claim every removal in result {
-    removal.file.pictures.is_empty() or @is_forbidden(market, removal.file)
-  }
-
-  no_rights = Catalog {}
-  held = Reading { catalog: @catalog, market, day: @day_in(market) }
-  earlier = if last_good is some(pass) {
-    Reading { catalog: pass.catalog, market, day: pass.day_in(market) }
-  } else {
-    Reading { ..held, catalog: no_rights }
-  }
-
-  // A size chart may have a name for every product, and as many copies, so it's only judged once.
-  var verdicts = Map<Fingerprint, decisions.Objection?>()
-  var removals = List<Removal>(), staying = List<Found>()
-  goes_by_last_good = @has_mistake and last_good is not none
-  for file in files {
-    invariant every judged, verdict in verdicts {
-      verdict is none or every picture in @index.identify(judged) { not held.allows(picture) }
-    }
-
-    if is_staged(file) { continue }
-    if file.fingerprint is some(fingerprint)
-        and verdicts.get_or_insert_by(
-          fingerprint,
-          () => overdue.objection(file.pictures, file.old_names, held, earlier, goes_by_last_good),
-        ) is some(objection) {
-      removals.push(Removal { file, reason: objection.wording() })
-    } else {
-      staying.push(file)
-    }
-  }
-
-  // A converted view goes with its picture, whether that's a view by its new names or its old ones.
-  var orphans = orphaned(copy files, staying)
-  orphans.add_all(
-    orphaned(files.map(file => file.by_old_names()), staying.map(file => file.by_old_names()))
-  )
-  for file in staying {
-    if file.is_converted and orphans.has(file.path) {
-      removals.push(Removal { file, reason: unrecognized })
-    }
-  }
-
-  removals
-}
-
-// Returns the converted views whose pictures aren't staying. One that had none can wait.
-fn orphaned(take files: List<Found>, take staying: List<Found>) -> Set<Text> {
-  waiting = Set.of(decisions.stranded(files).map(file => file.path))
-  Set.of(decisions.stranded(staying).map(file => file.path)).difference(waiting)
-}
-
 // This takes the place of both rounds when a run is held.
 pub fn Pass.withdraw_overdue(self, last_good: Pass?, edit cache: Cache, edit report: Report) {
   claim never uses files except [
@@ -544,7 +485,7 @@ pub fn Pass.withdraw_overdue(self, last_good: Pass?, edit cache: Cache, edit rep
   for market in @markets { @clear_staging(market, edit report) }
   @each_market(edit report, (market, edit output) => {
     files = @files_in(market, edit cache, edit output)
-    for Removal { file, reason } in @overdue(market, files, last_good) {
+    for Removal { file, reason } in overdue.removals_from(self, last_good, market, files) {
       removals.try_to_take_out(@root, market, file, reason, edit output)
     }
   })
@@ -553,7 +494,7 @@ pub fn Pass.withdraw_overdue(self, last_good: Pass?, edit cache: Cache, edit rep
 pub fn Pass.preview_overdue(self, last_good: Pass?, edit cache: Cache, edit report: Report) {
   @each_market(edit report, (market, edit output) => {
     files = @files_in(market, edit cache, edit output)
-    for Removal { file, reason } in @overdue(market, files, last_good) {
+    for Removal { file, reason } in overdue.removals_from(self, last_good, market, files) {
       removals.announce(market, file, reason, edit output)
     }
   })
