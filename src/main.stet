@@ -19,18 +19,19 @@ import ./patterns { Gallery }
 import ./pictures { Picture }
 import ./quota { Limit }
 import ./report { Report }
+import ./restock
 import ./rights { Catalog }
 import ./sync
 import ./tables { Tables }
 import ./tables_in_use { TablesInUse }
 import ./watch
 
-// The proof that a copy is allowed is on `restock`, so nothing else may bring a picture in.
-claim never uses changes.stage except [Pass.restock]
-claim never uses changes.publish except [Pass.restock]
+// The proof that a copy is allowed is on `supply`, so nothing else may bring a picture in.
+claim never uses changes.stage except [restock.supply]
+claim never uses changes.publish except [restock.supply]
 
 // The proof that shoots don't mix is on `install`.
-claim never uses changes.publish except [Pass.install]
+claim never uses changes.publish except [restock.install]
 
 // These are the only ways to change a file. `changes.remove` only takes a copy of a master picture.
 claim never uses files except [

@@ -52,6 +52,10 @@ pub fn try_to_take_out(
   }
 }
 
+pub fn clear_staging(root: io.Folder, market: Str, edit report: Report) {
+  changes.clear_staging(root, market) catch e { report.problem("can't remove {e.unquoted()}") }
+}
+
 // A run empties that folder without a word, so its files are left out of counts and dry runs.
 pub fn is_staged(file: Found) -> Bool { file.path.cut('/').0 == changes.staging }
 

@@ -11,6 +11,7 @@ import ./master
 import ./pass { NewDay, Pass }
 import ./quota { Held, Limit, Quota }
 import ./report { Report }
+import ./restock
 import ./tables { Source, Tables }
 import ./tables_in_use { TablesInUse, parse_saved }
 
@@ -155,7 +156,7 @@ fn update_markets(
   edit report: Report,
 ) {
   // Every market's removals come before the first copy, which could fail or hang.
-  claim before Pass.restock_all(_, _, _, _) { Pass.withdraw_all returned _ }
+  claim before restock.supply_all(_, _, _, _) { Pass.withdraw_all returned _ }
 
   // No run acts on tables that it hasn't tried to leave for the next.
   claim before Pass.withdraw_all(_, _, _, _) {
@@ -169,8 +170,8 @@ fn update_markets(
   // A run only goes ahead, or saves its tables, once it has been counted and found within its
   // limit.
   claim before Pass.withdraw_all(_, _, _, _) { last count returned _ }
-  claim before Pass.restock_all(_, _, _, _) { last count returned _ }
-  claim before Pass.trim_all(_, _, _, _) { last count returned _ }
+  claim before restock.supply_all(_, _, _, _) { last count returned _ }
+  claim before restock.trim_all(_, _, _, _) { last count returned _ }
   claim before TablesInUse.save(_, _) { last count returned _ }
   claim before Pass.withdraw_overdue(_, _, _, _) {
     TablesInUse.put_back called
@@ -181,7 +182,9 @@ fn update_markets(
   claim before Pass.withdraw_overdue(_, _, _, _) { Quota.check failed _ }
 
   claim if is_dry_run {
-    Pass.withdraw_all never called and Pass.restock_all never called and Pass.trim_all never called
+    Pass.withdraw_all never called
+      and restock.supply_all never called
+      and restock.trim_all never called
   }
 
   claim if is_dry_run {
@@ -197,8 +200,8 @@ fn update_markets(
     io.Folder.open_to_edit,
     io.Folder.lock,
     Pass.withdraw_all,
-    Pass.restock_all,
-    Pass.trim_all,
+    restock.supply_all,
+    restock.trim_all,
     Pass.withdraw_overdue,
     TablesInUse.save,
     TablesInUse.put_back,
@@ -209,11 +212,12 @@ fn update_markets(
   // No trouble with the master folder, the history or the cache makes a run skip a round and
   // succeed. Only the limit does.
   claim if succeeds and not is_dry_run {
-    (Pass.withdraw_all returned _ and (Pass.restock_all returned _ or Pass.trim_all returned _))
+    (Pass.withdraw_all returned _
+        and (restock.supply_all returned _ or restock.trim_all returned _))
       or (Quota.check failed _ and Pass.withdraw_overdue returned _)
   }
 
-  claim before Pass.trim_all(_, _, _, _) { tables.load failed _ }
+  claim before restock.trim_all(_, _, _, _) { tables.load failed _ }
 
   root = io.Folder.open_to_edit(folders.markets)
 
@@ -292,9 +296,9 @@ fn update_markets(
     }
 
     if not in_use.has_mistake {
-      work.restock_all(edit quota, edit cache, edit report)
+      restock.supply_all(work, edit quota, edit cache, edit report)
     } else {
-      work.trim_all(edit quota, edit cache, edit report)
+      restock.trim_all(work, edit quota, edit cache, edit report)
     }
 
     work.check_day()
