@@ -14,7 +14,6 @@ import ./history { History }
 import ./holdings { Holdings, Markets }
 import ./index { Index }
 import ./master
-import ./pass { Pass }
 import ./patterns { Gallery }
 import ./pictures { Picture }
 import ./quota { Limit }

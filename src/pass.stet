@@ -1,23 +1,14 @@
-// One pass over the markets' folders: first take out what may not be shown, and then restock.
+// What one pass over the markets goes by. It has two rounds: hunt.stet takes out what may not be
+// shown, and then restock.stet gives each product its set.
 import io
 import time { Date }
 import ./cache { Cache }
-import ./changes
-import ./decisions
 import ./history { History }
 import ./index { Index }
 import ./master
-import ./overdue
 import ./pictures { Picture }
-import ./plan
-import ./quota { Quota }
-import ./removals {
-  Removal, is_staged, making_way_for, no_complete_set, unrecognized, was_taken_out,
-}
 import ./report { Report }
-import ./restock
-import ./rights { Catalog, Product, is_banned, is_launched, is_licensed, may_show }
-import ./sets { PictureSet, is_from_shoot }
+import ./rights { Catalog, Product, is_banned, may_show }
 import ./survey { Found }
 import ./tables { Tables }
 
@@ -139,25 +130,6 @@ pub spec fn Pass.is_forbidden(self, market: Str, file: Found) -> Bool {
     and every picture in file.pictures { not may_show(@catalog, picture, market, @day_in(market)) }
 }
 
-// Takes out every file that the market may not show.
-fn Pass.withdraw(self, market: Str, edit quota: Quota, edit cache: Cache, edit report: Report) {
-  // Every copy that the hunt finds gets its own removal, whichever others fail.
-  claim if succeeds {
-    last survey.of_market(market: market) returned found and every file in found {
-      not @is_forbidden(market, file) or changes.remove(_, market, file) called
-    }
-  }
-
-  claim if fails { survey.of_market failed _ or Quota.spend failed _ }
-
-  // It never deletes a picture that may be shown.
-  claim before changes.remove(_, target, file) { @is_forbidden(target, file) }
-
-  removals.clear_staging(@root, market, edit report)
-  files = @files_in(market, edit cache, edit report)
-  removals.carry_out(@root, market, plan.hunt(self, market, files), edit quota, edit report)
-}
-
 // This has to come before the first copy, so that every copy can be recognized later.
 pub fn Pass.save_history(edit self, remembered: History) -> History {
   latest = @index.history(Set.of(@markets), is_held: false)
@@ -169,82 +141,4 @@ pub fn Pass.save_history(edit self, remembered: History) -> History {
 // A held run's tables may have misspelled markets, so it only adds the masters that it has seen.
 pub fn Pass.save_pictures(self, saved: History) {
   history.save(@root, saved, @index.history(saved.markets, is_held: true))
-}
-
-pub fn Pass.withdraw_all(self, edit quota: Quota, edit cache: Cache, edit report: Report) {
-  // A market that can't be searched doesn't stop the others.
-  claim if succeeds {
-    every market in @markets { Pass.withdraw(market: market) called }
-  }
-
-  claim if fails { Quota.spend failed _ }
-
-  @each_market(edit report, (market, edit output) => {
-    @withdraw(market, edit quota, edit cache, edit output)
-  })
-}
-
-// Prints the changes that a pass would make, if none of them failed. It returns the files that
-// would be taken out, by their paths below the markets' folder.
-pub fn Pass.preview(self, edit cache: Cache, edit report: Report) -> Set<Text> {
-  claim never uses files except [files.read]
-
-  var gone = Set<Text>()
-  @each_market(edit report, (market, edit output) => {
-    files = @files_in(market, edit cache, edit output)
-    preview_removals(market, plan.hunt(self, market, files), edit gone, edit output)
-  })
-
-  @each_product(edit report, (market, product, edit output) => {
-    var showing = @showing(market, product, edit cache, edit output)
-    showing.retain(file => not gone.has("{market}/{file.path}"))
-    if not @has_mistake {
-      at_hand = decisions.at_hand(product, @index, showing)
-      restock.report_missing_masters(self, market, product, at_hand, edit output)
-    }
-
-    turn = plan.turn(self, market, product, showing)
-    preview_removals(market, turn.removals, edit gone, edit output)
-    for picture in turn.additions { restock.announce_addition(market, picture, edit output) }
-  })
-
-  gone
-}
-
-fn preview_removals(market: Str, planned: [Removal], edit gone: Set<Text>, edit report: Report) {
-  for Removal { file, reason } in planned {
-    if not is_staged(file) { removals.announce(market, file, reason, edit report) }
-  }
-
-  gone.add_all(removals.counted_paths(market, planned))
-}
-
-// This takes the place of both rounds when a run is held.
-pub fn Pass.withdraw_overdue(self, last_good: Pass?, edit cache: Cache, edit report: Report) {
-  claim never uses files except [
-    files.read,
-    changes.remove,
-    changes.set_aside,
-    changes.clear_staging,
-  ]
-
-  // It never deletes a picture that may be shown.
-  claim before changes.remove(_, target, file) { @is_forbidden(target, file) }
-
-  for market in @markets { removals.clear_staging(@root, market, edit report) }
-  @each_market(edit report, (market, edit output) => {
-    files = @files_in(market, edit cache, edit output)
-    for Removal { file, reason } in overdue.removals_from(self, last_good, market, files) {
-      removals.try_to_take_out(@root, market, file, reason, edit output)
-    }
-  })
-}
-
-pub fn Pass.preview_overdue(self, last_good: Pass?, edit cache: Cache, edit report: Report) {
-  @each_market(edit report, (market, edit output) => {
-    files = @files_in(market, edit cache, edit output)
-    for Removal { file, reason } in overdue.removals_from(self, last_good, market, files) {
-      removals.announce(market, file, reason, edit output)
-    }
-  })
 }

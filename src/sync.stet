@@ -7,8 +7,10 @@ import tasks
 import ./cache { Cache }
 import ./changes
 import ./history { History }
+import ./hunt
 import ./master
 import ./pass { NewDay, Pass }
+import ./preview
 import ./quota { Held, Limit, Quota }
 import ./report { Report }
 import ./restock
@@ -76,14 +78,14 @@ fn Site.pass(self, in_use: TablesInUse, masters: master.Survey, is_held: Bool = 
 // Fails if a pass would take out more than there's room for.
 fn count(site: Site, in_use: TablesInUse, masters: master.Survey, quota: Quota, edit cache: Cache) {
   claim if quota.limit is some(limit) {
-    last Pass.preview returned gone and fails == (quota.spent.union(gone).size > limit)
+    last preview.of_pass returned gone and fails == (quota.spent.union(gone).size > limit)
   } else {
     succeeds
   }
 
   if quota.limit is none { return }
   var unheard = Report.silent()
-  quota.check(site.pass(in_use, masters).preview(edit cache, edit unheard))
+  quota.check(preview.of_pass(site.pass(in_use, masters), edit cache, edit unheard))
 }
 
 // Takes out only what can't wait.
@@ -114,9 +116,9 @@ fn hold(
   }
 
   if is_dry_run {
-    work.preview_overdue(earlier, edit cache, edit report)
+    preview.of_held_pass(work, earlier, edit cache, edit report)
   } else {
-    work.withdraw_overdue(earlier, edit cache, edit report)
+    hunt.withdraw_overdue(work, earlier, edit cache, edit report)
   }
 }
 
@@ -136,7 +138,7 @@ fn withdraw_early(
   {
     count(site, in_use, no_masters, quota, edit cache)
     in_use.save(site.root) catch e { report.problem("can't save {e.unquoted()}") }
-    site.pass(in_use, no_masters).withdraw_all(edit quota, edit cache, edit report)
+    hunt.withdraw_all(site.pass(in_use, no_masters), edit quota, edit cache, edit report)
   } catch Held(held) {
     in_use.put_back(site.root, last_good_before) catch e {
       report.problem("can't save {e.unquoted()}")
@@ -156,10 +158,10 @@ fn update_markets(
   edit report: Report,
 ) {
   // Every market's removals come before the first copy, which could fail or hang.
-  claim before restock.supply_all(_, _, _, _) { Pass.withdraw_all returned _ }
+  claim before restock.supply_all(_, _, _, _) { hunt.withdraw_all returned _ }
 
   // No run acts on tables that it hasn't tried to leave for the next.
-  claim before Pass.withdraw_all(_, _, _, _) {
+  claim before hunt.withdraw_all(_, _, _, _) {
     TablesInUse.save called and after TablesInUse.reload returned _ { TablesInUse.save called }
   }
 
@@ -169,26 +171,26 @@ fn update_markets(
 
   // A run only goes ahead, or saves its tables, once it has been counted and found within its
   // limit.
-  claim before Pass.withdraw_all(_, _, _, _) { last count returned _ }
+  claim before hunt.withdraw_all(_, _, _, _) { last count returned _ }
   claim before restock.supply_all(_, _, _, _) { last count returned _ }
   claim before restock.trim_all(_, _, _, _) { last count returned _ }
   claim before TablesInUse.save(_, _) { last count returned _ }
-  claim before Pass.withdraw_overdue(_, _, _, _) {
+  claim before hunt.withdraw_overdue(_, _, _, _) {
     TablesInUse.put_back called
       and after TablesInUse.save returned _ { TablesInUse.put_back called }
   }
 
   // Nothing but the limit holds a run.
-  claim before Pass.withdraw_overdue(_, _, _, _) { Quota.check failed _ }
+  claim before hunt.withdraw_overdue(_, _, _, _) { Quota.check failed _ }
 
   claim if is_dry_run {
-    Pass.withdraw_all never called
+    hunt.withdraw_all never called
       and restock.supply_all never called
       and restock.trim_all never called
   }
 
   claim if is_dry_run {
-    Pass.withdraw_overdue never called and TablesInUse.put_back never called
+    hunt.withdraw_overdue never called and TablesInUse.put_back never called
   }
 
   claim if is_dry_run {
@@ -199,10 +201,10 @@ fn update_markets(
     files.read,
     io.Folder.open_to_edit,
     io.Folder.lock,
-    Pass.withdraw_all,
+    hunt.withdraw_all,
     restock.supply_all,
     restock.trim_all,
-    Pass.withdraw_overdue,
+    hunt.withdraw_overdue,
     TablesInUse.save,
     TablesInUse.put_back,
     history.save,
@@ -212,9 +214,9 @@ fn update_markets(
   // No trouble with the master folder, the history or the cache makes a run skip a round and
   // succeed. Only the limit does.
   claim if succeeds and not is_dry_run {
-    (Pass.withdraw_all returned _
+    (hunt.withdraw_all returned _
         and (restock.supply_all returned _ or restock.trim_all returned _))
-      or (Quota.check failed _ and Pass.withdraw_overdue returned _)
+      or (Quota.check failed _ and hunt.withdraw_overdue returned _)
   }
 
   claim before restock.trim_all(_, _, _, _) { tables.load failed _ }
@@ -273,14 +275,14 @@ fn update_markets(
     if is_dry_run {
       rehearsal = site.pass(in_use, masters)
       rehearsal.warn_about_tables(edit report)
-      _ = rehearsal.preview(edit cache, edit report)
+      _ = preview.of_pass(rehearsal, edit cache, edit report)
       return
     }
 
     in_use.save(root) catch e { report.problem("can't save {e.unquoted()}") }
     var work = site.pass(in_use, masters)
     work.warn_about_tables(edit report)
-    work.withdraw_all(edit quota, edit cache, edit report)
+    hunt.withdraw_all(work, edit quota, edit cache, edit report)
     if is_history_loaded {
       {
         saved_history = work.save_history(remembered)
