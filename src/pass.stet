@@ -22,6 +22,7 @@ pub type Pass {
   began: Moment,
   warnings: List<Text>,
   pub readonly has_mistake: Bool,  // If so, `tables` are the last good ones, and nothing is copied.
+  is_held: Bool,
   pub readonly is_history_saved: Bool = false,
 }
 
@@ -61,6 +62,7 @@ pub fn Pass.new(
     began: Clock.now(),
     warnings: tables.contracts.warnings(gallery),
     has_mistake,
+    is_held,
   }
 }
 
@@ -130,15 +132,13 @@ pub spec fn Pass.is_forbidden(self, market: Str, file: Found) -> Bool {
     and every picture in file.pictures { not may_show(@catalog, picture, market, @day_in(market)) }
 }
 
-// This has to come before the first copy, so that every copy can be recognized later.
-pub fn Pass.save_history(edit self, remembered: History) -> History {
-  latest = @index.history(Set.of(@markets), is_held: false)
-  history.save(@root, remembered, latest)
+// Replaces the saved history, and returns the new one. This has to come before the first copy, so
+// that every copy can be recognized later.
+pub fn Pass.save_history(edit self, saved: History) -> History {
+  // A held run's tables may have misspelled markets, so it only adds the masters that it has seen.
+  markets = if @is_held { copy saved.markets } else { Set.of(@markets) }
+  latest = @index.history(markets, @is_held)
+  history.save(@root, saved, latest)
   @is_history_saved = true
   latest
-}
-
-// A held run's tables may have misspelled markets, so it only adds the masters that it has seen.
-pub fn Pass.save_pictures(self, saved: History) {
-  history.save(@root, saved, @index.history(saved.markets, is_held: true))
 }

@@ -46,6 +46,11 @@ pub fn Report.problem(edit self, message: Str) {
   @warning(message)
 }
 
+// A run goes on without what it couldn't save.
+pub fn Report.try_to_save(edit self, save: fn() fails io.Error) {
+  save() catch e { @problem("can't save {e.unquoted()}") }
+}
+
 // This waits for the reader, so call it when the work is done and the markets are unlocked.
 pub fn Report.finish(edit self) {
   for line in replace(edit @backlog, []) {

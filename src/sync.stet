@@ -137,12 +137,10 @@ fn withdraw_early(
 
   {
     count(site, in_use, no_masters, quota, edit cache)
-    in_use.save(site.root) catch e { report.problem("can't save {e.unquoted()}") }
+    report.try_to_save(() => in_use.save(site.root))
     hunt.withdraw_all(site.pass(in_use, no_masters), edit quota, edit cache, edit report)
   } catch Held(held) {
-    in_use.put_back(site.root, last_good_before) catch e {
-      report.problem("can't save {e.unquoted()}")
-    }
+    report.try_to_save(() => in_use.put_back(site.root, last_good_before))
 
     work = site.pass(in_use, no_masters, is_held: true)
     hold(site, work, in_use, no_masters, is_dry_run: false, edit cache, edit report)
@@ -279,23 +277,17 @@ fn update_markets(
       return
     }
 
-    in_use.save(root) catch e { report.problem("can't save {e.unquoted()}") }
+    report.try_to_save(() => in_use.save(root))
     var work = site.pass(in_use, masters)
     work.warn_about_tables(edit report)
     hunt.withdraw_all(work, edit quota, edit cache, edit report)
     if is_history_loaded {
-      {
-        saved_history = work.save_history(remembered)
-      } catch e {
-        report.problem("can't save {e.unquoted()}")
-      }
+      report.try_to_save(() => { saved_history = work.save_history(remembered) })
     }
 
     // The copies may be cut short, and the hunt has seen every file by now. Saving without the
     // master folder would mean reading all of it again.
-    if has_master {
-      cache.save(root) catch e { report.problem("can't save {e.unquoted()}") }
-    }
+    if has_master { report.try_to_save(() => cache.save(root)) }
 
     if not in_use.has_mistake {
       restock.supply_all(work, edit quota, edit cache, edit report)
@@ -306,23 +298,17 @@ fn update_markets(
     work.check_day()
   } catch Held(held) {
     if not is_dry_run {
-      in_use.put_back(root, last_good_before) catch e {
-        report.problem("can't save {e.unquoted()}")
-      }
+      report.try_to_save(() => in_use.put_back(root, last_good_before))
     }
 
-    work = site.pass(in_use, masters, is_held: true)
+    var work = site.pass(in_use, masters, is_held: true)
     work.warn_about_tables(edit report)
     hold(site, work, in_use, masters, is_dry_run, edit cache, edit report)
     if not is_dry_run and is_history_loaded {
-      work.save_pictures(saved_history else remembered) catch e {
-        report.problem("can't save {e.unquoted()}")
-      }
+      report.try_to_save(() => { _ = work.save_history(saved_history else remembered) })
     }
 
-    if not is_dry_run and has_master {
-      cache.save(root) catch e { report.problem("can't save {e.unquoted()}") }
-    }
+    if not is_dry_run and has_master { report.try_to_save(() => cache.save(root)) }
 
     work.check_day()
     report.problem("{held}")
