@@ -20,6 +20,7 @@ import ./quota { Limit }
 import ./report { Report }
 import ./restock
 import ./rights { Catalog }
+import ./site { Folders }
 import ./sync
 import ./tables { Tables }
 import ./tables_in_use { TablesInUse }
@@ -107,12 +108,12 @@ CalendarOptions is cli.Cli {
 
 // Finds the pictures in the master folder and in the markets, as a run would.
 fn take_stock(
-  folders: sync.Folders,
+  folders: Folders,
   loaded: Tables,
   edit report: Report,
 ) -> (Catalog, Set<Picture>, Holdings) {
   root = io.Folder.open_to_read(folders.markets)
-  sync.refuse_overlap(folders)
+  site.refuse_overlap(folders)
   var cache = Cache.load(root)
   masters = master.survey(folders.master, edit cache)
   for _, e in masters.failures { report.problem("can't read {e.unquoted()}") }
@@ -140,7 +141,7 @@ fn show_calendar(options: CalendarOptions, edit report: Report) {
   first = options.from else loaded.clocks.earliest_day(Clock.now())
   last = first.plus_days(options.days - 1) else fail error.other("--days goes past the year 9999")
   (catalog, in_master, holdings) = if options.markets is some(markets) {
-    folders = sync.Folders {
+    folders = Folders {
       tables: options.tables.path(),
       master: options.master.path(),
       markets: markets.path(),
@@ -163,7 +164,7 @@ fn show_calendar(options: CalendarOptions, edit report: Report) {
 }
 
 fn sync_once(options: SyncOptions, edit report: Report) {
-  folders = sync.Folders {
+  folders = Folders {
     tables: options.tables.path(),
     master: options.master.path(),
     markets: options.markets.path(),
@@ -178,7 +179,7 @@ fn sync_once(options: SyncOptions, edit report: Report) {
 const shutdown_grace = 30s
 
 fn watch_until_stopped(options: WatchOptions) {
-  folders = sync.Folders {
+  folders = Folders {
     tables: options.tables.path(),
     master: options.master.path(),
     markets: options.markets.path(),

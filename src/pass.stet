@@ -3,6 +3,7 @@
 import io
 import time { Date }
 import ./cache { Cache }
+import ./clocks { Clocks }
 import ./history { History }
 import ./index { Index }
 import ./master
@@ -15,13 +16,13 @@ import ./tables { Tables }
 pub type Pass {
   pub readonly root: read io.Folder,
   pub readonly master: Path,
-  tables: read Tables,
+  clocks: Clocks,
   pub readonly catalog: Catalog,
   pub readonly index: Index,
   pub readonly markets: List<Text>,
   began: Moment,
   warnings: List<Text>,
-  pub readonly has_mistake: Bool,  // If so, `tables` are the last good ones, and nothing is copied.
+  pub readonly has_mistake: Bool,  // If so, it goes by the last good tables, and copies nothing.
   is_held: Bool,
   pub readonly is_history_saved: Bool = false,
 }
@@ -35,6 +36,7 @@ pub fn Pass.new(
   has_mistake: Bool,
   is_held: Bool,
 ) -> Pass {
+  from root
   claim every market in tables.contracts.markets() { result.markets.has(market) }
   claim every market in remembered.markets { result.markets.has(market) }
 
@@ -55,7 +57,7 @@ pub fn Pass.new(
   Pass {
     root,
     master: master_folder,
-    tables,
+    clocks: tables.clocks,
     catalog: catalog.including(index.products()),
     index,
     markets: tables.contracts.markets().union(remembered.markets).keys().sorted(),
@@ -70,15 +72,13 @@ pub fn Pass.warn_about_tables(self, edit report: Report) {
   for warning in @warnings { report.warning(warning) }
 }
 
-pub fn Pass.day_in(self, market: Str) -> Date { @tables.clocks.day_in(market, @began) }
+pub fn Pass.day_in(self, market: Str) -> Date { @clocks.day_in(market, @began) }
 
 pub data NewDay {}
 
 // A long run mustn't go on by yesterday's rights.
 pub fn Pass.check_day(self) {
-  if @tables.clocks.next_midnight(Clock.now()) != @tables.clocks.next_midnight(@began) {
-    fail NewDay {}
-  }
+  if @clocks.next_midnight(Clock.now()) != @clocks.next_midnight(@began) { fail NewDay {} }
 }
 
 pub fn Pass.files_in(self, market: Str, edit cache: Cache, edit report: Report) -> List<Found> {

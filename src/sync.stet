@@ -1,9 +1,5 @@
 // Gathers the inputs under a lock, and brings the markets' folders up to date.
-import clock
-import cores
-import error
 import io
-import tasks
 import ./cache { Cache }
 import ./changes
 import ./history { History }
@@ -14,79 +10,9 @@ import ./preview
 import ./quota { Held, Limit, Quota }
 import ./report { Report }
 import ./restock
-import ./tables { Source, Tables }
-import ./tables_in_use { TablesInUse, parse_saved }
-
-pub data Folders { tables: Path, master: Path, markets: Path }
-
-// The kernel doesn't report another machine's changes to a network disk, or that a full disk has
-// room again. So this is the longest that a waiting program goes without a look at the markets.
-const recheck_interval = 5m
-
-// Returns when the next look is due, now that the one that began at `began` has ended.
-pub fn next_due(tables: Tables, began: Moment) -> Moment {
-  min(tables.clocks.next_midnight(began), Clock.now() + recheck_interval)
-}
-
-// The hunt would take the masters themselves for copies.
-pub fn refuse_overlap(folders: Folders) {
-  if io.is_within(folders.master, folders.markets)
-      or io.is_within(folders.markets, folders.master) {
-    fail error.other("neither --master nor --markets may be inside the other")
-  }
-}
-
-// The master folder may have hung, or have a lot that's new. So from when patience runs out until
-// the survey ends, this calls `meanwhile`, which returns when it's next due.
-fn survey_master(
-  folders: Folders,
-  edit cache: Cache,
-  meanwhile: fn(edit Cache) -> Moment,
-) -> master.Survey {
-  loaded_cache = copy cache
-  (_, (found, updated_cache)) = tasks.all(
-    () => {
-      var is_waiting = tasks.sleep(master.patience) is :woke
-      while is_waiting {
-        due = tasks.uncanceled(forever, () => meanwhile(edit cache))
-        is_waiting = clock.sleep_until(due) is :woke
-      }
-    },
-    () => {
-      surveyed = cores.without_blocking(() => {
-        refuse_overlap(folders)
-        var own_cache = copy loaded_cache
-        (master.survey(folders.master, edit own_cache), own_cache)
-      })
-
-      tasks.cancel_siblings()
-      surveyed
-    },
-  )
-
-  cache = updated_cache
-  found
-}
-
-// What every pass of a run has in common.
-data Site { root: read io.Folder, master: Path, remembered: read History }
-
-fn Site.pass(self, in_use: TablesInUse, masters: master.Survey, is_held: Bool = false) -> Pass {
-  Pass.new(@root, @master, in_use.tables, masters, @remembered, in_use.has_mistake, is_held)
-}
-
-// Fails if a pass would take out more than there's room for.
-fn count(site: Site, in_use: TablesInUse, masters: master.Survey, quota: Quota, edit cache: Cache) {
-  claim if quota.limit is some(limit) {
-    last preview.of_pass returned gone and fails == (quota.spent.union(gone).size > limit)
-  } else {
-    succeeds
-  }
-
-  if quota.limit is none { return }
-  var unheard = Report.silent()
-  quota.check(preview.of_pass(site.pass(in_use, masters), edit cache, edit unheard))
-}
+import ./site { Folders, Site }
+import ./tables { Source }
+import ./tables_in_use { TablesInUse }
 
 // Takes out only what can't wait.
 fn hold(
@@ -98,27 +24,11 @@ fn hold(
   edit cache: Cache,
   edit report: Report,
 ) {
-  used = parse_saved(in_use.last_good)
-  earlier = if used is some(tables) {
-    some(
-      Pass.new(
-        site.root,
-        site.master,
-        tables,
-        masters,
-        site.remembered,
-        in_use.has_mistake,
-        is_held: true,
-      )
-    )
-  } else {
-    none
-  }
-
+  last_good_pass = site.last_good_pass(in_use, masters)
   if is_dry_run {
-    preview.of_held_pass(work, earlier, edit cache, edit report)
+    preview.of_held_pass(work, last_good_pass, edit cache, edit report)
   } else {
-    hunt.withdraw_overdue(work, earlier, edit cache, edit report)
+    hunt.withdraw_overdue(work, last_good_pass, edit cache, edit report)
   }
 }
 
@@ -136,7 +46,7 @@ fn withdraw_early(
   no_masters = master.Survey {}
 
   {
-    count(site, in_use, no_masters, quota, edit cache)
+    site.count(in_use, no_masters, quota, edit cache)
     report.try_to_save(() => in_use.save(site.root))
     hunt.withdraw_all(site.pass(in_use, no_masters), edit quota, edit cache, edit report)
   } catch Held(held) {
@@ -169,10 +79,10 @@ fn update_markets(
 
   // A run only goes ahead, or saves its tables, once it has been counted and found within its
   // limit.
-  claim before hunt.withdraw_all(_, _, _, _) { last count returned _ }
-  claim before restock.supply_all(_, _, _, _) { last count returned _ }
-  claim before restock.trim_all(_, _, _, _) { last count returned _ }
-  claim before TablesInUse.save(_, _) { last count returned _ }
+  claim before hunt.withdraw_all(_, _, _, _) { last Site.count returned _ }
+  claim before restock.supply_all(_, _, _, _) { last Site.count returned _ }
+  claim before restock.trim_all(_, _, _, _) { last Site.count returned _ }
+  claim before TablesInUse.save(_, _) { last Site.count returned _ }
   claim before hunt.withdraw_overdue(_, _, _, _) {
     TablesInUse.put_back called
       and after TablesInUse.save returned _ { TablesInUse.put_back called }
@@ -232,44 +142,28 @@ fn update_markets(
 
   edit in_use = kept_tables else panic("the tables have just been loaded")
 
-  var is_history_loaded = true
-  remembered = history.load(root) catch e {
-    report.problem("can't load the history: {e}")
-    is_history_loaded = false
-    History {}
-  }
-
-  site = Site { root, master: folders.master, remembered }
+  site = Site.new(root, folders, edit report)
   last_good_before = copy in_use.last_good
-  var quota = Quota.new(limit), cache = Cache.load(root), was_master_slow = false
-  masters = survey_master(folders, edit cache, (edit old_cache) => {
-    was_master_slow = true
-    began = Clock.now()
-    if not is_dry_run and not remembered.pictures.is_empty() {
-      report.warning("the master folder is slow, so removals are going ahead without it")
-      in_use.reload(folders.tables, root, edit report)
-      withdraw_early(site, edit in_use, last_good_before, edit quota, edit old_cache, edit report)
-    }
+  var quota = Quota.new(limit), cache = Cache.load(root)
+  masters = site.survey_master(
+    edit in_use,
+    edit cache,
+    edit report,
+    (edit latest, edit old_cache, edit output) => {
+      if not is_dry_run and not site.remembered.pictures.is_empty() {
+        output.warning("the master folder is slow, so removals are going ahead without it")
+        latest.reload(folders.tables, root, edit output)
+        withdraw_early(site, edit latest, last_good_before, edit quota, edit old_cache, edit output)
+      }
+    },
+  )
 
-    next_due(in_use.tables, began)
-  }) catch io.Error(e) {
-    master.Survey { failures: Map.of_pairs([("", e)]) }
-  }
-
-  if was_master_slow { in_use.reload(folders.tables, root, edit report) }
-  prove if not in_use.has_mistake { last tables.load returned _ } else { tables.load failed _ }
-  for _, e in masters.failures { report.problem("can't read {e.unquoted()}") }
   has_master = not masters.pictures.is_empty()
-  if not has_master and remembered.pictures.is_empty() {
-    // Every view in every market would be set aside as unknown.
-    fail error.other("--master has no pictures, named as PRODUCT/SHOOT/VIEW.EXTENSION")
-  }
-
   _dry_run_lock = if is_dry_run { some(root.lock()) } else { none }
   var saved_history: History? = none  // A run may be held after it has saved one.
 
   {
-    count(site, in_use, masters, quota, edit cache)
+    site.count(in_use, masters, quota, edit cache)
     if is_dry_run {
       rehearsal = site.pass(in_use, masters)
       rehearsal.warn_about_tables(edit report)
@@ -281,8 +175,8 @@ fn update_markets(
     var work = site.pass(in_use, masters)
     work.warn_about_tables(edit report)
     hunt.withdraw_all(work, edit quota, edit cache, edit report)
-    if is_history_loaded {
-      report.try_to_save(() => { saved_history = work.save_history(remembered) })
+    if site.is_history_loaded {
+      report.try_to_save(() => { saved_history = work.save_history(site.remembered) })
     }
 
     // The copies may be cut short, and the hunt has seen every file by now. Saving without the
@@ -304,8 +198,8 @@ fn update_markets(
     var work = site.pass(in_use, masters, is_held: true)
     work.warn_about_tables(edit report)
     hold(site, work, in_use, masters, is_dry_run, edit cache, edit report)
-    if not is_dry_run and is_history_loaded {
-      report.try_to_save(() => { _ = work.save_history(saved_history else remembered) })
+    if not is_dry_run and site.is_history_loaded {
+      report.try_to_save(() => { _ = work.save_history(saved_history else site.remembered) })
     }
 
     if not is_dry_run and has_master { report.try_to_save(() => cache.save(root)) }

@@ -9,7 +9,8 @@ import ./changes
 import ./history
 import ./quota { Limit }
 import ./report { Report, warn }
-import ./sync { Folders }
+import ./site { Folders }
+import ./sync
 import ./tables_in_use { TablesInUse }
 
 // How soon a folder that can't be watched is tried again.
@@ -72,7 +73,7 @@ fn keep_in_step(folders: Folders, limit: Limit?, next_change: fn() -> Bool) {
     tasks.limit_waits(max_wait_for_reader, () => report.finish())
     is_first_run = false
     in_use = kept_tables else panic("the first run loaded the tables")
-    wait_for_work(sync.next_due(in_use.tables, began), next_change)
+    wait_for_work(site.next_due(in_use.tables, began), next_change)
   }
 }
 
