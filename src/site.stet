@@ -9,7 +9,7 @@ import ./history { History }
 import ./master
 import ./pass { Pass }
 import ./preview
-import ./quota { Quota }
+import ./quota { Held, Quota }
 import ./report { Report }
 import ./tables { Tables }
 import ./tables_in_use { TablesInUse, parse_saved }
@@ -135,21 +135,26 @@ pub fn Site.last_good_pass(self, in_use: TablesInUse, masters: master.Survey) ->
   )
 }
 
-// Fails if a pass would take out more than there's room for.
+// Returns why the run is held, or none if there's room for all that a pass would take out.
 pub fn Site.count(
   self,
   in_use: TablesInUse,
   masters: master.Survey,
   quota: Quota,
   edit cache: Cache,
-) {
+) -> Held? {
   claim if quota.limit is some(limit) {
-    last preview.of_pass returned gone and fails == (quota.spent.union(gone).size > limit)
+    last preview.of_pass returned gone
+      and (result is not none) == (quota.spent.union(gone).size > limit)
   } else {
-    succeeds
+    result is none
   }
 
-  if quota.limit is none { return }
+  if quota.limit is none { return none }
   var unheard = Report.silent()
-  quota.check(preview.of_pass(@pass(in_use, masters), edit cache, edit unheard))
+  quota.check(preview.of_pass(@pass(in_use, masters), edit cache, edit unheard)) catch held {
+    return held
+  }
+
+  none
 }
