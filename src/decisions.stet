@@ -98,10 +98,16 @@ pub fn stranded(take staying: List<Found>) -> List<Found> {
 
 // Whether some version of the picture is there.
 fn is_in_place(picture: Picture, showing: [Found]) -> Bool {
+  claim result == any file in showing {
+    file.pictures.has(picture) and file.path == picture.market_path()
+  }
+
   showing.any(file => shows(file, picture))
 }
 
 fn pictures_where(product: Product, is_wanted: fn(Picture) -> Bool) -> Set<Picture> {
+  claim every grant in product.grants { result.has(grant.picture) == is_wanted(grant.picture) }
+
   var found = Set<Picture>()
   for grant in product.grants {
     if is_wanted(grant.picture) { found.add(grant.picture) }

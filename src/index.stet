@@ -94,7 +94,7 @@ pub fn Index.new(masters: master.Survey, remembered: History, contracts: Contrac
   sizes = Set.of(known.keys().map(fingerprint => fingerprint.size))
 
   var view_paths = market_paths(known)
-  vacated_paths = renames.vacated_paths(remembered, known, occupied: view_paths)
+  vacated_paths = renames.vacated_paths(remembered, known).difference(view_paths)
   view_paths.add_all(vacated_paths)
   view_paths.extend(contracts.rights.filter_map(row => row.pattern.picture()?.market_path()))
 

@@ -37,6 +37,7 @@ pub fn Pass.new(
   is_held: Bool,
 ) -> Pass {
   from root
+  claim result.has_mistake == has_mistake
   claim every market in tables.contracts.markets() { result.markets.has(market) }
   claim every market in remembered.markets { result.markets.has(market) }
 

@@ -12,9 +12,22 @@ import ./survey { Found }
 pub fn hunt(pass: Pass, market: Str, files: [Found]) -> List<Removal> {
   from files
 
+  // It has every picture that may not be shown, and no other picture.
+  claim every file in files {
+    not pass.is_forbidden(market, file) or any removal in result { removal.file == file }
+  }
+
+  claim every removal in result {
+    removal.file.pictures.is_empty() or pass.is_forbidden(market, removal.file)
+  }
+
   day = pass.day_in(market)
   var removals = List<Removal>(), staying = List<Found>()
-  for file in files {
+  for at, file in files {
+    invariant every earlier in files[..at] {
+      not pass.is_forbidden(market, earlier) or any removal in removals { removal.file == earlier }
+    }
+
     if decisions.objection(file, pass.catalog, pass.index, market, day) is some(objection) {
       removals.push(Removal { file, reason: objection.wording() })
     } else {

@@ -1,5 +1,6 @@
 // A run that changes the markets. It goes ahead if it's within its limit, and is otherwise held.
 import ./cache { Cache }
+import ./changes
 import ./history { History }
 import ./hunt
 import ./master
@@ -103,7 +104,16 @@ fn Run.hold(
   pass.check_day()
 }
 
+// The latest reading of the tables found no mistake, whether it was during the run or before it.
+spec fn are_tables_good(had_mistake: Bool) -> Bool {
+  last tables.load returned _ or (tables.load never called and not had_mistake)
+}
+
 pub fn run(site: Site, limit: Limit?, edit in_use: TablesInUse, edit report: Report) {
+  claim before changes.stage(_, _, _, _, _) { are_tables_good(old in_use.has_mistake) }
+  claim before changes.publish(_, _, _, _) { are_tables_good(old in_use.has_mistake) }
+  claim before restock.trim_all(_, _, _, _) { old in_use.has_mistake or tables.load failed _ }
+
   // Every market's removals come before the first copy, which could fail or hang.
   claim before restock.supply_all(_, _, _, _) { hunt.withdraw_all returned _ }
 
@@ -152,10 +162,16 @@ pub fn run(site: Site, limit: Limit?, edit in_use: TablesInUse, edit report: Rep
     edit in_use,
     edit cache,
     edit report,
-    (edit tables, edit old_cache, edit output) => {
-      state.withdraw_early(edit tables, edit old_cache, edit output)
+    (edit latest, edit old_cache, edit output) => {
+      state.withdraw_early(edit latest, edit old_cache, edit output)
     },
   )
+
+  prove if in_use.has_mistake {
+    old in_use.has_mistake or tables.load failed _
+  } else {
+    are_tables_good(old in_use.has_mistake)
+  }
 
   state.has_master = not masters.pictures.is_empty()
   if state.attempt(masters, edit in_use, edit cache, edit report, Run.go_ahead) is some(held) {

@@ -78,6 +78,15 @@ pub fn carry_out(
   edit quota: Quota,
   edit report: Report,
 ) {
+  // Each picture gets its own removal, whichever others fail.
+  claim if succeeds {
+    every removal in planned {
+      removal.file.pictures.is_empty() or changes.remove(_, market, removal.file) called
+    }
+  }
+
+  claim if fails { Quota.spend failed _ }
+
   if quota.limit is not none { quota.spend(counted_paths(market, planned)) }
   for Removal { file, reason } in planned {
     try_to_take_out(root, market, file, reason, edit report)

@@ -11,17 +11,12 @@ pub spec fn has_views(paths: Set<Text>, pictures: [Picture]) -> Bool {
   every picture in pictures { paths.has(picture.market_path()) }
 }
 
-// Returns the paths in a market that pictures once had, apart from those that one has now.
-pub fn vacated_paths(
-  remembered: History,
-  known: Map<Fingerprint, List<Picture>>,
-  occupied: Set<Text>,
-) -> Set<Text> {
-  claim every path in remembered.vacated_paths { result.has(path) or occupied.has(path) }
+// Returns the paths that were vacated before, and those of each photograph whose names have
+// changed since. A picture may have some of them still, or again.
+pub fn vacated_paths(remembered: History, known: Map<Fingerprint, List<Picture>>) -> Set<Text> {
+  claim result.has_all(remembered.vacated_paths)
   claim every fingerprint, pictures in remembered.pictures {
-    if known.get(fingerprint) is some(names) and names != pictures {
-      has_views(result.union(occupied), pictures)
-    }
+    if known.get(fingerprint) is some(names) and names != pictures { has_views(result, pictures) }
   }
 
   var paths = remembered.vacated_paths
@@ -31,7 +26,7 @@ pub fn vacated_paths(
     }
   }
 
-  paths.difference(occupied)
+  paths
 }
 
 // For each photograph that has lost a name since the last run that wasn't held, returns the names
