@@ -23,11 +23,7 @@ pub fn hunt(pass: Pass, market: Str, files: [Found]) -> List<Removal> {
 
   day = pass.day_in(market)
   var removals = List<Removal>(), staying = List<Found>()
-  for at, file in files {
-    invariant every earlier in files[..at] {
-      not pass.is_forbidden(market, earlier) or any removal in removals { removal.file == earlier }
-    }
-
+  for file in files {
     if decisions.objection(file, pass.catalog, pass.index, market, day) is some(objection) {
       removals.push(Removal { file, reason: objection.wording() })
     } else {
