@@ -1,15 +1,19 @@
 # Pictures In and Out of Season
 
-`seasons` adds and removes product pictures in each market's folder as launch dates and usage rights
-begin and end. A product gets a complete set of views from one shoot, or else no pictures. Renamed
-copies of expired pictures are hunted down, and a calendar shows what's coming. It runs on Linux.
+A fashion retailer may show each photograph only in certain markets and between certain dates. `seasons`
+keeps each market's folder of product pictures within those rights. It reads a table of rights and a
+table of launch dates, copies pictures in from a master folder, and takes them out when their rights end.
 
-Build it with `stet release -o out/seasons`, and put out/ on your PATH.
+Each product gets a complete set of *views*, such as its front and back, from one photo shoot. If no shoot
+can supply them all, it gets no pictures. The program also hunts down renamed copies of expired pictures,
+and has a calendar that shows what's coming.
+
+It runs on Linux. Build it with `stet release -o out/seasons`, and put out/ on your PATH.
 
 ## Try it
 
 The master folder has each picture as `PRODUCT/SHOOT/VIEW.EXTENSION`, and a market gets it as
-`MARKET/PRODUCT/VIEW.EXTENSION`. In an empty folder:
+`MARKET/PRODUCT/VIEW.EXTENSION`. Run this in an empty folder:
 
 ```sh
 mkdir -p tables markets master/coat/beach master/coat/studio
@@ -32,6 +36,9 @@ seasons sync --tables tables --master master --markets markets
 seasons calendar --tables tables --master master --from 2030-03-01 --days 31
 ```
 
+`sync` puts the beach set in `markets/uk/coat`. The calendar then warns of four days without pictures,
+after the beach front expires and before the studio front may be shown:
+
 ```text
 add uk/coat/front.jpg from coat/beach/front.jpg
 add uk/coat/back.jpg from coat/beach/back.jpg
@@ -42,6 +49,25 @@ uk  coat  Fri 2030-03-15  no pictures -> studio
 Days with no pictures
 uk  coat  Mon 2030-03-11  to Thu 2030-03-14 (4 days)  beach lacks rights to front; studio lacks rights to front
 ```
+
+## Commands
+
+- **`sync`** is the main job. It takes out what may not be shown in any market, which is called *the hunt*,
+  and then gives each product the first complete set that can be copied. With `--dry-run` it only prints
+  the changes, so try that first on folders that are already in use.
+- **`watch`** takes the same three folders, and keeps running. It syncs at each market's midnight, when
+  files change, and every five minutes. After SIGTERM, a sync has 30 seconds to finish.
+- **`calendar`** shows the next 90 days, unless you choose others with `--from` and `--days`. A set stays up
+  while its rights last, even if its masters are deleted, and the calendar only knows that if you add
+  `--markets FOLDER`. Then a picture that's in place can be counted on until the day that a run would
+  take it out, and never afterwards.
+
+The exit code is 1 if some of the work couldn't be done, and 2 if it couldn't begin. A run finishes
+its work even if its output is lost, as with `| head`, and `sync` then exits with 1.
+
+Copies are recognized by their bytes. The folder `markets/.seasons` has the *history*, which remembers
+pictures that have left the master folder or been renamed. It also has the last good tables. So keep it,
+and don't publish it.
 
 ## Tables
 
@@ -91,25 +117,7 @@ is 2. `calendar` always refuses bad tables.
 `sync`, its dry run and `watch` warn of each ban, and each row with `*` in its picture, that matches no
 picture. That doesn't change the exit code.
 
-## Commands
-
-- `sync` takes out what may not be shown in any market, and then gives each product the first
-  complete set that can be copied. `--dry-run` only prints the changes, so try that first on folders
-  that are already in use.
-- `watch` takes the same three folders. It syncs at each market's midnight, when files change, and
-  every five minutes. After SIGTERM, a sync has 30 seconds to finish.
-- `calendar` shows the next 90 days, unless you choose others. A set stays up while its rights last,
-  even if its masters are deleted, and the calendar only knows that if you add `--markets FOLDER`. Then
-  a picture that's in place counts as at hand until the day that a run would take it out, and never
-  afterwards.
-
-The exit code is 1 if some of the work couldn't be done, and 2 if it couldn't begin. A run finishes
-its work even if its output is lost, as with `| head`, and `sync` then exits with 1.
-
-Copies are recognized by their bytes. `markets/.seasons` remembers pictures that have left the master
-folder or been renamed, and has the last good tables. So keep it, and don't publish it.
-
-### A limit on removals
+## A limit on removals
 
 A rights.csv that's cut to its header has no mistake in it, and would empty every market. To guard
 against that, give `sync` or `watch` the option `--max-removals N`, where N is 0 or more.
@@ -170,6 +178,8 @@ extensions. It's removed, however it got there, and whether or not the product h
 - **Nobody can tell which shoot a converted view was made from.** One that's made from another shoot
   stays as long as the picture beside it, even after its own rights have ended. So does one that's
   there when someone puts another shoot's picture in place by hand.
+- **A set that someone mixes by hand** stays mixed if the odd view can't be removed. That's reported.
+- **The calendar can't foresee** a copy that fails, or a run that's held.
 - **Any other cropped or re-encoded copy isn't found.** Nor is a copy of a picture that left the master
   folder before any run saw it.
 - **Earlier releases didn't remember renames.** If one has already run since a master was renamed, the old
@@ -196,58 +206,61 @@ extensions. It's removed, however it got there, and whether or not the product h
 ## What's proved
 
 Every proof starts from the tables that a run goes by, its day, and the files that it has found and
-recognized. Reading the tables, choosing between those and the last good ones, telling the day, and
-finding and recognizing files are only tested. No proof covers what someone else changes during a run.
-Rights and bans go by name, so a photograph with several names may be shown if any of them may.
+recognized. No proof covers what someone else changes during a run. Rights and bans go by name, so a
+photograph with several names may be shown if any of them may.
 
-Each rule below is proved, except for the parts that it calls only tested.
-
-- **Rights.** A picture is copied in only if its product's launch and its rights allow it in that
-  market on the run's day, and no ban covers it. Starting again when that day ends during a run is only
-  tested.
-- **Whole shoots, regions and bans.** A picture may be shown exactly when its product has launched, a
-  row of rights covers it in that market on that day, and no ban does. A cell's regions and exceptions
-  give exactly the markets that remain. Gathering the pictures that a `*` can stand for, the reasons
-  given and the warnings are only tested.
-- **Bad tables.** A run copies nothing in unless its latest reading of the tables succeeded. A run that
-  goes ahead by the last good tables still makes the removals below. Saving those tables and getting
-  them back are only tested, as is refusing pasted characters and links to nothing.
-- **The choice of set.** A chosen set is from one shoot of its product, and has exactly the required
-  views. It's from the most preferred shoot that has them all licensed, unbanned and *at hand*, which
-  means in the master folder or already in place. If there's such a shoot, a set is chosen, and a run
-  tries that one first. That the preference follows the order of rights.csv is only tested. So are going
-  through all the products, copying a set, leaving a right one alone, falling back on a substitute,
-  clearing a product that has no set, and which sets stay while a table has a mistake.
-- **No mixing.** New views appear only after every view from another shoot or product has been removed
-  or set aside. So has every converted view, unless its picture is from the new shoot and stays beside
-  it. Telling which files are converted views and whose they are, setting them aside when nothing is
-  copied, and what a power cut leaves are only tested. So is finding another product's picture under a
-  view's name, and removing it when nothing is copied. If someone mixes a set by hand and the odd view
-  can't be removed, it stays and is reported.
+- **Rights.** A picture may be shown exactly when its product has launched, a row of rights covers it in
+  that market on that day, and no ban does. A cell's regions and exceptions give exactly the markets that
+  remain. A picture is copied in only if it may be shown there on the run's day.
 - **Removals.** Before the first copy, a run that isn't held hunts through every market that the rights,
   the launches or the history name. In each one that it can list, it tries to remove every picture that
   may not be shown, even if other removals fail. The hunt deletes no picture that may be shown, though
-  one may go afterwards, when its set is replaced or incomplete. Carrying on when the output is lost or
-  unread, or the master folder hangs, is only tested.
+  one may go afterwards, when its set is replaced or incomplete.
+- **The choice of set.** A chosen set is from one shoot of its product, and has exactly the required
+  views. It's from the most preferred shoot that has them all licensed, unbanned and *at hand*, which
+  means in the master folder or already in place. If there's such a shoot, a set is chosen, and a run
+  tries that one first.
+- **No mixing.** New views appear only after every view from another shoot or product has been removed
+  or set aside. So has every converted view, unless its picture is from the new shoot and stays beside it.
+- **Bad tables.** A run copies nothing in unless its latest reading of the tables succeeded. A run that
+  goes ahead by the last good tables still makes the removals above.
 - **The limit.** A run only goes ahead, or saves its tables, after a count that was within its limit, and
   nothing but the limit holds a run. Once it's held, it deletes no picture that its tables allow.
-  **It isn't proved that lost rows can't take down more than the limit.** That's only tested, as are
-  the count itself, which pictures a held run removes or spares, putting the last good tables back, and
-  that a run within the limit is like one without. Each folder's planned removals are checked against
-  the limit at run time. Those of a held run, and those that follow a failed copy, aren't.
 - **Renames.** Each view that the history has is still a view in the next run, whatever has become of its
-  master. Saving those views, clearing a renamed product's folder, and what a held run takes out after a
-  rename are only tested.
+  master.
 - **Other files.** A file that isn't recognized as a picture is never chosen for deletion, outside the
-  program's own `.seasons-incoming`. One that's set aside on another disk is copied before it's
-  removed. That it replaces nothing there is only tested.
+  program's own `.seasons-incoming`. One that's set aside on another disk is copied before it's removed.
 - **The calendar.** For each product and market, within the days asked for, it works out the launch,
   exactly the later days when the choice of set changes, with the sets before and after, and exactly the
-  days with no set. That's the same choice that a run makes with the same pictures at hand. It can't
-  foresee a copy that fails, or a run that's held. It changes no file. Going through all the products, a
-  gap's cause and the printing are only tested. With `--markets`, so are today's change and which
-  pictures are at hand on each day.
-- **A dry run** changes no file. That it prints what a run would do is only tested.
+  days with no set. That's the same choice that a run makes with the same pictures at hand.
+- **Looking changes nothing.** Neither a dry run nor the calendar changes a file.
+
+## What's checked at run time
+
+Each copy is checked against its master's SHA-256, and each product is checked to be filed under its own
+name. Every write outside `--markets` is denied. Each folder's planned removals are checked against the
+limit, though those of a held run, and those that follow a failed copy, aren't.
+
+## What's only tested
+
+- **What the proofs start from.** Reading the tables, refusing their mistakes, and saving, restoring and
+  choosing the last good ones are only tested. So are telling the day, finding and recognizing files,
+  telling which are converted views and whose, and gathering the pictures that a `*` can stand for.
+- **The limit.** It isn't proved that lost rows can't take down more than the limit, or that a run within
+  the limit is like one without. Nor are the count itself, which pictures a held run removes or spares,
+  with or without a rename, and putting the last good tables back.
+- **Sets.** It's only tested that the preference follows the order of rights.csv. So are going through all
+  the products, copying a set, leaving a right one alone, falling back on a substitute, clearing a product
+  that has no set, and which sets stay while a table has a mistake.
+- **Clearing up.** When nothing is copied, it's only tested that converted views and other products'
+  pictures go. So is saving a renamed product's views and clearing its folder, and that a file that's set
+  aside replaces no other.
+- **Trouble during a run.** Starting again when the day ends, carrying on when the output is lost or the
+  master folder hangs, and what a power cut leaves are only tested.
+- **The calendar.** Going through all the products, a gap's cause and the printing are only tested. With
+  `--markets`, so are today's change and which pictures are at hand on each day.
+- **Messages and timing.** The reasons, the warnings, that a dry run prints what a run would do, and when
+  `watch` runs are only tested.
 
 The tests compare the folders, the dry run and the calendar with models, day by day, while files are
 planted, deleted, converted and retouched, and tables are broken. With `--markets`, they compare the
@@ -255,6 +268,15 @@ calendar with real daily runs. They compare tables that have `*`, regions and ba
 the same tables written out. They compare runs that have a limit with runs that have none, and held ones
 with a model and with a twin whose masters aren't renamed. They also try kills, power cuts, full and
 failing disks, a damaged cache, closed and unread pipes, and two runs at once. A hung master folder is
-tried only on a simulated disk. When `watch` runs is only tested. At run time, each copy is checked
-against its master's SHA-256, each product is checked to be filed under its own name, and every write
-outside `--markets` is denied.
+tried only on a simulated disk.
+
+## Finding your way in the code
+
+A run starts in src/sync.stet. site.stet gathers what it needs from the folders, and real_run.stet goes
+ahead or holds it. Each pass over the markets has two rounds, hunt.stet and restock.stet. plan.stet
+decides what those take out, and preview.stet follows the same plan for a dry run or the limit's count.
+overdue.stet decides what a held run takes out. Every change to a market's folder is made in changes.stet.
+
+The tests that run the whole program are in src/scenes/, with a file for each subject, and the models are
+in src/scenes/models/. The scripts in test/ try the built program on a real disk. To check a change, run
+`stet prove --thorough` and `stet test --thorough --scripts`.
