@@ -51,7 +51,7 @@ run_sync || code=$?
 [ $code = 1 ]
 [ ! -s out ]
 
-sed -i '/mistake/d; /beach.front/s/2999/2020/' tables/rights.csv
+sed -i '/mistake/d; /beach.front/s/,2999/,2020/' tables/rights.csv
 run_sync
 [ "$(grep -c '^set aside ' out)" = $((products * 6)) ]
 [ "$(grep -c '^remove ' out)" = $((products * 12)) ]
