@@ -32,6 +32,8 @@ fn Run.attempt<E>(
   edit report: Report,
   work: fn(edit Run, take Pass, edit Cache, edit Report) fails Held | E,
 ) -> Held? {
+  claim in_use.has_mistake == old in_use.has_mistake and tables.load never called
+
   var held = @site.count(in_use, masters, @quota, edit cache)
   if held is none {
     report.try_to_save(() => in_use.save(@site.root))
@@ -110,6 +112,7 @@ spec fn are_tables_good(had_mistake: Bool) -> Bool {
 }
 
 pub fn run(site: Site, limit: Limit?, edit in_use: TablesInUse, edit report: Report) {
+  // It copies only by good tables, and only trims in place of that if a table had a mistake.
   claim before changes.stage(_, _, _, _, _) { are_tables_good(old in_use.has_mistake) }
   claim before changes.publish(_, _, _, _) { are_tables_good(old in_use.has_mistake) }
   claim before restock.trim_all(_, _, _, _) { old in_use.has_mistake or tables.load failed _ }

@@ -187,6 +187,8 @@ fn supply(
   }
 
   var showing = pass.showing(market, product, edit cache, edit report)
+
+  // The limit is charged for what goes if the first try succeeds.
   if quota.limit is not none {
     quota.spend(removals.counted_paths(market, plan.turn(pass, market, product, showing).removals))
   }
